@@ -1,0 +1,159 @@
+// The places, uses and days that a license covers, and where two licenses meet.
+import time
+
+// A place or a use, as the names that lead to it from the top of its tree. It also stands for the
+// branch below it. The empty path is above every tree.
+pub type Node = List<Text>
+
+pub type Day = time.DayNumber
+
+// The smallest thing that can be licensed: one use, in one place, on one day.
+pub data Right { place: Node, use: Node, day: Day }
+
+// Every use in some branches, in every place in some branches, on a span of days with both ends.
+pub data Block { places: List<Node>, uses: List<Node>, first_day: Day, last_day: Day }
+
+// The rights in `granted` that are in none of the exceptions.
+pub data Scope { granted: Block, exceptions: List<Block> = [] }
+
+// These four say what a scope means. The claims use them, and the code doesn't.
+pub spec fn in_branches(branches: [Node], node: Node) -> Bool {
+  any branch in branches { branch.is_prefix_of(node) }
+}
+
+pub spec fn in_block(block: Block, right: Right) -> Bool {
+  in_branches(block.places, right.place)
+    and in_branches(block.uses, right.use)
+    and block.first_day <= right.day <= block.last_day
+}
+
+pub spec fn covers(scope: Scope, right: Right) -> Bool {
+  in_block(scope.granted, right) and every hole in scope.exceptions { not in_block(hole, right) }
+}
+
+pub spec fn are_apart(a: Scope, b: Scope) -> Bool {
+  every right: Right { not (covers(a, right) and covers(b, right)) }
+}
+
+fn is_under(node: Node, branches: [Node]) -> Bool {
+  claim result == in_branches(branches, node)
+
+  branches.any(branch => branch.size <= node.size and node[..branch.size] == branch)
+}
+
+// Returns the first day on which both scopes cover this use in this place.
+fn first_shared_day(a: Scope, b: Scope, place: Node, use: Node) -> Day? {
+  claim if result is some(day) {
+    covers(a, Right { place, use, day }) and covers(b, Right { place, use, day })
+  }
+
+  claim if result is none {
+    every day: Day {
+      not (covers(a, Right { place, use, day }) and covers(b, Right { place, use, day }))
+    }
+  }
+
+  if not is_under(place, a.granted.places) or not is_under(use, a.granted.uses) { return none }
+  if not is_under(place, b.granted.places) or not is_under(use, b.granted.uses) { return none }
+
+  gaps = gaps_in(a, place, use) + gaps_in(b, place, use)
+  first_day = max(a.granted.first_day, b.granted.first_day)
+  last_day = min(a.granted.last_day, b.granted.last_day)
+  day = first_day_outside(gaps, first_day)
+  if day <= last_day { day } else { none }
+}
+
+data Gap { first_day: Day, last_day: Day }
+
+// Returns the spans of days that the scope's exceptions take out of this use in this place.
+fn gaps_in(scope: Scope, place: Node, use: Node) -> List<Gap> {
+  scope.exceptions
+    .filter(hole => is_under(place, hole.places) and is_under(use, hole.uses))
+    .map(hole => Gap { first_day: hole.first_day, last_day: hole.last_day })
+}
+
+fn first_day_outside(gaps: [Gap], from: Day) -> Int {
+  claim result >= from
+  claim every gap in gaps { not (gap.first_day <= result <= gap.last_day) }
+  claim every day in from..result {
+    any gap in gaps { gap.first_day <= day <= gap.last_day }
+  }
+
+  var day: Int = from
+  in_order = gaps.sorted_by(gap => gap.first_day)
+  for gap in in_order {
+    if gap.first_day <= day <= gap.last_day { day = gap.last_day + 1 }
+  }
+
+  day
+}
+
+// Returns a right that both scopes cover, at the first of these places and uses that has one.
+pub fn shared_right_among(a: Scope, b: Scope, places: [Node], uses: [Node]) -> Right? {
+  claim if result is some(right) { covers(a, right) and covers(b, right) }
+  claim if result is none {
+    every place in places {
+      every use in uses {
+        every day: Day {
+          not (covers(a, Right { place, use, day }) and covers(b, Right { place, use, day }))
+        }
+      }
+    }
+  }
+
+  for place in places {
+    for use in uses {
+      if first_shared_day(a, b, place, use) is some(day) { return Right { place, use, day } }
+    }
+  }
+
+  none
+}
+
+// Returns a right that both scopes cover, if there is one. That takes in every place and use that
+// could ever be added to the trees.
+//
+// An exception takes out whole branches. So if the scopes share a right, they also share it at the
+// top of the deeper granted branch, and only those tops have to be tried.
+pub fn shared_right(a: Scope, b: Scope) -> Right? {
+  claim if result is some(right) { covers(a, right) and covers(b, right) }
+  claim if result is none { are_apart(a, b) }
+
+  if a.granted.last_day < b.granted.first_day or b.granted.last_day < a.granted.first_day {
+    return none
+  }
+
+  places = common_branches(a.granted.places, b.granted.places)
+  uses = common_branches(a.granted.uses, b.granted.uses)
+  found = shared_right_among(a, b, places, uses)
+  prove every right: Right {
+    if covers(a, right) and covers(b, right) { found is not none }
+  } by {
+    prove in_branches(places, right.place) and in_branches(uses, right.use)
+    if places.first_where(top => top.is_prefix_of(right.place)) is some(place) {
+      if uses.first_where(top => top.is_prefix_of(right.use)) is some(use) {
+        covers_above(a, right, place, use)
+        covers_above(b, right, place, use)
+      }
+    }
+  }
+
+  found
+}
+
+// A scope that covers a right also covers those above it, as far up as its granted branches go.
+proof fn covers_above(scope: Scope, right: Right, place: Node, use: Node) {
+  require covers(scope, right), place.is_prefix_of(right.place), use.is_prefix_of(right.use)
+  require in_branches(scope.granted.places, place), in_branches(scope.granted.uses, use)
+  claim covers(scope, Right { place, use, day: right.day })
+}
+
+// Returns the branches that make up what two sets of branches have in common.
+fn common_branches(a: [Node], b: [Node]) -> List<Node> {
+  claim every top in result { in_branches(a, top) and in_branches(b, top) }
+  claim every node: Node {
+    if in_branches(a, node) and in_branches(b, node) { in_branches(result, node) }
+  }
+
+  a.filter(node => is_under(node, b)) + b.filter(node => is_under(node, a))
+}
