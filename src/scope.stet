@@ -16,7 +16,16 @@ pub data Block { places: List<Node>, uses: List<Node>, first_day: Day, last_day:
 // The rights in `granted` that are in none of the exceptions.
 pub data Scope { granted: Block, exceptions: List<Block> = [] }
 
-// These four say what a scope means. The claims use them, and the code doesn't.
+// Bounds that replace a scope's own where they're given, and more exceptions to add to it.
+pub data Narrowing {
+  places: List<Node>? = none,
+  uses: List<Node>? = none,
+  first_day: Day? = none,
+  last_day: Day? = none,
+  exceptions: List<Block> = [],
+}
+
+// These say what a scope means. The claims use them, and the code doesn't.
 pub spec fn in_branches(branches: [Node], node: Node) -> Bool {
   any branch in branches { branch.is_prefix_of(node) }
 }
@@ -33,6 +42,12 @@ pub spec fn covers(scope: Scope, right: Right) -> Bool {
 
 pub spec fn are_apart(a: Scope, b: Scope) -> Bool {
   every right: Right { not (covers(a, right) and covers(b, right)) }
+}
+
+pub spec fn is_within(inner: Scope, outer: Scope) -> Bool {
+  every right: Right {
+    if covers(inner, right) { covers(outer, right) }
+  }
 }
 
 fn is_under(node: Node, branches: [Node]) -> Bool {
@@ -156,4 +171,29 @@ fn common_branches(a: [Node], b: [Node]) -> List<Node> {
   }
 
   a.filter(node => is_under(node, b)) + b.filter(node => is_under(node, a))
+}
+
+pub fn Scope.is_empty(self) -> Bool {
+  claim result == every right: Right { not covers(self, right) }
+
+  shared_right(self, self) is none
+}
+
+// Returns the scope with the narrowing applied, or none if one of its bounds lies outside the
+// scope's own.
+pub fn Scope.narrowed(self, by: Narrowing) -> Scope? {
+  claim if result is some(narrow) { is_within(narrow, self) }
+
+  places = by.places else @granted.places
+  uses = by.uses else @granted.uses
+  first_day = by.first_day else @granted.first_day
+  last_day = by.last_day else @granted.last_day
+  if not places.all(place => is_under(place, @granted.places)) { return none }
+  if not uses.all(use => is_under(use, @granted.uses)) { return none }
+  if first_day < @granted.first_day or last_day > @granted.last_day { return none }
+
+  Scope {
+    granted: Block { places, uses, first_day, last_day },
+    exceptions: @exceptions + by.exceptions,
+  }
 }

@@ -41,3 +41,26 @@ test "an exception takes out only the uses that it names, in the places that it 
   expect shared_right(carved, Scope { granted: block(france, print, 0, 30) }) is not none
   expect shared_right(carved, Scope { granted: block(europe, books, 0, 30) }) is not none
 }
+
+test "a narrowing replaces the bounds that it gives, and keeps the earlier exceptions" {
+  first = block(france, books, 0, 30)
+  second = block([], [], 12, 12)
+  carved = Scope { ..european_print, exceptions: [first] }
+  expect carved.narrowed(Narrowing { places: [france], last_day: 15, exceptions: [second] })
+    == Scope { granted: block(france, print, 10, 15), exceptions: [first, second] }
+}
+
+test "a narrowing can't move any bound outward" {
+  wider = each(
+    Narrowing { places: [france, japan] },
+    Narrowing { uses: [["digital"]] },
+    Narrowing { first_day: 9 },
+    Narrowing { last_day: 21 },
+  )
+  expect european_print.narrowed(wider) is none
+}
+
+test "a scope is empty if its exceptions leave nothing" {
+  expect Scope { ..french_books, exceptions: [block(europe, print, 0, 30)] }.is_empty()
+  expect not Scope { ..french_books, exceptions: [block(europe, print, 0, 29)] }.is_empty()
+}
