@@ -1,0 +1,216 @@
+// One picture's signed licenses, and the holds that unfinished deals have on its rights.
+import ./license { Clash, License, can_coexist, coexistence_lasts, is_part_of, is_real }
+
+// A deal's lock on a license that it has granted, narrowed or ended.
+pub data Hold {
+  deal: Text,
+  // The license as it's signed, or as the deal first granted it. No other deal can have these
+  // rights until this one has finished.
+  held: License,
+  // What signing the deal would leave of it.
+  kept: License?,
+}
+
+// Both maps are by the license's name.
+pub type Picture {
+  pub readonly name: Text,
+  pub readonly signed: Map<Text, License> = Map(),
+  pub readonly holds: Map<Text, Hold> = Map(),
+}
+  // No signed exclusive license overlaps another.
+  claim every name, a in @signed {
+    every other, b in @signed { name == other or can_coexist(a, b) }
+  }
+  // The rest keep that true whichever deals are signed or dropped, and in whatever order.
+  claim every name, license in @signed { license.name == name and license.picture == @name }
+  claim every name, hold in @holds {
+    hold.held.name == name
+      and hold.held.picture == @name
+      and (if hold.kept is some(kept) { is_part_of(kept, hold.held) })
+      and (if @signed.get(name) is some(license) { license == hold.held })
+  }
+  claim every _, hold in @holds {
+    every other, license in @signed { @holds.has(other) or can_coexist(hold.held, license) }
+  }
+  claim every name, a in @holds {
+    every other, b in @holds { name == other or holds_agree(a, b) }
+  }
+
+// A deal may grant again what it's giving up, but no other deal may.
+spec fn holds_agree(a: Hold, b: Hold) -> Bool {
+  if a.deal != b.deal { return can_coexist(a.held, b.held) }
+  if a.kept is some(x) and b.kept is some(y) { can_coexist(x, y) } else { true }
+}
+
+pub fn Picture.new(name: Str) -> Picture {
+  claim result.name == name and result.signed.is_empty() and result.holds.is_empty()
+
+  Picture { name }
+}
+
+pub fn Picture.has(self, name: Str) -> Bool { @signed.has(name) or @holds.has(name) }
+
+// A clash that depends on the outcome of `deal`.
+pub data Blocker { deal: Text, clash: Clash }
+
+pub type Verdict = accepted | waits(List<Blocker>) | refused(Clash)
+
+// Returns what `deal` can't have of the named license, whether or not the other deals are signed.
+pub spec fn Picture.firm_part(self, name: Text, deal: Text) -> License? {
+  hold = @holds.get(name) else return @signed.get(name)
+  if hold.deal == deal or @signed.has(name) { hold.kept } else { none }
+}
+
+spec fn Picture.has_firm_clash(self, deal: Text, proposed: License) -> Bool {
+  any name: Text {
+    @firm_part(name, deal) is some(rival) and not can_coexist(proposed, rival)
+  }
+}
+
+spec fn blocks(hold: Hold, deal: Text, proposed: License) -> Bool {
+  hold.deal != deal and not can_coexist(proposed, hold.held)
+}
+
+// Decides on a new license, and holds its rights for the deal if it's accepted.
+pub fn Picture.grant(edit self, deal: Text, proposed: License) -> Verdict {
+  require proposed.picture == @name, not @has(proposed.name)
+  claim (result is :refused(_)) == (old self).has_firm_clash(deal, proposed)
+  claim if result is :refused(clash) {
+    is_real(clash, proposed) and (old self).firm_part(clash.rival.name, deal) == clash.rival
+  }
+
+  // It waits for all the deals that hold what it needs, and for no others.
+  claim if result is :waits(blockers) {
+    blockers.size > 0
+      and (every blocker in blockers { (old self).backs(blocker, deal, proposed) })
+      and (every _, hold in old @holds {
+        if blocks(hold, deal, proposed) {
+          any blocker in blockers { blocker.deal == hold.deal }
+        }
+      })
+  }
+
+  claim if result is :accepted {
+    (every _, hold in old @holds { not blocks(hold, deal, proposed) })
+      and @holds.get(proposed.name) == Hold { deal, held: proposed, kept: proposed }
+  } else {
+    identical(@holds, old @holds)
+  }
+
+  claim @only_holds_changed(old self, proposed.name)
+
+  proof coexistence_lasts()
+  if @firm_clash(deal, proposed) is some(clash) { return :refused(clash) }
+  blockers = @blockers(deal, proposed)
+  if not blockers.is_empty() { return :waits(blockers) }
+
+  @holds[proposed.name] = Hold { deal, held: proposed, kept: proposed }
+  :accepted
+}
+
+spec fn Picture.backs(self, blocker: Blocker, deal: Text, proposed: License) -> Bool {
+  blocker.deal != deal
+    and is_real(blocker.clash, proposed)
+    and @holds.get(blocker.clash.rival.name) is some(hold)
+    and hold.deal == blocker.deal
+    and hold.held == blocker.clash.rival
+}
+
+spec fn Picture.only_holds_changed(self, before: Picture, name: Text) -> Bool {
+  @name == before.name and identical(@signed, before.signed) and every other: Text {
+    other == name or @holds.get(other) == before.holds.get(other)
+  }
+}
+
+fn Picture.firm_clash(self, deal: Text, proposed: License) -> Clash? {
+  claim (result is not none) == @has_firm_clash(deal, proposed)
+  claim if result is some(clash) {
+    is_real(clash, proposed) and @firm_part(clash.rival.name, deal) == clash.rival
+  }
+
+  for name, license in @signed {
+    if proposed.clash_with(license) is some(clash) and not @holds.has(name) { return clash }
+  }
+
+  for name, hold in @holds {
+    if hold.deal != deal and not @signed.has(name) { continue }
+    if hold.kept is some(kept) and proposed.clash_with(kept) is some(clash) { return clash }
+  }
+
+  none
+}
+
+fn Picture.blockers(self, deal: Text, proposed: License) -> List<Blocker> {
+  claim every blocker in result { @backs(blocker, deal, proposed) }
+  claim every _, hold in @holds {
+    if blocks(hold, deal, proposed) {
+      any blocker in result { blocker.deal == hold.deal }
+    }
+  }
+
+  var blockers = List<Blocker>()
+  for _, hold in @holds {
+    if hold.deal != deal and proposed.clash_with(hold.held) is some(clash) {
+      blockers.push(Blocker { deal: hold.deal, clash })
+    }
+  }
+
+  blockers
+}
+
+// Makes all of the deal's changes to this picture, and releases its holds.
+pub fn Picture.sign(edit self, deal: Text) {
+  claim @released(old self, deal)
+  claim every name: Text {
+    @signed.get(name) == once_signed(old @signed, old @holds, deal, name)
+  }
+
+  proof coexistence_lasts()
+  apply_holds(edit @signed, @holds, deal)
+  @holds.retain((_, hold) => hold.deal != deal)
+}
+
+spec fn once_signed(
+  signed: Map<Text, License>,
+  holds: Map<Text, Hold>,
+  deal: Text,
+  name: Text,
+) -> License? {
+  if holds.get(name) is some(hold) and hold.deal == deal { hold.kept } else { signed.get(name) }
+}
+
+fn apply_holds(edit signed: Map<Text, License>, holds: Map<Text, Hold>, deal: Text) {
+  claim every name: Text {
+    signed.get(name) == once_signed(old signed, holds, deal, name)
+  }
+
+  for name, hold in holds {
+    invariant every key: Text {
+      if _rest.has(key) {
+        signed.get(key) == (old signed).get(key)
+      } else {
+        signed.get(key) == once_signed(old signed, holds, deal, key)
+      }
+    }
+
+    if hold.deal != deal { continue }
+    if hold.kept is some(kept) { signed[name] = kept } else { signed.swap_remove(name) }
+  }
+}
+
+// Releases the deal's holds, and makes none of its changes.
+pub fn Picture.release(edit self, deal: Text) {
+  claim @released(old self, deal)
+  claim identical(@signed, old @signed)
+
+  proof coexistence_lasts()
+  @holds.retain((_, hold) => hold.deal != deal)
+}
+
+// True if the deal's holds are gone, and every other deal's are as they were.
+spec fn Picture.released(self, before: Picture, deal: Text) -> Bool {
+  @name == before.name and every name: Text {
+    @holds.get(name)
+      == if before.holds.get(name)?.deal == deal { none } else { before.holds.get(name) }
+  }
+}
