@@ -1,5 +1,6 @@
 // One picture's signed licenses, and the holds that unfinished deals have on its rights.
 import ./license { Clash, License, can_coexist, coexistence_lasts, is_part_of, is_real }
+import ./scope { Narrowing }
 
 // A deal's lock on a license that it has granted, narrowed or ended.
 pub data Hold {
@@ -156,6 +157,57 @@ fn Picture.blockers(self, deal: Text, proposed: License) -> List<Blocker> {
   }
 
   blockers
+}
+
+// Returns the license with the changes that the deal which holds it has made so far.
+pub fn Picture.latest(self, name: Text) -> read License? {
+  hold = @holds.get(name) else return @signed.get(name)
+  hold.kept
+}
+
+pub fn Picture.holder(self, name: Text) -> Str? { @holds.get(name)?.deal }
+
+pub type NarrowingFault = widens | leaves_nothing
+
+// Gives up some of a license's rights. That can't make a clash, so there's nothing to wait for.
+pub fn Picture.narrow(edit self, deal: Text, name: Text, by: Narrowing) {
+  require @can_change(deal, name)
+  claim if succeeds { @still_holds(old self, deal, name) } else { identical(self, old self) }
+
+  current = @latest(name) else panic("can_change found the license")
+  scope = current.scope.narrowed(by) else fail NarrowingFault.widens
+  if scope.is_empty() { fail NarrowingFault.leaves_nothing }
+  @cut_down(deal, name, License { ..current, scope })
+}
+
+// Gives up all of a license's rights.
+pub fn Picture.end(edit self, deal: Text, name: Text) {
+  require @can_change(deal, name)
+  claim @still_holds(old self, deal, name) and @latest(name) is none
+
+  @cut_down(deal, name, none)
+}
+
+pub fn Picture.can_change(self, deal: Text, name: Text) -> Bool {
+  @latest(name) is not none and (@holder(name) else deal) == deal
+}
+
+// True if the deal now holds all the rights that the license had before it gave any up.
+spec fn Picture.still_holds(self, before: Picture, deal: Text, name: Text) -> Bool {
+  @only_holds_changed(before, name)
+    and @holds.get(name) is some(hold)
+    and hold.deal == deal
+    and hold.held == (before.holds.get(name)?.held else before.signed.get(name))
+}
+
+fn Picture.cut_down(edit self, deal: Text, name: Text, take kept: License?) {
+  proved require @can_change(deal, name)
+  proved require if kept is some(part) and @latest(name) is some(whole) { is_part_of(part, whole) }
+  claim @still_holds(old self, deal, name) and @latest(name) == old kept
+
+  proof coexistence_lasts()
+  held = @holds.get(name)?.held else @signed[name]
+  @holds[name] = Hold { deal, held: copy held, kept }
 }
 
 // Makes all of the deal's changes to this picture, and releases its holds.

@@ -48,3 +48,47 @@ test "a deal can't clash with itself" {
   expect fox.grant("ann", exclusive("a", 1, 2)) is :accepted
   expect fox.grant("ann", exclusive("b", 2, 3)) is :refused(_)
 }
+
+test "rights that are being given up stay unavailable until the deal is signed" {
+  var fox = with_signed(exclusive("a", 1, 9))
+  if each(true, false) {
+    fox.narrow("ann", "a", Narrowing { last_day: 4 })
+  } else {
+    fox.end("ann", "a")
+  }
+
+  expect waits_for(fox.grant("bob", exclusive("b", 5, 9))) == ["ann"]
+
+  is_signed = each(true, false)
+  if is_signed { fox.sign("ann") } else { fox.release("ann") }
+  verdict = fox.grant("bob", exclusive("b", 5, 9))
+  expect if is_signed { verdict is :accepted } else { verdict is :refused(_) }
+}
+
+test "a clash with what a narrowed license keeps is refused without waiting" {
+  var fox = with_signed(exclusive("a", 1, 9))
+  fox.narrow("ann", "a", Narrowing { first_day: 5 })
+  expect fox.grant("bob", exclusive("b", 1, 9)) is :refused(clash) and clash.right.day == 5
+}
+
+test "a deal may grant again what it gives up" {
+  var fox = with_signed(exclusive("a", 1, 9))
+  fox.end("ann", "a")
+  expect fox.grant("ann", exclusive("b", 1, 9)) is :accepted
+  fox.sign("ann")
+  expect fox.signed.keys() == ["b"]
+}
+
+test "a deal that ends its own new license still holds the rights" {
+  var fox = Picture.new("fox")
+  expect fox.grant("ann", exclusive("a", 1, 9)) is :accepted
+  fox.end("ann", "a")
+  expect waits_for(fox.grant("bob", exclusive("b", 1, 9))) == ["ann"]
+}
+
+test "a narrowing has to leave something, and can't take back an earlier one" {
+  var fox = with_signed(exclusive("a", 1, 9))
+  fox.narrow("ann", "a", Narrowing { last_day: 4 })
+  expect fox.narrow("ann", "a", Narrowing { last_day: 5 }) fails :widens
+  expect fox.narrow("ann", "a", Narrowing { first_day: 5 }) fails :leaves_nothing
+}
