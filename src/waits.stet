@@ -1,0 +1,89 @@
+// Which deals are waiting for which.
+
+pub type Waits { blockers: Map<Text, List<Text>> = Map() }
+  claim every group: List<Text> { not is_deadlocked(@blockers, group) }
+
+// True if each deal in the group is waiting for one in the group, so that none can ever finish.
+spec fn is_deadlocked(blockers: Map<Text, List<Text>>, group: [Text]) -> Bool {
+  group.size > 0 and every deal in group {
+    any other in group { waits_for(blockers, deal, other) }
+  }
+}
+
+spec fn waits_for(blockers: Map<Text, List<Text>>, deal: Text, other: Text) -> Bool {
+  blockers.get(deal) is some(awaited) and awaited.has(other)
+}
+
+// True if the deals in the set wait for none outside it.
+spec fn is_closed(blockers: Map<Text, List<Text>>, deals: Set<Text>) -> Bool {
+  every deal in deals {
+    every other: Text {
+      if waits_for(blockers, deal, other) { deals.has(other) }
+    }
+  }
+}
+
+pub fn Waits.new() -> Waits { Waits {} }
+
+pub fn Waits.has(self, deal: Text) -> Bool { @blockers.has(deal) }
+
+// `blocker` is already waiting for the deal that wanted to wait for it, perhaps through others.
+pub data Deadlock { blocker: Text }
+
+// Has the deal wait until any one of the blockers finishes.
+pub fn Waits.add(edit self, deal: Text, blockers: [Text]) {
+  claim if succeeds { @has(deal) } else { identical(self, old self) }
+
+  var seen = Set<Text>()
+  for at, blocker in blockers {
+    invariant is_closed(@blockers, seen) and not seen.has(deal)
+    invariant every done in blockers[..at] { seen.has(done) }
+
+    if @leads_to(blocker, deal, edit seen) { fail Deadlock { blocker } }
+  }
+
+  spec before = @blockers
+  @blockers[deal] = blockers
+  prove every group: List<Text> { not is_deadlocked(@blockers, group) } by {
+    // Any part of a deadlock that the blockers lead to would be a deadlock without the new wait.
+    prove not is_deadlocked(before, group.filter(member => seen.has(member)))
+    prove not is_deadlocked(before, group)
+  }
+}
+
+// Follows the waits from `start`, skipping the deals in `seen` and adding those that it meets.
+fn Waits.leads_to(self, start: Text, target: Text, edit seen: Set<Text>) -> Bool {
+  proved require is_closed(@blockers, seen) and not seen.has(target)
+  claim if not result {
+    is_closed(@blockers, seen)
+      and not seen.has(target)
+      and seen.has(start)
+      and every deal in old seen { seen.has(deal) }
+  }
+
+  var to_visit: List<Text> = [start]
+  while to_visit.pop() is some(deal) {
+    invariant not seen.has(target) and (seen.has(start) or to_visit.has(start))
+    invariant every earlier in old seen { seen.has(earlier) }
+    invariant every met in seen {
+      every other: Text {
+        if waits_for(@blockers, met, other) { seen.has(other) or to_visit.has(other) }
+      }
+    }
+
+    if deal == target { return true }
+    if seen.add(deal) and @blockers.get(deal) is some(awaited) { to_visit.extend(awaited) }
+  }
+
+  false
+}
+
+// Ends the finished deal's own wait and every wait for it, and returns the deals that this wakes.
+pub fn Waits.finish(edit self, finished: Text) -> List<Text> {
+  spec before = @blockers
+  @blockers.swap_remove(finished)
+  woken =
+    @blockers.filter_map((deal, awaited) => if awaited.has(finished) { copy deal } else { none })
+  for deal in woken { @blockers.swap_remove(deal) }
+  woken
+}
