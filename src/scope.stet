@@ -50,7 +50,7 @@ pub spec fn is_within(inner: Scope, outer: Scope) -> Bool {
   }
 }
 
-fn is_under(node: Node, branches: [Node]) -> Bool {
+pub fn is_under(node: Node, branches: [Node]) -> Bool {
   claim result == in_branches(branches, node)
 
   branches.any(branch => branch.size <= node.size and node[..branch.size] == branch)

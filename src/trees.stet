@@ -1,0 +1,102 @@
+// The user's trees of territories and uses. They only grow, and a node never moves.
+import ./scope { Node, Right, Scope, covers, is_under, shared_right_among }
+
+pub type Kind = territory | use
+
+// Nodes to add, below `parent` or else at the top.
+pub data Branches { kind: Kind, names: List<Text>, parent: Text? = none }
+
+pub type TreeError = unknown(Kind, name: Text) | elsewhere(Kind, name: Text)
+
+TreeError is Shown {
+  fn text(self) -> Text {
+    match self {
+      :unknown(kind, name) => "there is no {kind.name} named {name}"
+      :elsewhere(kind, name) => "the {kind.name} {name} is already somewhere else in its tree"
+    }
+  }
+}
+
+// By name, with each parent before its children.
+type Tree { nodes: Map<Text, Node> = Map(), parents: Set<Text> = Set() }
+
+pub type Trees { territories: Tree = Tree {}, uses: Tree = Tree {} }
+
+pub fn Trees.new() -> Trees { Trees {} }
+
+fn Trees.of_kind(self, kind: Kind) -> edit Tree {
+  match kind {
+    :territory => @territories
+    :use => @uses
+  }
+}
+
+pub fn Trees.find(self, kind: Kind, name: Text) -> Node {
+  @of_kind(kind).nodes.get(name) else fail TreeError.unknown(kind, name)
+}
+
+// Returns whether any of the nodes is new. Naming one again in the same place changes nothing.
+pub fn Trees.add(edit self, branches: Branches) -> Bool {
+  kind = branches.kind
+  above: Node = if branches.parent is some(parent) { @find(kind, parent) } else { [] }
+  edit tree = @of_kind(kind)
+  for name in branches.names {
+    if tree.nodes.get(name) is some(node) and node != above + [name] {
+      fail TreeError.elsewhere(kind, name)
+    }
+  }
+
+  size_before = tree.nodes.size
+  for name in branches.names {
+    tree.nodes[name] = copy above + [name]
+    if branches.parent is some(parent) { tree.parents.add(parent) }
+  }
+
+  tree.nodes.size > size_before
+}
+
+// Returns what to add to empty trees to make these ones.
+pub fn Trees.branches(self) -> List<Branches> {
+  var all = List<Branches>()
+  for kind in Kind.all {
+    for name, node in @of_kind(kind).nodes {
+      parent: Text? = node.get(node.size - 2)
+      if edit all.last() is some(last) and last.kind == kind and last.parent == parent {
+        last.names.push(name)
+      } else {
+        all.push(Branches { kind, names: [name], parent })
+      }
+    }
+  }
+
+  all
+}
+
+// Names one place or use. One that has listed parts stands for whatever is in none of them.
+pub fn Trees.describe(self, kind: Kind, node: Node) -> Text {
+  name = node.last() else panic("a license covers only named nodes")
+  if @of_kind(kind).parents.has(name) { "the rest of {name}" } else { name }
+}
+
+// Given one right that two scopes share, returns the most concrete one: at a place and a use that
+// have no listed parts, if they share any such right.
+pub fn Trees.most_concrete(self, a: Scope, b: Scope, shared: Right) -> Right {
+  claim if covers(a, shared) and covers(b, shared) { covers(a, result) and covers(b, result) }
+
+  (places, wider_places) = @territories.leaves_and_parents(a.granted.places, b.granted.places)
+  (uses, wider_uses) = @uses.leaves_and_parents(a.granted.uses, b.granted.uses)
+  shared_right_among(a, b, places, uses)
+    else shared_right_among(a, b, places + wider_places, uses + wider_uses)
+    else shared
+}
+
+// Returns the nodes that are in both sets of branches.
+fn Tree.leaves_and_parents(self, a: [Node], b: [Node]) -> (List<Node>, List<Node>) {
+  var leaves = List<Node>(), parents = List<Node>()
+  for name, node in @nodes {
+    if not is_under(node, a) or not is_under(node, b) { continue }
+    if @parents.has(name) { parents.push(node) } else { leaves.push(node) }
+  }
+
+  (leaves, parents)
+}
