@@ -1,0 +1,88 @@
+import ./samples { exclusive }
+import ./scope { Day }
+
+fn grant(deal: Str, name: Str, first_day: Day, last_day: Day) -> Command {
+  :step(deal, :change(:grant(exclusive(name, first_day, last_day))))
+}
+
+fn commit(deal: Str) -> Command { :step(deal, :commit) }
+
+// Returns an engine on which ann holds days 1 to 5, bob holds 6 to 9, and cat and dan are open.
+fn busy_engine() -> Engine {
+  var engine = Engine.new()
+  for deal in ["ann", "bob", "cat", "dan"] { _ = engine.execute(:begin(deal)) }
+  expect engine.outline(grant("ann", "a", 1, 5)) == "ann accepted"
+  expect engine.outline(grant("bob", "b", 6, 9)) == "bob accepted"
+  engine
+}
+
+fn Engine.outline(edit self, command: Command) -> Text {
+  lines = @execute(command).map(event => match event {
+    :grew(_) => "grew"
+    :deal(deal, :accepted(_)) => "{deal} accepted"
+    :deal(deal, :waits(_, _)) => "{deal} waits"
+    :deal(deal, :refused(_, _) | :already_signed) => "{deal} refused"
+    :deal(deal, :would_deadlock(_, _)) => "{deal} would deadlock"
+    :deal(deal, :skipped(_)) => "{deal} skipped"
+    :deal(deal, :signed(_)) => "{deal} signed"
+    :deal(deal, :aborted) => "{deal} aborted"
+  })
+
+  lines.join(", ")
+}
+
+test "a waiting deal's later steps queue behind it, until the outcome that it waits for" {
+  var engine = busy_engine()
+  expect engine.outline(grant("cat", "c", 5, 5)) == "cat waits"
+  expect engine.outline(commit("cat")) == ""
+  if each(true, false) {
+    expect engine.outline(:abort("ann")) == "ann aborted, cat accepted, cat signed"
+  } else {
+    expect engine.outline(commit("ann")) == "ann signed, cat refused, cat skipped"
+  }
+
+  expect engine.open_deals() == ["bob", "dan"]
+}
+
+test "the deal that would close a circle is refused, which lets the other go on" {
+  var engine = busy_engine()
+  expect engine.outline(grant("ann", "a2", 6, 6)) == "ann waits"
+  expect engine.outline(grant("bob", "b2", 5, 5)) == "bob would deadlock, ann accepted"
+  expect engine.outline(commit("bob")) == "bob skipped"
+}
+
+test "of the steps that can go on, the earliest goes first" {
+  var engine = busy_engine()
+  expect engine.outline(grant("dan", "d", 1, 1)) == "dan waits"
+  expect engine.outline(grant("cat", "c", 2, 2)) == "cat waits"
+  expect engine.outline(grant("dan", "d2", 2, 2)) == ""
+  expect engine.outline(:abort("ann")) == "ann aborted, dan accepted, cat accepted, dan waits"
+}
+
+test "an abort ends a wait at once" {
+  var engine = busy_engine()
+  expect engine.outline(grant("cat", "c", 5, 5)) == "cat waits"
+  expect engine.outline(:abort("cat")) == "cat aborted, cat skipped"
+  expect engine.outline(:abort("ann")) == "ann aborted"
+}
+
+test "a signed deal's name can't be used again, but a refused one's can" {
+  var engine = busy_engine()
+  expect engine.outline(commit("ann")) == "ann signed"
+  expect engine.outline(:begin("ann")) == "ann refused"
+  expect engine.outline(grant("ann", "a2", 20, 20)) == "ann skipped"
+
+  expect engine.outline(grant("cat", "c", 5, 5)) == "cat refused"
+  expect engine.outline(:begin("cat")) == ""
+  expect engine.outline(grant("cat", "c", 20, 20)) == "cat accepted"
+}
+
+test "commands that don't fit are turned away" {
+  var engine = busy_engine()
+  expect engine.execute(:begin("ann")) fails Misuse.already_open("ann")
+  expect engine.execute(each(commit("eve"), :abort("eve"))) fails Misuse.not_open("eve")
+
+  expect engine.outline(grant("cat", "c", 5, 5)) == "cat waits"
+  expect engine.outline(commit("cat")) == ""
+  expect engine.execute(grant("cat", "c2", 20, 20)) fails Misuse.after_commit("cat")
+}
