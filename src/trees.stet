@@ -41,19 +41,21 @@ pub fn Trees.add(edit self, branches: Branches) -> Bool {
   above: Node = if branches.parent is some(parent) { @find(kind, parent) } else { [] }
   edit tree = @of_kind(kind)
   for name in branches.names {
-    if tree.nodes.get(name) is some(node) and node != above + [name] {
+    if tree.nodes.get(name) is some(node) and node != child_of(above, name) {
       fail TreeError.elsewhere(kind, name)
     }
   }
 
   size_before = tree.nodes.size
   for name in branches.names {
-    tree.nodes[name] = copy above + [name]
+    tree.nodes[name] = child_of(above, name)
     if branches.parent is some(parent) { tree.parents.add(parent) }
   }
 
   tree.nodes.size > size_before
 }
+
+fn child_of(parent: Node, name: Text) -> Node { parent + [name] }
 
 // Returns what to add to empty trees to make these ones.
 pub fn Trees.branches(self) -> List<Branches> {
