@@ -1,3 +1,4 @@
+import ./model { play_random_deals }
 import ./samples { exclusive }
 import ./scope { Day }
 
@@ -85,4 +86,22 @@ test "commands that don't fit are turned away" {
   expect engine.outline(grant("cat", "c", 5, 5)) == "cat waits"
   expect engine.outline(commit("cat")) == ""
   expect engine.execute(grant("cat", "c2", 20, 20)) fails Misuse.after_commit("cat")
+}
+
+test "every decision on random concurrent deals follows the spec" (seed: u64) {
+  _ = play_random_deals(seed, 80)
+}
+
+test "random deals reach each kind of decision" {
+  var news = List<News>()
+  for seed in 0..100 {
+    (_, events) = play_random_deals(u64(seed), 80)
+    news += events.filter_map(event => if event is :deal(_, told) { told } else { none })
+  }
+
+  expect news.count(told => told is :accepted(:narrow(_, _))) >= 20
+  expect news.count(told => told is :waits(:grant(_), all) and all.size > 1) >= 5
+  expect news.count(told => told is :refused(_, :clash(_))) >= 20
+  expect news.count(told => told is :would_deadlock(_, cause) and cause.clash is not none) >= 5
+  expect news.count(told => told is :signed(changes) and changes.size > 1) >= 20
 }

@@ -1,0 +1,265 @@
+// A referee that checks each of the engine's decisions against the spec. It treats a license as a
+// plain set of points in a small world, and shares no logic with the engine.
+import random
+import ./engine { Command, Engine, Event, News, Step }
+import ./license { Clash, License }
+import ./register { Change, Obstacle }
+import ./scope { Block, Day, Narrowing, Node, Scope }
+import ./trees { Branches }
+
+const branches: List<Branches> = [
+  Branches { kind: :territory, names: ["europe", "japan"] },
+  Branches { kind: :territory, names: ["france", "spain"], parent: "europe" },
+  Branches { kind: :use, names: ["print", "web"] },
+  Branches { kind: :use, names: ["books"], parent: "print" },
+]
+
+const places: List<Node> = [["europe"], ["europe", "france"], ["europe", "spain"], ["japan"]]
+const uses: List<Node> = [["print"], ["print", "books"], ["web"]]
+const day_count = 4
+
+data Point { place: Node, use: Node, day: Int }
+
+// Names are unique in a tree, so a node is in a branch if its path has that branch's name.
+fn is_in(node: Node, tops: [Node]) -> Bool {
+  tops.any(top => top.is_empty() or node.has(top[top.size - 1]))
+}
+
+fn points_in(block: Block) -> Set<Point> {
+  var points = Set<Point>()
+  for place in places.filter(place => is_in(place, block.places)) {
+    for use in uses.filter(use => is_in(use, block.uses)) {
+      for day in Int(block.first_day)..=block.last_day { points.add(Point { place, use, day }) }
+    }
+  }
+
+  points
+}
+
+fn without(take points: Set<Point>, holes: [Block]) -> Set<Point> {
+  for hole in holes { points = points.difference(points_in(hole)) }
+  points
+}
+
+// An ended license has no points. `bounds` are its branches and days, before any exceptions.
+data Rights { picture: Text, is_exclusive: Bool, bounds: Block, points: Set<Point> }
+
+fn rights_of(license: License) -> Rights {
+  bounds = license.scope.granted
+  points = without(points_in(bounds), license.scope.exceptions)
+  Rights { picture: license.picture, is_exclusive: license.is_exclusive, bounds, points }
+}
+
+fn overlap(a: Rights, b: Rights) -> Set<Point> {
+  matters = a.picture == b.picture and (a.is_exclusive or b.is_exclusive)
+  if matters { a.points.intersection(b.points) } else { Set() }
+}
+
+// What one unfinished deal has done to a license.
+data Draft { deal: Text, widest: Rights, now: Rights }
+
+type Expected = accept(Rights) | wait(Set<Text>) | refuse
+
+type Referee {
+  signed: Map<Text, Rights> = Map(),
+  drafts: Map<Text, Draft> = Map(),
+  steps: Map<Text, List<Step>> = Map(),  // Those that each open deal has yet to run.
+  waiting: Map<Text, Set<Text>> = Map(),
+}
+
+fn Referee.expected(self, deal: Text, change: Change) -> Expected {
+  name: Text = change.license_name()
+  draft = @drafts.get(name)
+  current = draft?.now else @signed.get(name)
+  exists = current is some(rights) and not rights.points.is_empty()
+  other_holder = if draft is some(held) and held.deal != deal { Set.of([held.deal]) } else { Set() }
+  if change is :grant(license) {
+    if rights_of(license).points.is_empty() or (exists and @signed.has(name)) { return :refuse }
+    if not other_holder.is_empty() { return :wait(other_holder) }
+    return if current is none { @expected_of_grant(deal, rights_of(license)) } else { :refuse }
+  }
+
+  if not other_holder.is_empty() { return :wait(other_holder) }
+  rights = current else return :refuse
+  if not exists { return :refuse }
+  :narrow(_, by) = change else return :accept(Rights { ..rights, points: Set() })
+  bounds = Block {
+    places: by.places else rights.bounds.places,
+    uses: by.uses else rights.bounds.uses,
+    first_day: by.first_day else rights.bounds.first_day,
+    last_day: by.last_day else rights.bounds.last_day,
+  }
+
+  points = without(rights.points.intersection(points_in(bounds)), by.exceptions)
+  if points.is_empty() or not points_in(rights.bounds).has_all(points_in(bounds)) { return :refuse }
+  :accept(Rights { ..rights, bounds, points })
+}
+
+fn Referee.expected_of_grant(self, deal: Text, wanted: Rights) -> Expected {
+  for name, rights in @signed {
+    if not overlap(wanted, @drafts.get(name)?.now else rights).is_empty() { return :refuse }
+  }
+
+  var blockers = Set<Text>()
+  for _, draft in @drafts {
+    if draft.deal == deal and not overlap(wanted, draft.now).is_empty() { return :refuse }
+    if draft.deal != deal and not overlap(wanted, draft.widest).is_empty() {
+      blockers.add(draft.deal)
+    }
+  }
+
+  if blockers.is_empty() { :accept(wanted) } else { :wait(blockers) }
+}
+
+fn Referee.waits_on(self, waiter: Text, deal: Text) -> Bool {
+  blockers = @waiting.get(waiter) else return false
+  blockers.any(blocker => blocker == deal or @waits_on(blocker, deal))
+}
+
+fn Referee.check_clash(self, change: Change, clash: Clash?) {
+  found = clash else return
+  :grant(license) = change else panic("only a grant clashes")
+  rival = @drafts.get(found.rival.name)?.widest else @signed[found.rival.name]
+  point = Point { place: found.right.place, use: found.right.use, day: found.right.day }
+  expect overlap(rights_of(license), rival).has(point)
+}
+
+fn Referee.check(edit self, deal: Text, news: News) {
+  if news is :skipped(_) | :already_signed {
+    expect not @steps.has(deal)
+    return
+  }
+
+  if news is :aborted { return @finish(deal) }
+  expect not @waiting.has(deal)
+  match news {
+    :accepted(change) => {
+      expect @steps[deal].remove(0) == :change(change)
+      :accept(now) = @expected(deal, change) else panic("wrongly accepted")
+      name: Text = change.license_name()
+      widest = @drafts.get(name)?.widest else @signed.get(name) else now
+      @drafts[name] = Draft { deal, widest: copy widest, now }
+    }
+    :waits(change, obstacles) => {
+      blockers = Set.of(obstacles.map(obstacle => obstacle.deal))
+      expect @expected(deal, change) == :wait(blockers)
+      expect not blockers.any(blocker => @waits_on(blocker, deal))
+      for obstacle in obstacles { @check_clash(change, obstacle.clash) }
+      @waiting[deal] = blockers
+    }
+    :would_deadlock(change, obstacle) => {
+      expect @expected(deal, change) is :wait(blockers) and blockers.has(obstacle.deal)
+      expect @waits_on(obstacle.deal, deal)
+      @check_clash(change, obstacle.clash)
+      @finish(deal)
+    }
+    :refused(change, refusal) => {
+      expect @expected(deal, change) == :refuse
+      if refusal is :clash(clash) { @check_clash(change, clash) }
+      @finish(deal)
+    }
+    :signed(_) => {
+      expect @steps[deal] == [Step.commit]
+      for name, draft in @drafts {
+        if draft.deal == deal { @signed[name] = draft.now }
+      }
+
+      @signed.retain((_, rights) => not rights.points.is_empty())
+      @finish(deal)
+    }
+    :skipped(_) | :already_signed | :aborted => {}
+  }
+}
+
+fn Referee.finish(edit self, deal: Text) {
+  @steps.swap_remove(deal)
+  @drafts.retain((_, draft) => draft.deal != deal)
+  @waiting.retain((waiter, blockers) => waiter != deal and not blockers.has(deal))
+}
+
+// Gives the engine a command, checks all that follows from it, and returns those events.
+fn Referee.play(edit self, edit engine: Engine, command: Command) -> List<Event> {
+  if command is :begin(deal) { @steps[deal] = [] }
+  if command is :step(deal, step) { @steps[deal].push(step) }
+  events = engine.execute(command)
+  for event in events {
+    if event is :deal(deal, news) { @check(deal, news) }
+  }
+
+  expect @steps.all((deal, left) => left.is_empty() or @waiting.has(deal))
+  expect Map.of(engine.register.licenses(), license => (license.name, rights_of(license)))
+    == @signed
+  for name, a in @signed {
+    expect @signed.all((other, b) => other == name or overlap(a, b).is_empty())
+  }
+
+  events
+}
+
+fn pick(edit rng: random.Rng, nodes: [Node]) -> List<Node> {
+  List.filled_by(1 + rng.below(2), _ => nodes[rng.below(nodes.size)])
+}
+
+fn some_block(edit rng: random.Rng) -> Block {
+  (a, b) = (Day(rng.below(day_count)), Day(rng.below(day_count)))
+  Block {
+    places: pick(edit rng, places),
+    uses: pick(edit rng, uses),
+    first_day: min(a, b),
+    last_day: max(a, b),
+  }
+}
+
+// `taken` are the names of the licenses that exist, so that most narrowings and ends find one.
+fn some_change(edit rng: random.Rng, taken: [Text]) -> Change {
+  block = some_block(edit rng)
+  exceptions = List.filled_by(rng.below(3), _ => some_block(edit rng))
+  fresh = "l{rng.below(40)}"
+  name = rng.choice(taken) else fresh
+  match rng.below(12) {
+    0 | 1 => :end(name)
+    2 => :narrow(name, Narrowing { exceptions })
+    3 => :narrow(name, Narrowing { places: block.places, last_day: block.last_day })
+    4 => :narrow(name, Narrowing { uses: block.uses, first_day: block.first_day })
+    else => :grant(License {
+      name: fresh,
+      picture: if rng.below(4) == 0 { "owl" } else { "fox" },
+      licensee: "Acme",
+      is_exclusive: rng.below(4) > 0,
+      scope: Scope { granted: block, exceptions },
+    })
+  }
+}
+
+// Plays up to four deals at a time under the referee's eye, and then commits all that are open.
+// Returns the engine, and all the events.
+pub fn play_random_deals(seed: u64, turns: Int) -> (Engine, List<Event>) {
+  var rng = random.new(seed), engine = Engine.new(), referee = Referee {}, events = List<Event>()
+  for added in branches { events += referee.play(edit engine, :branch(added)) }
+  for turn in 0..turns {
+    deals = referee.steps.keys()
+    deal = deals.get(rng.below(4)) else {
+      events += referee.play(edit engine, :begin("deal{turn}"))
+      continue
+    }
+
+    taken = referee.signed.keys() + referee.drafts.keys()
+    command: Command = match rng.below(12) {
+      0 => :abort(deal)
+      _ if referee.steps[deal].has(:commit) => continue
+      1 | 2 => :step(deal, :commit)
+      else => :step(deal, :change(some_change(edit rng, taken)))
+    }
+
+    events += referee.play(edit engine, command)
+  }
+
+  for deal in referee.steps.keys() {
+    if referee.steps.get(deal) is some(left) and not left.has(:commit) {
+      events += referee.play(edit engine, :step(deal, :commit))
+    }
+  }
+
+  expect engine.open_deals() == []
+  (engine, events)
+}
