@@ -1,7 +1,10 @@
 // The user's trees of territories and uses. They only grow, and a node never moves.
+//
+// Pictures are declared here too, as a tree with no branches. Otherwise a misspelled picture would
+// count as a new one, and its license would escape every check.
 import ./scope { Node, Right, Scope, covers, is_under, shared_right_among }
 
-pub type Kind = territory | use
+pub type Kind = territory | use | picture
 
 // Nodes to add, below `parent` or else at the top.
 pub data Branches { kind: Kind, names: List<Text>, parent: Text? = none }
@@ -20,7 +23,7 @@ TreeError is Shown {
 // By name, with each parent before its children.
 type Tree { nodes: Map<Text, Node> = Map(), parents: Set<Text> = Set() }
 
-pub type Trees { territories: Tree = Tree {}, uses: Tree = Tree {} }
+pub type Trees { territories: Tree = Tree {}, uses: Tree = Tree {}, pictures: Tree = Tree {} }
 
 pub fn Trees.new() -> Trees { Trees {} }
 
@@ -28,6 +31,7 @@ fn Trees.of_kind(self, kind: Kind) -> edit Tree {
   match kind {
     :territory => @territories
     :use => @uses
+    :picture => @pictures
   }
 }
 

@@ -5,6 +5,7 @@ const declared: List<Branches> = [
   Branches { kind: :territory, names: ["france", "spain"], parent: "europe" },
   Branches { kind: :use, names: ["print"] },
   Branches { kind: :use, names: ["books", "cards"], parent: "print" },
+  Branches { kind: :picture, names: ["fox", "owl"] },
 ]
 
 fn sample() -> Trees {
