@@ -13,6 +13,13 @@ pub data Right { place: Node, use: Node, day: Day }
 // Every use in some branches, in every place in some branches, on a span of days with both ends.
 pub data Block { places: List<Node>, uses: List<Node>, first_day: Day, last_day: Day }
 
+pub const everything = Block {
+  places: [[]],
+  uses: [[]],
+  first_day: time.Date { year: 0, month: 1, day: 1 }.day_number(),
+  last_day: time.Date { year: 9999, month: 12, day: 31 }.day_number(),
+}
+
 // The rights in `granted` that are in none of the exceptions.
 pub data Scope { granted: Block, exceptions: List<Block> = [] }
 
@@ -184,16 +191,20 @@ pub fn Scope.is_empty(self) -> Bool {
 pub fn Scope.narrowed(self, by: Narrowing) -> Scope? {
   claim if result is some(narrow) { is_within(narrow, self) }
 
-  places = by.places else @granted.places
-  uses = by.uses else @granted.uses
-  first_day = by.first_day else @granted.first_day
-  last_day = by.last_day else @granted.last_day
-  if not places.all(place => is_under(place, @granted.places)) { return none }
-  if not uses.all(use => is_under(use, @granted.uses)) { return none }
-  if first_day < @granted.first_day or last_day > @granted.last_day { return none }
+  granted = @granted.with_bounds(by)
+  if not granted.places.all(place => is_under(place, @granted.places)) { return none }
+  if not granted.uses.all(use => is_under(use, @granted.uses)) { return none }
+  if granted.first_day < @granted.first_day or granted.last_day > @granted.last_day { return none }
 
-  Scope {
-    granted: Block { places, uses, first_day, last_day },
-    exceptions: @exceptions + by.exceptions,
+  Scope { granted, exceptions: @exceptions + by.exceptions }
+}
+
+// Returns the block with whichever bounds are given in place of its own.
+pub fn Block.with_bounds(self, bounds: Narrowing) -> Block {
+  Block {
+    places: bounds.places else @places,
+    uses: bounds.uses else @uses,
+    first_day: bounds.first_day else @first_day,
+    last_day: bounds.last_day else @last_day,
   }
 }
