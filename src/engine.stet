@@ -68,6 +68,16 @@ pub fn Engine.execute(edit self, command: Command) -> List<Event> {
   replace(edit @events, [])
 }
 
+// Signs a saved deal again, under the same checks, and returns whether it passed them.
+pub fn Engine.restore(edit self, deal: Text, changes: [Change]) -> Bool {
+  for change in changes {
+    if @register.propose(deal, change) is not :accepted { return false }
+  }
+
+  _ = @register.sign(deal)
+  @signed_deals.add(deal)
+}
+
 fn Engine.begin(edit self, deal: Text) {
   if @open.has(deal) { fail Misuse.already_open(deal) }
   if @signed_deals.has(deal) {

@@ -1,0 +1,55 @@
+// Keeps the trees and the signed deals in a folder, as a write-ahead log. Each deal is one record,
+// so a crash keeps all of it or none. Unfinished deals are never written, so there's nothing to
+// undo.
+import bytes { Bytes }
+import io
+import server/wal
+import ./engine { Command, Engine, Event }
+import ./register { Change }
+import ./trees { Branches, Trees }
+
+const log_name = "deals"
+
+type Record = branches(Branches) | deal(name: Text, List<Change>)
+
+Record is Bytes { is_saved = true }
+
+pub unique type Store { pub readonly engine: Engine, log: wal.BlockingLog, lock: io.Lock }
+
+// Makes the store if there's none. Runs take turns, so this waits for any other that has it open.
+pub fn Store.open(folder: Path) -> Store {
+  io.make_folders(folder)
+  lock = io.lock("{folder}/")
+  var engine = Engine.new()
+  log = wal.open_blocking(folder, log_name, saved => replay(edit engine, saved))
+  Store { engine, log, lock }
+}
+
+fn replay(edit engine: Engine, saved: [u8]) -> Bool {
+  record = bytes.try_decode<Record>(saved) else return false
+  match record {
+    :branches(branches) => {
+      _ = engine.execute(:branch(branches)) catch _ { return false }
+      true
+    }
+    :deal(name, changes) => engine.restore(name, changes)
+  }
+}
+
+// Carries out the command, and passes each event to `tell` once what it reports is on the disk.
+//
+// If a save or `tell` fails, the engine is ahead of the disk, so the store mustn't be used again.
+pub fn Store.execute<E>(edit self, command: Command, tell: fn(Event, Trees) fails E) {
+  for event in @engine.execute(command) {
+    if record_of(event) is some(record) { @log.append(bytes.encode(record)) }
+    tell(event, @engine.trees)
+  }
+}
+
+fn record_of(event: Event) -> Record? {
+  match event {
+    :grew(branches) => :branches(branches)
+    :deal(name, :signed(changes)) => :deal(name, changes)
+    :deal(_, _) => none
+  }
+}
