@@ -6,12 +6,15 @@ import system
 import ./engine { Misuse }
 import ./report
 import ./script { SyntaxError }
-import ./store { Store }
+import ./store { Store, snapshot }
 import ./trees { TreeError }
 
 // Keeps artwork licenses in the folder STORE, and never lets exclusive rights overlap.
 type Task =
   | run(store: cli.File, script: cli.File?)  // run a script of deals, or standard input
+  | list(store: cli.File)                    // print the signed licenses
+  | deals(store: cli.File)                   // print the signed deals' names, oldest first
+  | trees(store: cli.File)                   // print the territories, uses and pictures
 
 Task is cli.Cli
 
@@ -38,9 +41,15 @@ fn stop(exit_code: u8, message: Str) -> u8 {
 }
 
 fn perform(task: Task, edit line_number: Int) -> u8 {
-  match task {
-    :run(folder, file) => run(folder.path(), file?.path(), edit line_number)
+  lines = match task {
+    :run(folder, file) => return run(folder.path(), file?.path(), edit line_number)
+    :list(folder) => snapshot(folder.path()).register.licenses().map(report.license_text)
+    :deals(folder) => snapshot(folder.path()).signed_deals.keys()
+    :trees(folder) => snapshot(folder.path()).trees.branches().map(report.branches_text)
   }
+
+  io.with_stdout(add => for line in lines { add("{line}\n") })
+  0
 }
 
 fn run(folder: Path, file: Path?, edit line_number: Int) -> u8 {

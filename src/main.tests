@@ -1,5 +1,5 @@
 // These tests run the real main on a simulated machine.
-import server/scenarios { CommandResult, run_command }
+import server/scenarios { CommandResult, becomes_true, run_command, start_command }
 
 const example: [u8] = embed "../examples/fox.rights"
 
@@ -48,6 +48,13 @@ test "the example script" with scenarios {
       retry: signed
 
       """
+    expect run_command("deals fresh") == CommandResult { stdout: "agent\nbuyback\nretry\n" }
+    expect run_command("list fresh").stdout.lines() == [
+      "exclusive acme of fox to 'Acme Press' in europe for print from 2027-01-01 through 2029-12-31"
+        + " except in france for cards except in germany from 2027-06-01",
+      "nonexclusive berlin of fox to Kartenhaus in germany for cards"
+        + " from 2027-06-01 through 2028-05-31",
+    ]
   })
 }
 
@@ -102,7 +109,43 @@ test "a file that can't be used" with scenarios {
   with_store(() => {
     expect run_command("run s nothing")
       == CommandResult { exit_code: 3, stderr: "rights: nothing: no such file or folder\n" }
+    expect run_command("list nothing")
+      == CommandResult { exit_code: 3, stderr: "rights: there is no store in that folder\n" }
     expect run_command("run example")
       == CommandResult { exit_code: 3, stderr: "rights: example: it isn't a folder\n" }
+  })
+}
+
+test "the trees and the licenses are printed as a script would write them" with scenarios {
+  license = `nonexclusive a of owl to 'Zoë'\''s #1' in japan, europe for books`
+    + " from 0000-01-01 through 9999-12-31 except in spain, japan through 2027-01-01"
+  with_store(() => {
+    expect run_command("trees s") == CommandResult { stdout: declarations }
+    expect run_lines(whole_deal("ann", "grant {license}")).exit_code == 0
+    expect run_command("list s") == CommandResult { stdout: "{license}\n" }
+  })
+}
+
+test "while a run is open, a listing shows just what's signed, and another run waits"
+    with scenarios {
+  with_store(() => {
+    first = start_command("run s")
+    first.type_text("ann: begin\nann: grant {terms("a", "europe")}\n")
+    expect becomes_true(1s, () => first.stdout() == "ann: accepted grant a\n")
+    expect run_command("list s") == CommandResult {}
+
+    second = start_command(
+      "run s",
+      piped_input: whole_deal("bob", "grant {terms("b", "spain")}").join("\n"),
+    )
+    expect second.wait_for_exit(5s) is none
+
+    first.type_text("ann: commit\n")
+    expect becomes_true(1s, () => first.stdout().ends_with("ann: signed\n"))
+    expect run_command("list s").stdout == "{terms("a", "europe")}\n"
+
+    first.signal(:kill)
+    expect second.wait_for_exit(5s) == 1
+    expect second.stdout().starts_with("bob: refused: b clashes with a over fox for books in spain")
   })
 }

@@ -1,10 +1,11 @@
-// Puts the engine's decisions into words.
+// Puts the engine's decisions into words, and writes what's saved as a script would.
+import shlex
 import time
 import ./engine { News, Step }
-import ./license { Clash }
+import ./license { Clash, License }
 import ./register { Change, Obstacle, Refusal }
-import ./scope { Day }
-import ./trees { Trees }
+import ./scope { Block, Day, Node, everything }
+import ./trees { Branches, Trees }
 
 // Returns one line, or for a wait, one for each deal that's waited for.
 pub fn news_lines(deal: Str, news: News, trees: Trees) -> Text {
@@ -65,3 +66,30 @@ fn clash_text(name: Str, clash: Clash, trees: Trees) -> Text {
 }
 
 fn day_text(day: Day) -> Text { "{time.Date.from_day_number(day)}" }
+
+pub fn branches_text(branches: Branches) -> Text {
+  names = "{branches.kind.name} {branches.names.join(", ")}"
+  if branches.parent is some(parent) { "{names} under {parent}" } else { names }
+}
+
+// Returns the words that would follow `grant` to make this license as it is now.
+pub fn license_text(license: License) -> Text {
+  kind = if license.is_exclusive { "exclusive" } else { "nonexclusive" }
+  granted = license.scope.granted
+  var text = "{kind} {license.name} of {license.picture} to {shlex.quote(license.licensee)}"
+  text.add(" in {names_of(granted.places)} for {names_of(granted.uses)}")
+  text.add(" from {day_text(granted.first_day)} through {day_text(granted.last_day)}")
+  for exception in license.scope.exceptions { text.add(exception_text(exception)) }
+  text
+}
+
+fn exception_text(hole: Block) -> Text {
+  var text = " except"
+  if hole.places != everything.places { text.add(" in {names_of(hole.places)}") }
+  if hole.uses != everything.uses { text.add(" for {names_of(hole.uses)}") }
+  if hole.first_day != everything.first_day { text.add(" from {day_text(hole.first_day)}") }
+  if hole.last_day != everything.last_day { text.add(" through {day_text(hole.last_day)}") }
+  text
+}
+
+fn names_of(nodes: [Node]) -> Text { nodes.map(node => node[node.size - 1]).join(", ") }

@@ -2,6 +2,7 @@
 // so a crash keeps all of it or none. Unfinished deals are never written, so there's nothing to
 // undo.
 import bytes { Bytes }
+import error
 import io
 import server/wal
 import ./engine { Command, Engine, Event }
@@ -23,6 +24,22 @@ pub fn Store.open(folder: Path) -> Store {
   var engine = Engine.new()
   log = wal.open_blocking(folder, log_name, saved => replay(edit engine, saved))
   Store { engine, log, lock }
+}
+
+// Returns what's signed now. It changes no file, and doesn't wait for a run that has the store
+// open.
+pub fn snapshot(folder: Path) -> Engine {
+  loop {
+    var engine = Engine.new()
+
+    wal.read(folder, log_name, saved => replay(edit engine, saved)) catch e {
+      if e.cause is :busy { continue }  // A run rewrote the log while it was being read.
+      if e.cause is :missing { fail error.other("there is no store in that folder") }
+      fail e
+    }
+
+    return engine
+  }
 }
 
 fn replay(edit engine: Engine, saved: [u8]) -> Bool {
