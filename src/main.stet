@@ -58,11 +58,11 @@ fn run(folder: Path, file: Path?, edit line_number: Int) -> u8 {
   input.each_line(line => {
     line_number += 1
     command = script.parse_line(line, store.engine.trees) else return
-    store.execute(command, (event, trees) => {
-      :deal(deal, news) = event else return
+    for event in store.execute(command) {
+      :deal(deal, news) = event else continue
       if news is :refused(_, _) | :would_deadlock(_, _) | :already_signed { any_refused = true }
-      io.write_stdout(report.news_lines(deal, news, trees))
-    })
+      io.write_stdout(report.news_lines(deal, news, store.engine.trees))
+    }
   })
 
   // These all end together. The script may have been cut short, so none gets another's rights.

@@ -1,5 +1,8 @@
 // These tests run the real main on a simulated machine.
-import server/scenarios { CommandResult, becomes_true, run_command, start_command }
+import server/scenarios {
+  CommandResult, becomes_true, check_all_or_nothing, check_concurrent, main_host, run_command,
+  start_command,
+}
 
 const example: [u8] = embed "../examples/fox.rights"
 
@@ -148,4 +151,66 @@ test "while a run is open, a listing shows just what's signed, and another run w
     expect second.wait_for_exit(5s) == 1
     expect second.stdout().starts_with("bob: refused: b clashes with a over fox for books in spain")
   })
+}
+
+// Moves Europe from one license to two others, and licenses another picture as well.
+fn exchange() -> List<Text> {
+  [
+    "swap: begin",
+    "swap: end a",
+    "swap: grant {terms("b", "france")}",
+    "swap: grant {terms("c", "spain")}",
+    "swap: grant {terms("d", "japan", "owl")}",
+    "swap: commit",
+  ]
+}
+
+test "through a kill, a power cut or a failing disk, a deal is signed whole or not at all"
+    with scenarios {
+  set_time_limit(120s)
+  with_store(() => {
+    expect run_lines(whole_deal("ann", "grant {terms("a", "europe")}")).exit_code == 0
+    check_all_or_nothing("run s", input: exchange().join("\n"), reads: ["list s", "deals s"])
+  })
+}
+
+test "whatever fails, each deal that was reported as signed is still there" with scenarios {
+  set_time_limit(120s)
+  script = whole_deal("ann", "grant {terms("a", "europe")}") + exchange()
+  with_store(() => {
+    var reported = ""
+    simulate(() => { reported = run_lines(script).stdout })
+    main_host().power_loss()
+
+    deals = run_command("deals s")
+    expect deals.exit_code == 0
+    for deal in ["ann", "swap"] {
+      if reported.contains("{deal}: signed") { expect deals.stdout.lines().has(deal) }
+    }
+  })
+}
+
+test "a deal that can't be saved isn't reported as signed" with scenarios {
+  with_store(() => {
+    process = start_command("run s")
+    process.type_text("ann: begin\nann: grant {terms("a", "europe")}\n")
+    expect becomes_true(1s, () => process.stdout() == "ann: accepted grant a\n")
+    main_host().set_disk_fault(each(:error, :full))
+    process.type_text("ann: commit\n")
+    expect process.wait_for_exit(5s) == 3
+    expect process.stdout() == "ann: accepted grant a\n"
+    expect process.stderr().contains("rights: a write to the store failed: ")
+  })
+}
+
+test "two runs at once can't both sign the same rights" with scenarios {
+  with_store(
+    () => check_concurrent(
+      "run s",
+      each("run s", "list s"),
+      reads: ["list s", "deals s"],
+      first_input: whole_deal("ann", "grant {terms("a", "europe")}").join("\n"),
+      second_input: whole_deal("bob", "grant {terms("b", "spain")}").join("\n"),
+    )
+  )
 }

@@ -7,7 +7,7 @@ import io
 import server/wal
 import ./engine { Command, Engine, Event }
 import ./register { Change }
-import ./trees { Branches, Trees }
+import ./trees { Branches }
 
 const log_name = "deals"
 
@@ -53,17 +53,32 @@ fn replay(edit engine: Engine, saved: [u8]) -> Bool {
   }
 }
 
-// Carries out the command, and passes each event to `tell` once what it reports is on the disk.
+// Carries out the command, and returns its events once all that they report is on the disk.
 //
-// If a save or `tell` fails, the engine is ahead of the disk, so the store mustn't be used again.
-pub fn Store.execute<E>(edit self, command: Command, tell: fn(Event, Trees) fails E) {
-  for event in @engine.execute(command) {
-    if record_of(event) is some(record) { @log.append(bytes.encode(record)) }
-    tell(event, @engine.trees)
+// If a save fails, the engine is ahead of the disk, so the store mustn't be used again.
+pub fn Store.execute(edit self, command: Command) -> List<Event> {
+  claim if succeeds {
+    every event in result {
+      if record_of(event) is some(record) {
+        wal.BlockingLog.append(record: bytes.encode(record)) returned _
+      }
+    }
   }
+
+  events = @engine.execute(command)
+  for event in events {
+    record = record_of(event) else continue
+    @log.append(bytes.encode(record)) catch e {
+      fail error.other("a write to the store failed: {e.detail()}")
+    }
+  }
+
+  events
 }
 
 fn record_of(event: Event) -> Record? {
+  claim if event is :deal(name, :signed(changes)) { result == :deal(name, changes) }
+
   match event {
     :grew(branches) => :branches(branches)
     :deal(name, :signed(changes)) => :deal(name, changes)
