@@ -1,7 +1,7 @@
 // These tests run the real main on a simulated machine.
 import server/scenarios {
-  CommandResult, becomes_true, check_all_or_nothing, check_concurrent, main_host, run_command,
-  start_command,
+  CommandResult, becomes_true, check_all_or_nothing, check_concurrent, main_host, read_file_bytes,
+  run_command, start_command, write_file,
 }
 
 const example: [u8] = embed "../examples/fox.rights"
@@ -213,4 +213,19 @@ test "two runs at once can't both sign the same rights" with scenarios {
       second_input: whole_deal("bob", "grant {terms("b", "spain")}").join("\n"),
     )
   )
+}
+
+test "a damaged log is refused, and isn't read as having fewer licenses" with scenarios {
+  with_store(() => {
+    expect run_lines(
+      whole_deal("first-deal", "grant {terms("a", "europe")}") + exchange()
+    ).exit_code == 0
+    var log = read_file_bytes("s/deals.0") else panic("the store has a log")
+    at = log.find_bytes("first-deal") else panic("the log names the deal")
+    log[at] = 'F'
+    write_file("s/deals.0", log)
+
+    result = run_command(each("list s", "run s"))
+    expect result.exit_code == 3 and result.stdout == "" and result.stderr.contains("damaged")
+  })
 }
