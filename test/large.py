@@ -1,0 +1,57 @@
+#!/usr/bin/env python3
+"""Runs the built program on far more licenses and deals than one illustrator has."""
+import datetime
+import os
+import subprocess
+
+PROGRAM = os.environ["PROGRAM"]
+PICTURES = 1000
+DECLARATIONS = [
+    "territory world",
+    "territory " + ",".join(f"country{n}" for n in range(250)) + " under world",
+    "use print",
+    "picture " + ",".join(f"p{n}" for n in range(PICTURES)),
+]
+
+
+def grant(deal, name, picture, day):
+    date = datetime.date(2027, 1, 1) + datetime.timedelta(day)
+    terms = f"to Acme in world for print from {date} through {date}"
+    return f"{deal}: grant exclusive {name} of p{picture} {terms}"
+
+
+def run(store, lines, exit_code):
+    script = "\n".join(DECLARATIONS + lines)
+    result = subprocess.run([PROGRAM, "run", store], input=script, capture_output=True, text=True)
+    assert result.returncode == exit_code, result.stderr
+    return result.stdout.splitlines()
+
+
+def license_count(store):
+    return len(subprocess.check_output([PROGRAM, "list", store]).splitlines())
+
+
+# One deal of 100,000 licenses, of which a later run still knows the last.
+grants = [grant("big", f"l{n}", n % PICTURES, n // PICTURES) for n in range(100_000)]
+run("wide", ["big: begin", *grants, "big: commit"], 0)
+assert license_count("wide") == 100_000
+assert run("wide", ["late: begin", grant("late", "x", 999, 99)], 1) == [
+    "late: refused: x clashes with l99999 over p999 for print in country0 on 2027-04-10"
+]
+
+# 10,000 licenses on one picture.
+run("deep", ["big: begin", *(grant("big", f"l{n}", 0, n) for n in range(10_000)), "big: commit"], 0)
+assert license_count("deep") == 10_000
+
+# A circle of 2,000 deals. The one that closes it is refused, and then every second one is signed.
+size = 2000
+lines = []
+for n in range(size):
+    lines += [f"d{n}: begin", grant(f"d{n}", f"own{n}", 0, n)]
+for n in [*range(1, size), 0]:
+    lines += [grant(f"d{n}", f"next{n}", 0, (n - 1) % size), f"d{n}: commit"]
+output = run("circle", lines, 1)
+assert [line.split(":")[0] for line in output if line.endswith("would deadlock")] == ["d0"]
+assert [line for line in output if line.endswith(": signed")] == [
+    f"d{n}: signed" for n in range(1, size, 2)
+]
