@@ -14,6 +14,9 @@ The spec is a short brief. These are the choices that the owner may want to over
 4. **What if a step clashes with a signed license that an unfinished deal is narrowing?** If it
    needs any right that the license keeps, it's refused at once. It waits only if all that it needs
    is being given up.
+5. **What does a refusal name when no rights clash?** Just the license. That's so for a name that's
+   taken or unknown, a narrowing that widens or leaves nothing, and a deadlock between deals that
+   change the same license.
 
 ## Rules that must always hold
 1. No signed exclusive license shares a picture, place, use and day with another signed license.
@@ -24,3 +27,29 @@ The spec is a short brief. These are the choices that the owner may want to over
    a use and a day that both licenses really cover.
 5. A deal is signed whole or not at all, and one that isn't signed changes nothing.
 6. Once a deal is reported as signed, it survives a kill or a power cut.
+
+## Other rules
+- A deal holds all that it has granted or given up until it finishes, even rights that it granted
+  and then took back. It may grant again what it's giving up, under a new license name.
+- One deal at a time may change a license, and others wait for it.
+- A license's name is unique across all pictures, and is free again once its end is signed.
+- A refused or aborted deal's name can begin a new deal.
+- A waiting step holds nothing, so a later deal can take rights that it wants. It's tried again
+  each time that a deal it waits for finishes, and may then wait again or be refused.
+- Of the steps that can go on, the earliest in the script goes first.
+- In a deadlock, the deal that's refused is the one whose wait would close the circle.
+- `abort` takes effect at once, even if the deal is waiting with a `commit` in its queue.
+- When a script ends, all of its open deals are dropped together, and none that was waiting is signed.
+- A mistake in a line stops the run and drops the open deals. That includes an undeclared name, and
+  a step for a deal that isn't open. What was already signed stays.
+- Declarations belong to no deal, and are saved at once. One can be repeated, but nothing can be
+  moved or removed.
+- A clash names a place and a use that have no listed parts, if the two licenses share any such.
+  Otherwise it says, for example, "the rest of europe".
+- Names are case-sensitive, and consist of letters, digits, `-`, `_`, `.`, `/` and characters outside
+  ASCII. A licensee can be any printable text.
+- Days run from 0000-01-01 through 9999-12-31, which is how to write "forever". The clock plays no
+  part: past days can be licensed, and `end` removes a license with its past days. To stop one after
+  a day, narrow it `through` that day.
+- A listing that's made during a commit, or after a run was killed in one, may show that deal before
+  it's safe from a power cut.

@@ -1,4 +1,100 @@
 # rights
 
-A transactional store of artwork licenses that never grants overlapping exclusive rights. SPEC.md
-has the brief, and NOTES.md the rules.
+A transactional store of artwork licenses. Several deals can be in draft at once, and none can be
+signed with rights that overlap an exclusive license. Each step of a deal is accepted, waits for
+another deal, or is refused with a place, a use and a day that clash. Signed deals survive a kill or
+a power cut.
+
+    stet build -o tmp/rights
+    tmp/rights run tmp/store examples/fox.rights
+
+```text
+agent: accepted grant acme
+mine: accepted grant paris
+mine: waits for agent: berlin clashes with acme over fox for cards in germany on 2027-06-01
+agent: signed
+mine: refused: berlin clashes with acme over fox for cards in germany on 2027-06-01
+mine: skipped commit
+buyback: accepted narrow acme
+retry: waits for buyback: berlin clashes with acme over fox for cards in germany on 2027-06-01
+buyback: signed
+retry: accepted grant berlin
+retry: signed
+```
+
+| Command | What it does |
+|-|-|
+| `rights run STORE [SCRIPT]` | Runs a script, or standard input as it arrives. Makes the folder STORE if it's missing |
+| `rights list STORE` | Prints the signed licenses |
+| `rights deals STORE` | Prints the names of the signed deals, oldest first |
+| `rights trees STORE` | Prints the territories, uses and pictures |
+
+The exit code is 1 if a deal was refused or left unfinished, 2 for a mistake in the script or the
+command line, and 3 if a file can't be used. Runs on one store take turns. The other commands never
+wait.
+
+## Scripts
+A script interleaves the steps of any number of deals, one to a line. Words are quoted as in a
+shell, and `#` begins a comment.
+
+```text
+territory NAMES [under PARENT]
+use NAMES [under PARENT]
+picture NAMES
+
+DEAL: begin
+DEAL: grant exclusive|nonexclusive LICENSE of PICTURE to LICENSEE BOUNDS [except BOUNDS]...
+DEAL: narrow LICENSE [BOUNDS] [except BOUNDS]...
+DEAL: end LICENSE
+DEAL: commit
+DEAL: abort
+```
+
+NAMES have commas between them. BOUNDS are `in TERRITORIES`, `for USES`, `from 2027-01-01` and
+`through 2027-12-31`, in any order. A territory or a use takes in all that's under it, and a span
+includes both of its days.
+
+- A grant needs all four bounds.
+- An exception takes out what matches all of its bounds. So `except in france for cards` takes out
+  only French cards, and `except in france except for cards` takes out all of both.
+- `narrow` moves the bounds that it gives inward, and adds its exceptions to the earlier ones.
+- While a step waits, the script goes on, and that deal's later steps queue behind it.
+- A refusal ends the whole deal, and its other steps are skipped.
+- After a kill or a failed write, `rights deals` says what was signed. The script can be run again,
+  since a deal that has a signed deal's name is refused.
+
+NOTES.md has the finer rules, and the open questions.
+
+## How it works
+Declarations and signed deals go in a write-ahead log, `deals.0` and `deals.1`, with one synced
+record for each deal. Drafts are only in memory. Opening the store replays the log through the same
+checks as a new deal, so a log that would make rights overlap is refused. So is a damaged one. Only
+the last record is dropped instead, if it looks like a write that a crash cut short.
+
+In src/, `scope` intersects rights, `picture` holds them for deals, `register` covers all pictures,
+`waits` finds deadlocks, `engine` schedules the steps and `store` saves them.
+
+The log keeps the whole history, and a grant is compared with the other licenses on its picture. A
+store of 100,000 licenses on 1,000 pictures opens in about half a second, and one of 20,000 on a
+single picture in about two.
+
+## What's proved
+- No signed exclusive license shares a picture, place, use and day with another. That covers places
+  and uses that are added to the trees later.
+- Among a picture's licenses, a grant is refused exactly when it clashes with its own deal's, or
+  with rights that are signed and aren't being given up. Otherwise it has to wait exactly when it
+  clashes with rights that other unfinished deals hold, and it names just those deals.
+- Both licenses really cover the place, use and day of each clash that's found.
+- A deal that narrows or ends a license still holds all of its rights, until it's signed or dropped.
+  Narrowing never adds a right.
+- Proposing a step or dropping a deal changes no signed license.
+- The waits that are recorded never form a circle.
+- The store returns a deal as signed only after the log has accepted its record.
+
+## What's only tested
+- The code that joins those parts: scheduling and waking deals, license names, signing a deal on
+  all of its pictures, that a narrowing leaves just what it should, and that a deal is refused for
+  deadlock only if there is one. A plain model checks each decision on random concurrent deals.
+- That the log replays to the same licenses, and that deals are kept whole through simulated kills,
+  power cuts and disk faults, real kills, and two runs at once.
+- Reading scripts, and the wording of what's printed.
