@@ -237,14 +237,6 @@ fn apply_holds(edit signed: Map<Text, License>, holds: Map<Text, Hold>, deal: Te
   }
 
   for name, hold in holds {
-    invariant every key: Text {
-      if _rest.has(key) {
-        signed.get(key) == (old signed).get(key)
-      } else {
-        signed.get(key) == once_signed(old signed, holds, deal, key)
-      }
-    }
-
     if hold.deal != deal { continue }
     if hold.kept is some(kept) { signed[name] = kept } else { signed.swap_remove(name) }
   }

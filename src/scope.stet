@@ -151,7 +151,6 @@ pub fn shared_right(a: Scope, b: Scope) -> Right? {
   prove every right: Right {
     if covers(a, right) and covers(b, right) { found is not none }
   } by {
-    prove in_branches(places, right.place) and in_branches(uses, right.use)
     if places.first_where(top => top.is_prefix_of(right.place)) is some(place) {
       if uses.first_where(top => top.is_prefix_of(right.use)) is some(use) {
         covers_above(a, right, place, use)

@@ -47,6 +47,8 @@ pub fn Waits.add(edit self, deal: Text, blockers: [Text]) {
   prove every group: List<Text> { not is_deadlocked(@blockers, group) } by {
     // Any part of a deadlock that the blockers lead to would be a deadlock without the new wait.
     prove not is_deadlocked(before, group.filter(member => seen.has(member)))
+
+    // So the group has no such part. Then it can't include this deal, and nothing in it is new.
     prove not is_deadlocked(before, group)
   }
 }
@@ -80,7 +82,6 @@ fn Waits.leads_to(self, start: Text, target: Text, edit seen: Set<Text>) -> Bool
 
 // Ends the finished deal's own wait and every wait for it, and returns the deals that this wakes.
 pub fn Waits.finish(edit self, finished: Text) -> List<Text> {
-  spec before = @blockers
   @blockers.swap_remove(finished)
   woken =
     @blockers.filter_map((deal, awaited) => if awaited.has(finished) { copy deal } else { none })
