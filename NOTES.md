@@ -27,6 +27,8 @@ The spec is a short brief. These are the choices that the owner may want to over
    a use and a day that both licenses really cover.
 5. A deal is signed whole or not at all, and one that isn't signed changes nothing.
 6. Once a deal is reported as signed, it survives a kill or a power cut.
+7. A store whose log has lost a record that its tally counts is refused, and a crash never makes a
+   sound store look like that.
 
 ## Other rules
 - A deal holds all that it has granted or given up until it finishes, even rights that it granted

@@ -68,8 +68,7 @@ NOTES.md has the finer rules, and the open questions.
 ## How it works
 Declarations and signed deals go in a write-ahead log, `deals.0` and `deals.1`, with one synced
 record for each deal. Drafts are only in memory. Opening the store replays the log through the same
-checks as a new deal, so a log that would make rights overlap is refused. So is a damaged one. Only
-the last record is dropped instead, if it looks like a write that a crash cut short.
+checks as a new deal, so a log that would make rights overlap is refused.
 
 In src/, `scope` intersects rights, `picture` holds them for deals, `register` covers all pictures,
 `waits` finds deadlocks, `engine` schedules the steps and `store` saves them.
@@ -77,6 +76,19 @@ In src/, `scope` intersects rights, `picture` holds them for deals, `register` c
 The log keeps the whole history, and a grant is compared with the other licenses on its picture. A
 store of 100,000 licenses on 1,000 pictures opens in about half a second, and one of 20,000 on a
 single picture in about two.
+
+## Damage
+Each record has a checksum, and the size of the file `tally` says how many records the log must
+have. Every command refuses a store in which one of those is changed or missing, as in a log that
+was cut short. It exits with 3 and leaves the log as it is, so restore the whole folder from a
+backup. If there's none and the log has only lost its end, emptying `tally` accepts that loss.
+
+These aren't noticed:
+- A folder that's put back, whole, to an earlier state.
+- A log that has lost its end, if `tally` was cut short or lost too.
+- Damage to the last records, if a crash kept them out of the tally and there's been no run since.
+  They look like a write that the crash cut short, and are dropped. After a power cut, that can
+  include deals that were reported as signed, since the tally isn't synced.
 
 ## What's proved
 - No signed exclusive license shares a picture, place, use and day with another. That covers places

@@ -1,7 +1,7 @@
 // These tests run the real main on a simulated machine.
 import server/scenarios {
   CommandResult, becomes_true, check_all_or_nothing, check_concurrent, main_host, read_file_bytes,
-  run_command, start_command, write_file,
+  remove_file, run_command, start_command, write_file,
 }
 
 const example: [u8] = embed "../examples/fox.rights"
@@ -227,5 +227,59 @@ test "a damaged log is refused, and isn't read as having fewer licenses" with sc
 
     result = run_command(each("list s", "run s"))
     expect result.exit_code == 3 and result.stdout == "" and result.stderr.contains("damaged")
+  })
+}
+
+// Runs a test's commands on a machine whose store `s` has the example's nine records.
+fn with_example_store(scene: fn(List<u8>)) {
+  scenarios.run(main, autostart: false, () => {
+    expect run_command("run s", input: example).exit_code == 1
+    scene(read_file_bytes("s/deals.0") else panic("the store has a log"))
+  })
+}
+
+fn lost_records(found: Int) -> CommandResult {
+  stderr = "rights: the store is damaged: its log has only {found} of its 9 records\n"
+  CommandResult { exit_code: 3, stderr }
+}
+
+test "a log that has lost its end is refused, and is left as it is" with scenarios {
+  german_books =
+    "exclusive b of fox to Rival in germany for books" + " from 2027-01-01 through 2027-01-31"
+  with_example_store(log => {
+    cut = log[..300]
+    damaged = each(copy cut, cut + List.filled(log.size - cut.size, u8(0)))
+    write_file("s/deals.0", damaged)
+
+    expect run_command(each("deals s", "list s", "trees s")) == lost_records(6)
+    expect run_lines(whole_deal("rival", "grant {german_books}")) == lost_records(6)
+    expect read_file_bytes("s/deals.0") == damaged
+  })
+}
+
+test "a store that has lost its whole log isn't taken for a new one" with scenarios {
+  with_example_store(_ => {
+    for file in ["s/deals.0", "s/deals.1"] { remove_file(file) }
+    expect run_command(each("deals s", "run s")) == lost_records(0)
+  })
+}
+
+test "emptying the tally accepts the loss" with scenarios {
+  with_example_store(log => {
+    write_file("s/deals.0", log[..log.find_bytes("retry") else panic("the log names the deal")])
+    expect run_command("deals s") == lost_records(8)
+
+    write_file("s/tally", "")
+    expect run_command("run s").exit_code == 0
+    expect run_command("deals s") == CommandResult { stdout: "agent\nbuyback\n" }
+  })
+}
+
+test "a run brings a tally that a crash left behind up to date" with scenarios {
+  with_example_store(log => {
+    write_file("s/tally", [0, 0])
+    expect run_command("run s") == CommandResult {}
+    write_file("s/deals.0", log[..300])
+    expect run_command("deals s") == lost_records(6)
   })
 }

@@ -7,6 +7,7 @@ import io
 import server/wal
 import ./engine { Command, Engine, Event }
 import ./register { Change }
+import ./tally { Tally, check_none_lost, records_due }
 import ./trees { Branches }
 
 const log_name = "deals"
@@ -15,31 +16,66 @@ type Record = branches(Branches) | deal(name: Text, List<Change>)
 
 Record is Bytes { is_saved = true }
 
-pub unique type Store { pub readonly engine: Engine, log: wal.BlockingLog, lock: io.Lock }
+pub unique type Store {
+  pub readonly engine: Engine,
+  log: wal.BlockingLog,
+  record_count: Int,
+  tally: Tally,
+  lock: io.Lock,
+}
 
 // Makes the store if there's none. Runs take turns, so this waits for any other that has it open.
 pub fn Store.open(folder: Path) -> Store {
   io.make_folders(folder)
   lock = io.lock("{folder}/")
-  var engine = Engine.new()
-  log = wal.open_blocking(folder, log_name, saved => replay(edit engine, saved))
-  Store { engine, log, lock }
+
+  // Opening the log cuts off what it can't read, so look first, and leave a damaged one as it is.
+  check_none_lost(records_in_log(folder), records_due(folder))
+
+  var history = History {}
+  log = wal.open_blocking(folder, log_name, saved => history.add(saved))
+  History { engine, record_count } = take history
+  tally = Tally.open(folder)
+  if log.is_ok() { tally.raise_to(record_count) }
+  Store { engine, log, record_count, tally, lock }
+}
+
+fn records_in_log(folder: Path) -> Int {
+  var count = 0
+  wal.read(folder, log_name, _ => {
+    count += 1
+    true
+  }) catch error.Error { cause: :missing, .. } {
+    return 0
+  }
+
+  count
 }
 
 // Returns what's signed now. It changes no file, and doesn't wait for a run that has the store
 // open.
 pub fn snapshot(folder: Path) -> Engine {
+  due = records_due(folder)
   loop {
-    var engine = Engine.new()
+    var history = History {}
 
-    wal.read(folder, log_name, saved => replay(edit engine, saved)) catch e {
+    wal.read(folder, log_name, saved => history.add(saved)) catch e {
       if e.cause is :busy { continue }  // A run rewrote the log while it was being read.
-      if e.cause is :missing { fail error.other("there is no store in that folder") }
-      fail e
+      if e.cause is not :missing { fail e }
+      if due == 0 { fail error.other("there is no store in that folder") }
     }
 
-    return engine
+    check_none_lost(history.record_count, due)
+    return history.engine
   }
+}
+
+// What the records that have been read so far add up to.
+data History { engine: Engine = Engine.new(), record_count: Int = 0 }
+
+fn History.add(edit self, saved: [u8]) -> Bool {
+  @record_count += 1
+  replay(edit @engine, saved)
 }
 
 fn replay(edit engine: Engine, saved: [u8]) -> Bool {
@@ -67,13 +103,22 @@ pub fn Store.execute(edit self, command: Command) -> List<Event> {
 
   events = @engine.execute(command)
   for event in events {
-    record = record_of(event) else continue
-    @log.append(bytes.encode(record)) catch e {
-      fail error.other("a write to the store failed: {e.detail()}")
-    }
+    if record_of(event) is some(record) { @save(record) }
   }
 
   events
+}
+
+fn Store.save(edit self, record: Record) {
+  // Otherwise a crash could make a sound log look as if it had lost a record.
+  claim before Tally.raise_to(_, _) { wal.BlockingLog.append returned _ }
+
+  @log.append(bytes.encode(record)) catch e {
+    fail error.other("a write to the store failed: {e.detail()}")
+  }
+
+  @record_count += 1
+  @tally.raise_to(@record_count)
 }
 
 fn record_of(event: Event) -> Record? {
