@@ -81,11 +81,14 @@ single picture in about two.
 Each record has a checksum, and the size of the file `tally` says how many records the log must
 have. Every command refuses a store in which one of those is changed or missing, as in a log that
 was cut short. It exits with 3 and leaves the log as it is, so restore the whole folder from a
-backup. If there's none and the log has only lost its end, emptying `tally` accepts that loss.
+backup. A store that has lost its `tally` is refused too. If there's no backup and the log has only
+lost its end, an empty `tally` accepts that loss.
 
 These aren't noticed:
 - A folder that's put back, whole, to an earlier state.
-- A log that has lost its end, if `tally` was cut short or lost too.
+- A log that has lost its end, if `tally` was cut short too.
+- A log that has lost its end, and has neither a `tally` nor its record that one was made. That's
+  the first record, except in a store from before there were tallies, which gets both at its next run.
 - Damage to the last records, if a crash kept them out of the tally and there's been no run since.
   They look like a write that the crash cut short, and are dropped. After a power cut, that can
   include deals that were reported as signed, since the tally isn't synced.

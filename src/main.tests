@@ -230,7 +230,7 @@ test "a damaged log is refused, and isn't read as having fewer licenses" with sc
   })
 }
 
-// Runs a test's commands on a machine whose store `s` has the example's nine records.
+// Runs a test's commands on a machine whose store `s` has the example's ten records.
 fn with_example_store(scene: fn(List<u8>)) {
   scenarios.run(main, autostart: false, () => {
     expect run_command("run s", input: example).exit_code == 1
@@ -239,7 +239,7 @@ fn with_example_store(scene: fn(List<u8>)) {
 }
 
 fn lost_records(found: Int) -> CommandResult {
-  stderr = "rights: the store is damaged: its log has only {found} of its 9 records\n"
+  stderr = "rights: the store is damaged: its log has only {found} of its 10 records\n"
   CommandResult { exit_code: 3, stderr }
 }
 
@@ -264,10 +264,25 @@ test "a store that has lost its whole log isn't taken for a new one" with scenar
   })
 }
 
+test "an unfinished copy that lacks the tally too is refused" with scenarios {
+  with_example_store(log => {
+    write_file("s/deals.0", log[..300])
+    remove_file("s/tally")
+    if each(true, false) { remove_file("s/deals.1") }
+
+    result = run_command("run s")
+    expect result.exit_code == 3 and result.stderr.ends_with("its tally is missing\n")
+    expect run_command("deals s") == CommandResult {
+      exit_code: 3,
+      stderr: "rights: the store is damaged: its tally is missing\n",
+    }
+  })
+}
+
 test "emptying the tally accepts the loss" with scenarios {
   with_example_store(log => {
     write_file("s/deals.0", log[..log.find_bytes("retry") else panic("the log names the deal")])
-    expect run_command("deals s") == lost_records(8)
+    expect run_command("deals s") == lost_records(9)
 
     write_file("s/tally", "")
     expect run_command("run s").exit_code == 0

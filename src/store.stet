@@ -7,12 +7,15 @@ import io
 import server/wal
 import ./engine { Command, Engine, Event }
 import ./register { Change }
-import ./tally { Tally, check_none_lost, records_due }
+import ./tally { Tally, check_none_lost, check_tally_exists, records_due }
 import ./trees { Branches }
 
 const log_name = "deals"
 
-type Record = branches(Branches) | deal(name: Text, List<Change>)
+type Record =
+  | branches(Branches)
+  | deal(name: Text, List<Change>)
+  | tally_made  // Tells a store that has lost its tally from an older one that never had any.
 
 Record is Bytes { is_saved = true }
 
@@ -33,11 +36,15 @@ pub fn Store.open(folder: Path) -> Store {
   check_none_lost(records_in_log(folder), records_due(folder))
 
   var history = History {}
-  log = wal.open_blocking(folder, log_name, saved => history.add(saved))
-  History { engine, record_count } = take history
+  log = wal.open_blocking(folder, log_name, saved => history.replay(saved))
+  History { engine, record_count, had_tally } = take history
+  if had_tally { check_tally_exists(folder) }
+
   tally = Tally.open(folder)
   if log.is_ok() { tally.raise_to(record_count) }
-  Store { engine, log, record_count, tally, lock }
+  var store = Store { engine, log, record_count, tally, lock }
+  if not had_tally { store.save(:tally_made) }
+  store
 }
 
 fn records_in_log(folder: Path) -> Int {
@@ -59,34 +66,31 @@ pub fn snapshot(folder: Path) -> Engine {
   loop {
     var history = History {}
 
-    wal.read(folder, log_name, saved => history.add(saved)) catch e {
+    wal.read(folder, log_name, saved => history.replay(saved)) catch e {
       if e.cause is :busy { continue }  // A run rewrote the log while it was being read.
       if e.cause is not :missing { fail e }
       if due == 0 { fail error.other("there is no store in that folder") }
     }
 
     check_none_lost(history.record_count, due)
+    if history.had_tally { check_tally_exists(folder) }
     return history.engine
   }
 }
 
 // What the records that have been read so far add up to.
-data History { engine: Engine = Engine.new(), record_count: Int = 0 }
+data History { engine: Engine = Engine.new(), record_count: Int = 0, had_tally: Bool = false }
 
-fn History.add(edit self, saved: [u8]) -> Bool {
-  @record_count += 1
-  replay(edit @engine, saved)
-}
-
-fn replay(edit engine: Engine, saved: [u8]) -> Bool {
+fn History.replay(edit self, saved: [u8]) -> Bool {
   record = bytes.try_decode<Record>(saved) else return false
+  @record_count += 1
   match record {
-    :branches(branches) => {
-      _ = engine.execute(:branch(branches)) catch _ { return false }
-      true
-    }
-    :deal(name, changes) => engine.restore(name, changes)
+    :branches(branches) => _ = @engine.execute(:branch(branches)) catch _ { return false }
+    :deal(name, changes) => return @engine.restore(name, changes)
+    :tally_made => @had_tally = true
   }
+
+  true
 }
 
 // Carries out the command, and returns its events once all that they report is on the disk.

@@ -1,19 +1,38 @@
+import system { FakeDisk, FakeLog }
 import ./model { play_random_deals }
 import ./samples { exclusive }
 
+with Fs, Disk, FileInfo, FileControl = FakeDisk.new(), Log = FakeLog.new()
+
 test "the log of concurrent deals replays, in the order of signing, to the same state" (seed: u64) {
   (engine, events) = play_random_deals(seed, 80)
-  var reopened = Engine.new()
-  for record in events.filter_map(record_of) { expect replay(edit reopened, bytes.encode(record)) }
+  var reopened = History {}
+  for record in events.filter_map(record_of) { expect reopened.replay(bytes.encode(record)) }
 
-  expect reopened.register.licenses() == engine.register.licenses()
-  expect reopened.signed_deals.keys() == engine.signed_deals.keys()
-  expect reopened.trees.branches() == engine.trees.branches()
+  expect reopened.engine.register.licenses() == engine.register.licenses()
+  expect reopened.engine.signed_deals.keys() == engine.signed_deals.keys()
+  expect reopened.engine.trees.branches() == engine.trees.branches()
 }
 
 test "a record that would make rights overlap, or that can't be read, isn't replayed" {
-  var engine = Engine.new()
-  expect replay(edit engine, bytes.encode(Record.deal("ann", [:grant(exclusive("a", 1, 5))])))
-  expect not replay(edit engine, bytes.encode(Record.deal("bob", [:grant(exclusive("b", 5, 9))])))
-  expect not replay(edit engine, "not a record")
+  var history = History {}
+  expect history.replay(bytes.encode(Record.deal("ann", [:grant(exclusive("a", 1, 5))])))
+  expect not history.replay(bytes.encode(Record.deal("bob", [:grant(exclusive("b", 5, 9))])))
+  expect not history.replay("not a record")
+}
+
+fn write_log_without_tally(record: Record) {
+  var log = wal.open_blocking("s", log_name, _ => true)
+  log.append(bytes.encode(record))
+}
+
+test "a store from before there were tallies is read, and its next run gives it one" {
+  write_log_without_tally(:deal("ann", [:grant(exclusive("a", 1, 5))]))
+  expect snapshot("s").signed_deals.keys() == ["ann"]
+
+  expect Store.open("s").engine.signed_deals.keys() == ["ann"]
+  expect records_due("s") == 2
+
+  io.remove("s/tally")
+  expect snapshot("s") fails error.Error { .. }
 }

@@ -24,3 +24,10 @@ pub fn check_none_lost(found: Int, due: Int) {
     fail error.other("the store is damaged: its log has only {found} of its {due} records")
   }
 }
+
+// A copy that wasn't finished may lack both the tally and the end of the log.
+pub fn check_tally_exists(folder: Path) {
+  if not io.exists(path_in(folder)) {
+    fail error.other("the store is damaged: its tally is missing")
+  }
+}
