@@ -102,6 +102,7 @@ test "random deals reach each kind of decision" {
   expect news.count(told => told is :accepted(:narrow(_, _))) >= 20
   expect news.count(told => told is :waits(:grant(_), all) and all.size > 1) >= 5
   expect news.count(told => told is :refused(_, :clash(_))) >= 20
+  expect news.count(told => told is :refused(_, :clash(at)) and at.right.place.has("paris")) >= 5
   expect news.count(told => told is :would_deadlock(_, cause) and cause.clash is not none) >= 5
   expect news.count(told => told is :signed(changes) and changes.size > 1) >= 20
 }

@@ -5,17 +5,20 @@ import ./engine { Command, Engine, Event, News, Step }
 import ./license { Clash, License }
 import ./register { Change, Obstacle }
 import ./scope { Block, Day, Narrowing, Node, Scope }
-import ./trees { Branches }
+import ./trees { Branches, Kind }
 
-const branches: List<Branches> = [
-  Branches { kind: :territory, names: ["europe", "japan"] },
-  Branches { kind: :territory, names: ["france", "spain"], parent: "europe" },
-  Branches { kind: :use, names: ["print", "web"] },
-  Branches { kind: :use, names: ["books"], parent: "print" },
+// The whole world, with each parent before its children. The trees start with just the first node
+// of each list, and grow as the deals go on. A license also has the points that aren't declared
+// yet.
+const places: List<Node> = [
+  ["europe"],
+  ["japan"],
+  ["europe", "france"],
+  ["europe", "spain"],
+  ["europe", "france", "paris"],
 ]
 
-const places: List<Node> = [["europe"], ["europe", "france"], ["europe", "spain"], ["japan"]]
-const uses: List<Node> = [["print"], ["print", "books"], ["web"]]
+const uses: List<Node> = [["print"], ["web"], ["print", "books"]]
 const day_count = 4
 
 data Point { place: Node, use: Node, day: Int }
@@ -65,6 +68,11 @@ type Referee {
   drafts: Map<Text, Draft> = Map(),
   steps: Map<Text, List<Step>> = Map(),  // Those that each open deal has yet to run.
   waiting: Map<Text, Set<Text>> = Map(),
+  declared: List<Node> = [],
+}
+
+fn Referee.is_leaf(self, node: Node) -> Bool {
+  @declared.has(node) and not @declared.any(other => other != node and is_in(other, [node]))
 }
 
 fn Referee.expected(self, deal: Text, change: Change) -> Expected {
@@ -116,12 +124,24 @@ fn Referee.waits_on(self, waiter: Text, deal: Text) -> Bool {
   blockers.any(blocker => blocker == deal or @waits_on(blocker, deal))
 }
 
-fn Referee.check_clash(self, change: Change, clash: Clash?) {
-  found = clash else return
+// A wait may be over any right that the rival holds, but a refusal only over one that it keeps.
+fn Referee.check_clash(self, change: Change, clash: Clash, is_refusal: Bool) {
   :grant(license) = change else panic("only a grant clashes")
-  rival = @drafts.get(found.rival.name)?.widest else @signed[found.rival.name]
-  point = Point { place: found.right.place, use: found.right.use, day: found.right.day }
-  expect overlap(rights_of(license), rival).has(point)
+  draft = @drafts.get(clash.rival.name)
+  rival = (if is_refusal { draft?.now } else { draft?.widest }) else @signed[clash.rival.name]
+  shared = overlap(rights_of(license), rival)
+  named = Point { place: clash.right.place, use: clash.right.use, day: clash.right.day }
+  expect shared.has(named) and @declared.has(named.place) and @declared.has(named.use)
+  if shared.any(point => @is_leaf(point.place) and @is_leaf(point.use)) {
+    expect @is_leaf(named.place) and @is_leaf(named.use)
+  }
+}
+
+// An obstacle names a clash, unless both deals are after the same license.
+fn Referee.check_obstacle(self, change: Change, obstacle: Obstacle) {
+  contested: Text = obstacle.clash?.rival.name else change.license_name()
+  expect @drafts[contested].deal == obstacle.deal
+  if obstacle.clash is some(clash) { @check_clash(change, clash, is_refusal: false) }
 }
 
 fn Referee.check(edit self, deal: Text, news: News) {
@@ -144,18 +164,18 @@ fn Referee.check(edit self, deal: Text, news: News) {
       blockers = Set.of(obstacles.map(obstacle => obstacle.deal))
       expect @expected(deal, change) == :wait(blockers)
       expect not blockers.any(blocker => @waits_on(blocker, deal))
-      for obstacle in obstacles { @check_clash(change, obstacle.clash) }
+      for obstacle in obstacles { @check_obstacle(change, obstacle) }
       @waiting[deal] = blockers
     }
     :would_deadlock(change, obstacle) => {
       expect @expected(deal, change) is :wait(blockers) and blockers.has(obstacle.deal)
       expect @waits_on(obstacle.deal, deal)
-      @check_clash(change, obstacle.clash)
+      @check_obstacle(change, obstacle)
       @finish(deal)
     }
     :refused(change, refusal) => {
       expect @expected(deal, change) == :refuse
-      if refusal is :clash(clash) { @check_clash(change, clash) }
+      if refusal is :clash(clash) { @check_clash(change, clash, is_refusal: true) }
       @finish(deal)
     }
     :signed(_) => {
@@ -200,20 +220,27 @@ fn pick(edit rng: random.Rng, nodes: [Node]) -> List<Node> {
   List.filled_by(1 + rng.below(2), _ => nodes[rng.below(nodes.size)])
 }
 
-fn some_block(edit rng: random.Rng) -> Block {
+// Declares the first of these nodes that isn't declared yet, or else the last one again.
+fn Referee.grow(edit self, kind: Kind, nodes: [Node]) -> Command {
+  node = nodes.first_where(node => not @declared.has(node)) else nodes[nodes.size - 1]
+  @declared.push_unique(node)
+  :branch(Branches { kind, names: [node[node.size - 1]], parent: node.get(node.size - 2) })
+}
+
+fn some_block(edit rng: random.Rng, declared: [Node]) -> Block {
   (a, b) = (Day(rng.below(day_count)), Day(rng.below(day_count)))
   Block {
-    places: pick(edit rng, places),
-    uses: pick(edit rng, uses),
+    places: pick(edit rng, places.filter(place => declared.has(place))),
+    uses: pick(edit rng, uses.filter(use => declared.has(use))),
     first_day: min(a, b),
     last_day: max(a, b),
   }
 }
 
 // `taken` are the names of the licenses that exist, so that most narrowings and ends find one.
-fn some_change(edit rng: random.Rng, taken: [Text]) -> Change {
-  block = some_block(edit rng)
-  exceptions = List.filled_by(rng.below(3), _ => some_block(edit rng))
+fn some_change(edit rng: random.Rng, taken: [Text], declared: [Node]) -> Change {
+  block = some_block(edit rng, declared)
+  exceptions = List.filled_by(rng.below(3), _ => some_block(edit rng, declared))
   fresh = "l{rng.below(40)}"
   name = rng.choice(taken) else fresh
   match rng.below(12) {
@@ -235,8 +262,19 @@ fn some_change(edit rng: random.Rng, taken: [Text]) -> Change {
 // Returns the engine, and all the events.
 pub fn play_random_deals(seed: u64, turns: Int) -> (Engine, List<Event>) {
   var rng = random.new(seed), engine = Engine.new(), referee = Referee {}, events = List<Event>()
-  for added in branches { events += referee.play(edit engine, :branch(added)) }
+  events += referee.play(edit engine, referee.grow(:territory, places))
+  events += referee.play(edit engine, referee.grow(:use, uses))
   for turn in 0..turns {
+    if rng.below(6) == 0 {
+      added = if rng.below(3) == 0 {
+        referee.grow(:use, uses)
+      } else {
+        referee.grow(:territory, places)
+      }
+
+      events += referee.play(edit engine, added)
+    }
+
     deals = referee.steps.keys()
     deal = deals.get(rng.below(4)) else {
       events += referee.play(edit engine, :begin("deal{turn}"))
@@ -248,7 +286,7 @@ pub fn play_random_deals(seed: u64, turns: Int) -> (Engine, List<Event>) {
       0 => :abort(deal)
       _ if referee.steps[deal].has(:commit) => continue
       1 | 2 => :step(deal, :commit)
-      else => :step(deal, :change(some_change(edit rng, taken)))
+      else => :step(deal, :change(some_change(edit rng, taken, referee.declared)))
     }
 
     events += referee.play(edit engine, command)
