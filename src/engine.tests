@@ -93,12 +93,19 @@ test "every decision on random concurrent deals follows the spec" (seed: u64) {
 }
 
 test "random deals reach each kind of decision" {
-  var news = List<News>()
+  var news = List<News>(), signed_after_refusal = 0
   for seed in 0..100 {
     (_, events) = play_random_deals(u64(seed), 80)
     news += events.filter_map(event => if event is :deal(_, told) { told } else { none })
+
+    var refused = Set<Text>()
+    for event in events {
+      if event is :deal(deal, :refused(_, _)) { refused.add(deal) }
+      if event is :deal(deal, :signed(_)) and refused.has(deal) { signed_after_refusal += 1 }
+    }
   }
 
+  expect signed_after_refusal >= 20 and news.count(told => told is :already_signed) >= 20
   expect news.count(told => told is :accepted(:narrow(_, _))) >= 20
   expect news.count(told => told is :waits(:grant(_), all) and all.size > 1) >= 5
   expect news.count(told => told is :refused(_, :clash(_))) >= 20

@@ -63,10 +63,18 @@ data Draft { deal: Text, widest: Rights, now: Rights }
 
 type Expected = accept(Rights) | wait(Set<Text>) | refuse
 
+// `number` is the step's place in the script.
+data Queued { number: Int, step: Step }
+
 type Referee {
   signed: Map<Text, Rights> = Map(),
   drafts: Map<Text, Draft> = Map(),
-  steps: Map<Text, List<Step>> = Map(),  // Those that each open deal has yet to run.
+  steps: Map<Text, List<Queued>> = Map(),  // Those that each open deal has yet to run.
+  step_count: Int = 0,
+  to_skip: List<(Text, Step)> = [],  // The steps that finished deals have yet to report as skipped.
+  signed_deals: List<Text> = [],
+  refused_deals: Set<Text> = Set(),
+  finished_deals: List<Text> = [],
   waiting: Map<Text, Set<Text>> = Map(),
   declared: List<Node> = [],
 }
@@ -144,23 +152,29 @@ fn Referee.check_obstacle(self, change: Change, obstacle: Obstacle) {
   if obstacle.clash is some(clash) { @check_clash(change, clash, is_refusal: false) }
 }
 
-fn Referee.check(edit self, deal: Text, news: News) {
-  if news is :skipped(_) | :already_signed {
-    expect not @steps.has(deal)
-    return
+// Checks that this is the step to run now: the earliest of all that aren't behind a wait.
+fn Referee.check_turn(self, deal: Text, step: Step) {
+  next = @steps[deal][0]
+  expect next.step == step and not @waiting.has(deal)
+  for other, queue in @steps {
+    if queue.first() is some(first) and not @waiting.has(other) {
+      expect first.number >= next.number
+    }
   }
+}
 
-  if news is :aborted { return @finish(deal) }
-  expect not @waiting.has(deal)
+fn Referee.check(edit self, deal: Text, news: News) {
   match news {
     :accepted(change) => {
-      expect @steps[deal].remove(0) == :change(change)
+      @check_turn(deal, :change(change))
+      @steps[deal].remove(0)
       :accept(now) = @expected(deal, change) else panic("wrongly accepted")
       name: Text = change.license_name()
       widest = @drafts.get(name)?.widest else @signed.get(name) else now
       @drafts[name] = Draft { deal, widest: copy widest, now }
     }
     :waits(change, obstacles) => {
+      @check_turn(deal, :change(change))
       blockers = Set.of(obstacles.map(obstacle => obstacle.deal))
       expect @expected(deal, change) == :wait(blockers)
       expect not blockers.any(blocker => @waits_on(blocker, deal))
@@ -168,18 +182,22 @@ fn Referee.check(edit self, deal: Text, news: News) {
       @waiting[deal] = blockers
     }
     :would_deadlock(change, obstacle) => {
+      @check_turn(deal, :change(change))
       expect @expected(deal, change) is :wait(blockers) and blockers.has(obstacle.deal)
       expect @waits_on(obstacle.deal, deal)
       @check_obstacle(change, obstacle)
-      @finish(deal)
+      @refuse(deal)
     }
     :refused(change, refusal) => {
+      @check_turn(deal, :change(change))
       expect @expected(deal, change) == :refuse
       if refusal is :clash(clash) { @check_clash(change, clash, is_refusal: true) }
-      @finish(deal)
+      @refuse(deal)
     }
     :signed(_) => {
-      expect @steps[deal] == [Step.commit]
+      @check_turn(deal, :commit)
+      @steps[deal].remove(0)
+      @signed_deals.push(deal)
       for name, draft in @drafts {
         if draft.deal == deal { @signed[name] = draft.now }
       }
@@ -187,25 +205,58 @@ fn Referee.check(edit self, deal: Text, news: News) {
       @signed.retain((_, rights) => not rights.points.is_empty())
       @finish(deal)
     }
-    :skipped(_) | :already_signed | :aborted => {}
+    :skipped(step) => expect @to_skip.remove(0) == (deal, step)
+    :already_signed => expect @signed_deals.has(deal) and @refused_deals.has(deal)
+    :aborted => @finish(deal)
   }
 }
 
+fn Referee.refuse(edit self, deal: Text) {
+  @steps[deal].remove(0)
+  @refused_deals.add(deal)
+  @finish(deal)
+}
+
 fn Referee.finish(edit self, deal: Text) {
+  for left in @steps[deal] { @to_skip.push((deal, left.step)) }
   @steps.swap_remove(deal)
+  @finished_deals.push(deal)
   @drafts.retain((_, draft) => draft.deal != deal)
   @waiting.retain((waiter, blockers) => waiter != deal and not blockers.has(deal))
 }
 
+// Notes what a command asks for, before the engine has answered.
+fn Referee.hear(edit self, command: Command) {
+  match command {
+    :begin(deal) if @signed_deals.has(deal) => _ = @refused_deals.add(deal)
+    :begin(deal) => {
+      @refused_deals.swap_remove(deal)
+      @steps[deal] = []
+    }
+    :step(deal, step) if @refused_deals.has(deal) => @to_skip.push((deal, step))
+    :step(deal, step) => {
+      @step_count += 1
+      @steps[deal].push(Queued { number: @step_count, step })
+    }
+    :abort(_) | :branch(_) => {}
+  }
+}
+
+fn Referee.is_committing(self, deal: Text) -> Bool {
+  @steps[deal].any(queued => queued.step == :commit)
+}
+
 // Gives the engine a command, checks all that follows from it, and returns those events.
 fn Referee.play(edit self, edit engine: Engine, command: Command) -> List<Event> {
-  if command is :begin(deal) { @steps[deal] = [] }
-  if command is :step(deal, step) { @steps[deal].push(step) }
+  @hear(command)
   events = engine.execute(command)
   for event in events {
     if event is :deal(deal, news) { @check(deal, news) }
   }
 
+  expect @to_skip == [] and engine.open_deals() == @steps.keys().sorted()
+  expect engine.signed_deals.keys() == @signed_deals
+  if command is :abort(deal) { expect not @steps.has(deal) }
   expect @steps.all((deal, left) => left.is_empty() or @waiting.has(deal))
   expect Map.of(engine.register.licenses(), license => (license.name, rights_of(license)))
     == @signed
@@ -258,6 +309,16 @@ fn some_change(edit rng: random.Rng, taken: [Text], declared: [Node]) -> Change 
   }
 }
 
+// Begins a deal, often under a finished one's name, or else goes on with one that was refused.
+fn Referee.some_opening(self, edit rng: random.Rng, fresh: Text) -> Command {
+  earlier = rng.choice(@finished_deals.filter(deal => not @steps.has(deal))) else fresh
+  match rng.below(6) {
+    0 if @refused_deals.has(earlier) => :step(earlier, :commit)
+    1 | 2 | 3 => :begin(earlier)
+    else => :begin(fresh)
+  }
+}
+
 // Plays up to four deals at a time under the referee's eye, and then commits all that are open.
 // Returns the engine, and all the events.
 pub fn play_random_deals(seed: u64, turns: Int) -> (Engine, List<Event>) {
@@ -277,14 +338,14 @@ pub fn play_random_deals(seed: u64, turns: Int) -> (Engine, List<Event>) {
 
     deals = referee.steps.keys()
     deal = deals.get(rng.below(4)) else {
-      events += referee.play(edit engine, :begin("deal{turn}"))
+      events += referee.play(edit engine, referee.some_opening(edit rng, "deal{turn}"))
       continue
     }
 
     taken = referee.signed.keys() + referee.drafts.keys()
     command: Command = match rng.below(12) {
       0 => :abort(deal)
-      _ if referee.steps[deal].has(:commit) => continue
+      _ if referee.is_committing(deal) => continue
       1 | 2 => :step(deal, :commit)
       else => :step(deal, :change(some_change(edit rng, taken, referee.declared)))
     }
@@ -293,7 +354,7 @@ pub fn play_random_deals(seed: u64, turns: Int) -> (Engine, List<Event>) {
   }
 
   for deal in referee.steps.keys() {
-    if referee.steps.get(deal) is some(left) and not left.has(:commit) {
+    if referee.steps.has(deal) and not referee.is_committing(deal) {
       events += referee.play(edit engine, :step(deal, :commit))
     }
   }
