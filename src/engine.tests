@@ -89,13 +89,13 @@ test "commands that don't fit are turned away" {
 }
 
 test "every decision on random concurrent deals follows the spec" (seed: u64) {
-  _ = play_random_deals(seed, 80)
+  _ = play_random_deals(seed, [80])
 }
 
 test "random deals reach each kind of decision" {
   var news = List<News>(), signed_after_refusal = 0
   for seed in 0..100 {
-    (_, events) = play_random_deals(u64(seed), 80)
+    (_, events) = play_random_deals(u64(seed), [80])
     news += events.filter_map(event => if event is :deal(_, told) { told } else { none })
 
     var refused = Set<Text>()

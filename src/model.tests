@@ -1,10 +1,12 @@
 // A referee that checks each of the engine's decisions against the spec. It treats a license as a
 // plain set of points in a small world, and shares no logic with the engine.
 import random
+import system { FakeDisk, FakeLog }
 import ./engine { Command, Engine, Event, News, Step }
 import ./license { Clash, License }
 import ./register { Change, Obstacle }
 import ./scope { Block, Day, Narrowing, Node, Scope }
+import ./store { Store }
 import ./trees { Branches, Kind }
 
 // The whole world, with each parent before its children. The trees start with just the first node
@@ -77,6 +79,7 @@ type Referee {
   finished_deals: List<Text> = [],
   waiting: Map<Text, Set<Text>> = Map(),
   declared: List<Node> = [],
+  events: List<Event> = [],
 }
 
 fn Referee.is_leaf(self, node: Node) -> Bool {
@@ -246,25 +249,27 @@ fn Referee.is_committing(self, deal: Text) -> Bool {
   @steps[deal].any(queued => queued.step == :commit)
 }
 
-// Gives the engine a command, checks all that follows from it, and returns those events.
-fn Referee.play(edit self, edit engine: Engine, command: Command) -> List<Event> {
+// Gives the store a command, and checks all that follows from it.
+fn Referee.play(edit self, edit store: Store, command: Command) {
   @hear(command)
-  events = engine.execute(command)
-  for event in events {
+  for event in store.execute(command) {
     if event is :deal(deal, news) { @check(deal, news) }
+    @events.push(event)
   }
 
+  if command is :abort(deal) { expect not @steps.has(deal) }
+  @check_state(store.engine)
+}
+
+fn Referee.check_state(self, engine: Engine) {
   expect @to_skip == [] and engine.open_deals() == @steps.keys().sorted()
   expect engine.signed_deals.keys() == @signed_deals
-  if command is :abort(deal) { expect not @steps.has(deal) }
   expect @steps.all((deal, left) => left.is_empty() or @waiting.has(deal))
   expect Map.of(engine.register.licenses(), license => (license.name, rights_of(license)))
     == @signed
   for name, a in @signed {
     expect @signed.all((other, b) => other == name or overlap(a, b).is_empty())
   }
-
-  events
 }
 
 fn pick(edit rng: random.Rng, nodes: [Node]) -> List<Node> {
@@ -310,7 +315,8 @@ fn some_change(edit rng: random.Rng, taken: [Text], declared: [Node]) -> Change 
 }
 
 // Begins a deal, often under a finished one's name, or else goes on with one that was refused.
-fn Referee.some_opening(self, edit rng: random.Rng, fresh: Text) -> Command {
+fn Referee.some_opening(self, edit rng: random.Rng) -> Command {
+  fresh = "deal{@finished_deals.size + @steps.size}"
   earlier = rng.choice(@finished_deals.filter(deal => not @steps.has(deal))) else fresh
   match rng.below(6) {
     0 if @refused_deals.has(earlier) => :step(earlier, :commit)
@@ -319,46 +325,68 @@ fn Referee.some_opening(self, edit rng: random.Rng, fresh: Text) -> Command {
   }
 }
 
-// Plays up to four deals at a time under the referee's eye, and then commits all that are open.
-// Returns the engine, and all the events.
-pub fn play_random_deals(seed: u64, turns: Int) -> (Engine, List<Event>) {
-  var rng = random.new(seed), engine = Engine.new(), referee = Referee {}, events = List<Event>()
-  events += referee.play(edit engine, referee.grow(:territory, places))
-  events += referee.play(edit engine, referee.grow(:use, uses))
-  for turn in 0..turns {
+// Plays up to four deals at a time.
+fn Referee.play_turns(edit self, edit store: Store, edit rng: random.Rng, turns: Int) {
+  for _ in 0..turns {
     if rng.below(6) == 0 {
-      added = if rng.below(3) == 0 {
-        referee.grow(:use, uses)
-      } else {
-        referee.grow(:territory, places)
-      }
-
-      events += referee.play(edit engine, added)
+      added = if rng.below(3) == 0 { @grow(:use, uses) } else { @grow(:territory, places) }
+      @play(edit store, added)
     }
 
-    deals = referee.steps.keys()
+    deals = @steps.keys()
     deal = deals.get(rng.below(4)) else {
-      events += referee.play(edit engine, referee.some_opening(edit rng, "deal{turn}"))
+      @play(edit store, @some_opening(edit rng))
       continue
     }
 
-    taken = referee.signed.keys() + referee.drafts.keys()
+    taken = @signed.keys() + @drafts.keys()
     command: Command = match rng.below(12) {
       0 => :abort(deal)
-      _ if referee.is_committing(deal) => continue
+      _ if @is_committing(deal) => continue
       1 | 2 => :step(deal, :commit)
-      else => :step(deal, :change(some_change(edit rng, taken, referee.declared)))
+      else => :step(deal, :change(some_change(edit rng, taken, @declared)))
     }
 
-    events += referee.play(edit engine, command)
+    @play(edit store, command)
   }
+}
 
-  for deal in referee.steps.keys() {
-    if referee.steps.has(deal) and not referee.is_committing(deal) {
-      events += referee.play(edit engine, :step(deal, :commit))
+// Opens the store. Whatever wasn't signed in the last run should have left no trace.
+fn Referee.open_store(edit self) -> Store {
+  @finished_deals += @steps.keys()
+  (@steps, @drafts, @waiting, @refused_deals) = (Map(), Map(), Map(), Set())
+  var store = Store.open("s")
+  @check_state(store.engine)
+  @play(edit store, @grow(:territory, places))
+  @play(edit store, @grow(:use, uses))
+  store
+}
+
+// Plays random deals on a new store under the referee's eye, in one run for each number of turns.
+// The last run commits all that are open, and the others stop in the middle of their deals, or lose
+// their power. Returns the last run's engine, and all the events.
+pub fn play_random_deals(seed: u64, turns_by_run: [Int]) -> (Engine, List<Event>) {
+  var rng = random.new(seed), referee = Referee {}
+  with Fs, Disk, FileInfo, FileControl = FakeDisk.new(), Log = FakeLog.new() {
+    for turns in turns_by_run[..turns_by_run.size - 1] {
+      referee.play_unfinished_run(edit rng, turns)
+      if rng.below(2) == 0 { Disk.restart(rng.below(9)) }
     }
-  }
 
-  expect engine.open_deals() == []
-  (engine, events)
+    var store = referee.open_store()
+    referee.play_turns(edit store, edit rng, turns_by_run[turns_by_run.size - 1])
+    for deal in referee.steps.keys() {
+      if referee.steps.has(deal) and not referee.is_committing(deal) {
+        referee.play(edit store, :step(deal, :commit))
+      }
+    }
+
+    expect store.engine.open_deals() == []
+    (store.engine, referee.events)
+  }
+}
+
+fn Referee.play_unfinished_run(edit self, edit rng: random.Rng, turns: Int) {
+  var store = @open_store()
+  @play_turns(edit store, edit rng, turns)
 }

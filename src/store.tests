@@ -5,13 +5,17 @@ import ./samples { exclusive }
 with Fs, Disk, FileInfo, FileControl = FakeDisk.new(), Log = FakeLog.new()
 
 test "the log of concurrent deals replays, in the order of signing, to the same state" (seed: u64) {
-  (engine, events) = play_random_deals(seed, 80)
+  (engine, events) = play_random_deals(seed, [80])
   var reopened = History {}
   for record in events.filter_map(record_of) { expect reopened.replay(bytes.encode(record)) }
 
   expect reopened.engine.register.licenses() == engine.register.licenses()
   expect reopened.engine.signed_deals.keys() == engine.signed_deals.keys()
   expect reopened.engine.trees.branches() == engine.trees.branches()
+}
+
+test "random deals go on by the same rules in a store that's opened again" (seed: u64) {
+  _ = play_random_deals(seed, [50, 0, 40, 40])
 }
 
 test "a record that would make rights overlap, or that can't be read, isn't replayed" {
