@@ -1,6 +1,6 @@
 // One picture's signed licenses, and the holds that unfinished deals have on its rights.
 import ./license { Clash, License, can_coexist, coexistence_lasts, is_part_of, is_real }
-import ./scope { Narrowing }
+import ./scope { Narrowing, is_narrowed, leaves_nothing, widens }
 
 // A deal's lock on a license that it has granted, narrowed or ended.
 pub data Hold {
@@ -174,10 +174,25 @@ pub fn Picture.narrow(edit self, deal: Text, name: Text, by: Narrowing) {
   require @can_change(deal, name)
   claim if succeeds { @still_holds(old self, deal, name) } else { identical(self, old self) }
 
+  claim if (old self).latest(name) is some(was) {
+    if widens(by, was.scope.granted) {
+      fails :widens
+    } else if leaves_nothing(by, was.scope) {
+      fails :leaves_nothing
+    } else {
+      succeeds and @latest(name) is some(now) and keeps_the_rest(now, was, by)
+    }
+  }
+
   current = @latest(name) else panic("can_change found the license")
   scope = current.scope.narrowed(by) else fail NarrowingFault.widens
   if scope.is_empty() { fail NarrowingFault.leaves_nothing }
   @cut_down(deal, name, License { ..current, scope })
+}
+
+// True if the license has given up just what the narrowing asks for, and is otherwise as it was.
+pub spec fn keeps_the_rest(now: License, was: License, by: Narrowing) -> Bool {
+  now == License { ..was, scope: now.scope } and is_narrowed(now.scope, was.scope, by)
 }
 
 // Gives up all of a license's rights.

@@ -57,6 +57,37 @@ pub spec fn is_within(inner: Scope, outer: Scope) -> Bool {
   }
 }
 
+// True if the right is inside each bound that the narrowing gives, and in none of its exceptions.
+pub spec fn spares(by: Narrowing, right: Right) -> Bool {
+  (if by.places is some(places) { in_branches(places, right.place) })
+    and (if by.uses is some(uses) { in_branches(uses, right.use) })
+    and (if by.first_day is some(first_day) { first_day <= right.day })
+    and (if by.last_day is some(last_day) { right.day <= last_day })
+    and every hole in by.exceptions { not in_block(hole, right) }
+}
+
+// True if `narrow` has lost the rights that the narrowing asks for, and no others.
+pub spec fn is_narrowed(narrow: Scope, wide: Scope, by: Narrowing) -> Bool {
+  opaque
+  every right: Right {
+    covers(narrow, right) == (covers(wide, right) and spares(by, right))
+  }
+}
+
+pub spec fn leaves_nothing(by: Narrowing, scope: Scope) -> Bool {
+  opaque
+  every right: Right { not (covers(scope, right) and spares(by, right)) }
+}
+
+// True if one of the narrowing's bounds lies outside the block's own.
+pub spec fn widens(by: Narrowing, block: Block) -> Bool {
+  opaque
+  (by.places is some(places) and any place in places { not in_branches(block.places, place) })
+    or (by.uses is some(uses) and any use in uses { not in_branches(block.uses, use) })
+    or (by.first_day is some(first_day) and first_day < block.first_day)
+    or (by.last_day is some(last_day) and last_day > block.last_day)
+}
+
 pub fn is_under(node: Node, branches: [Node]) -> Bool {
   claim result == in_branches(branches, node)
 
@@ -188,7 +219,9 @@ pub fn Scope.is_empty(self) -> Bool {
 // Returns the scope with the narrowing applied, or none if one of its bounds lies outside the
 // scope's own.
 pub fn Scope.narrowed(self, by: Narrowing) -> Scope? {
+  claim (result is none) == widens(by, @granted)
   claim if result is some(narrow) { is_within(narrow, self) }
+  claim if result is some(narrow) { is_narrowed(narrow, self, by) }
 
   granted = @granted.with_bounds(by)
   if not granted.places.all(place => is_under(place, @granted.places)) { return none }
