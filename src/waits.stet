@@ -23,9 +23,33 @@ spec fn is_closed(blockers: Map<Text, List<Text>>, deals: Set<Text>) -> Bool {
   }
 }
 
-pub fn Waits.new() -> Waits { Waits {} }
+// True if `start` is `target`, or waits for it directly or through other deals. That is, following
+// all the waits from `start` can't avoid `target`.
+pub spec fn Waits.depends_on(self, start: Text, target: Text) -> Bool {
+  opaque
+  every deals: Set<Text> {
+    if is_closed(@blockers, deals) and deals.has(start) { deals.has(target) }
+  }
+}
 
-pub fn Waits.has(self, deal: Text) -> Bool { @blockers.has(deal) }
+// Returns the deals that this one is waiting for, if it's waiting.
+pub spec fn Waits.awaited_by(self, deal: Text) -> List<Text>? { @blockers.get(deal) }
+
+pub spec fn Waits.is_awaiting(self, deal: Text, other: Text) -> Bool {
+  waits_for(@blockers, deal, other)
+}
+
+pub fn Waits.new() -> Waits {
+  claim every deal: Text { result.awaited_by(deal) is none }
+
+  Waits {}
+}
+
+pub fn Waits.has(self, deal: Text) -> Bool {
+  claim result == (@awaited_by(deal) is not none)
+
+  @blockers.has(deal)
+}
 
 // `blocker` is already waiting for the deal that wanted to wait for it, perhaps through others.
 pub data Deadlock { blocker: Text }
@@ -33,6 +57,16 @@ pub data Deadlock { blocker: Text }
 // Has the deal wait until any one of the blockers finishes.
 pub fn Waits.add(edit self, deal: Text, blockers: [Text]) {
   claim if succeeds { @has(deal) } else { identical(self, old self) }
+  claim if succeeds { @awaited_by(deal) == blockers }
+  claim every other: Text {
+    other == deal or @awaited_by(other) == (old self).awaited_by(other)
+  }
+
+  // It's a deadlock exactly if the wait would close a circle.
+  claim fails == any blocker in blockers { (old self).depends_on(blocker, deal) }
+  claim if fails Deadlock(deadlock) {
+    blockers.has(deadlock.blocker) and (old self).depends_on(deadlock.blocker, deal)
+  }
 
   var seen = Set<Text>()
   for at, blocker in blockers {
@@ -56,6 +90,7 @@ pub fn Waits.add(edit self, deal: Text, blockers: [Text]) {
 // Follows the waits from `start`, skipping the deals in `seen` and adding those that it meets.
 fn Waits.leads_to(self, start: Text, target: Text, edit seen: Set<Text>) -> Bool {
   proved require is_closed(@blockers, seen) and not seen.has(target)
+  claim result == @depends_on(start, target)
   claim if not result {
     is_closed(@blockers, seen)
       and not seen.has(target)
@@ -66,6 +101,7 @@ fn Waits.leads_to(self, start: Text, target: Text, edit seen: Set<Text>) -> Bool
   var to_visit: List<Text> = [start]
   while to_visit.pop() is some(deal) {
     invariant not seen.has(target) and (seen.has(start) or to_visit.has(start))
+    invariant every next in to_visit { @depends_on(start, next) }
     invariant every earlier in old seen { seen.has(earlier) }
     invariant every met in seen {
       every other: Text {
@@ -82,6 +118,15 @@ fn Waits.leads_to(self, start: Text, target: Text, edit seen: Set<Text>) -> Bool
 
 // Ends the finished deal's own wait and every wait for it, and returns the deals that this wakes.
 pub fn Waits.finish(edit self, finished: Text) -> List<Text> {
+  claim every deal: Text {
+    result.has(deal) == (deal != finished and (old self).is_awaiting(deal, finished))
+  }
+
+  claim every deal: Text {
+    @awaited_by(deal)
+      == if deal == finished or result.has(deal) { none } else { (old self).awaited_by(deal) }
+  }
+
   @blockers.swap_remove(finished)
   woken =
     @blockers.filter_map((deal, awaited) => if awaited.has(finished) { copy deal } else { none })
