@@ -237,7 +237,7 @@ pub fn Picture.sign(edit self, deal: Text) {
   @holds.retain((_, hold) => hold.deal != deal)
 }
 
-spec fn once_signed(
+pub spec fn once_signed(
   signed: Map<Text, License>,
   holds: Map<Text, Hold>,
   deal: Text,
@@ -267,7 +267,7 @@ pub fn Picture.release(edit self, deal: Text) {
 }
 
 // True if the deal's holds are gone, and every other deal's are as they were.
-spec fn Picture.released(self, before: Picture, deal: Text) -> Bool {
+pub spec fn Picture.released(self, before: Picture, deal: Text) -> Bool {
   @name == before.name and every name: Text {
     @holds.get(name)
       == if before.holds.get(name)?.deal == deal { none } else { before.holds.get(name) }

@@ -1,6 +1,6 @@
 // The licenses on all pictures, with the changes that unfinished deals have made to them.
 import ./license { Clash, License, can_coexist }
-import ./picture { Picture }
+import ./picture { Hold, Picture, once_signed }
 import ./scope { Narrowing }
 
 pub type Change = grant(License) | narrow(name: Text, Narrowing) | end(name: Text)
@@ -25,18 +25,70 @@ pub type Register {
   drafts: Map<Text, List<Change>> = Map(),  // By deal: the changes that were accepted.
 }
   claim every name, rights in @pictures { rights.name == name }
+  // `picture_of` lists exactly the licenses that there are, so no two have the same name.
+  claim every name, picture in @picture_of {
+    @pictures.get(picture) is some(rights) and rights.has(name)
+  }
+  claim every picture, rights in @pictures {
+    every name: Text {
+      if rights.has(name) { @picture_of.get(name) == picture }
+    }
+  }
+  // A deal holds exactly the licenses that its draft changes.
+  claim every name: Text {
+    if @hold(name) is some(hold) { mentions(@draft(hold.deal), name) }
+  }
+  claim every deal, changes in @drafts {
+    every change in changes { @hold(change.license_name())?.deal == deal }
+  }
 
-pub fn Register.new() -> Register { Register {} }
+spec fn mentions(changes: [Change], name: Text) -> Bool {
+  any change in changes { change.license_name() == name }
+}
 
-spec fn Register.signed(self, picture: Text, name: Text) -> License? {
-  rights = try @pictures.get(picture)
+// These three are all that a register holds. The claims use them, and the code doesn't.
+pub spec fn Register.signed(self, name: Text) -> License? {
+  rights = try @pictures.get(try @picture_of.get(name))
   rights.signed.get(name)
 }
 
-spec fn Register.same_signed(self, before: Register) -> Bool {
-  every picture: Text {
-    every name: Text { @signed(picture, name) == before.signed(picture, name) }
+pub spec fn Register.hold(self, name: Text) -> Hold? {
+  rights = try @pictures.get(try @picture_of.get(name))
+  rights.holds.get(name)
+}
+
+pub spec fn Register.draft(self, deal: Text) -> List<Change> { @drafts.get(deal) else [] }
+
+pub spec fn Register.same_signed(self, before: Register) -> Bool {
+  every name: Text { @signed(name) == before.signed(name) }
+}
+
+// True if the deal's holds and its draft are gone, and every other deal's are as they were.
+pub spec fn Register.released(self, before: Register, deal: Text) -> Bool {
+  (every name: Text {
+    @hold(name) == if before.hold(name)?.deal == deal { none } else { before.hold(name) }
+  })
+    and every other: Text {
+      @draft(other) == if other == deal { [] } else { before.draft(other) }
+    }
+}
+
+// True if each license that the deal held is signed as the deal left it, and no other has changed.
+pub spec fn Register.has_signed(self, before: Register, deal: Text) -> Bool {
+  every name: Text {
+    @signed(name)
+      == if before.hold(name) is some(hold) and hold.deal == deal {
+        hold.kept
+      } else {
+        before.signed(name)
+      }
   }
+}
+
+pub fn Register.new() -> Register {
+  claim every name: Text { result.signed(name) is none and result.hold(name) is none }
+
+  Register {}
 }
 
 // Returns the signed licenses, in order of picture and name.
@@ -45,9 +97,17 @@ pub fn Register.licenses(self) -> List<License> {
     every b in result { a == b or can_coexist(a, b) }
   }
 
+  claim every license in result { @signed(license.name) == license }
+  claim every name: Text {
+    if @signed(name) is some(license) { result.has(license) }
+  }
+
   var licenses = List<License>()
   for _, rights in @pictures {
-    invariant every license in licenses { @signed(license.picture, license.name) == license }
+    invariant every license in licenses { @signed(license.name) == license }
+    invariant every picture, done in @pictures {
+      _rest.has(picture) or every _, license in done.signed { licenses.has(license) }
+    }
 
     licenses.append(rights.signed.values())
   }
@@ -59,14 +119,10 @@ pub fn Register.licenses(self) -> List<License> {
 pub fn Register.propose(edit self, deal: Text, change: Change) -> Outcome {
   claim @same_signed(old self)
 
-  outcome = match change {
+  match change {
     :grant(license) => @grant(deal, license)
-    :narrow(name, by) => @give_up(deal, name, by)
-    :end(name) => @give_up(deal, name, none)
+    :narrow(_, _) | :end(_) => @give_up(deal, change)
   }
-
-  if outcome is :accepted { @drafts.get_or_insert(deal, []).push(change) }
-  outcome
 }
 
 fn Register.grant(edit self, deal: Text, license: License) -> Outcome {
@@ -83,6 +139,7 @@ fn Register.grant(edit self, deal: Text, license: License) -> Outcome {
     :waits(blockers) => :waits(blockers.map(by => Obstacle { deal: by.deal, clash: by.clash }))
     :accepted => {
       @picture_of[license.name] = license.picture
+      @drafts.get_or_insert(deal, []).push(:grant(license))
       :accepted
     }
   }
@@ -98,10 +155,12 @@ fn name_in_use(rights: Picture, deal: Text, name: Text) -> Outcome {
   :refused(:name_taken)
 }
 
-// Narrows a license, or with no narrowing, ends it.
-fn Register.give_up(edit self, deal: Text, name: Text, narrowing: read Narrowing?) -> Outcome {
+// Narrows a license or ends it.
+fn Register.give_up(edit self, deal: Text, change: Change) -> Outcome {
+  proved require change is not :grant(_)
   claim @same_signed(old self)
 
+  name: Text = change.license_name()
   picture = @picture_of.get(name) else return :refused(:no_such_license)
   edit rights = @pictures[picture]
   if rights.holder(name) is some(holder) and holder != deal {
@@ -109,48 +168,132 @@ fn Register.give_up(edit self, deal: Text, name: Text, narrowing: read Narrowing
   }
 
   if rights.latest(name) is none { return :refused(:no_such_license) }
-  by = narrowing else {
-    rights.end(deal, name)
-    return :accepted
-  }
-
-  rights.narrow(deal, name, by) catch fault {
-    return match fault {
-      :widens => :refused(:widens)
-      :leaves_nothing => :refused(:covers_nothing)
+  if change is :narrow(_, by) {
+    rights.narrow(deal, name, by) catch fault {
+      return match fault {
+        :widens => :refused(:widens)
+        :leaves_nothing => :refused(:covers_nothing)
+      }
     }
+  } else {
+    rights.end(deal, name)
   }
 
+  @drafts.get_or_insert(deal, []).push(change)
   :accepted
 }
 
 // Signs all of the deal's accepted changes, and returns them.
 pub fn Register.sign(edit self, deal: Text) -> List<Change> {
-  changes = @drafts.swap_remove(deal) else []
-  for picture in @pictures_changed_by(changes) { @pictures[picture].sign(deal) }
-  @free_names(changes)
-  changes
+  claim @has_signed(old self, deal)
+  claim @released(old self, deal)
+  claim result == (old self).draft(deal)
+
+  @finish(deal, is_signed: true)
 }
 
 // Forgets all of the deal's changes.
 pub fn Register.drop(edit self, deal: Text) {
   claim @same_signed(old self)
+  claim @released(old self, deal)
 
-  changes = @drafts.swap_remove(deal) else []
-  for picture in @pictures_changed_by(changes) { @pictures[picture].release(deal) }
-  @free_names(changes)
+  _ = @finish(deal, is_signed: false)
 }
 
-fn Register.pictures_changed_by(self, changes: [Change]) -> Set<Text> {
+fn Register.finish(edit self, deal: Text, is_signed: Bool) -> List<Change> {
+  claim if is_signed { @has_signed(old self, deal) } else { @same_signed(old self) }
+  claim @released(old self, deal)
+  claim result == (old self).draft(deal)
+
+  held = @pictures_held_by(deal)
+  changes = @drafts.swap_remove(deal) else []
+  finish_on(edit @pictures, held, deal, is_signed)
+  prove every picture, rights in @pictures {
+    (old @pictures).get(picture) is some(was) and is_finished(rights, was, deal, is_signed)
+  }
+
+  free_names(edit @picture_of, @pictures, changes)
+
+  // A name is looked up on the same picture as before, or else that picture no longer has it.
+  prove every name: Text {
+    if (old @picture_of).get(name) is some(picture) {
+      @pictures.get(picture) is some(rights)
+        and @hold(name) == rights.holds.get(name)
+        and @signed(name) == rights.signed.get(name)
+    } else {
+      @hold(name) is none and @signed(name) is none
+    }
+  }
+
+  changes
+}
+
+fn finish_on(edit pictures: Map<Text, Picture>, held: Set<Text>, deal: Text, is_signed: Bool) {
+  claim every picture: Text { pictures.has(picture) == (old pictures).has(picture) }
+  claim every picture, was in old pictures {
+    pictures.get(picture) is some(now)
+      and if held.has(picture) {
+        is_finished(now, was, deal, is_signed)
+      } else {
+        identical(now, was)
+      }
+  }
+
+  for picture in held {
+    invariant every other: Text { pictures.has(other) == (old pictures).has(other) }
+    invariant every other, was in old pictures {
+      pictures.get(other) is some(now)
+        and if held.has(other) and not _rest.has(other) {
+          is_finished(now, was, deal, is_signed)
+        } else {
+          identical(now, was)
+        }
+    }
+
+    if is_signed { pictures[picture].sign(deal) } else { pictures[picture].release(deal) }
+  }
+}
+
+spec fn is_finished(now: Picture, was: Picture, deal: Text, is_signed: Bool) -> Bool {
+  now.released(was, deal) and every name: Text {
+    now.signed.get(name)
+      == if is_signed {
+        once_signed(was.signed, was.holds, deal, name)
+      } else {
+        was.signed.get(name)
+      }
+  }
+}
+
+fn Register.pictures_held_by(self, deal: Text) -> Set<Text> {
+  claim every picture, rights in @pictures {
+    every _, hold in rights.holds { hold.deal != deal or result.has(picture) }
+  }
+
+  changes = @drafts.get(deal) else return Set()
   Set.of(changes.map(change => @picture_of[change.license_name()]))
 }
 
 // Frees the names of those licenses that no longer exist, now that their deal has finished.
-fn Register.free_names(edit self, changes: [Change]) {
-  for change in changes {
-    name = change.license_name()
-    if @picture_of.get(name) is some(picture) and not @pictures[picture].has(name) {
-      @picture_of.swap_remove(name)
+fn free_names(edit picture_of: Map<Text, Text>, pictures: Map<Text, Picture>, changes: [Change]) {
+  claim every name: Text {
+    if mentions(changes, name) and is_gone(old picture_of, pictures, name) {
+      not picture_of.has(name)
+    } else {
+      picture_of.get(name) == (old picture_of).get(name)
     }
   }
+
+  for change in changes {
+    name = change.license_name()
+    if picture_of.get(name) is some(picture) and not pictures[picture].has(name) {
+      picture_of.swap_remove(name)
+    }
+  }
+}
+
+spec fn is_gone(picture_of: Map<Text, Text>, pictures: Map<Text, Picture>, name: Text) -> Bool {
+  picture_of.get(name) is some(picture)
+    and pictures.get(picture) is some(rights)
+    and not rights.has(name)
 }
