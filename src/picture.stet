@@ -68,7 +68,7 @@ spec fn Picture.has_firm_clash(self, deal: Text, proposed: License) -> Bool {
   }
 }
 
-spec fn blocks(hold: Hold, deal: Text, proposed: License) -> Bool {
+pub spec fn blocks(hold: Hold, deal: Text, proposed: License) -> Bool {
   hold.deal != deal and not can_coexist(proposed, hold.held)
 }
 

@@ -1,6 +1,7 @@
 // The licenses on all pictures, with the changes that unfinished deals have made to them.
 import ./license { Clash, License, can_coexist }
-import ./picture { Hold, Picture, once_signed }
+import ./picture { Hold, Picture, blocks, once_signed }
+import ./rules { firm_part, has_firm_clash, is_blocked, is_due, is_recorded }
 import ./scope { Narrowing }
 
 pub type Change = grant(License) | narrow(name: Text, Narrowing) | end(name: Text)
@@ -117,6 +118,8 @@ pub fn Register.licenses(self) -> List<License> {
 
 // Adds a change to the deal's draft, if it's accepted.
 pub fn Register.propose(edit self, deal: Text, change: Change) -> Outcome {
+  claim is_due(result, old self, deal, change)
+  claim is_recorded(self, old self, deal, change, result is :accepted)
   claim @same_signed(old self)
 
   match change {
@@ -126,6 +129,8 @@ pub fn Register.propose(edit self, deal: Text, change: Change) -> Outcome {
 }
 
 fn Register.grant(edit self, deal: Text, license: License) -> Outcome {
+  claim is_due(result, old self, deal, :grant(license))
+  claim is_recorded(self, old self, deal, :grant(license), result is :accepted)
   claim @same_signed(old self)
 
   if license.scope.is_empty() { return :refused(:covers_nothing) }
@@ -134,9 +139,29 @@ fn Register.grant(edit self, deal: Text, license: License) -> Outcome {
   }
 
   edit rights = @pictures.get_or_insert(license.picture, Picture.new(license.picture))
+
+  // This picture has the same licenses as the register does for it, and no others can clash.
+  prove every name: Text {
+    if rights.has(name) {
+      (old self).hold(name) == rights.holds.get(name)
+        and firm_part(old self, name, deal) == rights.firm_part(name, deal)
+    } else {
+      (if (old self).hold(name) is some(hold) { can_coexist(license, hold.held) })
+        and (if firm_part(old self, name, deal) is some(rival) { can_coexist(license, rival) })
+    }
+  }
+
   match rights.grant(deal, license) {
-    :refused(clash) => :refused(:clash(clash))
-    :waits(blockers) => :waits(blockers.map(by => Obstacle { deal: by.deal, clash: by.clash }))
+    :refused(clash) => {
+      prove has_firm_clash(old self, deal, license)
+      :refused(:clash(clash))
+    }
+    :waits(blockers) => {
+      prove (old self).hold(blockers[0].clash.rival.name) is some(hold)
+        and blocks(hold, deal, license)
+      prove is_blocked(old self, deal, license)
+      :waits(blockers.map(by => Obstacle { deal: by.deal, clash: by.clash }))
+    }
     :accepted => {
       @picture_of[license.name] = license.picture
       @drafts.get_or_insert(deal, []).push(:grant(license))
@@ -158,6 +183,8 @@ fn name_in_use(rights: Picture, deal: Text, name: Text) -> Outcome {
 // Narrows a license or ends it.
 fn Register.give_up(edit self, deal: Text, change: Change) -> Outcome {
   proved require change is not :grant(_)
+  claim is_due(result, old self, deal, change)
+  claim is_recorded(self, old self, deal, change, result is :accepted)
   claim @same_signed(old self)
 
   name: Text = change.license_name()

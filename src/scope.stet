@@ -51,6 +51,11 @@ pub spec fn are_apart(a: Scope, b: Scope) -> Bool {
   every right: Right { not (covers(a, right) and covers(b, right)) }
 }
 
+pub spec fn is_void(scope: Scope) -> Bool {
+  opaque
+  every right: Right { not covers(scope, right) }
+}
+
 pub spec fn is_within(inner: Scope, outer: Scope) -> Bool {
   every right: Right {
     if covers(inner, right) { covers(outer, right) }
@@ -211,7 +216,7 @@ fn common_branches(a: [Node], b: [Node]) -> List<Node> {
 }
 
 pub fn Scope.is_empty(self) -> Bool {
-  claim result == every right: Right { not covers(self, right) }
+  claim result == is_void(self)
 
   shared_right(self, self) is none
 }

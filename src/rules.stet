@@ -1,0 +1,159 @@
+// What the register has to answer to each change, and what accepting one does. Only claims use
+// these. They speak of all licenses by name, and don't rely on how the register finds them.
+import ./license { Clash, License, can_coexist, is_real }
+import ./picture { Hold, blocks, keeps_the_rest }
+import ./register { Change, Obstacle, Outcome, Register }
+import ./scope { Narrowing, is_void, leaves_nothing, widens }
+
+// True if this is the outcome that the rules give to the deal's change.
+pub spec fn is_due(outcome: Outcome, register: Register, deal: Text, change: Change) -> Bool {
+  opaque
+  match change {
+    :grant(license) => is_due_to_grant(outcome, register, deal, license)
+    :narrow(name, by) => is_due_to_giving_up(outcome, register, deal, name, by)
+    :end(name) => is_due_to_giving_up(outcome, register, deal, name, none)
+  }
+}
+
+spec fn is_due_to_grant(
+  outcome: Outcome,
+  register: Register,
+  deal: Text,
+  license: License,
+) -> Bool {
+  if is_void(license.scope) { return outcome is :refused(:covers_nothing) }
+
+  if register.signed(license.name) is not none or register.hold(license.name) is not none {
+    if register.hold(license.name) is some(hold)
+        and hold.deal != deal
+        and (register.signed(license.name) is none or hold.kept is none) {
+      return waits_for_license(outcome, hold.deal)
+    }
+
+    return outcome is :refused(:name_taken)
+  }
+
+  if has_firm_clash(register, deal, license) {
+    return outcome is :refused(:clash(clash))
+      and is_real(clash, license)
+      and firm_part(register, clash.rival.name, deal) == clash.rival
+  }
+
+  if not is_blocked(register, deal, license) { return outcome is :accepted }
+
+  outcome is :waits(obstacles)
+    and (every obstacle in obstacles { is_in_the_way(obstacle, register, deal, license) })
+    and every name: Text {
+      if register.hold(name) is some(hold) and blocks(hold, deal, license) {
+        any obstacle in obstacles { obstacle.deal == hold.deal }
+      }
+    }
+}
+
+// With no narrowing, the license is being ended.
+spec fn is_due_to_giving_up(
+  outcome: Outcome,
+  register: Register,
+  deal: Text,
+  name: Text,
+  narrowing: Narrowing?,
+) -> Bool {
+  if register.hold(name) is some(hold) and hold.deal != deal {
+    return waits_for_license(outcome, hold.deal)
+  }
+
+  license = latest(register, name) else return outcome is :refused(:no_such_license)
+  if narrowing is some(by) {
+    if widens(by, license.scope.granted) { return outcome is :refused(:widens) }
+    if leaves_nothing(by, license.scope) { return outcome is :refused(:covers_nothing) }
+  }
+
+  outcome is :accepted
+}
+
+spec fn waits_for_license(outcome: Outcome, holder: Text) -> Bool {
+  outcome is :waits(obstacles) and obstacles == [Obstacle { deal: holder }]
+}
+
+// Returns the license as the deal that holds it has left it so far, or else as it's signed.
+spec fn latest(register: Register, name: Text) -> License? {
+  if register.hold(name) is some(hold) { hold.kept } else { register.signed(name) }
+}
+
+// Returns what `deal` can't have of the named license, whether or not the other deals are signed.
+pub spec fn firm_part(register: Register, name: Text, deal: Text) -> License? {
+  if register.signed(name) is not none or register.hold(name)?.deal == deal {
+    latest(register, name)
+  } else {
+    none
+  }
+}
+
+pub spec fn has_firm_clash(register: Register, deal: Text, license: License) -> Bool {
+  any name: Text {
+    firm_part(register, name, deal) is some(rival) and not can_coexist(license, rival)
+  }
+}
+
+pub spec fn is_blocked(register: Register, deal: Text, license: License) -> Bool {
+  any name: Text {
+    register.hold(name) is some(hold) and blocks(hold, deal, license)
+  }
+}
+
+// True if the obstacle names another deal, and a right that it holds and the license needs.
+spec fn is_in_the_way(
+  obstacle: Obstacle,
+  register: Register,
+  deal: Text,
+  license: License,
+) -> Bool {
+  obstacle.deal != deal
+    and obstacle.clash is some(clash)
+    and is_real(clash, license)
+    and register.hold(clash.rival.name) is some(hold)
+    and hold.deal == obstacle.deal
+    and hold.held == clash.rival
+}
+
+// True if the change has joined the deal's draft and the deal holds its license, or if it wasn't
+// accepted, nothing has changed.
+pub spec fn is_recorded(
+  after: Register,
+  before: Register,
+  deal: Text,
+  change: Change,
+  is_accepted: Bool,
+) -> Bool {
+  name: Text = change.license_name()
+  (every other: Text {
+    (is_accepted and other == name) or after.hold(other) == before.hold(other)
+  })
+    and (every other: Text {
+      after.draft(other)
+        == if is_accepted and other == deal {
+          before.draft(deal) + [change]
+        } else {
+          before.draft(other)
+        }
+    })
+    and if is_accepted {
+      after.hold(name) is some(hold) and hold.deal == deal and is_held_for(hold, before, change)
+    }
+}
+
+// The hold keeps what the change leaves of the license, and still has all that the license had.
+spec fn is_held_for(hold: Hold, before: Register, change: Change) -> Bool {
+  match change {
+    :grant(license) => hold.held == license and hold.kept == license
+    :end(name) => hold.held == widest(before, name) and hold.kept is none
+    :narrow(name, by) => hold.held == widest(before, name)
+      and hold.kept is some(now)
+      and latest(before, name) is some(was)
+      and keeps_the_rest(now, was, by)
+  }
+}
+
+spec fn widest(register: Register, name: Text) -> License? {
+  register.hold(name)?.held else register.signed(name)
+}
