@@ -50,6 +50,15 @@ pub type Engine {
   step_count: Int = 0,
   events: List<Event> = [],
 }
+  // A deal that has finished holds no rights, and nobody is left waiting for it.
+  claim every name: Text {
+    if @register.hold(name) is some(hold) { @open.has(hold.deal) }
+  }
+  claim every deal: Text {
+    if @waits.awaited_by(deal) is some(awaited) {
+      @open.has(deal) and awaited.size > 0 and every other in awaited { @open.has(other) }
+    }
+  }
 
 pub fn Engine.new() -> Engine { Engine {} }
 
@@ -71,7 +80,14 @@ pub fn Engine.execute(edit self, command: Command) -> List<Event> {
 // Signs a saved deal again, under the same checks, and returns whether it passed them.
 pub fn Engine.restore(edit self, deal: Text, changes: [Change]) -> Bool {
   for change in changes {
-    if @register.propose(deal, change) is not :accepted { return false }
+    invariant every name: Text {
+      if @register.hold(name) is some(hold) { hold.deal == deal or @open.has(hold.deal) }
+    }
+
+    if @register.propose(deal, change) is not :accepted {
+      @register.drop(deal)
+      return false
+    }
   }
 
   _ = @register.sign(deal)
@@ -153,9 +169,12 @@ fn Engine.drop(edit self, deal: Text) {
 }
 
 fn Engine.close(edit self, deal: Text) {
+  proved require every name: Text { @register.hold(name)?.deal != deal }
+
+  woken = @waits.finish(deal)
   left = @open.swap_remove(deal) else panic("only an open deal finishes")
   for pending in left { @tell(deal, :skipped(pending.step)) }
-  for woken in @waits.finish(deal) { @schedule(woken) }
+  for waiter in woken { @schedule(waiter) }
 }
 
 fn Engine.tell(edit self, deal: Text, take news: News) { @events.push(:deal(deal, news)) }

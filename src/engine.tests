@@ -88,6 +88,12 @@ test "commands that don't fit are turned away" {
   expect engine.execute(grant("cat", "c2", 20, 20)) fails Misuse.after_commit("cat")
 }
 
+test "a saved deal that fails its checks leaves no hold behind" {
+  var engine = Engine.new()
+  expect not engine.restore("ann", [:grant(exclusive("a", 1, 5)), :end("unknown")])
+  expect engine.restore("bob", [:grant(exclusive("b", 1, 5))])
+}
+
 test "every decision on random concurrent deals follows the spec" (seed: u64) {
   _ = play_random_deals(seed, [80])
 }
