@@ -2,6 +2,7 @@
 import sorted { SortedMap }
 import ./license { Clash, License, is_real }
 import ./register { Change, Obstacle, Outcome, Refusal, Register }
+import ./rules { is_due, is_recorded }
 import ./trees { Branches, Trees }
 import ./waits { Waits }
 
@@ -117,6 +118,11 @@ fn Engine.enqueue(edit self, deal: Text, step: Step) {
 
 // An abort doesn't queue behind a waiting step, since it's the way to give up waiting.
 fn Engine.abort(edit self, deal: Text) {
+  claim @register.same_signed(old @register)
+  claim if (old @open).has(deal) and not (old @refused).has(deal) {
+    succeeds and @has_closed(old self, deal)
+  }
+
   if @refused.has(deal) { return }
   if not @open.has(deal) { fail Misuse.not_open(deal) }
 
@@ -129,9 +135,17 @@ fn Engine.schedule(edit self, deal: Text) {
 }
 
 fn Engine.run_next_step(edit self, deal: Text) {
+  // The next event is the step's news, and any others are the skipped steps of a refused deal.
+  claim (old @events).is_prefix_of(@events)
+  claim (old @open).get(deal)?.first() is some(first)
+    and @events.get(old @events.size) is some(:deal(told, news))
+    and told == deal
+    and @has_answered(old self, deal, first.step, news)
+  claim every at in old @events.size + 1..@events.size { @events[at] is :deal(_, :skipped(_)) }
+
   next = @open[deal].pop_front() else panic("a deal is ready only if it has a step")
   :change(change) = next.step else return @sign(deal)
-  match @in_concrete_terms(change, @register.propose(deal, change)) {
+  match @propose(deal, change) {
     :accepted => {
       @tell(deal, :accepted(change))
       @schedule(deal)
@@ -147,6 +161,60 @@ fn Engine.run_next_step(edit self, deal: Text) {
       @tell(deal, :waits(change, obstacles))
       @open[deal].push_front(next)
     }
+  }
+}
+
+// True if this is the news that the rules give to the deal's step, and the engine has acted on it.
+spec fn Engine.has_answered(self, before: Engine, deal: Text, step: Step, news: News) -> Bool {
+  was = before.register
+  :change(change) = step
+    else return news is :signed(changes)
+      and changes == was.draft(deal)
+      and @register.has_signed(was, deal)
+      and @has_closed(before, deal)
+
+  @register.same_signed(was) and match news {
+    :accepted(told) => told == change
+      and is_due(:accepted, was, deal, change)
+      and is_recorded(@register, was, deal, change, true)
+    :refused(told, refusal) =>
+      told == change and is_due(:refused(refusal), was, deal, change) and @has_closed(before, deal)
+    :waits(told, obstacles) => told == change
+      and is_due(:waits(obstacles), was, deal, change)
+      and is_recorded(@register, was, deal, change, false)
+      and (every obstacle in obstacles { not before.waits.depends_on(obstacle.deal, deal) })
+      and @waits.awaited_by(deal) == obstacles.map(obstacle => obstacle.deal)
+      and @open.get(deal)?.first()?.step == step
+    :would_deadlock(told, cause) => told == change
+      and (any obstacles: List<Obstacle> {
+        is_due(:waits(obstacles), was, deal, change) and obstacles.has(cause)
+      })
+      and before.waits.depends_on(cause.deal, deal)
+      and @has_closed(before, deal)
+    :already_signed | :skipped(_) | :signed(_) | :aborted => false
+  }
+}
+
+spec fn Engine.has_closed(self, before: Engine, deal: Text) -> Bool {
+  not @open.has(deal) and @register.released(before.register, deal)
+}
+
+// Returns the register's outcome, with each of its clashes moved down to a single place and use.
+fn Engine.propose(edit self, deal: Text, change: Change) -> Outcome {
+  proved require @open.has(deal)
+  claim is_due(result, old @register, deal, change)
+  claim is_recorded(@register, old @register, deal, change, result is :accepted)
+  claim @register.same_signed(old @register)
+  claim identical(self, Engine { ..old self, register: @register })
+
+  outcome = @register.propose(deal, change)
+  :grant(license) = change else return outcome
+  match outcome {
+    :refused(:clash(clash)) => :refused(:clash(@concrete(license, clash)))
+    :waits(obstacles) => :waits(obstacles.map(obstacle => {
+      Obstacle { ..obstacle, clash: obstacle.clash.map(clash => @concrete(license, clash)) }
+    }))
+    :accepted | :refused(_) => outcome
   }
 }
 
@@ -179,19 +247,8 @@ fn Engine.close(edit self, deal: Text) {
 
 fn Engine.tell(edit self, deal: Text, take news: News) { @events.push(:deal(deal, news)) }
 
-// Moves each of the outcome's clashes down to a single place and use.
-fn Engine.in_concrete_terms(self, change: Change, take outcome: Outcome) -> Outcome {
-  :grant(license) = change else return outcome
-  match outcome {
-    :refused(:clash(clash)) => :refused(:clash(@concrete(license, clash)))
-    :waits(obstacles) => :waits(obstacles.map(obstacle => {
-      Obstacle { ..obstacle, clash: obstacle.clash.map(clash => @concrete(license, clash)) }
-    }))
-    :accepted | :refused(_) => outcome
-  }
-}
-
 fn Engine.concrete(self, proposed: License, clash: Clash) -> Clash {
+  claim result.rival == clash.rival
   claim if is_real(clash, proposed) { is_real(result, proposed) }
 
   Clash { ..clash, right: @trees.most_concrete(proposed.scope, clash.rival.scope, clash.right) }
