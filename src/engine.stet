@@ -22,6 +22,30 @@ pub type News =
   | signed(List<Change>)
   | aborted
 
+// True if both licenses really cover the place, use and day of each clash in the news.
+pub spec fn names_real_rights(news: News) -> Bool {
+  match news {
+    :refused(change, :clash(clash)) => is_real_for(clash, change)
+    :would_deadlock(change, cause) => is_real_for(cause.clash, change)
+    :waits(change, obstacles) => every obstacle in obstacles { is_real_for(obstacle.clash, change) }
+    :accepted(_) | :refused(_, _) | :already_signed | :skipped(_) | :signed(_) | :aborted => true
+  }
+}
+
+spec fn is_real_for(clash: Clash?, change: Change) -> Bool {
+  if clash is some(found) { change is :grant(license) and is_real(found, license) }
+}
+
+pub spec fn name_real_rights(events: [Event]) -> Bool {
+  every event in events {
+    if event is :deal(_, news) { names_real_rights(news) }
+  }
+}
+
+pub spec fn has_signing(events: [Event]) -> Bool {
+  any event in events { event is :deal(_, :signed(_)) }
+}
+
 // A command that doesn't fit those before it, and so has done nothing.
 pub type Misuse = not_open(deal: Text) | already_open(deal: Text) | after_commit(deal: Text)
 
@@ -60,6 +84,7 @@ pub type Engine {
       @open.has(deal) and awaited.size > 0 and every other in awaited { @open.has(other) }
     }
   }
+  claim name_real_rights(@events)
 
 pub fn Engine.new() -> Engine { Engine {} }
 
@@ -67,6 +92,11 @@ pub fn Engine.open_deals(self) -> List<Text> { @open.keys().sorted() }
 
 // Carries out the command and every step that it unblocks, and returns what happened, in order.
 pub fn Engine.execute(edit self, command: Command) -> List<Event> {
+  claim if succeeds { name_real_rights(result) }
+
+  // The signed licenses change only if an event says so, and so has the store save the deal.
+  claim (succeeds and has_signing(result)) or @register.same_signed(old @register)
+
   match command {
     :branch(branches) => if @trees.add(branches) { @events.push(:grew(branches)) }
     :begin(deal) => @begin(deal)
@@ -74,7 +104,12 @@ pub fn Engine.execute(edit self, command: Command) -> List<Event> {
     :abort(deal) => @abort(deal)
   }
 
-  while @ready.pop_first() is some(earliest) { @run_next_step(earliest.value) }
+  while @ready.pop_first() is some(earliest) {
+    invariant has_signing(@events) or @register.same_signed(old @register)
+
+    @run_next_step(earliest.value)
+  }
+
   replace(edit @events, [])
 }
 
@@ -135,13 +170,10 @@ fn Engine.schedule(edit self, deal: Text) {
 }
 
 fn Engine.run_next_step(edit self, deal: Text) {
-  // The next event is the step's news, and any others are the skipped steps of a refused deal.
-  claim (old @events).is_prefix_of(@events)
+  claim @has_told(old self, deal)
   claim (old @open).get(deal)?.first() is some(first)
-    and @events.get(old @events.size) is some(:deal(told, news))
-    and told == deal
+    and @events.get(old @events.size) is some(:deal(_, news))
     and @has_answered(old self, deal, first.step, news)
-  claim every at in old @events.size + 1..@events.size { @events[at] is :deal(_, :skipped(_)) }
 
   next = @open[deal].pop_front() else panic("a deal is ready only if it has a step")
   :change(change) = next.step else return @sign(deal)
@@ -162,6 +194,13 @@ fn Engine.run_next_step(edit self, deal: Text) {
       @open[deal].push_front(next)
     }
   }
+}
+
+// True if the first new event is this deal's, and any others are only steps that were skipped.
+spec fn Engine.has_told(self, before: Engine, deal: Text) -> Bool {
+  before.events.is_prefix_of(@events)
+    and (@events.get(before.events.size) is some(:deal(told, _)) and told == deal)
+    and every at in before.events.size + 1..@events.size { @events[at] is :deal(_, :skipped(_)) }
 }
 
 // True if this is the news that the rules give to the deal's step, and the engine has acted on it.
@@ -219,6 +258,10 @@ fn Engine.propose(edit self, deal: Text, change: Change) -> Outcome {
 }
 
 fn Engine.sign(edit self, deal: Text) {
+  claim @has_told(old self, deal) and @has_closed(old self, deal)
+  claim @events.get(old @events.size) == :deal(deal, :signed((old @register).draft(deal)))
+  claim @register.has_signed(old @register, deal)
+
   @signed_deals.add(deal)
   @tell(deal, :signed(@register.sign(deal)))
   @close(deal)
@@ -226,6 +269,11 @@ fn Engine.sign(edit self, deal: Text) {
 
 // One refusal ends the whole deal, or its commit would sign half of a bargain.
 fn Engine.refuse(edit self, deal: Text, take why: News) {
+  proved require names_real_rights(why)
+  claim @has_told(old self, deal) and @has_closed(old self, deal)
+  claim @events.get(old @events.size) == :deal(deal, old why)
+  claim @register.same_signed(old @register)
+
   @refused.add(deal)
   @tell(deal, why)
   @drop(deal)
@@ -245,7 +293,11 @@ fn Engine.close(edit self, deal: Text) {
   for waiter in woken { @schedule(waiter) }
 }
 
-fn Engine.tell(edit self, deal: Text, take news: News) { @events.push(:deal(deal, news)) }
+fn Engine.tell(edit self, deal: Text, take news: News) {
+  proved require names_real_rights(news)
+
+  @events.push(:deal(deal, news))
+}
 
 fn Engine.concrete(self, proposed: License, clash: Clash) -> Clash {
   claim result.rival == clash.rival

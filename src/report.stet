@@ -1,7 +1,7 @@
 // Puts the engine's decisions into words, and writes what's saved as a script would.
 import shlex
 import time
-import ./engine { News, Step }
+import ./engine { News, Step, names_real_rights }
 import ./license { Clash, License }
 import ./register { Change, Obstacle, Refusal }
 import ./scope { Block, Day, Node, everything }
@@ -9,6 +9,8 @@ import ./trees { Branches, Trees }
 
 // Returns one line, or for a wait, one for each deal that's waited for.
 pub fn news_lines(deal: Str, news: News, trees: Trees) -> Text {
+  proved require names_real_rights(news)
+
   match news {
     :accepted(change) => "{deal}: accepted {change_text(change)}\n"
     :waits(change, obstacles) => {

@@ -98,6 +98,10 @@ fn History.replay(edit self, saved: [u8]) -> Bool {
 // If a save fails, the engine is ahead of the disk, so the store mustn't be used again.
 pub fn Store.execute(edit self, command: Command) -> List<Event> {
   claim if succeeds {
+    last Engine.execute returned events and identical(result, events)
+  }
+
+  claim if succeeds {
     every event in result {
       if record_of(event) is some(record) {
         wal.BlockingLog.append(record: bytes.encode(record)) returned _
