@@ -35,12 +35,31 @@ fn Trees.of_kind(self, kind: Kind) -> edit Tree {
   }
 }
 
+spec fn Trees.node(self, kind: Kind, name: Text) -> Node? { @of_kind(kind).nodes.get(name) }
+
 pub fn Trees.find(self, kind: Kind, name: Text) -> Node {
+  claim if @node(kind, name) is some(node) { succeeds and result == node } else { fails }
+
   @of_kind(kind).nodes.get(name) else fail TreeError.unknown(kind, name)
 }
 
 // Returns whether any of the nodes is new. Naming one again in the same place changes nothing.
 pub fn Trees.add(edit self, branches: Branches) -> Bool {
+  // A license keeps paths, so a name that moved would escape the licenses that cover it.
+  claim every kind: Kind {
+    every name: Text {
+      if (old self).node(kind, name) is some(node) { @node(kind, name) == node }
+    }
+  }
+
+  // A new place or use is inside its parent, and so inside the licenses that cover that.
+  claim if succeeds and branches.parent is some(parent) {
+    @node(branches.kind, parent) is some(above)
+      and every name in branches.names { @node(branches.kind, name) == above + [name] }
+  }
+
+  claim if fails { identical(self, old self) }
+
   kind = branches.kind
   above: Node = if branches.parent is some(parent) { @find(kind, parent) } else { [] }
   edit tree = @of_kind(kind)
