@@ -298,3 +298,26 @@ test "a run brings a tally that a crash left behind up to date" with scenarios {
     expect run_command("deals s") == lost_records(6)
   })
 }
+
+test "whatever fails while a store is made and filled, it isn't taken for a damaged one"
+    with scenarios {
+  set_time_limit(120s)
+  script =
+    declarations.lines().map(line => Text(line)) + whole_deal("ann", "grant {terms("a", "europe")}")
+  scenarios.run(main, autostart: false, () => {
+    simulate(() => { _ = run_lines(script) })
+    if each(true, false) { expect run_command("run s").exit_code == 0 }
+    main_host().power_loss()
+
+    expect run_lines(script).stdout.lines().any(line => {
+      line == "ann: signed" or line == "ann: refused: a deal of this name is already signed"
+    })
+
+    expect run_command("list s") == CommandResult { stdout: "{terms("a", "europe")}\n" }
+  })
+}
+
+test "a deal that's signed during a listing doesn't make the store look damaged" with scenarios {
+  deal = whole_deal("ann", "grant {terms("a", "europe")}").join("\n")
+  with_store(() => check_concurrent("list s", "run s", reads: ["list s"], second_input: deal))
+}
