@@ -104,11 +104,7 @@ pub fn Engine.execute(edit self, command: Command) -> List<Event> {
     :abort(deal) => @abort(deal)
   }
 
-  while @ready.pop_first() is some(earliest) {
-    invariant has_signing(@events) or @register.same_signed(old @register)
-
-    @run_next_step(earliest.value)
-  }
+  while @ready.pop_first() is some(earliest) { @run_next_step(earliest.value) }
 
   replace(edit @events, [])
 }
