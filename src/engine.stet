@@ -96,6 +96,7 @@ pub fn Engine.execute(edit self, command: Command) -> List<Event> {
 
   // The signed licenses change only if an event says so, and so has the store save the deal.
   claim (succeeds and has_signing(result)) or @register.same_signed(old @register)
+  claim @keeps_holds(old self)
 
   match command {
     :branch(branches) => if @trees.add(branches) { @events.push(:grew(branches)) }
@@ -104,9 +105,22 @@ pub fn Engine.execute(edit self, command: Command) -> List<Event> {
     :abort(deal) => @abort(deal)
   }
 
-  while @ready.pop_first() is some(earliest) { @run_next_step(earliest.value) }
+  while @ready.pop_first() is some(earliest) {
+    invariant @keeps_holds(old self)
+
+    @run_next_step(earliest.value)
+  }
 
   replace(edit @events, [])
+}
+
+// True if each deal that's still open holds all that it did, whatever it or any other has done.
+spec fn Engine.keeps_holds(self, before: Engine) -> Bool {
+  every name: Text {
+    if before.register.hold(name) is some(hold) and @open.has(hold.deal) {
+      @register.hold(name) is some(now) and now.deal == hold.deal and now.held == hold.held
+    }
+  }
 }
 
 // Signs a saved deal again, under the same checks, and returns whether it passed them.
@@ -166,7 +180,8 @@ fn Engine.schedule(edit self, deal: Text) {
 }
 
 fn Engine.run_next_step(edit self, deal: Text) {
-  claim @has_told(old self, deal)
+  claim @has_told(old self, deal) and @keeps_holds(old self)
+  claim every other, _ in @open { (old @open).has(other) }
   claim (old @open).get(deal)?.first() is some(first)
     and @events.get(old @events.size) is some(:deal(_, news))
     and @has_answered(old self, deal, first.step, news)
