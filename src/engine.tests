@@ -118,4 +118,6 @@ test "random deals reach each kind of decision" {
   expect news.count(told => told is :refused(_, :clash(at)) and at.right.place.has("paris")) >= 5
   expect news.count(told => told is :would_deadlock(_, cause) and cause.clash is not none) >= 5
   expect news.count(told => told is :signed(changes) and changes.size > 1) >= 20
+  expect news.count(told => told is :signed(all) and all.any(one => one is :narrow(_, _))) >= 20
+  expect news.count(told => told is :signed(all) and all.any(one => one is :end(_))) >= 20
 }
