@@ -17,6 +17,8 @@ The spec is a short brief. These are the choices that the owner may want to over
 5. **What does a refusal name when no rights clash?** Just the license. That's so for a name that's
    taken or unknown, a narrowing that widens or leaves nothing, and a deadlock between deals that
    change the same license.
+6. **What if the log has lost signed deals?** Taken as an error for every command, even a listing,
+   until the user restores the store or empties its tally. Going on would sell those rights twice.
 
 ## Rules that must always hold
 1. No signed exclusive license shares a picture, place, use and day with another signed license.
@@ -53,5 +55,6 @@ The spec is a short brief. These are the choices that the owner may want to over
 - Days run from 0000-01-01 through 9999-12-31, which is how to write "forever". The clock plays no
   part: past days can be licensed, and `end` removes a license with its past days. To stop one after
   a day, narrow it `through` that day.
+- Once a run has given a store its tally, a build from before there were tallies refuses the store.
 - A listing that's made during a commit, or after a run was killed in one, may show that deal before
   it's safe from a power cut.

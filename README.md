@@ -71,7 +71,8 @@ record for each deal. Drafts are only in memory. Opening the store replays the l
 checks as a new deal, so a log that would make rights overlap is refused.
 
 In src/, `scope` intersects rights, `picture` holds them for deals, `register` covers all pictures,
-`waits` finds deadlocks, `engine` schedules the steps and `store` saves them.
+`waits` finds deadlocks, `engine` schedules the steps, `store` saves them and `tally` counts what's
+saved. `rules` says what the answer to each step has to be, for the claims.
 
 The log keeps the whole history, and a grant is compared with the other licenses on its picture. A
 store of 100,000 licenses on 1,000 pictures opens in about half a second, and one of 20,000 on a
@@ -79,37 +80,60 @@ single picture in about two.
 
 ## Damage
 Each record has a checksum, and the size of the file `tally` says how many records the log must
-have. Every command refuses a store in which one of those is changed or missing, as in a log that
-was cut short. It exits with 3 and leaves the log as it is, so restore the whole folder from a
-backup. A store that has lost its `tally` is refused too. If there's no backup and the log has only
-lost its end, an empty `tally` accepts that loss.
+have. If any of those is garbled or missing, as in a log that was cut short, every command exits
+with 3 and leaves the log as it is. A store that has lost its `tally` is refused too. Restore the
+whole folder from a backup. If there's none and the log has only lost its end, an empty `tally`
+accepts that loss.
 
 These aren't noticed:
-- A folder that's put back, whole, to an earlier state.
+- A folder that's put back, whole, to an earlier state, or a log that's replaced by a sound one with
+  at least as many records.
 - A log that has lost its end, if `tally` was cut short too.
 - A log that has lost its end, and has neither a `tally` nor its record that one was made. That's
-  the first record, except in a store from before there were tallies, which gets both at its next run.
+  the first record, except in a store from before there were tallies, which gets both at its next
+  run.
 - Damage to the last records, if a crash kept them out of the tally and there's been no run since.
   They look like a write that the crash cut short, and are dropped. After a power cut, that can
   include deals that were reported as signed, since the tally isn't synced.
 
 ## What's proved
-- No signed exclusive license shares a picture, place, use and day with another. That covers places
-  and uses that are added to the trees later.
-- Among a picture's licenses, a grant is refused exactly when it clashes with its own deal's, or
-  with rights that are signed and aren't being given up. Otherwise it has to wait exactly when it
-  clashes with rights that other unfinished deals hold, and it names just those deals.
-- Both licenses really cover the place, use and day of each clash that's found.
-- A deal that narrows or ends a license still holds all of its rights, until it's signed or dropped.
-  Narrowing never adds a right.
-- Proposing a step or dropping a deal changes no signed license.
-- The waits that are recorded never form a circle.
-- The store returns a deal as signed only after the log has accepted its record.
+These are about commands as they're parsed, and calls that return. None of them rules out a panic.
+
+- **No overlap.** No signed exclusive license shares a picture, place, use and day with another.
+  That covers places and uses that are added later: a new one is inside its parent, and none moves.
+- **Each step's answer.** When the engine runs a step, the news that it gives is the one in
+  src/rules.stet, judged against all licenses on all pictures.
+  - A grant is refused if it covers nothing. If its name is in use, it waits for a deal whose
+    outcome could free that name, or else is refused.
+  - Any other grant is refused if it clashes with its own deal's licenses, or with rights that are
+    signed and aren't being given up. Otherwise it waits for exactly those deals that hold rights
+    that it needs, and if none does, it's accepted.
+  - A narrowing or an end waits for a deal that's changing the same license. Otherwise it's
+    accepted, unless there's no such license, or it would move a bound outward or narrow it to
+    nothing.
+  - An accepted narrowing gives up just the rights that it asks to.
+- **Deadlock.** A step that has to wait is refused instead exactly when a deal that it would wait
+  for is recorded as waiting for it, directly or through others. Waits never form a circle, and
+  nobody is recorded as waiting for a deal that has finished.
+- **Clashes.** Each clash that's put into words has a place, a use and a day that both licenses
+  cover. When the step runs, its rival is a license that's really signed or held.
+- **Holds.** A deal holds all that it has granted or is giving up for as long as it's open, and
+  nothing once it's signed, refused or aborted.
+- **Whole deals.** A commit signs all of the deal's accepted changes, on every picture, and changes
+  no other license. A command that reports no signing changes no signed license.
+- **Saving.** The store returns the engine's events unchanged, and a deal as signed only after the
+  log has accepted a record of its changes. What `list` is given has every signed license and no
+  other.
 
 ## What's only tested
-- The code that joins those parts: scheduling and waking deals, license names, signing a deal on
-  all of its pictures, that a narrowing leaves just what it should, and that a deal is refused for
-  deadlock only if there is one. A plain model checks each decision on random concurrent deals.
+- Scheduling: that each step is run, in its turn, that a wait lasts until a deal that it's for
+  finishes, that the woken deal tries again, that all of a command's news is passed on, and the
+  rules for deals' names. A plain model checks these, and every decision, on random concurrent
+  deals. Their trees grow, they reuse names, and they go on in a store that's opened again.
+- That a clash names a place and a use with no listed parts, where it can.
 - That the log replays to the same licenses, and that deals are kept whole through simulated kills,
-  power cuts and disk faults, real kills, and two runs at once.
+  power cuts and disk faults, real kills, and two runs at once. Syncing is left to the library's
+  log.
+- That damage is noticed, on a real log that's cut, zeroed or changed at each of its bytes, and that
+  a crash doesn't make a sound store look damaged.
 - Reading scripts, and the wording of what's printed.
