@@ -80,8 +80,8 @@ single picture in about two.
 
 ## Damage
 Each record has a checksum, and the size of the file `tally` says how many records the log must
-have. If any of those is garbled or missing, as in a log that was cut short, every command exits
-with 3 and leaves the log as it is. A store that has lost its `tally` is refused too. Restore the
+have. If one of them is garbled or missing, as in a log that was cut short, every command exits with
+3 and leaves the log as it is. A store that has lost its `tally` is refused too. Restore the
 whole folder from a backup. If there's none and the log has only lost its end, an empty `tally`
 accepts that loss.
 
