@@ -77,6 +77,20 @@ test "a later run keeps to what was signed, even in a territory that's added lat
   })
 }
 
+test "a picture isn't sold twice because two scripts type its accent differently" with scenarios {
+  (joined, split) = ("caf\u{e9}", "cafe\u{301}")
+  with_store(() => {
+    ann = whole_deal("ann", "grant {terms("a", "japan", joined)}")
+    expect run_lines(["picture {joined}"] + ann).exit_code == 0
+
+    bob = ["picture {split}", "bob: begin", "bob: grant {terms("b", "japan", split)}"]
+    expect run_lines(bob) == CommandResult {
+      exit_code: 1,
+      stdout: "bob: refused: b clashes with a over {joined} for books in japan on 2027-01-01\n",
+    }
+  })
+}
+
 test "a deal that's unfinished at the end isn't signed, nor is one that waits for it"
     with scenarios {
   with_store(() => {
