@@ -1,3 +1,4 @@
+import random
 import ./trees { TreeError }
 
 fn parse(line: [u8]) -> Command? {
@@ -81,4 +82,63 @@ test "a damaged line is read or turned away, with no panic" (position: u8, byte:
   at = Int(position) % line.size
   if byte is some(other) { line[at] = other } else { line.truncate(at) }
   _ = mistake_in(line)
+}
+
+// Each row has the ways to type one letter. They look the same, and no two rows do.
+const letters: List<List<Text>> = [
+  ["e"],
+  ["E"],
+  ["\u{e9}", "e\u{301}"],
+  ["\u{1ec7}", "e\u{323}\u{302}", "e\u{302}\u{323}", "\u{ea}\u{323}"],
+  ["\u{d55c}", "\u{1112}\u{1161}\u{11ab}"],
+]
+
+// What pasted text brings with it: a soft hyphen, a zero-width space, a byte-order mark and so on.
+const unseen: List<Text> = ["", "", "\u{ad}", "\u{200b}", "\u{feff}", "\u{fe0f}"]
+const padding: List<Text> = ["", "", "\u{a0}", "\u{3000}"]
+
+fn one_of(edit rng: random.Rng, texts: [Text]) -> Text { texts[rng.below(texts.size)] }
+
+fn some_spelling(edit rng: random.Rng, word: [Int]) -> Text {
+  var name = one_of(edit rng, unseen) + one_of(edit rng, padding)
+  for letter in word {
+    name += one_of(edit rng, letters[letter]) + one_of(edit rng, unseen)
+  }
+
+  name + one_of(edit rng, padding)
+}
+
+fn declare(edit trees: Trees, line: Str) {
+  some(:branch(branches)) = parse_line(line, trees) else panic("the line is a declaration")
+  _ = trees.add(branches)
+}
+
+fn grant_naming(name: Str, trees: Trees) -> Command? {
+  bounds = "in {name} for {name} from 2027-01-01 through 2027-01-02"
+  parse_line("ann: grant exclusive a of {name} to Acme {bounds} except {bounds}", trees)
+}
+
+test "two names mean the same picture, place or use exactly if they look the same" (seed: u64) {
+  var rng = random.new(seed), trees = Trees.new()
+  words = List.filled_by(12, _ => List.filled_by(1 + rng.below(2), _ => rng.below(letters.size)))
+  for kind in Kind.all {
+    for line in words.chunks(3) {
+      names = line.map(word => some_spelling(edit rng, word))
+      declare(edit trees, "{kind.name} {names.join(", ")}")
+    }
+  }
+
+  expect trees.branches().map(branches => branches.names.size) == List.filled(3, Set.of(words).size)
+  for a in words {
+    for b in words {
+      first = grant_naming(some_spelling(edit rng, a), trees)
+      second = grant_naming(some_spelling(edit rng, b), trees)
+      expect (first == second) == (a == b)
+    }
+  }
+
+  // A part that's declared twice would be turned away if its parent were two different uses.
+  for _ in 0..2 {
+    declare(edit trees, "use part under {some_spelling(edit rng, words[0])}")
+  }
 }
