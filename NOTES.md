@@ -52,6 +52,9 @@ The spec is a short brief. These are the choices that the owner may want to over
   Otherwise it says, for example, "the rest of europe".
 - Names are case-sensitive, and consist of letters, digits, `-`, `_`, `.`, `/` and characters outside
   ASCII. A licensee can be any printable text.
+- Names of a picture, place or use that differ only in how accents are encoded, in invisible
+  characters or in spaces at their ends are one name, which is printed as it was first declared. If
+  an older store already has two such names, they stay separate.
 - Days run from 0000-01-01 through 9999-12-31, which is how to write "forever". The clock plays no
   part: past days can be licensed, and `end` removes a license with its past days. To stop one after
   a day, narrow it `through` that day.

@@ -4,7 +4,7 @@ import time
 import ./engine { Command }
 import ./license { License }
 import ./scope { Block, Day, Narrowing, Node, Scope, everything }
-import ./trees { Branches, Kind, Trees }
+import ./trees { Branches, Kind, Trees, look_of }
 
 pub data SyntaxError { message: Text }
 
@@ -55,8 +55,10 @@ fn Parser.command(edit self) -> Command {
 }
 
 fn Parser.branches(edit self, kind: Kind) -> Branches {
-  names = @names()
-  parent: Text? = if kind != :picture and @accept("under") { @name() } else { none }
+  // A new name may come twice in one line, typed in two ways.
+  var first_typed = Map<Text, Text>()
+  names = @names_in(kind).map(name => copy first_typed.get_or_insert(look_of(name), name))
+  parent: Text? = if kind != :picture and @accept("under") { @name_in(kind) } else { none }
   Branches { kind, names, parent }
 }
 
@@ -68,7 +70,7 @@ fn Parser.license(edit self) -> License {
 
   name = @name()
   @keyword("of")
-  picture = @name()
+  picture = @name_in(:picture)
   _ = @trees.find(:picture, picture)
   @keyword("to")
   licensee = @word("a licensee", word => if word.is_blank() { none } else { Text(word) })
@@ -134,7 +136,17 @@ fn Parser.bounds(edit self) -> Narrowing {
 }
 
 fn Parser.nodes(edit self, kind: Kind) -> List<Node> {
-  @names().map(name => @trees.find(kind, name))
+  @names_in(kind).map(name => @trees.find(kind, name))
+}
+
+// These two read names from a tree, and spell them as the tree does.
+fn Parser.name_in(edit self, kind: Kind) -> Text {
+  typed = @name()
+  @trees.as_declared(kind, typed)
+}
+
+fn Parser.names_in(edit self, kind: Kind) -> List<Text> {
+  @names().map(typed => @trees.as_declared(kind, typed))
 }
 
 // Reads names with commas between them. A space may follow a comma.

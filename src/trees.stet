@@ -2,6 +2,7 @@
 //
 // Pictures are declared here too, as a tree with no branches. Otherwise a misspelled picture would
 // count as a new one, and its license would escape every check.
+import unicode
 import ./scope { Node, Right, Scope, covers, is_under, shared_right_among }
 
 pub type Kind = territory | use | picture
@@ -20,8 +21,11 @@ TreeError is Shown {
   }
 }
 
-// By name, with each parent before its children.
-type Tree { nodes: Map<Text, Node> = Map(), parents: Set<Text> = Set() }
+type Tree {
+  nodes: Map<Text, Node> = Map(),  // By name, with each parent before its children.
+  parents: Set<Text> = Set(),
+  names_by_look: Map<Text, Text> = Map(),
+}
 
 pub type Trees { territories: Tree = Tree {}, uses: Tree = Tree {}, pictures: Tree = Tree {} }
 
@@ -41,6 +45,24 @@ pub fn Trees.find(self, kind: Kind, name: Text) -> Node {
   claim if @node(kind, name) is some(node) { succeeds and result == node } else { fails }
 
   @of_kind(kind).nodes.get(name) else fail TreeError.unknown(kind, name)
+}
+
+// Returns the same text for names that differ only in how their accents are encoded, in invisible
+// characters, or in spaces at their ends.
+pub fn look_of(name: Str) -> Text {
+  var visible = ""
+  for char in name.chars {
+    if not unicode.is_default_ignorable(char) { visible.push_char(char) }
+  }
+
+  unicode.nfc(unicode.trim(visible))
+}
+
+// Returns the declared name that looks like this one, or else this one. An older store may have two
+// that look alike, and each of those stands for itself.
+pub fn Trees.as_declared(self, kind: Kind, typed: Text) -> Text {
+  tree = @of_kind(kind)
+  if tree.nodes.has(typed) { typed } else { tree.names_by_look.get(look_of(typed)) else typed }
 }
 
 // Returns whether any of the nodes is new. Naming one again in the same place changes nothing.
@@ -72,6 +94,7 @@ pub fn Trees.add(edit self, branches: Branches) -> Bool {
   size_before = tree.nodes.size
   for name in branches.names {
     tree.nodes[name] = child_of(above, name)
+    _ = tree.names_by_look.get_or_insert(look_of(name), name)
     if branches.parent is some(parent) { tree.parents.add(parent) }
   }
 

@@ -36,6 +36,14 @@ test "a node can be named again, but can't move or go below itself" {
   expect trees.branches() == declared
 }
 
+test "an older store's two names that look alike can each still be named" {
+  var trees = Trees.new()
+  twins: List<Text> = ["caf\u{e9}", "cafe\u{301}"]
+  expect trees.add(Branches { kind: :picture, names: twins })
+  for name in twins { expect trees.as_declared(:picture, name) == name }
+  expect trees.as_declared(:picture, "cafe\u{301}\u{200b}") == twins[0]
+}
+
 // Describes where European print, less these places and uses, clashes with itself.
 fn clash_outside(holes: List<(Node, Node)>) -> Text {
   granted = Block { places: [["europe"]], uses: [["print"]], first_day: 1, last_day: 9 }
