@@ -204,6 +204,16 @@ test "whatever fails, each deal that was reported as signed is still there" with
   })
 }
 
+test "a deal that's listed after a kill survives a power cut" with scenarios {
+  with_store(() => {
+    simulate(replay: "crash(Disk.sync, 2)", () => { _ = run_lines(["ann: begin", "ann: commit"]) })
+    listed = run_command("deals s")
+    expect listed.stdout == "ann\n"
+    main_host().power_loss()
+    expect run_command("deals s") == listed
+  })
+}
+
 test "a deal that can't be saved isn't reported as signed" with scenarios {
   with_store(() => {
     process = start_command("run s")
