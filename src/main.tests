@@ -214,6 +214,19 @@ test "a deal that's listed after a kill survives a power cut" with scenarios {
   })
 }
 
+test "however a run ends, a power cut changes nothing that's been listed since" with scenarios {
+  set_time_limit(120s)
+  script = whole_deal("ann", "grant {terms("a", "europe")}") + ["use cards"] + exchange()
+  listing = each("deals s", "list s", "trees s")
+  with_store(() => {
+    simulate(() => { _ = run_lines(script) })
+    listed = run_command(listing)
+    expect listed.exit_code == 0
+    main_host().power_loss()
+    expect run_command(listing) == listed
+  })
+}
+
 test "a deal that can't be saved isn't reported as signed" with scenarios {
   with_store(() => {
     process = start_command("run s")
