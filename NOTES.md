@@ -59,5 +59,5 @@ The spec is a short brief. These are the choices that the owner may want to over
   part: past days can be licensed, and `end` removes a license with its past days. To stop one after
   a day, narrow it `through` that day.
 - Once a run has given a store its tally, a build from before there were tallies refuses the store.
-- A listing that's made during a commit, or after a run was killed in one, may show that deal before
-  it's safe from a power cut.
+- A listing that's made while a run is going may show a deal before it's safe from a power cut, or
+  one whose write then fails. After a kill, a listing first syncs what the run left behind.

@@ -74,8 +74,20 @@ pub fn snapshot(folder: Path) -> Engine {
 
     check_none_lost(history.record_count, due)
     if history.had_tally { check_tally_exists(folder) }
+    if history.record_count > due { sync_abandoned_log(folder) }
     return history.engine
   }
+}
+
+// A run that was killed in a commit may have left a record that isn't on the disk yet.
+//
+// One that's still going syncs its own, since a disk's failure may be reported to just one sync.
+fn sync_abandoned_log(folder: Path) {
+  _lock = io.lock("{folder}/", wait: 0s, shared: true) catch io.Error { reason: :busy, .. } {
+    return
+  }
+
+  for half in 0..2 { io.sync("{folder}/{log_name}.{half}") }
 }
 
 // What the records that have been read so far add up to.
