@@ -316,6 +316,29 @@ test "an unfinished copy that lacks the tally too is refused" with scenarios {
   })
 }
 
+test "a log that has lost its end and its tally is left as it is" with scenarios {
+  with_example_store(log => {
+    write_file("s/deals.0", log[..300])
+    remove_file("s/tally")
+    expect run_command("run s").exit_code == 3
+    expect read_file_bytes("s/deals.0") == log[..300]
+  })
+}
+
+test "a store that lacks one of the log's files says which, and keeps its deals" with scenarios {
+  with_example_store(_ => {
+    remove_file("s/deals.1")
+    expect run_command(each("deals s", "run s")) == CommandResult {
+      exit_code: 3,
+      stderr: "rights: the store is damaged: deals.1 is missing\n",
+    }
+
+    write_file("s/deals.1", "")
+    expect run_command("run s").exit_code == 0
+    expect run_command("deals s") == CommandResult { stdout: "agent\nbuyback\nretry\n" }
+  })
+}
+
 test "emptying the tally accepts the loss" with scenarios {
   with_example_store(log => {
     write_file("s/deals.0", log[..log.find_bytes("retry") else panic("the log names the deal")])
