@@ -339,6 +339,27 @@ test "a store that lacks one of the log's files says which, and keeps its deals"
   })
 }
 
+// Leaves the file as it is, cuts it, empties it or removes it.
+fn damage_somehow(path: Str) {
+  contents = read_file_bytes(path) else panic("the store has this file")
+  size: Int? = each(contents.size, min(300, contents.size / 2), 0, none)
+  if size is some(kept) { write_file(path, contents[..kept]) } else { remove_file(path) }
+}
+
+test "whichever files are damaged, a run refuses what a listing does, and changes none of them"
+    with scenarios {
+  files = ["s/deals.0", "s/deals.1", "s/tally"]
+  with_example_store(_ => {
+    for file in files { damage_somehow(file) }
+    before = files.map(file => read_file_bytes(file))
+
+    listed = run_command("deals s")
+    ran = run_command("run s")
+    expect (ran.exit_code == 3) == listed.stderr.contains("damaged")
+    if ran.exit_code == 3 { expect files.map(file => read_file_bytes(file)) == before }
+  })
+}
+
 test "emptying the tally accepts the loss" with scenarios {
   with_example_store(log => {
     write_file("s/deals.0", log[..log.find_bytes("retry") else panic("the log names the deal")])
