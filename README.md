@@ -81,9 +81,9 @@ single picture in about two.
 ## Damage
 Each record has a checksum, and the size of the file `tally` says how many records the log must
 have. If one of them is garbled or missing, as in a log that was cut short, every command exits with
-3 and leaves the log as it is. A store that has lost its `tally` is refused too. Restore the
-whole folder from a backup. If there's none and the log has only lost its end, an empty `tally`
-accepts that loss.
+3 and leaves the log as it is. The same goes for a store that has lost a file. Restore the
+whole folder from a backup. If there's none, put an empty file in place of the missing one, and the
+rest is checked as usual. If the log has only lost its end, an empty `tally` accepts that loss.
 
 These aren't noticed:
 - A folder that's put back, whole, to an earlier state, or a log that's replaced by a sound one with

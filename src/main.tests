@@ -305,14 +305,15 @@ test "an unfinished copy that lacks the tally too is refused" with scenarios {
   with_example_store(log => {
     write_file("s/deals.0", log[..300])
     remove_file("s/tally")
-    if each(true, false) { remove_file("s/deals.1") }
+    named = each("its tally", "deals.1")
+    if named == "deals.1" { remove_file("s/deals.1") }
 
-    result = run_command("run s")
-    expect result.exit_code == 3 and result.stderr.ends_with("its tally is missing\n")
-    expect run_command("deals s") == CommandResult {
+    refusal = CommandResult {
       exit_code: 3,
-      stderr: "rights: the store is damaged: its tally is missing\n",
+      stderr: "rights: the store is damaged: {named} is missing\n",
     }
+
+    for command in ["run s", "deals s"] { expect run_command(command) == refusal }
   })
 }
 

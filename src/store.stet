@@ -33,12 +33,11 @@ pub fn Store.open(folder: Path) -> Store {
   lock = io.lock("{folder}/")
 
   // Opening the log cuts off what it can't read, so look first, and leave a damaged one as it is.
-  check_none_lost(records_in_log(folder), records_due(folder))
+  check_undamaged(folder)
 
   var history = History {}
   log = wal.open_blocking(folder, log_name, saved => history.replay(saved))
   History { engine, record_count, had_tally } = take history
-  if had_tally { check_tally_exists(folder) }
 
   tally = Tally.open(folder)
   if log.is_ok() { tally.raise_to(record_count) }
@@ -47,21 +46,37 @@ pub fn Store.open(folder: Path) -> Store {
   store
 }
 
-fn records_in_log(folder: Path) -> Int {
-  var count = 0
-  wal.read(folder, log_name, _ => {
-    count += 1
-    true
-  }) catch error.Error { cause: :missing, .. } {
-    return 0
-  }
+fn check_undamaged(folder: Path) {
+  check_both_halves(folder)
 
-  count
+  tally_made = bytes.encode(Record.tally_made)
+  var record_count = 0, had_tally = false
+  wal.read(folder, log_name, saved => {
+    record_count += 1
+    if saved == tally_made { had_tally = true }
+    true
+  }) catch error.Error { cause: :missing, .. } {}
+
+  check_none_lost(record_count, records_due(folder))
+  if had_tally { check_tally_exists(folder) }
 }
+
+// The log is two files. It reads as no log at all if either is missing, whatever the other holds.
+fn check_both_halves(folder: Path) {
+  for (kept, lost) in [(0, 1), (1, 0)] {
+    if (io.stat(half_of_log(folder, kept))?.size else 0) > 0
+        and not io.exists(half_of_log(folder, lost)) {
+      fail error.other("the store is damaged: {log_name}.{lost} is missing")
+    }
+  }
+}
+
+fn half_of_log(folder: Path, half: Int) -> Path { "{folder}/{log_name}.{half}" }
 
 // Returns what's signed now. It changes no file, and doesn't wait for a run that has the store
 // open.
 pub fn snapshot(folder: Path) -> Engine {
+  check_both_halves(folder)
   due = records_due(folder)
   loop {
     var history = History {}
@@ -87,7 +102,7 @@ fn sync_abandoned_log(folder: Path) {
     return
   }
 
-  for half in 0..2 { io.sync("{folder}/{log_name}.{half}") }
+  for half in 0..2 { io.sync(half_of_log(folder, half)) }
 }
 
 // What the records that have been read so far add up to.
