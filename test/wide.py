@@ -37,3 +37,26 @@ script = TREES + deal("main", "exclusive", f"in world for all {YEARS} except {li
 script += "".join(deal(f"d{n}", "nonexclusive", f"{listed} {YEARS}") for n in range(300))
 assert rights("run", "shared", script=script)[-1] == "d299: signed"
 assert len(rights("list", "shared")) == 301
+
+# Thirty licensees each have those countries and uses, in a year that the others leave out.
+script = TREES
+for year in range(2001, 2031):
+    holes = f"except through {year - 1}-12-31 except from {year + 1}-01-01"
+    script += deal(f"y{year}", "exclusive", f"{listed} from 2000-01-01 through 2040-12-31 {holes}")
+assert rights("run", "years", script=script)[-1] == "y2030: signed"
+
+# A wait and a refusal each name a town, when nearly all of 40,000 towns are left out.
+script = TREES
+script += "".join(f"territory {names(f'town{n}.', 160)} under country{n}\n" for n in range(250))
+script += "a: begin\n"
+script += f"a: grant exclusive a of fox to Acme in world for all {YEARS}"
+script += f" except in {names('country', 249)}\n"
+script += deal("b", "exclusive", f"in world for all {YEARS}") + "a: commit\n"
+clash = "b clashes with a over fox for use0 in town249.0 on 2027-01-01"
+assert rights("run", "towns", script=script) == [
+    "a: accepted grant a",
+    f"b: waits for a: {clash}",
+    "a: signed",
+    f"b: refused: {clash}",
+    "b: skipped commit",
+]
