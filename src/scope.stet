@@ -148,16 +148,46 @@ fn first_day_outside(gaps: [Gap], from: Day) -> Int {
 
 // Returns a right that both scopes cover, at the first of these places and uses that has one.
 pub fn shared_right_among(a: Scope, b: Scope, places: [Node], uses: [Node]) -> Right? {
+  proved require every place in places {
+    in_branches(a.granted.places, place) and in_branches(b.granted.places, place)
+  }
+
+  proved require every use in uses {
+    in_branches(a.granted.uses, use) and in_branches(b.granted.uses, use)
+  }
+
   claim if result is some(right) { covers(a, right) and covers(b, right) }
-  claim if result is none {
-    every place in places {
-      every use in uses {
-        every day: Day {
-          not (covers(a, Right { place, use, day }) and covers(b, Right { place, use, day }))
-        }
-      }
+  claim if result is none { share_none_among(a, b, places, uses) }
+
+  if places.is_empty() or uses.is_empty() { return none }  // Most pairs of licenses stop here.
+
+  // Places or uses that are in the same exceptions have the same days, so one will do for all.
+  distinct_places = first_of_each(places, place => holes_at(a, b, place))
+  distinct_uses = first_of_each(uses, use => holes_for(a, b, use))
+  found = try_each_pair(a, b, distinct_places, distinct_uses)
+  prove every right: Right {
+    if places.has(right.place) and uses.has(right.use) and covers(a, right) and covers(b, right) {
+      found is not none
+    }
+  } by {
+    place =
+      distinct_places.first_where(first => holes_at(a, b, first) == holes_at(a, b, right.place))
+    use = distinct_uses.first_where(first => holes_for(a, b, first) == holes_for(a, b, right.use))
+    prove place is not none
+    prove use is not none
+    if place is some(same_place) and use is some(same_use) {
+      covers_alike(a, b, right, same_place, same_use)
+      prove covers(a, Right { place: same_place, use: same_use, day: right.day })
+      prove covers(b, Right { place: same_place, use: same_use, day: right.day })
     }
   }
+
+  found
+}
+
+fn try_each_pair(a: Scope, b: Scope, places: [Node], uses: [Node]) -> Right? {
+  claim if result is some(right) { covers(a, right) and covers(b, right) }
+  claim if result is none { share_none_among(a, b, places, uses) }
 
   for place in places {
     for use in uses {
@@ -166,6 +196,64 @@ pub fn shared_right_among(a: Scope, b: Scope, places: [Node], uses: [Node]) -> R
   }
 
   none
+}
+
+spec fn share_none_among(a: Scope, b: Scope, places: [Node], uses: [Node]) -> Bool {
+  every place in places {
+    every use in uses {
+      every day: Day {
+        not (covers(a, Right { place, use, day }) and covers(b, Right { place, use, day }))
+      }
+    }
+  }
+}
+
+// These two say of each of the scopes' exceptions whether it takes in the node.
+fn holes_at(a: Scope, b: Scope, place: Node) -> (List<Bool>, List<Bool>) {
+  (
+    a.exceptions.map(hole => is_under(place, hole.places)),
+    b.exceptions.map(hole => is_under(place, hole.places)),
+  )
+}
+
+fn holes_for(a: Scope, b: Scope, use: Node) -> (List<Bool>, List<Bool>) {
+  (
+    a.exceptions.map(hole => is_under(use, hole.uses)),
+    b.exceptions.map(hole => is_under(use, hole.uses)),
+  )
+}
+
+// Scopes that share a right also share it at any granted place and use in the same exceptions.
+proof fn covers_alike(a: Scope, b: Scope, right: Right, place: Node, use: Node) {
+  require covers(a, right), covers(b, right)
+  require in_branches(a.granted.places, place), in_branches(a.granted.uses, use)
+  require in_branches(b.granted.places, place), in_branches(b.granted.uses, use)
+  claim if holes_at(a, b, place) == holes_at(a, b, right.place)
+      and holes_for(a, b, use) == holes_for(a, b, right.use) {
+    covers(a, Right { place, use, day: right.day })
+      and covers(b, Right { place, use, day: right.day })
+  }
+}
+
+// Returns the first node that has each key.
+fn first_of_each<K: Key + Copy + Owned>(nodes: [Node], key: fn(Node) -> K) -> List<Node> {
+  claim every first in result { nodes.has(first) }
+  claim every node in nodes {
+    any first in result { key(first) == key(node) }
+  }
+
+  var seen = Set<K>(), firsts = List<Node>()
+  for at, node in nodes {
+    invariant every first in firsts { nodes.has(first) }
+    invariant every done in nodes[..at] { seen.has(key(done)) }
+    invariant every met in seen {
+      any first in firsts { key(first) == met }
+    }
+
+    if seen.add(key(node)) { firsts.push(node) }
+  }
+
+  firsts
 }
 
 // Returns a right that both scopes cover, if there is one. That takes in every place and use that
