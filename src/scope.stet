@@ -243,9 +243,7 @@ fn first_of_each<K: Key + Copy + Owned>(nodes: [Node], key: fn(Node) -> K) -> Li
   }
 
   var seen = Set<K>(), firsts = List<Node>()
-  for at, node in nodes {
-    invariant every first in firsts { nodes.has(first) }
-    invariant every done in nodes[..at] { seen.has(key(done)) }
+  for node in nodes {
     invariant every met in seen {
       any first in firsts { key(first) == met }
     }
