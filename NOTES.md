@@ -19,6 +19,17 @@ The spec is a short brief. These are the choices that the owner may want to over
    change the same license.
 6. **What if the log has lost signed deals?** Taken as an error for every command, even a listing,
    until the user restores the store or empties its tally. Going on would sell those rights twice.
+7. **Should running a script again sign a deal that it refused the first time?** Taken as yes, if
+   the rights have become free since, even through a later deal of the same script. Only signed
+   deals are saved. The alternative is to save refusals too, and have a retry take a new name.
+8. **Is the tally worth a second sync for each commit?** Taken as no. So if the disk damages the
+   last signed deals and a power cut has kept them out of the tally, they're dropped, and a listing
+   gives no warning.
+9. **Are `Fox` and `fox` one picture?** Taken as no, and nor are names with look-alike letters from
+   different alphabets. If both are declared, each can be sold exclusively. The alternative is to
+   refuse the second declaration.
+10. **Do the illustrator and her agent have separate accounts on the machine?** Taken as no. Only
+    the account that made a store can read its log, until the files' modes are changed.
 
 ## Rules that must always hold
 1. No signed exclusive license shares a picture, place, use and day with another signed license.

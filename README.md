@@ -61,7 +61,8 @@ includes both of its days.
 - While a step waits, the script goes on, and that deal's later steps queue behind it.
 - A refusal ends the whole deal, and its other steps are skipped.
 - After a kill or a failed write, `rights deals` says what was signed. The script can be run again,
-  since a deal that has a signed deal's name is refused.
+  since a deal that has a signed deal's name is refused. One that was refused is tried afresh, and
+  may be signed this time.
 
 NOTES.md has the finer rules, and the open questions.
 
@@ -76,14 +77,16 @@ saved. `rules` says what the answer to each step has to be, for the claims.
 
 The log keeps the whole history, and a grant is compared with the other licenses on its picture. A
 store of 100,000 licenses on 1,000 pictures opens in about half a second, and one of 20,000 on a
-single picture in about two.
+single picture in several seconds. So does one with a license that's been narrowed 5,000 times.
 
 ## Damage
 Each record has a checksum, and the size of the file `tally` says how many records the log must
 have. If one of them is garbled or missing, as in a log that was cut short, every command exits with
-3 and leaves the log as it is. The same goes for a store that has lost a file. Restore the
-whole folder from a backup. If there's none, put an empty file in place of the missing one, and the
-rest is checked as usual. If the log has only lost its end, an empty `tally` accepts that loss.
+3 and leaves the log as it is. The same goes for a store that has lost a file. Restore the whole
+folder from a backup. If there's none, put an empty file in place of the missing one, and the rest
+is checked as usual. If the log has only lost its end, an empty `tally` accepts that loss.
+
+Make backups while no run is going, or the copy's tally may be ahead of its log.
 
 These aren't noticed:
 - A folder that's put back, whole, to an earlier state, or a log that's replaced by a sound one with
@@ -136,4 +139,6 @@ These are about commands as they're parsed, and calls that return. None of them 
   log.
 - That damage is noticed, on a real log that's cut, zeroed or changed at each of its bytes, and that
   a crash doesn't make a sound store look damaged.
-- Reading scripts, and the wording of what's printed.
+- That the log gets the declarations too, and no deal that wasn't signed.
+- Reading scripts, including which spellings of a name are the same picture, place or use, and the
+  wording of what's printed.
