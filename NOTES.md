@@ -30,6 +30,8 @@ The spec is a short brief. These are the choices that the owner may want to over
    refuse the second declaration.
 10. **Do the illustrator and her agent have separate accounts on the machine?** Taken as no. Only
     the account that made a store can read its log, until the files' modes are changed.
+11. **May a listing write to the store?** Taken as no. So if a commit's sync fails and the run can't
+    take its record back, a listing shows that deal, and a power cut can undo it until the next run.
 
 ## Rules that must always hold
 1. No signed exclusive license shares a picture, place, use and day with another signed license.

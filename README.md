@@ -60,9 +60,10 @@ includes both of its days.
 - `narrow` moves the bounds that it gives inward, and adds its exceptions to the earlier ones.
 - While a step waits, the script goes on, and that deal's later steps queue behind it.
 - A refusal ends the whole deal, and its other steps are skipped.
-- After a kill or a failed write, `rights deals` says what was signed. The script can be run again,
-  since a deal that has a signed deal's name is refused. One that was refused is tried afresh, and
-  may be signed this time.
+- After a kill or a failed write, `rights deals` says what was signed. If the disk failed, run an
+  empty script first, so that a power cut can't change the answer.
+- A script can be run again, since a deal that has a signed deal's name is refused. One that was
+  refused is tried afresh, and may be signed this time.
 
 NOTES.md has the finer rules, and the open questions.
 

@@ -214,16 +214,57 @@ test "a deal that's listed after a kill survives a power cut" with scenarios {
   })
 }
 
-test "however a run ends, a power cut changes nothing that's been listed since" with scenarios {
-  set_time_limit(120s)
-  script = whole_deal("ann", "grant {terms("a", "europe")}") + ["use cards"] + exchange()
+fn run_deals_and_a_declaration() -> CommandResult {
+  run_lines(whole_deal("ann", "grant {terms("a", "europe")}") + ["use cards"] + exchange())
+}
+
+fn check_listing_survives_power_cut() {
   listing = each("deals s", "list s", "trees s")
+  listed = run_command(listing)
+  expect listed.exit_code == 0
+  main_host().power_loss()
+  expect run_command(listing) == listed
+}
+
+test "however a run is stopped, a power cut changes nothing that's been listed since"
+    with scenarios {
+  set_time_limit(120s)
   with_store(() => {
-    simulate(() => { _ = run_lines(script) })
-    listed = run_command(listing)
-    expect listed.exit_code == 0
+    simulate(except: [:error], () => { _ = run_deals_and_a_declaration() })
+    check_listing_survives_power_cut()
+  })
+}
+
+test "a listing after a failed write is safe, unless the run couldn't undo it" with scenarios {
+  set_time_limit(120s)
+  with_store(() => {
+    result = simulate(only: [:error], () => run_deals_and_a_declaration())
+    if result.stderr.contains("may or may not have been saved") {
+      expect run_command("run s").exit_code == 0
+    }
+
+    check_listing_survives_power_cut()
+  })
+}
+
+test "whatever has failed, the next run makes what's listed safe from a power cut" with scenarios {
+  set_time_limit(120s)
+  with_store(() => {
+    simulate(() => { _ = run_deals_and_a_declaration() })
+    expect run_command("run s").exit_code == 0
+    check_listing_survives_power_cut()
+  })
+}
+
+test "the next run saves a deal whose write could be neither synced nor undone" with scenarios {
+  faults = "error(Disk.sync, 2, failed(other)), error(Disk.truncate_and_reopen, 2, failed(other))"
+  with_store(() => {
+    // The power is cut after the next run, and not before it.
+    result = simulate(except: [:power_loss], replay: faults, () => run_deals_and_a_declaration())
+    expect result.exit_code == 3 and result.stderr.ends_with("may or may not have been saved\n")
+    expect run_command("run s").exit_code == 0
     main_host().power_loss()
-    expect run_command(listing) == listed
+    expect run_command("deals s") == CommandResult { stdout: "ann\n" }
   })
 }
 
