@@ -49,16 +49,18 @@ pub fn Store.open(folder: Path) -> Store {
 fn check_undamaged(folder: Path) {
   check_both_halves(folder)
 
-  tally_made = bytes.encode(Record.tally_made)
-  var record_count = 0, had_tally = false
+  due = records_due(folder)
+  var record_count = 0, needs_tally = false
   wal.read(folder, log_name, saved => {
     record_count += 1
-    if saved == tally_made { had_tally = true }
+
+    // Decoding is slow, and a tally that counts anything isn't missing.
+    if due == 0 and bytes.try_decode<Record>(saved) is some(:tally_made) { needs_tally = true }
     true
   }) catch error.Error { cause: :missing, .. } {}
 
-  check_none_lost(record_count, records_due(folder))
-  if had_tally { check_tally_exists(folder) }
+  check_none_lost(record_count, due)
+  if needs_tally { check_tally_exists(folder) }
 }
 
 // The log is two files. It reads as no log at all if either is missing, whatever the other holds.
