@@ -91,6 +91,77 @@ test "a picture isn't sold twice because two scripts type its accent differently
   })
 }
 
+test "a picture isn't sold twice because a script types it with a capital" with scenarios {
+  rights = "in germany for cards from 2027-01-01 through 2027-12-31"
+  acme = "exclusive acme of fox to Acme {rights}"
+  trees = "territory europe\nterritory germany under europe\nuse cards\npicture fox"
+  script = [trees]
+    + whole_deal("mine", "grant {acme}")
+    + ["picture Fox"]
+    + whole_deal("agent", "grant exclusive berlin of Fox to Berlin {rights}")
+  scenarios.run(main, autostart: false, () => {
+    expect run_lines(script) == CommandResult {
+      exit_code: 2,
+      stdout: "mine: accepted grant acme\nmine: signed\n",
+      stderr: "rights: line 8: the picture Fox differs only in capitals from fox\n",
+    }
+
+    // Neither the open deal nor the rest of the line is saved.
+    expect run_lines([
+      "picture fox",
+      "agent: begin",
+      "agent: end acme",
+      "territory austria, Germany under europe",
+      "agent: commit",
+    ])
+      == CommandResult {
+        exit_code: 2,
+        stdout: "agent: accepted end acme\n",
+        stderr: "rights: line 4: the territory Germany differs only in capitals from germany\n",
+      }
+
+    expect run_command("trees s") == CommandResult { stdout: "{trees}\n" }
+    expect run_command("list s") == CommandResult { stdout: "{acme}\n" }
+  })
+}
+
+test "capitals count anywhere in a tree, in the same line, and outside ASCII" with scenarios {
+  (line, name, first) = each(
+    ("use Books", "use Books", "books"),
+    ("territory France", "territory France", "france"),
+    ("territory Europe under europe", "territory Europe", "europe"),
+    ("picture FOX, fox", "picture FOX", "fox"),
+    ("use été, E\u{301}TE\u{301}", "use E\u{301}TE\u{301}", "été"),
+    ("picture Straße, cub, STRASSE", "picture STRASSE", "Straße"),
+  )
+  stderr = "rights: line 1: the {name} differs only in capitals from {first}\n"
+  with_store(() => {
+    expect run_lines([line]) == CommandResult { exit_code: 2, stderr }
+    expect run_command("trees s") == CommandResult { stdout: declarations }
+  })
+}
+
+test "names of different kinds, of licenses and of deals may differ only in capitals"
+    with scenarios {
+  rights = "in jersey for Jersey from 2027-01-01 through 2027-12-31"
+  with_store(() => {
+    expect run_lines([
+      "territory jersey",
+      "use Jersey",
+      "picture JERSEY, ete, été",
+      "a: begin",
+      "A: begin",
+      "a: grant exclusive one of ete to Acme {rights}",
+      "A: grant exclusive One of été to Berlin {rights}",
+      "a: commit",
+      "A: commit",
+    ])
+      == CommandResult {
+        stdout: "a: accepted grant one\nA: accepted grant One\na: signed\nA: signed\n",
+      }
+  })
+}
+
 test "a deal that's unfinished at the end isn't signed, nor is one that waits for it"
     with scenarios {
   with_store(() => {

@@ -1,5 +1,6 @@
 import system { FakeDisk, FakeLog }
 import ./model { play_random_deals }
+import ./license { License }
 import ./samples { exclusive }
 
 with Fs, Disk, FileInfo, FileControl = FakeDisk.new(), Log = FakeLog.new()
@@ -39,4 +40,29 @@ test "a store from before there were tallies is read, and its next run gives it 
 
   io.remove("s/tally")
   expect snapshot("s") fails error.Error { .. }
+}
+
+fn pictures(names: [Text]) -> Branches { Branches { kind: :picture, names: copy names } }
+
+fn Store.mistake_in(edit self, branches: Branches) -> Text {
+  _ = @execute(:branch(branches)) catch e { return "{e}" }
+  "none"
+}
+
+test "an older store's names that differ only in capitals stay apart, and no more are added" {
+  lower = exclusive("a", 1, 5)
+  upper = License { ..exclusive("b", 1, 5), picture: "Fox" }
+  twins: List<Text> = ["fox", "Fox"]
+  for names in twins.chunks(each(1, 2)) { write_log_without_tally(:branches(pictures(names))) }
+
+  write_log_without_tally(:deal("ann", [:grant(lower), :grant(upper)]))
+  expect snapshot("s").register.licenses() == [upper, lower]
+
+  var store = Store.open("s")
+  expect store.execute(:branch(pictures(["Fox", "fox"]))) == []
+  expect store.mistake_in(pictures(["Fox", "FOX"]))
+    == "the picture FOX differs only in capitals from fox"
+
+  _ = store.execute(:branch(pictures(["Fox", "owl"])))
+  expect snapshot("s").trees.branches() == [pictures(["fox", "Fox", "owl"])]
 }
