@@ -97,6 +97,7 @@ pub fn Engine.execute(edit self, command: Command) -> List<Event> {
   // The signed licenses change only if an event says so, and so has the store save the deal.
   claim (succeeds and has_signing(result)) or @register.same_signed(old @register)
   claim @keeps_holds(old self)
+  claim @trees.adds_no_twin(old @trees)
 
   match command {
     :branch(branches) => if @trees.add(branches) { @events.push(:grew(branches)) }

@@ -1,4 +1,5 @@
 import random
+import ./engine { Engine }
 import ./trees { TreeError }
 
 fn parse(line: [u8]) -> Command? {
@@ -140,5 +141,82 @@ test "two names mean the same picture, place or use exactly if they look the sam
   // A part that's declared twice would be turned away if its parent were two different uses.
   for _ in 0..2 {
     declare(edit trees, "use part under {some_spelling(edit rng, words[0])}")
+  }
+}
+
+// Each row is one letter in each of its cases, with the ways to type that. No two rows are the same
+// letter.
+const cased_letters: List<List<List<Text>>> = [
+  [["e"], ["E"]],
+  [["\u{435}"], ["\u{415}"]],  // The Cyrillic look-alike of e.
+  [["\u{e9}", "e\u{301}"], ["\u{c9}", "E\u{301}"]],
+  [["\u{df}"], ["\u{1e9e}"], ["ss"], ["SS"]],
+  [["\u{3c3}"], ["\u{3c2}"], ["\u{3a3}"]],  // Sigma has a second form, for the end of a word.
+  // Alpha with a circumflex and an iota subscript, whose capitals are two letters.
+  [["\u{1fb7}", "\u{3b1}\u{345}\u{342}"], ["\u{1fbc}\u{342}"], ["\u{391}\u{342}\u{399}"]],
+]
+
+// `rows` and `cases` say which name it is, by positions in cased_letters.
+data Drawn { rows: List<Int>, cases: List<Int>, typed: Text, kind: Kind, is_at_top: Bool }
+
+fn some_cased_name(edit rng: random.Rng, kind: Kind, is_at_top: Bool) -> Drawn {
+  rows = List.filled_by(1 + rng.below(2), _ => rng.below(cased_letters.size))
+  cases = rows.map(row => rng.below(cased_letters[row].size))
+  var typed = one_of(edit rng, padding)
+  for at, row in rows {
+    typed += one_of(edit rng, cased_letters[row][cases[at]]) + one_of(edit rng, unseen)
+  }
+
+  Drawn { rows, cases, typed, kind, is_at_top }
+}
+
+// Declares a line's names by the rules, with none of Unicode's tables. Returns its mistake, if any.
+fn declare_plainly(edit declared: List<Drawn>, line: [Drawn]) -> Text? {
+  var after = copy declared, mistake: Text? = none
+  for name in line {
+    alike = after.filter(other => other.kind == name.kind and other.rows == name.rows)
+    first = alike.first() else {
+      after.push(name)
+      continue
+    }
+
+    the = "the {name.kind.name}"
+    if first.cases == name.cases and first.is_at_top != name.is_at_top {
+      return "{the} {first.typed} is already somewhere else in its tree"
+    }
+
+    if first.cases != name.cases and mistake is none {
+      mistake = "{the} {name.typed} differs only in capitals from {first.typed}"
+    }
+  }
+
+  if mistake is none { declared = after }
+  mistake
+}
+
+fn mistake_on(edit engine: Engine, line: Str) -> Text? {
+  command = parse_line(line, engine.trees) else panic("the line is a declaration")
+  _ = engine.execute(command) catch e { return "{e}" }
+  none
+}
+
+test "a new name is refused exactly if it differs only in capitals from one of its kind" (
+  seed: u64,
+) {
+  var rng = random.new(seed), engine = Engine.new(), declared = List<Drawn>()
+  for line in ["territory top", "use top"] { expect mistake_on(edit engine, line) is none }
+  for _ in 0..40 {
+    kind = Kind.all[rng.below(Kind.all.size)]
+    is_at_top = kind == :picture or rng.below(2) == 0
+    names = List.filled_by(1 + rng.below(3), _ => some_cased_name(edit rng, kind, is_at_top))
+    var line = "{kind.name} {names.map(name => name.typed).join(", ")}"
+    if not is_at_top { line.add(" under top") }
+    expect mistake_on(edit engine, line) == declare_plainly(edit declared, names)
+  }
+
+  for kind in Kind.all {
+    in_tree = engine.trees.branches().filter(row => row.kind == kind).flat_map(row => row.names)
+    expect in_tree.filter(name => name != "top")
+      == declared.filter(name => name.kind == kind).map(name => name.typed)
   }
 }

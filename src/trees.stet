@@ -58,6 +58,21 @@ pub fn look_of(name: Str) -> Text {
   unicode.nfc(unicode.trim(visible))
 }
 
+// Returns the same text for names that look the same, or would but for their capitals. Accents are
+// split off first, since one of them, the Greek iota subscript, folds to a letter.
+fn fold_of(name: Str) -> Text { unicode.nfc(unicode.fold_full(unicode.nfd(look_of(name)))) }
+
+// True if no name that's been added differs only in capitals from another of its kind.
+pub spec fn Trees.adds_no_twin(self, before: Trees) -> Bool {
+  every kind: Kind {
+    every name, _ in @of_kind(kind).nodes {
+      before.of_kind(kind).nodes.has(name) or every other, _ in @of_kind(kind).nodes {
+        other == name or fold_of(other) != fold_of(name)
+      }
+    }
+  }
+}
+
 // Returns the declared name that looks like this one, or else this one. An older store may have two
 // that look alike, and each of those stands for itself.
 pub fn Trees.as_declared(self, kind: Kind, typed: Text) -> Text {
@@ -80,6 +95,7 @@ pub fn Trees.add(edit self, branches: Branches) -> Bool {
       and every name in branches.names { @node(branches.kind, name) == above + [name] }
   }
 
+  claim @adds_no_twin(old self)
   claim if fails { identical(self, old self) }
 
   kind = branches.kind
