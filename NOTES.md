@@ -25,9 +25,6 @@ The spec is a short brief. These are the choices that the owner may want to over
 8. **Is the tally worth a second sync for each commit?** Taken as no. So if the disk damages the
    last signed deals and a power cut has kept them out of the tally, they're dropped, and a listing
    gives no warning.
-9. **Are `Fox` and `fox` one picture?** Taken as no, and nor are names with look-alike letters from
-   different alphabets. If both are declared, each can be sold exclusively. The alternative is to
-   refuse the second declaration.
 10. **Do the illustrator and her agent have separate accounts on the machine?** Taken as no. Only
     the account that made a store can read its log, until the files' modes are changed.
 11. **May a listing write to the store?** Taken as no. So if a commit's sync fails and the run can't
@@ -44,6 +41,9 @@ The spec is a short brief. These are the choices that the owner may want to over
 6. Once a deal is reported as signed, it survives a kill or a power cut.
 7. A store whose log has lost a record that its tally counts is refused, and a crash never makes a
    sound store look like that.
+8. No declaration adds a picture, territory or use whose name differs only in capitals from another
+   of its kind.
+9. Every store that an earlier build opened still opens, with the same licenses.
 
 ## Other rules
 - A deal holds all that it has granted or given up until it finishes, even rights that it granted
@@ -68,6 +68,13 @@ The spec is a short brief. These are the choices that the owner may want to over
 - Names of a picture, place or use that differ only in how accents are encoded, in invisible
   characters or in spaces at their ends are one name, which is printed as it was first declared. If
   an older store already has two such names, they stay separate.
+- Capitals are compared by Unicode's full case folding, on top of that rule. So `STRASSE` meets
+  `Straße`, and `ete` doesn't meet `été`. The folding is the same for all languages, so Turkish
+  `IŞIK` doesn't meet `ışık`.
+- If an older store has names that differ only in capitals, they stay separate, and each can be used
+  and declared again. A third is refused, and the message names the one that was declared first.
+- If a declaration also has an unknown parent or would move a name, that's the mistake that's
+  reported, and not its capitals.
 - Days run from 0000-01-01 through 9999-12-31, which is how to write "forever". The clock plays no
   part: past days can be licensed, and `end` removes a license with its past days. To stop one after
   a day, narrow it `through` that day.

@@ -54,6 +54,10 @@ NAMES have commas between them. BOUNDS are `in TERRITORIES`, `for USES`, `from 2
 `through 2027-12-31`, in any order. A territory or a use takes in all that's under it, and a span
 includes both of its days.
 
+- It's a mistake to declare a new picture, territory or use whose name differs only in capitals from
+  another of its kind, such as `Fox` after `fox`. Nothing in that line is saved. Look-alike letters
+  from other alphabets aren't caught: `fox` with a Cyrillic `о` is another picture, and can be sold
+  again.
 - A grant needs all four bounds.
 - An exception takes out what matches all of its bounds. So `except in france for cards` takes out
   only French cards, and `except in france except for cards` takes out all of both.
@@ -70,7 +74,8 @@ NOTES.md has the finer rules, and the open questions.
 ## How it works
 Declarations and signed deals go in a write-ahead log, `deals.0` and `deals.1`, with one synced
 record for each deal. Drafts are only in memory. Opening the store replays the log through the same
-checks as a new deal, so a log that would make rights overlap is refused.
+checks as a new deal, so a log that would make rights overlap is refused. Capitals aren't checked
+then, since an older store may have both `fox` and `Fox`.
 
 In src/, `scope` intersects rights, `picture` holds them for deals, `register` covers all pictures,
 `waits` finds deadlocks, `engine` schedules the steps, `store` saves them and `tally` counts what's
@@ -105,6 +110,9 @@ These are about commands as they're parsed, and calls that return. None of them 
 
 - **No overlap.** No signed exclusive license shares a picture, place, use and day with another.
   That covers places and uses that are added later: a new one is inside its parent, and none moves.
+- **Capitals.** No command adds a picture, territory or use whose name folds to the same text as
+  another of its kind. The trees refuse a declaration only for that, for an unknown parent or for
+  moving a name, and are then unchanged. The folding itself is only tested.
 - **Each step's answer.** When the engine runs a step, the news that it gives is the one in
   src/rules.stet, judged against all licenses on all pictures.
   - A grant is refused if it covers nothing. If its name is in use, it waits for a deal whose
@@ -141,5 +149,6 @@ These are about commands as they're parsed, and calls that return. None of them 
 - That damage is noticed, on a real log that's cut, zeroed or changed at each of its bytes, and that
   a crash doesn't make a sound store look damaged.
 - That the log gets the declarations too, and no deal that wasn't signed.
-- Reading scripts, including which spellings of a name are the same picture, place or use, and the
-  wording of what's printed.
+- That an older store still opens if it has names that differ only in capitals.
+- Reading scripts, including which spellings of a name are the same picture, place or use and which
+  differ only in capitals, and the wording of what's printed.

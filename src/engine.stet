@@ -124,6 +124,13 @@ spec fn Engine.keeps_holds(self, before: Engine) -> Bool {
   }
 }
 
+// Makes a saved declaration again, and returns whether it fits. An older store may have names that
+// differ only in capitals, so those are let through.
+pub fn Engine.restore_branches(edit self, branches: Branches) -> Bool {
+  _ = @trees.add(branches, allow_twins: true) catch _ { return false }
+  true
+}
+
 // Signs a saved deal again, under the same checks, and returns whether it passed them.
 pub fn Engine.restore(edit self, deal: Text, changes: [Change]) -> Bool {
   for change in changes {

@@ -100,6 +100,7 @@ test "a picture isn't sold twice because a script types it with a capital" with 
     + ["picture Fox"]
     + whole_deal("agent", "grant exclusive berlin of Fox to Berlin {rights}")
   scenarios.run(main, autostart: false, () => {
+    expect run_command("run s").exit_code == 0
     expect run_lines(script) == CommandResult {
       exit_code: 2,
       stdout: "mine: accepted grant acme\nmine: signed\n",

@@ -109,9 +109,10 @@ fn some_spelling(edit rng: random.Rng, word: [Int]) -> Text {
   name + one_of(edit rng, padding)
 }
 
+// As in an older store, e and E may both be declared.
 fn declare(edit trees: Trees, line: Str) {
   some(:branch(branches)) = parse_line(line, trees) else panic("the line is a declaration")
-  _ = trees.add(branches)
+  _ = trees.add(branches, allow_twins: true)
 }
 
 fn grant_naming(name: Str, trees: Trees) -> Command? {

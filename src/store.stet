@@ -114,7 +114,7 @@ fn History.replay(edit self, saved: [u8]) -> Bool {
   record = bytes.try_decode<Record>(saved) else return false
   @record_count += 1
   match record {
-    :branches(branches) => _ = @engine.execute(:branch(branches)) catch _ { return false }
+    :branches(branches) => return @engine.restore_branches(branches)
     :deal(name, changes) => return @engine.restore(name, changes)
     :tally_made => @had_tally = true
   }

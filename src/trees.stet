@@ -10,13 +10,17 @@ pub type Kind = territory | use | picture
 // Nodes to add, below `parent` or else at the top.
 pub data Branches { kind: Kind, names: List<Text>, parent: Text? = none }
 
-pub type TreeError = unknown(Kind, name: Text) | elsewhere(Kind, name: Text)
+pub type TreeError =
+  | unknown(Kind, name: Text)
+  | elsewhere(Kind, name: Text)
+  | twin(Kind, name: Text, first: Text)
 
 TreeError is Shown {
   fn text(self) -> Text {
     match self {
       :unknown(kind, name) => "there is no {kind.name} named {name}"
       :elsewhere(kind, name) => "the {kind.name} {name} is already somewhere else in its tree"
+      :twin(kind, name, first) => "the {kind.name} {name} differs only in capitals from {first}"
     }
   }
 }
@@ -25,7 +29,10 @@ type Tree {
   nodes: Map<Text, Node> = Map(),  // By name, with each parent before its children.
   parents: Set<Text> = Set(),
   names_by_look: Map<Text, Text> = Map(),
+  names_by_fold: Map<Text, Text> = Map(),  // The first name that was declared with each fold.
 }
+  claim every name, _ in @nodes { @names_by_fold.has(fold_of(name)) }
+  claim every fold, name in @names_by_fold { @nodes.has(name) and fold_of(name) == fold }
 
 pub type Trees { territories: Tree = Tree {}, uses: Tree = Tree {}, pictures: Tree = Tree {} }
 
@@ -62,13 +69,14 @@ pub fn look_of(name: Str) -> Text {
 // split off first, since one of them, the Greek iota subscript, folds to a letter.
 fn fold_of(name: Str) -> Text { unicode.nfc(unicode.fold_full(unicode.nfd(look_of(name)))) }
 
+spec fn are_twins(a: Text, b: Text) -> Bool { a != b and fold_of(a) == fold_of(b) }
+
 // True if no name that's been added differs only in capitals from another of its kind.
 pub spec fn Trees.adds_no_twin(self, before: Trees) -> Bool {
   every kind: Kind {
     every name, _ in @of_kind(kind).nodes {
-      before.of_kind(kind).nodes.has(name) or every other, _ in @of_kind(kind).nodes {
-        other == name or fold_of(other) != fold_of(name)
-      }
+      before.of_kind(kind).nodes.has(name)
+        or every other, _ in @of_kind(kind).nodes { not are_twins(name, other) }
     }
   }
 }
@@ -81,7 +89,10 @@ pub fn Trees.as_declared(self, kind: Kind, typed: Text) -> Text {
 }
 
 // Returns whether any of the nodes is new. Naming one again in the same place changes nothing.
-pub fn Trees.add(edit self, branches: Branches) -> Bool {
+//
+// A twin is a name that differs only in capitals from another. Nobody can tell whether it means the
+// same thing, so a new one is refused, unless `allow_twins` is set.
+pub fn Trees.add(edit self, branches: Branches, allow_twins: Bool = false) -> Bool {
   // A license keeps paths, so a name that moved would escape the licenses that cover it.
   claim every kind: Kind {
     every name: Text {
@@ -95,7 +106,11 @@ pub fn Trees.add(edit self, branches: Branches) -> Bool {
       and every name in branches.names { @node(branches.kind, name) == above + [name] }
   }
 
-  claim @adds_no_twin(old self)
+  claim allow_twins or @adds_no_twin(old self)
+
+  // Nothing else is refused, so a log that has twins still replays.
+  claim fails
+    == not ((old self).fits(branches) and (allow_twins or not (old self).has_twin(branches)))
   claim if fails { identical(self, old self) }
 
   kind = branches.kind
@@ -107,14 +122,78 @@ pub fn Trees.add(edit self, branches: Branches) -> Bool {
     }
   }
 
+  if not allow_twins { tree.check_no_twin(branches) }
+
   size_before = tree.nodes.size
-  for name in branches.names {
-    tree.nodes[name] = child_of(above, name)
-    _ = tree.names_by_look.get_or_insert(look_of(name), name)
-    if branches.parent is some(parent) { tree.parents.add(parent) }
+  tree.insert(branches, above)
+  tree.nodes.size > size_before
+}
+
+fn Tree.insert(edit self, branches: Branches, above: Node) {
+  claim every name: Text {
+    @nodes.get(name)
+      == if branches.names.has(name) { some(above + [name]) } else { (old @nodes).get(name) }
   }
 
-  tree.nodes.size > size_before
+  for at, name in branches.names {
+    invariant every other: Text {
+      @nodes.get(other)
+        == if branches.names[..at].has(other) {
+          some(above + [other])
+        } else {
+          (old @nodes).get(other)
+        }
+    }
+
+    @nodes[name] = child_of(above, name)
+    _ = @names_by_look.get_or_insert(look_of(name), name)
+    _ = @names_by_fold.get_or_insert(fold_of(name), name)
+    if branches.parent is some(parent) { @parents.add(parent) }
+  }
+}
+
+// True if the parent is declared, and none of the names is anywhere but just below it.
+spec fn Trees.fits(self, branches: Branches) -> Bool {
+  top: Node = []
+  place = if branches.parent is some(parent) { @node(branches.kind, parent) } else { some(top) }
+  above = place else return false
+  every name in branches.names {
+    if @node(branches.kind, name) is some(node) { node == above + [name] }
+  }
+}
+
+spec fn Trees.has_twin(self, branches: Branches) -> Bool {
+  @of_kind(branches.kind).has_twin(branches.names)
+}
+
+// True if one of the names is new, and is a twin of a declared name or of another of these.
+spec fn Tree.has_twin(self, names: [Text]) -> Bool {
+  any name in names {
+    not @nodes.has(name)
+      and ((any other, _ in @nodes { are_twins(name, other) })
+        or any other in names { are_twins(name, other) })
+  }
+}
+
+fn Tree.check_no_twin(self, branches: Branches) {
+  claim fails == @has_twin(branches.names)
+
+  var new_by_fold = Map<Text, Text>()
+  for at, name in branches.names {
+    invariant every fold, first in new_by_fold {
+      branches.names.has(first) and fold_of(first) == fold
+    }
+
+    invariant every done in branches.names[..at] {
+      @nodes.has(done)
+        or (not @names_by_fold.has(fold_of(done)) and new_by_fold.get(fold_of(done)) == done)
+    }
+
+    if @nodes.has(name) { continue }
+    fold = fold_of(name)
+    first = @names_by_fold.get(fold) else new_by_fold.get_or_insert(fold, name)
+    if first != name { fail TreeError.twin(branches.kind, name, first) }
+  }
 }
 
 fn child_of(parent: Node, name: Text) -> Node { parent + [name] }

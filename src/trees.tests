@@ -39,7 +39,7 @@ test "a node can be named again, but can't move or go below itself" {
 test "an older store's two names that look alike can each still be named" {
   var trees = Trees.new()
   twins: List<Text> = ["caf\u{e9}", "cafe\u{301}"]
-  expect trees.add(Branches { kind: :picture, names: twins })
+  expect trees.add(Branches { kind: :picture, names: twins }, allow_twins: true)
   for name in twins { expect trees.as_declared(:picture, name) == name }
   expect trees.as_declared(:picture, "cafe\u{301}\u{200b}") == twins[0]
 }
