@@ -182,6 +182,57 @@ test "a deal that's unfinished at the end isn't signed, nor is one that waits fo
   })
 }
 
+test "a run whose only refusal is a deadlock exits with 1" with scenarios {
+  day = "for cards from 2027-06-01 through 2027-06-01"
+  with_store(() => {
+    expect run_lines([
+      "use cards",
+      "mine: begin",
+      "agent: begin",
+      "mine: grant exclusive paris of fox to P in france {day}",
+      "agent: grant exclusive madrid of fox to M in spain {day}",
+      "mine: grant exclusive seville of fox to S in spain {day}",
+      "agent: grant exclusive lyon of fox to L in france {day}",
+      "mine: commit",
+    ])
+      == CommandResult {
+        exit_code: 1,
+        stdout: [
+          "mine: accepted grant paris",
+          "agent: accepted grant madrid",
+          "mine: waits for agent: seville clashes with madrid over fox for cards in spain"
+            + " on 2027-06-01",
+          "agent: refused: lyon clashes with paris over fox for cards in france on 2027-06-01,"
+            + " and waiting for mine would deadlock",
+          "mine: accepted grant seville",
+          "mine: signed\n",
+        ].join("\n"),
+      }
+  })
+}
+
+test "a run whose only refusal is a signed deal's name exits with 1" with scenarios {
+  with_store(() => {
+    expect run_lines(["mine: begin", "mine: commit"]).exit_code == 0
+    expect run_lines(["mine: begin"]) == CommandResult {
+      exit_code: 1,
+      stdout: "mine: refused: a deal of this name is already signed\n",
+    }
+  })
+}
+
+test "a wait, an abort and the steps that it skips aren't refusals" with scenarios {
+  with_store(() => {
+    ann = ["ann: begin", "ann: grant {terms("a", "europe")}"]
+    bob = whole_deal("bob", "grant {terms("b", "spain")}")
+    result = run_lines(ann + bob + ["bob: abort", "ann: commit"])
+    expect result.exit_code == 0
+    expect result.stdout.ends_with(
+      "bob: aborted\nbob: skipped grant b\nbob: skipped commit\nann: signed\n"
+    )
+  })
+}
+
 test "a mistake stops the script, so the deal isn't signed without that step" with scenarios {
   (line, message) = each(
     ("ann: grant", "expected exclusive or nonexclusive, but the line ended"),
