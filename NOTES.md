@@ -44,6 +44,7 @@ The spec is a short brief. These are the choices that the owner may want to over
 8. No declaration adds a picture, territory or use whose name differs only in capitals from another
    of its kind.
 9. Every store that an earlier build opened still opens, with the same licenses.
+10. A script that runs to its end exits with 0 exactly if no deal was refused or left unfinished.
 
 ## Other rules
 - A deal holds all that it has granted or given up until it finishes, even rights that it granted

@@ -136,6 +136,9 @@ These are about commands as they're parsed, and calls that return. None of them 
 - **Saving.** The store returns the engine's events unchanged, and a deal as signed only after the
   log has accepted a record of its changes. What `list` is given has every signed license and no
   other.
+- **Exit code.** A script that runs to its end gives 0 exactly if the store reported no refusal of
+  any kind, and the engine then lists no deal as open. That list, and that `main` passes the code
+  on, are only tested.
 
 ## What's only tested
 - Scheduling: that each step is run, in its turn, that a wait lasts until a deal that it's for

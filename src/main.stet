@@ -3,7 +3,7 @@ import cli
 import error
 import io
 import system
-import ./engine { Misuse }
+import ./engine { Engine, Event, Misuse }
 import ./report
 import ./script { SyntaxError }
 import ./store { Store, snapshot }
@@ -52,18 +52,39 @@ fn perform(task: Task, edit line_number: Int) -> u8 {
   0
 }
 
+// This lists the news that does no harm, so any that's added later counts as a refusal.
+spec fn refuses_no_deal(events: [Event]) -> Bool {
+  every event in events {
+    if event is :deal(_, news) {
+      news is :accepted(_) | :waits(_, _) | :skipped(_) | :signed(_) | :aborted
+    }
+  }
+}
+
 fn run(folder: Path, file: Path?, edit line_number: Int) -> u8 {
-  input = io.reader_or_stdin(file)
-  var store = Store.open(folder), any_refused = false
-  input.each_line(line => {
+  // A script that runs to its end exits with 0 exactly if no deal was refused or left unfinished.
+  claim if succeeds {
+    last Engine.open_deals returned unfinished
+      and (result == 0)
+        == (unfinished.is_empty() and every Store.execute returned told { refuses_no_deal(told) })
+  }
+
+  var input = io.reader_or_stdin(file), store = Store.open(folder), any_refused = false
+  while input.read_line() is some(line) {
+    invariant any_refused == not every Store.execute returned told { refuses_no_deal(told) }
+
     line_number += 1
-    command = script.parse_line(line, store.engine.trees) else return
-    for event in store.execute(command) {
+    command = script.parse_line(line, store.engine.trees) else continue
+    events = store.execute(command)
+    spec was_refused = any_refused
+    for at, event in events {
+      invariant any_refused == (was_refused or not refuses_no_deal(events[..at]))
+
       :deal(deal, news) = event else continue
       if news is :refused(_, _) | :would_deadlock(_, _) | :already_signed { any_refused = true }
       io.write_stdout(report.news_lines(deal, news, store.engine.trees))
     }
-  })
+  }
 
   // These all end together. The script may have been cut short, so none gets another's rights.
   unfinished = store.engine.open_deals()
