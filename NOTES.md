@@ -1,34 +1,7 @@
 # Notes
 
 ## Open questions
-The spec is a short brief. These are the choices that the owner may want to overrule.
-
-1. **Are a territory's listed parts all of it?** Taken as no. If the tree lists only France and
-   Germany under Europe, "Europe except France and Germany" still covers the rest of Europe, and
-   two such licenses clash. Otherwise adding Spain later would make signed licenses overlap. The
-   same goes for uses.
-2. **Does a refusal end just the step, or the whole deal?** Taken as the whole deal. A script can't
-   react to a refusal, so its `commit` would sign half a bargain.
-3. **May one licensee hold overlapping licenses if one is exclusive?** Taken as no, even within one
-   deal, since the spec says "another license".
-4. **What if a step clashes with a signed license that an unfinished deal is narrowing?** If it
-   needs any right that the license keeps, it's refused at once. It waits only if all that it needs
-   is being given up.
-5. **What does a refusal name when no rights clash?** Just the license. That's so for a name that's
-   taken or unknown, a narrowing that widens or leaves nothing, and a deadlock between deals that
-   change the same license.
-6. **What if the log has lost signed deals?** Taken as an error for every command, even a listing,
-   until the user restores the store or empties its tally. Going on would sell those rights twice.
-7. **Should running a script again sign a deal that it refused the first time?** Taken as yes, if
-   the rights have become free since, even through a later deal of the same script. Only signed
-   deals are saved. The alternative is to save refusals too, and have a retry take a new name.
-8. **Is the tally worth a second sync for each commit?** Taken as no. So if the disk damages the
-   last signed deals and a power cut has kept them out of the tally, they're dropped, and a listing
-   gives no warning.
-10. **Do the illustrator and her agent have separate accounts on the machine?** Taken as no. Only
-    the account that made a store can read its log, until the files' modes are changed.
-11. **May a listing write to the store?** Taken as no. So if a commit's sync fails and the run can't
-    take its record back, a listing shows that deal, and a power cut can undo it until the next run.
+None.
 
 ## Rules that must always hold
 1. No signed exclusive license shares a picture, place, use and day with another signed license.
@@ -47,6 +20,18 @@ The spec is a short brief. These are the choices that the owner may want to over
 10. A script that runs to its end exits with 0 exactly if no deal was refused or left unfinished.
 
 ## Other rules
+- A territory's or a use's listed parts aren't all of it. If the tree lists only France and Germany
+  under Europe, "Europe except France and Germany" still covers the rest of Europe, and two such
+  licenses clash. Otherwise adding Spain later would make signed licenses overlap.
+- A refusal ends the whole deal, or its `commit` would sign half a bargain.
+- One licensee can't hold overlapping licenses if one is exclusive, even within one deal.
+- A step that clashes with a signed license that an unfinished deal is narrowing is refused at once
+  if it needs any right that the license keeps. It waits only if all it needs is being given up.
+- When no rights clash, a refusal names just the license. That's so for a name that's taken or
+  unknown, a narrowing that widens or leaves nothing, and a deadlock between deals that change the
+  same license.
+- Refusals aren't saved. So running a script again can sign a deal that it refused the first time,
+  if the rights have become free since, even through a later deal of the same script.
 - A deal holds all that it has granted or given up until it finishes, even rights that it granted
   and then took back. It may grant again what it's giving up, under a new license name.
 - One deal at a time may change a license, and others wait for it.
@@ -79,6 +64,13 @@ The spec is a short brief. These are the choices that the owner may want to over
 - Days run from 0000-01-01 through 9999-12-31, which is how to write "forever". The clock plays no
   part: past days can be licensed, and `end` removes a license with its past days. To stop one after
   a day, narrow it `through` that day.
+- A log that has lost signed deals is an error for every command, even a listing, until the user
+  restores the store or empties its tally.
+- A commit doesn't sync the tally. So if the disk damages the last signed deals and a power cut has
+  kept them out of the tally, they're dropped, and a listing gives no warning.
+- Only the account that made a store can read its log, until the files' modes are changed.
 - Once a run has given a store its tally, a build from before there were tallies refuses the store.
 - A listing that's made while a run is going may show a deal before it's safe from a power cut, or
   one whose write then fails. After a kill, a listing first syncs what the run left behind.
+- A listing never writes to the store. So if a commit's sync fails and the run can't take its record
+  back, a listing shows that deal, and a power cut can undo it until the next run.

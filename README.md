@@ -33,6 +33,8 @@ The exit code is 1 if a deal was refused or left unfinished, 2 for a mistake in 
 command line, and 3 if a file can't be used. Runs on one store take turns. The other commands never
 wait.
 
+Only the account that made a store can read it, until its files' modes are changed.
+
 ## Scripts
 A script interleaves the steps of any number of deals, one to a line. Words are quoted as in a
 shell, and `#` begins a comment.
@@ -69,7 +71,7 @@ includes both of its days.
 - A script can be run again, since a deal that has a signed deal's name is refused. One that was
   refused is tried afresh, and may be signed this time.
 
-NOTES.md has the finer rules, and the open questions.
+NOTES.md has the finer rules.
 
 ## How it works
 Declarations and signed deals go in a write-ahead log, `deals.0` and `deals.1`, with one synced
