@@ -17,34 +17,53 @@ None.
 8. No declaration adds a picture, territory or use whose name differs only in capitals from another
    of its kind.
 9. Every store that an earlier build opened still opens, with the same licenses.
-10. A script that runs to its end exits with 0 exactly if no deal was refused or left unfinished.
+10. A script that runs to its end exits with 0 exactly if no deal was refused or left unfinished, and
+    no step was skipped because of a refusal. A kept deal doesn't count as unfinished.
+11. Where every deal is kept, stopping between two lines and going on in a new run changes no step's
+    answer.
+12. Whatever has been reported about a kept deal survives a kill or a power cut: nobody else gets the
+    rights that it holds, and once signed or aborted, it never comes back.
+13. A kept deal that's been refused is never signed without a `resume`.
 
 ## Other rules
 - A territory's or a use's listed parts aren't all of it. If the tree lists only France and Germany
   under Europe, "Europe except France and Germany" still covers the rest of Europe, and two such
   licenses clash. Otherwise adding Spain later would make signed licenses overlap.
-- A refusal ends the whole deal, or its `commit` would sign half a bargain.
+- A refusal ends the whole deal, or its `commit` would sign half a bargain. A kept deal stays open
+  instead, with its holds and those who wait for it, and skips its steps until it's resumed.
+- `keep` and `resume` act at once, as `abort` does. `keep` doesn't resume a refused kept deal, and
+  prints `kept` for it. Neither that, nor resuming or aborting it, makes the run exit with 1.
+- `resume` has the same mistake, "nothing to resume", for a name that isn't open at all.
 - One licensee can't hold overlapping licenses if one is exclusive, even within one deal.
 - A step that clashes with a signed license that an unfinished deal is narrowing is refused at once
   if it needs any right that the license keeps. It waits only if all it needs is being given up.
 - When no rights clash, a refusal names just the license. That's so for a name that's taken or
   unknown, a narrowing that widens or leaves nothing, and a deadlock between deals that change the
   same license.
-- Refusals aren't saved. So running a script again can sign a deal that it refused the first time,
-  if the rights have become free since, even through a later deal of the same script.
+- Only a kept deal's refusal is saved. So running a script again can sign a deal that it refused the
+  first time, if the rights have become free since, even through a later deal of the same script.
 - A deal holds all that it has granted or given up until it finishes, even rights that it granted
   and then took back. It may grant again what it's giving up, under a new license name.
 - One deal at a time may change a license, and others wait for it.
 - A license's name is unique across all pictures, and is free again once its end is signed.
-- A refused or aborted deal's name can begin a new deal.
+- A deal's name can begin a new deal once it's aborted, or refused without having been kept.
 - A waiting step holds nothing, so a later deal can take rights that it wants. It's tried again
   each time that a deal it waits for finishes, and may then wait again or be refused.
-- Of the steps that can go on, the earliest in the script goes first.
+- Of the steps that can go on, the one that was given earliest goes first, across runs.
 - In a deadlock, the deal that's refused is the one whose wait would close the circle.
 - `abort` takes effect at once, even if the deal is waiting with a `commit` in its queue.
-- When a script ends, all of its open deals are dropped together, and none that was waiting is signed.
-- A mistake in a line stops the run and drops the open deals. That includes an undeclared name, and
-  a step for a deal that isn't open. What was already signed stays.
+- When a script ends, the open deals that aren't kept are dropped together, and none of those is
+  signed. Then the kept deals that waited for them try again, and may be.
+- A script has named a deal, for `still waiting`, if any of its lines begins with that name, even a
+  line that printed nothing.
+- A mistake in a line stops the run and drops the deals that aren't kept. That includes an undeclared
+  name, and a step for a deal that isn't open. What was already signed stays. A kept deal stays as it
+  was before that line, and isn't refused.
+- After a kill or a mistake, kept deals go on before the next run's first line, even if its script is
+  empty. Until then, `drafts` may show a wait for a deal that's gone.
+- A kill or a failed write can come after a kept deal's step is saved and before it's printed. No
+  later run prints it, but `drafts` shows it.
+- `drafts` writes an exception that takes out everything as `except from 0000-01-01`.
 - Declarations belong to no deal, and are saved at once. One can be repeated, but nothing can be
   moved or removed.
 - A clash names a place and a use that have no listed parts, if the two licenses share any such.
@@ -64,12 +83,15 @@ None.
 - Days run from 0000-01-01 through 9999-12-31, which is how to write "forever". The clock plays no
   part: past days can be licensed, and `end` removes a license with its past days. To stop one after
   a day, narrow it `through` that day.
-- A log that has lost signed deals is an error for every command, even a listing, until the user
-  restores the store or empties its tally.
-- A commit doesn't sync the tally. So if the disk damages the last signed deals and a power cut has
-  kept them out of the tally, they're dropped, and a listing gives no warning.
+- A log that has lost signed deals, or news of kept ones, is an error for every command, even a
+  listing, until the user restores the store or empties its tally.
+- The tally isn't synced. So if the disk damages the last signed deals or kept steps, and a power cut
+  has kept them out of the tally, they're dropped, and a listing gives no warning.
+- After a crash, a run on a store with kept deals exits with 3 while the disk is too full to make the
+  log safe again.
 - Only the account that made a store can read its log, until the files' modes are changed.
 - Once a run has given a store its tally, a build from before there were tallies refuses the store.
+  Once a deal has been kept, so does a build from before `keep`.
 - A listing that's made while a run is going may show a deal before it's safe from a power cut, or
   one whose write then fails. After a kill, a listing first syncs what the run left behind.
 - A listing never writes to the store. So if a commit's sync fails and the run can't take its record
