@@ -8,7 +8,12 @@ import ./waits { Waits }
 
 pub type Step = change(Change) | commit
 
-pub type Command = branch(Branches) | begin(deal: Text) | step(deal: Text, Step) | abort(deal: Text)
+pub type Command =
+  | branch(Branches)
+  | begin(deal: Text)
+  | step(deal: Text, Step)
+  | abort(deal: Text)
+  | settle  // Drops the open deals. A run does this after its script's last line.
 
 pub type Event = grew(Branches) | deal(name: Text, News)
 
@@ -21,6 +26,7 @@ pub type News =
   | skipped(Step)   // The deal was refused or aborted before it got to this step.
   | signed(List<Change>)
   | aborted
+  | unfinished  // The script ended first, so the deal is dropped.
 
 // True if both licenses really cover the place, use and day of each clash in the news.
 pub spec fn names_real_rights(news: News) -> Bool {
@@ -29,6 +35,7 @@ pub spec fn names_real_rights(news: News) -> Bool {
     :would_deadlock(change, cause) => is_real_for(cause.clash, change)
     :waits(change, obstacles) => every obstacle in obstacles { is_real_for(obstacle.clash, change) }
     :accepted(_) | :refused(_, _) | :already_signed | :skipped(_) | :signed(_) | :aborted => true
+    :unfinished => true
   }
 }
 
@@ -104,6 +111,7 @@ pub fn Engine.execute(edit self, command: Command) -> List<Event> {
     :begin(deal) => @begin(deal)
     :step(deal, step) => @enqueue(deal, step)
     :abort(deal) => @abort(deal)
+    :settle => @settle()
   }
 
   while @ready.pop_first() is some(earliest) {
@@ -183,6 +191,15 @@ fn Engine.abort(edit self, deal: Text) {
   @drop(deal)
 }
 
+// The deals all end together. The script may have been cut short, so none gets another's rights.
+fn Engine.settle(edit self) {
+  dropped = @open_deals()
+  for deal in dropped { @register.drop(deal) }
+  @waits.finish_all(Set.of(dropped))
+  @open.clear()
+  for deal in dropped { @tell(deal, :unfinished) }
+}
+
 fn Engine.schedule(edit self, deal: Text) {
   if @open[deal].first() is some(next) { _ = @ready.put(next.number, deal) }
 }
@@ -249,7 +266,7 @@ spec fn Engine.has_answered(self, before: Engine, deal: Text, step: Step, news: 
       })
       and before.waits.depends_on(cause.deal, deal)
       and @has_closed(before, deal)
-    :already_signed | :skipped(_) | :signed(_) | :aborted => false
+    :already_signed | :skipped(_) | :signed(_) | :aborted | :unfinished => false
   }
 }
 

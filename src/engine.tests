@@ -27,6 +27,7 @@ fn Engine.outline(edit self, command: Command) -> Text {
     :deal(deal, :skipped(_)) => "{deal} skipped"
     :deal(deal, :signed(_)) => "{deal} signed"
     :deal(deal, :aborted) => "{deal} aborted"
+    :deal(deal, :unfinished) => "{deal} unfinished"
   })
 
   lines.join(", ")
@@ -65,6 +66,16 @@ test "an abort ends a wait at once" {
   expect engine.outline(grant("cat", "c", 5, 5)) == "cat waits"
   expect engine.outline(:abort("cat")) == "cat aborted, cat skipped"
   expect engine.outline(:abort("ann")) == "ann aborted"
+}
+
+test "at a script's end, the open deals are dropped together, with their holds and waits" {
+  var engine = busy_engine()
+  expect engine.outline(grant("cat", "c", 5, 5)) == "cat waits"
+  expect engine.outline(commit("cat")) == ""
+  expect engine.outline(:settle) == "ann unfinished, bob unfinished, cat unfinished, dan unfinished"
+
+  expect engine.outline(:begin("cat")) == ""
+  expect engine.outline(grant("cat", "a", 1, 9)) == "cat accepted"
 }
 
 test "a signed deal's name can't be used again, but a refused one's can" {

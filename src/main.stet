@@ -3,7 +3,7 @@ import cli
 import error
 import io
 import system
-import ./engine { Engine, Event, Misuse }
+import ./engine { Command, Event, Misuse }
 import ./report
 import ./script { SyntaxError }
 import ./store { Store, snapshot }
@@ -52,8 +52,8 @@ fn perform(task: Task, edit line_number: Int) -> u8 {
   0
 }
 
-// This lists the news that does no harm, so any that's added later counts as a refusal.
-spec fn refuses_no_deal(events: [Event]) -> Bool {
+// This lists the news that does no harm, so any that's added later counts against the run.
+spec fn all_went_well(events: [Event]) -> Bool {
   every event in events {
     if event is :deal(_, news) {
       news is :accepted(_) | :waits(_, _) | :skipped(_) | :signed(_) | :aborted
@@ -64,30 +64,37 @@ spec fn refuses_no_deal(events: [Event]) -> Bool {
 fn run(folder: Path, file: Path?, edit line_number: Int) -> u8 {
   // A script that runs to its end exits with 0 exactly if no deal was refused or left unfinished.
   claim if succeeds {
-    last Engine.open_deals returned unfinished
-      and (result == 0)
-        == (unfinished.is_empty() and every Store.execute returned told { refuses_no_deal(told) })
+    Store.execute(command: :settle) returned _
+      and (result == 0) == every Store.execute returned told { all_went_well(told) }
   }
 
-  var input = io.reader_or_stdin(file), store = Store.open(folder), any_refused = false
+  var input = io.reader_or_stdin(file), store = Store.open(folder), went_well = true
   while input.read_line() is some(line) {
-    invariant any_refused == not every Store.execute returned told { refuses_no_deal(told) }
+    invariant went_well == every Store.execute returned told { all_went_well(told) }
 
     line_number += 1
     command = script.parse_line(line, store.engine.trees) else continue
-    events = store.execute(command)
-    spec was_refused = any_refused
-    for at, event in events {
-      invariant any_refused == (was_refused or not refuses_no_deal(events[..at]))
-
-      :deal(deal, news) = event else continue
-      if news is :refused(_, _) | :would_deadlock(_, _) | :already_signed { any_refused = true }
-      io.write_stdout(report.news_lines(deal, news, store.engine.trees))
-    }
+    if not carry_out(edit store, command) { went_well = false }
   }
 
-  // These all end together. The script may have been cut short, so none gets another's rights.
-  unfinished = store.engine.open_deals()
-  for deal in unfinished { io.write_stdout("{deal}: unfinished, and so not signed\n") }
-  if any_refused or not unfinished.is_empty() { some_deal_fell_through } else { 0 }
+  if not carry_out(edit store, :settle) { went_well = false }
+  if went_well { 0 } else { some_deal_fell_through }
+}
+
+// Prints the command's news, and returns false if a deal fell through.
+fn carry_out(edit store: Store, command: Command) -> Bool {
+  events = store.execute(command)
+  var went_well = true
+  for at, event in events {
+    invariant went_well == all_went_well(events[..at])
+
+    :deal(deal, news) = event else continue
+    if news is :refused(_, _) | :would_deadlock(_, _) | :already_signed | :unfinished {
+      went_well = false
+    }
+
+    io.write_stdout(report.news_lines(deal, news, store.engine.trees))
+  }
+
+  went_well
 }

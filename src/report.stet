@@ -33,6 +33,7 @@ pub fn news_lines(deal: Str, news: News, trees: Trees) -> Text {
     :skipped(:commit) => "{deal}: skipped commit\n"
     :signed(_) => "{deal}: signed\n"
     :aborted => "{deal}: aborted\n"
+    :unfinished => "{deal}: unfinished, and so not signed\n"
   }
 }
 

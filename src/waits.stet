@@ -133,3 +133,10 @@ pub fn Waits.finish(edit self, finished: Text) -> List<Text> {
   for deal in woken { @blockers.swap_remove(deal) }
   woken
 }
+
+// Does the same for many deals, in one pass.
+pub fn Waits.finish_all(edit self, finished: Set<Text>) {
+  @blockers.retain((deal, awaited) => {
+    not finished.has(deal) and not awaited.any(other => finished.has(other))
+  })
+}

@@ -23,3 +23,12 @@ test "a deal that finishes wakes just those that wait for it" {
   expect waits.has("dan") and not waits.has("ann") and not waits.has("bob")
   waits.add("eve", ["dan"])
 }
+
+test "deals that finish together end their own waits, and every wait for one of them" {
+  var waits = Waits.new()
+  waits.add("ann", ["bob", "eve"])
+  waits.add("cat", ["dan"])
+  waits.add("dan", ["ann"])
+  waits.finish_all(Set.of(["bob", "cat"]))
+  expect waits.has("dan") and not waits.has("ann") and not waits.has("cat")
+}
