@@ -1,5 +1,6 @@
 // Runs the steps of concurrent deals. It only works in memory: its events say what to save.
 import sorted { SortedMap }
+import ./draft { Accepted, Draft, Pending, Update }
 import ./license { Clash, License, is_real }
 import ./register { Change, Obstacle, Outcome, Refusal, Register }
 import ./rules { is_due, is_recorded }
@@ -13,9 +14,11 @@ pub type Command =
   | begin(deal: Text)
   | step(deal: Text, Step)
   | abort(deal: Text)
-  | settle  // Drops the open deals. A run does this after its script's last line.
+  | keep(deal: Text)
+  // Drops the deals that aren't kept, and lets the others go on. A run begins and ends with this.
+  | settle
 
-pub type Event = grew(Branches) | deal(name: Text, News)
+pub type Event = grew(Branches) | deal(name: Text, News) | draft(name: Text, Update)
 
 pub type News =
   | accepted(Change)
@@ -27,6 +30,8 @@ pub type News =
   | signed(List<Change>)
   | aborted
   | unfinished  // The script ended first, so the deal is dropped.
+  | kept
+  | skipped_keep
 
 // True if both licenses really cover the place, use and day of each clash in the news.
 pub spec fn names_real_rights(news: News) -> Bool {
@@ -35,7 +40,7 @@ pub spec fn names_real_rights(news: News) -> Bool {
     :would_deadlock(change, cause) => is_real_for(cause.clash, change)
     :waits(change, obstacles) => every obstacle in obstacles { is_real_for(obstacle.clash, change) }
     :accepted(_) | :refused(_, _) | :already_signed | :skipped(_) | :signed(_) | :aborted => true
-    :unfinished => true
+    :unfinished | :kept | :skipped_keep => true
   }
 }
 
@@ -66,20 +71,23 @@ Misuse is Shown {
   }
 }
 
-// `number` is the step's place among the steps of all deals.
-data Pending { number: Int, step: Step }
+data Deal {
+  // The steps that haven't run yet. Between commands, the first of them is waiting.
+  steps: Deque<Pending> = Deque(),
+  accepted_numbers: List<Int> = [],  // One for each change in the register's draft.
+  is_kept: Bool = false,
+}
 
 pub type Engine {
   pub readonly trees: Trees = Trees.new(),
   pub readonly register: Register = Register.new(),
   pub readonly signed_deals: Set<Text> = Set(),
-  // Each open deal's steps that haven't run yet. Between commands, the first of them is waiting.
-  open: Map<Text, Deque<Pending>> = Map(),
+  open: Map<Text, Deal> = Map(),
   refused: Set<Text> = Set(),
   waits: Waits = Waits.new(),
   // The deals that can run their next step, by its number. It's empty between commands.
   ready: SortedMap<Int, Text> = SortedMap.new(),
-  step_count: Int = 0,
+  last_number: Int = 0,  // That of the latest step to be given or accepted.
   events: List<Event> = [],
 }
   // A deal that has finished holds no rights, and nobody is left waiting for it.
@@ -97,6 +105,8 @@ pub fn Engine.new() -> Engine { Engine {} }
 
 pub fn Engine.open_deals(self) -> List<Text> { @open.keys().sorted() }
 
+fn Engine.is_kept(self, deal: Text) -> Bool { @open.get(deal) is some(state) and state.is_kept }
+
 // Carries out the command and every step that it unblocks, and returns what happened, in order.
 pub fn Engine.execute(edit self, command: Command) -> List<Event> {
   claim if succeeds { name_real_rights(result) }
@@ -111,6 +121,7 @@ pub fn Engine.execute(edit self, command: Command) -> List<Event> {
     :begin(deal) => @begin(deal)
     :step(deal, step) => @enqueue(deal, step)
     :abort(deal) => @abort(deal)
+    :keep(deal) => @keep(deal)
     :settle => @settle()
   }
 
@@ -156,6 +167,37 @@ pub fn Engine.restore(edit self, deal: Text, changes: [Change]) -> Bool {
   @signed_deals.add(deal)
 }
 
+// Opens the kept deals again, under the same checks, and returns whether they passed them. It has
+// to follow the signed deals. Steps that can go on do so at the next `settle`.
+pub fn Engine.restore_drafts(edit self, drafts: Map<Text, Draft>) -> Bool {
+  var changes = List<(Str, read Accepted)>()
+  for deal, draft in drafts {
+    if @signed_deals.has(deal) { return false }
+    accepted_numbers = draft.accepted.map(accepted => accepted.number)
+    for number in accepted_numbers + draft.pending.map(pending => pending.number) {
+      @last_number = max(@last_number, number)
+    }
+
+    @open[deal] = Deal { steps: draft.pending, accepted_numbers, is_kept: true }
+    for accepted in draft.accepted { changes.push((deal, accepted)) }
+  }
+
+  changes.sort_by_int(((_, accepted)) => accepted.number)
+  for (deal, accepted) in changes {
+    if @register.propose(deal, accepted.change) is not :accepted { return false }
+  }
+
+  // A wait is over if any one of its deals is gone.
+  for deal, draft in drafts {
+    if draft.status is :waiting(awaited) and awaited.all(other => drafts.has(other)) {
+      if awaited.is_empty() { return false }
+      @waits.add(deal, awaited) catch _ { return false }
+    }
+  }
+
+  true
+}
+
 fn Engine.begin(edit self, deal: Text) {
   if @open.has(deal) { fail Misuse.already_open(deal) }
   if @signed_deals.has(deal) {
@@ -163,18 +205,44 @@ fn Engine.begin(edit self, deal: Text) {
     @tell(deal, :already_signed)
   } else {
     @refused.swap_remove(deal)
-    @open[deal] = Deque()
+    @open[deal] = Deal {}
   }
 }
 
 fn Engine.enqueue(edit self, deal: Text, step: Step) {
   if @refused.has(deal) { return @tell(deal, :skipped(step)) }
-  edit steps = @open.get(deal) else fail Misuse.not_open(deal)
-  if steps.last()?.step == :commit { fail Misuse.after_commit(deal) }
+  edit state = @open.get(deal) else fail Misuse.not_open(deal)
+  if state.steps.last()?.step == :commit { fail Misuse.after_commit(deal) }
 
-  @step_count += 1
-  steps.push_back(Pending { number: @step_count, step })
-  if not @waits.has(deal) { @schedule(deal) }
+  @last_number += 1
+  pending = Pending { number: @last_number, step }
+  state.steps.push_back(pending)
+  if not @waits.has(deal) {
+    @schedule(deal)
+  } else if @is_kept(deal) {
+    @save(deal, :queued(pending))
+  }
+}
+
+fn Engine.keep(edit self, deal: Text) {
+  if @refused.has(deal) { return @tell(deal, :skipped_keep) }
+  if not @open.has(deal) { fail Misuse.not_open(deal) }
+
+  @tell(deal, :kept)
+  if @is_kept(deal) { return }
+  @open[deal].is_kept = true
+  @save(deal, :kept(@draft_of(deal)))
+}
+
+fn Engine.draft_of(self, deal: Text) -> Draft {
+  state = @open[deal]
+  var draft = Draft { pending: state.steps }
+  for at, change in @register.changes_of(deal) {
+    draft.accepted.push(Accepted { number: state.accepted_numbers[at], change })
+  }
+
+  if @waits.blockers_of(deal) is some(awaited) { draft.status = :waiting(awaited) }
+  draft
 }
 
 // An abort doesn't queue behind a waiting step, since it's the way to give up waiting.
@@ -191,52 +259,66 @@ fn Engine.abort(edit self, deal: Text) {
   @drop(deal)
 }
 
-// The deals all end together. The script may have been cut short, so none gets another's rights.
+// The deals that aren't kept end together. The script may have been cut short, so none of them gets
+// another's rights.
 fn Engine.settle(edit self) {
-  dropped = @open_deals()
+  dropped = @open_deals().filter(deal => not @is_kept(deal))
   for deal in dropped { @register.drop(deal) }
   @waits.finish_all(Set.of(dropped))
-  @open.clear()
+  @open.retain((_, state) => state.is_kept)
   for deal in dropped { @tell(deal, :unfinished) }
+  for deal in @open.keys() {
+    if not @waits.has(deal) { @schedule(deal) }
+  }
 }
 
 fn Engine.schedule(edit self, deal: Text) {
-  if @open[deal].first() is some(next) { _ = @ready.put(next.number, deal) }
+  if @open[deal].steps.first() is some(next) { _ = @ready.put(next.number, deal) }
 }
 
 fn Engine.run_next_step(edit self, deal: Text) {
   claim @has_told(old self, deal) and @keeps_holds(old self)
   claim every other, _ in @open { (old @open).has(other) }
-  claim (old @open).get(deal)?.first() is some(first)
+  claim (old @open).get(deal)?.steps.first() is some(first)
     and @events.get(old @events.size) is some(:deal(_, news))
     and @has_answered(old self, deal, first.step, news)
 
-  next = @open[deal].pop_front() else panic("a deal is ready only if it has a step")
+  next = @open[deal].steps.pop_front() else panic("a deal is ready only if it has a step")
   :change(change) = next.step else return @sign(deal)
   match @propose(deal, change) {
     :accepted => {
+      @last_number += 1
+      @open[deal].accepted_numbers.push(@last_number)
       @tell(deal, :accepted(change))
+      if @is_kept(deal) {
+        @save(deal, :accepted(Accepted { number: @last_number, change }))
+      }
+
       @schedule(deal)
     }
     :refused(refusal) => @refuse(deal, :refused(change, refusal))
     :waits(obstacles) => {
-      @waits.add(deal, obstacles.map(obstacle => obstacle.deal)) catch deadlock {
+      blockers = obstacles.map(obstacle => obstacle.deal)
+      @waits.add(deal, blockers) catch deadlock {
         cause = obstacles.first_where(obstacle => obstacle.deal == deadlock.blocker)
           else panic("a deadlock names one of the blockers")
         return @refuse(deal, :would_deadlock(change, cause))
       }
 
       @tell(deal, :waits(change, obstacles))
-      @open[deal].push_front(next)
+      if @is_kept(deal) { @save(deal, :waits(next, blockers)) }
+      @open[deal].steps.push_front(next)
     }
   }
 }
 
-// True if the first new event is this deal's, and any others are only steps that were skipped.
+// True if the first new event is this deal's, and any others only skip steps or save drafts.
 spec fn Engine.has_told(self, before: Engine, deal: Text) -> Bool {
   before.events.is_prefix_of(@events)
     and (@events.get(before.events.size) is some(:deal(told, _)) and told == deal)
-    and every at in before.events.size + 1..@events.size { @events[at] is :deal(_, :skipped(_)) }
+    and every at in before.events.size + 1..@events.size {
+      @events[at] is :deal(_, :skipped(_)) | :draft(_, _)
+    }
 }
 
 // True if this is the news that the rules give to the deal's step, and the engine has acted on it.
@@ -259,7 +341,7 @@ spec fn Engine.has_answered(self, before: Engine, deal: Text, step: Step, news: 
       and is_recorded(@register, was, deal, change, false)
       and (every obstacle in obstacles { not before.waits.depends_on(obstacle.deal, deal) })
       and @waits.awaited_by(deal) == obstacles.map(obstacle => obstacle.deal)
-      and @open.get(deal)?.first()?.step == step
+      and @open.get(deal)?.steps.first()?.step == step
     :would_deadlock(told, cause) => told == change
       and (any obstacles: List<Obstacle> {
         is_due(:waits(obstacles), was, deal, change) and obstacles.has(cause)
@@ -267,6 +349,7 @@ spec fn Engine.has_answered(self, before: Engine, deal: Text, step: Step, news: 
       and before.waits.depends_on(cause.deal, deal)
       and @has_closed(before, deal)
     :already_signed | :skipped(_) | :signed(_) | :aborted | :unfinished => false
+    :kept | :skipped_keep => false
   }
 }
 
@@ -316,6 +399,7 @@ fn Engine.refuse(edit self, deal: Text, take why: News) {
 }
 
 fn Engine.drop(edit self, deal: Text) {
+  if @is_kept(deal) { @save(deal, :aborted) }
   @register.drop(deal)
   @close(deal)
 }
@@ -325,7 +409,7 @@ fn Engine.close(edit self, deal: Text) {
 
   woken = @waits.finish(deal)
   left = @open.swap_remove(deal) else panic("only an open deal finishes")
-  for pending in left { @tell(deal, :skipped(pending.step)) }
+  for pending in left.steps { @tell(deal, :skipped(pending.step)) }
   for waiter in woken { @schedule(waiter) }
 }
 
@@ -334,6 +418,9 @@ fn Engine.tell(edit self, deal: Text, take news: News) {
 
   @events.push(:deal(deal, news))
 }
+
+// Has the store save what has become of a kept deal.
+fn Engine.save(edit self, deal: Text, take update: Update) { @events.push(:draft(deal, update)) }
 
 fn Engine.concrete(self, proposed: License, clash: Clash) -> Clash {
   claim result.rival == clash.rival

@@ -18,13 +18,15 @@ fn busy_engine() -> Engine {
 }
 
 fn Engine.outline(edit self, command: Command) -> Text {
-  lines = @execute(command).map(event => match event {
+  lines = @execute(command).filter_map(event => match event {
+    :draft(_, _) => none
     :grew(_) => "grew"
     :deal(deal, :accepted(_)) => "{deal} accepted"
     :deal(deal, :waits(_, _)) => "{deal} waits"
     :deal(deal, :refused(_, _) | :already_signed) => "{deal} refused"
     :deal(deal, :would_deadlock(_, _)) => "{deal} would deadlock"
-    :deal(deal, :skipped(_)) => "{deal} skipped"
+    :deal(deal, :kept) => "{deal} kept"
+    :deal(deal, :skipped(_) | :skipped_keep) => "{deal} skipped"
     :deal(deal, :signed(_)) => "{deal} signed"
     :deal(deal, :aborted) => "{deal} aborted"
     :deal(deal, :unfinished) => "{deal} unfinished"
@@ -92,7 +94,9 @@ test "a signed deal's name can't be used again, but a refused one's can" {
 test "commands that don't fit are turned away" {
   var engine = busy_engine()
   expect engine.execute(:begin("ann")) fails Misuse.already_open("ann")
-  expect engine.execute(each(commit("eve"), :abort("eve"))) fails Misuse.not_open("eve")
+  expect engine.execute(each(commit("eve"), :abort("eve"), :keep("eve"))) fails Misuse.not_open(
+    "eve"
+  )
 
   expect engine.outline(grant("cat", "c", 5, 5)) == "cat waits"
   expect engine.outline(commit("cat")) == ""

@@ -56,7 +56,13 @@ fn perform(task: Task, edit line_number: Int) -> u8 {
 spec fn all_went_well(events: [Event]) -> Bool {
   every event in events {
     if event is :deal(_, news) {
-      news is :accepted(_) | :waits(_, _) | :skipped(_) | :signed(_) | :aborted
+      news is :accepted(_)
+        | :waits(_, _)
+        | :skipped(_)
+        | :signed(_)
+        | :aborted
+        | :kept
+        | :skipped_keep
     }
   }
 }
@@ -64,11 +70,14 @@ spec fn all_went_well(events: [Event]) -> Bool {
 fn run(folder: Path, file: Path?, edit line_number: Int) -> u8 {
   // A script that runs to its end exits with 0 exactly if no deal was refused or left unfinished.
   claim if succeeds {
-    Store.execute(command: :settle) returned _
+    last Store.execute(command: :settle) returned _
       and (result == 0) == every Store.execute returned told { all_went_well(told) }
   }
 
-  var input = io.reader_or_stdin(file), store = Store.open(folder), went_well = true
+  var input = io.reader_or_stdin(file), store = Store.open(folder)
+
+  // A kill or a mistake may have left kept deals with steps that can go on.
+  var went_well = carry_out(edit store, :settle)
   while input.read_line() is some(line) {
     invariant went_well == every Store.execute returned told { all_went_well(told) }
 

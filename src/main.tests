@@ -567,3 +567,96 @@ test "a deal that's signed during a listing doesn't make the store look damaged"
   deal = whole_deal("ann", "grant {terms("a", "europe")}").join("\n")
   with_store(() => check_concurrent("list s", "run s", reads: ["list s"], second_input: deal))
 }
+
+fn kept_deal(deal: Str, step: Str) -> List<Text> {
+  ["{deal}: begin", "{deal}: keep", "{deal}: {step}"]
+}
+
+fn clash_words(name: Str, rival: Str, place: Str) -> Text {
+  "{name} clashes with {rival} over fox for books in {place} on 2027-01-01"
+}
+
+fn printed(exit_code: u8, lines: [Text]) -> CommandResult {
+  CommandResult { exit_code, stdout: lines.map(line => "{line}\n").join("") }
+}
+
+test "a kept deal holds its rights in later runs, until it's signed or aborted" with scenarios {
+  bob = whole_deal("bob", "grant {terms("b", "spain")}")
+  with_store(() => {
+    expect run_lines(["ann: begin", "ann: grant {terms("a", "europe")}", "ann: keep", "ann: keep"])
+      == printed(0, ["ann: accepted grant a", "ann: kept", "ann: kept"])
+    expect run_lines(["ann: begin"])
+      == CommandResult { exit_code: 2, stderr: "rights: line 1: the deal ann is already open\n" }
+    expect run_command(each("list s", "deals s")) == CommandResult {}
+    expect run_lines(bob) == printed(1, [
+      "bob: waits for ann: {clash_words("b", "a", "spain")}",
+      "bob: unfinished, and so not signed",
+    ])
+
+    if each(true, false) {
+      expect run_lines(["ann: commit"]) == printed(0, ["ann: signed"])
+      expect run_command("list s") == printed(0, [terms("a", "europe")])
+    } else {
+      expect run_lines(["ann: abort"]) == printed(0, ["ann: aborted"])
+      expect run_lines(bob) == printed(0, ["bob: accepted grant b", "bob: signed"])
+    }
+
+    expect run_lines(["ann: keep"])
+      == CommandResult { exit_code: 2, stderr: "rights: line 1: no deal named ann is open\n" }
+  })
+}
+
+test "a deal that was refused can't be kept" with scenarios {
+  with_store(() => {
+    expect run_lines(["ann: begin", "ann: end a", "ann: keep"])
+      == printed(1, ["ann: refused: there is no license named a", "ann: skipped keep"])
+    expect run_lines(["ann: begin", "ann: commit"]) == printed(0, ["ann: signed"])
+  })
+}
+
+test "a kept deal goes on once the deal that it waits for is dropped, however that run ends"
+    with scenarios {
+  script = ["ann: begin", "ann: grant {terms("a", "europe")}"]
+    + whole_deal("bob", "grant {terms("b", "spain")}")
+    + ["bob: keep"]
+  before: List<Text> = [
+    "ann: accepted grant a",
+    "bob: waits for ann: {clash_words("b", "a", "spain")}",
+    "bob: kept",
+  ]
+  after: List<Text> = ["bob: accepted grant b", "bob: signed"]
+  with_store(() => {
+    match each("end", "mistake", "kill") {
+      "end" => {
+        expect run_lines(script)
+          == printed(1, before + ["ann: unfinished, and so not signed"] + after)
+        return
+      }
+      "mistake" => expect run_lines(script + ["oops"]).stdout == printed(2, before).stdout
+      else => {
+        process = start_command("run s")
+        process.type_text("{script.join("\n")}\n")
+        expect becomes_true(1s, () => process.stdout() == printed(0, before).stdout)
+        process.signal(:kill)
+      }
+    }
+
+    expect run_lines(["ann: begin", "ann: abort"]) == printed(0, after + ["ann: aborted"])
+  })
+}
+
+test "of kept steps that can go on, the one that was given first goes first, across runs"
+    with scenarios {
+  with_store(() => {
+    _ = run_lines(kept_deal("ann", "grant {terms("a", "europe")}"))
+    _ = run_lines(kept_deal("dan", "grant {terms("d", "spain")}"))
+    _ = run_lines(kept_deal("cat", "grant {terms("c", "france")}"))
+    _ = run_lines(["dan: commit"])
+    expect run_lines(["ann: abort"]) == printed(0, [
+      "ann: aborted",
+      "dan: accepted grant d",
+      "cat: accepted grant c",
+      "dan: signed",
+    ])
+  })
+}

@@ -116,6 +116,9 @@ pub fn Register.licenses(self) -> List<License> {
   licenses.sorted_by(license => (license.picture[..], license.name[..]))
 }
 
+// Returns the deal's accepted changes, in order.
+pub fn Register.changes_of(self, deal: Text) -> List<Change> { @drafts.get(deal) else [] }
+
 // Adds a change to the deal's draft, if it's accepted.
 pub fn Register.propose(edit self, deal: Text, change: Change) -> Outcome {
   claim is_due(result, old self, deal, change)

@@ -33,6 +33,8 @@ pub fn news_lines(deal: Str, news: News, trees: Trees) -> Text {
     :skipped(:commit) => "{deal}: skipped commit\n"
     :signed(_) => "{deal}: signed\n"
     :aborted => "{deal}: aborted\n"
+    :kept => "{deal}: kept\n"
+    :skipped_keep => "{deal}: skipped keep\n"
     :unfinished => "{deal}: unfinished, and so not signed\n"
   }
 }

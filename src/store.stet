@@ -1,10 +1,11 @@
-// Keeps the trees and the signed deals in a folder, as a write-ahead log. Each deal is one record,
-// so a crash keeps all of it or none. Unfinished deals are never written, so there's nothing to
-// undo.
+// Keeps the trees, the signed deals and the kept deals in a folder, as a write-ahead log. A signing
+// is one record, so a crash keeps all of it or none, and so is each update to a kept deal. Other
+// unfinished deals are never written, so there's nothing to undo.
 import bytes { Bytes }
 import error
 import io
 import server/wal
+import ./draft { Draft, Update, apply }
 import ./engine { Command, Engine, Event }
 import ./register { Change }
 import ./tally { Tally, check_none_lost, check_tally_exists, records_due }
@@ -16,6 +17,7 @@ type Record =
   | branches(Branches)
   | deal(name: Text, List<Change>)
   | tally_made  // Tells a store that has lost its tally from an older one that never had any.
+  | draft(name: Text, Update)
 
 Record is Bytes { is_saved = true }
 
@@ -37,7 +39,8 @@ pub fn Store.open(folder: Path) -> Store {
 
   var history = History {}
   log = wal.open_blocking(folder, log_name, saved => history.replay(saved))
-  History { engine, record_count, had_tally } = take history
+  history.finish()
+  History { engine, record_count, had_tally, .. } = take history
 
   tally = Tally.open(folder)
   if log.is_ok() { tally.raise_to(record_count) }
@@ -91,6 +94,7 @@ pub fn snapshot(folder: Path) -> Engine {
 
     check_none_lost(history.record_count, due)
     if history.had_tally { check_tally_exists(folder) }
+    history.finish()
     if history.record_count > due { sync_abandoned_log(folder) }
     return history.engine
   }
@@ -108,18 +112,35 @@ fn sync_abandoned_log(folder: Path) {
 }
 
 // What the records that have been read so far add up to.
-data History { engine: Engine = Engine.new(), record_count: Int = 0, had_tally: Bool = false }
+data History {
+  engine: Engine = Engine.new(),
+  drafts: Map<Text, Draft> = Map(),
+  record_count: Int = 0,
+  had_tally: Bool = false,
+}
 
 fn History.replay(edit self, saved: [u8]) -> Bool {
   record = bytes.try_decode<Record>(saved) else return false
   @record_count += 1
   match record {
     :branches(branches) => return @engine.restore_branches(branches)
-    :deal(name, changes) => return @engine.restore(name, changes)
+    :deal(name, changes) => {
+      @drafts.swap_remove(name)
+      return @engine.restore(name, changes)
+    }
+    :draft(name, update) => return apply(edit @drafts, name, update)
     :tally_made => @had_tally = true
   }
 
   true
+}
+
+// Gives the engine the deals that are still kept after the last record. It can't have them sooner,
+// since the log doesn't say when a wait ended, if that was for a deal that wasn't kept.
+fn History.finish(edit self) {
+  if not @engine.restore_drafts(@drafts) {
+    fail error.other("the store is damaged: its kept deals don't fit together")
+  }
 }
 
 // Carries out the command, and returns its events once all that they report is on the disk.
@@ -165,5 +186,6 @@ fn record_of(event: Event) -> Record? {
     :grew(branches) => :branches(branches)
     :deal(name, :signed(changes)) => :deal(name, changes)
     :deal(_, _) => none
+    :draft(name, update) => :draft(name, update)
   }
 }

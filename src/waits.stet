@@ -51,6 +51,8 @@ pub fn Waits.has(self, deal: Text) -> Bool {
   @blockers.has(deal)
 }
 
+pub fn Waits.blockers_of(self, deal: Text) -> List<Text>? { @blockers.get(deal) }
+
 // `blocker` is already waiting for the deal that wanted to wait for it, perhaps through others.
 pub data Deadlock { blocker: Text }
 

@@ -1,0 +1,53 @@
+// What's saved of a kept deal: all of it when it's first kept, and then an update for each event.
+import ./engine { Step }
+import ./register { Change }
+
+// `number` is the step's place among the steps of all deals, across runs.
+pub data Pending { number: Int, step: Step }
+
+// `number` orders the acceptances of all deals. That's the order of their holds, which decides
+// which clash is named when there are several.
+pub data Accepted { number: Int, change: Change }
+
+// A wait is as it was last reported. After a kill or a mistake, some of its deals may be gone.
+pub type Status = open | waiting(deals: List<Text>)
+
+pub data Draft {
+  accepted: List<Accepted> = [],
+  pending: Deque<Pending> = Deque(),
+  status: Status = :open,
+}
+
+// A step that's answered at once is never saved as queued, so that it takes just one record.
+pub type Update =
+  | kept(Draft)
+  | queued(Pending)
+  | accepted(Accepted)
+  | waits(Pending, deals: List<Text>)
+  | aborted
+
+// Applies an update to the kept deals, and returns whether it fits them.
+pub fn apply(edit drafts: Map<Text, Draft>, deal: Text, update: Update) -> Bool {
+  edit draft = drafts.get(deal) else {
+    :kept(first) = update else return false
+    drafts[deal] = first
+    return true
+  }
+
+  match update {
+    :kept(_) => return false
+    :queued(pending) => draft.pending.push_back(pending)
+    :accepted(accepted) => {
+      draft.pending.pop_front()
+      draft.accepted.push(accepted)
+      draft.status = :open
+    }
+    :waits(pending, deals) => {
+      if draft.pending.is_empty() { draft.pending.push_back(pending) }
+      draft.status = :waiting(deals)
+    }
+    :aborted => drafts.swap_remove(deal)
+  }
+
+  true
+}
