@@ -9,8 +9,10 @@ pub data Pending { number: Int, step: Step }
 // which clash is named when there are several.
 pub data Accepted { number: Int, change: Change }
 
-// A wait is as it was last reported. After a kill or a mistake, some of its deals may be gone.
-pub type Status = open | waiting(deals: List<Text>)
+pub type Status =
+  | open
+  | waiting(deals: List<Text>)  // As last reported. After a kill or a mistake, some may be gone.
+  | halted(refusal: Text)       // Refused, and not resumed since. This is the line that said so.
 
 pub data Draft {
   accepted: List<Accepted> = [],
@@ -24,6 +26,8 @@ pub type Update =
   | queued(Pending)
   | accepted(Accepted)
   | waits(Pending, deals: List<Text>)
+  | halted(refusal: Text)
+  | resumed
   | aborted
 
 // Applies an update to the kept deals, and returns whether it fits them.
@@ -34,6 +38,7 @@ pub fn apply(edit drafts: Map<Text, Draft>, deal: Text, update: Update) -> Bool 
     return true
   }
 
+  if draft.status is :halted(_) and update is not (:resumed | :aborted) { return false }
   match update {
     :kept(_) => return false
     :queued(pending) => draft.pending.push_back(pending)
@@ -46,6 +51,11 @@ pub fn apply(edit drafts: Map<Text, Draft>, deal: Text, update: Update) -> Bool 
       if draft.pending.is_empty() { draft.pending.push_back(pending) }
       draft.status = :waiting(deals)
     }
+    :halted(refusal) => {
+      draft.pending.clear()
+      draft.status = :halted(refusal)
+    }
+    :resumed => draft.status = :open
     :aborted => drafts.swap_remove(deal)
   }
 

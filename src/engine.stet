@@ -3,6 +3,7 @@ import sorted { SortedMap }
 import ./draft { Accepted, Draft, Pending, Update }
 import ./license { Clash, License, is_real }
 import ./register { Change, Obstacle, Outcome, Refusal, Register }
+import ./report { news_lines }
 import ./rules { is_due, is_recorded }
 import ./trees { Branches, Trees }
 import ./waits { Waits }
@@ -15,6 +16,7 @@ pub type Command =
   | step(deal: Text, Step)
   | abort(deal: Text)
   | keep(deal: Text)
+  | resume(deal: Text)
   // Drops the deals that aren't kept, and lets the others go on. A run begins and ends with this.
   | settle
 
@@ -32,6 +34,8 @@ pub type News =
   | unfinished  // The script ended first, so the deal is dropped.
   | kept
   | skipped_keep
+  | skipped_while_halted(Step)
+  | resumed
 
 // True if both licenses really cover the place, use and day of each clash in the news.
 pub spec fn names_real_rights(news: News) -> Bool {
@@ -40,7 +44,7 @@ pub spec fn names_real_rights(news: News) -> Bool {
     :would_deadlock(change, cause) => is_real_for(cause.clash, change)
     :waits(change, obstacles) => every obstacle in obstacles { is_real_for(obstacle.clash, change) }
     :accepted(_) | :refused(_, _) | :already_signed | :skipped(_) | :signed(_) | :aborted => true
-    :unfinished | :kept | :skipped_keep => true
+    :unfinished | :kept | :skipped_keep | :skipped_while_halted(_) | :resumed => true
   }
 }
 
@@ -59,7 +63,11 @@ pub spec fn has_signing(events: [Event]) -> Bool {
 }
 
 // A command that doesn't fit those before it, and so has done nothing.
-pub type Misuse = not_open(deal: Text) | already_open(deal: Text) | after_commit(deal: Text)
+pub type Misuse =
+  | not_open(deal: Text)
+  | already_open(deal: Text)
+  | after_commit(deal: Text)
+  | not_halted(deal: Text)
 
 Misuse is Shown {
   fn text(self) -> Text {
@@ -67,15 +75,19 @@ Misuse is Shown {
       :not_open(deal) => "no deal named {deal} is open"
       :already_open(deal) => "the deal {deal} is already open"
       :after_commit(deal) => "the deal {deal} is already waiting to commit"
+      :not_halted(deal) => "the deal {deal} has nothing to resume"
     }
   }
 }
+
+// A halted deal is a kept one that's been refused, and hasn't been resumed since.
+type Standing = unkept | kept | halted
 
 data Deal {
   // The steps that haven't run yet. Between commands, the first of them is waiting.
   steps: Deque<Pending> = Deque(),
   accepted_numbers: List<Int> = [],  // One for each change in the register's draft.
-  is_kept: Bool = false,
+  standing: Standing = :unkept,
 }
 
 pub type Engine {
@@ -83,7 +95,7 @@ pub type Engine {
   pub readonly register: Register = Register.new(),
   pub readonly signed_deals: Set<Text> = Set(),
   open: Map<Text, Deal> = Map(),
-  refused: Set<Text> = Set(),
+  refused: Set<Text> = Set(),  // The deals that a refusal has ended.
   waits: Waits = Waits.new(),
   // The deals that can run their next step, by its number. It's empty between commands.
   ready: SortedMap<Int, Text> = SortedMap.new(),
@@ -105,7 +117,9 @@ pub fn Engine.new() -> Engine { Engine {} }
 
 pub fn Engine.open_deals(self) -> List<Text> { @open.keys().sorted() }
 
-fn Engine.is_kept(self, deal: Text) -> Bool { @open.get(deal) is some(state) and state.is_kept }
+fn Engine.is_kept(self, deal: Text) -> Bool { @open.get(deal)?.standing is some(:kept | :halted) }
+
+fn Engine.is_halted(self, deal: Text) -> Bool { @open.get(deal)?.standing == :halted }
 
 // Carries out the command and every step that it unblocks, and returns what happened, in order.
 pub fn Engine.execute(edit self, command: Command) -> List<Event> {
@@ -122,6 +136,7 @@ pub fn Engine.execute(edit self, command: Command) -> List<Event> {
     :step(deal, step) => @enqueue(deal, step)
     :abort(deal) => @abort(deal)
     :keep(deal) => @keep(deal)
+    :resume(deal) => @resume(deal)
     :settle => @settle()
   }
 
@@ -178,7 +193,8 @@ pub fn Engine.restore_drafts(edit self, drafts: Map<Text, Draft>) -> Bool {
       @last_number = max(@last_number, number)
     }
 
-    @open[deal] = Deal { steps: draft.pending, accepted_numbers, is_kept: true }
+    standing: Standing = if draft.status is :halted(_) { :halted } else { :kept }
+    @open[deal] = Deal { steps: draft.pending, accepted_numbers, standing }
     for accepted in draft.accepted { changes.push((deal, accepted)) }
   }
 
@@ -211,6 +227,7 @@ fn Engine.begin(edit self, deal: Text) {
 
 fn Engine.enqueue(edit self, deal: Text, step: Step) {
   if @refused.has(deal) { return @tell(deal, :skipped(step)) }
+  if @is_halted(deal) { return @tell(deal, :skipped_while_halted(step)) }
   edit state = @open.get(deal) else fail Misuse.not_open(deal)
   if state.steps.last()?.step == :commit { fail Misuse.after_commit(deal) }
 
@@ -230,7 +247,7 @@ fn Engine.keep(edit self, deal: Text) {
 
   @tell(deal, :kept)
   if @is_kept(deal) { return }
-  @open[deal].is_kept = true
+  @open[deal].standing = :kept
   @save(deal, :kept(@draft_of(deal)))
 }
 
@@ -245,6 +262,14 @@ fn Engine.draft_of(self, deal: Text) -> Draft {
   draft
 }
 
+fn Engine.resume(edit self, deal: Text) {
+  if not @is_halted(deal) { fail Misuse.not_halted(deal) }
+
+  @open[deal].standing = :kept
+  @tell(deal, :resumed)
+  @save(deal, :resumed)
+}
+
 // An abort doesn't queue behind a waiting step, since it's the way to give up waiting.
 fn Engine.abort(edit self, deal: Text) {
   claim @register.same_signed(old @register)
@@ -256,6 +281,7 @@ fn Engine.abort(edit self, deal: Text) {
   if not @open.has(deal) { fail Misuse.not_open(deal) }
 
   @tell(deal, :aborted)
+  if @is_kept(deal) { @save(deal, :aborted) }
   @drop(deal)
 }
 
@@ -265,7 +291,7 @@ fn Engine.settle(edit self) {
   dropped = @open_deals().filter(deal => not @is_kept(deal))
   for deal in dropped { @register.drop(deal) }
   @waits.finish_all(Set.of(dropped))
-  @open.retain((_, state) => state.is_kept)
+  @open.retain((_, state) => state.standing != :unkept)
   for deal in dropped { @tell(deal, :unfinished) }
   for deal in @open.keys() {
     if not @waits.has(deal) { @schedule(deal) }
@@ -349,7 +375,7 @@ spec fn Engine.has_answered(self, before: Engine, deal: Text, step: Step, news: 
       and before.waits.depends_on(cause.deal, deal)
       and @has_closed(before, deal)
     :already_signed | :skipped(_) | :signed(_) | :aborted | :unfinished => false
-    :kept | :skipped_keep => false
+    :kept | :skipped_keep | :skipped_while_halted(_) | :resumed => false
   }
 }
 
@@ -386,20 +412,29 @@ fn Engine.sign(edit self, deal: Text) {
   @close(deal)
 }
 
-// One refusal ends the whole deal, or its commit would sign half of a bargain.
+// One refusal ends the whole deal, or its commit would sign half of a bargain. A kept deal has too
+// much to lose, so it's halted instead.
 fn Engine.refuse(edit self, deal: Text, take why: News) {
   proved require names_real_rights(why)
   claim @has_told(old self, deal) and @has_closed(old self, deal)
   claim @events.get(old @events.size) == :deal(deal, old why)
   claim @register.same_signed(old @register)
 
-  @refused.add(deal)
   @tell(deal, why)
+  if @is_kept(deal) { return @halt(deal, news_lines(deal, why, @trees)) }
+  @refused.add(deal)
   @drop(deal)
 }
 
+// The refusal is saved in words, since those for a place or a use change as its tree grows.
+fn Engine.halt(edit self, deal: Text, refusal: Text) {
+  @open[deal].standing = :halted
+  left = replace(edit @open[deal].steps, Deque())
+  for pending in left { @tell(deal, :skipped(pending.step)) }
+  @save(deal, :halted(refusal))
+}
+
 fn Engine.drop(edit self, deal: Text) {
-  if @is_kept(deal) { @save(deal, :aborted) }
   @register.drop(deal)
   @close(deal)
 }

@@ -26,7 +26,8 @@ fn Engine.outline(edit self, command: Command) -> Text {
     :deal(deal, :refused(_, _) | :already_signed) => "{deal} refused"
     :deal(deal, :would_deadlock(_, _)) => "{deal} would deadlock"
     :deal(deal, :kept) => "{deal} kept"
-    :deal(deal, :skipped(_) | :skipped_keep) => "{deal} skipped"
+    :deal(deal, :resumed) => "{deal} resumed"
+    :deal(deal, :skipped(_) | :skipped_while_halted(_) | :skipped_keep) => "{deal} skipped"
     :deal(deal, :signed(_)) => "{deal} signed"
     :deal(deal, :aborted) => "{deal} aborted"
     :deal(deal, :unfinished) => "{deal} unfinished"
@@ -78,6 +79,23 @@ test "at a script's end, the open deals are dropped together, with their holds a
 
   expect engine.outline(:begin("cat")) == ""
   expect engine.outline(grant("cat", "a", 1, 9)) == "cat accepted"
+}
+
+test "a kept deal that would deadlock keeps its rights, and those who wait for it" {
+  var engine = busy_engine()
+  expect engine.outline(:keep("bob")) == "bob kept"
+  expect engine.outline(grant("ann", "a2", 6, 6)) == "ann waits"
+  expect engine.outline(grant("bob", "b2", 5, 5)) == "bob would deadlock"
+  expect engine.outline(:keep("bob")) == "bob kept"
+  expect engine.outline(commit("bob")) == "bob skipped"
+  expect engine.execute(:begin("bob")) fails Misuse.already_open("bob")
+
+  if each(true, false) {
+    expect engine.outline(:abort("bob")) == "bob aborted, ann accepted"
+  } else {
+    expect engine.outline(:resume("bob")) == "bob resumed"
+    expect engine.outline(commit("bob")) == "bob signed, ann refused"
+  }
 }
 
 test "a signed deal's name can't be used again, but a refused one's can" {

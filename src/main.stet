@@ -63,12 +63,14 @@ spec fn all_went_well(events: [Event]) -> Bool {
         | :aborted
         | :kept
         | :skipped_keep
+        | :resumed
     }
   }
 }
 
 fn run(folder: Path, file: Path?, edit line_number: Int) -> u8 {
-  // A script that runs to its end exits with 0 exactly if no deal was refused or left unfinished.
+  // A script that runs to its end exits with 0 exactly if no deal was refused or left unfinished,
+  // and no step was skipped because of an earlier run's refusal.
   claim if succeeds {
     last Store.execute(command: :settle) returned _
       and (result == 0) == every Store.execute returned told { all_went_well(told) }
@@ -98,7 +100,11 @@ fn carry_out(edit store: Store, command: Command) -> Bool {
     invariant went_well == all_went_well(events[..at])
 
     :deal(deal, news) = event else continue
-    if news is :refused(_, _) | :would_deadlock(_, _) | :already_signed | :unfinished {
+    if news is :refused(_, _)
+        | :would_deadlock(_, _)
+        | :already_signed
+        | :unfinished
+        | :skipped_while_halted(_) {
       went_well = false
     }
 

@@ -660,3 +660,61 @@ test "of kept steps that can go on, the one that was given first goes first, acr
     ])
   })
 }
+
+test "a kept deal's refusal skips its steps in every run, until it's resumed" with scenarios {
+  with_store(() => {
+    _ = run_lines(kept_deal("ann", "grant {terms("a", "spain")}"))
+    _ = run_lines(kept_deal("bob", "grant {terms("b", "japan")}"))
+    _ = run_lines(["bob: grant {terms("c", "spain")}", "bob: end b", "bob: commit"])
+    expect run_lines(["ann: commit"]) == printed(1, [
+      "ann: signed",
+      "bob: refused: {clash_words("c", "a", "spain")}",
+      "bob: skipped end b",
+      "bob: skipped commit",
+    ])
+
+    expect run_lines([]) == CommandResult {}
+    expect run_lines(["bob: keep"]) == printed(0, ["bob: kept"])
+    expect run_lines(["bob: end b"]) == printed(1, ["bob: skipped end b"])
+    expect run_lines(["bob: commit"]) == printed(1, ["bob: skipped commit"])
+    if each(true, false) {
+      expect run_lines(["bob: resume"]) == printed(0, ["bob: resumed"])
+      expect run_lines(["bob: commit"]) == printed(0, ["bob: signed"])
+      expect run_command("list s") == printed(0, [terms("a", "spain"), terms("b", "japan")])
+    } else {
+      expect run_lines(["bob: abort"]) == printed(0, ["bob: aborted"])
+      expect run_lines(["bob: begin", "bob: commit"]) == printed(0, ["bob: signed"])
+      expect run_command("list s") == printed(0, [terms("a", "spain")])
+    }
+  })
+}
+
+test "only a kept deal that's been refused can be resumed" with scenarios {
+  lines: List<Text> = each(
+    ["# ann was never begun"],
+    ["ann: begin"],
+    ["ann: begin", "ann: keep"],
+    ["ann: begin", "ann: end a"],
+    ["ann: begin", "ann: keep", "ann: end a", "ann: resume"],
+    ["ann: begin", "ann: keep", "ann: end a", "ann: abort"],
+  )
+  with_store(() => {
+    result = run_lines(lines + ["ann: resume"])
+    expect result.exit_code == 2
+    expect result.stderr == "rights: line {lines.size + 1}: the deal ann has nothing to resume\n"
+  })
+}
+
+test "a refusal before the script's first line or after its last gives exit code 1" with scenarios {
+  script = ["ann: begin", "ann: grant {terms("a", "europe")}"] + kept_deal("bob", "end a")
+  refusal = "bob: refused: there is no license named a"
+  with_store(() => {
+    if each(true, false) {
+      expect run_lines(script + ["oops"]).exit_code == 2
+      expect run_lines([]) == printed(1, [refusal])
+    } else {
+      result = run_lines(script)
+      expect result.exit_code == 1 and result.stdout.ends_with("not signed\n{refusal}\n")
+    }
+  })
+}

@@ -211,7 +211,7 @@ fn Referee.check(edit self, deal: Text, news: News) {
     :skipped(step) => expect @to_skip.remove(0) == (deal, step)
     :already_signed => expect @signed_deals.has(deal) and @refused_deals.has(deal)
     :aborted => @finish(deal)
-    :unfinished | :kept | :skipped_keep => panic("no script has ended, and no deal is kept")
+    else => panic("no script has ended, and no deal is kept")
   }
 }
 
@@ -242,7 +242,7 @@ fn Referee.hear(edit self, command: Command) {
       @step_count += 1
       @steps[deal].push(Queued { number: @step_count, step })
     }
-    :abort(_) | :branch(_) | :keep(_) | :settle => {}
+    :abort(_) | :branch(_) | :keep(_) | :resume(_) | :settle => {}
   }
 }
 

@@ -29,12 +29,15 @@ pub fn news_lines(deal: Str, news: News, trees: Trees) -> Text {
       "{deal}: refused: {cause}, and waiting for {obstacle.deal} would deadlock\n"
     }
     :already_signed => "{deal}: refused: a deal of this name is already signed\n"
-    :skipped(:change(change)) => "{deal}: skipped {change_text(change)}\n"
-    :skipped(:commit) => "{deal}: skipped commit\n"
+    :skipped(step) | :skipped_while_halted(step) => match step {
+      :change(change) => "{deal}: skipped {change_text(change)}\n"
+      :commit => "{deal}: skipped commit\n"
+    }
     :signed(_) => "{deal}: signed\n"
     :aborted => "{deal}: aborted\n"
     :kept => "{deal}: kept\n"
     :skipped_keep => "{deal}: skipped keep\n"
+    :resumed => "{deal}: resumed\n"
     :unfinished => "{deal}: unfinished, and so not signed\n"
   }
 }

@@ -49,10 +49,11 @@ fn Parser.command(edit self) -> Command {
   if @accept("commit") { return :step(deal, :commit) }
   if @accept("abort") { return :abort(deal) }
   if @accept("keep") { return :keep(deal) }
+  if @accept("resume") { return :resume(deal) }
   if @accept("grant") { return :step(deal, :change(:grant(@license()))) }
   if @accept("narrow") { return :step(deal, :change(:narrow(@name(), @narrowing()))) }
   if @accept("end") { return :step(deal, :change(:end(@name()))) }
-  fail @expected("begin, grant, narrow, end, keep, commit or abort")
+  fail @expected("begin, grant, narrow, end, keep, resume, commit or abort")
 }
 
 fn Parser.branches(edit self, kind: Kind) -> Branches {

@@ -33,6 +33,7 @@ test "each kind of line" {
   expect parse("ann: begin") == :begin("ann")
   expect parse("ann: commit") == :step("ann", :commit)
   expect parse("ann: keep") == :keep("ann")
+  expect parse("ann: resume") == :resume("ann")
   expect parse("Zoë: abort") == :abort("Zoë")
   expect parse("ann: end in") == :step("ann", :change(:end("in")))
   expect parse("ann: narrow a through 1970-01-03 in japan")
@@ -60,7 +61,10 @@ test "an exception's missing bounds are as wide as can be" {
 test "a mistake is described" {
   (line, message) = each(
     ("ann: commit now", `expected the end of the line, but found "now"`),
-    ("ann: sign", `expected begin, grant, narrow, end, keep, commit or abort, but found "sign"`),
+    (
+      "ann: sign",
+      `expected begin, grant, narrow, end, keep, resume, commit or abort, but found "sign"`,
+    ),
     ("ann: grant a", `expected exclusive or nonexclusive, but found "a"`),
     ("ann: grant exclusive a of Fox", "there is no picture named Fox"),
     ("{grant} from 2027-01-01", "expected through, but the line ended"),
