@@ -20,6 +20,13 @@ pub type Command =
   // Drops the deals that aren't kept, and lets the others go on. A run begins and ends with this.
   | settle
 
+pub fn Command.deal_name(self) -> Str? {
+  match self {
+    :begin(deal) | :step(deal, _) | :abort(deal) | :keep(deal) | :resume(deal) => deal
+    :branch(_) | :settle => none
+  }
+}
+
 pub type Event = grew(Branches) | deal(name: Text, News) | draft(name: Text, Update)
 
 pub type News =
@@ -116,6 +123,8 @@ pub type Engine {
 pub fn Engine.new() -> Engine { Engine {} }
 
 pub fn Engine.open_deals(self) -> List<Text> { @open.keys().sorted() }
+
+pub fn Engine.is_waiting(self, deal: Text) -> Bool { @waits.has(deal) }
 
 fn Engine.is_kept(self, deal: Text) -> Bool { @open.get(deal)?.standing is some(:kept | :halted) }
 

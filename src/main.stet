@@ -76,7 +76,7 @@ fn run(folder: Path, file: Path?, edit line_number: Int) -> u8 {
       and (result == 0) == every Store.execute returned told { all_went_well(told) }
   }
 
-  var input = io.reader_or_stdin(file), store = Store.open(folder)
+  var input = io.reader_or_stdin(file), store = Store.open(folder), named = Set<Text>()
 
   // A kill or a mistake may have left kept deals with steps that can go on.
   var went_well = carry_out(edit store, :settle)
@@ -85,10 +85,17 @@ fn run(folder: Path, file: Path?, edit line_number: Int) -> u8 {
 
     line_number += 1
     command = script.parse_line(line, store.engine.trees) else continue
+    if command.deal_name() is some(deal) { named.add(deal) }
     if not carry_out(edit store, command) { went_well = false }
   }
 
   if not carry_out(edit store, :settle) { went_well = false }
+  for deal in store.engine.open_deals() {
+    if named.has(deal) and store.engine.is_waiting(deal) {
+      io.write_stdout("{deal}: still waiting\n")
+    }
+  }
+
   if went_well { 0 } else { some_deal_fell_through }
 }
 

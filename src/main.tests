@@ -718,3 +718,25 @@ test "a refusal before the script's first line or after its last gives exit code
     }
   })
 }
+
+test "last of all, the kept deals that the script named say if they're still waiting"
+    with scenarios {
+  with_store(() => {
+    _ = run_lines(kept_deal("ann", "grant {terms("a", "spain")}"))
+    _ = run_lines(kept_deal("dan", "end a") + kept_deal("cat", "end a"))
+    expect run_lines([]) == CommandResult {}
+    expect run_lines(["dan: commit", "ann: keep", "cat: keep"])
+      == printed(0, ["ann: kept", "cat: kept", "cat: still waiting", "dan: still waiting"])
+
+    eve = ["eve: begin", "eve: grant {terms("e", "france")}"]
+    expect run_lines(eve + kept_deal("bob", "grant {terms("b", "europe")}")) == printed(1, [
+      "eve: accepted grant e",
+      "bob: kept",
+      "bob: waits for ann: {clash_words("b", "a", "spain")}",
+      "bob: waits for eve: {clash_words("b", "e", "france")}",
+      "eve: unfinished, and so not signed",
+      "bob: waits for ann: {clash_words("b", "a", "spain")}",
+      "bob: still waiting",
+    ])
+  })
+}
