@@ -6,13 +6,14 @@ import system
 import ./engine { Command, Event, Misuse }
 import ./report
 import ./script { SyntaxError }
-import ./store { Store, snapshot }
+import ./store { Store, kept_deals, snapshot }
 import ./trees { TreeError }
 
 // Keeps artwork licenses in the folder STORE, and never lets exclusive rights overlap.
 type Task =
   | run(store: cli.File, script: cli.File?)  // run a script of deals, or standard input
   | list(store: cli.File)                    // print the signed licenses
+  | drafts(store: cli.File)                  // print the kept deals
   | deals(store: cli.File)                   // print the signed deals' names, oldest first
   | trees(store: cli.File)                   // print the territories, uses and pictures
 
@@ -44,6 +45,7 @@ fn perform(task: Task, edit line_number: Int) -> u8 {
   lines = match task {
     :run(folder, file) => return run(folder.path(), file?.path(), edit line_number)
     :list(folder) => snapshot(folder.path()).register.licenses().map(report.license_text)
+    :drafts(folder) => report.drafts_lines(kept_deals(folder.path()))
     :deals(folder) => snapshot(folder.path()).signed_deals.keys()
     :trees(folder) => snapshot(folder.path()).trees.branches().map(report.branches_text)
   }

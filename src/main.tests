@@ -249,7 +249,7 @@ test "a file that can't be used" with scenarios {
   with_store(() => {
     expect run_command("run s nothing")
       == CommandResult { exit_code: 3, stderr: "rights: nothing: no such file or folder\n" }
-    expect run_command("list nothing")
+    expect run_command(each("list nothing", "drafts nothing"))
       == CommandResult { exit_code: 3, stderr: "rights: there is no store in that folder\n" }
     expect run_command("run example")
       == CommandResult { exit_code: 3, stderr: "rights: example: it isn't a folder\n" }
@@ -452,7 +452,7 @@ test "a log that has lost its end is refused, and is left as it is" with scenari
     damaged = each(copy cut, cut + List.filled(log.size - cut.size, u8(0)))
     write_file("s/deals.0", damaged)
 
-    expect run_command(each("deals s", "list s", "trees s")) == lost_records(6)
+    expect run_command(each("deals s", "list s", "trees s", "drafts s")) == lost_records(6)
     expect run_lines(whole_deal("rival", "grant {german_books}")) == lost_records(6)
     expect read_file_bytes("s/deals.0") == damaged
   })
@@ -738,5 +738,60 @@ test "last of all, the kept deals that the script named say if they're still wai
       "bob: waits for ann: {clash_words("b", "a", "spain")}",
       "bob: still waiting",
     ])
+  })
+}
+
+test "drafts writes each kind of step as a script would" with scenarios {
+  steps: List<Text> = [
+    `grant nonexclusive b of owl to 'Zoë'\''s #1' in japan, europe for books`
+      + " from 0000-01-01 through 9999-12-31 except in spain except from 0000-01-01",
+    "narrow a in spain, france for books from 0000-01-01 through 9999-12-31",
+    "narrow a except for books from 2027-02-01 except in spain through 2027-03-01",
+    "end b",
+    "commit",
+  ]
+  with_store(() => {
+    expect run_command("drafts s") == CommandResult {}
+    _ = run_lines(kept_deal("zed", "grant {terms("a", "europe")}") + kept_deal("bob", "end a"))
+    _ = run_lines(steps.map(step => "bob: {step}"))
+    expect run_command("drafts s") == printed(
+      0,
+      ["bob: waits for zed", "bob: pending end a"]
+        + steps.map(step => "bob: pending {step}")
+        + ["zed: open", "zed: accepted grant {terms("a", "europe")}"],
+    )
+  })
+}
+
+test "drafts gives the last wait that was reported, during a run and after its kill"
+    with scenarios {
+  script: List<Text> = [
+    "zed: begin",
+    "zed: grant {terms("a", "spain")}",
+    "zed: grant {terms("b", "japan")}",
+  ]
+    + ["ann: begin", "ann: grant {terms("c", "france")}"]
+    + kept_deal("bob", "grant {terms("d", "europe, japan")}")
+  listing =
+    printed(0, ["bob: waits for ann, zed", "bob: pending grant {terms("d", "europe, japan")}"])
+  with_store(() => {
+    process = start_command("run s")
+    process.type_text("{script.join("\n")}\n")
+    expect becomes_true(1s, () => process.stdout().contains("bob: waits for ann"))
+    expect run_command("drafts s") == listing
+    process.signal(:kill)
+    expect run_command("drafts s") == listing
+  })
+}
+
+test "drafts gives a refusal as it was printed, even once its place has parts" with scenarios {
+  with_store(() => {
+    _ = run_lines(whole_deal("ann", "grant {terms("a", "spain")}"))
+    _ = run_lines(
+      kept_deal("bob", "grant {terms("b", "spain")}") + ["territory madrid under spain"]
+    )
+    expect run_command("drafts s") == printed(0, ["bob: refused: {clash_words("b", "a", "spain")}"])
+    _ = run_lines(["bob: resume"])
+    expect run_command("drafts s") == printed(0, ["bob: open"])
   })
 }

@@ -1,10 +1,11 @@
 // Puts the engine's decisions into words, and writes what's saved as a script would.
 import shlex
 import time
+import ./draft { Draft }
 import ./engine { News, Step, names_real_rights }
 import ./license { Clash, License }
 import ./register { Change, Obstacle, Refusal }
-import ./scope { Block, Day, Node, everything }
+import ./scope { Block, Day, Narrowing, Node, everything }
 import ./trees { Branches, Trees }
 
 // Returns one line, or for a wait, one for each deal that's waited for.
@@ -92,6 +93,9 @@ pub fn license_text(license: License) -> Text {
 }
 
 fn exception_text(hole: Block) -> Text {
+  // An exception needs a bound. Only a step that's yet to be refused can have this one.
+  if hole == everything { return " except from {day_text(hole.first_day)}" }
+
   var text = " except"
   if hole.places != everything.places { text.add(" in {names_of(hole.places)}") }
   if hole.uses != everything.uses { text.add(" for {names_of(hole.uses)}") }
@@ -101,3 +105,43 @@ fn exception_text(hole: Block) -> Text {
 }
 
 fn names_of(nodes: [Node]) -> Text { nodes.map(node => node[node.size - 1]).join(", ") }
+
+// Returns the kept deals in order of name, each with its status and then its steps.
+pub fn drafts_lines(drafts: Map<Text, Draft>) -> List<Text> {
+  var lines = List<Text>()
+  for deal in drafts.keys().sorted() {
+    draft = drafts[deal]
+    lines.push(match draft.status {
+      :open => "{deal}: open"
+      :waiting(awaited) => "{deal}: waits for {Set.of(awaited).keys().sorted().join(", ")}"
+      :halted(refusal) => Text(refusal.trim_suffix("\n"))
+    })
+
+    for done in draft.accepted {
+      lines.push("{deal}: accepted {step_text(:change(done.change))}")
+    }
+
+    for pending in draft.pending { lines.push("{deal}: pending {step_text(pending.step)}") }
+  }
+
+  lines
+}
+
+fn step_text(step: Step) -> Text {
+  match step {
+    :change(:grant(license)) => "grant {license_text(license)}"
+    :change(:narrow(name, by)) => "narrow {name}{narrowing_text(by)}"
+    :change(:end(name)) => "end {name}"
+    :commit => "commit"
+  }
+}
+
+fn narrowing_text(by: Narrowing) -> Text {
+  var text = ""
+  if by.places is some(places) { text.add(" in {names_of(places)}") }
+  if by.uses is some(uses) { text.add(" for {names_of(uses)}") }
+  if by.first_day is some(day) { text.add(" from {day_text(day)}") }
+  if by.last_day is some(day) { text.add(" through {day_text(day)}") }
+  for exception in by.exceptions { text.add(exception_text(exception)) }
+  text
+}

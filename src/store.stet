@@ -78,9 +78,13 @@ fn check_both_halves(folder: Path) {
 
 fn half_of_log(folder: Path, half: Int) -> Path { "{folder}/{log_name}.{half}" }
 
-// Returns what's signed now. It changes no file, and doesn't wait for a run that has the store
-// open.
-pub fn snapshot(folder: Path) -> Engine {
+// These two return what's saved now. They change no file, and don't wait for a run that has the
+// store open.
+pub fn snapshot(folder: Path) -> Engine { read_history(folder).engine }
+
+pub fn kept_deals(folder: Path) -> Map<Text, Draft> { read_history(folder).drafts }
+
+fn read_history(folder: Path) -> History {
   check_both_halves(folder)
   due = records_due(folder)
   loop {
@@ -96,7 +100,7 @@ pub fn snapshot(folder: Path) -> Engine {
     if history.had_tally { check_tally_exists(folder) }
     history.finish()
     if history.record_count > due { sync_abandoned_log(folder) }
-    return history.engine
+    return history
   }
 }
 
