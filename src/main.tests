@@ -795,3 +795,170 @@ test "drafts gives a refusal as it was printed, even once its place has parts" w
     expect run_command("drafts s") == printed(0, ["bob: open"])
   })
 }
+
+test "a negotiation over several runs" with scenarios {
+  scenarios.run(main, autostart: false, () => {
+    var result = run_command("run s", input: """
+      territory europe
+      territory france, germany under europe
+      use cards
+      picture fox
+      first: begin
+      first: grant exclusive old of fox to Old in europe for cards from 2027-01-01 through 2027-03-31
+      first: commit
+      agent: begin
+      agent: grant exclusive acme of fox to "Acme Cards" for cards in europe from 2027-04-01 through 2027-06-01 except in france
+      agent: keep
+      agent: narrow old through 2027-02-28 in germany
+
+      """)
+    expect result.exit_code == 0
+    expect result.stdout == """
+      first: accepted grant old
+      first: signed
+      agent: accepted grant acme
+      agent: kept
+      agent: accepted narrow old
+
+      """
+
+    result = run_command("run s", input: """
+      mine: begin
+      mine: grant exclusive paris of fox to Paris in france for cards from 2027-06-01 through 2027-12-31
+      mine: grant exclusive berlin of fox to Berlin in germany for cards from 2027-06-01 through 2027-12-31
+      mine: commit
+      mine: keep
+      quick: begin
+      quick: grant nonexclusive bonn of fox to Bonn in germany for cards from 2027-03-01 through 2027-03-01
+      quick: commit
+
+      """)
+    expect result.exit_code == 1
+    expect result.stdout == """
+      mine: accepted grant paris
+      mine: waits for agent: berlin clashes with acme over fox for cards in germany on 2027-06-01
+      mine: kept
+      quick: waits for agent: bonn clashes with old over fox for cards in germany on 2027-03-01
+      quick: unfinished, and so not signed
+      mine: still waiting
+
+      """
+
+    result = run_command("drafts s")
+    expect result.exit_code == 0
+    expect result.stdout == """
+      agent: open
+      agent: accepted grant exclusive acme of fox to 'Acme Cards' in europe for cards from 2027-04-01 through 2027-06-01 except in france
+      agent: accepted narrow old in germany through 2027-02-28
+      mine: waits for agent
+      mine: accepted grant exclusive paris of fox to Paris in france for cards from 2027-06-01 through 2027-12-31
+      mine: pending grant exclusive berlin of fox to Berlin in germany for cards from 2027-06-01 through 2027-12-31
+      mine: pending commit
+
+      """
+
+    result = run_command("run s", input: """
+      agent: commit
+
+      """)
+    expect result.exit_code == 1
+    expect result.stdout == """
+      agent: signed
+      mine: refused: berlin clashes with acme over fox for cards in germany on 2027-06-01
+      mine: skipped commit
+
+      """
+
+    result = run_command("drafts s")
+    expect result.exit_code == 0
+    expect result.stdout == """
+      mine: refused: berlin clashes with acme over fox for cards in germany on 2027-06-01
+      mine: accepted grant exclusive paris of fox to Paris in france for cards from 2027-06-01 through 2027-12-31
+
+      """
+
+    result = run_command("run s", input: """
+      mine: commit
+      rival: begin
+      rival: keep
+      rival: grant exclusive lyon of fox to Lyon in france for cards from 2027-12-31 through 2027-12-31
+      mine: resume
+      mine: commit
+      rival: abort
+
+      """)
+    expect result.exit_code == 1
+    expect result.stdout == """
+      mine: skipped commit
+      rival: kept
+      rival: waits for mine: lyon clashes with paris over fox for cards in france on 2027-12-31
+      mine: resumed
+      mine: signed
+      rival: refused: lyon clashes with paris over fox for cards in france on 2027-12-31
+      rival: aborted
+
+      """
+  })
+}
+
+test "kept deals through a mistake, a deadlock and a script's end" with scenarios {
+  scenarios.run(main, autostart: false, () => {
+    var result = run_command("run s", input: """
+      territory europe
+      territory france, germany under europe
+      use cards
+      picture fox
+      a: begin
+      a: keep
+      a: grant exclusive one of fox to A in france for cards from 2027-06-01 through 2027-06-01
+      b: begin
+      b: keep
+      b: grant exclusive two of fox to B in germany for cards from 2027-06-01 through 2027-06-01
+      a: grant exclusive three of fox to A in germany for cards from 2027-06-01 through 2027-06-01
+      a: commit
+      loose: begin
+      loose: grant exclusive four of fox to L in france for cards from 2027-07-01 through 2027-07-01
+      b: grant exclusive five of fox to B in france for cards from 2027-07-01 through 2027-07-01
+      a: resume
+
+      """)
+    expect result.exit_code == 2 and result.stderr.contains("nothing")
+    expect result.stdout == """
+      a: kept
+      a: accepted grant one
+      b: kept
+      b: accepted grant two
+      a: waits for b: three clashes with two over fox for cards in germany on 2027-06-01
+      loose: accepted grant four
+      b: waits for loose: five clashes with four over fox for cards in france on 2027-07-01
+
+      """
+
+    result = run_command("run s", input: """
+      b: grant exclusive six of fox to B in france for cards from 2027-06-01 through 2027-06-01
+      loose: begin
+      loose: grant exclusive four of fox to L in germany for cards from 2027-07-01 through 2027-07-01
+      c: begin
+      c: keep
+      c: grant exclusive seven of fox to C in germany for cards from 2027-07-01 through 2027-07-01
+      c: commit
+      b: abort
+
+      """)
+    expect result.exit_code == 1
+    expect result.stdout == """
+      b: accepted grant five
+      b: refused: six clashes with one over fox for cards in france on 2027-06-01, and waiting for a would deadlock
+      loose: accepted grant four
+      c: kept
+      c: waits for loose: seven clashes with four over fox for cards in germany on 2027-07-01
+      b: aborted
+      a: accepted grant three
+      a: signed
+      loose: unfinished, and so not signed
+      c: accepted grant seven
+      c: signed
+
+      """
+  })
+}
