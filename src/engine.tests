@@ -154,3 +154,28 @@ test "random deals reach each kind of decision" {
   expect news.count(told => told is :signed(all) and all.any(one => one is :narrow(_, _))) >= 20
   expect news.count(told => told is :signed(all) and all.any(one => one is :end(_))) >= 20
 }
+
+test "random deals, many of them kept, follow the spec over several runs" (seed: u64) {
+  _ = play_random_deals(seed, [30, 0, 10, 10, 5, 5, 20, 20], has_keeps: true)
+}
+
+test "random kept deals reach each kind of update" {
+  set_time_limit(120s)
+  var events = List<Event>()
+  for seed in 0..400 {
+    events += play_random_deals(u64(seed), [30, 10, 10, 30], has_keeps: true).1
+  }
+
+  updates = events.filter_map(event => if event is :draft(_, update) { update } else { none })
+
+  expect updates.count(update => update is :kept(draft) and draft.accepted.size > 0) >= 20
+  expect updates.count(update => update is :kept(draft) and draft.pending.size > 0) >= 5
+  expect updates.count(update => update is :queued(_)) >= 20
+  expect updates.count(update => update is :waits(_, deals) and Set.of(deals).size > 1) >= 5
+  expect updates.count(update => update is :halted(line) and line.contains("deadlock")) >= 5
+  expect updates.count(update => update is :resumed) >= 20
+  expect updates.count(update => update is :aborted) >= 20
+  expect events.count(event => event is :deal(_, :skipped_while_halted(:commit))) >= 5
+  expect events.count(event => event is :deal(_, :skipped_keep)) >= 5
+  expect events.count(event => event is :deal(_, :unfinished)) >= 20
+}

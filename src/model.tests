@@ -6,7 +6,7 @@ import ./engine { Command, Engine, Event, News, Step }
 import ./license { Clash, License }
 import ./register { Change, Obstacle }
 import ./scope { Block, Day, Narrowing, Node, Scope }
-import ./store { Store }
+import ./store { Store, kept_deals }
 import ./trees { Branches, Kind }
 
 // The whole world, with each parent before its children. The trees start with just the first node
@@ -78,6 +78,12 @@ type Referee {
   refused_deals: Set<Text> = Set(),
   finished_deals: List<Text> = [],
   waiting: Map<Text, Set<Text>> = Map(),
+  has_keeps: Bool = false,  // Whether the random scripts keep any deals.
+  kept: Set<Text> = Set(),
+  halted: Set<Text> = Set(),
+  accepted: Map<Text, List<Change>> = Map(),
+  last_waits: Map<Text, Set<Text>> = Map(),  // As reported, until the step is answered again.
+  due: List<Event> = [],                     // The news that the command has to give first.
   declared: List<Node> = [],
   events: List<Event> = [],
 }
@@ -175,6 +181,8 @@ fn Referee.check(edit self, deal: Text, news: News) {
       name: Text = change.license_name()
       widest = @drafts.get(name)?.widest else @signed.get(name) else now
       @drafts[name] = Draft { deal, widest: copy widest, now }
+      @accepted[deal].push(change)
+      @last_waits.swap_remove(deal)
     }
     :waits(change, obstacles) => {
       @check_turn(deal, :change(change))
@@ -183,6 +191,7 @@ fn Referee.check(edit self, deal: Text, news: News) {
       expect not blockers.any(blocker => @waits_on(blocker, deal))
       for obstacle in obstacles { @check_obstacle(change, obstacle) }
       @waiting[deal] = blockers
+      @last_waits[deal] = blockers
     }
     :would_deadlock(change, obstacle) => {
       @check_turn(deal, :change(change))
@@ -197,8 +206,9 @@ fn Referee.check(edit self, deal: Text, news: News) {
       if refusal is :clash(clash) { @check_clash(change, clash, is_refusal: true) }
       @refuse(deal)
     }
-    :signed(_) => {
+    :signed(changes) => {
       @check_turn(deal, :commit)
+      expect changes == @accepted[deal] and not @halted.has(deal)
       @steps[deal].remove(0)
       @signed_deals.push(deal)
       for name, draft in @drafts {
@@ -211,19 +221,44 @@ fn Referee.check(edit self, deal: Text, news: News) {
     :skipped(step) => expect @to_skip.remove(0) == (deal, step)
     :already_signed => expect @signed_deals.has(deal) and @refused_deals.has(deal)
     :aborted => @finish(deal)
-    else => panic("no script has ended, and no deal is kept")
+    :unfinished | :kept | :skipped_keep | :skipped_while_halted(_) | :resumed =>
+      panic("no command called for this")
   }
 }
 
 fn Referee.refuse(edit self, deal: Text) {
   @steps[deal].remove(0)
-  @refused_deals.add(deal)
-  @finish(deal)
+  if @kept.has(deal) {
+    @halted.add(deal)
+    @skip_rest(deal)
+  } else {
+    @refused_deals.add(deal)
+    @finish(deal)
+  }
+}
+
+fn Referee.skip_rest(edit self, deal: Text) {
+  for left in @steps[deal] { @to_skip.push((deal, left.step)) }
+  @steps[deal] = []
+  @last_waits.swap_remove(deal)
+}
+
+// Drops the deals that aren't kept, without a word about their steps, and returns them.
+fn Referee.drop_unkept(edit self) -> List<Text> {
+  dropped = @steps.keys().filter(deal => not @kept.has(deal))
+  for deal in dropped {
+    @steps[deal] = []
+    @finish(deal)
+  }
+
+  dropped
 }
 
 fn Referee.finish(edit self, deal: Text) {
-  for left in @steps[deal] { @to_skip.push((deal, left.step)) }
+  @skip_rest(deal)
   @steps.swap_remove(deal)
+  @kept.swap_remove(deal)
+  @halted.swap_remove(deal)
   @finished_deals.push(deal)
   @drafts.retain((_, draft) => draft.deal != deal)
   @waiting.retain((waiter, blockers) => waiter != deal and not blockers.has(deal))
@@ -236,13 +271,25 @@ fn Referee.hear(edit self, command: Command) {
     :begin(deal) => {
       @refused_deals.swap_remove(deal)
       @steps[deal] = []
+      @accepted[deal] = []
     }
+    :step(deal, step) if @halted.has(deal) => @due.push(:deal(deal, :skipped_while_halted(step)))
     :step(deal, step) if @refused_deals.has(deal) => @to_skip.push((deal, step))
     :step(deal, step) => {
       @step_count += 1
       @steps[deal].push(Queued { number: @step_count, step })
     }
-    :abort(_) | :branch(_) | :keep(_) | :resume(_) | :settle => {}
+    :keep(deal) if @refused_deals.has(deal) => @due.push(:deal(deal, :skipped_keep))
+    :keep(deal) => {
+      @kept.add(deal)
+      @due.push(:deal(deal, :kept))
+    }
+    :resume(deal) => {
+      @halted.swap_remove(deal)
+      @due.push(:deal(deal, :resumed))
+    }
+    :settle => for deal in @drop_unkept().sorted() { @due.push(:deal(deal, :unfinished)) }
+    :abort(_) | :branch(_) => {}
   }
 }
 
@@ -254,7 +301,10 @@ fn Referee.is_committing(self, deal: Text) -> Bool {
 fn Referee.play(edit self, edit store: Store, command: Command) {
   @hear(command)
   for event in store.execute(command) {
-    if event is :deal(deal, news) { @check(deal, news) }
+    if event is :deal(deal, news) {
+      if @due.is_empty() { @check(deal, news) } else { expect @due.remove(0) == event }
+    }
+
     @events.push(event)
   }
 
@@ -263,13 +313,27 @@ fn Referee.play(edit self, edit store: Store, command: Command) {
 }
 
 fn Referee.check_state(self, engine: Engine) {
-  expect @to_skip == [] and engine.open_deals() == @steps.keys().sorted()
+  expect @due == [] and @to_skip == [] and engine.open_deals() == @steps.keys().sorted()
   expect engine.signed_deals.keys() == @signed_deals
   expect @steps.all((deal, left) => left.is_empty() or @waiting.has(deal))
+  expect @steps.all((deal, _) => engine.is_waiting(deal) == @waiting.has(deal))
   expect Map.of(engine.register.licenses(), license => (license.name, rights_of(license)))
     == @signed
   for name, a in @signed {
     expect @signed.all((other, b) => other == name or overlap(a, b).is_empty())
+  }
+}
+
+// Checks the kept deals that a listing would find.
+fn Referee.check_saved(self) {
+  saved = kept_deals("s")
+  expect Set.of(saved.keys()) == @kept
+  for deal, draft in saved {
+    expect draft.accepted.map(accepted => accepted.change) == @accepted[deal]
+    expect draft.pending.map(pending => pending.step) == @steps[deal].map(queued => queued.step)
+    expect (draft.status is :halted(_)) == @halted.has(deal)
+    expect @last_waits.get(deal)
+      == if draft.status is :waiting(awaited) { Set.of(awaited) } else { none }
   }
 }
 
@@ -321,6 +385,7 @@ fn Referee.some_opening(self, edit rng: random.Rng) -> Command {
   earlier = rng.choice(@finished_deals.filter(deal => not @steps.has(deal))) else fresh
   match rng.below(6) {
     0 if @refused_deals.has(earlier) => :step(earlier, :commit)
+    1 if @has_keeps and @refused_deals.has(earlier) => :keep(earlier)
     1 | 2 | 3 => :begin(earlier)
     else => :begin(fresh)
   }
@@ -343,6 +408,8 @@ fn Referee.play_turns(edit self, edit store: Store, edit rng: random.Rng, turns:
     taken = @signed.keys() + @drafts.keys()
     command: Command = match rng.below(12) {
       0 => :abort(deal)
+      _ if @halted.has(deal) and rng.below(3) > 0 => :resume(deal)
+      _ if @has_keeps and rng.below(if @kept.has(deal) { 20 } else { 2 }) == 0 => :keep(deal)
       _ if @is_committing(deal) => continue
       1 | 2 => :step(deal, :commit)
       else => :step(deal, :change(some_change(edit rng, taken, @declared)))
@@ -352,22 +419,27 @@ fn Referee.play_turns(edit self, edit store: Store, edit rng: random.Rng, turns:
   }
 }
 
-// Opens the store. Whatever wasn't signed in the last run should have left no trace.
+// Opens the store. Whatever wasn't signed or kept in the last run should have left no trace.
 fn Referee.open_store(edit self) -> Store {
-  @finished_deals += @steps.keys()
-  (@steps, @drafts, @waiting, @refused_deals) = (Map(), Map(), Map(), Set())
+  _ = @drop_unkept()
+  @refused_deals = Set()
   var store = Store.open("s")
-  @check_state(store.engine)
+  @check_saved()
+  @play(edit store, :settle)
   @play(edit store, @grow(:territory, places))
   @play(edit store, @grow(:use, uses))
   store
 }
 
 // Plays random deals on a new store under the referee's eye, in one run for each number of turns.
-// The last run commits all that are open, and the others stop in the middle of their deals, or lose
-// their power. Returns the last run's engine, and all the events.
-pub fn play_random_deals(seed: u64, turns_by_run: [Int]) -> (Engine, List<Event>) {
-  var rng = random.new(seed), referee = Referee {}
+// The last run commits all that are open, or aborts those that are halted. The others stop in the
+// middle of their deals, or lose their power. Returns the last run's engine, and all the events.
+pub fn play_random_deals(
+  seed: u64,
+  turns_by_run: [Int],
+  has_keeps: Bool = false,
+) -> (Engine, List<Event>) {
+  var rng = random.new(seed), referee = Referee { has_keeps }
   with Fs, Disk, FileInfo, FileControl = FakeDisk.new(), Log = FakeLog.new() {
     for turns in turns_by_run[..turns_by_run.size - 1] {
       referee.play_unfinished_run(edit rng, turns)
@@ -382,6 +454,8 @@ pub fn play_random_deals(seed: u64, turns_by_run: [Int]) -> (Engine, List<Event>
       }
     }
 
+    while referee.halted.keys().first() is some(deal) { referee.play(edit store, :abort(deal)) }
+
     expect store.engine.open_deals() == []
     (store.engine, referee.events)
   }
@@ -390,4 +464,5 @@ pub fn play_random_deals(seed: u64, turns_by_run: [Int]) -> (Engine, List<Event>
 fn Referee.play_unfinished_run(edit self, edit rng: random.Rng, turns: Int) {
   var store = @open_store()
   @play_turns(edit store, edit rng, turns)
+  if @has_keeps and rng.below(2) == 0 { @play(edit store, :settle) }
 }
