@@ -85,6 +85,7 @@ type Referee {
   last_waits: Map<Text, Set<Text>> = Map(),  // As reported, until the step is answered again.
   due: List<Event> = [],                     // The news that the command has to give first.
   declared: List<Node> = [],
+  commands: List<Command> = [],
   events: List<Event> = [],
 }
 
@@ -299,6 +300,7 @@ fn Referee.is_committing(self, deal: Text) -> Bool {
 
 // Gives the store a command, and checks all that follows from it.
 fn Referee.play(edit self, edit store: Store, command: Command) {
+  @commands.push(command)
   @hear(command)
   for event in store.execute(command) {
     if event is :deal(deal, news) {
@@ -459,6 +461,16 @@ pub fn play_random_deals(
     expect store.engine.open_deals() == []
     (store.engine, referee.events)
   }
+}
+
+// Returns the commands of one run, in which most deals are kept sooner or later.
+pub fn random_script(seed: u64, turns: Int) -> List<Command> {
+  var rng = random.new(seed), referee = Referee { has_keeps: true }
+  with Fs, Disk, FileInfo, FileControl = FakeDisk.new(), Log = FakeLog.new() {
+    referee.play_unfinished_run(edit rng, turns)
+  }
+
+  referee.commands
 }
 
 fn Referee.play_unfinished_run(edit self, edit rng: random.Rng, turns: Int) {

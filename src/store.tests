@@ -1,5 +1,6 @@
 import system { FakeDisk, FakeLog }
-import ./model { play_random_deals }
+import ./model { play_random_deals, random_script }
+import ./draft { Accepted }
 import ./license { License }
 import ./samples { exclusive }
 
@@ -65,4 +66,116 @@ test "an older store's names that differ only in capitals stay apart, and no mor
 
   _ = store.execute(:branch(pictures(["Fox", "owl"])))
   expect snapshot("s").trees.branches() == [pictures(["fox", "Fox", "owl"])]
+}
+
+fn History.add(edit self, events: [Event]) {
+  for record in events.filter_map(record_of) { expect @replay(bytes.encode(record)) }
+}
+
+fn reopened(take history: History) -> Engine {
+  history.finish()
+  history.engine
+}
+
+fn news_in(events: [Event]) -> List<Event> { events.filter(event => event is :deal(_, _)) }
+
+test "where every deal is kept, a new run between any two lines changes no answer" (seed: u64) {
+  var steady = Engine.new(), stopping = Engine.new(), history = History {}
+  for command in random_script(seed, 150) {
+    // A deal that was refused before it was kept isn't remembered, so leave out its skipped lines.
+    if command.deal_name() is some(deal) and command is not :begin(_) {
+      if not steady.open_deals().has(deal) { continue }
+    }
+
+    if steady.open_deals() == history.drafts.keys().sorted() {
+      expect stopping.execute(:settle) == []
+      stopping = reopened(history)
+      expect stopping.execute(:settle) == []
+    }
+
+    events = stopping.execute(command)
+    expect news_in(events) == news_in(steady.execute(command))
+    history.add(events)
+  }
+}
+
+fn answers_in(events: [Event]) -> List<Event> {
+  news_in(events).filter(event => event is not :deal(_, :skipped(_)))
+}
+
+test "after a crash at any record the store opens, and kept deals go on as they would have" (
+  seed: u64,
+) {
+  var engine = Engine.new(), history = History {}
+  for command in random_script(seed, 80) {
+    all_are_kept = engine.open_deals() == history.drafts.keys().sorted()
+    events = engine.execute(command)
+    for at, event in events {
+      if record_of(event) is none { continue }
+      history.add([event])
+      var next_run = reopened(history)
+      rest = next_run.execute(:settle)
+      if all_are_kept { expect answers_in(rest) == answers_in(events[at + 1..]) }
+    }
+  }
+}
+
+fn grant(deal: Str, license: License) -> Command { :step(deal, :change(:grant(license))) }
+
+// Returns what the store would hold after these commands, and their last one's events.
+fn history_of(commands: [Command]) -> (History, List<Event>) {
+  var engine = Engine.new(), history = History {}, events = List<Event>()
+  for command in commands {
+    events = engine.execute(command)
+    history.add(events)
+  }
+
+  (history, events)
+}
+
+test "a new run names clashes in the order of their grants, and not that of their keeping" {
+  commands: List<Command> = [
+    :begin("ann"),
+    :begin("bob"),
+    :begin("cat"),
+    grant("ann", exclusive("a", 1, 1)),
+    grant("bob", exclusive("b", 2, 2)),
+    grant("ann", exclusive("a2", 3, 3)),
+    :keep("bob"),
+    :keep("ann"),
+    :keep("cat"),
+  ]
+  last = grant("cat", each(exclusive("c", 1, 2), exclusive("c", 2, 3)))
+  var engine = reopened(history_of(commands).0)
+  expect news_in(engine.execute(last)) == news_in(history_of(commands + [last]).1)
+}
+
+test "a wait for a deal that's gone doesn't count toward a deadlock in a new run" {
+  // Bob's wait for ann and cat ends when cat is aborted, and then ann is the first to wait again.
+  (history, events) = history_of([
+    :begin("ann"),
+    :begin("bob"),
+    :begin("cat"),
+    :keep("ann"),
+    :keep("bob"),
+    grant("ann", exclusive("a", 1, 1)),
+    grant("cat", exclusive("c", 2, 2)),
+    grant("bob", exclusive("b", 3, 3)),
+    grant("ann", exclusive("a2", 2, 2)),
+    grant("ann", exclusive("a3", 3, 3)),
+    grant("bob", exclusive("b2", 1, 2)),
+    :abort("cat"),
+  ])
+  expect news_in(events).last() is some(:deal("bob", :would_deadlock(_, _)))
+  var engine = reopened(history)
+  expect engine.execute(:settle) == [] and engine.is_waiting("ann")
+}
+
+test "a kept deal whose rights overlap a signed deal's, or that's out of order, is refused" {
+  accepted = Accepted { number: 1, change: :grant(exclusive("b", 5, 9)) }
+  var history = History {}
+  expect not history.replay(bytes.encode(Record.draft("bob", :resumed)))
+  expect history.replay(bytes.encode(Record.draft("bob", :kept(Draft { accepted: [accepted] }))))
+  expect history.replay(bytes.encode(Record.deal("ann", [:grant(exclusive("a", 1, 5))])))
+  expect history.finish() fails error.Error { .. }
 }
