@@ -962,3 +962,79 @@ test "kept deals through a mistake, a deadlock and a script's end" with scenario
       """
   })
 }
+
+test "through a kill, a power cut or a failing disk, a line changes a kept deal whole or not at all"
+    with scenarios {
+  set_time_limit(120s)
+  line = each("ann: commit", "ann: abort", "bob: resume", "ann: end a", "ann: end nothing")
+  with_store(() => {
+    _ = run_lines(kept_deal("ann", "grant {terms("a", "europe")}") + kept_deal("bob", "end b"))
+    check_all_or_nothing("run s", input: line, reads: ["drafts s", "list s", "deals s"])
+  })
+}
+
+test "whatever fails, all that was reported about kept deals still holds" with scenarios {
+  set_time_limit(120s)
+  script = kept_deal("ann", "grant {terms("a", "spain")}")
+    + ["bob: begin", "bob: grant {terms("b", "japan")}", "bob: grant {terms("c", "spain")}"]
+    + ["bob: commit", "bob: keep", "ann: commit", "cat: begin", "cat: keep", "cat: abort"]
+  with_store(() => {
+    var reported = ""
+    simulate(() => { reported = run_lines(script).stdout })
+    main_host().power_loss()
+
+    rivals = run_lines(whole_deal("rival", "grant {terms("r", "japan")}"))
+    expect rivals.exit_code is 0 | 1
+    drafts = run_command("drafts s").stdout
+    signed = run_command("deals s").stdout.lines().map(deal => Text(deal))
+    if reported.contains("ann: accepted") {
+      expect signed.has("ann") != drafts.contains("ann: accepted grant exclusive a")
+    }
+
+    if reported.contains("ann: signed") { expect signed.has("ann") }
+    if reported.contains("bob: kept") { expect rivals.stdout.contains("rival: waits for bob") }
+    if reported.contains("cat: aborted") { expect not drafts.contains("cat") }
+
+    // Once ann is signed, bob's queued commit is skipped, wherever the run stopped.
+    expect not signed.has("bob")
+    if signed.has("ann") {
+      expect drafts.contains("bob: refused")
+      expect run_lines(["bob: commit"]) == printed(1, ["bob: skipped commit"])
+    }
+  })
+}
+
+test "a deal isn't reported as kept while a full disk leaves that open to a power cut"
+    with scenarios {
+  with_store(() => {
+    simulate(replay: "crash(Disk.sync, 2)", () => { _ = run_lines(["ann: begin", "ann: keep"]) })
+    main_host().set_disk_fault(:full)
+    result = run_lines(["ann: keep"])
+    expect result.exit_code == 3 and result.stdout == ""
+
+    main_host().set_disk_fault(:ok)
+    expect run_lines(["ann: keep"]) == printed(0, ["ann: kept"])
+    main_host().power_loss()
+    expect run_command("drafts s") == printed(0, ["ann: open"])
+  })
+}
+
+test "two runs at once can't both keep the same rights" with scenarios {
+  with_store(
+    () => check_concurrent(
+      "run s",
+      "run s",
+      reads: ["drafts s"],
+      first_input: kept_deal("ann", "grant {terms("a", "europe")}").join("\n"),
+      second_input: kept_deal("bob", "grant {terms("b", "spain")}").join("\n"),
+    )
+  )
+}
+
+test "a kept deal's step during a listing is shown whole or not at all" with scenarios {
+  with_store(() => {
+    _ = run_lines(kept_deal("ann", "grant {terms("a", "europe")}"))
+    line = each("ann: end a", "ann: commit")
+    check_concurrent("drafts s", "run s", reads: ["drafts s"], second_input: line)
+  })
+}

@@ -40,7 +40,12 @@ pub fn Store.open(folder: Path) -> Store {
   var history = History {}
   log = wal.open_blocking(folder, log_name, saved => history.replay(saved))
   history.finish()
-  History { engine, record_count, had_tally, .. } = take history
+  History { engine, drafts, record_count, had_tally } = take history
+
+  // Some news of a kept deal needs no write, such as a second `keep`, and relies on what was read.
+  if not drafts.is_empty() and not log.is_ok() {
+    fail error.other("the disk has no room to make the kept deals safe after a crash")
+  }
 
   tally = Tally.open(folder)
   if log.is_ok() { tally.raise_to(record_count) }
