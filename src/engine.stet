@@ -297,9 +297,9 @@ fn Engine.abort(edit self, deal: Text) {
 // The deals that aren't kept end together. The script may have been cut short, so none of them gets
 // another's rights.
 fn Engine.settle(edit self) {
-  dropped = @open_deals().filter(deal => not @is_kept(deal))
-  for deal in dropped { @register.drop(deal) }
-  @waits.finish_all(Set.of(dropped))
+  dropped = Set.of(@open_deals().filter(deal => not @is_kept(deal)))
+  @register.drop_all(dropped)
+  @waits.finish_all(dropped)
   @open.retain((_, state) => state.standing != :unkept)
   for deal in dropped { @tell(deal, :unfinished) }
   for deal in @open.keys() {

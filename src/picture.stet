@@ -266,6 +266,25 @@ pub fn Picture.release(edit self, deal: Text) {
   @holds.retain((_, hold) => hold.deal != deal)
 }
 
+// Does the same for many deals, in one pass.
+pub fn Picture.release_all(edit self, deals: Set<Text>) {
+  claim @released_all(old self, deals)
+
+  proof coexistence_lasts()
+  @holds.retain((_, hold) => not deals.has(hold.deal))
+}
+
+// True if these deals' holds are gone, and all else is as it was.
+pub spec fn Picture.released_all(self, before: Picture, deals: Set<Text>) -> Bool {
+  @name == before.name and identical(@signed, before.signed) and every name: Text {
+    @holds.get(name) == unless_held_by(deals, before.holds.get(name))
+  }
+}
+
+pub spec fn unless_held_by(deals: Set<Text>, hold: Hold?) -> Hold? {
+  if hold is some(found) and deals.has(found.deal) { none } else { hold }
+}
+
 // True if the deal's holds are gone, and every other deal's are as they were.
 pub spec fn Picture.released(self, before: Picture, deal: Text) -> Bool {
   @name == before.name and every name: Text {

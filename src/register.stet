@@ -1,6 +1,6 @@
 // The licenses on all pictures, with the changes that unfinished deals have made to them.
 import ./license { Clash, License, can_coexist }
-import ./picture { Hold, Picture, blocks, once_signed }
+import ./picture { Hold, Picture, blocks, once_signed, unless_held_by }
 import ./rules { firm_part, has_firm_clash, is_blocked, is_due, is_recorded }
 import ./scope { Narrowing }
 
@@ -228,6 +228,26 @@ pub fn Register.drop(edit self, deal: Text) {
   claim @released(old self, deal)
 
   _ = @finish(deal, is_signed: false)
+}
+
+// Does the same for many deals, in one pass over all the licenses.
+pub fn Register.drop_all(edit self, deals: Set<Text>) {
+  claim @same_signed(old self)
+  claim every name: Text { @hold(name) == unless_held_by(deals, (old self).hold(name)) }
+
+  if deals.is_empty() { return }
+  release_on_all(edit @pictures, deals)
+  @picture_of.retain((name, picture) => @pictures[picture].has(name))
+  @drafts.retain((deal, _) => not deals.has(deal))
+}
+
+fn release_on_all(edit pictures: Map<Text, Picture>, deals: Set<Text>) {
+  claim every picture: Text { pictures.has(picture) == (old pictures).has(picture) }
+  claim every picture, was in old pictures {
+    pictures.get(picture) is some(now) and now.released_all(was, deals)
+  }
+
+  for _, edit rights in pictures { rights.release_all(deals) }
 }
 
 fn Register.finish(edit self, deal: Text, is_signed: Bool) -> List<Change> {

@@ -56,3 +56,16 @@ test "a license has to cover something" {
   var register = Register.new()
   expect register.propose("ann", :grant(exclusive("a", 2, 1))) == :refused(:covers_nothing)
 }
+
+test "deals that are dropped together free their rights and names, and no others" {
+  var register = with_signed(exclusive("a", 1, 5))
+  expect register.propose("ann", :end("a")) is :accepted
+  expect register.propose("bob", :grant(owl("b"))) is :accepted
+  expect register.propose("cat", :grant(exclusive("c", 6, 9))) is :accepted
+  register.drop_all(Set.of(["ann", "bob"]))
+
+  expect register.sign("ann") == [] and register.licenses() == [exclusive("a", 1, 5)]
+  expect register.propose("dan", :grant(owl("b"))) is :accepted
+  expect register.propose("dan", :end("a")) is :accepted
+  expect register.propose("dan", :end("c")) == waiting_for("cat")
+}
