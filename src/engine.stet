@@ -194,27 +194,52 @@ pub fn Engine.restore(edit self, deal: Text, changes: [Change]) -> Bool {
 // Opens the kept deals again, under the same checks, and returns whether they passed them. It has
 // to follow the signed deals. Steps that can go on do so at the next `settle`.
 pub fn Engine.restore_drafts(edit self, drafts: Map<Text, Draft>) -> Bool {
-  var changes = List<(Str, read Accepted)>()
   for deal, draft in drafts {
-    if @signed_deals.has(deal) { return false }
-    accepted_numbers = draft.accepted.map(accepted => accepted.number)
-    for number in accepted_numbers + draft.pending.map(pending => pending.number) {
-      @last_number = max(@last_number, number)
-    }
-
-    standing: Standing = if draft.status is :halted(_) { :halted } else { :kept }
-    @open[deal] = Deal { steps: draft.pending, accepted_numbers, standing }
-    for accepted in draft.accepted { changes.push((deal, accepted)) }
+    if not @restore_steps(deal, draft) { return false }
   }
 
-  changes.sort_by_int(((_, accepted)) => accepted.number)
-  for (deal, accepted) in changes {
-    if @register.propose(deal, accepted.change) is not :accepted { return false }
+  @restore_holds(drafts) and @restore_waits(drafts)
+}
+
+fn Engine.restore_steps(edit self, deal: Text, draft: Draft) -> Bool {
+  if @signed_deals.has(deal) { return false }
+  accepted_numbers = draft.accepted.map(accepted => accepted.number)
+  numbers = accepted_numbers + draft.pending.map(pending => pending.number)
+  if numbers.max() is some(latest) { @last_number = max(@last_number, latest) }
+
+  standing: Standing = if draft.status is :halted(_) { :halted } else { :kept }
+  @open[deal] = Deal { steps: draft.pending, accepted_numbers, standing }
+  true
+}
+
+fn Engine.restore_holds(edit self, drafts: Map<Text, Draft>) -> Bool {
+  proved require every deal, _ in drafts { @open.has(deal) }
+  claim identical(@open, old @open)
+
+  var in_order = List<(Text, Accepted)>()
+  for deal, draft in drafts {
+    invariant every entry in in_order { @open.has(entry.0) }
+
+    in_order.append(draft.accepted.map(accepted => (copy deal, copy accepted)))
   }
 
-  // A wait is over if any one of its deals is gone.
+  in_order.sort_by_int(((_, accepted)) => accepted.number)
+  for (deal, accepted) in in_order {
+    invariant identical(@open, old @open)
+
+    if @propose(deal, accepted.change) is not :accepted { return false }
+  }
+
+  true
+}
+
+// A wait is over if any one of its deals is gone.
+fn Engine.restore_waits(edit self, drafts: Map<Text, Draft>) -> Bool {
+  proved require every deal, _ in drafts { @open.has(deal) }
+  claim identical(@open, old @open)
+
   for deal, draft in drafts {
-    if draft.status is :waiting(awaited) and awaited.all(other => drafts.has(other)) {
+    if draft.status is :waiting(awaited) and awaited.all(other => @open.has(other)) {
       if awaited.is_empty() { return false }
       @waits.add(deal, awaited) catch _ { return false }
     }
@@ -297,14 +322,29 @@ fn Engine.abort(edit self, deal: Text) {
 // The deals that aren't kept end together. The script may have been cut short, so none of them gets
 // another's rights.
 fn Engine.settle(edit self) {
-  dropped = Set.of(@open_deals().filter(deal => not @is_kept(deal)))
-  @register.drop_all(dropped)
-  @waits.finish_all(dropped)
-  @open.retain((_, state) => state.standing != :unkept)
-  for deal in dropped { @tell(deal, :unfinished) }
+  for deal in @drop_unkept().keys().sorted() { @tell(deal, :unfinished) }
   for deal in @open.keys() {
     if not @waits.has(deal) { @schedule(deal) }
   }
+}
+
+// Returns the deals that it dropped.
+fn Engine.drop_unkept(edit self) -> Set<Text> {
+  claim @register.same_signed(old @register) and @keeps_holds(old self)
+  claim every deal: Text {
+    result.has(deal) == ((old @open).has(deal) and not (old self).is_kept(deal))
+      and @open.get(deal) == if result.has(deal) { none } else { (old @open).get(deal) }
+  }
+
+  dropped = Set.of(@open.keys().filter(deal => not @is_kept(deal)))
+  prove every deal: Text {
+    dropped.has(deal) == (@open.has(deal) and not @is_kept(deal))
+  }
+
+  @register.drop_all(dropped)
+  @waits.finish_all(dropped)
+  @open.retain((deal, _) => not dropped.has(deal))
+  dropped
 }
 
 fn Engine.schedule(edit self, deal: Text) {
@@ -370,7 +410,7 @@ spec fn Engine.has_answered(self, before: Engine, deal: Text, step: Step, news: 
       and is_due(:accepted, was, deal, change)
       and is_recorded(@register, was, deal, change, true)
     :refused(told, refusal) =>
-      told == change and is_due(:refused(refusal), was, deal, change) and @has_closed(before, deal)
+      told == change and is_due(:refused(refusal), was, deal, change) and @has_stopped(before, deal)
     :waits(told, obstacles) => told == change
       and is_due(:waits(obstacles), was, deal, change)
       and is_recorded(@register, was, deal, change, false)
@@ -382,7 +422,7 @@ spec fn Engine.has_answered(self, before: Engine, deal: Text, step: Step, news: 
         is_due(:waits(obstacles), was, deal, change) and obstacles.has(cause)
       })
       and before.waits.depends_on(cause.deal, deal)
-      and @has_closed(before, deal)
+      and @has_stopped(before, deal)
     :already_signed | :skipped(_) | :signed(_) | :aborted | :unfinished => false
     :kept | :skipped_keep | :skipped_while_halted(_) | :resumed => false
   }
@@ -390,6 +430,17 @@ spec fn Engine.has_answered(self, before: Engine, deal: Text, step: Step, news: 
 
 spec fn Engine.has_closed(self, before: Engine, deal: Text) -> Bool {
   not @open.has(deal) and @register.released(before.register, deal)
+}
+
+// A refusal halts a kept deal, which leaves all holds and waits as they were. It ends any other.
+spec fn Engine.has_stopped(self, before: Engine, deal: Text) -> Bool {
+  if not before.is_kept(deal) { return @has_closed(before, deal) }
+  @is_halted(deal)
+    and (every name: Text { @register.hold(name) == before.register.hold(name) })
+    and every other: Text {
+      @register.draft(other) == before.register.draft(other)
+        and @waits.awaited_by(other) == before.waits.awaited_by(other)
+    }
 }
 
 // Returns the register's outcome, with each of its clashes moved down to a single place and use.
@@ -425,7 +476,7 @@ fn Engine.sign(edit self, deal: Text) {
 // much to lose, so it's halted instead.
 fn Engine.refuse(edit self, deal: Text, take why: News) {
   proved require names_real_rights(why)
-  claim @has_told(old self, deal) and @has_closed(old self, deal)
+  claim @has_told(old self, deal) and @has_stopped(old self, deal)
   claim @events.get(old @events.size) == :deal(deal, old why)
   claim @register.same_signed(old @register)
 

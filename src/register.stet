@@ -239,6 +239,17 @@ pub fn Register.drop_all(edit self, deals: Set<Text>) {
   release_on_all(edit @pictures, deals)
   @picture_of.retain((name, picture) => @pictures[picture].has(name))
   @drafts.retain((deal, _) => not deals.has(deal))
+  prove every name: Text {
+    if (old @picture_of).get(name) is some(picture) {
+      @pictures.get(picture) is some(rights)
+        and @hold(name) == rights.holds.get(name)
+        and @signed(name) == rights.signed.get(name)
+    } else {
+      @hold(name) is none and @signed(name) is none
+    }
+  }
+
+  prove every name: Text { @hold(name) == unless_held_by(deals, (old self).hold(name)) }
 }
 
 fn release_on_all(edit pictures: Map<Text, Picture>, deals: Set<Text>) {

@@ -138,6 +138,17 @@ pub fn Waits.finish(edit self, finished: Text) -> List<Text> {
 
 // Does the same for many deals, in one pass.
 pub fn Waits.finish_all(edit self, finished: Set<Text>) {
+  claim every deal: Text {
+    @awaited_by(deal)
+      == if (old self).awaited_by(deal) is some(awaited)
+          and not finished.has(deal)
+          and (every other in awaited { not finished.has(other) }) {
+            some(awaited)
+          } else {
+            none
+          }
+  }
+
   @blockers.retain((deal, awaited) => {
     not finished.has(deal) and not awaited.any(other => finished.has(other))
   })
