@@ -32,6 +32,17 @@ pub type Update =
 
 // Applies an update to the kept deals, and returns whether it fits them.
 pub fn apply(edit drafts: Map<Text, Draft>, deal: Text, update: Update) -> Bool {
+  claim every other: Text {
+    other == deal or drafts.get(other) == (old drafts).get(other)
+  }
+
+  // A refusal is remembered until the deal is resumed or aborted.
+  claim if result and update is :halted(refusal) { drafts.get(deal)?.status == :halted(refusal) }
+  claim if (old drafts).get(deal)?.status is some(:halted(_))
+      and update is not (:resumed | :aborted) {
+    not result and drafts.get(deal) == (old drafts).get(deal)
+  }
+
   edit draft = drafts.get(deal) else {
     :kept(first) = update else return false
     drafts[deal] = first

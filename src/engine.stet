@@ -69,6 +69,10 @@ pub spec fn has_signing(events: [Event]) -> Bool {
   any event in events { event is :deal(_, :signed(_)) }
 }
 
+spec fn never_signs(events: [Event], from: Int, deal: Text) -> Bool {
+  every at in from..events.size { not (events[at] is :deal(name, :signed(_)) and name == deal) }
+}
+
 // A command that doesn't fit those before it, and so has done nothing.
 pub type Misuse =
   | not_open(deal: Text)
@@ -119,6 +123,8 @@ pub type Engine {
     }
   }
   claim name_real_rights(@events)
+  // A halted deal has no step left to run, and so no commit.
+  claim every _, state in @open { state.standing != :halted or state.steps.is_empty() }
 
 pub fn Engine.new() -> Engine { Engine {} }
 
@@ -139,6 +145,29 @@ pub fn Engine.execute(edit self, command: Command) -> List<Event> {
   claim @keeps_holds(old self)
   claim @trees.adds_no_twin(old @trees)
 
+  // A kept deal that's been refused stays open and unsigned, until it's resumed or aborted.
+  claim every deal: Text {
+    if (old self).is_halted(deal) and command != :resume(deal) and command != :abort(deal) {
+      @is_halted(deal) and if succeeds { never_signs(result, (old @events).size, deal) }
+    }
+  }
+
+  @take_in(command)
+  @run_ready_steps()
+  replace(edit @events, [])
+}
+
+fn Engine.take_in(edit self, command: Command) {
+  claim @register.same_signed(old @register) and @keeps_holds(old self)
+  claim @trees.adds_no_twin(old @trees)
+  claim (old @events).size <= @events.size
+  claim every at in (old @events).size..@events.size { @events[at] is not :deal(_, :signed(_)) }
+  claim every deal: Text {
+    if (old self).is_halted(deal) and command != :resume(deal) and command != :abort(deal) {
+      @is_halted(deal)
+    }
+  }
+
   match command {
     :branch(branches) => if @trees.add(branches) { @events.push(:grew(branches)) }
     :begin(deal) => @begin(deal)
@@ -148,14 +177,28 @@ pub fn Engine.execute(edit self, command: Command) -> List<Event> {
     :resume(deal) => @resume(deal)
     :settle => @settle()
   }
+}
+
+fn Engine.run_ready_steps(edit self) {
+  claim has_signing(@events) or @register.same_signed(old @register)
+  claim @keeps_holds(old self) and @keeps_halts(old self)
+  claim identical(@trees, old @trees)
+  claim every deal, _ in @open { (old @open).has(deal) }
 
   while @ready.pop_first() is some(earliest) {
-    invariant @keeps_holds(old self)
+    invariant @keeps_holds(old self) and @keeps_halts(old self)
 
     @run_next_step(earliest.value)
   }
+}
 
-  replace(edit @events, [])
+// True if each deal that was halted still is, and no new event signs it.
+spec fn Engine.keeps_halts(self, before: Engine) -> Bool {
+  before.events.is_prefix_of(@events) and every deal: Text {
+    if before.is_halted(deal) {
+      @is_halted(deal) and never_signs(@events, before.events.size, deal)
+    }
+  }
 }
 
 // True if each deal that's still open holds all that it did, whatever it or any other has done.
@@ -194,6 +237,12 @@ pub fn Engine.restore(edit self, deal: Text, changes: [Change]) -> Bool {
 // Opens the kept deals again, under the same checks, and returns whether they passed them. It has
 // to follow the signed deals. Steps that can go on do so at the next `settle`.
 pub fn Engine.restore_drafts(edit self, drafts: Map<Text, Draft>) -> Bool {
+  claim if result {
+    every deal, draft in drafts {
+      @is_kept(deal) and @is_halted(deal) == (draft.status is :halted(_))
+    }
+  }
+
   for deal, draft in drafts {
     if not @restore_steps(deal, draft) { return false }
   }
@@ -202,7 +251,14 @@ pub fn Engine.restore_drafts(edit self, drafts: Map<Text, Draft>) -> Bool {
 }
 
 fn Engine.restore_steps(edit self, deal: Text, draft: Draft) -> Bool {
+  claim if result {
+    @is_kept(deal) and @is_halted(deal) == (draft.status is :halted(_))
+  }
+
+  claim @leaves_others(old self, deal)
+
   if @signed_deals.has(deal) { return false }
+  if draft.status is :halted(_) and not draft.pending.is_empty() { return false }
   accepted_numbers = draft.accepted.map(accepted => accepted.number)
   numbers = accepted_numbers + draft.pending.map(pending => pending.number)
   if numbers.max() is some(latest) { @last_number = max(@last_number, latest) }
@@ -353,6 +409,8 @@ fn Engine.schedule(edit self, deal: Text) {
 
 fn Engine.run_next_step(edit self, deal: Text) {
   claim @has_told(old self, deal) and @keeps_holds(old self)
+  claim not (old self).is_halted(deal) and @leaves_others(old self, deal)
+  claim identical(@trees, old @trees)
   claim every other, _ in @open { (old @open).has(other) }
   claim (old @open).get(deal)?.steps.first() is some(first)
     and @events.get(old @events.size) is some(:deal(_, news))
@@ -384,6 +442,12 @@ fn Engine.run_next_step(edit self, deal: Text) {
       if @is_kept(deal) { @save(deal, :waits(next, blockers)) }
       @open[deal].steps.push_front(next)
     }
+  }
+}
+
+spec fn Engine.leaves_others(self, before: Engine, deal: Text) -> Bool {
+  every other: Text {
+    other == deal or @open.get(other)?.standing == before.open.get(other)?.standing
   }
 }
 
@@ -466,6 +530,7 @@ fn Engine.sign(edit self, deal: Text) {
   claim @has_told(old self, deal) and @has_closed(old self, deal)
   claim @events.get(old @events.size) == :deal(deal, :signed((old @register).draft(deal)))
   claim @register.has_signed(old @register, deal)
+  claim @leaves_others(old self, deal)
 
   @signed_deals.add(deal)
   @tell(deal, :signed(@register.sign(deal)))
@@ -478,6 +543,7 @@ fn Engine.refuse(edit self, deal: Text, take why: News) {
   proved require names_real_rights(why)
   claim @has_told(old self, deal) and @has_stopped(old self, deal)
   claim @events.get(old @events.size) == :deal(deal, old why)
+  claim @leaves_others(old self, deal)
   claim @register.same_signed(old @register)
 
   @tell(deal, why)
