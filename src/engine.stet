@@ -69,6 +69,12 @@ pub spec fn has_signing(events: [Event]) -> Bool {
   any event in events { event is :deal(_, :signed(_)) }
 }
 
+spec fn saves_end(events: [Event], deal: Text) -> Bool {
+  any event in events {
+    event is :deal(name, :signed(_)) | :draft(name, :aborted) and name == deal
+  }
+}
+
 spec fn never_signs(events: [Event], from: Int, deal: Text) -> Bool {
   every at in from..events.size { not (events[at] is :deal(name, :signed(_)) and name == deal) }
 }
@@ -145,6 +151,11 @@ pub fn Engine.execute(edit self, command: Command) -> List<Event> {
   claim @keeps_holds(old self)
   claim @trees.adds_no_twin(old @trees)
 
+  // A kept deal stays open, and so holds its rights, unless the store is told that it has ended.
+  claim every deal: Text {
+    if (old self).is_kept(deal) { @is_kept(deal) or (succeeds and saves_end(result, deal)) }
+  }
+
   // A kept deal that's been refused stays open and unsigned, until it's resumed or aborted.
   claim every deal: Text {
     if (old self).is_halted(deal) and command != :resume(deal) and command != :abort(deal) {
@@ -160,6 +171,13 @@ pub fn Engine.execute(edit self, command: Command) -> List<Event> {
 fn Engine.take_in(edit self, command: Command) {
   claim @register.same_signed(old @register) and @keeps_holds(old self)
   claim @trees.adds_no_twin(old @trees)
+  claim @keeps_kept(old self)
+  claim if fails {
+    every deal: Text {
+      if (old self).is_kept(deal) { @is_kept(deal) }
+    }
+  }
+
   claim (old @events).size <= @events.size
   claim every at in (old @events).size..@events.size { @events[at] is not :deal(_, :signed(_)) }
   claim every deal: Text {
@@ -181,14 +199,20 @@ fn Engine.take_in(edit self, command: Command) {
 
 fn Engine.run_ready_steps(edit self) {
   claim has_signing(@events) or @register.same_signed(old @register)
-  claim @keeps_holds(old self) and @keeps_halts(old self)
+  claim @keeps_holds(old self) and @keeps_halts(old self) and @keeps_kept(old self)
   claim identical(@trees, old @trees)
   claim every deal, _ in @open { (old @open).has(deal) }
 
   while @ready.pop_first() is some(earliest) {
-    invariant @keeps_holds(old self) and @keeps_halts(old self)
+    invariant @keeps_holds(old self) and @keeps_halts(old self) and @keeps_kept(old self)
 
     @run_next_step(earliest.value)
+  }
+}
+
+spec fn Engine.keeps_kept(self, before: Engine) -> Bool {
+  every deal: Text {
+    if before.is_kept(deal) { @is_kept(deal) or saves_end(@events, deal) }
   }
 }
 
@@ -378,7 +402,22 @@ fn Engine.abort(edit self, deal: Text) {
 // The deals that aren't kept end together. The script may have been cut short, so none of them gets
 // another's rights.
 fn Engine.settle(edit self) {
-  for deal in @drop_unkept().keys().sorted() { @tell(deal, :unfinished) }
+  claim @events.size >= (old @events).size
+  claim every deal: Text {
+    if (old @open).has(deal) and not (old self).is_kept(deal) {
+      @events.has(:deal(deal, :unfinished))
+    }
+  }
+
+  claim every at in (old @events).size..@events.size {
+    @events[at] is :deal(deal, :unfinished)
+      and (old @open).has(deal)
+      and not (old self).is_kept(deal)
+  }
+
+  dropped = @drop_unkept().keys().sorted()
+  @events.append(dropped.map(deal => :deal(deal, :unfinished)))
+  prove every at, deal in dropped { @events[(old @events).size + at] == :deal(deal, :unfinished) }
   for deal in @open.keys() {
     if not @waits.has(deal) { @schedule(deal) }
   }
@@ -387,6 +426,7 @@ fn Engine.settle(edit self) {
 // Returns the deals that it dropped.
 fn Engine.drop_unkept(edit self) -> Set<Text> {
   claim @register.same_signed(old @register) and @keeps_holds(old self)
+  claim identical(@events, old @events)
   claim every deal: Text {
     result.has(deal) == ((old @open).has(deal) and not (old self).is_kept(deal))
       and @open.get(deal) == if result.has(deal) { none } else { (old @open).get(deal) }
@@ -410,7 +450,11 @@ fn Engine.schedule(edit self, deal: Text) {
 fn Engine.run_next_step(edit self, deal: Text) {
   claim @has_told(old self, deal) and @keeps_holds(old self)
   claim not (old self).is_halted(deal) and @leaves_others(old self, deal)
-  claim identical(@trees, old @trees)
+  claim identical(@trees, old @trees) and @keeps_kept(old self)
+  claim if (old self).is_kept(deal) {
+    @events.get(old @events.size) is some(:deal(_, news)) and @has_saved(deal, news)
+  }
+
   claim every other, _ in @open { (old @open).has(other) }
   claim (old @open).get(deal)?.steps.first() is some(first)
     and @events.get(old @events.size) is some(:deal(_, news))
@@ -443,6 +487,18 @@ fn Engine.run_next_step(edit self, deal: Text) {
       @open[deal].steps.push_front(next)
     }
   }
+}
+
+// True if the store is told to save this answer to a kept deal's step.
+spec fn Engine.has_saved(self, deal: Text, news: News) -> Bool {
+  news is :signed(_)
+    or (@events.last() is some(:draft(name, update)) and name == deal and match news {
+      :accepted(change) => update is :accepted(accepted) and accepted.change == change
+      :waits(change, _) => update is :waits(pending, deals)
+        and pending.step == :change(change)
+        and @waits.awaited_by(deal) == deals
+      else => update is :halted(_)
+    })
 }
 
 spec fn Engine.leaves_others(self, before: Engine, deal: Text) -> Bool {
@@ -543,6 +599,10 @@ fn Engine.refuse(edit self, deal: Text, take why: News) {
   proved require names_real_rights(why)
   claim @has_told(old self, deal) and @has_stopped(old self, deal)
   claim @events.get(old @events.size) == :deal(deal, old why)
+  claim if (old self).is_kept(deal) {
+    @events.last() is some(:draft(name, :halted(_))) and name == deal
+  }
+
   claim @leaves_others(old self, deal)
   claim @register.same_signed(old @register)
 

@@ -190,6 +190,7 @@ fn Store.save(edit self, record: Record) {
 
 fn record_of(event: Event) -> Record? {
   claim if event is :deal(name, :signed(changes)) { result == :deal(name, changes) }
+  claim if event is :draft(name, update) { result == :draft(name, update) }
 
   match event {
     :grew(branches) => :branches(branches)
