@@ -39,6 +39,15 @@ assert run("wide", ["late: begin", grant("late", "x", 999, 99)], 1) == [
     "late: refused: x clashes with l99999 over p999 for print in country0 on 2027-04-10"
 ]
 
+# The same deal is kept, holds its rights in a second run, and is signed in a third.
+run("kept", ["big: begin", *grants, "big: keep"], 0)
+assert len(subprocess.check_output([PROGRAM, "drafts", "kept"]).splitlines()) == 100_001
+assert run("kept", ["late: begin", "late: keep", grant("late", "x", 999, 99)], 0)[-1] == (
+    "late: still waiting"
+)
+assert run("kept", ["big: commit"], 1)[0] == "big: signed"
+assert license_count("kept") == 100_000
+
 # 10,000 licenses on one picture.
 run("deep", ["big: begin", *(grant("big", f"l{n}", 0, n) for n in range(10_000)), "big: commit"], 0)
 assert license_count("deep") == 10_000
