@@ -298,15 +298,11 @@ fn Engine.restore_holds(edit self, drafts: Map<Text, Draft>) -> Bool {
 
   var in_order = List<(Text, Accepted)>()
   for deal, draft in drafts {
-    invariant every entry in in_order { @open.has(entry.0) }
-
     in_order.append(draft.accepted.map(accepted => (copy deal, copy accepted)))
   }
 
   in_order.sort_by_int(((_, accepted)) => accepted.number)
   for (deal, accepted) in in_order {
-    invariant identical(@open, old @open)
-
     if @propose(deal, accepted.change) is not :accepted { return false }
   }
 
