@@ -179,3 +179,19 @@ test "a kept deal whose rights overlap a signed deal's, or that's out of order, 
   expect history.replay(bytes.encode(Record.deal("ann", [:grant(exclusive("a", 1, 5))])))
   expect history.finish() fails error.Error { .. }
 }
+
+test "a new run tries a waiting step again if just one of the deals that it waits for is gone" {
+  (history, _) = history_of([
+    :begin("ann"),
+    :begin("bob"),
+    :begin("cat"),
+    grant("ann", exclusive("a", 1, 1)),
+    grant("bob", exclusive("b", 2, 2)),
+    grant("cat", exclusive("c", 1, 2)),
+    :keep("ann"),
+    :keep("cat"),
+  ])
+  var engine = reopened(history)
+  expect news_in(engine.execute(:settle)) is [:deal("cat", :waits(_, obstacles))]
+    and obstacles.map(obstacle => obstacle.deal) == ["ann"]
+}
