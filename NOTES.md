@@ -17,12 +17,12 @@ None.
 8. No declaration adds a picture, territory or use whose name differs only in capitals from another
    of its kind.
 9. Every store that an earlier build opened still opens, with the same licenses.
-10. A script that runs to its end exits with 0 exactly if no deal was refused or left unfinished, and
-    no step was skipped because of a refusal. A kept deal doesn't count as unfinished.
+10. A script that runs to its end exits with 0 exactly if no deal was refused or left unfinished,
+    and no step was skipped because of a refusal. A kept deal doesn't count as unfinished.
 11. Where every deal is kept, stopping between two lines and going on in a new run changes no step's
     answer.
-12. Whatever has been reported about a kept deal survives a kill or a power cut: nobody else gets the
-    rights that it holds, and once signed or aborted, it never comes back.
+12. Whatever has been reported about a kept deal survives a kill or a power cut: nobody else gets
+    the rights that it holds, and once signed or aborted, it never comes back.
 13. A kept deal that's been refused is never signed without a `resume`.
 
 ## Other rules
@@ -56,11 +56,11 @@ None.
   signed. Then the kept deals that waited for them try again, and may be.
 - A script has named a deal, for `still waiting`, if any of its lines begins with that name, even a
   line that printed nothing.
-- A mistake in a line stops the run and drops the deals that aren't kept. That includes an undeclared
-  name, and a step for a deal that isn't open. What was already signed stays. A kept deal stays as it
-  was before that line, and isn't refused.
-- After a kill or a mistake, kept deals go on before the next run's first line, even if its script is
-  empty. Until then, `drafts` may show a wait for a deal that's gone.
+- A mistake in a line stops the run and drops the deals that aren't kept. That includes an
+  undeclared name, and a step for a deal that isn't open. What was already signed stays. A kept deal
+  stays as it was before that line, and isn't refused.
+- After a kill or a mistake, kept deals go on before the next run's first line, even if its script
+  is empty. Until then, `drafts` may show a wait for a deal that's gone.
 - A kill or a failed write can come after a kept deal's step is saved and before it's printed. No
   later run prints it, but `drafts` shows it.
 - `drafts` writes an exception that takes out everything as `except from 0000-01-01`.
@@ -68,8 +68,8 @@ None.
   moved or removed.
 - A clash names a place and a use that have no listed parts, if the two licenses share any such.
   Otherwise it says, for example, "the rest of europe".
-- Names are case-sensitive, and consist of letters, digits, `-`, `_`, `.`, `/` and characters outside
-  ASCII. A licensee can be any printable text.
+- Names are case-sensitive, and consist of letters, digits, `-`, `_`, `.`, `/` and characters
+  outside ASCII. A licensee can be any printable text.
 - Names of a picture, place or use that differ only in how accents are encoded, in invisible
   characters or in spaces at their ends are one name, which is printed as it was first declared. If
   an older store already has two such names, they stay separate.
@@ -85,10 +85,10 @@ None.
   a day, narrow it `through` that day.
 - A log that has lost signed deals, or news of kept ones, is an error for every command, even a
   listing, until the user restores the store or empties its tally.
-- The tally isn't synced. So if the disk damages the last signed deals or kept steps, and a power cut
-  has kept them out of the tally, they're dropped, and a listing gives no warning.
-- After a crash, a run on a store with kept deals exits with 3 while the disk is too full to make the
-  log safe again.
+- The tally isn't synced. So if the disk damages the last signed deals or kept steps, and a power
+  cut has kept them out of the tally, they're dropped, and a listing gives no warning.
+- After a crash, a run on a store with kept deals exits with 3 while the disk is too full to make
+  the log safe again.
 - Only the account that made a store can read its log, until the files' modes are changed.
 - Once a run has given a store its tally, a build from before there were tallies refuses the store.
   Once a deal has been kept, so does a build from before `keep`.

@@ -3,7 +3,7 @@
 A transactional store of artwork licenses. Several deals can be in draft at once, and none can be
 signed with rights that overlap an exclusive license. Each step of a deal is accepted, waits for
 another deal, or is refused with a place, a use and a day that clash. Signed deals survive a kill or
-a power cut.
+a power cut, and so do open deals that are kept.
 
     stet build -o tmp/rights
     tmp/rights run tmp/store examples/fox.rights
@@ -26,12 +26,13 @@ retry: signed
 |-|-|
 | `rights run STORE [SCRIPT]` | Runs a script, or standard input as it arrives. Makes the folder STORE if it's missing |
 | `rights list STORE` | Prints the signed licenses |
+| `rights drafts STORE` | Prints the kept deals, with their steps |
 | `rights deals STORE` | Prints the names of the signed deals, oldest first |
 | `rights trees STORE` | Prints the territories, uses and pictures |
 
-The exit code is 1 if a deal was refused or left unfinished, 2 for a mistake in the script or the
-command line, and 3 if a file can't be used. Runs on one store take turns. The other commands never
-wait.
+The exit code is 1 if a deal was refused or left unfinished, or a step was skipped because of a
+refusal. It's 2 for a mistake in the script or the command line, and 3 if a file can't be used. Runs
+on one store take turns. The other commands never wait.
 
 Only the account that made a store can read it, until its files' modes are changed.
 
@@ -50,6 +51,8 @@ DEAL: narrow LICENSE [BOUNDS] [except BOUNDS]...
 DEAL: end LICENSE
 DEAL: commit
 DEAL: abort
+DEAL: keep
+DEAL: resume
 ```
 
 NAMES have commas between them. BOUNDS are `in TERRITORIES`, `for USES`, `from 2027-01-01` and
@@ -65,27 +68,90 @@ includes both of its days.
   only French cards, and `except in france except for cards` takes out all of both.
 - `narrow` moves the bounds that it gives inward, and adds its exceptions to the earlier ones.
 - While a step waits, the script goes on, and that deal's later steps queue behind it.
-- A refusal ends the whole deal, and its other steps are skipped.
-- After a kill or a failed write, `rights deals` says what was signed. If the disk failed, run an
-  empty script first, so that a power cut can't change the answer.
+- A refusal ends the whole deal, unless it's kept, and its other steps are skipped.
+- After a kill or a failed write, `rights deals` says what was signed, and `rights drafts` what's
+  kept. If the disk failed, run an empty script first, so that a power cut can't change the answer.
 - A script can be run again, since a deal that has a signed deal's name is refused. One that was
-  refused is tried afresh, and may be signed this time.
+  refused is tried afresh, and may be signed this time. But `begin` is a mistake for a deal that's
+  still kept, so go on with that one from where `rights drafts` says it is.
+
+## A negotiation over several runs
+`keep` saves a deal until it's signed or aborted. On Monday, the agent promises Germany:
+
+```console
+$ rights run store <<END
+territory france, germany
+use cards
+picture fox
+agent: begin
+agent: keep
+agent: grant exclusive acme of fox to Acme in germany for cards from 2027-01-01 through 2027-12-31
+END
+agent: kept
+agent: accepted grant acme
+```
+
+On Tuesday, the illustrator can sell France, but has to wait for Germany:
+
+```console
+$ rights run store <<END
+mine: begin
+mine: keep
+mine: grant exclusive paris of fox to Paris in france for cards from 2027-06-01 through 2027-12-31
+mine: grant exclusive bonn of fox to Bonn in germany for cards from 2027-06-01 through 2027-12-31
+mine: commit
+END
+mine: kept
+mine: accepted grant paris
+mine: waits for agent: bonn clashes with acme over fox for cards in germany on 2027-06-01
+mine: still waiting
+$ rights drafts store
+agent: open
+agent: accepted grant exclusive acme of fox to Acme in germany for cards from 2027-01-01 through 2027-12-31
+mine: waits for agent
+mine: accepted grant exclusive paris of fox to Paris in france for cards from 2027-06-01 through 2027-12-31
+mine: pending grant exclusive bonn of fox to Bonn in germany for cards from 2027-06-01 through 2027-12-31
+mine: pending commit
+```
+
+On Wednesday he signs, which refuses her step. She still holds France, and signs that on Thursday:
+
+```console
+$ echo 'agent: commit' | rights run store
+agent: signed
+mine: refused: bonn clashes with acme over fox for cards in germany on 2027-06-01
+mine: skipped commit
+$ printf 'mine: resume\nmine: commit\n' | rights run store
+mine: resumed
+mine: signed
+```
+
+- `keep` acts at once, even while the deal waits. Neither a script's end, a mistake nor a kill drops
+  a kept deal, and it doesn't count as unfinished.
+- After a refusal, a kept deal's steps are skipped, in every run, until `resume`. Then it goes on
+  without the refused and skipped steps. `abort` ends it instead.
+- Whichever run wakes a kept deal prints its news. That can be after the script's last line, when
+  the deals that aren't kept are dropped, or before its first, if the last run ended in a kill or a
+  mistake.
 
 NOTES.md has the finer rules.
 
 ## How it works
 Declarations and signed deals go in a write-ahead log, `deals.0` and `deals.1`, with one synced
-record for each deal. Drafts are only in memory. Opening the store replays the log through the same
-checks as a new deal, so a log that would make rights overlap is refused. Capitals aren't checked
-then, since an older store may have both `fox` and `Fox`.
+record for each deal. A kept deal also has one for when it's kept, and one for each later step or
+answer. Other drafts are only in memory. Opening the store replays the signed deals, and then those
+that are still kept, through the same checks as a new deal, so a log that would make rights overlap
+is refused. Capitals aren't checked then, since an older store may have both `fox` and `Fox`.
 
 In src/, `scope` intersects rights, `picture` holds them for deals, `register` covers all pictures,
-`waits` finds deadlocks, `engine` schedules the steps, `store` saves them and `tally` counts what's
-saved. `rules` says what the answer to each step has to be, for the claims.
+`waits` finds deadlocks, `engine` schedules the steps, `draft` is what's saved of a kept deal,
+`store` saves it all and `tally` counts what's saved. `rules` says what the answer to each step has
+to be, for the claims.
 
 The log keeps the whole history, and a grant is compared with the other licenses on its picture. A
 store of 100,000 licenses on 1,000 pictures opens in about half a second, and one of 20,000 on a
 single picture in several seconds. So does one with a license that's been narrowed 5,000 times.
+Each step of a kept deal waits for the disk, so it's quicker to keep a very long one at its end.
 
 ## Damage
 Each record has a checksum, and the size of the file `tally` says how many records the log must
@@ -105,7 +171,7 @@ These aren't noticed:
   run.
 - Damage to the last records, if a crash kept them out of the tally and there's been no run since.
   They look like a write that the crash cut short, and are dropped. After a power cut, that can
-  include deals that were reported as signed, since the tally isn't synced.
+  include deals that were reported as signed, and news of kept deals, since the tally isn't synced.
 
 ## What's proved
 These are about commands as they're parsed, and calls that return. None of them rules out a panic.
@@ -132,28 +198,38 @@ These are about commands as they're parsed, and calls that return. None of them 
 - **Clashes.** Each clash that's put into words has a place, a use and a day that both licenses
   cover. When the step runs, its rival is a license that's really signed or held.
 - **Holds.** A deal holds all that it has granted or is giving up for as long as it's open, and
-  nothing once it's signed, refused or aborted.
+  nothing once it's signed, aborted or dropped, or refused without being kept.
+- **Kept deals.** Within a run, a kept deal stays open unless the store is given its signing or its
+  abort to save. Each time that one of its steps is accepted, waits or is refused, the store is
+  given that too. Getting the deal back in a later run is only tested.
+- **A kept deal's refusal** leaves all holds and waits as they were. No command signs the deal until
+  it's resumed, and only `resume` and `abort` change that. A saved refusal is undone by no other
+  update to the deal, and a deal that's read back as refused is opened as refused.
 - **Whole deals.** A commit signs all of the deal's accepted changes, on every picture, and changes
   no other license. A command that reports no signing changes no signed license.
-- **Saving.** The store returns the engine's events unchanged, and a deal as signed only after the
-  log has accepted a record of its changes. What `list` is given has every signed license and no
-  other.
+- **Saving.** The store returns the engine's events unchanged, and only after the log has accepted a
+  record of each signed deal's changes, and of each update to a kept deal. What `list` is given has
+  every signed license and no other.
 - **Exit code.** A script that runs to its end gives 0 exactly if the store reported no refusal of
-  any kind, and the engine then lists no deal as open. That list, and that `main` passes the code
-  on, are only tested.
+  any kind, no unfinished deal, and no step as skipped for want of a `resume`. The deals that its
+  end calls unfinished are just the open ones that aren't kept. That each such skip is reported, and
+  that `main` passes the code on, are only tested.
 
 ## What's only tested
 - Scheduling: that each step is run, in its turn, that a wait lasts until a deal that it's for
   finishes, that the woken deal tries again, that all of a command's news is passed on, and the
   rules for deals' names. A plain model checks these, and every decision, on random concurrent
   deals. Their trees grow, they reuse names, and they go on in a store that's opened again.
+- That kept deals come back as they were, with their steps, holds, waits and turns, and never once
+  they're signed or aborted. Random scripts give the same answers with a new run between any two
+  lines where all deals are kept, and their stores open after a crash at any record.
 - That a clash names a place and a use with no listed parts, where it can.
-- That the log replays to the same licenses, and that deals are kept whole through simulated kills,
-  power cuts and disk faults, real kills, and two runs at once. Syncing is left to the library's
-  log.
+- That the log replays to the same licenses, and that signed and kept deals stay whole through
+  simulated kills, power cuts and disk faults, real kills, and two runs at once. Syncing is left to
+  the library's log.
 - That damage is noticed, on a real log that's cut, zeroed or changed at each of its bytes, and that
   a crash doesn't make a sound store look damaged.
-- That the log gets the declarations too, and no deal that wasn't signed.
+- That the log gets the declarations too, and no deal that wasn't signed or kept.
 - That an older store still opens if it has names that differ only in capitals.
 - Reading scripts, including which spellings of a name are the same picture, place or use and which
   differ only in capitals, and the wording of what's printed.
