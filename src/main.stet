@@ -74,7 +74,8 @@ fn run(folder: Path, file: Path?, edit line_number: Int) -> u8 {
   // A script that runs to its end exits with 0 exactly if no deal was refused or left unfinished,
   // and no step was skipped because of an earlier run's refusal.
   claim if succeeds {
-    last Store.execute(command: :settle) returned _
+    last Store.execute(command: closing) returned _
+      and closing is :settle
       and (result == 0) == every Store.execute returned told { all_went_well(told) }
   }
 
