@@ -24,6 +24,8 @@ None.
 12. Whatever has been reported about a kept deal survives a kill or a power cut: nobody else gets
     the rights that it holds, and once signed or aborted, it never comes back.
 13. A kept deal that's been refused is never signed without a `resume`.
+14. An extension changes nothing about a license but its last day, and only ever makes that later.
+15. An extension whose deal isn't signed leaves the license as it was.
 
 ## Other rules
 - A territory's or a use's listed parts aren't all of it. If the tree lists only France and Germany
@@ -37,13 +39,20 @@ None.
 - One licensee can't hold overlapping licenses if one is exclusive, even within one deal.
 - A step that clashes with a signed license that an unfinished deal is narrowing is refused at once
   if it needs any right that the license keeps. It waits only if all it needs is being given up.
+- The days that an extension adds are checked as a grant is, by rules 1 to 4. So it's refused if
+  they clash with a signed license or one of its own deal's, and waits if another deal holds them.
+- Until an extension is signed, a step that clashes only with the days that it adds waits for it.
+  One that needs a right that the license has either way is refused at once.
+- An extension is accepted even if exceptions take out all of the days that it adds.
 - When no rights clash, a refusal names just the license. That's so for a name that's taken or
   unknown, a narrowing that widens or leaves nothing, and a deadlock between deals that change the
-  same license.
+  same license. An extension that isn't later also names the license's last day.
 - Only a kept deal's refusal is saved. So running a script again can sign a deal that it refused the
   first time, if the rights have become free since, even through a later deal of the same script.
-- A deal holds all that it has granted or given up until it finishes, even rights that it granted
-  and then took back. It may grant again what it's giving up, under a new license name.
+- A deal holds all that it has granted, extended or given up until it finishes, even rights that it
+  added and then took back. It may use what it's giving up in a new license, or in an extension.
+- A deal that narrows a license and then extends it holds the added days only for the places and
+  uses that the license had left.
 - One deal at a time may change a license, and others wait for it.
 - A license's name is unique across all pictures, and is free again once its end is signed.
 - A deal's name can begin a new deal once it's aborted, or refused without having been kept.
@@ -91,7 +100,8 @@ None.
   the log safe again.
 - Only the account that made a store can read its log, until the files' modes are changed.
 - Once a run has given a store its tally, a build from before there were tallies refuses the store.
-  Once a deal has been kept, so does a build from before `keep`.
+  Once a deal has been kept, so does a build from before `keep`, and once an extension has been
+  saved, so does one from before `extend`.
 - A listing that's made while a run is going may show a deal before it's safe from a power cut, or
   one whose write then fails. After a kill, a listing first syncs what the run left behind.
 - A listing never writes to the store. So if a commit's sync fails and the run can't take its record
