@@ -48,3 +48,14 @@ pub fn License.clash_with(self, rival: License) -> Clash? {
   right = try shared_right(@scope, rival.scope)
   Clash { rival, right }
 }
+
+pub fn License.first_clash(self, rivals: [License]) -> Clash? {
+  claim (result is none) == every rival in rivals { can_coexist(self, rival) }
+  claim if result is some(clash) { rivals.has(clash.rival) and is_real(clash, self) }
+
+  for rival in rivals {
+    if @clash_with(rival) is some(clash) { return clash }
+  }
+
+  none
+}

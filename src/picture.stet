@@ -5,9 +5,9 @@ import ./scope { Narrowing, is_narrowed, leaves_nothing, widens }
 // A deal's lock on a license that it has granted, narrowed or ended.
 pub data Hold {
   deal: Text,
-  // The license as it's signed, or as the deal first granted it. No other deal can have these
-  // rights until this one has finished.
-  held: License,
+  // The forms of the license whose rights no other deal can have until this one has finished. The
+  // first is the license as it's signed, or as the deal first granted it.
+  held: List<License>,
   // What signing the deal would leave of it.
   kept: License?,
 }
@@ -25,21 +25,30 @@ pub type Picture {
   // The rest keep that true whichever deals are signed or dropped, and in whatever order.
   claim every name, license in @signed { license.name == name and license.picture == @name }
   claim every name, hold in @holds {
-    hold.held.name == name
-      and hold.held.picture == @name
-      and (if hold.kept is some(kept) { is_part_of(kept, hold.held) })
-      and (if @signed.get(name) is some(license) { license == hold.held })
+    (every form in hold.held { form.name == name and form.picture == @name })
+      and (if hold.kept is some(kept) {
+        any form in hold.held { is_part_of(kept, form) }
+      })
+      and (if @signed.get(name) is some(license) { hold.held.has(license) })
   }
   claim every _, hold in @holds {
-    every other, license in @signed { @holds.has(other) or can_coexist(hold.held, license) }
+    every other, license in @signed { @holds.has(other) or allows(hold, license) }
   }
   claim every name, a in @holds {
     every other, b in @holds { name == other or holds_agree(a, b) }
   }
 
+// True if the license clashes with none of the rights that are held.
+pub spec fn allows(hold: Hold, license: License) -> Bool {
+  every form in hold.held { can_coexist(license, form) }
+}
+
 // A deal may grant again what it's giving up, but no other deal may.
 spec fn holds_agree(a: Hold, b: Hold) -> Bool {
-  if a.deal != b.deal { return can_coexist(a.held, b.held) }
+  if a.deal != b.deal {
+    return every form in a.held { allows(b, form) }
+  }
+
   if a.kept is some(x) and b.kept is some(y) { can_coexist(x, y) } else { true }
 }
 
@@ -69,7 +78,7 @@ spec fn Picture.has_firm_clash(self, deal: Text, proposed: License) -> Bool {
 }
 
 pub spec fn blocks(hold: Hold, deal: Text, proposed: License) -> Bool {
-  hold.deal != deal and not can_coexist(proposed, hold.held)
+  hold.deal != deal and not allows(hold, proposed)
 }
 
 // Decides on a new license, and holds its rights for the deal if it's accepted.
@@ -93,7 +102,7 @@ pub fn Picture.grant(edit self, deal: Text, proposed: License) -> Verdict {
 
   claim if result is :accepted {
     (every _, hold in old @holds { not blocks(hold, deal, proposed) })
-      and @holds.get(proposed.name) == Hold { deal, held: proposed, kept: proposed }
+      and @holds.get(proposed.name) == Hold { deal, held: [proposed], kept: proposed }
   } else {
     identical(@holds, old @holds)
   }
@@ -105,7 +114,7 @@ pub fn Picture.grant(edit self, deal: Text, proposed: License) -> Verdict {
   blockers = @blockers(deal, proposed)
   if not blockers.is_empty() { return :waits(blockers) }
 
-  @holds[proposed.name] = Hold { deal, held: proposed, kept: proposed }
+  @holds[proposed.name] = Hold { deal, held: [proposed], kept: proposed }
   :accepted
 }
 
@@ -114,7 +123,7 @@ spec fn Picture.backs(self, blocker: Blocker, deal: Text, proposed: License) -> 
     and is_real(blocker.clash, proposed)
     and @holds.get(blocker.clash.rival.name) is some(hold)
     and hold.deal == blocker.deal
-    and hold.held == blocker.clash.rival
+    and hold.held.has(blocker.clash.rival)
 }
 
 spec fn Picture.only_holds_changed(self, before: Picture, name: Text) -> Bool {
@@ -151,7 +160,7 @@ fn Picture.blockers(self, deal: Text, proposed: License) -> List<Blocker> {
 
   var blockers = List<Blocker>()
   for _, hold in @holds {
-    if hold.deal != deal and proposed.clash_with(hold.held) is some(clash) {
+    if hold.deal != deal and proposed.first_clash(hold.held) is some(clash) {
       blockers.push(Blocker { deal: hold.deal, clash })
     }
   }
@@ -212,7 +221,12 @@ spec fn Picture.still_holds(self, before: Picture, deal: Text, name: Text) -> Bo
   @only_holds_changed(before, name)
     and @holds.get(name) is some(hold)
     and hold.deal == deal
-    and hold.held == (before.holds.get(name)?.held else before.signed.get(name))
+    and hold.held == before.forms(name)
+}
+
+spec fn Picture.forms(self, name: Text) -> List<License> {
+  if @holds.get(name) is some(hold) { return hold.held }
+  if @signed.get(name) is some(license) { [license] } else { [] }
 }
 
 fn Picture.cut_down(edit self, deal: Text, name: Text, take kept: License?) {
@@ -221,8 +235,11 @@ fn Picture.cut_down(edit self, deal: Text, name: Text, take kept: License?) {
   claim @still_holds(old self, deal, name) and @latest(name) == old kept
 
   proof coexistence_lasts()
-  held = @holds.get(name)?.held else @signed[name]
-  @holds[name] = Hold { deal, held: copy held, kept }
+  if not @holds.has(name) {
+    @holds[name] = Hold { deal, held: [@signed[name]], kept: none }
+  }
+
+  @holds[name].kept = kept
 }
 
 // Makes all of the deal's changes to this picture, and releases its holds.

@@ -1,6 +1,6 @@
 // The licenses on all pictures, with the changes that unfinished deals have made to them.
 import ./license { Clash, License, can_coexist }
-import ./picture { Hold, Picture, blocks, once_signed, unless_held_by }
+import ./picture { Hold, Picture, allows, blocks, once_signed, unless_held_by }
 import ./rules { firm_part, has_firm_clash, is_blocked, is_due, is_recorded }
 import ./scope { Narrowing }
 
@@ -149,7 +149,7 @@ fn Register.grant(edit self, deal: Text, license: License) -> Outcome {
       (old self).hold(name) == rights.holds.get(name)
         and firm_part(old self, name, deal) == rights.firm_part(name, deal)
     } else {
-      (if (old self).hold(name) is some(hold) { can_coexist(license, hold.held) })
+      (if (old self).hold(name) is some(hold) { allows(hold, license) })
         and (if firm_part(old self, name, deal) is some(rival) { can_coexist(license, rival) })
     }
   }

@@ -113,7 +113,7 @@ spec fn is_in_the_way(
     and is_real(clash, license)
     and register.hold(clash.rival.name) is some(hold)
     and hold.deal == obstacle.deal
-    and hold.held == clash.rival
+    and hold.held.has(clash.rival)
 }
 
 // True if the change has joined the deal's draft and the deal holds its license, or if it wasn't
@@ -145,15 +145,16 @@ pub spec fn is_recorded(
 // The hold keeps what the change leaves of the license, and still has all that the license had.
 spec fn is_held_for(hold: Hold, before: Register, change: Change) -> Bool {
   match change {
-    :grant(license) => hold.held == license and hold.kept == license
-    :end(name) => hold.held == widest(before, name) and hold.kept is none
-    :narrow(name, by) => hold.held == widest(before, name)
+    :grant(license) => hold.held == [license] and hold.kept == license
+    :end(name) => hold.held == forms(before, name) and hold.kept is none
+    :narrow(name, by) => hold.held == forms(before, name)
       and hold.kept is some(now)
       and latest(before, name) is some(was)
       and keeps_the_rest(now, was, by)
   }
 }
 
-spec fn widest(register: Register, name: Text) -> License? {
-  register.hold(name)?.held else register.signed(name)
+spec fn forms(register: Register, name: Text) -> List<License> {
+  if register.hold(name) is some(hold) { return hold.held }
+  if register.signed(name) is some(license) { [license] } else { [] }
 }
