@@ -1,5 +1,5 @@
 // A license, and what it means for two of them to clash.
-import ./scope { Right, Scope, are_apart, covers, is_within, shared_right }
+import ./scope { Day, Right, Scope, are_apart, covers, is_within, shared_right }
 
 pub data License { name: Text, picture: Text, licensee: Text, is_exclusive: Bool, scope: Scope }
 
@@ -25,6 +25,15 @@ pub spec fn is_part_of(part: License, whole: License) -> Bool {
   part == License { ..whole, scope: part.scope } and is_within(part.scope, whole.scope)
 }
 
+// True if the two licenses differ in nothing but their last days.
+pub spec fn has_same_terms(a: License, b: License) -> Bool {
+  a == License { ..b, scope: a.scope }
+    and a.scope.exceptions == b.scope.exceptions
+    and a.scope.granted.places == b.scope.granted.places
+    and a.scope.granted.uses == b.scope.granted.uses
+    and a.scope.granted.first_day == b.scope.granted.first_day
+}
+
 // The order of two licenses doesn't matter, and giving up rights never makes a clash.
 pub proof fn coexistence_lasts() {
   claim every a: License {
@@ -38,6 +47,17 @@ pub proof fn coexistence_lasts() {
       }
     }
   }
+}
+
+pub fn License.last_day(self) -> Day { @scope.granted.last_day }
+
+// Returns the license with another last day.
+pub fn License.through(self, last_day: Day) -> License {
+  claim has_same_terms(result, self) and result.scope.granted.last_day == last_day
+
+  var moved = copy self
+  moved.scope.granted.last_day = last_day
+  moved
 }
 
 pub fn License.clash_with(self, rival: License) -> Clash? {

@@ -1,12 +1,12 @@
 // One picture's signed licenses, and the holds that unfinished deals have on its rights.
 import ./license { Clash, License, can_coexist, coexistence_lasts, is_part_of, is_real }
-import ./scope { Narrowing, is_narrowed, leaves_nothing, widens }
+import ./scope { Day, Narrowing, is_narrowed, leaves_nothing, widens }
 
-// A deal's lock on a license that it has granted, narrowed or ended.
+// A deal's lock on a license that it has granted, narrowed, extended or ended.
 pub data Hold {
   deal: Text,
   // The forms of the license whose rights no other deal can have until this one has finished. The
-  // first is the license as it's signed, or as the deal first granted it.
+  // first is the license as it's signed, or as the deal first granted it. Each extension adds one.
   held: List<License>,
   // What signing the deal would leave of it.
   kept: License?,
@@ -68,12 +68,20 @@ pub type Verdict = accepted | waits(List<Blocker>) | refused(Clash)
 // Returns what `deal` can't have of the named license, whether or not the other deals are signed.
 pub spec fn Picture.firm_part(self, name: Text, deal: Text) -> License? {
   hold = @holds.get(name) else return @signed.get(name)
-  if hold.deal == deal or @signed.has(name) { hold.kept } else { none }
+  if hold.deal == deal { return hold.kept }
+  common_part(try @signed.get(name), try hold.kept)
+}
+
+// Returns what a signed license has either way, if a deal would leave `kept` of it.
+pub spec fn common_part(signed: License, kept: License) -> License {
+  if kept.last_day() > signed.last_day() { kept.through(signed.last_day()) } else { kept }
 }
 
 spec fn Picture.has_firm_clash(self, deal: Text, proposed: License) -> Bool {
   any name: Text {
-    @firm_part(name, deal) is some(rival) and not can_coexist(proposed, rival)
+    name != proposed.name
+      and @firm_part(name, deal) is some(rival)
+      and not can_coexist(proposed, rival)
   }
 }
 
@@ -84,25 +92,9 @@ pub spec fn blocks(hold: Hold, deal: Text, proposed: License) -> Bool {
 // Decides on a new license, and holds its rights for the deal if it's accepted.
 pub fn Picture.grant(edit self, deal: Text, proposed: License) -> Verdict {
   require proposed.picture == @name, not @has(proposed.name)
-  claim (result is :refused(_)) == (old self).has_firm_clash(deal, proposed)
-  claim if result is :refused(clash) {
-    is_real(clash, proposed) and (old self).firm_part(clash.rival.name, deal) == clash.rival
-  }
-
-  // It waits for all the deals that hold what it needs, and for no others.
-  claim if result is :waits(blockers) {
-    blockers.size > 0
-      and (every blocker in blockers { (old self).backs(blocker, deal, proposed) })
-      and (every _, hold in old @holds {
-        if blocks(hold, deal, proposed) {
-          any blocker in blockers { blocker.deal == hold.deal }
-        }
-      })
-  }
-
+  claim (old self).calls_for(result, deal, proposed)
   claim if result is :accepted {
-    (every _, hold in old @holds { not blocks(hold, deal, proposed) })
-      and @holds.get(proposed.name) == Hold { deal, held: [proposed], kept: proposed }
+    @holds.get(proposed.name) == Hold { deal, held: [proposed], kept: proposed }
   } else {
     identical(@holds, old @holds)
   }
@@ -110,12 +102,74 @@ pub fn Picture.grant(edit self, deal: Text, proposed: License) -> Verdict {
   claim @only_holds_changed(old self, proposed.name)
 
   proof coexistence_lasts()
+  verdict = @judge(deal, proposed)
+  if verdict is :accepted {
+    @holds[proposed.name] = Hold { deal, held: [proposed], kept: proposed }
+  }
+
+  verdict
+}
+
+// Decides on a later last day for a license. That takes new rights, so it's judged as a grant is.
+pub fn Picture.extend(edit self, deal: Text, name: Text, last_day: Day) -> Verdict {
+  require @can_change(deal, name)
+  proved require @latest(name) is some(was) and was.last_day() < last_day
+  claim (old self).latest(name) is some(was)
+    and (old self).calls_for(result, deal, was.through(last_day))
+    and if result is :accepted {
+      @holds.get(name) is some(hold)
+        and hold.deal == deal
+        and hold.held == (old self).forms(name) + [was.through(last_day)]
+        and hold.kept == was.through(last_day)
+    } else {
+      identical(@holds, old @holds)
+    }
+
+  claim @only_holds_changed(old self, name)
+
+  proof coexistence_lasts()
+  current = @latest(name) else panic("can_change found the license")
+  extended = current.through(last_day)
+  verdict = @judge(deal, extended)
+  if verdict is not :accepted { return verdict }
+
+  edit hold = @holds.get_or_insert_by(name, () => untouched(deal, @signed[name]))
+  hold.held.push(extended)
+  hold.kept = extended
+  :accepted
+}
+
+// Returns a deal's hold on a signed license that it's about to change.
+fn untouched(deal: Text, signed: License) -> Hold { Hold { deal, held: [signed], kept: signed } }
+
+// Says whether the deal can have the license's rights, given all the other licenses.
+fn Picture.judge(self, deal: Text, proposed: License) -> Verdict {
+  claim @calls_for(result, deal, proposed)
+
   if @firm_clash(deal, proposed) is some(clash) { return :refused(clash) }
   blockers = @blockers(deal, proposed)
-  if not blockers.is_empty() { return :waits(blockers) }
+  if blockers.is_empty() { :accepted } else { :waits(blockers) }
+}
 
-  @holds[proposed.name] = Hold { deal, held: [proposed], kept: proposed }
-  :accepted
+spec fn Picture.calls_for(self, verdict: Verdict, deal: Text, proposed: License) -> Bool {
+  (verdict is :refused(_)) == @has_firm_clash(deal, proposed) and match verdict {
+    :refused(clash) => @rules_out(clash, deal, proposed)
+    // It waits for all the deals that hold what it needs, and for no others.
+    :waits(blockers) => blockers.size > 0
+      and (every blocker in blockers { @backs(blocker, deal, proposed) })
+      and every _, hold in @holds {
+        if blocks(hold, deal, proposed) {
+          any blocker in blockers { blocker.deal == hold.deal }
+        }
+      }
+    :accepted => every _, hold in @holds { not blocks(hold, deal, proposed) }
+  }
+}
+
+spec fn Picture.rules_out(self, clash: Clash, deal: Text, proposed: License) -> Bool {
+  is_real(clash, proposed)
+    and clash.rival.name != proposed.name
+    and @firm_part(clash.rival.name, deal) == clash.rival
 }
 
 spec fn Picture.backs(self, blocker: Blocker, deal: Text, proposed: License) -> Bool {
@@ -134,17 +188,23 @@ spec fn Picture.only_holds_changed(self, before: Picture, name: Text) -> Bool {
 
 fn Picture.firm_clash(self, deal: Text, proposed: License) -> Clash? {
   claim (result is not none) == @has_firm_clash(deal, proposed)
-  claim if result is some(clash) {
-    is_real(clash, proposed) and @firm_part(clash.rival.name, deal) == clash.rival
-  }
+  claim if result is some(clash) { @rules_out(clash, deal, proposed) }
 
   for name, license in @signed {
-    if proposed.clash_with(license) is some(clash) and not @holds.has(name) { return clash }
+    clash = proposed.clash_with(license) else continue
+    if name != proposed.name and not @holds.has(name) { return clash }
   }
 
   for name, hold in @holds {
     if hold.deal != deal and not @signed.has(name) { continue }
-    if hold.kept is some(kept) and proposed.clash_with(kept) is some(clash) { return clash }
+    kept = hold.kept else continue
+    clash = proposed.clash_with(kept) else continue
+    if name == proposed.name { continue }
+    if hold.deal == deal { return clash }
+
+    // The days that another deal has added aren't firm, since it may never be signed.
+    firm = kept.through(min(kept.last_day(), @signed[name].last_day()))
+    if proposed.clash_with(firm) is some(firm_clash) { return firm_clash }
   }
 
   none
@@ -235,11 +295,8 @@ fn Picture.cut_down(edit self, deal: Text, name: Text, take kept: License?) {
   claim @still_holds(old self, deal, name) and @latest(name) == old kept
 
   proof coexistence_lasts()
-  if not @holds.has(name) {
-    @holds[name] = Hold { deal, held: [@signed[name]], kept: none }
-  }
-
-  @holds[name].kept = kept
+  edit hold = @holds.get_or_insert_by(name, () => untouched(deal, @signed[name]))
+  hold.kept = kept
 }
 
 // Makes all of the deal's changes to this picture, and releases its holds.
