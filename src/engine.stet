@@ -5,6 +5,7 @@ import ./license { Clash, License, is_real }
 import ./register { Change, Obstacle, Outcome, Refusal, Register }
 import ./report { news_lines }
 import ./rules { is_due, is_recorded }
+import ./scope { covers }
 import ./trees { Branches, Trees }
 import ./waits { Waits }
 
@@ -44,7 +45,8 @@ pub type News =
   | skipped_while_halted(Step)
   | resumed
 
-// True if both licenses really cover the place, use and day of each clash in the news.
+// True if both licenses really cover the place, use and day of each clash in the news. An
+// extension's news has only the rival's terms, so `has_answered` says the rest.
 pub spec fn names_real_rights(news: News) -> Bool {
   match news {
     :refused(change, :clash(clash)) => is_real_for(clash, change)
@@ -56,7 +58,12 @@ pub spec fn names_real_rights(news: News) -> Bool {
 }
 
 spec fn is_real_for(clash: Clash?, change: Change) -> Bool {
-  if clash is some(found) { change is :grant(license) and is_real(found, license) }
+  found = clash else return true
+  match change {
+    :grant(license) => is_real(found, license)
+    :extend(_, last_day) => covers(found.rival.scope, found.right) and found.right.day <= last_day
+    :narrow(_, _) | :end(_) => false
+  }
 }
 
 pub spec fn name_real_rights(events: [Event]) -> Bool {
@@ -568,7 +575,8 @@ fn Engine.propose(edit self, deal: Text, change: Change) -> Outcome {
   claim identical(self, Engine { ..old self, register: @register })
 
   outcome = @register.propose(deal, change)
-  :grant(license) = change else return outcome
+  if outcome is :accepted { return outcome }
+  license = @register.wanted_by(change) else return outcome
   match outcome {
     :refused(:clash(clash)) => :refused(:clash(@concrete(license, clash)))
     :waits(obstacles) => :waits(obstacles.map(obstacle => {

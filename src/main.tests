@@ -1038,3 +1038,149 @@ test "a kept deal's step during a listing is shown whole or not at all" with sce
     check_concurrent("drafts s", "run s", reads: ["drafts s"], second_input: line)
   })
 }
+
+test "a license is renewed under its own name" with scenarios {
+  scenarios.run(main, autostart: false, () => {
+    var result = run_command("run s", input: """
+      territory europe
+      territory france, germany under europe
+      use cards, books
+      picture fox
+      first: begin
+      first: grant exclusive acme of fox to "Acme Cards" in europe for cards from 2027-01-01 through 2027-12-31 except in france except in germany through 2027-06-30
+      first: commit
+      renew: begin
+      renew: extend acme through 2029-12-31
+      renew: commit
+      maybe: begin
+      maybe: extend acme through 2035-12-31
+      maybe: abort
+
+      """)
+    expect result.exit_code == 0
+    expect result.stdout == """
+      first: accepted grant acme
+      first: signed
+      renew: accepted extend acme
+      renew: signed
+      maybe: accepted extend acme
+      maybe: aborted
+
+      """
+
+    result = run_command("list s")
+    expect result.exit_code == 0
+    expect result.stdout == """
+      exclusive acme of fox to 'Acme Cards' in europe for cards from 2027-01-01 through 2029-12-31 except in france except in germany through 2027-06-30
+
+      """
+
+    result = run_command("run s", input: """
+      agent: begin
+      agent: keep
+      agent: extend acme through 2031-12-31
+      mine: begin
+      mine: keep
+      mine: extend acme through 2030-12-31
+      mine: commit
+
+      """)
+    expect result.exit_code == 0
+    expect result.stdout == """
+      agent: kept
+      agent: accepted extend acme
+      mine: kept
+      mine: waits for agent: both deals change acme
+      mine: still waiting
+
+      """
+
+    result = run_command("drafts s")
+    expect result.exit_code == 0
+    expect result.stdout == """
+      agent: open
+      agent: accepted extend acme through 2031-12-31
+      mine: waits for agent
+      mine: pending extend acme through 2030-12-31
+      mine: pending commit
+
+      """
+
+    result = run_command("run s", input: """
+      agent: commit
+      mine: extend acme through 2032-12-31
+      mine: resume
+      mine: extend acme through 2032-12-31
+      mine: narrow acme through 2032-06-30
+      mine: grant nonexclusive tale of fox to Tale in germany for books from 2027-01-01 through 2027-01-01
+      mine: extend tale through 2027-01-02
+      mine: extend tale through 9999-12-31
+      mine: commit
+
+      """)
+    expect result.exit_code == 1
+    expect result.stdout == """
+      agent: signed
+      mine: refused: acme already runs through 2031-12-31
+      mine: skipped commit
+      mine: skipped extend acme
+      mine: resumed
+      mine: accepted extend acme
+      mine: accepted narrow acme
+      mine: accepted grant tale
+      mine: accepted extend tale
+      mine: accepted extend tale
+      mine: signed
+
+      """
+
+    result = run_command("run s", input: """
+      a: begin
+      a: extend acme through 2032-06-30
+      a: extend acme through 2033-12-31
+      b: begin
+      b: extend nosuch through 2033-12-31
+      c: begin
+      c: end acme
+      c: extend acme through 2033-12-31
+      d: begin
+      d: narrow acme through 2030-12-31
+      d: extend acme through 2031-01-01
+      d: narrow acme through 2031-01-02
+
+      """)
+    expect result.exit_code == 1
+    expect result.stdout == """
+      a: refused: acme already runs through 2032-06-30
+      a: skipped extend acme
+      b: refused: there is no license named nosuch
+      c: accepted end acme
+      c: refused: there is no license named acme
+      d: accepted narrow acme
+      d: accepted extend acme
+      d: refused: narrowing acme can't move its bounds outward
+
+      """
+
+    result = run_command("run s", input: """
+      e: begin
+      e: extend acme through 2033-12-31
+      e: extend acme through 2034-12-31 in germany
+      e: commit
+
+      """)
+    expect result.exit_code == 2 and result.stderr.contains("expected")
+    expect result.stdout == """
+      e: accepted extend acme
+
+      """
+
+    result = run_command("list s")
+    expect result.exit_code == 0
+    expect result.stdout == """
+      exclusive acme of fox to 'Acme Cards' in europe for cards from 2027-01-01 through 2032-06-30 except in france except in germany through 2027-06-30
+      nonexclusive tale of fox to Tale in germany for books from 2027-01-01 through 9999-12-31
+
+      """
+  })
+}

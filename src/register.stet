@@ -1,22 +1,32 @@
 // The licenses on all pictures, with the changes that unfinished deals have made to them.
 import ./license { Clash, License, can_coexist }
-import ./picture { Hold, Picture, allows, blocks, once_signed, unless_held_by }
-import ./rules { firm_part, has_firm_clash, is_blocked, is_due, is_recorded }
-import ./scope { Narrowing }
+import ./picture { Hold, Picture, Verdict, allows, blocks, once_signed, unless_held_by }
+import ./rules { firm_part, has_firm_clash, is_blocked, is_due, is_recorded, wanted }
+import ./scope { Day, Narrowing }
 
-pub type Change = grant(License) | narrow(name: Text, Narrowing) | end(name: Text)
+pub type Change =
+  | grant(License)
+  | narrow(name: Text, Narrowing)
+  | end(name: Text)
+  | extend(name: Text, last_day: Day)
 
 pub fn Change.license_name(self) -> Str {
   match self {
     :grant(license) => license.name
-    :narrow(name, _) | :end(name) => name
+    :narrow(name, _) | :end(name) | :extend(name, _) => name
   }
 }
 
 // An unfinished deal that's in a change's way. With no clash, it's changing the same license.
 pub data Obstacle { deal: Text, clash: Clash? = none }
 
-pub type Refusal = clash(Clash) | name_taken | no_such_license | widens | covers_nothing
+pub type Refusal =
+  | clash(Clash)
+  | name_taken
+  | no_such_license
+  | widens
+  | covers_nothing
+  | already_runs_through(Day)
 
 pub type Outcome = accepted | waits(List<Obstacle>) | refused(Refusal)
 
@@ -128,6 +138,18 @@ pub fn Register.propose(edit self, deal: Text, change: Change) -> Outcome {
   match change {
     :grant(license) => @grant(deal, license)
     :narrow(_, _) | :end(_) => @give_up(deal, change)
+    :extend(name, last_day) => @extend(deal, name, last_day)
+  }
+}
+
+// Returns the license that a grant or an extension asks for, if there is one.
+pub fn Register.wanted_by(self, change: Change) -> License? {
+  claim result == wanted(self, change)
+
+  match change {
+    :grant(license) => license
+    :extend(name, last_day) => @pictures[try @picture_of.get(name)].latest(name)?.through(last_day)
+    :narrow(_, _) | :end(_) => none
   }
 }
 
@@ -154,22 +176,20 @@ fn Register.grant(edit self, deal: Text, license: License) -> Outcome {
     }
   }
 
-  match rights.grant(deal, license) {
-    :refused(clash) => {
-      prove has_firm_clash(old self, deal, license)
-      :refused(:clash(clash))
-    }
-    :waits(blockers) => {
-      prove (old self).hold(blockers[0].clash.rival.name) is some(hold)
-        and blocks(hold, deal, license)
-      prove is_blocked(old self, deal, license)
-      :waits(blockers.map(by => Obstacle { deal: by.deal, clash: by.clash }))
-    }
-    :accepted => {
-      @picture_of[license.name] = license.picture
-      @drafts.get_or_insert(deal, []).push(:grant(license))
-      :accepted
-    }
+  verdict = rights.grant(deal, license)
+  if verdict is :accepted {
+    @picture_of[license.name] = license.picture
+    @drafts.get_or_insert(deal, []).push(:grant(license))
+  }
+
+  outcome_of(verdict)
+}
+
+fn outcome_of(verdict: Verdict) -> Outcome {
+  match verdict {
+    :accepted => :accepted
+    :waits(blockers) => :waits(blockers.map(by => Obstacle { deal: by.deal, clash: by.clash }))
+    :refused(clash) => :refused(:clash(clash))
   }
 }
 
@@ -183,9 +203,37 @@ fn name_in_use(rights: Picture, deal: Text, name: Text) -> Outcome {
   :refused(:name_taken)
 }
 
+// Returns the outcome for a deal that can't change the named license now.
+fn bar_to_changing(rights: Picture, deal: Text, name: Text) -> Outcome? {
+  if rights.holder(name) is some(holder) and holder != deal {
+    return :waits([Obstacle { deal: holder }])
+  }
+
+  if rights.latest(name) is none { :refused(:no_such_license) } else { none }
+}
+
+fn Register.extend(edit self, deal: Text, name: Text, last_day: Day) -> Outcome {
+  claim is_due(result, old self, deal, :extend(name, last_day))
+  claim is_recorded(self, old self, deal, :extend(name, last_day), result is :accepted)
+  claim @same_signed(old self)
+
+  picture = @picture_of.get(name) else return :refused(:no_such_license)
+  edit rights = @pictures[picture]
+  if bar_to_changing(rights, deal, name) is some(outcome) { return outcome }
+  current = rights.latest(name) else panic("nothing bars changing the license")
+  if last_day <= current.last_day() { return :refused(:already_runs_through(current.last_day())) }
+
+  verdict = rights.extend(deal, name, last_day)
+  if verdict is :accepted {
+    @drafts.get_or_insert(deal, []).push(:extend(name, last_day))
+  }
+
+  outcome_of(verdict)
+}
+
 // Narrows a license or ends it.
 fn Register.give_up(edit self, deal: Text, change: Change) -> Outcome {
-  proved require change is not :grant(_)
+  proved require change is :narrow(_, _) | :end(_)
   claim is_due(result, old self, deal, change)
   claim is_recorded(self, old self, deal, change, result is :accepted)
   claim @same_signed(old self)
@@ -193,11 +241,7 @@ fn Register.give_up(edit self, deal: Text, change: Change) -> Outcome {
   name: Text = change.license_name()
   picture = @picture_of.get(name) else return :refused(:no_such_license)
   edit rights = @pictures[picture]
-  if rights.holder(name) is some(holder) and holder != deal {
-    return :waits([Obstacle { deal: holder }])
-  }
-
-  if rights.latest(name) is none { return :refused(:no_such_license) }
+  if bar_to_changing(rights, deal, name) is some(outcome) { return outcome }
   if change is :narrow(_, by) {
     rights.narrow(deal, name, by) catch fault {
       return match fault {

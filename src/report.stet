@@ -47,6 +47,7 @@ fn change_text(change: Change) -> Text {
   match change {
     :grant(license) => "grant {license.name}"
     :narrow(name, _) => "narrow {name}"
+    :extend(name, _) => "extend {name}"
     :end(name) => "end {name}"
   }
 }
@@ -59,6 +60,7 @@ fn refusal_text(change: Change, refusal: Refusal, trees: Trees) -> Text {
     :no_such_license => "there is no license named {name}"
     :widens => "narrowing {name} can't move its bounds outward"
     :covers_nothing => "{name} would cover nothing"
+    :already_runs_through(day) => "{name} already runs through {day_text(day)}"
   }
 }
 
@@ -131,6 +133,7 @@ fn step_text(step: Step) -> Text {
   match step {
     :change(:grant(license)) => "grant {license_text(license)}"
     :change(:narrow(name, by)) => "narrow {name}{narrowing_text(by)}"
+    :change(:extend(name, last_day)) => "extend {name} through {day_text(last_day)}"
     :change(:end(name)) => "end {name}"
     :commit => "commit"
   }

@@ -1,9 +1,9 @@
 // What the register has to answer to each change, and what accepting one does. Only claims use
 // these. They speak of all licenses by name, and don't rely on how the register finds them.
-import ./license { Clash, License, can_coexist, is_real }
-import ./picture { Hold, blocks, keeps_the_rest }
+import ./license { Clash, License, can_coexist, has_same_terms, is_real }
+import ./picture { Hold, blocks, common_part, keeps_the_rest }
 import ./register { Change, Obstacle, Outcome, Register }
-import ./scope { Narrowing, is_void, leaves_nothing, widens }
+import ./scope { Day, Narrowing, is_void, leaves_nothing, widens }
 
 // True if this is the outcome that the rules give to the deal's change.
 pub spec fn is_due(outcome: Outcome, register: Register, deal: Text, change: Change) -> Bool {
@@ -12,6 +12,7 @@ pub spec fn is_due(outcome: Outcome, register: Register, deal: Text, change: Cha
     :grant(license) => is_due_to_grant(outcome, register, deal, license)
     :narrow(name, by) => is_due_to_giving_up(outcome, register, deal, name, by)
     :end(name) => is_due_to_giving_up(outcome, register, deal, name, none)
+    :extend(name, last_day) => is_due_to_extension(outcome, register, deal, name, last_day)
   }
 }
 
@@ -33,9 +34,48 @@ spec fn is_due_to_grant(
     return outcome is :refused(:name_taken)
   }
 
+  is_due_to_rights(outcome, register, deal, license)
+}
+
+spec fn is_due_to_extension(
+  outcome: Outcome,
+  register: Register,
+  deal: Text,
+  name: Text,
+  last_day: Day,
+) -> Bool {
+  if register.hold(name) is some(hold) and hold.deal != deal {
+    return waits_for_license(outcome, hold.deal)
+  }
+
+  license = latest(register, name) else return outcome is :refused(:no_such_license)
+  if last_day <= license.scope.granted.last_day {
+    return outcome == :refused(:already_runs_through(license.scope.granted.last_day))
+  }
+
+  is_due_to_rights(outcome, register, deal, license.through(last_day))
+}
+
+// Returns the license that a grant or an extension asks for.
+pub spec fn wanted(register: Register, change: Change) -> License? {
+  match change {
+    :grant(license) => license
+    :extend(name, last_day) => latest(register, name)?.through(last_day)
+    :narrow(_, _) | :end(_) => none
+  }
+}
+
+// The license is a new one, or one that's been extended.
+pub spec fn is_due_to_rights(
+  outcome: Outcome,
+  register: Register,
+  deal: Text,
+  license: License,
+) -> Bool {
   if has_firm_clash(register, deal, license) {
     return outcome is :refused(:clash(clash))
       and is_real(clash, license)
+      and clash.rival.name != license.name
       and firm_part(register, clash.rival.name, deal) == clash.rival
   }
 
@@ -82,16 +122,18 @@ spec fn latest(register: Register, name: Text) -> License? {
 
 // Returns what `deal` can't have of the named license, whether or not the other deals are signed.
 pub spec fn firm_part(register: Register, name: Text, deal: Text) -> License? {
-  if register.signed(name) is not none or register.hold(name)?.deal == deal {
-    latest(register, name)
+  if register.hold(name) is some(hold) and hold.deal != deal {
+    common_part(try register.signed(name), try hold.kept)
   } else {
-    none
+    latest(register, name)
   }
 }
 
 pub spec fn has_firm_clash(register: Register, deal: Text, license: License) -> Bool {
   any name: Text {
-    firm_part(register, name, deal) is some(rival) and not can_coexist(license, rival)
+    name != license.name
+      and firm_part(register, name, deal) is some(rival)
+      and not can_coexist(license, rival)
   }
 }
 
@@ -151,6 +193,13 @@ spec fn is_held_for(hold: Hold, before: Register, change: Change) -> Bool {
       and hold.kept is some(now)
       and latest(before, name) is some(was)
       and keeps_the_rest(now, was, by)
+    // An extension changes nothing but the last day, and only ever makes that later.
+    :extend(name, last_day) => hold.kept is some(now)
+      and hold.held == forms(before, name) + [now]
+      and latest(before, name) is some(was)
+      and has_same_terms(now, was)
+      and was.scope.granted.last_day < now.scope.granted.last_day
+      and now.scope.granted.last_day == last_day
   }
 }
 

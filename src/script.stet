@@ -52,8 +52,12 @@ fn Parser.command(edit self) -> Command {
   if @accept("resume") { return :resume(deal) }
   if @accept("grant") { return :step(deal, :change(:grant(@license()))) }
   if @accept("narrow") { return :step(deal, :change(:narrow(@name(), @narrowing()))) }
+  if @accept("extend") {
+    return :step(deal, :change(:extend(@name(), @new_last_day())))
+  }
+
   if @accept("end") { return :step(deal, :change(:end(@name()))) }
-  fail @expected("begin, grant, narrow, end, keep, resume, commit or abort")
+  fail @expected("begin, grant, narrow, extend, end, keep, resume, commit or abort")
 }
 
 fn Parser.branches(edit self, kind: Kind) -> Branches {
@@ -100,6 +104,11 @@ fn Parser.narrowing(edit self) -> Narrowing {
   narrowing = Narrowing { ..bounds, exceptions: @exceptions() }
   if narrowing == Narrowing {} { fail @expected("in, for, from, through or except") }
   narrowing
+}
+
+fn Parser.new_last_day(edit self) -> Day {
+  @keyword("through")
+  @day()
 }
 
 fn Parser.exceptions(edit self) -> List<Block> {

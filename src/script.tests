@@ -36,6 +36,7 @@ test "each kind of line" {
   expect parse("ann: resume") == :resume("ann")
   expect parse("Zoë: abort") == :abort("Zoë")
   expect parse("ann: end in") == :step("ann", :change(:end("in")))
+  expect parse("ann: extend a through 1970-01-03") == :step("ann", :change(:extend("a", 2)))
   expect parse("ann: narrow a through 1970-01-03 in japan")
     == :step("ann", :change(:narrow("a", Narrowing { places: [["japan"]], last_day: 2 })))
 }
@@ -63,7 +64,7 @@ test "a mistake is described" {
     ("ann: commit now", `expected the end of the line, but found "now"`),
     (
       "ann: sign",
-      `expected begin, grant, narrow, end, keep, resume, commit or abort, but found "sign"`,
+      `expected begin, grant, narrow, extend, end, keep, resume, commit or abort, but found "sign"`,
     ),
     ("ann: grant a", `expected exclusive or nonexclusive, but found "a"`),
     ("ann: grant exclusive a of Fox", "there is no picture named Fox"),
@@ -75,6 +76,10 @@ test "a mistake is described" {
     ("ann: narrow a in japan in europe", `expected the end of the line, but found "in"`),
     ("ann: narrow a in japan,", "expected a name, but the line ended"),
     ("ann: narrow a for japan", "there is no use named japan"),
+    ("ann: extend a", "expected through, but the line ended"),
+    ("ann: extend a 2027-01-01", `expected through, but found "2027-01-01"`),
+    ("ann: extend a through", "expected a date such as 2027-01-31, but the line ended"),
+    ("ann: extend a through 2027-01-01 in japan", `expected the end of the line, but found "in"`),
     ("territory a,,b", `expected a name, but found "a,,b"`),
     ("picture cub under fox", `expected the end of the line, but found "under"`),
     ("picture 'cub", "a quote or an escape isn't finished"),
