@@ -580,7 +580,7 @@ fn Engine.propose(edit self, deal: Text, change: Change) -> Outcome {
   match outcome {
     :refused(:clash(clash)) => :refused(:clash(@concrete(license, clash)))
     :waits(obstacles) => :waits(obstacles.map(obstacle => {
-      Obstacle { ..obstacle, clash: obstacle.clash.map(clash => @concrete(license, clash)) }
+      Obstacle { ..obstacle, clash: obstacle.clash.map(clash => @concrete_held(license, clash)) }
     }))
     :accepted | :refused(_) => outcome
   }
@@ -652,4 +652,22 @@ fn Engine.concrete(self, proposed: License, clash: Clash) -> Clash {
   claim if is_real(clash, proposed) { is_real(result, proposed) }
 
   Clash { ..clash, right: @trees.most_concrete(proposed.scope, clash.rival.scope, clash.right) }
+}
+
+// A license may be held in several forms, and only a later one may clash at a place and a use that
+// have no listed parts.
+fn Engine.concrete_held(self, proposed: License, clash: Clash) -> Clash {
+  claim if is_real(clash, proposed) { is_real(result, proposed) }
+  claim result.rival == clash.rival
+    or (@register.hold(clash.rival.name) is some(hold) and hold.held.has(result.rival))
+
+  first = @concrete(proposed, clash)
+  if @trees.is_concrete(first.right) { return first }
+  for form in @register.held_forms(clash.rival.name) {
+    if form == clash.rival { continue }
+    later = @concrete(proposed, proposed.clash_with(form) else continue)
+    if @trees.is_concrete(later.right) { return later }
+  }
+
+  first
 }

@@ -1184,3 +1184,86 @@ test "a license is renewed under its own name" with scenarios {
       """
   })
 }
+
+fn terms_in_2028(name: Str, places: Str) -> Text { terms(name, places).replace("2027", "2028") }
+
+fn clash_in_2028(name: Str, rival: Str, place: Str) -> Text {
+  clash_words(name, rival, place).replace("2027", "2028")
+}
+
+test "a wait names a listed place, even if only an extension reaches one" with scenarios {
+  whole_years = terms("b", "europe").replace("2027-12-31", "2028-12-31")
+  with_store(() => {
+    result = run_lines([
+      "ann: begin",
+      "ann: grant {terms("a", "europe")} except in france, spain through 2027-12-31",
+      "ann: extend a through 2028-12-31",
+      "bob: begin",
+      "bob: grant {whole_years}",
+    ])
+    expect result.stdout.lines()[2] == "bob: waits for ann: {clash_in_2028("b", "a", "france")}"
+  })
+}
+
+test "an extension waits for the deal that holds its new days, and never overlaps a signed license"
+    with scenarios {
+  clash = clash_in_2028("a", "b", "spain")
+  with_store(() => {
+    _ = run_lines(whole_deal("first", "grant {terms("a", "europe")}"))
+    _ = run_lines(kept_deal("bob", "grant {terms_in_2028("b", "spain")}"))
+    expect run_lines(kept_deal("ann", "extend a through 2028-12-31") + ["ann: commit"])
+      == printed(0, ["ann: kept", "ann: waits for bob: {clash}", "ann: still waiting"])
+
+    if each(true, false) {
+      expect run_lines(["bob: commit"])
+        == printed(1, ["bob: signed", "ann: refused: {clash}", "ann: skipped commit"])
+      expect run_command("list s")
+        == printed(0, [terms("a", "europe"), terms_in_2028("b", "spain")])
+    } else {
+      expect run_lines(["bob: abort"])
+        == printed(0, ["bob: aborted", "ann: accepted extend a", "ann: signed"])
+    }
+  })
+}
+
+test "a kept extension holds its new days in later runs, but only for what the license has left"
+    with scenarios {
+  clash = clash_in_2028("b", "a", "spain")
+  with_store(() => {
+    _ = run_lines(whole_deal("first", "grant {terms("a", "europe")}"))
+    _ = run_lines(kept_deal("ann", "narrow a in spain") + ["ann: extend a through 2028-12-31"])
+    expect run_lines(whole_deal("cat", "grant {terms_in_2028("c", "france")}")).exit_code == 0
+    expect run_lines(kept_deal("bob", "grant {terms_in_2028("b", "europe")} except in france"))
+      == printed(0, ["bob: kept", "bob: waits for ann: {clash}", "bob: still waiting"])
+
+    if each(true, false) {
+      expect run_lines(["ann: commit"]) == printed(1, ["ann: signed", "bob: refused: {clash}"])
+      expect run_command("list s").stdout.lines()[0]
+        == terms("a", "spain").replace("2027-12-31", "2028-12-31")
+    } else {
+      expect run_lines(["ann: abort"]) == printed(0, ["ann: aborted", "bob: accepted grant b"])
+      expect run_command("list s")
+        == printed(0, [terms("a", "europe"), terms_in_2028("c", "france")])
+    }
+  })
+}
+
+test "an extension that would deadlock is refused" with scenarios {
+  with_store(() => {
+    expect run_lines([
+      "ann: begin",
+      "bob: begin",
+      "ann: grant {terms("a", "europe")}",
+      "bob: grant {terms_in_2028("b", "spain")}",
+      "bob: extend a through 2029-12-31",
+      "ann: extend a through 2028-01-01",
+    ])
+      == printed(1, [
+        "ann: accepted grant a",
+        "bob: accepted grant b",
+        "bob: waits for ann: both deals change a",
+        "ann: refused: {clash_in_2028("a", "b", "spain")}, and waiting for bob would deadlock",
+        "bob: refused: there is no license named a",
+      ])
+  })
+}

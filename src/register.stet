@@ -129,6 +129,11 @@ pub fn Register.licenses(self) -> List<License> {
 // Returns the deal's accepted changes, in order.
 pub fn Register.changes_of(self, deal: Text) -> List<Change> { @drafts.get(deal) else [] }
 
+// Returns the forms in which a deal holds the named license.
+pub fn Register.held_forms(self, name: Text) -> [License] {
+  @pictures[@picture_of[name]].holds[name].held
+}
+
 // Adds a change to the deal's draft, if it's accepted.
 pub fn Register.propose(edit self, deal: Text, change: Change) -> Outcome {
   claim is_due(result, old self, deal, change)

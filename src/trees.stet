@@ -221,6 +221,13 @@ pub fn Trees.describe(self, kind: Kind, node: Node) -> Text {
   if @of_kind(kind).parents.has(name) { "the rest of {name}" } else { name }
 }
 
+// True if neither the right's place nor its use has listed parts.
+pub fn Trees.is_concrete(self, right: Right) -> Bool {
+  not @territories.has_parts(right.place) and not @uses.has_parts(right.use)
+}
+
+fn Tree.has_parts(self, node: Node) -> Bool { node.last() is some(name) and @parents.has(name) }
+
 // Given one right that two scopes share, returns the most concrete one: at a place and a use that
 // have no listed parts, if they share any such right.
 pub fn Trees.most_concrete(self, a: Scope, b: Scope, shared: Right) -> Right {
