@@ -132,8 +132,9 @@ test "every decision on random concurrent deals follows the spec" (seed: u64) {
 }
 
 test "random deals reach each kind of decision" {
+  set_time_limit(120s)
   var news = List<News>(), signed_after_refusal = 0
-  for seed in 0..100 {
+  for seed in 0..400 {
     (_, events) = play_random_deals(u64(seed), [80])
     news += events.filter_map(event => if event is :deal(_, told) { told } else { none })
 
@@ -155,6 +156,21 @@ test "random deals reach each kind of decision" {
   expect news.count(told => told is :signed(all) and all.any(one => one is :end(_))) >= 20
 }
 
+test "random deals reach each kind of answer to an extension" {
+  set_time_limit(120s)
+  var news = List<News>()
+  for seed in 0..400 {
+    (_, events) = play_random_deals(u64(seed), [80])
+    news += events.filter_map(event => if event is :deal(_, told) { told } else { none })
+  }
+
+  expect news.count(told => told is :signed(all) and all.any(one => one is :extend(_, _))) >= 20
+  expect news.count(told => told is :refused(_, :already_runs_through(_))) >= 20
+  expect news.count(told => told is :refused(:extend(_, _), :clash(_))) >= 20
+  expect news.count(told => told is :waits(:extend(_, _), all) and all[0].clash is not none) >= 5
+  expect news.count(told => told is :would_deadlock(:extend(_, _), _)) >= 5
+}
+
 test "random deals, many of them kept, follow the spec over several runs" (seed: u64) {
   _ = play_random_deals(seed, [30, 0, 10, 10, 5, 5, 20, 20], has_keeps: true)
 }
@@ -162,7 +178,7 @@ test "random deals, many of them kept, follow the spec over several runs" (seed:
 test "random kept deals reach each kind of update" {
   set_time_limit(120s)
   var events = List<Event>()
-  for seed in 0..400 {
+  for seed in 0..800 {
     events += play_random_deals(u64(seed), [30, 10, 10, 30], has_keeps: true).1
   }
 

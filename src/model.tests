@@ -47,12 +47,24 @@ fn without(take points: Set<Point>, holes: [Block]) -> Set<Point> {
 }
 
 // An ended license has no points. `bounds` are its branches and days, before any exceptions.
-data Rights { picture: Text, is_exclusive: Bool, bounds: Block, points: Set<Point> }
+data Rights {
+  picture: Text,
+  is_exclusive: Bool,
+  bounds: Block,
+  holes: List<Block>,
+  points: Set<Point>,
+}
 
 fn rights_of(license: License) -> Rights {
   bounds = license.scope.granted
-  points = without(points_in(bounds), license.scope.exceptions)
-  Rights { picture: license.picture, is_exclusive: license.is_exclusive, bounds, points }
+  holes = license.scope.exceptions
+  points = without(points_in(bounds), holes)
+  Rights { picture: license.picture, is_exclusive: license.is_exclusive, bounds, holes, points }
+}
+
+fn extended(rights: Rights, last_day: Day) -> Rights {
+  bounds = Block { ..rights.bounds, last_day }
+  Rights { ..rights, bounds, points: without(points_in(bounds), rights.holes) }
 }
 
 fn overlap(a: Rights, b: Rights) -> Set<Point> {
@@ -60,7 +72,7 @@ fn overlap(a: Rights, b: Rights) -> Set<Point> {
   if matters { a.points.intersection(b.points) } else { Set() }
 }
 
-// What one unfinished deal has done to a license.
+// What one unfinished deal has done to a license. `widest` has every point that it's had so far.
 data Draft { deal: Text, widest: Rights, now: Rights }
 
 type Expected = accept(Rights) | wait(Set<Text>) | refuse
@@ -102,12 +114,17 @@ fn Referee.expected(self, deal: Text, change: Change) -> Expected {
   if change is :grant(license) {
     if rights_of(license).points.is_empty() or (exists and @signed.has(name)) { return :refuse }
     if not other_holder.is_empty() { return :wait(other_holder) }
-    return if current is none { @expected_of_grant(deal, rights_of(license)) } else { :refuse }
+    return if current is none { @expected_of(deal, name, rights_of(license)) } else { :refuse }
   }
 
   if not other_holder.is_empty() { return :wait(other_holder) }
   rights = current else return :refuse
   if not exists { return :refuse }
+  if change is :extend(_, last_day) {
+    if last_day <= rights.bounds.last_day { return :refuse }
+    return @expected_of(deal, name, extended(rights, last_day))
+  }
+
   :narrow(_, by) = change else return :accept(Rights { ..rights, points: Set() })
   bounds = Block {
     places: by.places else rights.bounds.places,
@@ -118,17 +135,25 @@ fn Referee.expected(self, deal: Text, change: Change) -> Expected {
 
   points = without(rights.points.intersection(points_in(bounds)), by.exceptions)
   if points.is_empty() or not points_in(rights.bounds).has_all(points_in(bounds)) { return :refuse }
-  :accept(Rights { ..rights, bounds, points })
+  :accept(Rights { ..rights, bounds, holes: rights.holes + by.exceptions, points })
 }
 
-fn Referee.expected_of_grant(self, deal: Text, wanted: Rights) -> Expected {
-  for name, rights in @signed {
-    if not overlap(wanted, @drafts.get(name)?.now else rights).is_empty() { return :refuse }
+// Returns the points that are both wanted and the rival's, whichever of the other deals are signed.
+fn Referee.sure_overlap(self, deal: Text, wanted: Rights, rival: Text) -> Set<Point> {
+  if_dropped = if @signed.get(rival) is some(rights) { overlap(wanted, rights) } else { Set() }
+  draft = @drafts.get(rival) else return if_dropped
+  if_signed = overlap(wanted, draft.now)
+  if draft.deal == deal { if_signed } else { if_signed.intersection(if_dropped) }
+}
+
+// The answer to a deal that wants the named license to have these rights.
+fn Referee.expected_of(self, deal: Text, name: Text, wanted: Rights) -> Expected {
+  for rival in @signed.keys() + @drafts.keys() {
+    if rival != name and not @sure_overlap(deal, wanted, rival).is_empty() { return :refuse }
   }
 
   var blockers = Set<Text>()
   for _, draft in @drafts {
-    if draft.deal == deal and not overlap(wanted, draft.now).is_empty() { return :refuse }
     if draft.deal != deal and not overlap(wanted, draft.widest).is_empty() {
       blockers.add(draft.deal)
     }
@@ -142,12 +167,22 @@ fn Referee.waits_on(self, waiter: Text, deal: Text) -> Bool {
   blockers.any(blocker => blocker == deal or @waits_on(blocker, deal))
 }
 
-// A wait may be over any right that the rival holds, but a refusal only over one that it keeps.
-fn Referee.check_clash(self, change: Change, clash: Clash, is_refusal: Bool) {
-  :grant(license) = change else panic("only a grant clashes")
-  draft = @drafts.get(clash.rival.name)
-  rival = (if is_refusal { draft?.now } else { draft?.widest }) else @signed[clash.rival.name]
-  shared = overlap(rights_of(license), rival)
+// A wait may be over any right that the rival holds, but a refusal only over one that's sure.
+fn Referee.check_clash(self, deal: Text, change: Change, clash: Clash, is_refusal: Bool) {
+  wanted = match change {
+    :grant(license) => rights_of(license)
+    :extend(name, last_day) => extended(@drafts.get(name)?.now else @signed[name], last_day)
+    else => panic("giving up rights never clashes")
+  }
+
+  rival = clash.rival.name
+  expect rival != change.license_name()
+  shared = if is_refusal {
+    @sure_overlap(deal, wanted, rival)
+  } else {
+    overlap(wanted, @drafts[rival].widest)
+  }
+
   named = Point { place: clash.right.place, use: clash.right.use, day: clash.right.day }
   expect shared.has(named) and @declared.has(named.place) and @declared.has(named.use)
   if shared.any(point => @is_leaf(point.place) and @is_leaf(point.use)) {
@@ -156,10 +191,10 @@ fn Referee.check_clash(self, change: Change, clash: Clash, is_refusal: Bool) {
 }
 
 // An obstacle names a clash, unless both deals are after the same license.
-fn Referee.check_obstacle(self, change: Change, obstacle: Obstacle) {
+fn Referee.check_obstacle(self, deal: Text, change: Change, obstacle: Obstacle) {
   contested: Text = obstacle.clash?.rival.name else change.license_name()
   expect @drafts[contested].deal == obstacle.deal
-  if obstacle.clash is some(clash) { @check_clash(change, clash, is_refusal: false) }
+  if obstacle.clash is some(clash) { @check_clash(deal, change, clash, is_refusal: false) }
 }
 
 // Checks that this is the step to run now: the earliest of all that aren't behind a wait.
@@ -180,8 +215,9 @@ fn Referee.check(edit self, deal: Text, news: News) {
       @steps[deal].remove(0)
       :accept(now) = @expected(deal, change) else panic("wrongly accepted")
       name: Text = change.license_name()
-      widest = @drafts.get(name)?.widest else @signed.get(name) else now
-      @drafts[name] = Draft { deal, widest: copy widest, now }
+      had = @drafts.get(name)?.widest else @signed.get(name) else now
+      widest = Rights { ..had, points: had.points.union(now.points) }
+      @drafts[name] = Draft { deal, widest, now }
       @accepted[deal].push(change)
       @last_waits.swap_remove(deal)
     }
@@ -190,7 +226,7 @@ fn Referee.check(edit self, deal: Text, news: News) {
       blockers = Set.of(obstacles.map(obstacle => obstacle.deal))
       expect @expected(deal, change) == :wait(blockers)
       expect not blockers.any(blocker => @waits_on(blocker, deal))
-      for obstacle in obstacles { @check_obstacle(change, obstacle) }
+      for obstacle in obstacles { @check_obstacle(deal, change, obstacle) }
       @waiting[deal] = blockers
       @last_waits[deal] = blockers
     }
@@ -198,13 +234,18 @@ fn Referee.check(edit self, deal: Text, news: News) {
       @check_turn(deal, :change(change))
       expect @expected(deal, change) is :wait(blockers) and blockers.has(obstacle.deal)
       expect @waits_on(obstacle.deal, deal)
-      @check_obstacle(change, obstacle)
+      @check_obstacle(deal, change, obstacle)
       @refuse(deal)
     }
     :refused(change, refusal) => {
       @check_turn(deal, :change(change))
       expect @expected(deal, change) == :refuse
-      if refusal is :clash(clash) { @check_clash(change, clash, is_refusal: true) }
+      if refusal is :clash(clash) { @check_clash(deal, change, clash, is_refusal: true) }
+      if refusal is :already_runs_through(day) {
+        name: Text = change.license_name()
+        expect day == (@drafts.get(name)?.now else @signed[name]).bounds.last_day
+      }
+
       @refuse(deal)
     }
     :signed(changes) => {
@@ -360,17 +401,18 @@ fn some_block(edit rng: random.Rng, declared: [Node]) -> Block {
   }
 }
 
-// `taken` are the names of the licenses that exist, so that most narrowings and ends find one.
+// `taken` are the names of the licenses that exist, so that most changes to one find it.
 fn some_change(edit rng: random.Rng, taken: [Text], declared: [Node]) -> Change {
   block = some_block(edit rng, declared)
   exceptions = List.filled_by(rng.below(3), _ => some_block(edit rng, declared))
   fresh = "l{rng.below(40)}"
   name = rng.choice(taken) else fresh
-  match rng.below(12) {
+  match rng.below(15) {
     0 | 1 => :end(name)
     2 => :narrow(name, Narrowing { exceptions })
     3 => :narrow(name, Narrowing { places: block.places, last_day: block.last_day })
     4 => :narrow(name, Narrowing { uses: block.uses, first_day: block.first_day })
+    5 | 6 | 7 => :extend(name, block.last_day)
     else => :grant(License {
       name: fresh,
       picture: if rng.below(4) == 0 { "owl" } else { "fox" },
@@ -407,7 +449,9 @@ fn Referee.play_turns(edit self, edit store: Store, edit rng: random.Rng, turns:
       continue
     }
 
-    taken = @signed.keys() + @drafts.keys()
+    // A deal often goes back to a license that it has changed.
+    own = @drafts.keys().filter(name => @drafts[name].deal == deal)
+    taken = @signed.keys() + @drafts.keys() + own
     command: Command = match rng.below(12) {
       0 => :abort(deal)
       _ if @halted.has(deal) and rng.below(3) > 0 => :resume(deal)
