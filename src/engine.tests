@@ -1,4 +1,4 @@
-import ./model { play_random_deals }
+import ./model { play_random_deals, play_random_renewal }
 import ./samples { exclusive }
 import ./scope { Day }
 
@@ -169,6 +169,12 @@ test "random deals reach each kind of answer to an extension" {
   expect news.count(told => told is :refused(:extend(_, _), :clash(_))) >= 20
   expect news.count(told => told is :waits(:extend(_, _), all) and all[0].clash is not none) >= 5
   expect news.count(told => told is :would_deadlock(:extend(_, _), _)) >= 5
+}
+
+test "rivals get just what a license has never had, however it's narrowed and extended" (
+  seed: u64,
+) {
+  play_random_renewal(seed)
 }
 
 test "random deals, many of them kept, follow the spec over several runs" (seed: u64) {

@@ -522,3 +522,58 @@ fn Referee.play_unfinished_run(edit self, edit rng: random.Rng, turns: Int) {
   @play_turns(edit store, edit rng, turns)
   if @has_keeps and rng.below(2) == 0 { @play(edit store, :settle) }
 }
+
+// Random deals seldom change one license several times. Here a kept deal narrows and extends the
+// license `a` again and again, while rivals try for its rights, and each round is a new run.
+pub fn play_random_renewal(seed: u64) {
+  var rng = random.new(seed), referee = Referee {}
+  with Fs, Disk, FileInfo, FileControl = FakeDisk.new(), Log = FakeLog.new() {
+    for round in 0..8 { referee.play_renewal_round(edit rng, round) }
+    var store = referee.open_store()
+    referee.play(edit store, if rng.below(2) == 0 { :step("ann", :commit) } else { :abort("ann") })
+  }
+}
+
+fn Referee.play_renewal_round(edit self, edit rng: random.Rng, round: Int) {
+  var store = @open_store()
+  if round == 0 {
+    whole = Block { places: places[..2], uses: uses[..2], first_day: 0, last_day: 1 }
+    while @declared.size < places.size + uses.size {
+      @play(edit store, @grow(:territory, places))
+      @play(edit store, @grow(:use, uses))
+    }
+
+    @play_deal(edit store, "first", exclusive_grant("a", whole), is_signed: true)
+    @play(edit store, :begin("ann"))
+    @play(edit store, :keep("ann"))
+  }
+
+  block = some_block(edit rng, @declared)
+  change: Change = match rng.below(6) {
+    0 => :narrow("a", Narrowing { exceptions: [block] })
+    1 => :narrow("a", Narrowing { places: block.places })
+    2 => :narrow("a", Narrowing { last_day: block.first_day })
+    else => :extend("a", block.last_day)
+  }
+
+  @play(edit store, :step("ann", :change(change)))
+  if @halted.has("ann") { @play(edit store, :resume("ann")) }
+  for number in 0..6 {
+    rival = "rival{round}.{number}"
+    grant = exclusive_grant(rival, some_block(edit rng, @declared))
+    @play_deal(edit store, rival, grant, is_signed: rng.below(8) == 0)
+  }
+}
+
+fn exclusive_grant(name: Text, granted: Block) -> Change {
+  scope = Scope { granted }
+  :grant(License { name, picture: "fox", licensee: "Acme", is_exclusive: true, scope })
+}
+
+// Plays a deal of one change, which is aborted unless it's signed at once.
+fn Referee.play_deal(edit self, edit store: Store, deal: Text, change: Change, is_signed: Bool) {
+  @play(edit store, :begin(deal))
+  @play(edit store, :step(deal, :change(change)))
+  if is_signed { @play(edit store, :step(deal, :commit)) }
+  if @steps.has(deal) { @play(edit store, :abort(deal)) }
+}
