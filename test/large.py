@@ -14,8 +14,12 @@ DECLARATIONS = [
 ]
 
 
+def date_of(day):
+    return datetime.date(2027, 1, 1) + datetime.timedelta(day)
+
+
 def grant(deal, name, picture, day):
-    date = datetime.date(2027, 1, 1) + datetime.timedelta(day)
+    date = date_of(day)
     terms = f"to Acme in world for print from {date} through {date}"
     return f"{deal}: grant exclusive {name} of p{picture} {terms}"
 
@@ -47,6 +51,22 @@ assert run("kept", ["late: begin", "late: keep", grant("late", "x", 999, 99)], 0
 )
 assert run("kept", ["big: commit"], 1)[0] == "big: signed"
 assert license_count("kept") == 100_000
+
+# Of the first store's licenses, only the last on each picture has room to be extended.
+renewals = [f"renew: extend l{n} through 2030-12-31" for n in range(99_000, 100_000)]
+assert run("wide", ["renew: begin", *renewals, "renew: commit"], 0)[-1] == "renew: signed"
+assert run("wide", ["late: begin", "late: extend l0 through 2030-12-31"], 1) == [
+    "late: refused: l0 clashes with l1000 over p0 for print in country0 on 2027-01-02"
+]
+
+# A kept deal moves one last day 100,000 times, and holds the furthest of them in a second run.
+lines = ["long: begin", grant("long", "l", 0, 0)]
+for n in range(1, 50_001):
+    lines += [f"long: extend l through {date_of(n)}", f"long: narrow l through {date_of(0)}"]
+run("renewed", [*lines, "long: keep"], 0)
+assert run("renewed", ["late: begin", grant("late", "x", 0, 50_000)], 1)[0] == (
+    f"late: waits for long: x clashes with l over p0 for print in country0 on {date_of(50_000)}"
+)
 
 # 10,000 licenses on one picture.
 run("deep", ["big: begin", *(grant("big", f"l{n}", 0, n) for n in range(10_000)), "big: commit"], 0)
