@@ -4,7 +4,7 @@ import ./draft { Accepted, Draft, Pending, Update }
 import ./license { Clash, License, is_real }
 import ./register { Change, Obstacle, Outcome, Refusal, Register }
 import ./report { news_lines }
-import ./rules { is_due, is_recorded }
+import ./rules { is_due, is_due_to_rights, is_recorded, wanted }
 import ./scope { covers }
 import ./trees { Branches, Trees }
 import ./waits { Waits }
@@ -236,7 +236,9 @@ spec fn Engine.keeps_halts(self, before: Engine) -> Bool {
 spec fn Engine.keeps_holds(self, before: Engine) -> Bool {
   every name: Text {
     if before.register.hold(name) is some(hold) and @open.has(hold.deal) {
-      @register.hold(name) is some(now) and now.deal == hold.deal and now.held == hold.held
+      @register.hold(name) is some(now)
+        and now.deal == hold.deal
+        and hold.held.is_prefix_of(now.held)
     }
   }
 }
@@ -573,17 +575,32 @@ fn Engine.propose(edit self, deal: Text, change: Change) -> Outcome {
   claim is_recorded(@register, old @register, deal, change, result is :accepted)
   claim @register.same_signed(old @register)
   claim identical(self, Engine { ..old self, register: @register })
+  claim if result is :refused(:clash(clash)) { is_real_for(clash, change) }
+  claim if result is :waits(obstacles) {
+    obstacles.size > 0 and every obstacle in obstacles {
+      @open.has(obstacle.deal) and is_real_for(obstacle.clash, change)
+    }
+  }
 
   outcome = @register.propose(deal, change)
   if outcome is :accepted { return outcome }
   license = @register.wanted_by(change) else return outcome
-  match outcome {
+  prove wanted(old @register, change) == license
+  spec found = outcome
+  concrete: Outcome = match outcome {
     :refused(:clash(clash)) => :refused(:clash(@concrete(license, clash)))
     :waits(obstacles) => :waits(obstacles.map(obstacle => {
       Obstacle { ..obstacle, clash: obstacle.clash.map(clash => @concrete_held(license, clash)) }
     }))
     :accepted | :refused(_) => outcome
   }
+
+  prove if is_due_to_rights(found, old @register, deal, license) {
+    is_due_to_rights(concrete, old @register, deal, license)
+  }
+
+  prove concrete == found or is_due_to_rights(found, old @register, deal, license)
+  concrete
 }
 
 fn Engine.sign(edit self, deal: Text) {
@@ -658,6 +675,7 @@ fn Engine.concrete(self, proposed: License, clash: Clash) -> Clash {
 // have no listed parts.
 fn Engine.concrete_held(self, proposed: License, clash: Clash) -> Clash {
   claim if is_real(clash, proposed) { is_real(result, proposed) }
+  claim result.rival.name == clash.rival.name
   claim result.rival == clash.rival
     or (@register.hold(clash.rival.name) is some(hold) and hold.held.has(result.rival))
 

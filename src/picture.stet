@@ -151,7 +151,7 @@ fn Picture.judge(self, deal: Text, proposed: License) -> Verdict {
   if blockers.is_empty() { :accepted } else { :waits(blockers) }
 }
 
-spec fn Picture.calls_for(self, verdict: Verdict, deal: Text, proposed: License) -> Bool {
+pub spec fn Picture.calls_for(self, verdict: Verdict, deal: Text, proposed: License) -> Bool {
   (verdict is :refused(_)) == @has_firm_clash(deal, proposed) and match verdict {
     :refused(clash) => @rules_out(clash, deal, proposed)
     // It waits for all the deals that hold what it needs, and for no others.
@@ -307,6 +307,23 @@ pub fn Picture.sign(edit self, deal: Text) {
   }
 
   proof coexistence_lasts()
+  prove every _, hold in @holds {
+    every license: License {
+      if hold.kept is some(kept) and allows(hold, license) { can_coexist(kept, license) }
+    }
+  }
+
+  prove every name, hold in @holds {
+    every other: Text {
+      if hold.deal == deal
+          and other != name
+          and hold.kept is some(kept)
+          and once_signed(@signed, @holds, deal, other) is some(license) {
+        can_coexist(kept, license)
+      }
+    }
+  }
+
   apply_holds(edit @signed, @holds, deal)
   @holds.retain((_, hold) => hold.deal != deal)
 }

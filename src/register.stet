@@ -1,7 +1,9 @@
 // The licenses on all pictures, with the changes that unfinished deals have made to them.
 import ./license { Clash, License, can_coexist }
 import ./picture { Hold, Picture, Verdict, allows, blocks, once_signed, unless_held_by }
-import ./rules { firm_part, has_firm_clash, is_blocked, is_due, is_recorded, wanted }
+import ./rules {
+  firm_part, has_firm_clash, is_blocked, is_due, is_due_to_rights, is_recorded, wanted,
+}
 import ./scope { Day, Narrowing }
 
 pub type Change =
@@ -170,18 +172,9 @@ fn Register.grant(edit self, deal: Text, license: License) -> Outcome {
 
   edit rights = @pictures.get_or_insert(license.picture, Picture.new(license.picture))
 
-  // This picture has the same licenses as the register does for it, and no others can clash.
-  prove every name: Text {
-    if rights.has(name) {
-      (old self).hold(name) == rights.holds.get(name)
-        and firm_part(old self, name, deal) == rights.firm_part(name, deal)
-    } else {
-      (if (old self).hold(name) is some(hold) { allows(hold, license) })
-        and (if firm_part(old self, name, deal) is some(rival) { can_coexist(license, rival) })
-    }
-  }
-
+  spec before = rights
   verdict = rights.grant(deal, license)
+  proof verdict_is_due(verdict, old self, before, deal, license)
   if verdict is :accepted {
     @picture_of[license.name] = license.picture
     @drafts.get_or_insert(deal, []).push(:grant(license))
@@ -195,6 +188,42 @@ fn outcome_of(verdict: Verdict) -> Outcome {
     :accepted => :accepted
     :waits(blockers) => :waits(blockers.map(by => Obstacle { deal: by.deal, clash: by.clash }))
     :refused(clash) => :refused(:clash(clash))
+  }
+}
+
+// One picture's verdict on a license's rights is right for the whole register.
+proof fn verdict_is_due(
+  verdict: Verdict,
+  register: Register,
+  rights: Picture,
+  deal: Text,
+  license: License,
+) {
+  require rights.name == license.picture, rights.calls_for(verdict, deal, license)
+  require if register.pictures.get(license.picture) is some(found) {
+    identical(rights, found)
+  } else {
+    rights.signed.is_empty() and rights.holds.is_empty()
+  }
+
+  claim is_due_to_rights(outcome_of(verdict), register, deal, license)
+
+  // This picture has the same licenses as the register does for it, and no others can clash.
+  prove every name: Text {
+    if rights.has(name) {
+      register.hold(name) == rights.holds.get(name)
+        and firm_part(register, name, deal) == rights.firm_part(name, deal)
+    } else {
+      (if register.hold(name) is some(hold) { allows(hold, license) })
+        and (if firm_part(register, name, deal) is some(rival) { can_coexist(license, rival) })
+    }
+  }
+
+  prove has_firm_clash(register, deal, license) == (verdict is :refused(_))
+
+  if verdict is :waits(blockers) {
+    prove register.hold(blockers[0].clash.rival.name) is some(hold) and blocks(hold, deal, license)
+    prove is_blocked(register, deal, license)
   }
 }
 
@@ -228,7 +257,10 @@ fn Register.extend(edit self, deal: Text, name: Text, last_day: Day) -> Outcome 
   current = rights.latest(name) else panic("nothing bars changing the license")
   if last_day <= current.last_day() { return :refused(:already_runs_through(current.last_day())) }
 
+  spec before = rights
+  spec extended = current.through(last_day)
   verdict = rights.extend(deal, name, last_day)
+  proof verdict_is_due(verdict, old self, before, deal, extended)
   if verdict is :accepted {
     @drafts.get_or_insert(deal, []).push(:extend(name, last_day))
   }

@@ -72,6 +72,7 @@ pub spec fn is_due_to_rights(
   deal: Text,
   license: License,
 ) -> Bool {
+  opaque
   if has_firm_clash(register, deal, license) {
     return outcome is :refused(:clash(clash))
       and is_real(clash, license)
