@@ -1,6 +1,8 @@
 // One picture's signed licenses, and the holds that unfinished deals have on its rights.
 import ./license { Clash, License, can_coexist, coexistence_lasts, is_part_of, is_real }
-import ./scope { Day, Narrowing, is_narrowed, leaves_nothing, widens }
+import ./scope {
+  Day, Narrowing, Right, covers, is_narrowed, leaves_nothing, reaches_within, widens,
+}
 
 // A deal's lock on a license that it has granted, narrowed, extended or ended.
 pub data Hold {
@@ -36,6 +38,10 @@ pub type Picture {
   }
   claim every name, a in @holds {
     every other, b in @holds { name == other or holds_agree(a, b) }
+  }
+  // No series of steps moves any bound outward but the last day, or undoes an exception.
+  claim every name, license in @signed {
+    if @holds.get(name)?.kept is some(kept) { reaches_within(kept.scope, license.scope) }
   }
 
 // True if the license clashes with none of the rights that are held.
@@ -75,6 +81,19 @@ pub spec fn Picture.firm_part(self, name: Text, deal: Text) -> License? {
 // Returns what a signed license has either way, if a deal would leave `kept` of it.
 pub spec fn common_part(signed: License, kept: License) -> License {
   if kept.last_day() > signed.last_day() { kept.through(signed.last_day()) } else { kept }
+}
+
+// Another deal's change to a signed license refuses a step only over rights that the license has
+// whether or not that deal is signed, and over all of those.
+pub proof fn firm_rights_are_sure(picture: Picture, name: Text, deal: Text) {
+  claim if picture.signed.get(name) is some(signed)
+      and picture.holds.get(name) is some(hold)
+      and hold.deal != deal
+      and hold.kept is some(kept) {
+    picture.firm_part(name, deal) is some(firm) and every right: Right {
+      covers(firm.scope, right) == (covers(signed.scope, right) and covers(kept.scope, right))
+    }
+  }
 }
 
 spec fn Picture.has_firm_clash(self, deal: Text, proposed: License) -> Bool {
@@ -291,7 +310,10 @@ spec fn Picture.forms(self, name: Text) -> List<License> {
 
 fn Picture.cut_down(edit self, deal: Text, name: Text, take kept: License?) {
   proved require @can_change(deal, name)
-  proved require if kept is some(part) and @latest(name) is some(whole) { is_part_of(part, whole) }
+  proved require if kept is some(part) and @latest(name) is some(whole) {
+    is_part_of(part, whole) and reaches_within(part.scope, whole.scope)
+  }
+
   claim @still_holds(old self, deal, name) and @latest(name) == old kept
 
   proof coexistence_lasts()

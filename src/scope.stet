@@ -62,6 +62,21 @@ pub spec fn is_within(inner: Scope, outer: Scope) -> Bool {
   }
 }
 
+// True if the scope would cover the right if it had no last day.
+pub spec fn could_reach(scope: Scope, right: Right) -> Bool {
+  in_branches(scope.granted.places, right.place)
+    and in_branches(scope.granted.uses, right.use)
+    and scope.granted.first_day <= right.day
+    and every hole in scope.exceptions { not in_block(hole, right) }
+}
+
+// True if `inner` would be within `outer` if neither had a last day.
+pub spec fn reaches_within(inner: Scope, outer: Scope) -> Bool {
+  every right: Right {
+    if could_reach(inner, right) { could_reach(outer, right) }
+  }
+}
+
 // True if the right is inside each bound that the narrowing gives, and in none of its exceptions.
 pub spec fn spares(by: Narrowing, right: Right) -> Bool {
   (if by.places is some(places) { in_branches(places, right.place) })
@@ -311,7 +326,7 @@ pub fn Scope.is_empty(self) -> Bool {
 // scope's own.
 pub fn Scope.narrowed(self, by: Narrowing) -> Scope? {
   claim (result is none) == widens(by, @granted)
-  claim if result is some(narrow) { is_within(narrow, self) }
+  claim if result is some(narrow) { is_within(narrow, self) and reaches_within(narrow, self) }
   claim if result is some(narrow) { is_narrowed(narrow, self, by) }
 
   granted = @granted.with_bounds(by)
