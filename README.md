@@ -48,6 +48,7 @@ picture NAMES
 DEAL: begin
 DEAL: grant exclusive|nonexclusive LICENSE of PICTURE to LICENSEE BOUNDS [except BOUNDS]...
 DEAL: narrow LICENSE [BOUNDS] [except BOUNDS]...
+DEAL: extend LICENSE through DATE
 DEAL: end LICENSE
 DEAL: commit
 DEAL: abort
@@ -67,6 +68,9 @@ includes both of its days.
 - An exception takes out what matches all of its bounds. So `except in france for cards` takes out
   only French cards, and `except in france except for cards` takes out all of both.
 - `narrow` moves the bounds that it gives inward, and adds its exceptions to the earlier ones.
+- `extend` moves a license's last day later, and changes nothing else. So an exception with no last
+  day carries on, and one with a last day still stops there. It's refused if DATE isn't after the
+  last day. If the added days clash with another license, it waits or is refused, as a grant would.
 - While a step waits, the script goes on, and that deal's later steps queue behind it.
 - A refusal ends the whole deal, unless it's kept, and its other steps are skipped.
 - After a kill or a failed write, `rights deals` says what was signed, and `rights drafts` what's
@@ -151,7 +155,8 @@ to be, for the claims.
 The log keeps the whole history, and a grant is compared with the other licenses on its picture. A
 store of 100,000 licenses on 1,000 pictures opens in about half a second, and one of 20,000 on a
 single picture in several seconds. So does one with a license that's been narrowed 5,000 times.
-Each step of a kept deal waits for the disk, so it's quicker to keep a very long one at its end.
+Each step of a kept deal waits for the disk, so it's quicker to keep a very long one at its end. An
+open deal holds a copy of a license, with its exceptions, for each time that it has extended it.
 
 ## Damage
 Each record has a checksum, and the size of the file `tally` says how many records the log must
@@ -185,20 +190,26 @@ These are about commands as they're parsed, and calls that return. None of them 
   src/rules.stet, judged against all licenses on all pictures.
   - A grant is refused if it covers nothing. If its name is in use, it waits for a deal whose
     outcome could free that name, or else is refused.
-  - Any other grant is refused if it clashes with its own deal's licenses, or with rights that are
-    signed and aren't being given up. Otherwise it waits for exactly those deals that hold rights
-    that it needs, and if none does, it's accepted.
+  - An extension waits for a deal that's changing the same license. Otherwise it's refused if
+    there's no such license, or if its day isn't after the last day, which the refusal gives.
+  - Any other grant or extension is refused if it clashes with its own deal's other licenses, or
+    with rights that are signed and aren't being given up. Days that another deal is adding don't
+    count as signed. Otherwise it waits for exactly those deals that hold rights that it needs, and
+    if none does, it's accepted.
   - A narrowing or an end waits for a deal that's changing the same license. Otherwise it's
     accepted, unless there's no such license, or it would move a bound outward or narrow it to
     nothing.
   - An accepted narrowing gives up just the rights that it asks to.
+  - An accepted extension moves the last day to the later one that it asks for, and changes nothing
+    else about the license as its deal had left it.
 - **Deadlock.** A step that has to wait is refused instead exactly when a deal that it would wait
   for is recorded as waiting for it, directly or through others. Waits never form a circle, and
   nobody is recorded as waiting for a deal that has finished.
 - **Clashes.** Each clash that's put into words has a place, a use and a day that both licenses
-  cover. When the step runs, its rival is a license that's really signed or held.
-- **Holds.** A deal holds all that it has granted or is giving up for as long as it's open, and
-  nothing once it's signed, aborted or dropped, or refused without being kept.
+  cover. When the step runs, its rival is a license that's really signed or held. That an extended
+  license covers the clash is also proved only when the step runs.
+- **Holds.** A deal holds all that it has granted, has extended or is giving up for as long as it's
+  open, and nothing once it's signed, aborted or dropped, or refused without being kept.
 - **Kept deals.** Within a run, a kept deal stays open unless the store is given its signing or its
   abort to save. Each time that one of its steps is accepted, waits or is refused, the store is
   given that too. Getting the deal back in a later run is only tested.
@@ -206,7 +217,8 @@ These are about commands as they're parsed, and calls that return. None of them 
   it's resumed, and only `resume` and `abort` change that. A saved refusal is undone by no other
   update to the deal, and a deal that's read back as refused is opened as refused.
 - **Whole deals.** A commit signs all of the deal's accepted changes, on every picture, and changes
-  no other license. A command that reports no signing changes no signed license.
+  no other license. A command that reports no signing changes no signed license. So an extension
+  whose deal isn't signed leaves the license as it was.
 - **Saving.** The store returns the engine's events unchanged, and only after the log has accepted a
   record of each signed deal's changes, and of each update to a kept deal. What `list` is given has
   every signed license and no other.
