@@ -179,15 +179,17 @@ These aren't noticed:
   include deals that were reported as signed, and news of kept deals, since the tally isn't synced.
 
 ## What's proved
-These are about commands as they're parsed, and calls that return. None of them rules out a panic.
+The proofs cover what happens within one run, and don't rule out an internal error that stops it.
+Reading a script, choosing when each step runs, printing its answer and reading the store back are
+only tested.
 
 - **No overlap.** No signed exclusive license shares a picture, place, use and day with another.
   That covers places and uses that are added later: a new one is inside its parent, and none moves.
-- **Capitals.** No command adds a picture, territory or use whose name folds to the same text as
-  another of its kind. The trees refuse a declaration only for that, for an unknown parent or for
-  moving a name, and are then unchanged. The folding itself is only tested.
-- **Each step's answer.** When the engine runs a step, the news that it gives is the one in
-  src/rules.stet, judged against all licenses on all pictures.
+- **Capitals.** No command adds a picture, territory or use whose name differs only in capitals from
+  another of its kind. A declaration is refused only for that, for an unknown parent or for moving a
+  name, and then adds nothing. Which spellings differ only in capitals is only tested.
+- **Each step's answer.** Each time that a step is tried, it gets this answer, judged against all
+  licenses as they are at that moment:
   - A grant is refused if it covers nothing. If its name is in use, it waits for a deal whose
     outcome could free that name, or else is refused.
   - An extension waits for a deal that's changing the same license. Otherwise it's refused if
@@ -202,30 +204,28 @@ These are about commands as they're parsed, and calls that return. None of them 
   - An accepted narrowing gives up just the rights that it asks to.
   - An accepted extension moves the last day to the later one that it asks for, and changes nothing
     else about the license as its deal had left it.
-- **Deadlock.** A step that has to wait is refused instead exactly when a deal that it would wait
-  for is recorded as waiting for it, directly or through others. Waits never form a circle, and
-  nobody is recorded as waiting for a deal that has finished.
-- **Clashes.** Each clash that's put into words has a place, a use and a day that both licenses
-  cover. When the step runs, its rival is a license that's really signed or held. That an extended
-  license covers the clash is also proved only when the step runs.
+- **Deadlock.** A step that has to wait is refused instead exactly when its wait would close a
+  circle of waiting deals. No deal is left waiting for one that has finished. It isn't proved that a
+  wait is still needed: an extension goes on waiting if a third deal removes its clash, and that can
+  get another deal refused for a false deadlock. REVIEWS.md shows this bug.
+- **Clashes.** A clash names a license that's really signed or held when the step is tried, and a
+  place, a use and a day that both licenses cover.
 - **Holds.** A deal holds all that it has granted, has extended or is giving up for as long as it's
   open, and nothing once it's signed, aborted or dropped, or refused without being kept.
-- **Kept deals.** Within a run, a kept deal stays open unless the store is given its signing or its
-  abort to save. Each time that one of its steps is accepted, waits or is refused, the store is
-  given that too. Getting the deal back in a later run is only tested.
-- **A kept deal's refusal** leaves all holds and waits as they were. No command signs the deal until
-  it's resumed, and only `resume` and `abort` change that. A saved refusal is undone by no other
-  update to the deal, and a deal that's read back as refused is opened as refused.
+- **Kept deals.** A kept deal stays open until it's signed or aborted. A refusal doesn't change what
+  it holds, or who waits for it. It then stays refused, and can't be signed, until `resume` or
+  `abort`. A deal that's read back from the store as refused is still refused.
 - **Whole deals.** A commit signs all of the deal's accepted changes, on every picture, and changes
   no other license. A command that reports no signing changes no signed license. So an extension
   whose deal isn't signed leaves the license as it was.
-- **Saving.** The store returns the engine's events unchanged, and only after the log has accepted a
-  record of each signed deal's changes, and of each update to a kept deal. What `list` is given has
-  every signed license and no other.
-- **Exit code.** A script that runs to its end gives 0 exactly if the store reported no refusal of
-  any kind, no unfinished deal, and no step as skipped for want of a `resume`. The deals that its
-  end calls unfinished are just the open ones that aren't kept. That each such skip is reported, and
-  that `main` passes the code on, are only tested.
+- **Saving.** A deal's changes are in the log before it's reported as signed. So is a kept deal's
+  abort, and each of its steps that's accepted, waits or is refused. Saving `keep` itself, `resume`
+  and the steps that queue behind a wait is only tested.
+- **Listing.** Once the store has been read back, `list` gets every signed license and no other.
+- **Exit code.** A script that runs to its end gives 0 exactly if it reported no refusal, no
+  unfinished deal, and no step as skipped for want of a `resume`. The unfinished deals are just the
+  open ones that aren't kept. That each such skip is reported, and that the program really exits
+  with this code, are only tested.
 
 ## What's only tested
 - Scheduling: that each step is run, in its turn, that a wait lasts until a deal that it's for
