@@ -93,3 +93,76 @@ Each of these was seen. They look deliberate, or are gaps that README.md or NOTE
   renewals of one license and a tree 3,000 deep. No command took more than 7 s.
 
 Power cuts weren't tried.
+
+## 2027-01-07, second review, at c66a4b8
+No new bug was found. The bug above is still open, and turned up again in random runs.
+
+### For the owner to decide
+Each of these was seen. They're numbered on from those above.
+
+7. **Should a deal be refused for a deadlock with a step that would itself be refused?** Run this on
+   a new store:
+
+   ```text
+   territory france, germany
+   use cards
+   picture fox, owl
+   a: begin
+   a: grant exclusive a1 of fox to A in france for cards from 2027-01-01 through 2027-12-31
+   b: begin
+   b: grant exclusive b1 of owl to B in france for cards from 2027-01-01 through 2027-12-31
+   b: grant exclusive b2 of fox to B in france, germany for cards from 2027-01-01 through 2027-12-31
+   b: commit
+   c: begin
+   c: grant exclusive c1 of fox to C in germany for cards from 2027-01-01 through 2027-12-31
+   c: commit
+   a: grant exclusive a2 of owl to A in france for cards from 2027-01-01 through 2027-12-31
+   a: commit
+   ```
+
+   `a` is refused because waiting for `b` would deadlock, and then `b` is refused over `c1`, so both
+   deals are lost. If `c` comes before `b`, then `a` is signed. This keeps to NOTES.md, since `b2`
+   does still clash with `a1`. It has no `extend`, so mending the bug above may not change it.
+8. **Should a mistake in a kept deal's line halt it, as a refusal does?** A kept deal granted `x` in
+   `europe`, and its next step, `narrow x except in frnace`, stopped the run with 2. `drafts` then
+   showed the deal as `open`, and a later run's `commit` signed it with France, and exit code 0.
+   NOTES.md allows that, but whoever sits down next sees no sign that a step is missing.
+9. **Should an odd line break in a comment be a mistake?** A comment runs on through a lone CR or a
+   U+2028, which some editors show as a new line. With one of those between `# not France` and
+   `a: narrow x except in france`, the deal was signed with France, and exit code 0. A script that
+   has only CRs and begins with a comment does nothing, and exits with 0.
+10. **Should there be a way to put a new territory above an old one?** Once `europe` is at the top,
+    `territory world` is saved, and `territory europe under world` is a mistake. A later run then
+    signed an exclusive license in `world`, though France was already sold.
+11. **Should a kept deal be able to let go of rights that it has taken back?** If it grants `europe`
+    and narrows that to `germany`, a deal for France waits until it's signed or aborted, which may
+    be weeks. NOTES.md asks for that.
+12. **Are licenses that list many countries fast enough?** These inputs are far larger than one
+    illustrator's.
+    - README.md says that a store opens in several seconds with a license that's been narrowed 5,000
+      times. With each narrowing taking out one use in one country, `list` took 4 s if the license
+      is `in world`, but 55 s if it lists 250 countries.
+    - `list` took 36 s for 301 licenses. One was exclusive, with a dated exception for each of 250
+      countries and 200 uses, and one for all of 2027. The others listed all of those, for 2027.
+    - A grant that lists 250 countries waited for 250 deals, which were aborted one by one. That
+      took 2 s, but 32 s with 4,000 towns in the tree. With 40,000, it was stopped after 200 s.
+
+### What else was tried
+- 48,110 checks of waiting steps, on 600 random stores. Each rebuilt the store from what `trees`,
+  `list` and `drafts` printed, and gave the step afresh. The licenses always came back the same, and
+  only an `extend` was ever waiting when it would have been accepted.
+- 2,285 runs of a negotiation of kept deals under `strace`, set to give a kill, an I/O error or a
+  full disk at each open, read, write, sync, resize or lock in turn. That stopped 999 of them. Each
+  was followed by a run with another such fault. Every store then opened, with its deals whole and
+  all that had been reported.
+- 4,940 cuts, flipped bits and overwrites in the two files of a log that had been through kills.
+  Each store kept all its licenses, or was refused and left as it was.
+- 500 random stores made by five earlier builds, back to 1dc4670. All listed the same, and took an
+  extension. The earlier build then refused the store, and lost nothing from it.
+- 4,800 runs and 1,600 listings, 16 at a time, racing to make and fill new stores. No run failed, no
+  deal was lost, and no store was called damaged.
+- Ctrl-C, a hang-up and other signals in the middle of a line, closed standard streams, scripts from
+  pipes, byte-order marks, UTF-16, odd paths for the store, and a folder that has the user's own
+  `tally` or `deals.0`, which were left alone.
+
+Power cuts weren't tried.
