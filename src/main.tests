@@ -1267,3 +1267,101 @@ test "an extension that would deadlock is refused" with scenarios {
       ])
   })
 }
+
+fn with_small_store(scene: fn()) {
+  scenarios.run(main, autostart: false, () => {
+    expect run_lines(["territory france, germany", "use cards", "picture fox, owl"]).exit_code == 0
+    scene()
+  })
+}
+
+// Returns a step that grants a year of cards.
+fn cards(name: Str, picture: Str, licensee: Str, places: Str, year: Int = 2027) -> Text {
+  days = "from {year}-01-01 through {year}-12-31"
+  "grant exclusive {name} of {picture} to {licensee} in {places} for cards {days}"
+}
+
+// Runs a test's commands on a store in which `renew` waits for `agent` to extend `acme`.
+fn with_waiting_renewal(scene: fn()) {
+  with_small_store(() => {
+    expect run_lines(
+      whole_deal("first", cards("acme", "fox", "Acme", "france, germany"))
+        + kept_deal("agent", cards("bonn", "fox", "Bonn", "germany", 2028))
+        + kept_deal("renew", cards("owls", "owl", "Acme", "germany", 2028))
+        + ["renew: extend acme through 2028-12-31", "renew: commit"]
+    )
+      == printed(0, [
+        "first: accepted grant acme",
+        "first: signed",
+        "agent: kept",
+        "agent: accepted grant bonn",
+        "renew: kept",
+        "renew: accepted grant owls",
+        "renew: waits for agent: acme clashes with bonn over fox for cards in germany on 2028-01-01",
+        "renew: still waiting",
+      ])
+
+    scene()
+  })
+}
+
+test "an extension goes on once a signing removes its clash" with scenarios {
+  trim = whole_deal("trim", "narrow acme in france")
+  with_waiting_renewal(() => {
+    expect run_lines(trim + ["agent: narrow owls through 2028-06-30"]) == printed(0, [
+      "trim: accepted narrow acme",
+      "trim: signed",
+      "renew: accepted extend acme",
+      "renew: signed",
+      "agent: accepted narrow owls",
+    ])
+  })
+}
+
+test "an extension is refused once a signing ends its license" with scenarios {
+  with_waiting_renewal(() => {
+    expect run_lines(whole_deal("trim", "end acme")) == printed(1, [
+      "trim: accepted end acme",
+      "trim: signed",
+      "renew: refused: there is no license named acme",
+      "renew: skipped commit",
+    ])
+  })
+}
+
+test "a wait is left alone while its clash remains, whoever is changing its license"
+    with scenarios {
+  with_waiting_renewal(() => {
+    expect run_lines(
+      whole_deal("less", "narrow acme in germany")
+        + kept_deal("trim", "end acme")
+        + whole_deal("other", cards("paris", "fox", "Paris", "france", 2028))
+    )
+      == printed(0, [
+        "less: accepted narrow acme",
+        "less: signed",
+        "trim: kept",
+        "trim: accepted end acme",
+        "other: accepted grant paris",
+        "other: signed",
+      ])
+
+    expect run_lines(["trim: abort"]) == printed(0, ["trim: aborted"])
+  })
+}
+
+test "an extension stops waiting for each deal that a signing takes out of its way" with scenarios {
+  with_store(() => {
+    _ = run_lines(
+      whole_deal("first", "grant {terms("a", "europe")}")
+        + kept_deal("bob", "grant {terms_in_2028("b", "spain")}")
+        + kept_deal("cat", "grant {terms_in_2028("c", "france")}")
+        + kept_deal("ann", "extend a through 2028-12-31")
+    )
+    expect run_lines(whole_deal("trim", "narrow a except in spain")) == printed(0, [
+      "trim: accepted narrow a",
+      "trim: signed",
+      "ann: waits for cat: {clash_in_2028("a", "c", "france")}",
+    ])
+  })
+}
