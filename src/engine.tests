@@ -1,4 +1,4 @@
-import ./model { play_random_deals, play_random_renewal }
+import ./model { play_random_deals, play_random_renewal, play_random_waits }
 import ./samples { exclusive }
 import ./scope { Day }
 
@@ -200,4 +200,37 @@ test "random kept deals reach each kind of update" {
   expect events.count(event => event is :deal(_, :skipped_while_halted(:commit))) >= 5
   expect events.count(event => event is :deal(_, :skipped_keep)) >= 5
   expect events.count(event => event is :deal(_, :unfinished)) >= 20
+}
+
+test "whatever is signed around them, steps wait for just as long as they need to" (seed: u64) {
+  _ = play_random_waits(seed)
+}
+
+// Returns the answers that woken steps got right after the signing of a deal that they didn't wait
+// for, in many random runs.
+fn answers_after_other_signings() -> List<News> {
+  var answers = List<News>()
+  for seed in 0..500 {
+    var awaited = Map<Text, List<Text>>(), signer: Text? = none
+    for event in play_random_waits(u64(seed)).1 {
+      :deal(deal, news) = event else continue
+      if news is :kept | :skipped(_) { continue }
+      if awaited.swap_remove(deal) is some(blockers) and signer is some(last) {
+        if not blockers.has(last) { answers.push(news) }
+      }
+
+      if news is :waits(_, obstacles) { awaited[deal] = obstacles.map(obstacle => obstacle.deal) }
+      signer = if news is :signed(_) { deal } else { none }
+    }
+  }
+
+  answers
+}
+
+test "random signings wake steps to each kind of answer" {
+  set_time_limit(120s)
+  answers = answers_after_other_signings()
+  expect answers.count(told => told is :accepted(:extend(_, _))) >= 5
+  expect answers.count(told => told is :waits(:extend(_, _), _)) >= 5
+  expect answers.count(told => told is :refused(:extend(_, _), :no_such_license)) >= 5
 }

@@ -167,6 +167,39 @@ fn Referee.waits_on(self, waiter: Text, deal: Text) -> Bool {
   blockers.any(blocker => blocker == deal or @waits_on(blocker, deal))
 }
 
+fn Referee.waiting_change(self, waiter: Text) -> Change {
+  :change(change) = @steps[waiter][0].step else panic("a commit never waits")
+  change
+}
+
+// Returns the rights that a waiting step asks for. A change to its license that another deal hasn't
+// signed may never happen, and so doesn't count.
+fn Referee.asked_for(self, waiter: Text) -> Rights? {
+  match @waiting_change(waiter) {
+    :grant(license) => rights_of(license)
+    :extend(name, last_day) => {
+      is_own = @drafts.get(name)?.deal == waiter
+      extended(if is_own { @drafts[name].now } else { try @signed.get(name) }, last_day)
+    }
+    :narrow(_, _) | :end(_) => none
+  }
+}
+
+fn Referee.is_in_the_way(self, blocker: Text, waiter: Text) -> Bool {
+  if @drafts.get(@waiting_change(waiter).license_name())?.deal == blocker { return true }
+  wanted = @asked_for(waiter) else return false
+  @drafts.any((_, draft) => draft.deal == blocker and not overlap(wanted, draft.widest).is_empty())
+}
+
+// Ends the waits that a signing has affected, so that their steps have to be tried in their turns.
+fn Referee.wake_after_signing(edit self) {
+  woken = @waiting.keys().filter(waiter => {
+    not @waiting[waiter].all(blocker => @is_in_the_way(blocker, waiter))
+  })
+
+  for waiter in woken { @waiting.swap_remove(waiter) }
+}
+
 // A wait may be over any right that the rival holds, but a refusal only over one that's sure.
 fn Referee.check_clash(self, deal: Text, change: Change, clash: Clash, is_refusal: Bool) {
   wanted = match change {
@@ -259,6 +292,7 @@ fn Referee.check(edit self, deal: Text, news: News) {
 
       @signed.retain((_, rights) => not rights.points.is_empty())
       @finish(deal)
+      @wake_after_signing()
     }
     :skipped(step) => expect @to_skip.remove(0) == (deal, step)
     :already_signed => expect @signed_deals.has(deal) and @refused_deals.has(deal)
@@ -360,6 +394,10 @@ fn Referee.check_state(self, engine: Engine) {
   expect engine.signed_deals.keys() == @signed_deals
   expect @steps.all((deal, left) => left.is_empty() or @waiting.has(deal))
   expect @steps.all((deal, _) => engine.is_waiting(deal) == @waiting.has(deal))
+  for waiter, _ in @waiting {
+    expect @expected(waiter, @waiting_change(waiter)) is not :accept(_)
+  }
+
   expect Map.of(engine.register.licenses(), license => (license.name, rights_of(license)))
     == @signed
   for name, a in @signed {
@@ -576,4 +614,81 @@ fn Referee.play_deal(edit self, edit store: Store, deal: Text, change: Change, i
   @play(edit store, :step(deal, :change(change)))
   if is_signed { @play(edit store, :step(deal, :commit)) }
   if @steps.has(deal) { @play(edit store, :abort(deal)) }
+}
+
+// Random deals seldom sign anything that a waiting step depends on. Here long negotiations, most of
+// them kept, wait for each other while quick deals are signed around them, and all of them share a
+// few names. Returns the commands of the one run, and their events.
+pub fn play_random_waits(seed: u64) -> (List<Command>, List<Event>) {
+  var rng = random.new(seed), referee = Referee {}
+  with Fs, Disk, FileInfo, FileControl = FakeDisk.new(), Log = FakeLog.new() {
+    var store = referee.open_store()
+    for _ in 0..2 { referee.play(edit store, referee.grow(:territory, places)) }
+    keeps_all = rng.below(2) == 0
+    for turn in 0..100 {
+      referee.play_crowded_turn(edit store, edit rng, "deal{turn}", keeps_all)
+    }
+  }
+
+  (referee.commands, referee.events)
+}
+
+fn Referee.play_crowded_turn(
+  edit self,
+  edit store: Store,
+  edit rng: random.Rng,
+  fresh: Text,
+  keeps_all: Bool,
+) {
+  change = @some_crowded_change(edit rng)
+  deal = @steps.keys().get(rng.below(10)) else {
+    @play(edit store, :begin(fresh))
+    if keeps_all or rng.below(3) > 0 { @play(edit store, :keep(fresh)) }
+    @play(edit store, :step(fresh, :change(change)))
+
+    // Grants of later days tend to stay open, so that extensions wait for them.
+    lingers = @waiting.has(fresh) or (change is :grant(license) and license.last_day() > 0)
+    if @halted.has(fresh) {
+      @play(edit store, :abort(fresh))
+    } else if (rng.below(4) == 0) == lingers {
+      @play(edit store, :step(fresh, :commit))
+    }
+
+    return
+  }
+
+  command: Command = match rng.below(10) {
+    0 => :abort(deal)
+    _ if @halted.has(deal) => :resume(deal)
+    _ if @is_committing(deal) => return
+    1 => :step(deal, :commit)
+    else => :step(deal, :change(change))
+  }
+
+  @play(edit store, command)
+}
+
+// A change often names a license that a step is waiting over. Some grants are wide but early,
+// and others are small, so that an extension can wait for several deals.
+fn Referee.some_crowded_change(self, edit rng: random.Rng) -> Change {
+  names = List.filled_by(8, number => "l{number}")
+  awaited = @waiting.keys().map(waiter => Text(@waiting_change(waiter).license_name()))
+  any_name = names[rng.below(names.size)]
+  name = rng.choice(@signed.keys() + awaited + [any_name]) else any_name
+  block = some_block(edit rng, @declared)
+  match rng.below(10) {
+    0 => :end(name)
+    1 => :narrow(name, Narrowing { exceptions: [Block { ..block, last_day: day_count }] })
+    2 => :narrow(name, Narrowing { last_day: block.first_day })
+    3 => :extend(name, block.last_day)
+    4 | 5 => :extend(name, day_count - 1)
+    else => {
+      free = rng.choice(names.filter(other => not @signed.has(other))) else any_name
+      exclusive_grant(free, match rng.below(4) {
+        0 => Block { ..block, places: places[..2], first_day: 0, last_day: 0 }
+        1 => block
+        else => Block { ..block, places: block.places[..1], first_day: block.last_day }
+      })
+    }
+  }
 }

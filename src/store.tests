@@ -1,5 +1,5 @@
 import system { FakeDisk, FakeLog }
-import ./model { play_random_deals, random_script }
+import ./model { play_random_deals, play_random_waits, random_script }
 import ./draft { Accepted }
 import ./license { License }
 import ./samples { exclusive }
@@ -80,8 +80,16 @@ fn reopened(take history: History) -> Engine {
 fn news_in(events: [Event]) -> List<Event> { events.filter(event => event is :deal(_, _)) }
 
 test "where every deal is kept, a new run between any two lines changes no answer" (seed: u64) {
+  check_new_runs(random_script(seed, 150))
+}
+
+test "a new run changes no answer among many waits" (seed: u64) {
+  check_new_runs(play_random_waits(seed).0)
+}
+
+fn check_new_runs(script: [Command]) {
   var steady = Engine.new(), stopping = Engine.new(), history = History {}
-  for command in random_script(seed, 150) {
+  for command in script {
     // A deal that was refused before it was kept isn't remembered, so leave out its skipped lines.
     if command.deal_name() is some(deal) and command is not :begin(_) {
       if not steady.open_deals().has(deal) { continue }
@@ -106,8 +114,16 @@ fn answers_in(events: [Event]) -> List<Event> {
 test "after a crash at any record the store opens, and kept deals go on as they would have" (
   seed: u64,
 ) {
+  check_crashes(random_script(seed, 80))
+}
+
+test "a crash at any record changes no answer among many waits" (seed: u64) {
+  check_crashes(play_random_waits(seed).0)
+}
+
+fn check_crashes(script: [Command]) {
   var engine = Engine.new(), history = History {}
-  for command in random_script(seed, 80) {
+  for command in script {
     all_are_kept = engine.open_deals() == history.drafts.keys().sorted()
     events = engine.execute(command)
     for at, event in events {
@@ -194,4 +210,34 @@ test "a new run tries a waiting step again if just one of the deals that it wait
   var engine = reopened(history)
   expect news_in(engine.execute(:settle)) is [:deal("cat", :waits(_, obstacles))]
     and obstacles.map(obstacle => obstacle.deal) == ["ann"]
+}
+
+fn change(deal: Str, step: Change) -> Command { :step(deal, :change(step)) }
+
+// Returns a history in which ann waits for bob to extend `a`, which has days 1 and 2, through 9.
+fn waiting_renewal() -> History {
+  history_of([
+    :begin("first"),
+    grant("first", exclusive("a", 1, 2)),
+    :step("first", :commit),
+    :begin("bob"),
+    :keep("bob"),
+    grant("bob", exclusive("b", 8, 8)),
+    :begin("ann"),
+    :keep("ann"),
+    change("ann", :extend("a", 9)),
+  ]).0
+}
+
+// Adds a signing as an older build saved it, with nothing about the waits that it affects.
+fn History.add_older_deal(edit self, deal: Text, changes: List<Change>) {
+  expect @replay(bytes.encode(Record.deal(deal, changes)))
+}
+
+test "a saved wait whose clash is gone is answered as the next run begins" {
+  var history = waiting_renewal()
+  history.add_older_deal("trim", [:end("a")])
+  var engine = reopened(history)
+  expect news_in(engine.execute(:settle))
+    == [:deal("ann", :refused(:extend("a", 9), :no_such_license))]
 }
