@@ -58,6 +58,9 @@ None.
 - A deal's name can begin a new deal once it's aborted, or refused without having been kept.
 - A waiting step holds nothing, so a later deal can take rights that it wants. It's tried again
   each time that a deal it waits for finishes, and may then wait again or be refused.
+- It's also tried again when a signing leaves it no clash with one of the deals that it waits for.
+  If it still clashes with each of them, even over other rights than were named, nothing is printed.
+  Another deal's change to the license that it extends doesn't count until that's signed.
 - Of the steps that can go on, the one that was given earliest goes first, across runs.
 - In a deadlock, the deal that's refused is the one whose wait would close the circle.
 - `abort` takes effect at once, even if the deal is waiting with a `commit` in its queue.
@@ -69,7 +72,8 @@ None.
   undeclared name, and a step for a deal that isn't open. What was already signed stays. A kept deal
   stays as it was before that line, and isn't refused.
 - After a kill or a mistake, kept deals go on before the next run's first line, even if its script
-  is empty. Until then, `drafts` may show a wait for a deal that's gone.
+  is empty. So do saved waits that are no longer needed, which an older build may have left. Until
+  then, `drafts` may show a wait for a deal that's gone, or over a clash that is.
 - A kill or a failed write can come after a kept deal's step is saved and before it's printed. No
   later run prints it, but `drafts` shows it.
 - `drafts` writes an exception that takes out everything as `except from 0000-01-01`.

@@ -29,6 +29,7 @@ pub type Update =
   | halted(refusal: Text)
   | resumed
   | aborted
+  | woken  // The wait is over, though none of its deals has finished.
 
 // Applies an update to the kept deals, and returns whether it fits them.
 pub fn apply(edit drafts: Map<Text, Draft>, deal: Text, update: Update) -> Bool {
@@ -66,7 +67,7 @@ pub fn apply(edit drafts: Map<Text, Draft>, deal: Text, update: Update) -> Bool 
       draft.pending.clear()
       draft.status = :halted(refusal)
     }
-    :resumed => draft.status = :open
+    :resumed | :woken => draft.status = :open
     :aborted => drafts.swap_remove(deal)
   }
 

@@ -121,6 +121,8 @@ pub type Engine {
   open: Map<Text, Deal> = Map(),
   refused: Set<Text> = Set(),  // The deals that a refusal has ended.
   waits: Waits = Waits.new(),
+  // The deals whose waits were read back from the store, and have yet to be looked at again.
+  restored_waiters: List<Text> = [],
   // The deals that can run their next step, by its number. It's empty between commands.
   ready: SortedMap<Int, Text> = SortedMap.new(),
   last_number: Int = 0,  // That of the latest step to be given or accepted.
@@ -200,7 +202,10 @@ fn Engine.take_in(edit self, command: Command) {
     :abort(deal) => @abort(deal)
     :keep(deal) => @keep(deal)
     :resume(deal) => @resume(deal)
-    :settle => @settle()
+    :settle => {
+      @settle()
+      @review_waits(replace(edit @restored_waiters, []))
+    }
   }
 }
 
@@ -318,7 +323,8 @@ fn Engine.restore_holds(edit self, drafts: Map<Text, Draft>) -> Bool {
   true
 }
 
-// A wait is over if any one of its deals is gone.
+// A wait is over if any one of its deals is gone. A signing may have ended others, if a kill came
+// right after it or an older build made it, so the next `settle` looks at them all.
 fn Engine.restore_waits(edit self, drafts: Map<Text, Draft>) -> Bool {
   proved require every deal, _ in drafts { @open.has(deal) }
   claim identical(@open, old @open)
@@ -327,6 +333,7 @@ fn Engine.restore_waits(edit self, drafts: Map<Text, Draft>) -> Bool {
     if draft.status is :waiting(awaited) and awaited.all(other => @open.has(other)) {
       if awaited.is_empty() { return false }
       @waits.add(deal, awaited) catch _ { return false }
+      @restored_waiters.push(deal)
     }
   }
 
@@ -610,8 +617,37 @@ fn Engine.sign(edit self, deal: Text) {
   claim @leaves_others(old self, deal)
 
   @signed_deals.add(deal)
-  @tell(deal, :signed(@register.sign(deal)))
+  changes = @register.sign(deal)
+  affected = @waiters_affected_by(changes)
+  @tell(deal, :signed(changes))
   @close(deal)
+  @review_waits(affected)
+}
+
+// Returns the waiting deals that a signing could matter to, since it's slow to review them all.
+fn Engine.waiters_affected_by(self, signed: [Change]) -> List<Text> {
+  waiters = @waits.waiters()
+  if waiters.is_empty() { return waiters }
+  names = Set.of(signed.map(change => Text(change.license_name())))
+  waiters.filter(waiter => names.has(@waiting_change(waiter).license_name()))
+}
+
+fn Engine.waiting_change(self, deal: Text) -> read Change {
+  :change(change) = @open[deal].steps[0].step else panic("a commit never waits")
+  change
+}
+
+// Has each of these deals try its step again, if it's waiting and no longer has to.
+fn Engine.review_waits(edit self, deals: [Text]) {
+  for deal in deals {
+    awaited = @waits.blockers_of(deal) else continue
+    if @register.must_wait(deal, @waiting_change(deal), awaited) { continue }
+    @waits.cancel(deal)
+    @schedule(deal)
+
+    // Earlier steps may now wait for this deal. After a crash, that mustn't look like a circle.
+    if @is_kept(deal) { @save(deal, :woken) }
+  }
 }
 
 // One refusal ends the whole deal, or its commit would sign half of a bargain. A kept deal has too

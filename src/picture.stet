@@ -247,6 +247,11 @@ fn Picture.blockers(self, deal: Text, proposed: License) -> List<Blocker> {
   blockers
 }
 
+// True if the deal holds any of the rights that the license needs.
+pub fn Picture.is_held_by(self, deal: Text, proposed: License) -> Bool {
+  @holds.any((_, hold) => hold.deal == deal and proposed.first_clash(hold.held) is not none)
+}
+
 // Returns the license with the changes that the deal which holds it has made so far.
 pub fn Picture.latest(self, name: Text) -> read License? {
   hold = @holds.get(name) else return @signed.get(name)

@@ -160,6 +160,31 @@ pub fn Register.wanted_by(self, change: Change) -> License? {
   }
 }
 
+// True if the deal's change has to go on waiting for these deals, since each is still in its way.
+pub fn Register.must_wait(self, deal: Text, change: Change, awaited: [Text]) -> Bool {
+  holder = @holder(change.license_name())
+  if awaited.all(other => other == holder) { return true }
+  license = @asked_for(deal, change) else return false
+  rights = @pictures[license.picture]
+  awaited.all(other => other == holder or rights.is_held_by(other, license))
+}
+
+fn Register.holder(self, name: Text) -> Str? { @pictures[try @picture_of.get(name)].holder(name) }
+
+// Returns the license that a waiting change asks for, if it can still ask for one. Another deal's
+// change to that license doesn't count until it's signed.
+fn Register.asked_for(self, deal: Text, change: Change) -> License? {
+  match change {
+    :grant(license) => license
+    :extend(name, last_day) => {
+      rights = @pictures[try @picture_of.get(name)]
+      if rights.holder(name) == deal { return rights.latest(name)?.through(last_day) }
+      rights.signed.get(name)?.through(last_day)
+    }
+    :narrow(_, _) | :end(_) => none
+  }
+}
+
 fn Register.grant(edit self, deal: Text, license: License) -> Outcome {
   claim is_due(result, old self, deal, :grant(license))
   claim is_recorded(self, old self, deal, :grant(license), result is :accepted)

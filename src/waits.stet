@@ -53,6 +53,8 @@ pub fn Waits.has(self, deal: Text) -> Bool {
 
 pub fn Waits.blockers_of(self, deal: Text) -> List<Text>? { @blockers.get(deal) }
 
+pub fn Waits.waiters(self) -> List<Text> { @blockers.keys() }
+
 // `blocker` is already waiting for the deal that wanted to wait for it, perhaps through others.
 pub data Deadlock { blocker: Text }
 
@@ -116,6 +118,15 @@ fn Waits.leads_to(self, start: Text, target: Text, edit seen: Set<Text>) -> Bool
   }
 
   false
+}
+
+// Ends the deal's own wait, and leaves the waits for it.
+pub fn Waits.cancel(edit self, deal: Text) {
+  claim every other: Text {
+    @awaited_by(other) == if other == deal { none } else { (old self).awaited_by(other) }
+  }
+
+  @blockers.swap_remove(deal)
 }
 
 // Ends the finished deal's own wait and every wait for it, and returns the deals that this wakes.
