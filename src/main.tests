@@ -1365,3 +1365,83 @@ test "an extension stops waiting for each deal that a signing takes out of its w
     ])
   })
 }
+
+test "a waiting step is refused once rights that it needs are signed, and costs no other deal"
+    with scenarios {
+  with_small_store(() => {
+    expect run_lines([
+      "a: begin",
+      "a: {cards("a1", "fox", "A", "france")}",
+      "b: begin",
+      "b: {cards("b1", "owl", "B", "france")}",
+      "b: {cards("b2", "fox", "B", "france, germany")}",
+      "b: commit",
+      "c: begin",
+      "c: {cards("c1", "fox", "C", "germany")}",
+      "c: commit",
+      "a: {cards("a2", "owl", "A", "france")}",
+      "a: commit",
+    ])
+      == printed(1, [
+        "a: accepted grant a1",
+        "b: accepted grant b1",
+        "b: waits for a: b2 clashes with a1 over fox for cards in france on 2027-01-01",
+        "c: accepted grant c1",
+        "c: signed",
+        "b: refused: b2 clashes with c1 over fox for cards in germany on 2027-01-01",
+        "b: skipped commit",
+        "a: accepted grant a2",
+        "a: signed",
+      ])
+  })
+}
+
+test "a waiting grant is refused once its name is signed, and not before" with scenarios {
+  with_store(() => {
+    _ = run_lines(
+      kept_deal("ann", "grant {terms("a", "spain")}")
+        + kept_deal("bob", "grant {terms("b", "europe")}")
+        + kept_deal("cat", "grant {terms("b", "japan", "owl")}")
+    )
+    expect run_lines(whole_deal("dan", "grant {terms("d", "japan")}"))
+      == printed(0, ["dan: accepted grant d", "dan: signed"])
+    expect run_lines(["cat: commit"])
+      == printed(1, ["cat: signed", "bob: refused: there is already a license named b"])
+  })
+}
+
+test "a step that loses its rights while another deal has its name waits for just that deal"
+    with scenarios {
+  with_store(() => {
+    _ = run_lines(
+      kept_deal("ann", "grant {terms("a", "spain")}")
+        + kept_deal("bob", "grant {terms("b", "europe")}")
+        + kept_deal("cat", "grant {terms("b", "japan", "owl")}")
+    )
+    expect run_lines(whole_deal("dan", "grant {terms("d", "france")}")) == printed(0, [
+      "dan: accepted grant d",
+      "dan: signed",
+      "bob: waits for cat: both deals change b",
+    ])
+
+    expect run_lines(["cat: abort"])
+      == printed(1, ["cat: aborted", "bob: refused: {clash_words("b", "d", "france")}"])
+  })
+}
+
+test "a step goes on waiting for a deal that takes back the days that it was giving up"
+    with scenarios {
+  autumn = terms("b", "spain").replace("2027-01-01", "2027-09-01")
+  with_store(() => {
+    _ = run_lines(
+      whole_deal("first", "grant {terms("a", "europe")}")
+        + kept_deal("ann", "narrow a through 2027-06-30")
+        + kept_deal("bob", "grant {autumn}")
+    )
+    expect run_lines(["ann: extend a through 2027-12-31"]) == printed(0, ["ann: accepted extend a"])
+    expect run_lines(whole_deal("cat", "grant {terms("c", "japan")}"))
+      == printed(0, ["cat: accepted grant c", "cat: signed"])
+    expect run_lines(["ann: narrow a through 2027-07-31", "ann: commit"])
+      == printed(0, ["ann: accepted narrow a", "ann: signed", "bob: accepted grant b"])
+  })
+}
