@@ -233,4 +233,8 @@ test "random signings wake steps to each kind of answer" {
   expect answers.count(told => told is :accepted(:extend(_, _))) >= 5
   expect answers.count(told => told is :waits(:extend(_, _), _)) >= 5
   expect answers.count(told => told is :refused(:extend(_, _), :no_such_license)) >= 5
+  expect answers.count(told => told is :refused(:extend(_, _), :clash(_))) >= 5
+  expect answers.count(told => told is :refused(:grant(_), :clash(_))) >= 5
+  expect answers.count(told => told is :refused(:grant(_), :name_taken)) >= 5
+  expect answers.count(told => told is :waits(_, all) and all[0].clash is none) >= 5
 }

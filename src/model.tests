@@ -191,10 +191,27 @@ fn Referee.is_in_the_way(self, blocker: Text, waiter: Text) -> Bool {
   @drafts.any((_, draft) => draft.deal == blocker and not overlap(wanted, draft.widest).is_empty())
 }
 
+// True if the named license, which has just been signed, has what the waiting step asks for.
+fn Referee.has_taken(self, name: Text, waiter: Text) -> Bool {
+  change = @waiting_change(waiter)
+  holder = @drafts.get(change.license_name())?.deal
+  if @waiting[waiter].all(blocker => blocker == holder) { return false }
+  rights = @signed.get(name) else return false
+  wanted = @asked_for(waiter) else return false
+  if name != change.license_name() { return not overlap(wanted, rights).is_empty() }
+  change is :grant(_) or wanted.bounds.last_day <= rights.bounds.last_day
+}
+
+// Returns the waiting deals whose steps would be refused if they were given now.
+fn Referee.doomed(self) -> List<Text> {
+  @waiting.keys().filter(waiter => @expected(waiter, @waiting_change(waiter)) == :refuse)
+}
+
 // Ends the waits that a signing has affected, so that their steps have to be tried in their turns.
-fn Referee.wake_after_signing(edit self) {
+fn Referee.wake_after_signing(edit self, changes: [Change]) {
   woken = @waiting.keys().filter(waiter => {
     not @waiting[waiter].all(blocker => @is_in_the_way(blocker, waiter))
+      or changes.any(change => @has_taken(change.license_name(), waiter))
   })
 
   for waiter in woken { @waiting.swap_remove(waiter) }
@@ -286,13 +303,15 @@ fn Referee.check(edit self, deal: Text, news: News) {
       expect changes == @accepted[deal] and not @halted.has(deal)
       @steps[deal].remove(0)
       @signed_deals.push(deal)
+      doomed_before = @doomed()
       for name, draft in @drafts {
         if draft.deal == deal { @signed[name] = draft.now }
       }
 
       @signed.retain((_, rights) => not rights.points.is_empty())
       @finish(deal)
-      @wake_after_signing()
+      @wake_after_signing(changes)
+      expect @doomed().all(waiter => doomed_before.has(waiter))
     }
     :skipped(step) => expect @to_skip.remove(0) == (deal, step)
     :already_signed => expect @signed_deals.has(deal) and @refused_deals.has(deal)
@@ -396,6 +415,11 @@ fn Referee.check_state(self, engine: Engine) {
   expect @steps.all((deal, _) => engine.is_waiting(deal) == @waiting.has(deal))
   for waiter, _ in @waiting {
     expect @expected(waiter, @waiting_change(waiter)) is not :accept(_)
+  }
+
+  // Only a deal that takes back what it was giving up leaves a step waiting that would be refused.
+  for waiter in @doomed() {
+    expect @waiting[waiter].any(blocker => @accepted[blocker].any(step => step is :extend(_, _)))
   }
 
   expect Map.of(engine.register.licenses(), license => (license.name, rights_of(license)))

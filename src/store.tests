@@ -3,6 +3,7 @@ import ./model { play_random_deals, play_random_waits, random_script }
 import ./draft { Accepted }
 import ./license { License }
 import ./samples { exclusive }
+import ./scope { Narrowing }
 
 with Fs, Disk, FileInfo, FileControl = FakeDisk.new(), Log = FakeLog.new()
 
@@ -240,4 +241,32 @@ test "a saved wait whose clash is gone is answered as the next run begins" {
   var engine = reopened(history)
   expect news_in(engine.execute(:settle))
     == [:deal("ann", :refused(:extend("a", 9), :no_such_license))]
+}
+
+test "a saved wait whose step must be refused is answered as the next run begins" {
+  var history = waiting_renewal()
+  history.add_older_deal("cat", [:grant(exclusive("c", 4, 6))])
+
+  // A deal may since have begun to change the license, and still leave it some of those days.
+  if each(true, false) {
+    narrowing = Accepted { number: 99, change: :narrow("c", Narrowing { last_day: 4 }) }
+    (deal, update) = each(
+      ("bob", Update.accepted(narrowing)),
+      ("dan", Update.kept(Draft { accepted: [narrowing] })),
+    )
+    history.add([:draft(deal, update)])
+  }
+
+  var engine = reopened(history)
+  expect news_in(engine.execute(:settle)) is [:deal("ann", :refused(_, :clash(clash)))]
+    and clash.rival.name == "c"
+}
+
+test "a saved extension is refused as the next run begins, if its license now runs that far" {
+  var history = waiting_renewal()
+  without_bobs_day = Narrowing { exceptions: [exclusive("b", 8, 8).scope.granted] }
+  history.add_older_deal("cat", [:narrow("a", without_bobs_day), :extend("a", 9)])
+  var engine = reopened(history)
+  expect news_in(engine.execute(:settle))
+    == [:deal("ann", :refused(:extend("a", 9), :already_runs_through(9)))]
 }
