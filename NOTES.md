@@ -26,6 +26,8 @@ None.
 13. A kept deal that's been refused is never signed without a `resume`.
 14. An extension changes nothing about a license but its last day, and only ever makes that later.
 15. An extension whose deal isn't signed leaves the license as it was.
+16. After a signing, nobody is left waiting over a clash that's gone, or with a step that must be
+    refused. That holds after a kill too, and a wait that the signing doesn't affect prints nothing.
 
 ## Other rules
 - A territory's or a use's listed parts aren't all of it. If the tree lists only France and Germany
@@ -61,6 +63,11 @@ None.
 - It's also tried again when a signing leaves it no clash with one of the deals that it waits for.
   If it still clashes with each of them, even over other rights than were named, nothing is printed.
   Another deal's change to the license that it extends doesn't count until that's signed.
+- And it's tried again when a signing takes the name or any of the rights that it asks for. It's
+  then refused, unless another deal is changing a license of its name. It waits for that deal first,
+  as a new step would, and a step that's waiting only for that deal isn't tried until it finishes.
+- A step that waits for days that a deal is giving up goes on waiting if that deal extends the
+  license over them again, since it could still give them up.
 - Of the steps that can go on, the one that was given earliest goes first, across runs.
 - In a deadlock, the deal that's refused is the one whose wait would close the circle.
 - `abort` takes effect at once, even if the deal is waiting with a `commit` in its queue.

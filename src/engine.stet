@@ -626,10 +626,9 @@ fn Engine.sign(edit self, deal: Text) {
 
 // Returns the waiting deals that a signing could matter to, since it's slow to review them all.
 fn Engine.waiters_affected_by(self, signed: [Change]) -> List<Text> {
-  waiters = @waits.waiters()
-  if waiters.is_empty() { return waiters }
-  names = Set.of(signed.map(change => Text(change.license_name())))
-  waiters.filter(waiter => names.has(@waiting_change(waiter).license_name()))
+  if @waits.is_empty() { return [] }
+  signing = @register.signing_of(signed)
+  @waits.waiters_where(waiter => @register.is_affected(waiter, @waiting_change(waiter), signing))
 }
 
 fn Engine.waiting_change(self, deal: Text) -> read Change {

@@ -252,6 +252,18 @@ pub fn Picture.is_held_by(self, deal: Text, proposed: License) -> Bool {
   @holds.any((_, hold) => hold.deal == deal and proposed.first_clash(hold.held) is not none)
 }
 
+// True if a signed license has rights that the deal needs, and none of the awaited deals has
+// offered to give those up. One that has since extended the license may only have taken its offer
+// back.
+pub fn Picture.has_sold(self, deal: Text, proposed: License, awaited: [Text]) -> Bool {
+  @signed.any((name, license) => {
+    if proposed.clash_with(license) is none or name == proposed.name { return false }
+    hold = @holds.get(name) else return true
+    if not awaited.has(hold.deal) { return hold.deal != deal }
+    hold.held.size == 1 and hold.kept is some(kept) and proposed.clash_with(kept) is not none
+  })
+}
+
 // Returns the license with the changes that the deal which holds it has made so far.
 pub fn Picture.latest(self, name: Text) -> read License? {
   hold = @holds.get(name) else return @signed.get(name)

@@ -160,16 +160,57 @@ pub fn Register.wanted_by(self, change: Change) -> License? {
   }
 }
 
-// True if the deal's change has to go on waiting for these deals, since each is still in its way.
+// True if the deal's change has to go on waiting for these deals: each is still in its way, and
+// nothing that's signed has taken its name or its rights.
 pub fn Register.must_wait(self, deal: Text, change: Change, awaited: [Text]) -> Bool {
-  holder = @holder(change.license_name())
-  if awaited.all(other => other == holder) { return true }
+  name: Text = change.license_name()
+  home = @picture_with(name)
+  holder = home?.holder(name)
+  is_for_name = awaited.all(other => other == holder)
+  if change is :grant(_) and home is some(named) and named.signed.has(name) {
+    return is_for_name and named.latest(name) is none
+  }
+
+  if is_for_name { return true }
   license = @asked_for(deal, change) else return false
   rights = @pictures[license.picture]
   awaited.all(other => other == holder or rights.is_held_by(other, license))
+    and not rights.has_sold(deal, license, awaited)
 }
 
-fn Register.holder(self, name: Text) -> Str? { @pictures[try @picture_of.get(name)].holder(name) }
+// The names of the licenses that a deal has just signed or ended, and by picture, those it signed.
+pub type Signing { names: Set<Text>, licenses: Map<Text, List<License>> }
+
+fn Signing.clashes_with(self, license: License) -> Bool {
+  @licenses.get(license.picture) is some(rivals) and license.first_clash(rivals) is not none
+}
+
+pub fn Register.signing_of(self, changes: [Change]) -> Signing {
+  names = Set.of(changes.map(change => Text(change.license_name())))
+  var licenses = Map<Text, List<License>>()
+  for name in names {
+    license = @picture_with(name)?.signed.get(name) else continue
+    licenses.get_or_insert(license.picture, []).push(license)
+  }
+
+  Signing { names, licenses }
+}
+
+// True if the signing has touched the waiting change's license, or any rights that it asks for.
+pub fn Register.is_affected(self, deal: Text, change: Change, signing: Signing) -> Bool {
+  if signing.names.has(change.license_name()) { return true }
+  match change {
+    :grant(license) => signing.clashes_with(license)
+    // The picture is tested first, to save copying the license.
+    :extend(name, _) => @picture_of.get(name) is some(picture)
+      and signing.licenses.has(picture)
+      and @asked_for(deal, change) is some(license)
+      and signing.clashes_with(license)
+    :narrow(_, _) | :end(_) => false
+  }
+}
+
+fn Register.picture_with(self, name: Text) -> read Picture? { @pictures[try @picture_of.get(name)] }
 
 // Returns the license that a waiting change asks for, if it can still ask for one. Another deal's
 // change to that license doesn't count until it's signed.
@@ -177,7 +218,7 @@ fn Register.asked_for(self, deal: Text, change: Change) -> License? {
   match change {
     :grant(license) => license
     :extend(name, last_day) => {
-      rights = @pictures[try @picture_of.get(name)]
+      rights = try @picture_with(name)
       if rights.holder(name) == deal { return rights.latest(name)?.through(last_day) }
       rights.signed.get(name)?.through(last_day)
     }

@@ -53,7 +53,11 @@ pub fn Waits.has(self, deal: Text) -> Bool {
 
 pub fn Waits.blockers_of(self, deal: Text) -> List<Text>? { @blockers.get(deal) }
 
-pub fn Waits.waiters(self) -> List<Text> { @blockers.keys() }
+pub fn Waits.is_empty(self) -> Bool { @blockers.is_empty() }
+
+pub fn Waits.waiters_where(self, is_wanted: fn(Text) -> Bool) -> List<Text> {
+  @blockers.filter_map((deal, _) => if is_wanted(deal) { copy deal } else { none })
+}
 
 // `blocker` is already waiting for the deal that wanted to wait for it, perhaps through others.
 pub data Deadlock { blocker: Text }
