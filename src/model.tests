@@ -77,14 +77,15 @@ data Draft { deal: Text, widest: Rights, now: Rights }
 
 type Expected = accept(Rights) | wait(Set<Text>) | refuse
 
-// `number` is the step's place in the script.
-data Queued { number: Int, step: Step }
+// `number` is the step's place in the script. `could_mean` are the licenses that there were then.
+data Queued { number: Int, step: Step, could_mean: Set<Int> }
 
 type Referee {
   signed: Map<Text, Rights> = Map(),
   drafts: Map<Text, Draft> = Map(),
   steps: Map<Text, List<Queued>> = Map(),  // Those that each open deal has yet to run.
   step_count: Int = 0,
+  grants: List<(Text, Text)> = [],   // The deal and the license's name, for each that was accepted.
   to_skip: List<(Text, Step)> = [],  // The steps that finished deals have yet to report as skipped.
   signed_deals: List<Text> = [],
   refused_deals: Set<Text> = Set(),
@@ -105,8 +106,22 @@ fn Referee.is_leaf(self, node: Node) -> Bool {
   @declared.has(node) and not @declared.any(other => other != node and is_in(other, [node]))
 }
 
+// Tells apart the licenses that have had this name, by their places in `grants`.
+fn Referee.identity(self, name: Text) -> Int? {
+  if not @signed.has(name) and not @drafts.has(name) { return none }
+  @grants.find_last_where(((_, granted)) => granted == name)
+}
+
+// True if the license that now has this name isn't one that the deal's next step could have meant.
+fn Referee.is_strangers(self, deal: Text, name: Text) -> Bool {
+  license = @identity(name) else return false
+  @grants[license].0 != deal and not @steps[deal][0].could_mean.has(license)
+}
+
+// The change is the deal's next step.
 fn Referee.expected(self, deal: Text, change: Change) -> Expected {
   name: Text = change.license_name()
+  if change is not :grant(_) and @is_strangers(deal, name) { return :refuse }
   draft = @drafts.get(name)
   current = draft?.now else @signed.get(name)
   exists = current is some(rights) and not rights.points.is_empty()
@@ -262,9 +277,10 @@ fn Referee.check(edit self, deal: Text, news: News) {
   match news {
     :accepted(change) => {
       @check_turn(deal, :change(change))
-      @steps[deal].remove(0)
       :accept(now) = @expected(deal, change) else panic("wrongly accepted")
+      @steps[deal].remove(0)
       name: Text = change.license_name()
+      if change is :grant(_) { @grants.push((deal, name)) }
       had = @drafts.get(name)?.widest else @signed.get(name) else now
       widest = Rights { ..had, points: had.points.union(now.points) }
       @drafts[name] = Draft { deal, widest, now }
@@ -290,6 +306,10 @@ fn Referee.check(edit self, deal: Text, news: News) {
     :refused(change, refusal) => {
       @check_turn(deal, :change(change))
       expect @expected(deal, change) == :refuse
+      if change is not :grant(_) and @is_strangers(deal, change.license_name()) {
+        expect refusal == :no_such_license
+      }
+
       if refusal is :clash(clash) { @check_clash(deal, change, clash, is_refusal: true) }
       if refusal is :already_runs_through(day) {
         name: Text = change.license_name()
@@ -372,7 +392,8 @@ fn Referee.hear(edit self, command: Command) {
     :step(deal, step) if @refused_deals.has(deal) => @to_skip.push((deal, step))
     :step(deal, step) => {
       @step_count += 1
-      @steps[deal].push(Queued { number: @step_count, step })
+      could_mean = Set.of((@signed.keys() + @drafts.keys()).filter_map(name => @identity(name)))
+      @steps[deal].push(Queued { number: @step_count, step, could_mean })
     }
     :keep(deal) if @refused_deals.has(deal) => @due.push(:deal(deal, :skipped_keep))
     :keep(deal) => {
