@@ -28,6 +28,7 @@ None.
 15. An extension whose deal isn't signed leaves the license as it was.
 16. After a signing, nobody is left waiting over a clash that's gone, or with a step that must be
     refused. That holds after a kill too, and a wait that the signing doesn't affect prints nothing.
+17. A step never changes a license that another deal granted after the step was given.
 
 ## Other rules
 - A territory's or a use's listed parts aren't all of it. If the tree lists only France and Germany
@@ -57,6 +58,13 @@ None.
   uses that the license had left.
 - One deal at a time may change a license, and others wait for it.
 - A license's name is unique across all pictures, and is free again once its end is signed.
+- A `narrow`, `extend` or `end` is refused in its turn, with `there is no license named …`, if
+  another deal's grant of that name was accepted after the line was given, whether or not it's been
+  signed. That's so even if no license had the name before. A line that's given afresh means the new
+  license, and a deal can always change what it has granted itself.
+- An older build didn't save when a signed grant had been accepted. So a step that it saved is
+  refused in that way if it signed a license of that name after saving the step. The deal can be
+  resumed, and the step given again.
 - A deal's name can begin a new deal once it's aborted, or refused without having been kept.
 - A waiting step holds nothing, so a later deal can take rights that it wants. It's tried again
   each time that a deal it waits for finishes, and may then wait again or be refused.
@@ -112,7 +120,8 @@ None.
 - Only the account that made a store can read its log, until the files' modes are changed.
 - Once a run has given a store its tally, a build from before there were tallies refuses the store.
   Once a deal has been kept, so does a build from before `keep`, and once an extension has been
-  saved, so does one from before `extend`.
+  saved, so does one from before `extend`. A build from before rules 16 and 17 refuses it once a
+  later one has signed a deal, or has ended a kept deal's wait by rule 16.
 - A listing that's made while a run is going may show a deal before it's safe from a power cut, or
   one whose write then fails. After a kill, a listing first syncs what the run left behind.
 - A listing never writes to the store. So if a commit's sync fails and the run can't take its record

@@ -6,7 +6,8 @@ import ./register { Change }
 pub data Pending { number: Int, step: Step }
 
 // `number` orders the acceptances of all deals. That's the order of their holds, which decides
-// which clash is named when there are several.
+// which clash is named when there are several. Steps are numbered in the same series, so it also
+// says whether a grant came before a step.
 pub data Accepted { number: Int, change: Change }
 
 pub type Status =

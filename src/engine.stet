@@ -37,7 +37,7 @@ pub type News =
   | would_deadlock(Change, Obstacle)
   | already_signed  // A deal began with the name of a signed one, and so is refused.
   | skipped(Step)   // The deal was refused or aborted before it got to this step.
-  | signed(List<Change>)
+  | signed(List<Accepted>)
   | aborted
   | unfinished  // The script ended first, so the deal is dropped.
   | kept
@@ -114,6 +114,17 @@ data Deal {
   standing: Standing = :unkept,
 }
 
+fn Deal.numbered(self, take changes: List<Change>) -> List<Accepted> {
+  claim result.map(accepted => accepted.change) == old changes
+
+  var numbered = List<Accepted>()
+  for at, change in take changes {
+    numbered.push(Accepted { number: @accepted_numbers[at], change })
+  }
+
+  numbered
+}
+
 pub type Engine {
   pub readonly trees: Trees = Trees.new(),
   pub readonly register: Register = Register.new(),
@@ -126,6 +137,8 @@ pub type Engine {
   // The deals that can run their next step, by its number. It's empty between commands.
   ready: SortedMap<Int, Text> = SortedMap.new(),
   last_number: Int = 0,  // That of the latest step to be given or accepted.
+  // By a license's name, the number that its latest grant was accepted with.
+  grant_numbers: Map<Text, Int> = Map(),
   events: List<Event> = [],
 }
   // A deal that has finished holds no rights, and nobody is left waiting for it.
@@ -256,20 +269,31 @@ pub fn Engine.restore_branches(edit self, branches: Branches) -> Bool {
 }
 
 // Signs a saved deal again, under the same checks, and returns whether it passed them.
-pub fn Engine.restore(edit self, deal: Text, changes: [Change]) -> Bool {
-  for change in changes {
+pub fn Engine.restore(edit self, deal: Text, changes: [Accepted]) -> Bool {
+  for accepted in changes {
     invariant every name: Text {
       if @register.hold(name) is some(hold) { hold.deal == deal or @open.has(hold.deal) }
     }
 
-    if @register.propose(deal, change) is not :accepted {
+    if @register.propose(deal, accepted.change) is not :accepted {
       @register.drop(deal)
       return false
     }
   }
 
   _ = @register.sign(deal)
+  for accepted in changes { @note_acceptance(accepted.number, accepted.change) }
   @signed_deals.add(deal)
+}
+
+// Has the named license count as granted after the step with this number was given.
+pub fn Engine.date_grant_after(edit self, name: Text, number: Int) {
+  @grant_numbers[name] = max(@grant_numbers.get(name) else 0, number + 1)
+}
+
+fn Engine.note_acceptance(edit self, number: Int, change: Change) {
+  @last_number = max(@last_number, number)
+  if change is :grant(license) { @grant_numbers[license.name] = number }
 }
 
 // Opens the kept deals again, under the same checks, and returns whether they passed them. It has
@@ -298,8 +322,7 @@ fn Engine.restore_steps(edit self, deal: Text, draft: Draft) -> Bool {
   if @signed_deals.has(deal) { return false }
   if draft.status is :halted(_) and not draft.pending.is_empty() { return false }
   accepted_numbers = draft.accepted.map(accepted => accepted.number)
-  numbers = accepted_numbers + draft.pending.map(pending => pending.number)
-  if numbers.max() is some(latest) { @last_number = max(@last_number, latest) }
+  if draft.pending.last() is some(latest) { @last_number = max(@last_number, latest.number) }
 
   standing: Standing = if draft.status is :halted(_) { :halted } else { :kept }
   @open[deal] = Deal { steps: draft.pending, accepted_numbers, standing }
@@ -318,6 +341,7 @@ fn Engine.restore_holds(edit self, drafts: Map<Text, Draft>) -> Bool {
   in_order.sort_by_int(((_, accepted)) => accepted.number)
   for (deal, accepted) in in_order {
     if @propose(deal, accepted.change) is not :accepted { return false }
+    @note_acceptance(accepted.number, accepted.change)
   }
 
   true
@@ -379,11 +403,8 @@ fn Engine.keep(edit self, deal: Text) {
 
 fn Engine.draft_of(self, deal: Text) -> Draft {
   state = @open[deal]
-  var draft = Draft { pending: state.steps }
-  for at, change in @register.changes_of(deal) {
-    draft.accepted.push(Accepted { number: state.accepted_numbers[at], change })
-  }
-
+  accepted = state.numbered(@register.changes_of(deal))
+  var draft = Draft { accepted, pending: state.steps }
   if @waits.blockers_of(deal) is some(awaited) { draft.status = :waiting(awaited) }
   draft
 }
@@ -470,13 +491,14 @@ fn Engine.run_next_step(edit self, deal: Text) {
   claim every other, _ in @open { (old @open).has(other) }
   claim (old @open).get(deal)?.steps.first() is some(first)
     and @events.get(old @events.size) is some(:deal(_, news))
-    and @has_answered(old self, deal, first.step, news)
+    and @has_answered(old self, deal, first, news)
 
   next = @open[deal].steps.pop_front() else panic("a deal is ready only if it has a step")
   :change(change) = next.step else return @sign(deal)
+  if @is_outdated(deal, next) { return @refuse(deal, :refused(change, :no_such_license)) }
   match @propose(deal, change) {
     :accepted => {
-      @last_number += 1
+      @note_acceptance(@last_number + 1, change)
       @open[deal].accepted_numbers.push(@last_number)
       @tell(deal, :accepted(change))
       if @is_kept(deal) {
@@ -499,6 +521,16 @@ fn Engine.run_next_step(edit self, deal: Text) {
       @open[deal].steps.push_front(next)
     }
   }
+}
+
+// True if the step would change a license that another deal granted after the step was given. A
+// deal that holds a license has either granted it, or passed this test with an earlier step.
+fn Engine.is_outdated(self, deal: Text, pending: Pending) -> Bool {
+  pending.step is :change(change)
+    and change is not :grant(_)
+    and @grant_numbers.get(change.license_name()) is some(granted)
+    and granted > pending.number
+    and @register.holder(change.license_name()) != deal
 }
 
 // True if the store is told to save this answer to a kept deal's step.
@@ -529,13 +561,25 @@ spec fn Engine.has_told(self, before: Engine, deal: Text) -> Bool {
 }
 
 // True if this is the news that the rules give to the deal's step, and the engine has acted on it.
-spec fn Engine.has_answered(self, before: Engine, deal: Text, step: Step, news: News) -> Bool {
+spec fn Engine.has_answered(
+  self,
+  before: Engine,
+  deal: Text,
+  pending: Pending,
+  news: News,
+) -> Bool {
   was = before.register
-  :change(change) = step
+  :change(change) = pending.step
     else return news is :signed(changes)
-      and changes == was.draft(deal)
+      and changes.map(accepted => accepted.change) == was.draft(deal)
       and @register.has_signed(was, deal)
       and @has_closed(before, deal)
+
+  if before.is_outdated(deal, pending) {
+    return news == :refused(change, :no_such_license)
+      and @register.same_signed(was)
+      and @has_stopped(before, deal)
+  }
 
   @register.same_signed(was) and match news {
     :accepted(told) => told == change
@@ -548,7 +592,7 @@ spec fn Engine.has_answered(self, before: Engine, deal: Text, step: Step, news: 
       and is_recorded(@register, was, deal, change, false)
       and (every obstacle in obstacles { not before.waits.depends_on(obstacle.deal, deal) })
       and @waits.awaited_by(deal) == obstacles.map(obstacle => obstacle.deal)
-      and @open.get(deal)?.steps.first()?.step == step
+      and @open.get(deal)?.steps.first() == pending
     :would_deadlock(told, cause) => told == change
       and (any obstacles: List<Obstacle> {
         is_due(:waits(obstacles), was, deal, change) and obstacles.has(cause)
@@ -612,14 +656,15 @@ fn Engine.propose(edit self, deal: Text, change: Change) -> Outcome {
 
 fn Engine.sign(edit self, deal: Text) {
   claim @has_told(old self, deal) and @has_closed(old self, deal)
-  claim @events.get(old @events.size) == :deal(deal, :signed((old @register).draft(deal)))
+  claim @events.get(old @events.size) is some(:deal(_, :signed(changes)))
+    and changes.map(accepted => accepted.change) == (old @register).draft(deal)
   claim @register.has_signed(old @register, deal)
   claim @leaves_others(old self, deal)
 
   @signed_deals.add(deal)
   changes = @register.sign(deal)
   affected = @waiters_affected_by(changes)
-  @tell(deal, :signed(changes))
+  @tell(deal, :signed(@open[deal].numbered(changes)))
   @close(deal)
   @review_waits(affected)
 }
@@ -640,7 +685,11 @@ fn Engine.waiting_change(self, deal: Text) -> read Change {
 fn Engine.review_waits(edit self, deals: [Text]) {
   for deal in deals {
     awaited = @waits.blockers_of(deal) else continue
-    if @register.must_wait(deal, @waiting_change(deal), awaited) { continue }
+    if not @is_outdated(deal, @open[deal].steps[0])
+        and @register.must_wait(deal, @waiting_change(deal), awaited) {
+      continue
+    }
+
     @waits.cancel(deal)
     @schedule(deal)
 

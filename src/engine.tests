@@ -123,8 +123,11 @@ test "commands that don't fit are turned away" {
 
 test "a saved deal that fails its checks leaves no hold behind" {
   var engine = Engine.new()
-  expect not engine.restore("ann", [:grant(exclusive("a", 1, 5)), :end("unknown")])
-  expect engine.restore("bob", [:grant(exclusive("b", 1, 5))])
+  expect not engine.restore("ann", [
+    Accepted { number: 1, change: :grant(exclusive("a", 1, 5)) },
+    Accepted { number: 2, change: :end("unknown") },
+  ])
+  expect engine.restore("bob", [Accepted { number: 3, change: :grant(exclusive("b", 1, 5)) }])
 }
 
 test "every decision on random concurrent deals follows the spec" (seed: u64) {
@@ -152,8 +155,9 @@ test "random deals reach each kind of decision" {
   expect news.count(told => told is :refused(_, :clash(at)) and at.right.place.has("paris")) >= 5
   expect news.count(told => told is :would_deadlock(_, cause) and cause.clash is not none) >= 5
   expect news.count(told => told is :signed(changes) and changes.size > 1) >= 20
-  expect news.count(told => told is :signed(all) and all.any(one => one is :narrow(_, _))) >= 20
-  expect news.count(told => told is :signed(all) and all.any(one => one is :end(_))) >= 20
+  expect news.count(told => told is :signed(all) and all.any(one => one.change is :narrow(_, _)))
+    >= 20
+  expect news.count(told => told is :signed(all) and all.any(one => one.change is :end(_))) >= 20
 }
 
 test "random deals reach each kind of answer to an extension" {
@@ -164,7 +168,8 @@ test "random deals reach each kind of answer to an extension" {
     news += events.filter_map(event => if event is :deal(_, told) { told } else { none })
   }
 
-  expect news.count(told => told is :signed(all) and all.any(one => one is :extend(_, _))) >= 20
+  expect news.count(told => told is :signed(all) and all.any(one => one.change is :extend(_, _)))
+    >= 20
   expect news.count(told => told is :refused(_, :already_runs_through(_))) >= 20
   expect news.count(told => told is :refused(:extend(_, _), :clash(_))) >= 20
   expect news.count(told => told is :waits(:extend(_, _), all) and all[0].clash is not none) >= 5

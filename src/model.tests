@@ -318,8 +318,9 @@ fn Referee.check(edit self, deal: Text, news: News) {
 
       @refuse(deal)
     }
-    :signed(changes) => {
+    :signed(numbered) => {
       @check_turn(deal, :commit)
+      changes = numbered.map(accepted => accepted.change)
       expect changes == @accepted[deal] and not @halted.has(deal)
       @steps[deal].remove(0)
       @signed_deals.push(deal)

@@ -164,10 +164,9 @@ pub fn Register.wanted_by(self, change: Change) -> License? {
 // nothing that's signed has taken its name or its rights.
 pub fn Register.must_wait(self, deal: Text, change: Change, awaited: [Text]) -> Bool {
   name: Text = change.license_name()
-  home = @picture_with(name)
-  holder = home?.holder(name)
+  holder = @holder(name)
   is_for_name = awaited.all(other => other == holder)
-  if change is :grant(_) and home is some(named) and named.signed.has(name) {
+  if change is :grant(_) and @picture_with(name) is some(named) and named.signed.has(name) {
     return is_for_name and named.latest(name) is none
   }
 
@@ -209,6 +208,9 @@ pub fn Register.is_affected(self, deal: Text, change: Change, signing: Signing) 
     :narrow(_, _) | :end(_) => false
   }
 }
+
+// Returns the deal that's changing the named license.
+pub fn Register.holder(self, name: Text) -> Str? { @picture_with(name)?.holder(name) }
 
 fn Register.picture_with(self, name: Text) -> read Picture? { @pictures[try @picture_of.get(name)] }
 

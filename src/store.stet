@@ -5,7 +5,7 @@ import bytes { Bytes }
 import error
 import io
 import server/wal
-import ./draft { Draft, Update, apply }
+import ./draft { Accepted, Draft, Update, apply }
 import ./engine { Command, Engine, Event }
 import ./register { Change }
 import ./tally { Tally, check_none_lost, check_tally_exists, records_due }
@@ -15,9 +15,10 @@ const log_name = "deals"
 
 type Record =
   | branches(Branches)
-  | deal(name: Text, List<Change>)
+  | deal(name: Text, List<Change>)  // A signing, as older builds saved it.
   | tally_made  // Tells a store that has lost its tally from an older one that never had any.
   | draft(name: Text, Update)
+  | signing(name: Text, List<Accepted>)
 
 Record is Bytes { is_saved = true }
 
@@ -40,7 +41,7 @@ pub fn Store.open(folder: Path) -> Store {
   var history = History {}
   log = wal.open_blocking(folder, log_name, saved => history.replay(saved))
   history.finish()
-  History { engine, drafts, record_count, had_tally } = take history
+  History { engine, drafts, record_count, had_tally, .. } = take history
 
   // Some news of a kept deal needs no write, such as a second `keep`, and relies on what was read.
   if not drafts.is_empty() and not log.is_ok() {
@@ -126,27 +127,68 @@ data History {
   drafts: Map<Text, Draft> = Map(),
   record_count: Int = 0,
   had_tally: Bool = false,
+  // Which record has each grant that an older build signed, by the license's name, and which first
+  // has each pending step, by its number.
+  older_grants: Map<Text, Int> = Map(),
+  first_saved: Map<Int, Int> = Map(),
 }
 
 fn History.replay(edit self, saved: [u8]) -> Bool {
   record = bytes.try_decode<Record>(saved) else return false
   @record_count += 1
-  match record {
+  match take record {
     :branches(branches) => return @engine.restore_branches(branches)
-    :deal(name, changes) => {
-      @drafts.swap_remove(name)
-      return @engine.restore(name, changes)
-    }
-    :draft(name, update) => return apply(edit @drafts, name, update)
+    :signing(name, changes) => return @replay_signing(name, changes)
+    :deal(name, changes) => return @replay_older_signing(name, changes)
+    :draft(name, update) => return @replay_update(name, update)
     :tally_made => @had_tally = true
   }
 
   true
 }
 
+fn History.replay_signing(edit self, deal: Text, changes: [Accepted]) -> Bool {
+  @drafts.swap_remove(deal)
+  @engine.restore(deal, changes)
+}
+
+fn History.replay_older_signing(edit self, deal: Text, take changes: List<Change>) -> Bool {
+  var numbered = List<Accepted>()
+  for change in take changes {
+    if change is :grant(license) { @older_grants[license.name] = @record_count }
+    numbered.push(Accepted { number: 0, change })
+  }
+
+  @replay_signing(deal, numbered)
+}
+
+fn History.replay_update(edit self, deal: Text, update: Update) -> Bool {
+  known = @drafts.get(deal)?.pending.size else 0
+  if not apply(edit @drafts, deal, update) { return false }
+  if @drafts.get(deal) is some(draft) {
+    for at in known..draft.pending.size { @first_saved[draft.pending[at].number] = @record_count }
+  }
+
+  true
+}
+
+// An older build didn't save when a signed grant had been accepted, so its signing stands for that.
+fn History.date_older_grants(edit self) {
+  for _, draft in @drafts {
+    for pending in draft.pending {
+      :change(change) = pending.step else continue
+      name: Text = change.license_name()
+      if @older_grants.get(name) is some(signed) and signed > @first_saved[pending.number] {
+        @engine.date_grant_after(name, pending.number)
+      }
+    }
+  }
+}
+
 // Gives the engine the deals that are still kept after the last record. It can't have them sooner,
 // since the log doesn't say when a wait ended, if that was for a deal that wasn't kept.
 fn History.finish(edit self) {
+  @date_older_grants()
   if not @engine.restore_drafts(@drafts) {
     fail error.other("the store is damaged: its kept deals don't fit together")
   }
@@ -189,12 +231,12 @@ fn Store.save(edit self, record: Record) {
 }
 
 fn record_of(event: Event) -> Record? {
-  claim if event is :deal(name, :signed(changes)) { result == :deal(name, changes) }
+  claim if event is :deal(name, :signed(changes)) { result == :signing(name, changes) }
   claim if event is :draft(name, update) { result == :draft(name, update) }
 
   match event {
     :grew(branches) => :branches(branches)
-    :deal(name, :signed(changes)) => :deal(name, changes)
+    :deal(name, :signed(changes)) => :signing(name, changes)
     :deal(_, _) => none
     :draft(name, update) => :draft(name, update)
   }

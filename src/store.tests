@@ -1,8 +1,8 @@
 import system { FakeDisk, FakeLog }
 import ./model { play_random_deals, play_random_waits, random_script }
-import ./draft { Accepted }
 import ./license { License }
 import ./samples { exclusive }
+import ./draft { Pending }
 import ./scope { Narrowing }
 
 with Fs, Disk, FileInfo, FileControl = FakeDisk.new(), Log = FakeLog.new()
@@ -78,7 +78,13 @@ fn reopened(take history: History) -> Engine {
   history.engine
 }
 
-fn news_in(events: [Event]) -> List<Event> { events.filter(event => event is :deal(_, _)) }
+// A new run may number its steps differently, so this leaves the numbers out.
+fn news_in(events: [Event]) -> List<Event> {
+  events.filter(event => event is :deal(_, _)).map(event => match event {
+    :deal(deal, :signed(all)) => :deal(deal, :signed(all.map(one => Accepted { ..one, number: 0 })))
+    else => event
+  })
+}
 
 test "where every deal is kept, a new run between any two lines changes no answer" (seed: u64) {
   check_new_runs(random_script(seed, 150))
@@ -269,4 +275,34 @@ test "a saved extension is refused as the next run begins, if its license now ru
   var engine = reopened(history)
   expect news_in(engine.execute(:settle))
     == [:deal("ann", :refused(:extend("a", 9), :already_runs_through(9)))]
+}
+
+test "an older build's step doesn't change a license that was signed after the step was saved" {
+  var history = waiting_renewal()
+  history.add_older_deal("trim", [:end("a")])
+  history.add_older_deal("other", [:grant(exclusive("a", each(1, 4), 4))])
+
+  // The older build may have tried the step again, and had it wait once more.
+  pending = history.drafts["ann"].pending[0]
+  if each(true, false) { history.add([:draft("ann", :waits(pending, ["bob"]))]) }
+
+  var engine = reopened(history)
+  expect news_in(engine.execute(:settle))
+    == [:deal("ann", :refused(:extend("a", 9), :no_such_license))]
+
+  _ = engine.execute(:resume("ann"))
+  expect news_in(engine.execute(change("ann", :end("a")))) == [:deal("ann", :accepted(:end("a")))]
+}
+
+test "an older build's step still changes a license that was signed before the step was saved" {
+  var history = waiting_renewal()
+  history.add_older_deal("cat", [:grant(exclusive("c", 20, 20))])
+  history.add([:draft("ann", :queued(Pending { number: 99, step: :change(:end("c")) }))])
+  var engine = reopened(history)
+  expect engine.execute(:settle) == []
+  expect news_in(engine.execute(:abort("bob"))) == [
+    :deal("bob", :aborted),
+    :deal("ann", :accepted(:extend("a", 9))),
+    :deal("ann", :accepted(:end("c"))),
+  ]
 }
