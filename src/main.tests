@@ -1535,3 +1535,20 @@ test "a queued step changes a license that was accepted before it, or that its o
     ])
   })
 }
+
+test "a picture isn't sold twice because its hyphen was pasted from a contract" with scenarios {
+  pasted = "red\u{2011}fox"
+  with_small_store(() => {
+    expect run_lines(
+      ["picture red-fox"]
+        + whole_deal("a", cards("x", "red-fox", "A", "france"))
+        + ["picture {pasted}"]
+        + whole_deal("b", cards("y", pasted, "B", "france"))
+    )
+      == CommandResult {
+        exit_code: 2,
+        stdout: "a: accepted grant x\na: signed\n",
+        stderr: "rights: line 5: the picture {pasted} looks too much like red-fox\n",
+      }
+  })
+}
