@@ -165,10 +165,22 @@ const cased_letters: List<List<List<Text>>> = [
   [["\u{3c3}"], ["\u{3c2}"], ["\u{3a3}"]],  // Sigma has a second form, for the end of a word.
   // Alpha with a circumflex and an iota subscript, whose capitals are two letters.
   [["\u{1fb7}", "\u{3b1}\u{345}\u{342}"], ["\u{1fbc}\u{342}"], ["\u{391}\u{342}\u{399}"]],
+  [["-"]],
+  [["\u{2011}"]],
+  [["\u{2212}"]],
+  [["\u{ff45}"], ["\u{ff25}"]],  // A full-width e, and then one with an accent.
+  [["\u{ff45}\u{301}"], ["\u{ff25}\u{301}"]],
 ]
+
+// Each pair is a row of cased_letters, and an earlier row that it looks too much like.
+const look_alikes: List<(Int, Int)> = [(7, 6), (8, 6), (9, 0), (10, 2)]
 
 // `rows` and `cases` say which name it is, by positions in cased_letters.
 data Drawn { rows: List<Int>, cases: List<Int>, typed: Text, kind: Kind, is_at_top: Bool }
+
+fn Drawn.plain_rows(self) -> List<Int> {
+  @rows.map(row => look_alikes.first_where(pair => pair.0 == row)?.1 else row)
+}
 
 fn some_cased_name(edit rng: random.Rng, kind: Kind, is_at_top: Bool) -> Drawn {
   rows = List.filled_by(1 + rng.below(2), _ => rng.below(cased_letters.size))
@@ -185,19 +197,27 @@ fn some_cased_name(edit rng: random.Rng, kind: Kind, is_at_top: Bool) -> Drawn {
 fn declare_plainly(edit declared: List<Drawn>, line: [Drawn]) -> Text? {
   var after = copy declared, mistake: Text? = none
   for name in line {
-    alike = after.filter(other => other.kind == name.kind and other.rows == name.rows)
+    alike =
+      after.filter(other => other.kind == name.kind and other.plain_rows() == name.plain_rows())
     first = alike.first() else {
       after.push(name)
       continue
     }
 
     the = "the {name.kind.name}"
-    if first.cases == name.cases and first.is_at_top != name.is_at_top {
+    is_same = first.rows == name.rows and first.cases == name.cases
+    if is_same and first.is_at_top != name.is_at_top {
       return "{the} {first.typed} is already somewhere else in its tree"
     }
 
-    if first.cases != name.cases and mistake is none {
-      mistake = "{the} {name.typed} differs only in capitals from {first.typed}"
+    if not is_same and mistake is none {
+      fault = if first.rows == name.rows {
+        "differs only in capitals from"
+      } else {
+        "looks too much like"
+      }
+
+      mistake = "{the} {name.typed} {fault} {first.typed}"
     }
   }
 
@@ -211,9 +231,7 @@ fn mistake_on(edit engine: Engine, line: Str) -> Text? {
   none
 }
 
-test "a new name is refused exactly if it differs only in capitals from one of its kind" (
-  seed: u64,
-) {
+test "a new name is refused exactly if it's too like one of its kind" (seed: u64) {
   var rng = random.new(seed), engine = Engine.new(), declared = List<Drawn>()
   for line in ["territory top", "use top"] { expect mistake_on(edit engine, line) is none }
   for _ in 0..40 {
@@ -229,5 +247,33 @@ test "a new name is refused exactly if it differs only in capitals from one of i
     in_tree = engine.trees.branches().filter(row => row.kind == kind).flat_map(row => row.names)
     expect in_tree.filter(name => name != "top")
       == declared.filter(name => name.kind == kind).map(name => name.typed)
+  }
+}
+
+// Returns the ASCII character that this one counts as, if any.
+fn counts_as(code: Int) -> Char? {
+  if code is 0x2010..=0x2015 | 0x2212 { return '-' }
+  if code is 0xff01..=0xff5e { Char(u8(code - 0xff01 + 0x21)) } else { none }
+}
+
+test "just the listed dashes and full-width forms count as ASCII characters" {
+  var trees = Trees.new()
+  for byte in u8(0x21)..=0x7e {
+    _ = trees.add(Branches { kind: :use, names: ["x{Char(byte)}x"] }, allow_twins: true)
+  }
+
+  for (from, to) in [(0x2010, 0x2027), (0x2200, 0x2220), (0xfe50, 0xfe6f), (0xff00, 0xff70)] {
+    for code in from..=to {
+      name = "x{Char.of(u32(code)) else panic("these are all characters")}x"
+      var mistake: Text? = none
+      _ = trees.add(Branches { kind: :use, names: [name] }) catch e {
+        mistake = "{e}"
+        false
+      }
+
+      expect mistake == counts_as(code).map(plain => {
+        "the use {name} looks too much like x{"{plain}".upper_ascii()}x"
+      })
+    }
   }
 }

@@ -69,6 +69,26 @@ test "an older store's names that differ only in capitals stay apart, and no mor
   expect snapshot("s").trees.branches() == [pictures(["fox", "Fox", "owl"])]
 }
 
+test "an older store's names that look alike stay apart, and no more are added" {
+  (typed, pasted) = ("red-fox", "red\u{2011}fox")
+  a = License { ..exclusive("a", 1, 5), picture: typed }
+  b = License { ..exclusive("b", 1, 5), picture: pasted }
+  write_log_without_tally(:branches(pictures([typed, pasted])))
+  write_log_without_tally(:deal("ann", [:grant(a), :grant(b)]))
+  expect snapshot("s").register.licenses() == [a, b]
+
+  var store = Store.open("s")
+  for name in [typed, pasted] {
+    expect store.engine.trees.as_declared(:picture, name) == name
+  }
+
+  expect store.execute(:branch(pictures([pasted, typed]))) == []
+  expect store.mistake_in(pictures(["red\u{2013}fox"]))
+    == "the picture red\u{2013}fox looks too much like red-fox"
+  expect store.mistake_in(pictures(["Red\u{2011}fox"]))
+    == "the picture Red\u{2011}fox differs only in capitals from {pasted}"
+}
+
 fn History.add(edit self, events: [Event]) {
   for record in events.filter_map(record_of) { expect @replay(bytes.encode(record)) }
 }
