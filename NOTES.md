@@ -14,8 +14,8 @@ None.
 6. Once a deal is reported as signed, it survives a kill or a power cut.
 7. A store whose log has lost a record that its tally counts is refused, and a crash never makes a
    sound store look like that.
-8. No declaration adds a picture, territory or use whose name differs only in capitals from another
-   of its kind.
+8. No declaration adds a picture, territory or use whose name differs from another of its kind only
+   in capitals, or in the dashes and full-width forms that README.md lists.
 9. Every store that an earlier build opened still opens, with the same licenses.
 10. A script that runs to its end exits with 0 exactly if no deal was refused or left unfinished,
     and no step was skipped because of a refusal. A kept deal doesn't count as unfinished.
@@ -104,10 +104,11 @@ None.
 - Capitals are compared by Unicode's full case folding, on top of that rule. So `STRASSE` meets
   `Straße`, and `ete` doesn't meet `été`. The folding is the same for all languages, so Turkish
   `IŞIK` doesn't meet `ışık`.
-- If an older store has names that differ only in capitals, they stay separate, and each can be used
-  and declared again. A third is refused, and the message names the one that was declared first.
+- If an older store has names that rule 8 would refuse, they stay separate, and each can be used and
+  declared again. A third is refused. The message names the first that differs from it only in
+  capitals, or else the first that looks like it.
 - If a declaration also has an unknown parent or would move a name, that's the mistake that's
-  reported, and not its capitals.
+  reported, and not its likeness to another name.
 - Days run from 0000-01-01 through 9999-12-31, which is how to write "forever". The clock plays no
   part: past days can be licensed, and `end` removes a license with its past days. To stop one after
   a day, narrow it `through` that day.

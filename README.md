@@ -61,9 +61,11 @@ NAMES have commas between them. BOUNDS are `in TERRITORIES`, `for USES`, `from 2
 includes both of its days.
 
 - It's a mistake to declare a new picture, territory or use whose name differs only in capitals from
-  another of its kind, such as `Fox` after `fox`. Nothing in that line is saved. Look-alike letters
-  from other alphabets aren't caught: `fox` with a Cyrillic `о` is another picture, and can be sold
-  again.
+  another of its kind, such as `Fox` after `fox`. Nothing in that line is saved. So it is if the
+  name looks too much like another, once U+2010 to U+2015 and U+2212 count as `-`, the full-width
+  forms U+FF01 to U+FF5E count as ASCII, and capitals are ignored.
+- No other look-alikes are caught. `fox` with a Cyrillic `о` is another picture, and can be sold
+  again, and so is `red-fox` with any other kind of dash.
 - A grant needs all four bounds.
 - An exception takes out what matches all of its bounds. So `except in france for cards` takes out
   only French cards, and `except in france except for cards` takes out all of both.
@@ -145,7 +147,7 @@ Declarations and signed deals go in a write-ahead log, `deals.0` and `deals.1`, 
 record for each deal. A kept deal also has one for when it's kept, and one for each later step or
 answer. Other drafts are only in memory. Opening the store replays the signed deals, and then those
 that are still kept, through the same checks as a new deal, so a log that would make rights overlap
-is refused. Capitals aren't checked then, since an older store may have both `fox` and `Fox`.
+is refused. Names' likeness isn't checked then, since an older store may have both `fox` and `Fox`.
 
 In src/, `scope` intersects rights, `picture` holds them for deals, `register` covers all pictures,
 `waits` finds deadlocks, `engine` schedules the steps, `draft` is what's saved of a kept deal,

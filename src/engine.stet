@@ -262,7 +262,7 @@ spec fn Engine.keeps_holds(self, before: Engine) -> Bool {
 }
 
 // Makes a saved declaration again, and returns whether it fits. An older store may have names that
-// differ only in capitals, so those are let through.
+// are twins, so those are let through.
 pub fn Engine.restore_branches(edit self, branches: Branches) -> Bool {
   _ = @trees.add(branches, allow_twins: true) catch _ { return false }
   true

@@ -13,14 +13,16 @@ pub data Branches { kind: Kind, names: List<Text>, parent: Text? = none }
 pub type TreeError =
   | unknown(Kind, name: Text)
   | elsewhere(Kind, name: Text)
-  | twin(Kind, name: Text, first: Text)
+  | capitals(Kind, name: Text, first: Text)
+  | look_alike(Kind, name: Text, first: Text)
 
 TreeError is Shown {
   fn text(self) -> Text {
     match self {
       :unknown(kind, name) => "there is no {kind.name} named {name}"
       :elsewhere(kind, name) => "the {kind.name} {name} is already somewhere else in its tree"
-      :twin(kind, name, first) => "the {kind.name} {name} differs only in capitals from {first}"
+      :capitals(kind, name, first) => "the {kind.name} {name} differs only in capitals from {first}"
+      :look_alike(kind, name, first) => "the {kind.name} {name} looks too much like {first}"
     }
   }
 }
@@ -29,10 +31,12 @@ type Tree {
   nodes: Map<Text, Node> = Map(),  // By name, with each parent before its children.
   parents: Set<Text> = Set(),
   names_by_look: Map<Text, Text> = Map(),
-  names_by_fold: Map<Text, Text> = Map(),  // The first name that was declared with each fold.
+  names_by_likeness: Map<Text, Text> = Map(),  // The first that was declared with each.
 }
-  claim every name, _ in @nodes { @names_by_fold.has(fold_of(name)) }
-  claim every fold, name in @names_by_fold { @nodes.has(name) and fold_of(name) == fold }
+  claim every name, _ in @nodes { @names_by_likeness.has(likeness_of(name)) }
+  claim every likeness, name in @names_by_likeness {
+    @nodes.has(name) and likeness_of(name) == likeness
+  }
 
 pub type Trees { territories: Tree = Tree {}, uses: Tree = Tree {}, pictures: Tree = Tree {} }
 
@@ -69,9 +73,25 @@ pub fn look_of(name: Str) -> Text {
 // split off first, since one of them, the Greek iota subscript, folds to a letter.
 fn fold_of(name: Str) -> Text { unicode.nfc(unicode.fold_full(unicode.nfd(look_of(name)))) }
 
-spec fn are_twins(a: Text, b: Text) -> Bool { a != b and fold_of(a) == fold_of(b) }
+// Does the same, and also counts dashes and full-width forms as the ASCII that they look like.
+fn likeness_of(name: Str) -> Text {
+  var plain = ""
+  for char in fold_of(name).chars { plain.push_char(as_ascii(char)) }
+  unicode.nfc(plain)  // A full-width letter doesn't join with its accent, but an ASCII one does.
+}
 
-// True if no name that's been added differs only in capitals from another of its kind.
+fn as_ascii(char: Char) -> Char {
+  code = Int(char)
+  match code {
+    0x2010..=0x2015 | 0x2212 => '-'
+    0xff01..=0xff5e => Char(u8(code - 0xfee0))
+    else => char
+  }
+}
+
+spec fn are_twins(a: Text, b: Text) -> Bool { a != b and likeness_of(a) == likeness_of(b) }
+
+// True if no name that's been added is a twin of another of its kind.
 pub spec fn Trees.adds_no_twin(self, before: Trees) -> Bool {
   every kind: Kind {
     every name, _ in @of_kind(kind).nodes {
@@ -90,8 +110,8 @@ pub fn Trees.as_declared(self, kind: Kind, typed: Text) -> Text {
 
 // Returns whether any of the nodes is new. Naming one again in the same place changes nothing.
 //
-// A twin is a name that differs only in capitals from another. Nobody can tell whether it means the
-// same thing, so a new one is refused, unless `allow_twins` is set.
+// A twin is a name that differs from another only in capitals, dashes or full-width forms. Nobody
+// can tell whether it means the same thing, so a new one is refused, unless `allow_twins` is set.
 pub fn Trees.add(edit self, branches: Branches, allow_twins: Bool = false) -> Bool {
   // A license keeps paths, so a name that moved would escape the licenses that cover it.
   claim every kind: Kind {
@@ -147,7 +167,7 @@ fn Tree.insert(edit self, branches: Branches, above: Node) {
 
     @nodes[name] = child_of(above, name)
     _ = @names_by_look.get_or_insert(look_of(name), name)
-    _ = @names_by_fold.get_or_insert(fold_of(name), name)
+    _ = @names_by_likeness.get_or_insert(likeness_of(name), name)
     if branches.parent is some(parent) { @parents.add(parent) }
   }
 }
@@ -178,22 +198,33 @@ spec fn Tree.has_twin(self, names: [Text]) -> Bool {
 fn Tree.check_no_twin(self, branches: Branches) {
   claim fails == @has_twin(branches.names)
 
-  var new_by_fold = Map<Text, Text>()
+  var new_by_likeness = Map<Text, Text>()
   for at, name in branches.names {
-    invariant every fold, first in new_by_fold {
-      branches.names.has(first) and fold_of(first) == fold
+    invariant every likeness, first in new_by_likeness {
+      branches.names.has(first) and likeness_of(first) == likeness
     }
 
     invariant every done in branches.names[..at] {
       @nodes.has(done)
-        or (not @names_by_fold.has(fold_of(done)) and new_by_fold.get(fold_of(done)) == done)
+        or (not @names_by_likeness.has(likeness_of(done))
+          and new_by_likeness.get(likeness_of(done)) == done)
     }
 
     if @nodes.has(name) { continue }
-    fold = fold_of(name)
-    first = @names_by_fold.get(fold) else new_by_fold.get_or_insert(fold, name)
-    if first != name { fail TreeError.twin(branches.kind, name, first) }
+    likeness = likeness_of(name)
+    first = @names_by_likeness.get(likeness) else new_by_likeness.get_or_insert(likeness, name)
+    if first != name { fail @twin_error(branches.kind, name, first) }
   }
+}
+
+// An older store may have several twins of the name. One that differs only in capitals is named
+// before any other.
+fn Tree.twin_error(self, kind: Kind, name: Text, first: Text) -> TreeError {
+  fold = fold_of(name)
+  known = @nodes.keys() + [first]
+  closest =
+    known.first_where(other => fold_of(other) == fold) else return :look_alike(kind, name, first)
+  :capitals(kind, name, closest)
 }
 
 fn child_of(parent: Node, name: Text) -> Node { parent + [name] }
