@@ -1552,3 +1552,25 @@ test "a picture isn't sold twice because its hyphen was pasted from a contract" 
       }
   })
 }
+
+test "a comment doesn't swallow the step after a lone CR" with scenarios {
+  scenarios.run(main, autostart: false, () => {
+    expect run_command("run s").exit_code == 0
+    expect run_lines([
+      "# Spring deals\r",
+      "territory europe",
+      "territory france, germany under europe",
+      "use cards",
+      "picture fox",
+      "a: begin",
+      "a: {cards("x", "fox", "A", "europe")} # agreed\r",
+      "# not France\ra: narrow x except in france",
+      "a: commit",
+    ])
+      == CommandResult {
+        exit_code: 2,
+        stdout: "a: accepted grant x\n",
+        stderr: "rights: line 8: a comment has a line break in it\n",
+      }
+  })
+}
