@@ -277,3 +277,49 @@ test "just the listed dashes and full-width forms count as ASCII characters" {
     }
   }
 }
+
+const odd_breaks: List<Text> = ["\r", "\u{b}", "\u{c}", "\u{85}", "\u{2028}", "\u{2029}"]
+const blanks: List<Text> = [" ", "\t", "\u{a0}", "\u{3000}"]
+const remarks: List<Text> = ["x", "ann: abort", "#", "'", "\"", "\\", "é", "\u{200b}"]
+
+// What may come before a comment. A # that's quoted, escaped or inside a word doesn't begin one,
+// and a CR between words is just a space.
+const commands: List<Text> = [
+  "",
+  "ann: commit ",
+  "ann:\rcommit\r",
+  "ann: grant exclusive a of fox to 'No #1'\rin japan for print from 2027-01-01 through 2027-01-01 ",
+  "ann: grant exclusive a of fox to \\#1#\rin japan for print from 2027-01-01 through 2027-01-01\t",
+]
+
+test "a comment is a mistake exactly if it has more to say after a line break" (seed: u64) {
+  var rng = random.new(seed)
+  for command in commands {
+    var line = "{command}#", has_break = false, goes_on = false
+    for _ in 0..rng.below(6) {
+      match rng.below(3) {
+        0 => {
+          line += one_of(edit rng, odd_breaks)
+          has_break = true
+        }
+        1 => line += one_of(edit rng, blanks)
+        else => {
+          line += one_of(edit rng, remarks)
+          goes_on = has_break
+        }
+      }
+    }
+
+    if goes_on {
+      expect mistake_in(line) == "a comment has a line break in it"
+    } else {
+      expect parse(line) == parse(command)
+    }
+  }
+}
+
+test "each kind of line break is a mistake in the middle of a comment, but not at its end" {
+  line = "ann: commit # done{odd_breaks[each(0..odd_breaks.size)]} "
+  expect parse(line) == :step("ann", :commit)
+  expect mistake_in("{line}ann: abort") == "a comment has a line break in it"
+}
