@@ -38,7 +38,9 @@ Only the account that made a store can read it, until its files' modes are chang
 
 ## Scripts
 A script interleaves the steps of any number of deals, one to a line. Words are quoted as in a
-shell, and `#` begins a comment.
+shell, and `#` begins a comment. Lines end with LF or CR LF. It's a mistake for a comment to go on
+after a CR, U+000B, U+000C, U+0085, U+2028 or U+2029, which some editors show as a new line, and
+nothing in that line is carried out.
 
 ```text
 territory NAMES [under PARENT]

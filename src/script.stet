@@ -1,6 +1,7 @@
 // Reads the lines of a script. README.md has the grammar.
 import shlex
 import time
+import unicode
 import ./engine { Command }
 import ./license { License }
 import ./scope { Block, Day, Narrowing, Node, Scope, everything }
@@ -21,11 +22,31 @@ pub fn parse_line(line: [u8], trees: Trees) -> Command? {
     fail SyntaxError { message: "the line has a control character" }
   }
 
+  // An editor may show what follows as a line of its own, and so as a step that will be run.
+  if ends_in_comment(through_last_break(text)) {
+    fail SyntaxError { message: "a comment has a line break in it" }
+  }
+
   if words.is_empty() { return none }
   var parser = Parser { words, trees }
   command = parser.command()
   if parser.peek() is not none { fail parser.expected("the end of the line") }
   command
+}
+
+// Returns the line as far as its last break that has more than white space after it, if it has one.
+fn through_last_break(line: Str) -> Str {
+  (trimmed, _) = unicode.split_suffix_where(line, char => char.is_space())
+  unicode.split_suffix_where(trimmed, char => {
+    char is not ('\r' | '\u{b}' | '\u{c}' | '\u{85}' | '\u{2028}' | '\u{2029}')
+  }).0
+}
+
+// Only in a comment does one more letter make no difference to the words.
+fn ends_in_comment(text: Str) -> Bool {
+  text.has('#')
+    and shlex.split(text, skip_comments: true) is some(words)
+    and shlex.split("{text}x", skip_comments: true) == words
 }
 
 fn is_name(word: Str) -> Bool {
