@@ -153,6 +153,10 @@ pub type Engine {
   claim name_real_rights(@events)
   // A halted deal has no step left to run, and so no commit.
   claim every _, state in @open { state.standing != :halted or state.steps.is_empty() }
+  // Whatever is accepted next is later than every step that's been given.
+  claim every _, state in @open {
+    every pending in state.steps { pending.number <= @last_number }
+  }
 
 pub fn Engine.new() -> Engine { Engine {} }
 
@@ -322,7 +326,8 @@ fn Engine.restore_steps(edit self, deal: Text, draft: Draft) -> Bool {
   if @signed_deals.has(deal) { return false }
   if draft.status is :halted(_) and not draft.pending.is_empty() { return false }
   accepted_numbers = draft.accepted.map(accepted => accepted.number)
-  if draft.pending.last() is some(latest) { @last_number = max(@last_number, latest.number) }
+  numbers = draft.pending.map(pending => pending.number)
+  if numbers.max() is some(latest) { @last_number = max(@last_number, latest) }
 
   standing: Standing = if draft.status is :halted(_) { :halted } else { :kept }
   @open[deal] = Deal { steps: draft.pending, accepted_numbers, standing }
@@ -493,6 +498,17 @@ fn Engine.run_next_step(edit self, deal: Text) {
     and @events.get(old @events.size) is some(:deal(_, news))
     and @has_answered(old self, deal, first, news)
 
+  // A license is out of reach of every step that other deals gave before it was granted.
+  claim if @events.get(old @events.size) is some(:deal(_, :accepted(:grant(license)))) {
+    every other, state in @open {
+      every pending in state.steps {
+        if other != deal and changes_license(pending.step, license.name) {
+          @is_outdated(other, pending)
+        }
+      }
+    }
+  }
+
   next = @open[deal].steps.pop_front() else panic("a deal is ready only if it has a step")
   :change(change) = next.step else return @sign(deal)
   if @is_outdated(deal, next) { return @refuse(deal, :refused(change, :no_such_license)) }
@@ -521,6 +537,10 @@ fn Engine.run_next_step(edit self, deal: Text) {
       @open[deal].steps.push_front(next)
     }
   }
+}
+
+spec fn changes_license(step: Step, name: Text) -> Bool {
+  step is :change(:narrow(named, _) | :extend(named, _) | :end(named)) and named == name
 }
 
 // True if the step would change a license that another deal granted after the step was given. A

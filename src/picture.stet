@@ -249,6 +249,8 @@ fn Picture.blockers(self, deal: Text, proposed: License) -> List<Blocker> {
 
 // True if the deal holds any of the rights that the license needs.
 pub fn Picture.is_held_by(self, deal: Text, proposed: License) -> Bool {
+  claim result == any _, hold in @holds { hold.deal == deal and not allows(hold, proposed) }
+
   @holds.any((_, hold) => hold.deal == deal and proposed.first_clash(hold.held) is not none)
 }
 

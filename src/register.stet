@@ -163,6 +163,10 @@ pub fn Register.wanted_by(self, change: Change) -> License? {
 // True if the deal's change has to go on waiting for these deals: each is still in its way, and
 // nothing that's signed has taken its name or its rights.
 pub fn Register.must_wait(self, deal: Text, change: Change, awaited: [Text]) -> Bool {
+  claim if result and awaited.size > 0 and not awaited.has(deal) {
+    not is_due(:accepted, self, deal, change)
+  }
+
   name: Text = change.license_name()
   holder = @holder(name)
   is_for_name = awaited.all(other => other == holder)
@@ -173,6 +177,12 @@ pub fn Register.must_wait(self, deal: Text, change: Change, awaited: [Text]) -> 
   if is_for_name { return true }
   license = @asked_for(deal, change) else return false
   rights = @pictures[license.picture]
+  prove if holder is none or holder == deal { wanted(self, change) == license }
+  prove every other in awaited {
+    if other != deal and rights.is_held_by(other, license) { is_blocked(self, deal, license) }
+  }
+
+  prove if is_blocked(self, deal, license) { not is_due_to_rights(:accepted, self, deal, license) }
   awaited.all(other => other == holder or rights.is_held_by(other, license))
     and not rights.has_sold(deal, license, awaited)
 }
