@@ -229,7 +229,7 @@ fn Picture.firm_clash(self, deal: Text, proposed: License) -> Clash? {
   none
 }
 
-fn Picture.blockers(self, deal: Text, proposed: License) -> List<Blocker> {
+pub fn Picture.blockers(self, deal: Text, proposed: License) -> List<Blocker> {
   claim every blocker in result { @backs(blocker, deal, proposed) }
   claim every _, hold in @holds {
     if blocks(hold, deal, proposed) {
@@ -245,13 +245,6 @@ fn Picture.blockers(self, deal: Text, proposed: License) -> List<Blocker> {
   }
 
   blockers
-}
-
-// True if the deal holds any of the rights that the license needs.
-pub fn Picture.is_held_by(self, deal: Text, proposed: License) -> Bool {
-  claim result == any _, hold in @holds { hold.deal == deal and not allows(hold, proposed) }
-
-  @holds.any((_, hold) => hold.deal == deal and proposed.first_clash(hold.held) is not none)
 }
 
 // True if a signed license has rights that the deal needs, and none of the awaited deals has

@@ -177,13 +177,15 @@ pub fn Register.must_wait(self, deal: Text, change: Change, awaited: [Text]) -> 
   if is_for_name { return true }
   license = @asked_for(deal, change) else return false
   rights = @pictures[license.picture]
+  blockers = rights.blockers(deal, license)
   prove if holder is none or holder == deal { wanted(self, change) == license }
-  prove every other in awaited {
-    if other != deal and rights.is_held_by(other, license) { is_blocked(self, deal, license) }
+  prove if blockers.first() is some(first) {
+    @hold(first.clash.rival.name) is some(hold) and blocks(hold, deal, license)
   }
 
   prove if is_blocked(self, deal, license) { not is_due_to_rights(:accepted, self, deal, license) }
-  awaited.all(other => other == holder or rights.is_held_by(other, license))
+  in_the_way = Set.of(blockers.map(blocker => blocker.deal))
+  awaited.all(other => other == holder or in_the_way.has(other))
     and not rights.has_sold(deal, license, awaited)
 }
 

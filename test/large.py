@@ -84,3 +84,18 @@ assert [line.split(":")[0] for line in output if line.endswith("would deadlock")
 assert [line for line in output if line.endswith(": signed")] == [
     f"d{n}: signed" for n in range(1, size, 2)
 ]
+
+# 2,000 kept deals wait for one other. Of 2,000 signings on their picture, each dooms just one.
+lines = ["held: begin"]
+lines += [grant("held", f"h{n}", 0, 2 * n) for n in range(size)] + ["held: keep"]
+for n in range(size):
+    two_days = grant(f"w{n}", f"w{n}", 0, 2 * n).rsplit(" ", 1)[0] + f" {date_of(2 * n + 1)}"
+    lines += [f"w{n}: begin", two_days, f"w{n}: keep"]
+run("waits", lines, 0)
+assert run("waits", [], 0) == []
+lines, expected = [], []
+for n in range(size):
+    lines += [f"s{n}: begin", grant(f"s{n}", f"s{n}", 0, 2 * n + 1), f"s{n}: commit"]
+    clash = f"w{n} clashes with s{n} over p0 for print in country0 on {date_of(2 * n + 1)}"
+    expected += [f"s{n}: accepted grant s{n}", f"s{n}: signed", f"w{n}: refused: {clash}"]
+assert run("waits", lines, 1) == expected
