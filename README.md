@@ -75,7 +75,11 @@ includes both of its days.
 - `extend` moves a license's last day later, and changes nothing else. So an exception with no last
   day carries on, and one with a last day still stops there. It's refused if DATE isn't after the
   last day. If the added days clash with another license, it waits or is refused, as a grant would.
-- While a step waits, the script goes on, and that deal's later steps queue behind it.
+- While a step waits, the script goes on, and that deal's later steps queue behind it. The step is
+  tried again when a deal that it waits for finishes. So it is when any signing removes its clash
+  with one of those deals, or means that it must be refused.
+- A `narrow`, `extend` or `end` never applies to a license that another deal granted after that line
+  was given. It's refused with `there is no license named …`, and can be given afresh.
 - A refusal ends the whole deal, unless it's kept, and its other steps are skipped.
 - After a kill or a failed write, `rights deals` says what was signed, and `rights drafts` what's
   kept. If the disk failed, run an empty script first, so that a power cut can't change the answer.
@@ -140,7 +144,7 @@ mine: signed
   without the refused and skipped steps. `abort` ends it instead.
 - Whichever run wakes a kept deal prints its news. That can be after the script's last line, when
   the deals that aren't kept are dropped, or before its first, if the last run ended in a kill or a
-  mistake.
+  mistake, or an older build left a wait that's no longer needed.
 
 NOTES.md has the finer rules.
 
@@ -149,7 +153,7 @@ Declarations and signed deals go in a write-ahead log, `deals.0` and `deals.1`, 
 record for each deal. A kept deal also has one for when it's kept, and one for each later step or
 answer. Other drafts are only in memory. Opening the store replays the signed deals, and then those
 that are still kept, through the same checks as a new deal, so a log that would make rights overlap
-is refused. Names' likeness isn't checked then, since an older store may have both `fox` and `Fox`.
+is refused. Like names aren't checked then, since an older store may have both `fox` and `Fox`.
 
 In src/, `scope` intersects rights, `picture` holds them for deals, `register` covers all pictures,
 `waits` finds deadlocks, `engine` schedules the steps, `draft` is what's saved of a kept deal,
@@ -161,6 +165,7 @@ store of 100,000 licenses on 1,000 pictures opens in about half a second, and on
 single picture in several seconds. So does one with a license that's been narrowed 5,000 times.
 Each step of a kept deal waits for the disk, so it's quicker to keep a very long one at its end. An
 open deal holds a copy of a license, with its exceptions, for each time that it has extended it.
+Each signing is compared with every waiting step, which takes about 0.3 ms if there are 5,000.
 
 ## Damage
 Each record has a checksum, and the size of the file `tally` says how many records the log must
@@ -189,13 +194,15 @@ only tested.
 
 - **No overlap.** No signed exclusive license shares a picture, place, use and day with another.
   That covers places and uses that are added later: a new one is inside its parent, and none moves.
-- **Capitals.** No command adds a picture, territory or use whose name differs only in capitals from
-  another of its kind. A declaration is refused only for that, for an unknown parent or for moving a
-  name, and then adds nothing. Which spellings differ only in capitals is only tested.
+- **Like names.** No command adds a picture, territory or use whose name is too like another of its
+  kind. A declaration is refused only for that, for an unknown parent or for moving a name, and then
+  adds nothing. Which spellings are too alike, by capitals, dashes or width, is only tested.
 - **Each step's answer.** Each time that a step is tried, it gets this answer, judged against all
   licenses as they are at that moment:
   - A grant is refused if it covers nothing. If its name is in use, it waits for a deal whose
     outcome could free that name, or else is refused.
+  - A narrowing, an extension or an end is refused if its license counts as granted after the step
+    was given, unless its own deal holds that license. The rest of these are for all other steps.
   - An extension waits for a deal that's changing the same license. Otherwise it's refused if
     there's no such license, or if its day isn't after the last day, which the refusal gives.
   - Any other grant or extension is refused if it clashes with its own deal's other licenses, or
@@ -209,9 +216,12 @@ only tested.
   - An accepted extension moves the last day to the later one that it asks for, and changes nothing
     else about the license as its deal had left it.
 - **Deadlock.** A step that has to wait is refused instead exactly when its wait would close a
-  circle of waiting deals. No deal is left waiting for one that has finished. It isn't proved that a
-  wait is still needed: an extension goes on waiting if a third deal removes its clash, and that can
-  get another deal refused for a false deadlock. REVIEWS.md shows this bug.
+  circle of waiting deals. No deal is left waiting for one that has finished. When a wait is looked
+  at again, it's never left in place if its step would be accepted. That a signing has all the
+  right waits looked at, and ends just those that it should, is only tested.
+- **Reused names.** When a grant is accepted, it counts as later than every step that other deals
+  have waiting or queued. That it goes on counting so, in that run and the next, and that it doesn't
+  for a line that's given afterwards, are only tested.
 - **Clashes.** A clash names a license that's really signed or held when the step is tried, and a
   place, a use and a day that both licenses cover.
 - **Holds.** A deal holds all that it has granted, has extended or is giving up for as long as it's
@@ -233,9 +243,10 @@ only tested.
 
 ## What's only tested
 - Scheduling: that each step is run, in its turn, that a wait lasts until a deal that it's for
-  finishes, that the woken deal tries again, that all of a command's news is passed on, and the
-  rules for deals' names. A plain model checks these, and every decision, on random concurrent
-  deals. Their trees grow, they reuse names, and they go on in a store that's opened again.
+  finishes or a signing removes its clash or dooms its step, that the woken deal tries again, that
+  all of a command's news is passed on, and the rules for deals' names. A plain model checks these,
+  and every decision, on random concurrent deals. Their trees grow, they reuse names, and they go on
+  in a store that's opened again.
 - That kept deals come back as they were, with their steps, holds, waits and turns, and never once
   they're signed or aborted. Random scripts give the same answers with a new run between any two
   lines where all deals are kept, and their stores open after a crash at any record.
@@ -246,6 +257,7 @@ only tested.
 - That damage is noticed, on a real log that's cut, zeroed or changed at each of its bytes, and that
   a crash doesn't make a sound store look damaged.
 - That the log gets the declarations too, and no deal that wasn't signed or kept.
-- That an older store still opens if it has names that differ only in capitals.
-- Reading scripts, including which spellings of a name are the same picture, place or use and which
-  differ only in capitals, and the wording of what's printed.
+- That an older store still opens if it has names that are too alike, and what becomes of the waits
+  and steps that an older build saved.
+- Reading scripts, including line breaks in comments, which spellings of a name are the same
+  picture, place or use and which are too alike, and the wording of what's printed.

@@ -1,4 +1,6 @@
 # Reviews
+The bug below has since been mended, and so have questions 1, 7 and 9, and the hyphens and
+full-width letters of question 2. The owner has decided that the rest stays as it is.
 
 ## 2027-01-07, at 218da69
 One bug was found. No overlap, lost deal or panic was seen.
