@@ -1574,3 +1574,163 @@ test "a comment doesn't swallow the step after a lone CR" with scenarios {
       }
   })
 }
+
+// Runs a test's commands on a store in which some licenses have just the rest of Europe.
+fn with_spring_deals(scene: fn()) {
+  script = """
+    territory europe
+    territory france, germany under europe
+    use cards
+    picture fox, owl
+    zed: begin
+    zed: grant nonexclusive shop of fox to Shop in europe for cards from 2027-01-01 through 2027-12-31 except in france, germany
+    zed: commit
+    ann: begin
+    ann: grant nonexclusive mall of fox to Mall in europe for cards from 2027-01-01 through 2027-12-31 except in france, germany
+    ann: commit
+    mia: begin
+    mia: grant exclusive paris of fox to Paris in france for cards from 2027-01-01 through 2027-12-31
+    mia: grant exclusive night of owl to Night in europe for cards from 2027-01-01 through 2027-12-31 except in france, germany
+    mia: commit
+    bob: begin
+    bob: grant nonexclusive late of owl to Late in europe for cards from 2027-12-31 through 2027-12-31
+    bob: commit
+
+    """
+  scenarios.run(main, autostart: false, () => {
+    expect run_command("run s").exit_code == 0
+    write_file("spring.rights", script)
+    expect run_command("run s spring.rights") == printed(1, [
+      "zed: accepted grant shop",
+      "zed: signed",
+      "ann: accepted grant mall",
+      "ann: signed",
+      "mia: accepted grant paris",
+      "mia: accepted grant night",
+      "mia: signed",
+      "bob: refused: late clashes with night over owl for cards in the rest of europe on 2027-12-31",
+      "bob: skipped commit",
+    ])
+
+    scene()
+  })
+}
+
+test "a clash can be in the rest of a territory, and deals are listed oldest first" with scenarios {
+  with_spring_deals(() => expect run_command("deals s") == printed(0, ["zed", "ann", "mia"]))
+}
+
+test "a step is refused over a new territory, a taken name, no rights or its own deal's license"
+    with scenarios {
+  with_spring_deals(() => {
+    script = """
+      territory spain under europe
+      a: begin
+      a: grant exclusive madrid of owl to Madrid in spain for cards from 2027-12-31 through 2027-12-31
+      b: begin
+      b: grant exclusive paris of owl to Paris in france for cards from 2027-01-01 through 2027-12-31
+      c: begin
+      c: grant exclusive void of owl to Void in france for cards from 2027-01-01 through 2027-12-31 except in europe
+      d: begin
+      d: narrow paris except for cards
+      e: begin
+      e: grant exclusive one of owl to Bonn in germany for cards from 2027-01-01 through 2027-12-31
+      e: grant nonexclusive two of owl to Bonn in germany for cards from 2027-12-31 through 2027-12-31
+
+      """
+    expect run_command("run s", input: script) == printed(1, [
+      "a: refused: madrid clashes with night over owl for cards in spain on 2027-12-31",
+      "b: refused: there is already a license named paris",
+      "c: refused: void would cover nothing",
+      "d: refused: paris would cover nothing",
+      "e: accepted grant one",
+      "e: refused: two clashes with one over owl for cards in germany on 2027-12-31",
+    ])
+  })
+}
+
+test "a step waits for days that are being given up, but is refused over those that aren't"
+    with scenarios {
+  with_spring_deals(() => {
+    script = """
+      back: begin
+      back: narrow paris through 2027-06-30
+      early: begin
+      early: grant exclusive june of fox to June in france for cards from 2027-06-30 through 2027-06-30
+      late: begin
+      late: grant exclusive lyon of fox to Lyon in france for cards from 2027-12-31 through 2027-12-31
+      late: commit
+      back: extend paris through 2027-12-31
+      other: begin
+      other: end shop
+      other: commit
+      back: narrow paris through 2027-12-30
+      back: commit
+
+      """
+    expect run_command("run s", input: script) == printed(1, [
+      "back: accepted narrow paris",
+      "early: refused: june clashes with paris over fox for cards in france on 2027-06-30",
+      "late: waits for back: lyon clashes with paris over fox for cards in france on 2027-12-31",
+      "back: accepted extend paris",
+      "other: accepted end shop",
+      "other: signed",
+      "back: accepted narrow paris",
+      "back: signed",
+      "late: accepted grant lyon",
+      "late: signed",
+    ])
+  })
+}
+
+test "a waiting step holds neither its name nor its rights" with scenarios {
+  scenarios.run(main, autostart: false, () => {
+    expect run_command("run s").exit_code == 0
+    script = """
+      territory europe
+      territory france, germany under europe
+      use cards
+      picture fox, owl
+      a: begin
+      a: grant exclusive paris of fox to Paris in france for cards from 2027-12-31 through 2027-12-31
+      b: begin
+      b: grant exclusive acme of fox to Acme in france, germany for cards from 2027-12-31 through 2027-12-31
+      b: commit
+      c: begin
+      c: grant exclusive acme of owl to Other in france for cards from 2027-12-31 through 2027-12-31
+      d: begin
+      d: grant exclusive bonn of fox to Bonn in germany for cards from 2027-12-31 through 2027-12-31
+      d: commit
+      c: abort
+      a: commit
+
+      """
+    expect run_command("run s", input: script) == printed(1, [
+      "a: accepted grant paris",
+      "b: waits for a: acme clashes with paris over fox for cards in france on 2027-12-31",
+      "c: accepted grant acme",
+      "d: accepted grant bonn",
+      "d: signed",
+      "b: waits for c: both deals change acme",
+      "c: aborted",
+      "b: refused: acme clashes with bonn over fox for cards in germany on 2027-12-31",
+      "b: skipped commit",
+      "a: signed",
+    ])
+  })
+}
+
+test "nothing can be put above an existing territory" with scenarios {
+  stderr = "rights: line 2: the territory europe is already somewhere else in its tree\n"
+  with_store(() => {
+    expect run_lines(["territory world", "territory europe under world"])
+      == CommandResult { exit_code: 2, stderr }
+  })
+}
+
+test "a listing doesn't make a store" with scenarios {
+  scenarios.run(main, autostart: false, () => {
+    expect run_command("list nowhere")
+      == CommandResult { exit_code: 3, stderr: "rights: there is no store in that folder\n" }
+  })
+}
