@@ -1,5 +1,5 @@
 // What's saved of a kept deal: all of it when it's first kept, and then an update for each event.
-import ./engine { Step }
+import ./command { Step }
 import ./register { Change }
 
 // `number` is the step's place among the steps of all deals, across runs.

@@ -1,76 +1,14 @@
 // Runs the steps of concurrent deals. It only works in memory: its events say what to save.
 import sorted { SortedMap }
+import ./command { Command, Misuse, Step }
 import ./draft { Accepted, Draft, Pending, Update }
 import ./license { Clash, License, is_real }
-import ./register { Change, Obstacle, Outcome, Refusal, Register }
+import ./news { Event, News, is_real_for, name_real_rights, names_real_rights }
+import ./register { Change, Obstacle, Outcome, Register }
 import ./report { news_lines }
 import ./rules { is_due, is_due_to_rights, is_recorded, wanted }
-import ./scope { covers }
 import ./trees { Branches, Trees }
 import ./waits { Waits }
-
-pub type Step = change(Change) | commit
-
-pub type Command =
-  | branch(Branches)
-  | begin(deal: Text)
-  | step(deal: Text, Step)
-  | abort(deal: Text)
-  | keep(deal: Text)
-  | resume(deal: Text)
-  // Drops the deals that aren't kept, and lets the others go on. A run begins and ends with this.
-  | settle
-
-pub fn Command.deal_name(self) -> Str? {
-  match self {
-    :begin(deal) | :step(deal, _) | :abort(deal) | :keep(deal) | :resume(deal) => deal
-    :branch(_) | :settle => none
-  }
-}
-
-pub type Event = grew(Branches) | deal(name: Text, News) | draft(name: Text, Update)
-
-pub type News =
-  | accepted(Change)
-  | waits(Change, List<Obstacle>)
-  | refused(Change, Refusal)
-  | would_deadlock(Change, Obstacle)
-  | already_signed  // A deal began with the name of a signed one, and so is refused.
-  | skipped(Step)   // The deal was refused or aborted before it got to this step.
-  | signed(List<Accepted>)
-  | aborted
-  | unfinished  // The script ended first, so the deal is dropped.
-  | kept
-  | skipped_keep
-  | skipped_while_halted(Step)
-  | resumed
-
-// True if both licenses really cover the place, use and day of each clash in the news. An
-// extension's news has only the rival's terms, so `has_answered` says the rest.
-pub spec fn names_real_rights(news: News) -> Bool {
-  match news {
-    :refused(change, :clash(clash)) => is_real_for(clash, change)
-    :would_deadlock(change, cause) => is_real_for(cause.clash, change)
-    :waits(change, obstacles) => every obstacle in obstacles { is_real_for(obstacle.clash, change) }
-    :accepted(_) | :refused(_, _) | :already_signed | :skipped(_) | :signed(_) | :aborted => true
-    :unfinished | :kept | :skipped_keep | :skipped_while_halted(_) | :resumed => true
-  }
-}
-
-spec fn is_real_for(clash: Clash?, change: Change) -> Bool {
-  found = clash else return true
-  match change {
-    :grant(license) => is_real(found, license)
-    :extend(_, last_day) => covers(found.rival.scope, found.right) and found.right.day <= last_day
-    :narrow(_, _) | :end(_) => false
-  }
-}
-
-pub spec fn name_real_rights(events: [Event]) -> Bool {
-  every event in events {
-    if event is :deal(_, news) { names_real_rights(news) }
-  }
-}
 
 pub spec fn has_signing(events: [Event]) -> Bool {
   any event in events { event is :deal(_, :signed(_)) }
@@ -84,24 +22,6 @@ spec fn saves_end(events: [Event], deal: Text) -> Bool {
 
 spec fn never_signs(events: [Event], from: Int, deal: Text) -> Bool {
   every at in from..events.size { not (events[at] is :deal(name, :signed(_)) and name == deal) }
-}
-
-// A command that doesn't fit those before it, and so has done nothing.
-pub type Misuse =
-  | not_open(deal: Text)
-  | already_open(deal: Text)
-  | after_commit(deal: Text)
-  | not_halted(deal: Text)
-
-Misuse is Shown {
-  fn text(self) -> Text {
-    match self {
-      :not_open(deal) => "no deal named {deal} is open"
-      :already_open(deal) => "the deal {deal} is already open"
-      :after_commit(deal) => "the deal {deal} is already waiting to commit"
-      :not_halted(deal) => "the deal {deal} has nothing to resume"
-    }
-  }
 }
 
 // A halted deal is a kept one that's been refused, and hasn't been resumed since.

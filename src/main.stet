@@ -3,7 +3,8 @@ import cli
 import error
 import io
 import system
-import ./engine { Command, Event, Misuse }
+import ./command { Command, Misuse }
+import ./news { Event }
 import ./report
 import ./script { SyntaxError }
 import ./store { Store, kept_deals, snapshot }

@@ -2,8 +2,10 @@
 // plain set of points in a small world, and shares no logic with the engine.
 import random
 import system { FakeDisk, FakeLog }
-import ./engine { Command, Engine, Event, News, Step }
+import ./command { Command, Step }
+import ./engine { Engine }
 import ./license { Clash, License }
+import ./news { Event, News }
 import ./register { Change, Obstacle }
 import ./scope { Block, Day, Narrowing, Node, Scope }
 import ./store { Store, kept_deals }

@@ -1,9 +1,10 @@
 // Puts the engine's decisions into words, and writes what's saved as a script would.
 import shlex
 import time
+import ./command { Step }
 import ./draft { Draft }
-import ./engine { News, Step, names_real_rights }
 import ./license { Clash, License }
+import ./news { News, names_real_rights }
 import ./register { Change, Obstacle, Refusal }
 import ./scope { Block, Day, Narrowing, Node, everything }
 import ./trees { Branches, Trees }

@@ -1,6 +1,6 @@
 // What the register has to answer to each change, and what accepting one does. Only claims use
 // these. They speak of all licenses by name, and don't rely on how the register finds them.
-import ./license { Clash, License, can_coexist, has_same_terms, is_real }
+import ./license { License, can_coexist, has_same_terms, is_real }
 import ./picture { Hold, blocks, common_part, keeps_the_rest }
 import ./register { Change, Obstacle, Outcome, Register }
 import ./scope { Day, Narrowing, is_void, leaves_nothing, widens }

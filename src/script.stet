@@ -2,7 +2,7 @@
 import shlex
 import time
 import unicode
-import ./engine { Command }
+import ./command { Command }
 import ./license { License }
 import ./scope { Block, Day, Narrowing, Node, Scope, everything }
 import ./trees { Branches, Kind, Trees, look_of }

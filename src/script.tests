@@ -1,6 +1,5 @@
 import random
 import ./engine { Engine }
-import ./trees { TreeError }
 
 fn parse(line: [u8]) -> Command? {
   var trees = Trees.new()

@@ -5,8 +5,10 @@ import bytes { Bytes }
 import error
 import io
 import server/wal
+import ./command { Command }
 import ./draft { Accepted, Draft, Update, apply }
-import ./engine { Command, Engine, Event }
+import ./engine { Engine }
+import ./news { Event }
 import ./register { Change }
 import ./tally { Tally, check_none_lost, check_tally_exists, records_due }
 import ./trees { Branches }
