@@ -1,8 +1,8 @@
 // Runs the steps of concurrent deals. It only works in memory: its events say what to save.
 import sorted { SortedMap }
 import ./command { Command, Misuse, Step }
+import ./concrete { with_concrete_clashes }
 import ./draft { Accepted, Draft, Pending, Update }
-import ./license { Clash, License, is_real }
 import ./news { Event, News, is_real_for, name_real_rights, names_real_rights }
 import ./register { Change, Obstacle, Outcome, Register }
 import ./report { news_lines }
@@ -577,20 +577,12 @@ fn Engine.propose(edit self, deal: Text, change: Change) -> Outcome {
   if outcome is :accepted { return outcome }
   license = @register.wanted_by(change) else return outcome
   prove wanted(old @register, change) == license
-  spec found = outcome
-  concrete: Outcome = match outcome {
-    :refused(:clash(clash)) => :refused(:clash(@concrete(license, clash)))
-    :waits(obstacles) => :waits(obstacles.map(obstacle => {
-      Obstacle { ..obstacle, clash: obstacle.clash.map(clash => @concrete_held(license, clash)) }
-    }))
-    :accepted | :refused(_) => outcome
-  }
-
-  prove if is_due_to_rights(found, old @register, deal, license) {
+  concrete = with_concrete_clashes(outcome, license, @register, @trees)
+  prove if is_due_to_rights(outcome, old @register, deal, license) {
     is_due_to_rights(concrete, old @register, deal, license)
   }
 
-  prove concrete == found or is_due_to_rights(found, old @register, deal, license)
+  prove concrete == outcome or is_due_to_rights(outcome, old @register, deal, license)
   concrete
 }
 
@@ -687,29 +679,3 @@ fn Engine.tell(edit self, deal: Text, take news: News) {
 
 // Has the store save what has become of a kept deal.
 fn Engine.save(edit self, deal: Text, take update: Update) { @events.push(:draft(deal, update)) }
-
-fn Engine.concrete(self, proposed: License, clash: Clash) -> Clash {
-  claim result.rival == clash.rival
-  claim if is_real(clash, proposed) { is_real(result, proposed) }
-
-  Clash { ..clash, right: @trees.most_concrete(proposed.scope, clash.rival.scope, clash.right) }
-}
-
-// A license may be held in several forms, and only a later one may clash at a place and a use that
-// have no listed parts.
-fn Engine.concrete_held(self, proposed: License, clash: Clash) -> Clash {
-  claim if is_real(clash, proposed) { is_real(result, proposed) }
-  claim result.rival.name == clash.rival.name
-  claim result.rival == clash.rival
-    or (@register.hold(clash.rival.name) is some(hold) and hold.held.has(result.rival))
-
-  first = @concrete(proposed, clash)
-  if @trees.is_concrete(first.right) { return first }
-  for form in @register.held_forms(clash.rival.name) {
-    if form == clash.rival { continue }
-    later = @concrete(proposed, proposed.clash_with(form) else continue)
-    if @trees.is_concrete(later.right) { return later }
-  }
-
-  first
-}
