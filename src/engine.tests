@@ -123,11 +123,13 @@ test "commands that don't fit are turned away" {
 
 test "a saved deal that fails its checks leaves no hold behind" {
   var engine = Engine.new()
-  expect not engine.restore("ann", [
+  expect not engine.restore_signed_deal("ann", [
     Accepted { number: 1, change: :grant(exclusive("a", 1, 5)) },
     Accepted { number: 2, change: :end("unknown") },
   ])
-  expect engine.restore("bob", [Accepted { number: 3, change: :grant(exclusive("b", 1, 5)) }])
+  expect engine.restore_signed_deal("bob", [
+    Accepted { number: 3, change: :grant(exclusive("b", 1, 5)) },
+  ])
 }
 
 test "every decision on random concurrent deals follows the spec" (seed: u64) {

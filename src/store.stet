@@ -151,7 +151,7 @@ fn History.replay(edit self, saved: [u8]) -> Bool {
 
 fn History.replay_signing(edit self, deal: Text, changes: [Accepted]) -> Bool {
   @drafts.swap_remove(deal)
-  @engine.restore(deal, changes)
+  @engine.restore_signed_deal(deal, changes)
 }
 
 fn History.replay_older_signing(edit self, deal: Text, take changes: List<Change>) -> Bool {
@@ -191,7 +191,7 @@ fn History.date_older_grants(edit self) {
 // since the log doesn't say when a wait ended, if that was for a deal that wasn't kept.
 fn History.finish(edit self) {
   @date_older_grants()
-  if not @engine.restore_drafts(@drafts) {
+  if not @engine.restore_kept_deals(@drafts) {
     fail error.other("the store is damaged: its kept deals don't fit together")
   }
 }

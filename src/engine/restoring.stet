@@ -1,0 +1,102 @@
+// Puts back what a store has saved. It all goes through the same checks as a new deal, so a log
+// that would make rights overlap is refused.
+part of engine
+
+// Makes a saved declaration again, and returns whether it fits. An older store may have names that
+// are twins, so those are let through.
+pub fn Engine.restore_branches(edit self, branches: Branches) -> Bool {
+  _ = @trees.add(branches, allow_twins: true) catch _ { return false }
+  true
+}
+
+// Signs a saved deal again, and returns whether it passed the checks.
+pub fn Engine.restore_signed_deal(edit self, deal: Text, changes: [Accepted]) -> Bool {
+  for accepted in changes {
+    invariant every name: Text {
+      if @register.hold(name) is some(hold) { hold.deal == deal or @open.has(hold.deal) }
+    }
+
+    if @register.propose(deal, accepted.change) is not :accepted {
+      @register.drop(deal)
+      return false
+    }
+  }
+
+  _ = @register.sign(deal)
+  for accepted in changes { @note_acceptance(accepted.number, accepted.change) }
+  @signed_deals.add(deal)
+}
+
+// Has the named license count as granted after the step with this number was given.
+pub fn Engine.date_grant_after(edit self, name: Text, number: Int) {
+  @grant_numbers[name] = max(@grant_numbers.get(name) else 0, number + 1)
+}
+
+// Opens the kept deals again, and returns whether they passed the checks. It has to follow the
+// signed deals. Steps that can go on do so at the next `settle`.
+pub fn Engine.restore_kept_deals(edit self, drafts: Map<Text, Draft>) -> Bool {
+  claim if result {
+    every deal, draft in drafts {
+      @is_kept(deal) and @is_halted(deal) == (draft.status is :halted(_))
+    }
+  }
+
+  for deal, draft in drafts {
+    if not @restore_steps(deal, draft) { return false }
+  }
+
+  @restore_holds(drafts) and @restore_waits(drafts)
+}
+
+fn Engine.restore_steps(edit self, deal: Text, draft: Draft) -> Bool {
+  claim if result {
+    @is_kept(deal) and @is_halted(deal) == (draft.status is :halted(_))
+  }
+
+  claim @leaves_others(old self, deal)
+
+  if @signed_deals.has(deal) { return false }
+  if draft.status is :halted(_) and not draft.pending.is_empty() { return false }
+  accepted_numbers = draft.accepted.map(accepted => accepted.number)
+  numbers = draft.pending.map(pending => pending.number)
+  if numbers.max() is some(latest) { @last_number = max(@last_number, latest) }
+
+  standing: Standing = if draft.status is :halted(_) { :halted } else { :kept }
+  @open[deal] = Deal { steps: draft.pending, accepted_numbers, standing }
+  true
+}
+
+fn Engine.restore_holds(edit self, drafts: Map<Text, Draft>) -> Bool {
+  proved require every deal, _ in drafts { @open.has(deal) }
+  claim identical(@open, old @open)
+
+  var in_order = List<(Text, Accepted)>()
+  for deal, draft in drafts {
+    in_order.append(draft.accepted.map(accepted => (copy deal, copy accepted)))
+  }
+
+  in_order.sort_by_int(((_, accepted)) => accepted.number)
+  for (deal, accepted) in in_order {
+    if @propose(deal, accepted.change) is not :accepted { return false }
+    @note_acceptance(accepted.number, accepted.change)
+  }
+
+  true
+}
+
+// A wait is over if any one of its deals is gone. A signing may have ended others, if a kill came
+// right after it or an older build made it, so the next `settle` looks at them all.
+fn Engine.restore_waits(edit self, drafts: Map<Text, Draft>) -> Bool {
+  proved require every deal, _ in drafts { @open.has(deal) }
+  claim identical(@open, old @open)
+
+  for deal, draft in drafts {
+    if draft.status is :waiting(awaited) and awaited.all(other => @open.has(other)) {
+      if awaited.is_empty() { return false }
+      @waits.add(deal, awaited) catch _ { return false }
+      @restored_waiters.push(deal)
+    }
+  }
+
+  true
+}
