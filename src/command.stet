@@ -11,13 +11,16 @@ pub type Command =
   | abort(deal: Text)
   | keep(deal: Text)
   | resume(deal: Text)
-  // Drops the deals that aren't kept, and lets the others go on. A run begins and ends with this.
-  | settle
+  // Lets kept deals go on, if the last run left them with a step to run or a wait that's not
+  // needed.
+  | start_run
+  // Drops the deals that aren't kept, and lets those that waited for them go on.
+  | end_run
 
 pub fn Command.deal_name(self) -> Str? {
   match self {
     :begin(deal) | :step(deal, _) | :abort(deal) | :keep(deal) | :resume(deal) => deal
-    :branch(_) | :settle => none
+    :branch(_) | :start_run | :end_run => none
   }
 }
 

@@ -40,8 +40,6 @@ pub type Engine {
   open: Map<Text, Deal> = Map(),
   refused: Set<Text> = Set(),  // The deals that a refusal has ended.
   waits: Waits = Waits.new(),
-  // The deals whose waits were read back from the store, and have yet to be looked at again.
-  restored_waiters: List<Text> = [],
   // The deals that can run their next step, by its number. It's empty between commands.
   ready: SortedMap<Int, Text> = SortedMap.new(),
   last_number: Int = 0,  // That of the latest step to be given or accepted.
@@ -127,10 +125,8 @@ fn Engine.take_in(edit self, command: Command) {
     :abort(deal) => @abort(deal)
     :keep(deal) => @keep(deal)
     :resume(deal) => @resume(deal)
-    :settle => {
-      @settle()
-      @review_waits(replace(edit @restored_waiters, []))
-    }
+    :start_run => @start_run()
+    :end_run => @end_run()
   }
 }
 
@@ -215,9 +211,16 @@ fn Engine.abort(edit self, deal: Text) {
   @drop(deal)
 }
 
+// A signing may have ended a saved wait without that being saved, if a kill came right after it or
+// an older build made it. So every wait is reviewed.
+fn Engine.start_run(edit self) {
+  @schedule_all()
+  @review_waits(@waits.waiters_where(_ => true))
+}
+
 // The deals that aren't kept end together. The script may have been cut short, so none of them gets
 // another's rights.
-fn Engine.settle(edit self) {
+fn Engine.end_run(edit self) {
   claim @events.size >= (old @events).size
   claim every deal: Text {
     if (old @open).has(deal) and not (old self).is_kept(deal) {
@@ -234,9 +237,7 @@ fn Engine.settle(edit self) {
   dropped = @drop_unkept().keys().sorted()
   @events.append(dropped.map(deal => :deal(deal, :unfinished)))
   prove every at, deal in dropped { @events[(old @events).size + at] == :deal(deal, :unfinished) }
-  for deal in @open.keys() {
-    if not @waits.has(deal) { @schedule(deal) }
-  }
+  @schedule_all()
 }
 
 // Returns the deals that it dropped.
@@ -261,6 +262,13 @@ fn Engine.drop_unkept(edit self) -> Set<Text> {
 
 fn Engine.schedule(edit self, deal: Text) {
   if @open[deal].steps.first() is some(next) { _ = @ready.put(next.number, deal) }
+}
+
+// Schedules every deal that isn't waiting.
+fn Engine.schedule_all(edit self) {
+  for deal in @open.keys() {
+    if not @waits.has(deal) { @schedule(deal) }
+  }
 }
 
 fn Engine.run_next_step(edit self, deal: Text) {

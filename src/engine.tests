@@ -75,7 +75,8 @@ test "at a script's end, the open deals are dropped together, with their holds a
   var engine = busy_engine()
   expect engine.outline(grant("cat", "c", 5, 5)) == "cat waits"
   expect engine.outline(commit("cat")) == ""
-  expect engine.outline(:settle) == "ann unfinished, bob unfinished, cat unfinished, dan unfinished"
+  expect engine.outline(:end_run)
+    == "ann unfinished, bob unfinished, cat unfinished, dan unfinished"
 
   expect engine.outline(:begin("cat")) == ""
   expect engine.outline(grant("cat", "a", 1, 9)) == "cat accepted"

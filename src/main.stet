@@ -76,14 +76,12 @@ fn run(folder: Path, file: Path?, edit line_number: Int) -> u8 {
   // and no step was skipped because of an earlier run's refusal.
   claim if succeeds {
     last Store.execute(command: closing) returned _
-      and closing is :settle
+      and closing is :end_run
       and (result == 0) == every Store.execute returned told { all_went_well(told) }
   }
 
   var input = io.reader_or_stdin(file), store = Store.open(folder), named = Set<Text>()
-
-  // A kill or a mistake may have left kept deals with steps that can go on.
-  var went_well = carry_out(edit store, :settle)
+  var went_well = carry_out(edit store, :start_run)
   while input.read_line() is some(line) {
     invariant went_well == every Store.execute returned told { all_went_well(told) }
 
@@ -93,7 +91,7 @@ fn run(folder: Path, file: Path?, edit line_number: Int) -> u8 {
     if not carry_out(edit store, command) { went_well = false }
   }
 
-  if not carry_out(edit store, :settle) { went_well = false }
+  if not carry_out(edit store, :end_run) { went_well = false }
   for deal in store.engine.open_deals() {
     if named.has(deal) and store.engine.is_waiting(deal) {
       io.write_stdout("{deal}: still waiting\n")

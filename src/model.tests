@@ -407,8 +407,8 @@ fn Referee.hear(edit self, command: Command) {
       @halted.swap_remove(deal)
       @due.push(:deal(deal, :resumed))
     }
-    :settle => for deal in @drop_unkept().sorted() { @due.push(:deal(deal, :unfinished)) }
-    :abort(_) | :branch(_) => {}
+    :end_run => for deal in @drop_unkept().sorted() { @due.push(:deal(deal, :unfinished)) }
+    :abort(_) | :branch(_) | :start_run => {}
   }
 }
 
@@ -557,7 +557,7 @@ fn Referee.open_store(edit self) -> Store {
   @refused_deals = Set()
   var store = Store.open("s")
   @check_saved()
-  @play(edit store, :settle)
+  @play(edit store, :start_run)
   @play(edit store, @grow(:territory, places))
   @play(edit store, @grow(:use, uses))
   store
@@ -606,7 +606,7 @@ pub fn random_script(seed: u64, turns: Int) -> List<Command> {
 fn Referee.play_unfinished_run(edit self, edit rng: random.Rng, turns: Int) {
   var store = @open_store()
   @play_turns(edit store, edit rng, turns)
-  if @has_keeps and rng.below(2) == 0 { @play(edit store, :settle) }
+  if @has_keeps and rng.below(2) == 0 { @play(edit store, :end_run) }
 }
 
 // Random deals seldom change one license several times. Here a kept deal narrows and extends the

@@ -123,9 +123,9 @@ fn check_new_runs(script: [Command]) {
     }
 
     if steady.open_deals() == history.drafts.keys().sorted() {
-      expect stopping.execute(:settle) == []
+      expect stopping.execute(:end_run) == []
       stopping = reopened(history)
-      expect stopping.execute(:settle) == []
+      expect stopping.execute(:start_run) == []
     }
 
     events = stopping.execute(command)
@@ -157,7 +157,7 @@ fn check_crashes(script: [Command]) {
       if record_of(event) is none { continue }
       history.add([event])
       var next_run = reopened(history)
-      rest = next_run.execute(:settle)
+      rest = next_run.execute(:start_run)
       if all_are_kept { expect answers_in(rest) == answers_in(events[at + 1..]) }
     }
   }
@@ -211,7 +211,7 @@ test "a wait for a deal that's gone doesn't count toward a deadlock in a new run
   ])
   expect news_in(events).last() is some(:deal("bob", :would_deadlock(_, _)))
   var engine = reopened(history)
-  expect engine.execute(:settle) == [] and engine.is_waiting("ann")
+  expect engine.execute(:start_run) == [] and engine.is_waiting("ann")
 }
 
 test "a kept deal whose rights overlap a signed deal's, or that's out of order, is refused" {
@@ -235,7 +235,7 @@ test "a new run tries a waiting step again if just one of the deals that it wait
     :keep("cat"),
   ])
   var engine = reopened(history)
-  expect news_in(engine.execute(:settle)) is [:deal("cat", :waits(_, obstacles))]
+  expect news_in(engine.execute(:start_run)) is [:deal("cat", :waits(_, obstacles))]
     and obstacles.map(obstacle => obstacle.deal) == ["ann"]
 }
 
@@ -265,7 +265,7 @@ test "a saved wait whose clash is gone is answered as the next run begins" {
   var history = waiting_renewal()
   history.add_older_deal("trim", [:end("a")])
   var engine = reopened(history)
-  expect news_in(engine.execute(:settle))
+  expect news_in(engine.execute(:start_run))
     == [:deal("ann", :refused(:extend("a", 9), :no_such_license))]
 }
 
@@ -284,7 +284,7 @@ test "a saved wait whose step must be refused is answered as the next run begins
   }
 
   var engine = reopened(history)
-  expect news_in(engine.execute(:settle)) is [:deal("ann", :refused(_, :clash(clash)))]
+  expect news_in(engine.execute(:start_run)) is [:deal("ann", :refused(_, :clash(clash)))]
     and clash.rival.name == "c"
 }
 
@@ -293,7 +293,7 @@ test "a saved extension is refused as the next run begins, if its license now ru
   without_bobs_day = Narrowing { exceptions: [exclusive("b", 8, 8).scope.granted] }
   history.add_older_deal("cat", [:narrow("a", without_bobs_day), :extend("a", 9)])
   var engine = reopened(history)
-  expect news_in(engine.execute(:settle))
+  expect news_in(engine.execute(:start_run))
     == [:deal("ann", :refused(:extend("a", 9), :already_runs_through(9)))]
 }
 
@@ -307,7 +307,7 @@ test "an older build's step doesn't change a license that was signed after the s
   if each(true, false) { history.add([:draft("ann", :waits(pending, ["bob"]))]) }
 
   var engine = reopened(history)
-  expect news_in(engine.execute(:settle))
+  expect news_in(engine.execute(:start_run))
     == [:deal("ann", :refused(:extend("a", 9), :no_such_license))]
 
   _ = engine.execute(:resume("ann"))
@@ -319,7 +319,7 @@ test "an older build's step still changes a license that was signed before the s
   history.add_older_deal("cat", [:grant(exclusive("c", 20, 20))])
   history.add([:draft("ann", :queued(Pending { number: 99, step: :change(:end("c")) }))])
   var engine = reopened(history)
-  expect engine.execute(:settle) == []
+  expect engine.execute(:start_run) == []
   expect news_in(engine.execute(:abort("bob"))) == [
     :deal("bob", :aborted),
     :deal("ann", :accepted(:extend("a", 9))),

@@ -33,7 +33,7 @@ pub fn Engine.date_grant_after(edit self, name: Text, number: Int) {
 }
 
 // Opens the kept deals again, and returns whether they passed the checks. It has to follow the
-// signed deals. Steps that can go on do so at the next `settle`.
+// signed deals. Steps that can go on do so at `start_run`.
 pub fn Engine.restore_kept_deals(edit self, drafts: Map<Text, Draft>) -> Bool {
   claim if result {
     every deal, draft in drafts {
@@ -84,8 +84,7 @@ fn Engine.restore_holds(edit self, drafts: Map<Text, Draft>) -> Bool {
   true
 }
 
-// A wait is over if any one of its deals is gone. A signing may have ended others, if a kill came
-// right after it or an older build made it, so the next `settle` looks at them all.
+// A wait is over if any one of its deals is gone, so that one isn't put back.
 fn Engine.restore_waits(edit self, drafts: Map<Text, Draft>) -> Bool {
   proved require every deal, _ in drafts { @open.has(deal) }
   claim identical(@open, old @open)
@@ -94,7 +93,6 @@ fn Engine.restore_waits(edit self, drafts: Map<Text, Draft>) -> Bool {
     if draft.status is :waiting(awaited) and awaited.all(other => @open.has(other)) {
       if awaited.is_empty() { return false }
       @waits.add(deal, awaited) catch _ { return false }
-      @restored_waiters.push(deal)
     }
   }
 
