@@ -299,35 +299,10 @@ fn Engine.run_next_step(edit self, deal: Text) {
   :change(change) = next.step else return @sign(deal)
   if @is_outdated(deal, next) { return @refuse(deal, :refused(change, :no_such_license)) }
   match @propose(deal, change) {
-    :accepted => {
-      @note_acceptance(@last_number + 1, change)
-      @open[deal].accepted_numbers.push(@last_number)
-      @tell(deal, :accepted(change))
-      if @is_kept(deal) {
-        @save(deal, :accepted(Accepted { number: @last_number, change }))
-      }
-
-      @schedule(deal)
-    }
+    :accepted => @accept(deal, change)
+    :waits(obstacles) => @wait(deal, next, change, obstacles)
     :refused(refusal) => @refuse(deal, :refused(change, refusal))
-    :waits(obstacles) => {
-      blockers = obstacles.map(obstacle => obstacle.deal)
-      @waits.add(deal, blockers) catch deadlock {
-        cause = obstacles.first_where(obstacle => obstacle.deal == deadlock.blocker)
-          else panic("a deadlock names one of the blockers")
-        return @refuse(deal, :would_deadlock(change, cause))
-      }
-
-      @tell(deal, :waits(change, obstacles))
-      if @is_kept(deal) { @save(deal, :waits(next, blockers)) }
-      @open[deal].steps.push_front(next)
-    }
   }
-}
-
-fn Engine.note_acceptance(edit self, number: Int, change: Change) {
-  @last_number = max(@last_number, number)
-  if change is :grant(license) { @grant_numbers[license.name] = number }
 }
 
 // True if the step would change a license that another deal granted after the step was given. A
@@ -365,6 +340,42 @@ fn Engine.propose(edit self, deal: Text, change: Change) -> Outcome {
 
   prove concrete == outcome or is_due_to_rights(outcome, old @register, deal, license)
   concrete
+}
+
+fn Engine.accept(edit self, deal: Text, change: Change) {
+  @note_acceptance(@last_number + 1, change)
+  @open[deal].accepted_numbers.push(@last_number)
+  @tell(deal, :accepted(change))
+  if @is_kept(deal) {
+    @save(deal, :accepted(Accepted { number: @last_number, change }))
+  }
+
+  @schedule(deal)
+}
+
+fn Engine.note_acceptance(edit self, number: Int, change: Change) {
+  @last_number = max(@last_number, number)
+  if change is :grant(license) { @grant_numbers[license.name] = number }
+}
+
+// Puts the step back at the front of its deal's queue, or refuses it if waiting would deadlock.
+fn Engine.wait(
+  edit self,
+  deal: Text,
+  take pending: Pending,
+  change: Change,
+  obstacles: List<Obstacle>,
+) {
+  awaited = obstacles.map(obstacle => obstacle.deal)
+  @waits.add(deal, awaited) catch deadlock {
+    cause = obstacles.first_where(obstacle => obstacle.deal == deadlock.blocker)
+      else panic("a deadlock names one of the awaited deals")
+    return @refuse(deal, :would_deadlock(change, cause))
+  }
+
+  @tell(deal, :waits(change, obstacles))
+  if @is_kept(deal) { @save(deal, :waits(pending, awaited)) }
+  @open[deal].steps.push_front(pending)
 }
 
 fn Engine.sign(edit self, deal: Text) {
