@@ -14,9 +14,12 @@ const declarations = """
 
   """
 
+// Runs a test's commands on a machine that has the program, and no store.
+fn with_machine(scene: fn()) { scenarios.run(main, autostart: false, scene) }
+
 // Runs a test's commands on a machine whose store `s` has the declarations, and no deals.
 fn with_store(scene: fn()) {
-  scenarios.run(main, autostart: false, files: [("example", Text(example.utf8_lossy()))], () => {
+  with_machine(() => {
     expect run_command("run s", input: declarations).exit_code == 0
     scene()
   })
@@ -24,17 +27,32 @@ fn with_store(scene: fn()) {
 
 fn run_lines(lines: [Text]) -> CommandResult { run_command("run s", input: lines.join("\n")) }
 
-fn terms(name: Str, places: Str, picture: Str = "fox") -> Text {
-  "exclusive {name} of {picture} to Acme in {places} for books from 2027-01-01 through 2027-12-31"
+// Returns the words that follow `grant` for a year of books. `list` prints the same.
+fn terms(name: Str, places: Str, picture: Str = "fox", year: Int = 2027) -> Text {
+  days = "from {year}-01-01 through {year}-12-31"
+  "exclusive {name} of {picture} to Acme in {places} for books {days}"
+}
+
+fn clash_words(name: Str, rival: Str, place: Str, year: Int = 2027) -> Text {
+  "{name} clashes with {rival} over fox for books in {place} on {year}-01-01"
 }
 
 fn whole_deal(deal: Str, step: Str) -> List<Text> {
   ["{deal}: begin", "{deal}: {step}", "{deal}: commit"]
 }
 
+fn kept_deal(deal: Str, step: Str) -> List<Text> {
+  ["{deal}: begin", "{deal}: keep", "{deal}: {step}"]
+}
+
+fn printed(exit_code: u8, lines: [Text]) -> CommandResult {
+  CommandResult { exit_code, stdout: lines.map(line => "{line}\n").join("") }
+}
+
 test "the example script" with scenarios {
   clash = "berlin clashes with acme over fox for cards in germany on 2027-06-01"
   with_store(() => {
+    write_file("example", example)
     result = run_command("run fresh example")
     expect result.exit_code == 1
     expect result.stdout == """
@@ -92,19 +110,14 @@ test "a picture isn't sold twice because two scripts type its accent differently
 }
 
 test "a picture isn't sold twice because a script types it with a capital" with scenarios {
-  rights = "in germany for cards from 2027-01-01 through 2027-12-31"
-  acme = "exclusive acme of fox to Acme {rights}"
-  trees = "territory europe\nterritory germany under europe\nuse cards\npicture fox"
-  script = [trees]
-    + whole_deal("mine", "grant {acme}")
+  script = whole_deal("mine", "grant {terms("acme", "spain")}")
     + ["picture Fox"]
-    + whole_deal("agent", "grant exclusive berlin of Fox to Berlin {rights}")
-  scenarios.run(main, autostart: false, () => {
-    expect run_command("run s").exit_code == 0
+    + whole_deal("agent", "grant {terms("madrid", "spain", "Fox")}")
+  with_store(() => {
     expect run_lines(script) == CommandResult {
       exit_code: 2,
       stdout: "mine: accepted grant acme\nmine: signed\n",
-      stderr: "rights: line 8: the picture Fox differs only in capitals from fox\n",
+      stderr: "rights: line 4: the picture Fox differs only in capitals from fox\n",
     }
 
     // Neither the open deal nor the rest of the line is saved.
@@ -112,17 +125,17 @@ test "a picture isn't sold twice because a script types it with a capital" with 
       "picture fox",
       "agent: begin",
       "agent: end acme",
-      "territory austria, Germany under europe",
+      "territory austria, Spain under europe",
       "agent: commit",
     ])
       == CommandResult {
         exit_code: 2,
         stdout: "agent: accepted end acme\n",
-        stderr: "rights: line 4: the territory Germany differs only in capitals from germany\n",
+        stderr: "rights: line 4: the territory Spain differs only in capitals from spain\n",
       }
 
-    expect run_command("trees s") == CommandResult { stdout: "{trees}\n" }
-    expect run_command("list s") == CommandResult { stdout: "{acme}\n" }
+    expect run_command("trees s") == CommandResult { stdout: declarations }
+    expect run_command("list s") == printed(0, [terms("acme", "spain")])
   })
 }
 
@@ -183,31 +196,24 @@ test "a deal that's unfinished at the end isn't signed, nor is one that waits fo
 }
 
 test "a run whose only refusal is a deadlock exits with 1" with scenarios {
-  day = "for cards from 2027-06-01 through 2027-06-01"
   with_store(() => {
     expect run_lines([
-      "use cards",
       "mine: begin",
       "agent: begin",
-      "mine: grant exclusive paris of fox to P in france {day}",
-      "agent: grant exclusive madrid of fox to M in spain {day}",
-      "mine: grant exclusive seville of fox to S in spain {day}",
-      "agent: grant exclusive lyon of fox to L in france {day}",
+      "mine: grant {terms("paris", "france")}",
+      "agent: grant {terms("madrid", "spain")}",
+      "mine: grant {terms("seville", "spain")}",
+      "agent: grant {terms("lyon", "france")}",
       "mine: commit",
     ])
-      == CommandResult {
-        exit_code: 1,
-        stdout: [
-          "mine: accepted grant paris",
-          "agent: accepted grant madrid",
-          "mine: waits for agent: seville clashes with madrid over fox for cards in spain"
-            + " on 2027-06-01",
-          "agent: refused: lyon clashes with paris over fox for cards in france on 2027-06-01,"
-            + " and waiting for mine would deadlock",
-          "mine: accepted grant seville",
-          "mine: signed\n",
-        ].join("\n"),
-      }
+      == printed(1, [
+        "mine: accepted grant paris",
+        "agent: accepted grant madrid",
+        "mine: waits for agent: {clash_words("seville", "madrid", "spain")}",
+        "agent: refused: {clash_words("lyon", "paris", "france")}, and waiting for mine would deadlock",
+        "mine: accepted grant seville",
+        "mine: signed",
+      ])
   })
 }
 
@@ -251,6 +257,7 @@ test "a file that can't be used" with scenarios {
       == CommandResult { exit_code: 3, stderr: "rights: nothing: no such file or folder\n" }
     expect run_command(each("list nothing", "drafts nothing"))
       == CommandResult { exit_code: 3, stderr: "rights: there is no store in that folder\n" }
+    write_file("example", example)
     expect run_command("run example")
       == CommandResult { exit_code: 3, stderr: "rights: example: it isn't a folder\n" }
   })
@@ -433,7 +440,7 @@ test "a damaged log is refused, and isn't read as having fewer licenses" with sc
 
 // Runs a test's commands on a machine whose store `s` has the example's ten records.
 fn with_example_store(scene: fn(List<u8>)) {
-  scenarios.run(main, autostart: false, () => {
+  with_machine(() => {
     expect run_command("run s", input: example).exit_code == 1
     scene(read_file_bytes("s/deals.0") else panic("the store has a log"))
   })
@@ -445,15 +452,13 @@ fn lost_records(found: Int) -> CommandResult {
 }
 
 test "a log that has lost its end is refused, and is left as it is" with scenarios {
-  german_books =
-    "exclusive b of fox to Rival in germany for books" + " from 2027-01-01 through 2027-01-31"
   with_example_store(log => {
     cut = log[..300]
     damaged = each(copy cut, cut + List.filled(log.size - cut.size, u8(0)))
     write_file("s/deals.0", damaged)
 
     expect run_command(each("deals s", "list s", "trees s", "drafts s")) == lost_records(6)
-    expect run_lines(whole_deal("rival", "grant {german_books}")) == lost_records(6)
+    expect run_lines(whole_deal("rival", "grant {terms("b", "germany")}")) == lost_records(6)
     expect read_file_bytes("s/deals.0") == damaged
   })
 }
@@ -550,7 +555,7 @@ test "whatever fails while a store is made and filled, it isn't taken for a dama
   set_time_limit(120s)
   script =
     declarations.lines().map(line => Text(line)) + whole_deal("ann", "grant {terms("a", "europe")}")
-  scenarios.run(main, autostart: false, () => {
+  with_machine(() => {
     simulate(() => { _ = run_lines(script) })
     if each(true, false) { expect run_command("run s").exit_code == 0 }
     main_host().power_loss()
@@ -566,18 +571,6 @@ test "whatever fails while a store is made and filled, it isn't taken for a dama
 test "a deal that's signed during a listing doesn't make the store look damaged" with scenarios {
   deal = whole_deal("ann", "grant {terms("a", "europe")}").join("\n")
   with_store(() => check_concurrent("list s", "run s", reads: ["list s"], second_input: deal))
-}
-
-fn kept_deal(deal: Str, step: Str) -> List<Text> {
-  ["{deal}: begin", "{deal}: keep", "{deal}: {step}"]
-}
-
-fn clash_words(name: Str, rival: Str, place: Str) -> Text {
-  "{name} clashes with {rival} over fox for books in {place} on 2027-01-01"
-}
-
-fn printed(exit_code: u8, lines: [Text]) -> CommandResult {
-  CommandResult { exit_code, stdout: lines.map(line => "{line}\n").join("") }
 }
 
 test "a kept deal holds its rights in later runs, until it's signed or aborted" with scenarios {
@@ -797,7 +790,7 @@ test "drafts gives a refusal as it was printed, even once its place has parts" w
 }
 
 test "a negotiation over several runs" with scenarios {
-  scenarios.run(main, autostart: false, () => {
+  with_machine(() => {
     var result = run_command("run s", input: """
       territory europe
       territory france, germany under europe
@@ -902,7 +895,7 @@ test "a negotiation over several runs" with scenarios {
 }
 
 test "kept deals through a mistake, a deadlock and a script's end" with scenarios {
-  scenarios.run(main, autostart: false, () => {
+  with_machine(() => {
     var result = run_command("run s", input: """
       territory europe
       territory france, germany under europe
@@ -1040,7 +1033,7 @@ test "a kept deal's step during a listing is shown whole or not at all" with sce
 }
 
 test "a license is renewed under its own name" with scenarios {
-  scenarios.run(main, autostart: false, () => {
+  with_machine(() => {
     var result = run_command("run s", input: """
       territory europe
       territory france, germany under europe
@@ -1185,12 +1178,6 @@ test "a license is renewed under its own name" with scenarios {
   })
 }
 
-fn terms_in_2028(name: Str, places: Str) -> Text { terms(name, places).replace("2027", "2028") }
-
-fn clash_in_2028(name: Str, rival: Str, place: Str) -> Text {
-  clash_words(name, rival, place).replace("2027", "2028")
-}
-
 test "a wait names a listed place, even if only an extension reaches one" with scenarios {
   whole_years = terms("b", "europe").replace("2027-12-31", "2028-12-31")
   with_store(() => {
@@ -1201,16 +1188,17 @@ test "a wait names a listed place, even if only an extension reaches one" with s
       "bob: begin",
       "bob: grant {whole_years}",
     ])
-    expect result.stdout.lines()[2] == "bob: waits for ann: {clash_in_2028("b", "a", "france")}"
+    expect result.stdout.lines()[2]
+      == "bob: waits for ann: {clash_words("b", "a", "france", year: 2028)}"
   })
 }
 
 test "an extension waits for the deal that holds its new days, and never overlaps a signed license"
     with scenarios {
-  clash = clash_in_2028("a", "b", "spain")
+  clash = clash_words("a", "b", "spain", year: 2028)
   with_store(() => {
     _ = run_lines(whole_deal("first", "grant {terms("a", "europe")}"))
-    _ = run_lines(kept_deal("bob", "grant {terms_in_2028("b", "spain")}"))
+    _ = run_lines(kept_deal("bob", "grant {terms("b", "spain", year: 2028)}"))
     expect run_lines(kept_deal("ann", "extend a through 2028-12-31") + ["ann: commit"])
       == printed(0, ["ann: kept", "ann: waits for bob: {clash}", "ann: still waiting"])
 
@@ -1218,7 +1206,7 @@ test "an extension waits for the deal that holds its new days, and never overlap
       expect run_lines(["bob: commit"])
         == printed(1, ["bob: signed", "ann: refused: {clash}", "ann: skipped commit"])
       expect run_command("list s")
-        == printed(0, [terms("a", "europe"), terms_in_2028("b", "spain")])
+        == printed(0, [terms("a", "europe"), terms("b", "spain", year: 2028)])
     } else {
       expect run_lines(["bob: abort"])
         == printed(0, ["bob: aborted", "ann: accepted extend a", "ann: signed"])
@@ -1228,12 +1216,12 @@ test "an extension waits for the deal that holds its new days, and never overlap
 
 test "a kept extension holds its new days in later runs, but only for what the license has left"
     with scenarios {
-  clash = clash_in_2028("b", "a", "spain")
+  clash = clash_words("b", "a", "spain", year: 2028)
   with_store(() => {
     _ = run_lines(whole_deal("first", "grant {terms("a", "europe")}"))
     _ = run_lines(kept_deal("ann", "narrow a in spain") + ["ann: extend a through 2028-12-31"])
-    expect run_lines(whole_deal("cat", "grant {terms_in_2028("c", "france")}")).exit_code == 0
-    expect run_lines(kept_deal("bob", "grant {terms_in_2028("b", "europe")} except in france"))
+    expect run_lines(whole_deal("cat", "grant {terms("c", "france", year: 2028)}")).exit_code == 0
+    expect run_lines(kept_deal("bob", "grant {terms("b", "europe", year: 2028)} except in france"))
       == printed(0, ["bob: kept", "bob: waits for ann: {clash}", "bob: still waiting"])
 
     if each(true, false) {
@@ -1243,7 +1231,7 @@ test "a kept extension holds its new days in later runs, but only for what the l
     } else {
       expect run_lines(["ann: abort"]) == printed(0, ["ann: aborted", "bob: accepted grant b"])
       expect run_command("list s")
-        == printed(0, [terms("a", "europe"), terms_in_2028("c", "france")])
+        == printed(0, [terms("a", "europe"), terms("c", "france", year: 2028)])
     }
   })
 }
@@ -1254,7 +1242,7 @@ test "an extension that would deadlock is refused" with scenarios {
       "ann: begin",
       "bob: begin",
       "ann: grant {terms("a", "europe")}",
-      "bob: grant {terms_in_2028("b", "spain")}",
+      "bob: grant {terms("b", "spain", year: 2028)}",
       "bob: extend a through 2029-12-31",
       "ann: extend a through 2028-01-01",
     ])
@@ -1262,42 +1250,29 @@ test "an extension that would deadlock is refused" with scenarios {
         "ann: accepted grant a",
         "bob: accepted grant b",
         "bob: waits for ann: both deals change a",
-        "ann: refused: {clash_in_2028("a", "b", "spain")}, and waiting for bob would deadlock",
+        "ann: refused: {clash_words("a", "b", "spain", year: 2028)}, and waiting for bob would deadlock",
         "bob: refused: there is no license named a",
       ])
   })
 }
 
-fn with_small_store(scene: fn()) {
-  scenarios.run(main, autostart: false, () => {
-    expect run_lines(["territory france, germany", "use cards", "picture fox, owl"]).exit_code == 0
-    scene()
-  })
-}
-
-// Returns a step that grants a year of cards.
-fn cards(name: Str, picture: Str, licensee: Str, places: Str, year: Int = 2027) -> Text {
-  days = "from {year}-01-01 through {year}-12-31"
-  "grant exclusive {name} of {picture} to {licensee} in {places} for cards {days}"
-}
-
 // Runs a test's commands on a store in which `renew` waits for `agent` to extend `acme`.
 fn with_waiting_renewal(scene: fn()) {
-  with_small_store(() => {
+  with_store(() => {
     expect run_lines(
-      whole_deal("first", cards("acme", "fox", "Acme", "france, germany"))
-        + kept_deal("agent", cards("bonn", "fox", "Bonn", "germany", 2028))
-        + kept_deal("renew", cards("owls", "owl", "Acme", "germany", 2028))
+      whole_deal("first", "grant {terms("acme", "france, spain")}")
+        + kept_deal("agent", "grant {terms("madrid", "spain", year: 2028)}")
+        + kept_deal("renew", "grant {terms("owls", "spain", "owl", year: 2028)}")
         + ["renew: extend acme through 2028-12-31", "renew: commit"]
     )
       == printed(0, [
         "first: accepted grant acme",
         "first: signed",
         "agent: kept",
-        "agent: accepted grant bonn",
+        "agent: accepted grant madrid",
         "renew: kept",
         "renew: accepted grant owls",
-        "renew: waits for agent: acme clashes with bonn over fox for cards in germany on 2028-01-01",
+        "renew: waits for agent: {clash_words("acme", "madrid", "spain", year: 2028)}",
         "renew: still waiting",
       ])
 
@@ -1333,9 +1308,9 @@ test "a wait is left alone while its clash remains, whoever is changing its lice
     with scenarios {
   with_waiting_renewal(() => {
     expect run_lines(
-      whole_deal("less", "narrow acme in germany")
+      whole_deal("less", "narrow acme in spain")
         + kept_deal("trim", "end acme")
-        + whole_deal("other", cards("paris", "fox", "Paris", "france", 2028))
+        + whole_deal("other", "grant {terms("paris", "france", year: 2028)}")
     )
       == printed(0, [
         "less: accepted narrow acme",
@@ -1354,41 +1329,41 @@ test "an extension stops waiting for each deal that a signing takes out of its w
   with_store(() => {
     _ = run_lines(
       whole_deal("first", "grant {terms("a", "europe")}")
-        + kept_deal("bob", "grant {terms_in_2028("b", "spain")}")
-        + kept_deal("cat", "grant {terms_in_2028("c", "france")}")
+        + kept_deal("bob", "grant {terms("b", "spain", year: 2028)}")
+        + kept_deal("cat", "grant {terms("c", "france", year: 2028)}")
         + kept_deal("ann", "extend a through 2028-12-31")
     )
     expect run_lines(whole_deal("trim", "narrow a except in spain")) == printed(0, [
       "trim: accepted narrow a",
       "trim: signed",
-      "ann: waits for cat: {clash_in_2028("a", "c", "france")}",
+      "ann: waits for cat: {clash_words("a", "c", "france", year: 2028)}",
     ])
   })
 }
 
 test "a waiting step is refused once rights that it needs are signed, and costs no other deal"
     with scenarios {
-  with_small_store(() => {
+  with_store(() => {
     expect run_lines([
       "a: begin",
-      "a: {cards("a1", "fox", "A", "france")}",
+      "a: grant {terms("a1", "france")}",
       "b: begin",
-      "b: {cards("b1", "owl", "B", "france")}",
-      "b: {cards("b2", "fox", "B", "france, germany")}",
+      "b: grant {terms("b1", "france", "owl")}",
+      "b: grant {terms("b2", "france, spain")}",
       "b: commit",
       "c: begin",
-      "c: {cards("c1", "fox", "C", "germany")}",
+      "c: grant {terms("c1", "spain")}",
       "c: commit",
-      "a: {cards("a2", "owl", "A", "france")}",
+      "a: grant {terms("a2", "france", "owl")}",
       "a: commit",
     ])
       == printed(1, [
         "a: accepted grant a1",
         "b: accepted grant b1",
-        "b: waits for a: b2 clashes with a1 over fox for cards in france on 2027-01-01",
+        "b: waits for a: {clash_words("b2", "a1", "france")}",
         "c: accepted grant c1",
         "c: signed",
-        "b: refused: b2 clashes with c1 over fox for cards in germany on 2027-01-01",
+        "b: refused: {clash_words("b2", "c1", "spain")}",
         "b: skipped commit",
         "a: accepted grant a2",
         "a: signed",
@@ -1447,10 +1422,10 @@ test "a step goes on waiting for a deal that takes back the days that it was giv
 }
 
 test "a waiting step doesn't follow a name to somebody else's license" with scenarios {
-  with_small_store(() => {
+  with_store(() => {
     expect run_lines(
-      whole_deal("f", cards("acme", "fox", "Acme", "france"))
-        + ["c: begin", "c: end acme", "n: begin", "n: {cards("acme", "owl", "Other", "france")}"]
+      whole_deal("f", "grant {terms("acme", "france")}")
+        + ["c: begin", "c: end acme", "n: begin", "n: grant {terms("acme", "france", "owl")}"]
         + ["n: narrow acme through 2027-06-30", "n: commit"]
         + whole_deal("e", "end acme")
         + ["c: commit"]
@@ -1473,11 +1448,11 @@ test "a waiting step doesn't follow a name to somebody else's license" with scen
 
 // Runs a test's commands on a store in which `e` waits for `agent`, with these steps in its queue.
 fn with_queued_steps(before: [Text], steps: [Text], scene: fn()) {
-  with_small_store(() => {
+  with_store(() => {
     result = run_lines(
       before
-        + kept_deal("agent", cards("bonn", "owl", "Bonn", "germany"))
-        + kept_deal("e", cards("berlin", "owl", "Berlin", "germany"))
+        + kept_deal("agent", "grant {terms("madrid", "spain", "owl")}")
+        + kept_deal("e", "grant {terms("seville", "spain", "owl")}")
         + steps.map(step => "e: {step}")
     )
     expect result.exit_code == 0 and result.stdout.ends_with("e: still waiting\n")
@@ -1486,10 +1461,10 @@ fn with_queued_steps(before: [Text], steps: [Text], scene: fn()) {
 }
 
 test "nor does a queued step in a later run, but a line that's given afresh does" with scenarios {
-  first = whole_deal("f", cards("acme", "fox", "Acme", "france"))
+  first = whole_deal("f", "grant {terms("acme", "france")}")
   with_queued_steps(first, ["extend acme through 2028-12-31", "commit"], () => {
     expect run_lines(
-      whole_deal("c", "end acme") + whole_deal("n", cards("acme", "owl", "Other", "france"))
+      whole_deal("c", "end acme") + whole_deal("n", "grant {terms("acme", "france", "owl")}")
     ) == printed(0, ["c: accepted end acme", "c: signed", "n: accepted grant acme", "n: signed"])
     expect run_lines([
       "agent: abort",
@@ -1499,7 +1474,7 @@ test "nor does a queued step in a later run, but a line that's given afresh does
     ])
       == printed(1, [
         "agent: aborted",
-        "e: accepted grant berlin",
+        "e: accepted grant seville",
         "e: refused: there is no license named acme",
         "e: skipped commit",
         "e: resumed",
@@ -1511,10 +1486,10 @@ test "nor does a queued step in a later run, but a line that's given afresh does
 
 test "a step doesn't wait for a later license that isn't signed yet" with scenarios {
   with_queued_steps([], ["end acme"], () => {
-    _ = run_lines(kept_deal("n", cards("acme", "fox", "Other", "france")))
+    _ = run_lines(kept_deal("n", "grant {terms("acme", "france")}"))
     expect run_lines(["agent: abort"]) == printed(1, [
       "agent: aborted",
-      "e: accepted grant berlin",
+      "e: accepted grant seville",
       "e: refused: there is no license named acme",
     ])
   })
@@ -1522,13 +1497,13 @@ test "a step doesn't wait for a later license that isn't signed yet" with scenar
 
 test "a queued step changes a license that was accepted before it, or that its own deal grants"
     with scenarios {
-  earlier = kept_deal("n", cards("acme", "fox", "Acme", "france"))
-  steps: List<Text> = ["end acme", cards("own", "fox", "Own", "germany"), "end own"]
+  earlier = kept_deal("n", "grant {terms("acme", "france")}")
+  steps: List<Text> = ["end acme", "grant {terms("own", "spain")}", "end own"]
   with_queued_steps(earlier, steps, () => {
     expect run_lines(["n: commit"]) == printed(0, ["n: signed"])
     expect run_lines(["agent: abort"]) == printed(0, [
       "agent: aborted",
-      "e: accepted grant berlin",
+      "e: accepted grant seville",
       "e: accepted end acme",
       "e: accepted grant own",
       "e: accepted end own",
@@ -1538,12 +1513,12 @@ test "a queued step changes a license that was accepted before it, or that its o
 
 test "a picture isn't sold twice because its hyphen was pasted from a contract" with scenarios {
   pasted = "red\u{2011}fox"
-  with_small_store(() => {
+  with_store(() => {
     expect run_lines(
       ["picture red-fox"]
-        + whole_deal("a", cards("x", "red-fox", "A", "france"))
+        + whole_deal("a", "grant {terms("x", "france", "red-fox")}")
         + ["picture {pasted}"]
-        + whole_deal("b", cards("y", pasted, "B", "france"))
+        + whole_deal("b", "grant {terms("y", "france", pasted)}")
     )
       == CommandResult {
         exit_code: 2,
@@ -1554,16 +1529,15 @@ test "a picture isn't sold twice because its hyphen was pasted from a contract" 
 }
 
 test "a comment doesn't swallow the step after a lone CR" with scenarios {
-  scenarios.run(main, autostart: false, () => {
-    expect run_command("run s").exit_code == 0
+  with_store(() => {
     expect run_lines([
       "# Spring deals\r",
       "territory europe",
-      "territory france, germany under europe",
-      "use cards",
+      "territory france, spain under europe",
+      "use books",
       "picture fox",
       "a: begin",
-      "a: {cards("x", "fox", "A", "europe")} # agreed\r",
+      "a: grant {terms("x", "europe")} # agreed\r",
       "# not France\ra: narrow x except in france",
       "a: commit",
     ])
@@ -1597,7 +1571,7 @@ fn with_spring_deals(scene: fn()) {
     bob: commit
 
     """
-  scenarios.run(main, autostart: false, () => {
+  with_machine(() => {
     expect run_command("run s").exit_code == 0
     write_file("spring.rights", script)
     expect run_command("run s spring.rights") == printed(1, [
@@ -1684,7 +1658,7 @@ test "a step waits for days that are being given up, but is refused over those t
 }
 
 test "a waiting step holds neither its name nor its rights" with scenarios {
-  scenarios.run(main, autostart: false, () => {
+  with_machine(() => {
     expect run_command("run s").exit_code == 0
     script = """
       territory europe
@@ -1729,7 +1703,7 @@ test "nothing can be put above an existing territory" with scenarios {
 }
 
 test "a listing doesn't make a store" with scenarios {
-  scenarios.run(main, autostart: false, () => {
+  with_machine(() => {
     expect run_command("list nowhere")
       == CommandResult { exit_code: 3, stderr: "rights: there is no store in that folder\n" }
   })
