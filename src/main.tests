@@ -6,13 +6,12 @@ import server/scenarios {
 
 const example: [u8] = embed "../examples/fox.rights"
 
-const declarations = """
-  territory europe, japan
-  territory france, spain under europe
-  use books
-  picture fox, owl
-
-  """
+const declarations: List<Text> = [
+  "territory europe, japan",
+  "territory france, spain under europe",
+  "use books",
+  "picture fox, owl",
+]
 
 // Runs a test's commands on a machine that has the program, and no store.
 fn with_machine(scene: fn()) { scenarios.run(main, autostart: false, scene) }
@@ -20,12 +19,14 @@ fn with_machine(scene: fn()) { scenarios.run(main, autostart: false, scene) }
 // Runs a test's commands on a machine whose store `s` has the declarations, and no deals.
 fn with_store(scene: fn()) {
   with_machine(() => {
-    expect run_command("run s", input: declarations).exit_code == 0
+    expect run_lines(declarations).exit_code == 0
     scene()
   })
 }
 
-fn run_lines(lines: [Text]) -> CommandResult { run_command("run s", input: lines.join("\n")) }
+fn run_script(script: Str) -> CommandResult { run_command("run s", input: script) }
+
+fn run_lines(lines: [Text]) -> CommandResult { run_script(lines.join("\n")) }
 
 // Returns the words that follow `grant` for a year of books. `list` prints the same.
 fn terms(name: Str, places: Str, picture: Str = "fox", year: Int = 2027) -> Text {
@@ -45,53 +46,50 @@ fn kept_deal(deal: Str, step: Str) -> List<Text> {
   ["{deal}: begin", "{deal}: keep", "{deal}: {step}"]
 }
 
-fn printed(exit_code: u8, lines: [Text]) -> CommandResult {
-  CommandResult { exit_code, stdout: lines.map(line => "{line}\n").join("") }
+// Returns the result of a command that prints these lines, and perhaps then stops with an error.
+fn printed(exit_code: u8, lines: [Text], error: Str? = none) -> CommandResult {
+  stderr: Text = if error is some(message) { "rights: {message}\n" } else { "" }
+  CommandResult { exit_code, stdout: lines.map(line => "{line}\n").join(""), stderr }
 }
 
 test "the example script" with scenarios {
   clash = "berlin clashes with acme over fox for cards in germany on 2027-06-01"
-  with_store(() => {
+  with_machine(() => {
     write_file("example", example)
-    result = run_command("run fresh example")
-    expect result.exit_code == 1
-    expect result.stdout == """
-      agent: accepted grant acme
-      mine: accepted grant paris
-      mine: waits for agent: {clash}
-      agent: signed
-      mine: refused: {clash}
-      mine: skipped commit
-      buyback: accepted narrow acme
-      retry: waits for buyback: {clash}
-      buyback: signed
-      retry: accepted grant berlin
-      retry: signed
+    expect run_command("run s").exit_code == 0
+    expect run_command("run s example") == printed(1, [
+      "agent: accepted grant acme",
+      "mine: accepted grant paris",
+      "mine: waits for agent: {clash}",
+      "agent: signed",
+      "mine: refused: {clash}",
+      "mine: skipped commit",
+      "buyback: accepted narrow acme",
+      "retry: waits for buyback: {clash}",
+      "buyback: signed",
+      "retry: accepted grant berlin",
+      "retry: signed",
+    ])
 
-      """
-    expect run_command("deals fresh") == CommandResult { stdout: "agent\nbuyback\nretry\n" }
-    expect run_command("list fresh").stdout.lines() == [
+    expect run_command("deals s") == printed(0, ["agent", "buyback", "retry"])
+    expect run_command("list s") == printed(0, [
       "exclusive acme of fox to 'Acme Press' in europe for print from 2027-01-01 through 2029-12-31"
         + " except in france for cards except in germany from 2027-06-01",
       "nonexclusive berlin of fox to Kartenhaus in germany for cards"
         + " from 2027-06-01 through 2028-05-31",
-    ]
+    ])
   })
 }
 
 test "a later run keeps to what was signed, even in a territory that's added later" with scenarios {
   with_store(() => {
     expect run_lines(whole_deal("ann", "grant {terms("a", "europe")} except in france, spain"))
-      == CommandResult { stdout: "ann: accepted grant a\nann: signed\n" }
+      == printed(0, ["ann: accepted grant a", "ann: signed"])
     expect run_lines([
       "territory italy under europe",
       "bob: begin",
       "bob: grant {terms("b", "europe")}",
-    ])
-      == CommandResult {
-        exit_code: 1,
-        stdout: "bob: refused: b clashes with a over fox for books in italy on 2027-01-01\n",
-      }
+    ]) == printed(1, ["bob: refused: b clashes with a over fox for books in italy on 2027-01-01"])
   })
 }
 
@@ -102,10 +100,9 @@ test "a picture isn't sold twice because two scripts type its accent differently
     expect run_lines(["picture {joined}"] + ann).exit_code == 0
 
     bob = ["picture {split}", "bob: begin", "bob: grant {terms("b", "japan", split)}"]
-    expect run_lines(bob) == CommandResult {
-      exit_code: 1,
-      stdout: "bob: refused: b clashes with a over {joined} for books in japan on 2027-01-01\n",
-    }
+    expect run_lines(bob) == printed(1, [
+      "bob: refused: b clashes with a over {joined} for books in japan on 2027-01-01",
+    ])
   })
 }
 
@@ -114,11 +111,11 @@ test "a picture isn't sold twice because a script types it with a capital" with 
     + ["picture Fox"]
     + whole_deal("agent", "grant {terms("madrid", "spain", "Fox")}")
   with_store(() => {
-    expect run_lines(script) == CommandResult {
-      exit_code: 2,
-      stdout: "mine: accepted grant acme\nmine: signed\n",
-      stderr: "rights: line 4: the picture Fox differs only in capitals from fox\n",
-    }
+    expect run_lines(script) == printed(
+      2,
+      ["mine: accepted grant acme", "mine: signed"],
+      error: "line 4: the picture Fox differs only in capitals from fox",
+    )
 
     // Neither the open deal nor the rest of the line is saved.
     expect run_lines([
@@ -128,13 +125,13 @@ test "a picture isn't sold twice because a script types it with a capital" with 
       "territory austria, Spain under europe",
       "agent: commit",
     ])
-      == CommandResult {
-        exit_code: 2,
-        stdout: "agent: accepted end acme\n",
-        stderr: "rights: line 4: the territory Spain differs only in capitals from spain\n",
-      }
+      == printed(
+        2,
+        ["agent: accepted end acme"],
+        error: "line 4: the territory Spain differs only in capitals from spain",
+      )
 
-    expect run_command("trees s") == CommandResult { stdout: declarations }
+    expect run_command("trees s") == printed(0, declarations)
     expect run_command("list s") == printed(0, [terms("acme", "spain")])
   })
 }
@@ -148,10 +145,10 @@ test "capitals count anywhere in a tree, in the same line, and outside ASCII" wi
     ("use été, E\u{301}TE\u{301}", "use E\u{301}TE\u{301}", "été"),
     ("picture Straße, cub, STRASSE", "picture STRASSE", "Straße"),
   )
-  stderr = "rights: line 1: the {name} differs only in capitals from {first}\n"
+  error = "line 1: the {name} differs only in capitals from {first}"
   with_store(() => {
-    expect run_lines([line]) == CommandResult { exit_code: 2, stderr }
-    expect run_command("trees s") == CommandResult { stdout: declarations }
+    expect run_lines([line]) == printed(2, [], error)
+    expect run_command("trees s") == printed(0, declarations)
   })
 }
 
@@ -169,10 +166,7 @@ test "names of different kinds, of licenses and of deals may differ only in capi
       "A: grant exclusive One of été to Berlin {rights}",
       "a: commit",
       "A: commit",
-    ])
-      == CommandResult {
-        stdout: "a: accepted grant one\nA: accepted grant One\na: signed\nA: signed\n",
-      }
+    ]) == printed(0, ["a: accepted grant one", "A: accepted grant One", "a: signed", "A: signed"])
   })
 }
 
@@ -180,18 +174,14 @@ test "a deal that's unfinished at the end isn't signed, nor is one that waits fo
     with scenarios {
   with_store(() => {
     bob = whole_deal("bob", "grant {terms("b", "spain")}")
-    expect run_lines(["ann: begin", "ann: grant {terms("a", "europe")}"] + bob) == CommandResult {
-      exit_code: 1,
-      stdout: """
-        ann: accepted grant a
-        bob: waits for ann: b clashes with a over fox for books in spain on 2027-01-01
-        ann: unfinished, and so not signed
-        bob: unfinished, and so not signed
+    expect run_lines(["ann: begin", "ann: grant {terms("a", "europe")}"] + bob) == printed(1, [
+      "ann: accepted grant a",
+      "bob: waits for ann: b clashes with a over fox for books in spain on 2027-01-01",
+      "ann: unfinished, and so not signed",
+      "bob: unfinished, and so not signed",
+    ])
 
-        """,
-    }
-
-    expect run_lines(bob) == CommandResult { stdout: "bob: accepted grant b\nbob: signed\n" }
+    expect run_lines(bob) == printed(0, ["bob: accepted grant b", "bob: signed"])
   })
 }
 
@@ -220,10 +210,8 @@ test "a run whose only refusal is a deadlock exits with 1" with scenarios {
 test "a run whose only refusal is a signed deal's name exits with 1" with scenarios {
   with_store(() => {
     expect run_lines(["mine: begin", "mine: commit"]).exit_code == 0
-    expect run_lines(["mine: begin"]) == CommandResult {
-      exit_code: 1,
-      stdout: "mine: refused: a deal of this name is already signed\n",
-    }
+    expect run_lines(["mine: begin"])
+      == printed(1, ["mine: refused: a deal of this name is already signed"])
   })
 }
 
@@ -247,19 +235,17 @@ test "a mistake stops the script, so the deal isn't signed without that step" wi
   )
   with_store(() => {
     expect run_lines(["ann: begin", line, "ann: commit"])
-      == CommandResult { exit_code: 2, stderr: "rights: line 2: {message}\n" }
+      == printed(2, [], error: "line 2: {message}")
   })
 }
 
 test "a file that can't be used" with scenarios {
   with_store(() => {
-    expect run_command("run s nothing")
-      == CommandResult { exit_code: 3, stderr: "rights: nothing: no such file or folder\n" }
+    expect run_command("run s nothing") == printed(3, [], error: "nothing: no such file or folder")
     expect run_command(each("list nothing", "drafts nothing"))
-      == CommandResult { exit_code: 3, stderr: "rights: there is no store in that folder\n" }
+      == printed(3, [], error: "there is no store in that folder")
     write_file("example", example)
-    expect run_command("run example")
-      == CommandResult { exit_code: 3, stderr: "rights: example: it isn't a folder\n" }
+    expect run_command("run example") == printed(3, [], error: "example: it isn't a folder")
   })
 }
 
@@ -267,9 +253,9 @@ test "the trees and the licenses are printed as a script would write them" with 
   license = `nonexclusive a of owl to 'Zoë'\''s #1' in japan, europe for books`
     + " from 0000-01-01 through 9999-12-31 except in spain, japan through 2027-01-01"
   with_store(() => {
-    expect run_command("trees s") == CommandResult { stdout: declarations }
+    expect run_command("trees s") == printed(0, declarations)
     expect run_lines(whole_deal("ann", "grant {license}")).exit_code == 0
-    expect run_command("list s") == CommandResult { stdout: "{license}\n" }
+    expect run_command("list s") == printed(0, ["{license}"])
   })
 }
 
@@ -279,7 +265,7 @@ test "while a run is open, a listing shows just what's signed, and another run w
     first = start_command("run s")
     first.type_text("ann: begin\nann: grant {terms("a", "europe")}\n")
     expect becomes_true(1s, () => first.stdout() == "ann: accepted grant a\n")
-    expect run_command("list s") == CommandResult {}
+    expect run_command("list s") == printed(0, [])
 
     second = start_command(
       "run s",
@@ -289,7 +275,7 @@ test "while a run is open, a listing shows just what's signed, and another run w
 
     first.type_text("ann: commit\n")
     expect becomes_true(1s, () => first.stdout().ends_with("ann: signed\n"))
-    expect run_command("list s").stdout == "{terms("a", "europe")}\n"
+    expect run_command("list s") == printed(0, [terms("a", "europe")])
 
     first.signal(:kill)
     expect second.wait_for_exit(5s) == 1
@@ -338,7 +324,7 @@ test "a deal that's listed after a kill survives a power cut" with scenarios {
   with_store(() => {
     simulate(replay: "crash(Disk.sync, 2)", () => { _ = run_lines(["ann: begin", "ann: commit"]) })
     listed = run_command("deals s")
-    expect listed.stdout == "ann\n"
+    expect listed == printed(0, ["ann"])
     main_host().power_loss()
     expect run_command("deals s") == listed
   })
@@ -394,7 +380,7 @@ test "the next run saves a deal whose write could be neither synced nor undone" 
     expect result.exit_code == 3 and result.stderr.ends_with("may or may not have been saved\n")
     expect run_command("run s").exit_code == 0
     main_host().power_loss()
-    expect run_command("deals s") == CommandResult { stdout: "ann\n" }
+    expect run_command("deals s") == printed(0, ["ann"])
   })
 }
 
@@ -447,8 +433,7 @@ fn with_example_store(scene: fn(List<u8>)) {
 }
 
 fn lost_records(found: Int) -> CommandResult {
-  stderr = "rights: the store is damaged: its log has only {found} of its 10 records\n"
-  CommandResult { exit_code: 3, stderr }
+  printed(3, [], error: "the store is damaged: its log has only {found} of its 10 records")
 }
 
 test "a log that has lost its end is refused, and is left as it is" with scenarios {
@@ -477,10 +462,7 @@ test "an unfinished copy that lacks the tally too is refused" with scenarios {
     named = each("its tally", "deals.1")
     if named == "deals.1" { remove_file("s/deals.1") }
 
-    refusal = CommandResult {
-      exit_code: 3,
-      stderr: "rights: the store is damaged: {named} is missing\n",
-    }
+    refusal = printed(3, [], error: "the store is damaged: {named} is missing")
 
     for command in ["run s", "deals s"] { expect run_command(command) == refusal }
   })
@@ -498,14 +480,12 @@ test "a log that has lost its end and its tally is left as it is" with scenarios
 test "a store that lacks one of the log's files says which, and keeps its deals" with scenarios {
   with_example_store(_ => {
     remove_file("s/deals.1")
-    expect run_command(each("deals s", "run s")) == CommandResult {
-      exit_code: 3,
-      stderr: "rights: the store is damaged: deals.1 is missing\n",
-    }
+    expect run_command(each("deals s", "run s"))
+      == printed(3, [], error: "the store is damaged: deals.1 is missing")
 
     write_file("s/deals.1", "")
     expect run_command("run s").exit_code == 0
-    expect run_command("deals s") == CommandResult { stdout: "agent\nbuyback\nretry\n" }
+    expect run_command("deals s") == printed(0, ["agent", "buyback", "retry"])
   })
 }
 
@@ -537,14 +517,14 @@ test "emptying the tally accepts the loss" with scenarios {
 
     write_file("s/tally", "")
     expect run_command("run s").exit_code == 0
-    expect run_command("deals s") == CommandResult { stdout: "agent\nbuyback\n" }
+    expect run_command("deals s") == printed(0, ["agent", "buyback"])
   })
 }
 
 test "a run brings a tally that a crash left behind up to date" with scenarios {
   with_example_store(log => {
     write_file("s/tally", [0, 0])
-    expect run_command("run s") == CommandResult {}
+    expect run_command("run s") == printed(0, [])
     write_file("s/deals.0", log[..300])
     expect run_command("deals s") == lost_records(6)
   })
@@ -553,8 +533,7 @@ test "a run brings a tally that a crash left behind up to date" with scenarios {
 test "whatever fails while a store is made and filled, it isn't taken for a damaged one"
     with scenarios {
   set_time_limit(120s)
-  script =
-    declarations.lines().map(line => Text(line)) + whole_deal("ann", "grant {terms("a", "europe")}")
+  script = declarations + whole_deal("ann", "grant {terms("a", "europe")}")
   with_machine(() => {
     simulate(() => { _ = run_lines(script) })
     if each(true, false) { expect run_command("run s").exit_code == 0 }
@@ -564,7 +543,7 @@ test "whatever fails while a store is made and filled, it isn't taken for a dama
       line == "ann: signed" or line == "ann: refused: a deal of this name is already signed"
     })
 
-    expect run_command("list s") == CommandResult { stdout: "{terms("a", "europe")}\n" }
+    expect run_command("list s") == printed(0, ["{terms("a", "europe")}"])
   })
 }
 
@@ -579,8 +558,8 @@ test "a kept deal holds its rights in later runs, until it's signed or aborted" 
     expect run_lines(["ann: begin", "ann: grant {terms("a", "europe")}", "ann: keep", "ann: keep"])
       == printed(0, ["ann: accepted grant a", "ann: kept", "ann: kept"])
     expect run_lines(["ann: begin"])
-      == CommandResult { exit_code: 2, stderr: "rights: line 1: the deal ann is already open\n" }
-    expect run_command(each("list s", "deals s")) == CommandResult {}
+      == printed(2, [], error: "line 1: the deal ann is already open")
+    expect run_command(each("list s", "deals s")) == printed(0, [])
     expect run_lines(bob) == printed(1, [
       "bob: waits for ann: {clash_words("b", "a", "spain")}",
       "bob: unfinished, and so not signed",
@@ -594,8 +573,7 @@ test "a kept deal holds its rights in later runs, until it's signed or aborted" 
       expect run_lines(bob) == printed(0, ["bob: accepted grant b", "bob: signed"])
     }
 
-    expect run_lines(["ann: keep"])
-      == CommandResult { exit_code: 2, stderr: "rights: line 1: no deal named ann is open\n" }
+    expect run_lines(["ann: keep"]) == printed(2, [], error: "line 1: no deal named ann is open")
   })
 }
 
@@ -666,7 +644,7 @@ test "a kept deal's refusal skips its steps in every run, until it's resumed" wi
       "bob: skipped commit",
     ])
 
-    expect run_lines([]) == CommandResult {}
+    expect run_lines([]) == printed(0, [])
     expect run_lines(["bob: keep"]) == printed(0, ["bob: kept"])
     expect run_lines(["bob: end b"]) == printed(1, ["bob: skipped end b"])
     expect run_lines(["bob: commit"]) == printed(1, ["bob: skipped commit"])
@@ -717,7 +695,7 @@ test "last of all, the kept deals that the script named say if they're still wai
   with_store(() => {
     _ = run_lines(kept_deal("ann", "grant {terms("a", "spain")}"))
     _ = run_lines(kept_deal("dan", "end a") + kept_deal("cat", "end a"))
-    expect run_lines([]) == CommandResult {}
+    expect run_lines([]) == printed(0, [])
     expect run_lines(["dan: commit", "ann: keep", "cat: keep"])
       == printed(0, ["ann: kept", "cat: kept", "cat: still waiting", "dan: still waiting"])
 
@@ -744,7 +722,7 @@ test "drafts writes each kind of step as a script would" with scenarios {
     "commit",
   ]
   with_store(() => {
-    expect run_command("drafts s") == CommandResult {}
+    expect run_command("drafts s") == printed(0, [])
     _ = run_lines(kept_deal("zed", "grant {terms("a", "europe")}") + kept_deal("bob", "end a"))
     _ = run_lines(steps.map(step => "bob: {step}"))
     expect run_command("drafts s") == printed(
@@ -790,8 +768,8 @@ test "drafts gives a refusal as it was printed, even once its place has parts" w
 }
 
 test "a negotiation over several runs" with scenarios {
-  with_machine(() => {
-    var result = run_command("run s", input: """
+  with_store(() => {
+    expect run_script("""
       territory europe
       territory france, germany under europe
       use cards
@@ -805,17 +783,15 @@ test "a negotiation over several runs" with scenarios {
       agent: narrow old through 2027-02-28 in germany
 
       """)
-    expect result.exit_code == 0
-    expect result.stdout == """
-      first: accepted grant old
-      first: signed
-      agent: accepted grant acme
-      agent: kept
-      agent: accepted narrow old
+      == printed(0, [
+        "first: accepted grant old",
+        "first: signed",
+        "agent: accepted grant acme",
+        "agent: kept",
+        "agent: accepted narrow old",
+      ])
 
-      """
-
-    result = run_command("run s", input: """
+    expect run_script("""
       mine: begin
       mine: grant exclusive paris of fox to Paris in france for cards from 2027-06-01 through 2027-12-31
       mine: grant exclusive berlin of fox to Berlin in germany for cards from 2027-06-01 through 2027-12-31
@@ -826,51 +802,37 @@ test "a negotiation over several runs" with scenarios {
       quick: commit
 
       """)
-    expect result.exit_code == 1
-    expect result.stdout == """
-      mine: accepted grant paris
-      mine: waits for agent: berlin clashes with acme over fox for cards in germany on 2027-06-01
-      mine: kept
-      quick: waits for agent: bonn clashes with old over fox for cards in germany on 2027-03-01
-      quick: unfinished, and so not signed
-      mine: still waiting
+      == printed(1, [
+        "mine: accepted grant paris",
+        "mine: waits for agent: berlin clashes with acme over fox for cards in germany on 2027-06-01",
+        "mine: kept",
+        "quick: waits for agent: bonn clashes with old over fox for cards in germany on 2027-03-01",
+        "quick: unfinished, and so not signed",
+        "mine: still waiting",
+      ])
 
-      """
+    expect run_command("drafts s") == printed(0, [
+      "agent: open",
+      "agent: accepted grant exclusive acme of fox to 'Acme Cards' in europe for cards from 2027-04-01 through 2027-06-01 except in france",
+      "agent: accepted narrow old in germany through 2027-02-28",
+      "mine: waits for agent",
+      "mine: accepted grant exclusive paris of fox to Paris in france for cards from 2027-06-01 through 2027-12-31",
+      "mine: pending grant exclusive berlin of fox to Berlin in germany for cards from 2027-06-01 through 2027-12-31",
+      "mine: pending commit",
+    ])
 
-    result = run_command("drafts s")
-    expect result.exit_code == 0
-    expect result.stdout == """
-      agent: open
-      agent: accepted grant exclusive acme of fox to 'Acme Cards' in europe for cards from 2027-04-01 through 2027-06-01 except in france
-      agent: accepted narrow old in germany through 2027-02-28
-      mine: waits for agent
-      mine: accepted grant exclusive paris of fox to Paris in france for cards from 2027-06-01 through 2027-12-31
-      mine: pending grant exclusive berlin of fox to Berlin in germany for cards from 2027-06-01 through 2027-12-31
-      mine: pending commit
+    expect run_lines(["agent: commit"]) == printed(1, [
+      "agent: signed",
+      "mine: refused: berlin clashes with acme over fox for cards in germany on 2027-06-01",
+      "mine: skipped commit",
+    ])
 
-      """
+    expect run_command("drafts s") == printed(0, [
+      "mine: refused: berlin clashes with acme over fox for cards in germany on 2027-06-01",
+      "mine: accepted grant exclusive paris of fox to Paris in france for cards from 2027-06-01 through 2027-12-31",
+    ])
 
-    result = run_command("run s", input: """
-      agent: commit
-
-      """)
-    expect result.exit_code == 1
-    expect result.stdout == """
-      agent: signed
-      mine: refused: berlin clashes with acme over fox for cards in germany on 2027-06-01
-      mine: skipped commit
-
-      """
-
-    result = run_command("drafts s")
-    expect result.exit_code == 0
-    expect result.stdout == """
-      mine: refused: berlin clashes with acme over fox for cards in germany on 2027-06-01
-      mine: accepted grant exclusive paris of fox to Paris in france for cards from 2027-06-01 through 2027-12-31
-
-      """
-
-    result = run_command("run s", input: """
+    expect run_script("""
       mine: commit
       rival: begin
       rival: keep
@@ -880,23 +842,21 @@ test "a negotiation over several runs" with scenarios {
       rival: abort
 
       """)
-    expect result.exit_code == 1
-    expect result.stdout == """
-      mine: skipped commit
-      rival: kept
-      rival: waits for mine: lyon clashes with paris over fox for cards in france on 2027-12-31
-      mine: resumed
-      mine: signed
-      rival: refused: lyon clashes with paris over fox for cards in france on 2027-12-31
-      rival: aborted
-
-      """
+      == printed(1, [
+        "mine: skipped commit",
+        "rival: kept",
+        "rival: waits for mine: lyon clashes with paris over fox for cards in france on 2027-12-31",
+        "mine: resumed",
+        "mine: signed",
+        "rival: refused: lyon clashes with paris over fox for cards in france on 2027-12-31",
+        "rival: aborted",
+      ])
   })
 }
 
 test "kept deals through a mistake, a deadlock and a script's end" with scenarios {
-  with_machine(() => {
-    var result = run_command("run s", input: """
+  with_store(() => {
+    expect run_script("""
       territory europe
       territory france, germany under europe
       use cards
@@ -915,19 +875,21 @@ test "kept deals through a mistake, a deadlock and a script's end" with scenario
       a: resume
 
       """)
-    expect result.exit_code == 2 and result.stderr.contains("nothing")
-    expect result.stdout == """
-      a: kept
-      a: accepted grant one
-      b: kept
-      b: accepted grant two
-      a: waits for b: three clashes with two over fox for cards in germany on 2027-06-01
-      loose: accepted grant four
-      b: waits for loose: five clashes with four over fox for cards in france on 2027-07-01
+      == printed(
+        2,
+        [
+          "a: kept",
+          "a: accepted grant one",
+          "b: kept",
+          "b: accepted grant two",
+          "a: waits for b: three clashes with two over fox for cards in germany on 2027-06-01",
+          "loose: accepted grant four",
+          "b: waits for loose: five clashes with four over fox for cards in france on 2027-07-01",
+        ],
+        error: "line 16: the deal a has nothing to resume",
+      )
 
-      """
-
-    result = run_command("run s", input: """
+    expect run_script("""
       b: grant exclusive six of fox to B in france for cards from 2027-06-01 through 2027-06-01
       loose: begin
       loose: grant exclusive four of fox to L in germany for cards from 2027-07-01 through 2027-07-01
@@ -938,21 +900,19 @@ test "kept deals through a mistake, a deadlock and a script's end" with scenario
       b: abort
 
       """)
-    expect result.exit_code == 1
-    expect result.stdout == """
-      b: accepted grant five
-      b: refused: six clashes with one over fox for cards in france on 2027-06-01, and waiting for a would deadlock
-      loose: accepted grant four
-      c: kept
-      c: waits for loose: seven clashes with four over fox for cards in germany on 2027-07-01
-      b: aborted
-      a: accepted grant three
-      a: signed
-      loose: unfinished, and so not signed
-      c: accepted grant seven
-      c: signed
-
-      """
+      == printed(1, [
+        "b: accepted grant five",
+        "b: refused: six clashes with one over fox for cards in france on 2027-06-01, and waiting for a would deadlock",
+        "loose: accepted grant four",
+        "c: kept",
+        "c: waits for loose: seven clashes with four over fox for cards in germany on 2027-07-01",
+        "b: aborted",
+        "a: accepted grant three",
+        "a: signed",
+        "loose: unfinished, and so not signed",
+        "c: accepted grant seven",
+        "c: signed",
+      ])
   })
 }
 
@@ -1033,8 +993,8 @@ test "a kept deal's step during a listing is shown whole or not at all" with sce
 }
 
 test "a license is renewed under its own name" with scenarios {
-  with_machine(() => {
-    var result = run_command("run s", input: """
+  with_store(() => {
+    expect run_script("""
       territory europe
       territory france, germany under europe
       use cards, books
@@ -1050,25 +1010,20 @@ test "a license is renewed under its own name" with scenarios {
       maybe: abort
 
       """)
-    expect result.exit_code == 0
-    expect result.stdout == """
-      first: accepted grant acme
-      first: signed
-      renew: accepted extend acme
-      renew: signed
-      maybe: accepted extend acme
-      maybe: aborted
+      == printed(0, [
+        "first: accepted grant acme",
+        "first: signed",
+        "renew: accepted extend acme",
+        "renew: signed",
+        "maybe: accepted extend acme",
+        "maybe: aborted",
+      ])
 
-      """
+    expect run_command("list s") == printed(0, [
+      "exclusive acme of fox to 'Acme Cards' in europe for cards from 2027-01-01 through 2029-12-31 except in france except in germany through 2027-06-30",
+    ])
 
-    result = run_command("list s")
-    expect result.exit_code == 0
-    expect result.stdout == """
-      exclusive acme of fox to 'Acme Cards' in europe for cards from 2027-01-01 through 2029-12-31 except in france except in germany through 2027-06-30
-
-      """
-
-    result = run_command("run s", input: """
+    expect run_script("""
       agent: begin
       agent: keep
       agent: extend acme through 2031-12-31
@@ -1078,28 +1033,23 @@ test "a license is renewed under its own name" with scenarios {
       mine: commit
 
       """)
-    expect result.exit_code == 0
-    expect result.stdout == """
-      agent: kept
-      agent: accepted extend acme
-      mine: kept
-      mine: waits for agent: both deals change acme
-      mine: still waiting
+      == printed(0, [
+        "agent: kept",
+        "agent: accepted extend acme",
+        "mine: kept",
+        "mine: waits for agent: both deals change acme",
+        "mine: still waiting",
+      ])
 
-      """
+    expect run_command("drafts s") == printed(0, [
+      "agent: open",
+      "agent: accepted extend acme through 2031-12-31",
+      "mine: waits for agent",
+      "mine: pending extend acme through 2030-12-31",
+      "mine: pending commit",
+    ])
 
-    result = run_command("drafts s")
-    expect result.exit_code == 0
-    expect result.stdout == """
-      agent: open
-      agent: accepted extend acme through 2031-12-31
-      mine: waits for agent
-      mine: pending extend acme through 2030-12-31
-      mine: pending commit
-
-      """
-
-    result = run_command("run s", input: """
+    expect run_script("""
       agent: commit
       mine: extend acme through 2032-12-31
       mine: resume
@@ -1111,23 +1061,21 @@ test "a license is renewed under its own name" with scenarios {
       mine: commit
 
       """)
-    expect result.exit_code == 1
-    expect result.stdout == """
-      agent: signed
-      mine: refused: acme already runs through 2031-12-31
-      mine: skipped commit
-      mine: skipped extend acme
-      mine: resumed
-      mine: accepted extend acme
-      mine: accepted narrow acme
-      mine: accepted grant tale
-      mine: accepted extend tale
-      mine: accepted extend tale
-      mine: signed
+      == printed(1, [
+        "agent: signed",
+        "mine: refused: acme already runs through 2031-12-31",
+        "mine: skipped commit",
+        "mine: skipped extend acme",
+        "mine: resumed",
+        "mine: accepted extend acme",
+        "mine: accepted narrow acme",
+        "mine: accepted grant tale",
+        "mine: accepted extend tale",
+        "mine: accepted extend tale",
+        "mine: signed",
+      ])
 
-      """
-
-    result = run_command("run s", input: """
+    expect run_script("""
       a: begin
       a: extend acme through 2032-06-30
       a: extend acme through 2033-12-31
@@ -1142,39 +1090,34 @@ test "a license is renewed under its own name" with scenarios {
       d: narrow acme through 2031-01-02
 
       """)
-    expect result.exit_code == 1
-    expect result.stdout == """
-      a: refused: acme already runs through 2032-06-30
-      a: skipped extend acme
-      b: refused: there is no license named nosuch
-      c: accepted end acme
-      c: refused: there is no license named acme
-      d: accepted narrow acme
-      d: accepted extend acme
-      d: refused: narrowing acme can't move its bounds outward
+      == printed(1, [
+        "a: refused: acme already runs through 2032-06-30",
+        "a: skipped extend acme",
+        "b: refused: there is no license named nosuch",
+        "c: accepted end acme",
+        "c: refused: there is no license named acme",
+        "d: accepted narrow acme",
+        "d: accepted extend acme",
+        "d: refused: narrowing acme can't move its bounds outward",
+      ])
 
-      """
-
-    result = run_command("run s", input: """
+    expect run_script("""
       e: begin
       e: extend acme through 2033-12-31
       e: extend acme through 2034-12-31 in germany
       e: commit
 
       """)
-    expect result.exit_code == 2 and result.stderr.contains("expected")
-    expect result.stdout == """
-      e: accepted extend acme
+      == printed(
+        2,
+        ["e: accepted extend acme"],
+        error: `line 3: expected the end of the line, but found "in"`,
+      )
 
-      """
-
-    result = run_command("list s")
-    expect result.exit_code == 0
-    expect result.stdout == """
-      exclusive acme of fox to 'Acme Cards' in europe for cards from 2027-01-01 through 2032-06-30 except in france except in germany through 2027-06-30
-      nonexclusive tale of fox to Tale in germany for books from 2027-01-01 through 9999-12-31
-
-      """
+    expect run_command("list s") == printed(0, [
+      "exclusive acme of fox to 'Acme Cards' in europe for cards from 2027-01-01 through 2032-06-30 except in france except in germany through 2027-06-30",
+      "nonexclusive tale of fox to Tale in germany for books from 2027-01-01 through 9999-12-31",
+    ])
   })
 }
 
@@ -1520,11 +1463,11 @@ test "a picture isn't sold twice because its hyphen was pasted from a contract" 
         + ["picture {pasted}"]
         + whole_deal("b", "grant {terms("y", "france", pasted)}")
     )
-      == CommandResult {
-        exit_code: 2,
-        stdout: "a: accepted grant x\na: signed\n",
-        stderr: "rights: line 5: the picture {pasted} looks too much like red-fox\n",
-      }
+      == printed(
+        2,
+        ["a: accepted grant x", "a: signed"],
+        error: "line 5: the picture {pasted} looks too much like red-fox",
+      )
   })
 }
 
@@ -1540,12 +1483,7 @@ test "a comment doesn't swallow the step after a lone CR" with scenarios {
       "a: grant {terms("x", "europe")} # agreed\r",
       "# not France\ra: narrow x except in france",
       "a: commit",
-    ])
-      == CommandResult {
-        exit_code: 2,
-        stdout: "a: accepted grant x\n",
-        stderr: "rights: line 8: a comment has a line break in it\n",
-      }
+    ]) == printed(2, ["a: accepted grant x"], error: "line 8: a comment has a line break in it")
   })
 }
 
@@ -1597,7 +1535,7 @@ test "a clash can be in the rest of a territory, and deals are listed oldest fir
 test "a step is refused over a new territory, a taken name, no rights or its own deal's license"
     with scenarios {
   with_spring_deals(() => {
-    script = """
+    expect run_script("""
       territory spain under europe
       a: begin
       a: grant exclusive madrid of owl to Madrid in spain for cards from 2027-12-31 through 2027-12-31
@@ -1611,22 +1549,22 @@ test "a step is refused over a new territory, a taken name, no rights or its own
       e: grant exclusive one of owl to Bonn in germany for cards from 2027-01-01 through 2027-12-31
       e: grant nonexclusive two of owl to Bonn in germany for cards from 2027-12-31 through 2027-12-31
 
-      """
-    expect run_command("run s", input: script) == printed(1, [
-      "a: refused: madrid clashes with night over owl for cards in spain on 2027-12-31",
-      "b: refused: there is already a license named paris",
-      "c: refused: void would cover nothing",
-      "d: refused: paris would cover nothing",
-      "e: accepted grant one",
-      "e: refused: two clashes with one over owl for cards in germany on 2027-12-31",
-    ])
+      """)
+      == printed(1, [
+        "a: refused: madrid clashes with night over owl for cards in spain on 2027-12-31",
+        "b: refused: there is already a license named paris",
+        "c: refused: void would cover nothing",
+        "d: refused: paris would cover nothing",
+        "e: accepted grant one",
+        "e: refused: two clashes with one over owl for cards in germany on 2027-12-31",
+      ])
   })
 }
 
 test "a step waits for days that are being given up, but is refused over those that aren't"
     with scenarios {
   with_spring_deals(() => {
-    script = """
+    expect run_script("""
       back: begin
       back: narrow paris through 2027-06-30
       early: begin
@@ -1641,26 +1579,25 @@ test "a step waits for days that are being given up, but is refused over those t
       back: narrow paris through 2027-12-30
       back: commit
 
-      """
-    expect run_command("run s", input: script) == printed(1, [
-      "back: accepted narrow paris",
-      "early: refused: june clashes with paris over fox for cards in france on 2027-06-30",
-      "late: waits for back: lyon clashes with paris over fox for cards in france on 2027-12-31",
-      "back: accepted extend paris",
-      "other: accepted end shop",
-      "other: signed",
-      "back: accepted narrow paris",
-      "back: signed",
-      "late: accepted grant lyon",
-      "late: signed",
-    ])
+      """)
+      == printed(1, [
+        "back: accepted narrow paris",
+        "early: refused: june clashes with paris over fox for cards in france on 2027-06-30",
+        "late: waits for back: lyon clashes with paris over fox for cards in france on 2027-12-31",
+        "back: accepted extend paris",
+        "other: accepted end shop",
+        "other: signed",
+        "back: accepted narrow paris",
+        "back: signed",
+        "late: accepted grant lyon",
+        "late: signed",
+      ])
   })
 }
 
 test "a waiting step holds neither its name nor its rights" with scenarios {
-  with_machine(() => {
-    expect run_command("run s").exit_code == 0
-    script = """
+  with_store(() => {
+    expect run_script("""
       territory europe
       territory france, germany under europe
       use cards
@@ -1678,33 +1615,31 @@ test "a waiting step holds neither its name nor its rights" with scenarios {
       c: abort
       a: commit
 
-      """
-    expect run_command("run s", input: script) == printed(1, [
-      "a: accepted grant paris",
-      "b: waits for a: acme clashes with paris over fox for cards in france on 2027-12-31",
-      "c: accepted grant acme",
-      "d: accepted grant bonn",
-      "d: signed",
-      "b: waits for c: both deals change acme",
-      "c: aborted",
-      "b: refused: acme clashes with bonn over fox for cards in germany on 2027-12-31",
-      "b: skipped commit",
-      "a: signed",
-    ])
+      """)
+      == printed(1, [
+        "a: accepted grant paris",
+        "b: waits for a: acme clashes with paris over fox for cards in france on 2027-12-31",
+        "c: accepted grant acme",
+        "d: accepted grant bonn",
+        "d: signed",
+        "b: waits for c: both deals change acme",
+        "c: aborted",
+        "b: refused: acme clashes with bonn over fox for cards in germany on 2027-12-31",
+        "b: skipped commit",
+        "a: signed",
+      ])
   })
 }
 
 test "nothing can be put above an existing territory" with scenarios {
-  stderr = "rights: line 2: the territory europe is already somewhere else in its tree\n"
+  error = "line 2: the territory europe is already somewhere else in its tree"
   with_store(() => {
-    expect run_lines(["territory world", "territory europe under world"])
-      == CommandResult { exit_code: 2, stderr }
+    expect run_lines(["territory world", "territory europe under world"]) == printed(2, [], error)
   })
 }
 
 test "a listing doesn't make a store" with scenarios {
   with_machine(() => {
-    expect run_command("list nowhere")
-      == CommandResult { exit_code: 3, stderr: "rights: there is no store in that folder\n" }
+    expect run_command("list nowhere") == printed(3, [], error: "there is no store in that folder")
   })
 }
