@@ -1,12 +1,10 @@
-// These tests run the real main on a simulated machine.
-import server/scenarios {
-  CommandResult, becomes_true, check_all_or_nothing, check_concurrent, main_host, read_file_bytes,
-  remove_file, run_command, start_command, write_file,
-}
+// These helpers run the real main on a simulated machine. The tests that use them are in
+// end_to_end/, with a file for each subject.
+import server/scenarios { CommandResult, becomes_true, run_command, start_command, write_file }
 
-const example: [u8] = embed "../examples/fox.rights"
+pub const example: [u8] = embed "../examples/fox.rights"
 
-const declarations: List<Text> = [
+pub const declarations: List<Text> = [
   "territory europe, japan",
   "territory france, spain under europe",
   "use books",
@@ -14,40 +12,52 @@ const declarations: List<Text> = [
 ]
 
 // Runs a test's commands on a machine that has the program, and no store.
-fn with_machine(scene: fn()) { scenarios.run(main, autostart: false, scene) }
+pub fn with_machine(scene: fn()) { scenarios.run(main, autostart: false, scene) }
 
 // Runs a test's commands on a machine whose store `s` has the declarations, and no deals.
-fn with_store(scene: fn()) {
+pub fn with_store(scene: fn()) {
   with_machine(() => {
     expect run_lines(declarations).exit_code == 0
     scene()
   })
 }
 
-fn run_script(script: Str) -> CommandResult { run_command("run s", input: script) }
+pub fn run_script(script: Str) -> CommandResult { run_command("run s", input: script) }
 
-fn run_lines(lines: [Text]) -> CommandResult { run_script(lines.join("\n")) }
+pub fn run_lines(lines: [Text]) -> CommandResult { run_script(lines.join("\n")) }
 
 // Returns the words that follow `grant` for a year of books. `list` prints the same.
-fn terms(name: Str, places: Str, picture: Str = "fox", year: Int = 2027) -> Text {
+pub fn terms(name: Str, places: Str, picture: Str = "fox", year: Int = 2027) -> Text {
   days = "from {year}-01-01 through {year}-12-31"
   "exclusive {name} of {picture} to Acme in {places} for books {days}"
 }
 
-fn clash_words(name: Str, rival: Str, place: Str, year: Int = 2027) -> Text {
+pub fn clash_words(name: Str, rival: Str, place: Str, year: Int = 2027) -> Text {
   "{name} clashes with {rival} over fox for books in {place} on {year}-01-01"
 }
 
-fn whole_deal(deal: Str, step: Str) -> List<Text> {
+pub fn whole_deal(deal: Str, step: Str) -> List<Text> {
   ["{deal}: begin", "{deal}: {step}", "{deal}: commit"]
 }
 
-fn kept_deal(deal: Str, step: Str) -> List<Text> {
+pub fn kept_deal(deal: Str, step: Str) -> List<Text> {
   ["{deal}: begin", "{deal}: keep", "{deal}: {step}"]
 }
 
+// Moves Europe from one license to two others, and licenses another picture as well.
+pub fn exchange() -> List<Text> {
+  [
+    "swap: begin",
+    "swap: end a",
+    "swap: grant {terms("b", "france")}",
+    "swap: grant {terms("c", "spain")}",
+    "swap: grant {terms("d", "japan", "owl")}",
+    "swap: commit",
+  ]
+}
+
 // Returns the result of a command that prints these lines, and perhaps then stops with an error.
-fn printed(exit_code: u8, lines: [Text], error: Str? = none) -> CommandResult {
+pub fn printed(exit_code: u8, lines: [Text], error: Str? = none) -> CommandResult {
   stderr: Text = if error is some(message) { "rights: {message}\n" } else { "" }
   CommandResult { exit_code, stdout: lines.map(line => "{line}\n").join(""), stderr }
 }
@@ -257,299 +267,6 @@ test "the trees and the licenses are printed as a script would write them" with 
     expect run_lines(whole_deal("ann", "grant {license}")).exit_code == 0
     expect run_command("list s") == printed(0, ["{license}"])
   })
-}
-
-test "while a run is open, a listing shows just what's signed, and another run waits"
-    with scenarios {
-  with_store(() => {
-    first = start_command("run s")
-    first.type_text("ann: begin\nann: grant {terms("a", "europe")}\n")
-    expect becomes_true(1s, () => first.stdout() == "ann: accepted grant a\n")
-    expect run_command("list s") == printed(0, [])
-
-    second = start_command(
-      "run s",
-      piped_input: whole_deal("bob", "grant {terms("b", "spain")}").join("\n"),
-    )
-    expect second.wait_for_exit(5s) is none
-
-    first.type_text("ann: commit\n")
-    expect becomes_true(1s, () => first.stdout().ends_with("ann: signed\n"))
-    expect run_command("list s") == printed(0, [terms("a", "europe")])
-
-    first.signal(:kill)
-    expect second.wait_for_exit(5s) == 1
-    expect second.stdout().starts_with("bob: refused: b clashes with a over fox for books in spain")
-  })
-}
-
-// Moves Europe from one license to two others, and licenses another picture as well.
-fn exchange() -> List<Text> {
-  [
-    "swap: begin",
-    "swap: end a",
-    "swap: grant {terms("b", "france")}",
-    "swap: grant {terms("c", "spain")}",
-    "swap: grant {terms("d", "japan", "owl")}",
-    "swap: commit",
-  ]
-}
-
-test "through a kill, a power cut or a failing disk, a deal is signed whole or not at all"
-    with scenarios {
-  set_time_limit(120s)
-  with_store(() => {
-    expect run_lines(whole_deal("ann", "grant {terms("a", "europe")}")).exit_code == 0
-    check_all_or_nothing("run s", input: exchange().join("\n"), reads: ["list s", "deals s"])
-  })
-}
-
-test "whatever fails, each deal that was reported as signed is still there" with scenarios {
-  set_time_limit(120s)
-  script = whole_deal("ann", "grant {terms("a", "europe")}") + exchange()
-  with_store(() => {
-    var reported = ""
-    simulate(() => { reported = run_lines(script).stdout })
-    main_host().power_loss()
-
-    deals = run_command("deals s")
-    expect deals.exit_code == 0
-    for deal in ["ann", "swap"] {
-      if reported.contains("{deal}: signed") { expect deals.stdout.lines().has(deal) }
-    }
-  })
-}
-
-test "a deal that's listed after a kill survives a power cut" with scenarios {
-  with_store(() => {
-    simulate(replay: "crash(Disk.sync, 2)", () => { _ = run_lines(["ann: begin", "ann: commit"]) })
-    listed = run_command("deals s")
-    expect listed == printed(0, ["ann"])
-    main_host().power_loss()
-    expect run_command("deals s") == listed
-  })
-}
-
-fn run_deals_and_a_declaration() -> CommandResult {
-  run_lines(whole_deal("ann", "grant {terms("a", "europe")}") + ["use cards"] + exchange())
-}
-
-fn check_listing_survives_power_cut() {
-  listing = each("deals s", "list s", "trees s")
-  listed = run_command(listing)
-  expect listed.exit_code == 0
-  main_host().power_loss()
-  expect run_command(listing) == listed
-}
-
-test "however a run is stopped, a power cut changes nothing that's been listed since"
-    with scenarios {
-  set_time_limit(120s)
-  with_store(() => {
-    simulate(except: [:error], () => { _ = run_deals_and_a_declaration() })
-    check_listing_survives_power_cut()
-  })
-}
-
-test "a listing after a failed write is safe, unless the run couldn't undo it" with scenarios {
-  set_time_limit(120s)
-  with_store(() => {
-    result = simulate(only: [:error], () => run_deals_and_a_declaration())
-    if result.stderr.contains("may or may not have been saved") {
-      expect run_command("run s").exit_code == 0
-    }
-
-    check_listing_survives_power_cut()
-  })
-}
-
-test "whatever has failed, the next run makes what's listed safe from a power cut" with scenarios {
-  set_time_limit(120s)
-  with_store(() => {
-    simulate(() => { _ = run_deals_and_a_declaration() })
-    expect run_command("run s").exit_code == 0
-    check_listing_survives_power_cut()
-  })
-}
-
-test "the next run saves a deal whose write could be neither synced nor undone" with scenarios {
-  faults = "error(Disk.sync, 2, failed(other)), error(Disk.truncate_and_reopen, 2, failed(other))"
-  with_store(() => {
-    // The power is cut after the next run, and not before it.
-    result = simulate(except: [:power_loss], replay: faults, () => run_deals_and_a_declaration())
-    expect result.exit_code == 3 and result.stderr.ends_with("may or may not have been saved\n")
-    expect run_command("run s").exit_code == 0
-    main_host().power_loss()
-    expect run_command("deals s") == printed(0, ["ann"])
-  })
-}
-
-test "a deal that can't be saved isn't reported as signed" with scenarios {
-  with_store(() => {
-    process = start_command("run s")
-    process.type_text("ann: begin\nann: grant {terms("a", "europe")}\n")
-    expect becomes_true(1s, () => process.stdout() == "ann: accepted grant a\n")
-    main_host().set_disk_fault(each(:error, :full))
-    process.type_text("ann: commit\n")
-    expect process.wait_for_exit(5s) == 3
-    expect process.stdout() == "ann: accepted grant a\n"
-    expect process.stderr().contains("rights: a write to the store failed: ")
-  })
-}
-
-test "two runs at once can't both sign the same rights" with scenarios {
-  with_store(
-    () => check_concurrent(
-      "run s",
-      each("run s", "list s"),
-      reads: ["list s", "deals s"],
-      first_input: whole_deal("ann", "grant {terms("a", "europe")}").join("\n"),
-      second_input: whole_deal("bob", "grant {terms("b", "spain")}").join("\n"),
-    )
-  )
-}
-
-test "a damaged log is refused, and isn't read as having fewer licenses" with scenarios {
-  with_store(() => {
-    expect run_lines(
-      whole_deal("first-deal", "grant {terms("a", "europe")}") + exchange()
-    ).exit_code == 0
-    var log = read_file_bytes("s/deals.0") else panic("the store has a log")
-    at = log.find_bytes("first-deal") else panic("the log names the deal")
-    log[at] = 'F'
-    write_file("s/deals.0", log)
-
-    result = run_command(each("list s", "run s"))
-    expect result.exit_code == 3 and result.stdout == "" and result.stderr.contains("damaged")
-  })
-}
-
-// Runs a test's commands on a machine whose store `s` has the example's ten records.
-fn with_example_store(scene: fn(List<u8>)) {
-  with_machine(() => {
-    expect run_command("run s", input: example).exit_code == 1
-    scene(read_file_bytes("s/deals.0") else panic("the store has a log"))
-  })
-}
-
-fn lost_records(found: Int) -> CommandResult {
-  printed(3, [], error: "the store is damaged: its log has only {found} of its 10 records")
-}
-
-test "a log that has lost its end is refused, and is left as it is" with scenarios {
-  with_example_store(log => {
-    cut = log[..300]
-    damaged = each(copy cut, cut + List.filled(log.size - cut.size, u8(0)))
-    write_file("s/deals.0", damaged)
-
-    expect run_command(each("deals s", "list s", "trees s", "drafts s")) == lost_records(6)
-    expect run_lines(whole_deal("rival", "grant {terms("b", "germany")}")) == lost_records(6)
-    expect read_file_bytes("s/deals.0") == damaged
-  })
-}
-
-test "a store that has lost its whole log isn't taken for a new one" with scenarios {
-  with_example_store(_ => {
-    for file in ["s/deals.0", "s/deals.1"] { remove_file(file) }
-    expect run_command(each("deals s", "run s")) == lost_records(0)
-  })
-}
-
-test "an unfinished copy that lacks the tally too is refused" with scenarios {
-  with_example_store(log => {
-    write_file("s/deals.0", log[..300])
-    remove_file("s/tally")
-    named = each("its tally", "deals.1")
-    if named == "deals.1" { remove_file("s/deals.1") }
-
-    refusal = printed(3, [], error: "the store is damaged: {named} is missing")
-
-    for command in ["run s", "deals s"] { expect run_command(command) == refusal }
-  })
-}
-
-test "a log that has lost its end and its tally is left as it is" with scenarios {
-  with_example_store(log => {
-    write_file("s/deals.0", log[..300])
-    remove_file("s/tally")
-    expect run_command("run s").exit_code == 3
-    expect read_file_bytes("s/deals.0") == log[..300]
-  })
-}
-
-test "a store that lacks one of the log's files says which, and keeps its deals" with scenarios {
-  with_example_store(_ => {
-    remove_file("s/deals.1")
-    expect run_command(each("deals s", "run s"))
-      == printed(3, [], error: "the store is damaged: deals.1 is missing")
-
-    write_file("s/deals.1", "")
-    expect run_command("run s").exit_code == 0
-    expect run_command("deals s") == printed(0, ["agent", "buyback", "retry"])
-  })
-}
-
-// Leaves the file as it is, cuts it, empties it or removes it.
-fn damage_somehow(path: Str) {
-  contents = read_file_bytes(path) else panic("the store has this file")
-  size: Int? = each(contents.size, min(300, contents.size / 2), 0, none)
-  if size is some(kept) { write_file(path, contents[..kept]) } else { remove_file(path) }
-}
-
-test "whichever files are damaged, a run refuses what a listing does, and changes none of them"
-    with scenarios {
-  files = ["s/deals.0", "s/deals.1", "s/tally"]
-  with_example_store(_ => {
-    for file in files { damage_somehow(file) }
-    before = files.map(file => read_file_bytes(file))
-
-    listed = run_command("deals s")
-    ran = run_command("run s")
-    expect (ran.exit_code == 3) == listed.stderr.contains("damaged")
-    if ran.exit_code == 3 { expect files.map(file => read_file_bytes(file)) == before }
-  })
-}
-
-test "emptying the tally accepts the loss" with scenarios {
-  with_example_store(log => {
-    write_file("s/deals.0", log[..log.find_bytes("retry") else panic("the log names the deal")])
-    expect run_command("deals s") == lost_records(9)
-
-    write_file("s/tally", "")
-    expect run_command("run s").exit_code == 0
-    expect run_command("deals s") == printed(0, ["agent", "buyback"])
-  })
-}
-
-test "a run brings a tally that a crash left behind up to date" with scenarios {
-  with_example_store(log => {
-    write_file("s/tally", [0, 0])
-    expect run_command("run s") == printed(0, [])
-    write_file("s/deals.0", log[..300])
-    expect run_command("deals s") == lost_records(6)
-  })
-}
-
-test "whatever fails while a store is made and filled, it isn't taken for a damaged one"
-    with scenarios {
-  set_time_limit(120s)
-  script = declarations + whole_deal("ann", "grant {terms("a", "europe")}")
-  with_machine(() => {
-    simulate(() => { _ = run_lines(script) })
-    if each(true, false) { expect run_command("run s").exit_code == 0 }
-    main_host().power_loss()
-
-    expect run_lines(script).stdout.lines().any(line => {
-      line == "ann: signed" or line == "ann: refused: a deal of this name is already signed"
-    })
-
-    expect run_command("list s") == printed(0, ["{terms("a", "europe")}"])
-  })
-}
-
-test "a deal that's signed during a listing doesn't make the store look damaged" with scenarios {
-  deal = whole_deal("ann", "grant {terms("a", "europe")}").join("\n")
-  with_store(() => check_concurrent("list s", "run s", reads: ["list s"], second_input: deal))
 }
 
 test "a kept deal holds its rights in later runs, until it's signed or aborted" with scenarios {
@@ -913,82 +630,6 @@ test "kept deals through a mistake, a deadlock and a script's end" with scenario
         "c: accepted grant seven",
         "c: signed",
       ])
-  })
-}
-
-test "through a kill, a power cut or a failing disk, a line changes a kept deal whole or not at all"
-    with scenarios {
-  set_time_limit(120s)
-  line = each("ann: commit", "ann: abort", "bob: resume", "ann: end a", "ann: end nothing")
-  with_store(() => {
-    _ = run_lines(kept_deal("ann", "grant {terms("a", "europe")}") + kept_deal("bob", "end b"))
-    check_all_or_nothing("run s", input: line, reads: ["drafts s", "list s", "deals s"])
-  })
-}
-
-test "whatever fails, all that was reported about kept deals still holds" with scenarios {
-  set_time_limit(120s)
-  script = kept_deal("ann", "grant {terms("a", "spain")}")
-    + ["bob: begin", "bob: grant {terms("b", "japan")}", "bob: grant {terms("c", "spain")}"]
-    + ["bob: commit", "bob: keep", "ann: commit", "cat: begin", "cat: keep", "cat: abort"]
-  with_store(() => {
-    var reported = ""
-    simulate(() => { reported = run_lines(script).stdout })
-    main_host().power_loss()
-
-    rivals = run_lines(whole_deal("rival", "grant {terms("r", "japan")}"))
-    expect rivals.exit_code is 0 | 1
-    drafts = run_command("drafts s").stdout
-    signed = run_command("deals s").stdout.lines().map(deal => Text(deal))
-    if reported.contains("ann: accepted") {
-      expect signed.has("ann") != drafts.contains("ann: accepted grant exclusive a")
-    }
-
-    if reported.contains("ann: signed") { expect signed.has("ann") }
-    if reported.contains("bob: kept") { expect rivals.stdout.contains("rival: waits for bob") }
-    if reported.contains("cat: aborted") { expect not drafts.contains("cat") }
-
-    // Once ann is signed, bob's queued commit is skipped, wherever the run stopped.
-    expect not signed.has("bob")
-    if signed.has("ann") {
-      expect drafts.contains("bob: refused")
-      expect run_lines(["bob: commit"]) == printed(1, ["bob: skipped commit"])
-    }
-  })
-}
-
-test "a deal isn't reported as kept while a full disk leaves that open to a power cut"
-    with scenarios {
-  with_store(() => {
-    simulate(replay: "crash(Disk.sync, 2)", () => { _ = run_lines(["ann: begin", "ann: keep"]) })
-    main_host().set_disk_fault(:full)
-    result = run_lines(["ann: keep"])
-    expect result.exit_code == 3 and result.stdout == ""
-
-    main_host().set_disk_fault(:ok)
-    expect run_lines(["ann: keep"]) == printed(0, ["ann: kept"])
-    main_host().power_loss()
-    expect run_command("drafts s") == printed(0, ["ann: open"])
-  })
-}
-
-test "two runs at once can't both keep the same rights" with scenarios {
-  with_store(
-    () => check_concurrent(
-      "run s",
-      "run s",
-      reads: ["drafts s"],
-      first_input: kept_deal("ann", "grant {terms("a", "europe")}").join("\n"),
-      second_input: kept_deal("bob", "grant {terms("b", "spain")}").join("\n"),
-    )
-  )
-}
-
-test "a kept deal's step during a listing is shown whole or not at all" with scenarios {
-  with_store(() => {
-    _ = run_lines(kept_deal("ann", "grant {terms("a", "europe")}"))
-    line = each("ann: end a", "ann: commit")
-    check_concurrent("drafts s", "run s", reads: ["drafts s"], second_input: line)
   })
 }
 
