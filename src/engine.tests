@@ -1,12 +1,5 @@
 import ./model { play_random_deals, play_random_renewal, play_random_waits }
-import ./samples { exclusive }
-import ./scope { Day }
-
-fn grant(deal: Str, name: Str, first_day: Day, last_day: Day) -> Command {
-  :step(deal, :change(:grant(exclusive(name, first_day, last_day))))
-}
-
-fn commit(deal: Str) -> Command { :step(deal, :commit) }
+import ./samples { commit, exclusive, grant }
 
 // Returns an engine on which ann holds days 1 to 5, bob holds 6 to 9, and cat and dan are open.
 fn busy_engine() -> Engine {

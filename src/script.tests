@@ -1,5 +1,6 @@
 import random
 import ./engine { Engine }
+import ./samples { mistake_in }
 
 fn parse(line: [u8]) -> Command? {
   var trees = Trees.new()
@@ -13,11 +14,6 @@ fn parse(line: [u8]) -> Command? {
   }
 
   parse_line(line, trees)
-}
-
-fn mistake_in(line: [u8]) -> Text {
-  _ = parse(line) catch e { return "{e}" }
-  "none"
 }
 
 const grant = "ann: grant exclusive a of fox to 'Acme Books' in europe,japan for print"
@@ -84,14 +80,14 @@ test "a mistake is described" {
     ("picture 'cub", "a quote or an escape isn't finished"),
     (`picture $'a\nb'`, "the line has a control character"),
   )
-  expect mistake_in(line) == message
+  expect mistake_in(() => parse(line)) == message
 }
 
 test "a damaged line is read or turned away, with no panic" (position: u8, byte: u8?) {
   var line = copy whole_grant.bytes
   at = Int(position) % line.size
   if byte is some(other) { line[at] = other } else { line.truncate(at) }
-  _ = mistake_in(line)
+  _ = mistake_in(() => parse(line))
 }
 
 // Each row has the ways to type one letter. They look the same, and no two rows do.
@@ -224,22 +220,21 @@ fn declare_plainly(edit declared: List<Drawn>, line: [Drawn]) -> Text? {
   mistake
 }
 
-fn mistake_on(edit engine: Engine, line: Str) -> Text? {
-  command = parse_line(line, engine.trees) else panic("the line is a declaration")
-  _ = engine.execute(command) catch e { return "{e}" }
-  none
+fn Engine.run_line(edit self, line: Str) {
+  command = parse_line(line, @trees) else panic("the line is a declaration")
+  _ = @execute(command)
 }
 
 test "a new name is refused exactly if it's too like one of its kind" (seed: u64) {
   var rng = random.new(seed), engine = Engine.new(), declared = List<Drawn>()
-  for line in ["territory top", "use top"] { expect mistake_on(edit engine, line) is none }
+  for line in ["territory top", "use top"] { engine.run_line(line) }
   for _ in 0..40 {
     kind = Kind.all[rng.below(Kind.all.size)]
     is_at_top = kind == :picture or rng.below(2) == 0
     names = List.filled_by(1 + rng.below(3), _ => some_cased_name(edit rng, kind, is_at_top))
     var line = "{kind.name} {names.map(name => name.typed).join(", ")}"
     if not is_at_top { line.add(" under top") }
-    expect mistake_on(edit engine, line) == declare_plainly(edit declared, names)
+    expect mistake_in(() => engine.run_line(line)) == declare_plainly(edit declared, names)
   }
 
   for kind in Kind.all {
@@ -264,12 +259,7 @@ test "just the listed dashes and full-width forms count as ASCII characters" {
   for (from, to) in [(0x2010, 0x2027), (0x2200, 0x2220), (0xfe50, 0xfe6f), (0xff00, 0xff70)] {
     for code in from..=to {
       name = "x{Char.of(u32(code)) else panic("these are all characters")}x"
-      var mistake: Text? = none
-      _ = trees.add(Branches { kind: :use, names: [name] }) catch e {
-        mistake = "{e}"
-        false
-      }
-
+      mistake = mistake_in(() => trees.add(Branches { kind: :use, names: [name] }))
       expect mistake == counts_as(code).map(plain => {
         "the use {name} looks too much like x{"{plain}".upper_ascii()}x"
       })
@@ -310,7 +300,7 @@ test "a comment is a mistake exactly if it has more to say after a line break" (
     }
 
     if goes_on {
-      expect mistake_in(line) == "a comment has a line break in it"
+      expect mistake_in(() => parse(line)) == "a comment has a line break in it"
     } else {
       expect parse(line) == parse(command)
     }
@@ -320,5 +310,5 @@ test "a comment is a mistake exactly if it has more to say after a line break" (
 test "each kind of line break is a mistake in the middle of a comment, but not at its end" {
   line = "ann: commit # done{odd_breaks[each(0..odd_breaks.size)]} "
   expect parse(line) == :step("ann", :commit)
-  expect mistake_in("{line}ann: abort") == "a comment has a line break in it"
+  expect mistake_in(() => parse("{line}ann: abort")) == "a comment has a line break in it"
 }

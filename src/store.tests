@@ -1,8 +1,8 @@
 import system { FakeDisk, FakeLog }
-import ./model { play_random_deals, play_random_waits, random_script }
-import ./license { License }
-import ./samples { exclusive }
 import ./draft { Pending }
+import ./license { License }
+import ./model { play_random_deals, play_random_waits, random_script }
+import ./samples { change, commit, exclusive, grant, mistake_in }
 import ./scope { Narrowing }
 
 with Fs, Disk, FileInfo, FileControl = FakeDisk.new(), Log = FakeLog.new()
@@ -46,11 +46,6 @@ test "a store from before there were tallies is read, and its next run gives it 
 
 fn pictures(names: [Text]) -> Branches { Branches { kind: :picture, names: copy names } }
 
-fn Store.mistake_in(edit self, branches: Branches) -> Text {
-  _ = @execute(:branch(branches)) catch e { return "{e}" }
-  "none"
-}
-
 test "an older store's names that differ only in capitals stay apart, and no more are added" {
   lower = exclusive("a", 1, 5)
   upper = License { ..exclusive("b", 1, 5), picture: "Fox" }
@@ -62,7 +57,7 @@ test "an older store's names that differ only in capitals stay apart, and no mor
 
   var store = Store.open("s")
   expect store.execute(:branch(pictures(["Fox", "fox"]))) == []
-  expect store.mistake_in(pictures(["Fox", "FOX"]))
+  expect mistake_in(() => store.execute(:branch(pictures(["Fox", "FOX"]))))
     == "the picture FOX differs only in capitals from fox"
 
   _ = store.execute(:branch(pictures(["Fox", "owl"])))
@@ -83,9 +78,9 @@ test "an older store's names that look alike stay apart, and no more are added" 
   }
 
   expect store.execute(:branch(pictures([pasted, typed]))) == []
-  expect store.mistake_in(pictures(["red\u{2013}fox"]))
+  expect mistake_in(() => store.execute(:branch(pictures(["red\u{2013}fox"]))))
     == "the picture red\u{2013}fox looks too much like red-fox"
-  expect store.mistake_in(pictures(["Red\u{2011}fox"]))
+  expect mistake_in(() => store.execute(:branch(pictures(["Red\u{2011}fox"]))))
     == "the picture Red\u{2011}fox differs only in capitals from {pasted}"
 }
 
@@ -163,8 +158,6 @@ fn check_crashes(script: [Command]) {
   }
 }
 
-fn grant(deal: Str, license: License) -> Command { :step(deal, :change(:grant(license))) }
-
 // Returns what the store would hold after these commands, and their last one's events.
 fn history_of(commands: [Command]) -> (History, List<Event>) {
   var engine = Engine.new(), history = History {}, events = List<Event>()
@@ -181,14 +174,14 @@ test "a new run names clashes in the order of their grants, and not that of thei
     :begin("ann"),
     :begin("bob"),
     :begin("cat"),
-    grant("ann", exclusive("a", 1, 1)),
-    grant("bob", exclusive("b", 2, 2)),
-    grant("ann", exclusive("a2", 3, 3)),
+    grant("ann", "a", 1, 1),
+    grant("bob", "b", 2, 2),
+    grant("ann", "a2", 3, 3),
     :keep("bob"),
     :keep("ann"),
     :keep("cat"),
   ]
-  last = grant("cat", each(exclusive("c", 1, 2), exclusive("c", 2, 3)))
+  last = each(grant("cat", "c", 1, 2), grant("cat", "c", 2, 3))
   var engine = reopened(history_of(commands).0)
   expect news_in(engine.execute(last)) == news_in(history_of(commands + [last]).1)
 }
@@ -201,12 +194,12 @@ test "a wait for a deal that's gone doesn't count toward a deadlock in a new run
     :begin("cat"),
     :keep("ann"),
     :keep("bob"),
-    grant("ann", exclusive("a", 1, 1)),
-    grant("cat", exclusive("c", 2, 2)),
-    grant("bob", exclusive("b", 3, 3)),
-    grant("ann", exclusive("a2", 2, 2)),
-    grant("ann", exclusive("a3", 3, 3)),
-    grant("bob", exclusive("b2", 1, 2)),
+    grant("ann", "a", 1, 1),
+    grant("cat", "c", 2, 2),
+    grant("bob", "b", 3, 3),
+    grant("ann", "a2", 2, 2),
+    grant("ann", "a3", 3, 3),
+    grant("bob", "b2", 1, 2),
     :abort("cat"),
   ])
   expect news_in(events).last() is some(:deal("bob", :would_deadlock(_, _)))
@@ -228,9 +221,9 @@ test "a new run tries a waiting step again if just one of the deals that it wait
     :begin("ann"),
     :begin("bob"),
     :begin("cat"),
-    grant("ann", exclusive("a", 1, 1)),
-    grant("bob", exclusive("b", 2, 2)),
-    grant("cat", exclusive("c", 1, 2)),
+    grant("ann", "a", 1, 1),
+    grant("bob", "b", 2, 2),
+    grant("cat", "c", 1, 2),
     :keep("ann"),
     :keep("cat"),
   ])
@@ -239,17 +232,15 @@ test "a new run tries a waiting step again if just one of the deals that it wait
     and obstacles.map(obstacle => obstacle.deal) == ["ann"]
 }
 
-fn change(deal: Str, step: Change) -> Command { :step(deal, :change(step)) }
-
 // Returns a history in which ann waits for bob to extend `a`, which has days 1 and 2, through 9.
 fn waiting_renewal() -> History {
   history_of([
     :begin("first"),
-    grant("first", exclusive("a", 1, 2)),
-    :step("first", :commit),
+    grant("first", "a", 1, 2),
+    commit("first"),
     :begin("bob"),
     :keep("bob"),
-    grant("bob", exclusive("b", 8, 8)),
+    grant("bob", "b", 8, 8),
     :begin("ann"),
     :keep("ann"),
     change("ann", :extend("a", 9)),
