@@ -331,8 +331,8 @@ fn Engine.propose(edit self, deal: Text, change: Change) -> Outcome {
 
   outcome = @register.propose(deal, change)
   if outcome is :accepted { return outcome }
-  license = @register.wanted_by(change) else return outcome
-  prove wanted(old @register, change) == license
+  license = @register.wanted_by(deal, change) else return outcome
+  prove wanted(old @register, deal, change) == license
   concrete = with_concrete_clashes(outcome, license, @register, @trees)
   prove if is_due_to_rights(outcome, old @register, deal, license) {
     is_due_to_rights(concrete, old @register, deal, license)

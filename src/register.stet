@@ -149,13 +149,18 @@ pub fn Register.propose(edit self, deal: Text, change: Change) -> Outcome {
   }
 }
 
-// Returns the license that a grant or an extension asks for, if there is one.
-pub fn Register.wanted_by(self, change: Change) -> License? {
-  claim result == wanted(self, change)
+// Returns the license that the deal's grant or extension asks for, if there is one. Another deal's
+// change to that license doesn't count until it's signed.
+pub fn Register.wanted_by(self, deal: Text, change: Change) -> License? {
+  claim result == wanted(self, deal, change)
 
   match change {
     :grant(license) => license
-    :extend(name, last_day) => @pictures[try @picture_of.get(name)].latest(name)?.through(last_day)
+    :extend(name, last_day) => {
+      rights = try @picture_with(name)
+      if rights.holder(name) == deal { return rights.latest(name)?.through(last_day) }
+      rights.signed.get(name)?.through(last_day)
+    }
     :narrow(_, _) | :end(_) => none
   }
 }
@@ -175,10 +180,10 @@ pub fn Register.must_wait(self, deal: Text, change: Change, awaited: [Text]) -> 
   }
 
   if is_for_name { return true }
-  license = @asked_for(deal, change) else return false
+  license = @wanted_by(deal, change) else return false
   rights = @pictures[license.picture]
   blockers = rights.blockers(deal, license)
-  prove if holder is none or holder == deal { wanted(self, change) == license }
+  prove if holder is none or holder == deal { wanted(self, deal, change) == license }
   prove if blockers.first() is some(first) {
     @hold(first.clash.rival.name) is some(hold) and blocks(hold, deal, license)
   }
@@ -215,7 +220,7 @@ pub fn Register.is_affected(self, deal: Text, change: Change, signing: Signing) 
     // The picture is tested first, to save copying the license.
     :extend(name, _) => @picture_of.get(name) is some(picture)
       and signing.licenses.has(picture)
-      and @asked_for(deal, change) is some(license)
+      and @wanted_by(deal, change) is some(license)
       and signing.clashes_with(license)
     :narrow(_, _) | :end(_) => false
   }
@@ -225,20 +230,6 @@ pub fn Register.is_affected(self, deal: Text, change: Change, signing: Signing) 
 pub fn Register.holder(self, name: Text) -> Str? { @picture_with(name)?.holder(name) }
 
 fn Register.picture_with(self, name: Text) -> read Picture? { @pictures[try @picture_of.get(name)] }
-
-// Returns the license that a waiting change asks for, if it can still ask for one. Another deal's
-// change to that license doesn't count until it's signed.
-fn Register.asked_for(self, deal: Text, change: Change) -> License? {
-  match change {
-    :grant(license) => license
-    :extend(name, last_day) => {
-      rights = try @picture_with(name)
-      if rights.holder(name) == deal { return rights.latest(name)?.through(last_day) }
-      rights.signed.get(name)?.through(last_day)
-    }
-    :narrow(_, _) | :end(_) => none
-  }
-}
 
 fn Register.grant(edit self, deal: Text, license: License) -> Outcome {
   claim is_due(result, old self, deal, :grant(license))

@@ -56,11 +56,13 @@ spec fn is_due_to_extension(
   is_due_to_rights(outcome, register, deal, license.through(last_day))
 }
 
-// Returns the license that a grant or an extension asks for.
-pub spec fn wanted(register: Register, change: Change) -> License? {
+// Returns the license that the deal's grant or extension asks for.
+pub spec fn wanted(register: Register, deal: Text, change: Change) -> License? {
   match change {
     :grant(license) => license
-    :extend(name, last_day) => latest(register, name)?.through(last_day)
+    :extend(name, last_day) if register.hold(name)?.deal == deal =>
+      latest(register, name)?.through(last_day)
+    :extend(name, last_day) => register.signed(name)?.through(last_day)
     :narrow(_, _) | :end(_) => none
   }
 }
