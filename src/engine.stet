@@ -3,14 +3,16 @@ import sorted { SortedMap }
 import ./command { Command, Misuse, Step }
 import ./concrete { with_concrete_clashes }
 import ./draft { Accepted, Draft, Pending, Update }
+import ./license { License }
 import ./news { Event, News, is_real_for, name_real_rights, names_real_rights }
+import ./picture { Picture, blocks }
 import ./register { Change, Obstacle, Outcome, Register }
 import ./report { news_lines }
-import ./rules { is_due, is_due_to_rights, is_recorded, wanted }
+import ./rules { is_blocked, is_due, is_due_to_rights, is_recorded, wanted }
 import ./trees { Branches, Trees }
 import ./waits { Waits }
 
-part engine/restoring, engine/specs
+part engine/restoring, engine/specs, engine/wait_review
 
 // A halted deal is a kept one that's been refused, and hasn't been resumed since.
 type Standing = unkept | kept | halted
@@ -391,35 +393,6 @@ fn Engine.sign(edit self, deal: Text) {
   @tell(deal, :signed(@open[deal].numbered(changes)))
   @close(deal)
   @review_waits(affected)
-}
-
-// Returns the waiting deals that a signing could matter to, since it's slow to review them all.
-fn Engine.waiters_affected_by(self, signed: [Change]) -> List<Text> {
-  if @waits.is_empty() { return [] }
-  signing = @register.signing_of(signed)
-  @waits.waiters_where(waiter => @register.is_affected(waiter, @waiting_change(waiter), signing))
-}
-
-fn Engine.waiting_change(self, deal: Text) -> read Change {
-  :change(change) = @open[deal].steps[0].step else panic("a commit never waits")
-  change
-}
-
-// Has each of these deals try its step again, if it's waiting and no longer has to.
-fn Engine.review_waits(edit self, deals: [Text]) {
-  for deal in deals {
-    awaited = @waits.blockers_of(deal) else continue
-    if not @is_outdated(deal, @open[deal].steps[0])
-        and @register.must_wait(deal, @waiting_change(deal), awaited) {
-      continue
-    }
-
-    @waits.cancel(deal)
-    @schedule(deal)
-
-    // Earlier steps may now wait for this deal. After a crash, that mustn't look like a circle.
-    if @is_kept(deal) { @save(deal, :woken) }
-  }
 }
 
 // One refusal ends the whole deal, or its commit would sign half of a bargain. A kept deal has too

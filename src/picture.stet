@@ -14,6 +14,8 @@ pub data Hold {
   kept: License?,
 }
 
+pub fn Hold.is_extended(self) -> Bool { @held.size > 1 }
+
 // Both maps are by the license's name.
 pub type Picture {
   pub readonly name: Text,
@@ -245,18 +247,6 @@ pub fn Picture.blockers(self, deal: Text, proposed: License) -> List<Blocker> {
   }
 
   blockers
-}
-
-// True if a signed license has rights that the deal needs, and none of the awaited deals has
-// offered to give those up. One that has since extended the license may only have taken its offer
-// back.
-pub fn Picture.has_sold(self, deal: Text, proposed: License, awaited: [Text]) -> Bool {
-  @signed.any((name, license) => {
-    if proposed.clash_with(license) is none or name == proposed.name { return false }
-    hold = @holds.get(name) else return true
-    if not awaited.has(hold.deal) { return hold.deal != deal }
-    hold.held.size == 1 and hold.kept is some(kept) and proposed.clash_with(kept) is not none
-  })
 }
 
 // Returns the license with the changes that the deal which holds it has made so far.

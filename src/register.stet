@@ -165,71 +165,16 @@ pub fn Register.wanted_by(self, deal: Text, change: Change) -> License? {
   }
 }
 
-// True if the deal's change has to go on waiting for these deals: each is still in its way, and
-// nothing that's signed has taken its name or its rights.
-pub fn Register.must_wait(self, deal: Text, change: Change, awaited: [Text]) -> Bool {
-  claim if result and awaited.size > 0 and not awaited.has(deal) {
-    not is_due(:accepted, self, deal, change)
-  }
-
-  name: Text = change.license_name()
-  holder = @holder(name)
-  is_for_name = awaited.all(other => other == holder)
-  if change is :grant(_) and @picture_with(name) is some(named) and named.signed.has(name) {
-    return is_for_name and named.latest(name) is none
-  }
-
-  if is_for_name { return true }
-  license = @wanted_by(deal, change) else return false
-  rights = @pictures[license.picture]
-  blockers = rights.blockers(deal, license)
-  prove if holder is none or holder == deal { wanted(self, deal, change) == license }
-  prove if blockers.first() is some(first) {
-    @hold(first.clash.rival.name) is some(hold) and blocks(hold, deal, license)
-  }
-
-  prove if is_blocked(self, deal, license) { not is_due_to_rights(:accepted, self, deal, license) }
-  in_the_way = Set.of(blockers.map(blocker => blocker.deal))
-  awaited.all(other => other == holder or in_the_way.has(other))
-    and not rights.has_sold(deal, license, awaited)
-}
-
-// The names of the licenses that a deal has just signed or ended, and by picture, those it signed.
-pub type Signing { names: Set<Text>, licenses: Map<Text, List<License>> }
-
-fn Signing.clashes_with(self, license: License) -> Bool {
-  @licenses.get(license.picture) is some(rivals) and license.first_clash(rivals) is not none
-}
-
-pub fn Register.signing_of(self, changes: [Change]) -> Signing {
-  names = Set.of(changes.map(change => Text(change.license_name())))
-  var licenses = Map<Text, List<License>>()
-  for name in names {
-    license = @picture_with(name)?.signed.get(name) else continue
-    licenses.get_or_insert(license.picture, []).push(license)
-  }
-
-  Signing { names, licenses }
-}
-
-// True if the signing has touched the waiting change's license, or any rights that it asks for.
-pub fn Register.is_affected(self, deal: Text, change: Change, signing: Signing) -> Bool {
-  if signing.names.has(change.license_name()) { return true }
-  match change {
-    :grant(license) => signing.clashes_with(license)
-    // The picture is tested first, to save copying the license.
-    :extend(name, _) => @picture_of.get(name) is some(picture)
-      and signing.licenses.has(picture)
-      and @wanted_by(deal, change) is some(license)
-      and signing.clashes_with(license)
-    :narrow(_, _) | :end(_) => false
-  }
-}
-
 // Returns the deal that's changing the named license.
 pub fn Register.holder(self, name: Text) -> Str? { @picture_with(name)?.holder(name) }
 
-fn Register.picture_with(self, name: Text) -> read Picture? { @pictures[try @picture_of.get(name)] }
+// Returns the picture that has the named license, whether that's signed or held.
+pub fn Register.picture_with(self, name: Text) -> read Picture? {
+  @pictures[try @picture_of.get(name)]
+}
+
+// Some deal must have asked for a license on this picture.
+pub fn Register.picture(self, picture: Text) -> read Picture { @pictures[picture] }
 
 fn Register.grant(edit self, deal: Text, license: License) -> Outcome {
   claim is_due(result, old self, deal, :grant(license))
