@@ -82,7 +82,7 @@ pub fn Engine.execute(edit self, command: Command) -> List<Event> {
 
   // The signed licenses change only if an event says so, and so has the store save the deal.
   claim (succeeds and has_signing(result)) or @register.same_signed(old @register)
-  claim @keeps_holds(old self)
+  claim @preserves_holds(old self)
   claim @trees.adds_no_twin(old @trees)
 
   // A kept deal stays open, and so holds its rights, unless the store is told that it has ended.
@@ -103,9 +103,9 @@ pub fn Engine.execute(edit self, command: Command) -> List<Event> {
 }
 
 fn Engine.take_in(edit self, command: Command) {
-  claim @register.same_signed(old @register) and @keeps_holds(old self)
+  claim @register.same_signed(old @register) and @preserves_holds(old self)
   claim @trees.adds_no_twin(old @trees)
-  claim @keeps_kept(old self)
+  claim @preserves_kept_deals(old self)
   claim if fails {
     every deal: Text {
       if (old self).is_kept(deal) { @is_kept(deal) }
@@ -134,12 +134,16 @@ fn Engine.take_in(edit self, command: Command) {
 
 fn Engine.run_ready_steps(edit self) {
   claim has_signing(@events) or @register.same_signed(old @register)
-  claim @keeps_holds(old self) and @keeps_halts(old self) and @keeps_kept(old self)
+  claim @preserves_holds(old self)
+    and @preserves_halts(old self)
+    and @preserves_kept_deals(old self)
   claim identical(@trees, old @trees)
   claim every deal, _ in @open { (old @open).has(deal) }
 
   while @ready.pop_first() is some(earliest) {
-    invariant @keeps_holds(old self) and @keeps_halts(old self) and @keeps_kept(old self)
+    invariant @preserves_holds(old self)
+      and @preserves_halts(old self)
+      and @preserves_kept_deals(old self)
 
     @run_next_step(earliest.value)
   }
@@ -244,7 +248,7 @@ fn Engine.end_run(edit self) {
 
 // Returns the deals that it dropped.
 fn Engine.drop_unkept(edit self) -> Set<Text> {
-  claim @register.same_signed(old @register) and @keeps_holds(old self)
+  claim @register.same_signed(old @register) and @preserves_holds(old self)
   claim identical(@events, old @events)
   claim every deal: Text {
     result.has(deal) == ((old @open).has(deal) and not (old self).is_kept(deal))
@@ -274,9 +278,9 @@ fn Engine.schedule_all(edit self) {
 }
 
 fn Engine.run_next_step(edit self, deal: Text) {
-  claim @has_told(old self, deal) and @keeps_holds(old self)
+  claim @has_told(old self, deal) and @preserves_holds(old self)
   claim not (old self).is_halted(deal) and @leaves_others(old self, deal)
-  claim identical(@trees, old @trees) and @keeps_kept(old self)
+  claim identical(@trees, old @trees) and @preserves_kept_deals(old self)
   claim if (old self).is_kept(deal) {
     @events.get(old @events.size) is some(:deal(_, news)) and @has_saved(deal, news)
   }

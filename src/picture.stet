@@ -10,8 +10,8 @@ pub data Hold {
   // The forms of the license whose rights no other deal can have until this one has finished. The
   // first is the license as it's signed, or as the deal first granted it. Each extension adds one.
   held: List<License>,
-  // What signing the deal would leave of it.
-  kept: License?,
+  // The license as signing the deal would leave it, or none if that would end it.
+  if_signed: License?,
 }
 
 pub fn Hold.is_extended(self) -> Bool { @held.size > 1 }
@@ -30,8 +30,8 @@ pub type Picture {
   claim every name, license in @signed { license.name == name and license.picture == @name }
   claim every name, hold in @holds {
     (every form in hold.held { form.name == name and form.picture == @name })
-      and (if hold.kept is some(kept) {
-        any form in hold.held { is_part_of(kept, form) }
+      and (if hold.if_signed is some(changed) {
+        any form in hold.held { is_part_of(changed, form) }
       })
       and (if @signed.get(name) is some(license) { hold.held.has(license) })
   }
@@ -43,7 +43,7 @@ pub type Picture {
   }
   // No series of steps moves any bound outward but the last day, or undoes an exception.
   claim every name, license in @signed {
-    if @holds.get(name)?.kept is some(kept) { reaches_within(kept.scope, license.scope) }
+    if @holds.get(name)?.if_signed is some(changed) { reaches_within(changed.scope, license.scope) }
   }
 
 // True if the license clashes with none of the rights that are held.
@@ -57,7 +57,7 @@ spec fn holds_agree(a: Hold, b: Hold) -> Bool {
     return every form in a.held { allows(b, form) }
   }
 
-  if a.kept is some(x) and b.kept is some(y) { can_coexist(x, y) } else { true }
+  if a.if_signed is some(x) and b.if_signed is some(y) { can_coexist(x, y) } else { true }
 }
 
 pub fn Picture.new(name: Str) -> Picture {
@@ -76,13 +76,13 @@ pub type Verdict = accepted | waits(List<Blocker>) | refused(Clash)
 // Returns what `deal` can't have of the named license, whether or not the other deals are signed.
 pub spec fn Picture.firm_part(self, name: Text, deal: Text) -> License? {
   hold = @holds.get(name) else return @signed.get(name)
-  if hold.deal == deal { return hold.kept }
-  common_part(try @signed.get(name), try hold.kept)
+  if hold.deal == deal { return hold.if_signed }
+  common_part(try @signed.get(name), try hold.if_signed)
 }
 
-// Returns what a signed license has either way, if a deal would leave `kept` of it.
-pub spec fn common_part(signed: License, kept: License) -> License {
-  if kept.last_day() > signed.last_day() { kept.through(signed.last_day()) } else { kept }
+// Returns what a signed license has either way, if a deal would make it `changed`.
+pub spec fn common_part(signed: License, changed: License) -> License {
+  if changed.last_day() > signed.last_day() { changed.through(signed.last_day()) } else { changed }
 }
 
 // Another deal's change to a signed license refuses a step only over rights that the license has
@@ -91,9 +91,9 @@ pub proof fn firm_rights_are_sure(picture: Picture, name: Text, deal: Text) {
   claim if picture.signed.get(name) is some(signed)
       and picture.holds.get(name) is some(hold)
       and hold.deal != deal
-      and hold.kept is some(kept) {
+      and hold.if_signed is some(changed) {
     picture.firm_part(name, deal) is some(firm) and every right: Right {
-      covers(firm.scope, right) == (covers(signed.scope, right) and covers(kept.scope, right))
+      covers(firm.scope, right) == (covers(signed.scope, right) and covers(changed.scope, right))
     }
   }
 }
@@ -115,7 +115,7 @@ pub fn Picture.grant(edit self, deal: Text, proposed: License) -> Verdict {
   require proposed.picture == @name, not @has(proposed.name)
   claim (old self).calls_for(result, deal, proposed)
   claim if result is :accepted {
-    @holds.get(proposed.name) == Hold { deal, held: [proposed], kept: proposed }
+    @holds.get(proposed.name) == Hold { deal, held: [proposed], if_signed: proposed }
   } else {
     identical(@holds, old @holds)
   }
@@ -125,7 +125,7 @@ pub fn Picture.grant(edit self, deal: Text, proposed: License) -> Verdict {
   proof coexistence_lasts()
   verdict = @judge(deal, proposed)
   if verdict is :accepted {
-    @holds[proposed.name] = Hold { deal, held: [proposed], kept: proposed }
+    @holds[proposed.name] = Hold { deal, held: [proposed], if_signed: proposed }
   }
 
   verdict
@@ -141,7 +141,7 @@ pub fn Picture.extend(edit self, deal: Text, name: Text, last_day: Day) -> Verdi
       @holds.get(name) is some(hold)
         and hold.deal == deal
         and hold.held == (old self).forms(name) + [was.through(last_day)]
-        and hold.kept == was.through(last_day)
+        and hold.if_signed == was.through(last_day)
     } else {
       identical(@holds, old @holds)
     }
@@ -156,12 +156,14 @@ pub fn Picture.extend(edit self, deal: Text, name: Text, last_day: Day) -> Verdi
 
   edit hold = @holds.get_or_insert_by(name, () => untouched(deal, @signed[name]))
   hold.held.push(extended)
-  hold.kept = extended
+  hold.if_signed = extended
   :accepted
 }
 
 // Returns a deal's hold on a signed license that it's about to change.
-fn untouched(deal: Text, signed: License) -> Hold { Hold { deal, held: [signed], kept: signed } }
+fn untouched(deal: Text, signed: License) -> Hold {
+  Hold { deal, held: [signed], if_signed: signed }
+}
 
 // Says whether the deal can have the license's rights, given all the other licenses.
 fn Picture.judge(self, deal: Text, proposed: License) -> Verdict {
@@ -218,13 +220,13 @@ fn Picture.firm_clash(self, deal: Text, proposed: License) -> Clash? {
 
   for name, hold in @holds {
     if hold.deal != deal and not @signed.has(name) { continue }
-    kept = hold.kept else continue
-    clash = proposed.clash_with(kept) else continue
+    changed = hold.if_signed else continue
+    clash = proposed.clash_with(changed) else continue
     if name == proposed.name { continue }
     if hold.deal == deal { return clash }
 
     // The days that another deal has added aren't firm, since it may never be signed.
-    firm = kept.through(min(kept.last_day(), @signed[name].last_day()))
+    firm = changed.through(min(changed.last_day(), @signed[name].last_day()))
     if proposed.clash_with(firm) is some(firm_clash) { return firm_clash }
   }
 
@@ -252,7 +254,7 @@ pub fn Picture.blockers(self, deal: Text, proposed: License) -> List<Blocker> {
 // Returns the license with the changes that the deal which holds it has made so far.
 pub fn Picture.latest(self, name: Text) -> read License? {
   hold = @holds.get(name) else return @signed.get(name)
-  hold.kept
+  hold.if_signed
 }
 
 pub fn Picture.holder(self, name: Text) -> Str? { @holds.get(name)?.deal }
@@ -270,7 +272,7 @@ pub fn Picture.narrow(edit self, deal: Text, name: Text, by: Narrowing) {
     } else if leaves_nothing(by, was.scope) {
       fails :leaves_nothing
     } else {
-      succeeds and @latest(name) is some(now) and keeps_the_rest(now, was, by)
+      succeeds and @latest(name) is some(now) and is_narrowing_of(now, was, by)
     }
   }
 
@@ -281,7 +283,7 @@ pub fn Picture.narrow(edit self, deal: Text, name: Text, by: Narrowing) {
 }
 
 // True if the license has given up just what the narrowing asks for, and is otherwise as it was.
-pub spec fn keeps_the_rest(now: License, was: License, by: Narrowing) -> Bool {
+pub spec fn is_narrowing_of(now: License, was: License, by: Narrowing) -> Bool {
   now == License { ..was, scope: now.scope } and is_narrowed(now.scope, was.scope, by)
 }
 
@@ -310,17 +312,17 @@ spec fn Picture.forms(self, name: Text) -> List<License> {
   if @signed.get(name) is some(license) { [license] } else { [] }
 }
 
-fn Picture.cut_down(edit self, deal: Text, name: Text, take kept: License?) {
+fn Picture.cut_down(edit self, deal: Text, name: Text, take changed: License?) {
   proved require @can_change(deal, name)
-  proved require if kept is some(part) and @latest(name) is some(whole) {
+  proved require if changed is some(part) and @latest(name) is some(whole) {
     is_part_of(part, whole) and reaches_within(part.scope, whole.scope)
   }
 
-  claim @still_holds(old self, deal, name) and @latest(name) == old kept
+  claim @still_holds(old self, deal, name) and @latest(name) == old changed
 
   proof coexistence_lasts()
   edit hold = @holds.get_or_insert_by(name, () => untouched(deal, @signed[name]))
-  hold.kept = kept
+  hold.if_signed = changed
 }
 
 // Makes all of the deal's changes to this picture, and releases its holds.
@@ -333,7 +335,7 @@ pub fn Picture.sign(edit self, deal: Text) {
   proof coexistence_lasts()
   prove every _, hold in @holds {
     every license: License {
-      if hold.kept is some(kept) and allows(hold, license) { can_coexist(kept, license) }
+      if hold.if_signed is some(changed) and allows(hold, license) { can_coexist(changed, license) }
     }
   }
 
@@ -341,9 +343,9 @@ pub fn Picture.sign(edit self, deal: Text) {
     every other: Text {
       if hold.deal == deal
           and other != name
-          and hold.kept is some(kept)
+          and hold.if_signed is some(changed)
           and once_signed(@signed, @holds, deal, other) is some(license) {
-        can_coexist(kept, license)
+        can_coexist(changed, license)
       }
     }
   }
@@ -358,7 +360,11 @@ pub spec fn once_signed(
   deal: Text,
   name: Text,
 ) -> License? {
-  if holds.get(name) is some(hold) and hold.deal == deal { hold.kept } else { signed.get(name) }
+  if holds.get(name) is some(hold) and hold.deal == deal {
+    hold.if_signed
+  } else {
+    signed.get(name)
+  }
 }
 
 fn apply_holds(edit signed: Map<Text, License>, holds: Map<Text, Hold>, deal: Text) {
@@ -368,7 +374,7 @@ fn apply_holds(edit signed: Map<Text, License>, holds: Map<Text, Hold>, deal: Te
 
   for name, hold in holds {
     if hold.deal != deal { continue }
-    if hold.kept is some(kept) { signed[name] = kept } else { signed.swap_remove(name) }
+    if hold.if_signed is some(changed) { signed[name] = changed } else { signed.swap_remove(name) }
   }
 }
 

@@ -91,7 +91,7 @@ pub spec fn Register.has_signed(self, before: Register, deal: Text) -> Bool {
   every name: Text {
     @signed(name)
       == if before.hold(name) is some(hold) and hold.deal == deal {
-        hold.kept
+        hold.if_signed
       } else {
         before.signed(name)
       }

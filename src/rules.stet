@@ -1,7 +1,7 @@
 // What the register has to answer to each change, and what accepting one does. Only claims use
 // these. They speak of all licenses by name, and don't rely on how the register finds them.
 import ./license { License, can_coexist, has_same_terms, is_real }
-import ./picture { Hold, blocks, common_part, keeps_the_rest }
+import ./picture { Hold, blocks, common_part, is_narrowing_of }
 import ./register { Change, Obstacle, Outcome, Register }
 import ./scope { Day, Narrowing, is_void, leaves_nothing, widens }
 
@@ -27,7 +27,7 @@ spec fn is_due_to_grant(
   if register.signed(license.name) is not none or register.hold(license.name) is not none {
     if register.hold(license.name) is some(hold)
         and hold.deal != deal
-        and (register.signed(license.name) is none or hold.kept is none) {
+        and (register.signed(license.name) is none or hold.if_signed is none) {
       return waits_for_license(outcome, hold.deal)
     }
 
@@ -120,13 +120,13 @@ spec fn waits_for_license(outcome: Outcome, holder: Text) -> Bool {
 
 // Returns the license as the deal that holds it has left it so far, or else as it's signed.
 spec fn latest(register: Register, name: Text) -> License? {
-  if register.hold(name) is some(hold) { hold.kept } else { register.signed(name) }
+  if register.hold(name) is some(hold) { hold.if_signed } else { register.signed(name) }
 }
 
 // Returns what `deal` can't have of the named license, whether or not the other deals are signed.
 pub spec fn firm_part(register: Register, name: Text, deal: Text) -> License? {
   if register.hold(name) is some(hold) and hold.deal != deal {
-    common_part(try register.signed(name), try hold.kept)
+    common_part(try register.signed(name), try hold.if_signed)
   } else {
     latest(register, name)
   }
@@ -187,17 +187,18 @@ pub spec fn is_recorded(
     }
 }
 
-// The hold keeps what the change leaves of the license, and still has all that the license had.
+// The hold would sign what the change leaves of the license, and still has all that the license
+// had.
 spec fn is_held_for(hold: Hold, before: Register, change: Change) -> Bool {
   match change {
-    :grant(license) => hold.held == [license] and hold.kept == license
-    :end(name) => hold.held == forms(before, name) and hold.kept is none
+    :grant(license) => hold.held == [license] and hold.if_signed == license
+    :end(name) => hold.held == forms(before, name) and hold.if_signed is none
     :narrow(name, by) => hold.held == forms(before, name)
-      and hold.kept is some(now)
+      and hold.if_signed is some(now)
       and latest(before, name) is some(was)
-      and keeps_the_rest(now, was, by)
+      and is_narrowing_of(now, was, by)
     // An extension changes nothing but the last day, and only ever makes that later.
-    :extend(name, last_day) => hold.kept is some(now)
+    :extend(name, last_day) => hold.if_signed is some(now)
       and hold.held == forms(before, name) + [now]
       and latest(before, name) is some(was)
       and has_same_terms(now, was)

@@ -76,8 +76,8 @@ fn check_undamaged(folder: Path) {
 
 // The log is two files. It reads as no log at all if either is missing, whatever the other holds.
 fn check_both_halves(folder: Path) {
-  for (kept, lost) in [(0, 1), (1, 0)] {
-    if (io.stat(half_of_log(folder, kept))?.size else 0) > 0
+  for (present, lost) in [(0, 1), (1, 0)] {
+    if (io.stat(half_of_log(folder, present))?.size else 0) > 0
         and not io.exists(half_of_log(folder, lost)) {
       fail error.other("the store is damaged: {log_name}.{lost} is missing")
     }

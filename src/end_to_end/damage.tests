@@ -20,7 +20,7 @@ fn lost_records(found: Int) -> CommandResult {
 fn damage_somehow(path: Str) {
   contents = read_file_bytes(path) else panic("the store has this file")
   size: Int? = each(contents.size, min(300, contents.size / 2), 0, none)
-  if size is some(kept) { write_file(path, contents[..kept]) } else { remove_file(path) }
+  if size is some(end) { write_file(path, contents[..end]) } else { remove_file(path) }
 }
 
 test "a damaged log is refused, and isn't read as having fewer licenses" with scenarios {

@@ -19,14 +19,14 @@ spec fn changes_license(step: Step, name: Text) -> Bool {
   step is :change(:narrow(named, _) | :extend(named, _) | :end(named)) and named == name
 }
 
-spec fn Engine.keeps_kept(self, before: Engine) -> Bool {
+spec fn Engine.preserves_kept_deals(self, before: Engine) -> Bool {
   every deal: Text {
     if before.is_kept(deal) { @is_kept(deal) or saves_end(@events, deal) }
   }
 }
 
 // True if each deal that was halted still is, and no new event signs it.
-spec fn Engine.keeps_halts(self, before: Engine) -> Bool {
+spec fn Engine.preserves_halts(self, before: Engine) -> Bool {
   before.events.is_prefix_of(@events) and every deal: Text {
     if before.is_halted(deal) {
       @is_halted(deal) and never_signs(@events, before.events.size, deal)
@@ -35,7 +35,7 @@ spec fn Engine.keeps_halts(self, before: Engine) -> Bool {
 }
 
 // True if each deal that's still open holds all that it did, whatever it or any other has done.
-spec fn Engine.keeps_holds(self, before: Engine) -> Bool {
+spec fn Engine.preserves_holds(self, before: Engine) -> Bool {
   every name: Text {
     if before.register.hold(name) is some(hold) and @open.has(hold.deal) {
       @register.hold(name) is some(now)

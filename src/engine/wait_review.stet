@@ -76,7 +76,7 @@ fn has_lost_rights(rights: Picture, deal: Text, proposed: License, awaited: [Tex
 
     // The extension may only have taken back days that the awaited deal could give up again.
     if hold.is_extended() { return false }
-    hold.kept is some(kept) and proposed.clash_with(kept) is not none
+    hold.if_signed is some(changed) and proposed.clash_with(changed) is not none
   })
 }
 
