@@ -1,7 +1,8 @@
 // Chooses which clash to name. The register finds some right that two licenses share, but a reader
 // wants a concrete one, at a place and a use that have no listed parts.
 import ./license { Clash, License, is_real }
-import ./register { Obstacle, Outcome, Register }
+import ./outcome { Obstacle, Outcome }
+import ./register { Register }
 import ./trees { Trees }
 
 // Returns the outcome with each of its clashes made as concrete as it can be.

@@ -5,8 +5,9 @@ import ./concrete { with_concrete_clashes }
 import ./draft { Accepted, Draft, Pending, Update }
 import ./license { License }
 import ./news { Event, News, is_real_for, name_real_rights, names_real_rights }
+import ./outcome { Obstacle, Outcome }
 import ./picture { Picture, blocks }
-import ./register { Change, Obstacle, Outcome, Register }
+import ./register { Change, Register }
 import ./report { news_lines }
 import ./rules { is_blocked, is_due, is_due_to_rights, is_recorded, wanted }
 import ./trees { Branches, Trees }
@@ -190,7 +191,7 @@ fn Engine.draft_of(self, deal: Text) -> Draft {
   state = @open[deal]
   accepted = state.numbered(@register.changes_of(deal))
   var draft = Draft { accepted, pending: state.steps }
-  if @waits.blockers_of(deal) is some(awaited) { draft.status = :waiting(awaited) }
+  if @waits.awaited_deals(deal) is some(awaited) { draft.status = :waiting(awaited) }
   draft
 }
 
@@ -374,7 +375,7 @@ fn Engine.wait(
 ) {
   awaited = obstacles.map(obstacle => obstacle.deal)
   @waits.add(deal, awaited) catch deadlock {
-    cause = obstacles.first_where(obstacle => obstacle.deal == deadlock.blocker)
+    cause = obstacles.first_where(obstacle => obstacle.deal == deadlock.deal)
       else panic("a deadlock names one of the awaited deals")
     return @refuse(deal, :would_deadlock(change, cause))
   }

@@ -216,8 +216,8 @@ fn answers_after_other_signings() -> List<News> {
     for event in play_random_waits(u64(seed)).1 {
       :deal(deal, news) = event else continue
       if news is :kept | :skipped(_) { continue }
-      if awaited.swap_remove(deal) is some(blockers) and signer is some(last) {
-        if not blockers.has(last) { answers.push(news) }
+      if awaited.swap_remove(deal) is some(others) and signer is some(last) {
+        if not others.has(last) { answers.push(news) }
       }
 
       if news is :waits(_, obstacles) { awaited[deal] = obstacles.map(obstacle => obstacle.deal) }

@@ -6,7 +6,8 @@ import ./command { Command, Step }
 import ./engine { Engine }
 import ./license { Clash, License }
 import ./news { Event, News }
-import ./register { Change, Obstacle }
+import ./outcome { Obstacle }
+import ./register { Change }
 import ./scope { Block, Day, Narrowing, Node, Scope }
 import ./store { Store, kept_deals }
 import ./trees { Branches, Kind }
@@ -169,19 +170,19 @@ fn Referee.expected_of(self, deal: Text, name: Text, wanted: Rights) -> Expected
     if rival != name and not @sure_overlap(deal, wanted, rival).is_empty() { return :refuse }
   }
 
-  var blockers = Set<Text>()
+  var awaited = Set<Text>()
   for _, draft in @drafts {
     if draft.deal != deal and not overlap(wanted, draft.widest).is_empty() {
-      blockers.add(draft.deal)
+      awaited.add(draft.deal)
     }
   }
 
-  if blockers.is_empty() { :accept(wanted) } else { :wait(blockers) }
+  if awaited.is_empty() { :accept(wanted) } else { :wait(awaited) }
 }
 
 fn Referee.waits_on(self, waiter: Text, deal: Text) -> Bool {
-  blockers = @waiting.get(waiter) else return false
-  blockers.any(blocker => blocker == deal or @waits_on(blocker, deal))
+  awaited = @waiting.get(waiter) else return false
+  awaited.any(other => other == deal or @waits_on(other, deal))
 }
 
 fn Referee.waiting_change(self, waiter: Text) -> Change {
@@ -202,17 +203,17 @@ fn Referee.asked_for(self, waiter: Text) -> Rights? {
   }
 }
 
-fn Referee.is_in_the_way(self, blocker: Text, waiter: Text) -> Bool {
-  if @drafts.get(@waiting_change(waiter).license_name())?.deal == blocker { return true }
+fn Referee.is_in_the_way(self, other: Text, waiter: Text) -> Bool {
+  if @drafts.get(@waiting_change(waiter).license_name())?.deal == other { return true }
   wanted = @asked_for(waiter) else return false
-  @drafts.any((_, draft) => draft.deal == blocker and not overlap(wanted, draft.widest).is_empty())
+  @drafts.any((_, draft) => draft.deal == other and not overlap(wanted, draft.widest).is_empty())
 }
 
 // True if the named license, which has just been signed, has what the waiting step asks for.
 fn Referee.has_taken(self, name: Text, waiter: Text) -> Bool {
   change = @waiting_change(waiter)
   holder = @drafts.get(change.license_name())?.deal
-  if @waiting[waiter].all(blocker => blocker == holder) { return false }
+  if @waiting[waiter].all(other => other == holder) { return false }
   rights = @signed.get(name) else return false
   wanted = @asked_for(waiter) else return false
   if name != change.license_name() { return not overlap(wanted, rights).is_empty() }
@@ -227,7 +228,7 @@ fn Referee.doomed(self) -> List<Text> {
 // Ends the waits that a signing has affected, so that their steps have to be tried in their turns.
 fn Referee.wake_after_signing(edit self, changes: [Change]) {
   woken = @waiting.keys().filter(waiter => {
-    not @waiting[waiter].all(blocker => @is_in_the_way(blocker, waiter))
+    not @waiting[waiter].all(other => @is_in_the_way(other, waiter))
       or changes.any(change => @has_taken(change.license_name(), waiter))
   })
 
@@ -291,16 +292,16 @@ fn Referee.check(edit self, deal: Text, news: News) {
     }
     :waits(change, obstacles) => {
       @check_turn(deal, :change(change))
-      blockers = Set.of(obstacles.map(obstacle => obstacle.deal))
-      expect @expected(deal, change) == :wait(blockers)
-      expect not blockers.any(blocker => @waits_on(blocker, deal))
+      awaited = Set.of(obstacles.map(obstacle => obstacle.deal))
+      expect @expected(deal, change) == :wait(awaited)
+      expect not awaited.any(other => @waits_on(other, deal))
       for obstacle in obstacles { @check_obstacle(deal, change, obstacle) }
-      @waiting[deal] = blockers
-      @last_waits[deal] = blockers
+      @waiting[deal] = awaited
+      @last_waits[deal] = awaited
     }
     :would_deadlock(change, obstacle) => {
       @check_turn(deal, :change(change))
-      expect @expected(deal, change) is :wait(blockers) and blockers.has(obstacle.deal)
+      expect @expected(deal, change) is :wait(awaited) and awaited.has(obstacle.deal)
       expect @waits_on(obstacle.deal, deal)
       @check_obstacle(deal, change, obstacle)
       @refuse(deal)
@@ -379,7 +380,7 @@ fn Referee.finish(edit self, deal: Text) {
   @halted.swap_remove(deal)
   @finished_deals.push(deal)
   @drafts.retain((_, draft) => draft.deal != deal)
-  @waiting.retain((waiter, blockers) => waiter != deal and not blockers.has(deal))
+  @waiting.retain((waiter, awaited) => waiter != deal and not awaited.has(deal))
 }
 
 // Notes what a command asks for, before the engine has answered.
@@ -443,7 +444,7 @@ fn Referee.check_state(self, engine: Engine) {
 
   // Only a deal that takes back what it was giving up leaves a step waiting that would be refused.
   for waiter in @doomed() {
-    expect @waiting[waiter].any(blocker => @accepted[blocker].any(step => step is :extend(_, _)))
+    expect @waiting[waiter].any(other => @accepted[other].any(step => step is :extend(_, _)))
   }
 
   expect Map.of(engine.register.licenses(), license => (license.name, rights_of(license)))

@@ -2,7 +2,8 @@
 import ./command { Step }
 import ./draft { Accepted, Update }
 import ./license { Clash, is_real }
-import ./register { Change, Obstacle, Refusal }
+import ./outcome { Obstacle, Refusal }
+import ./register { Change }
 import ./scope { covers }
 import ./trees { Branches }
 

@@ -1,5 +1,6 @@
 // One picture's signed licenses, and the holds that unfinished deals have on its rights.
 import ./license { Clash, License, can_coexist, coexistence_lasts, is_part_of, is_real }
+import ./outcome { Obstacle, Outcome }
 import ./scope {
   Day, Narrowing, Right, covers, is_narrowed, leaves_nothing, reaches_within, widens,
 }
@@ -68,11 +69,6 @@ pub fn Picture.new(name: Str) -> Picture {
 
 pub fn Picture.has(self, name: Str) -> Bool { @signed.has(name) or @holds.has(name) }
 
-// A clash that depends on the outcome of `deal`.
-pub data Blocker { deal: Text, clash: Clash }
-
-pub type Verdict = accepted | waits(List<Blocker>) | refused(Clash)
-
 // Returns what `deal` can't have of the named license, whether or not the other deals are signed.
 pub spec fn Picture.firm_part(self, name: Text, deal: Text) -> License? {
   hold = @holds.get(name) else return @signed.get(name)
@@ -111,7 +107,7 @@ pub spec fn blocks(hold: Hold, deal: Text, proposed: License) -> Bool {
 }
 
 // Decides on a new license, and holds its rights for the deal if it's accepted.
-pub fn Picture.grant(edit self, deal: Text, proposed: License) -> Verdict {
+pub fn Picture.grant(edit self, deal: Text, proposed: License) -> Outcome {
   require proposed.picture == @name, not @has(proposed.name)
   claim (old self).calls_for(result, deal, proposed)
   claim if result is :accepted {
@@ -123,16 +119,16 @@ pub fn Picture.grant(edit self, deal: Text, proposed: License) -> Verdict {
   claim @only_holds_changed(old self, proposed.name)
 
   proof coexistence_lasts()
-  verdict = @judge(deal, proposed)
-  if verdict is :accepted {
+  outcome = @judge(deal, proposed)
+  if outcome is :accepted {
     @holds[proposed.name] = Hold { deal, held: [proposed], if_signed: proposed }
   }
 
-  verdict
+  outcome
 }
 
 // Decides on a later last day for a license. That takes new rights, so it's judged as a grant is.
-pub fn Picture.extend(edit self, deal: Text, name: Text, last_day: Day) -> Verdict {
+pub fn Picture.extend(edit self, deal: Text, name: Text, last_day: Day) -> Outcome {
   require @can_change(deal, name)
   proved require @latest(name) is some(was) and was.last_day() < last_day
   claim (old self).latest(name) is some(was)
@@ -151,8 +147,8 @@ pub fn Picture.extend(edit self, deal: Text, name: Text, last_day: Day) -> Verdi
   proof coexistence_lasts()
   current = @latest(name) else panic("can_change found the license")
   extended = current.through(last_day)
-  verdict = @judge(deal, extended)
-  if verdict is not :accepted { return verdict }
+  outcome = @judge(deal, extended)
+  if outcome is not :accepted { return outcome }
 
   edit hold = @holds.get_or_insert_by(name, () => untouched(deal, @signed[name]))
   hold.held.push(extended)
@@ -166,23 +162,23 @@ fn untouched(deal: Text, signed: License) -> Hold {
 }
 
 // Says whether the deal can have the license's rights, given all the other licenses.
-fn Picture.judge(self, deal: Text, proposed: License) -> Verdict {
+fn Picture.judge(self, deal: Text, proposed: License) -> Outcome {
   claim @calls_for(result, deal, proposed)
 
-  if @firm_clash(deal, proposed) is some(clash) { return :refused(clash) }
-  blockers = @blockers(deal, proposed)
-  if blockers.is_empty() { :accepted } else { :waits(blockers) }
+  if @firm_clash(deal, proposed) is some(clash) { return :refused(:clash(clash)) }
+  obstacles = @obstacles(deal, proposed)
+  if obstacles.is_empty() { :accepted } else { :waits(obstacles) }
 }
 
-pub spec fn Picture.calls_for(self, verdict: Verdict, deal: Text, proposed: License) -> Bool {
-  (verdict is :refused(_)) == @has_firm_clash(deal, proposed) and match verdict {
-    :refused(clash) => @rules_out(clash, deal, proposed)
+pub spec fn Picture.calls_for(self, outcome: Outcome, deal: Text, proposed: License) -> Bool {
+  (outcome is :refused(_)) == @has_firm_clash(deal, proposed) and match outcome {
+    :refused(refusal) => refusal is :clash(clash) and @rules_out(clash, deal, proposed)
     // It waits for all the deals that hold what it needs, and for no others.
-    :waits(blockers) => blockers.size > 0
-      and (every blocker in blockers { @backs(blocker, deal, proposed) })
+    :waits(obstacles) => obstacles.size > 0
+      and (every obstacle in obstacles { @backs(obstacle, deal, proposed) })
       and every _, hold in @holds {
         if blocks(hold, deal, proposed) {
-          any blocker in blockers { blocker.deal == hold.deal }
+          any obstacle in obstacles { obstacle.deal == hold.deal }
         }
       }
     :accepted => every _, hold in @holds { not blocks(hold, deal, proposed) }
@@ -195,12 +191,13 @@ spec fn Picture.rules_out(self, clash: Clash, deal: Text, proposed: License) -> 
     and @firm_part(clash.rival.name, deal) == clash.rival
 }
 
-spec fn Picture.backs(self, blocker: Blocker, deal: Text, proposed: License) -> Bool {
-  blocker.deal != deal
-    and is_real(blocker.clash, proposed)
-    and @holds.get(blocker.clash.rival.name) is some(hold)
-    and hold.deal == blocker.deal
-    and hold.held.has(blocker.clash.rival)
+spec fn Picture.backs(self, obstacle: Obstacle, deal: Text, proposed: License) -> Bool {
+  obstacle.deal != deal
+    and obstacle.clash is some(clash)
+    and is_real(clash, proposed)
+    and @holds.get(clash.rival.name) is some(hold)
+    and hold.deal == obstacle.deal
+    and hold.held.has(clash.rival)
 }
 
 spec fn Picture.only_holds_changed(self, before: Picture, name: Text) -> Bool {
@@ -233,22 +230,23 @@ fn Picture.firm_clash(self, deal: Text, proposed: License) -> Clash? {
   none
 }
 
-pub fn Picture.blockers(self, deal: Text, proposed: License) -> List<Blocker> {
-  claim every blocker in result { @backs(blocker, deal, proposed) }
+// Returns a clash for each license that another deal holds, and whose rights this one needs.
+pub fn Picture.obstacles(self, deal: Text, proposed: License) -> List<Obstacle> {
+  claim every obstacle in result { @backs(obstacle, deal, proposed) }
   claim every _, hold in @holds {
     if blocks(hold, deal, proposed) {
-      any blocker in result { blocker.deal == hold.deal }
+      any obstacle in result { obstacle.deal == hold.deal }
     }
   }
 
-  var blockers = List<Blocker>()
+  var obstacles = List<Obstacle>()
   for _, hold in @holds {
     if hold.deal != deal and proposed.first_clash(hold.held) is some(clash) {
-      blockers.push(Blocker { deal: hold.deal, clash })
+      obstacles.push(Obstacle { deal: hold.deal, clash })
     }
   }
 
-  blockers
+  obstacles
 }
 
 // Returns the license with the changes that the deal which holds it has made so far.

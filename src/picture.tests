@@ -7,8 +7,8 @@ fn with_signed(license: License) -> Picture {
   fox
 }
 
-fn waits_for(verdict: Verdict) -> List<Text> {
-  if verdict is :waits(blockers) { blockers.map(blocker => blocker.deal) } else { [] }
+fn waits_for(outcome: Outcome) -> List<Text> {
+  if outcome is :waits(obstacles) { obstacles.map(obstacle => obstacle.deal) } else { [] }
 }
 
 test "an overlap with a signed license is refused if either one is exclusive" {
@@ -18,7 +18,7 @@ test "an overlap with a signed license is refused if either one is exclusive" {
     (nonexclusive("a", 1, 5), exclusive("b", 5, 9)),
   )
   var fox = with_signed(signed)
-  expect fox.grant("ann", proposed) is :refused(clash)
+  expect fox.grant("ann", proposed) is :refused(:clash(clash))
     and clash.rival == signed
     and clash.right.day == 5
 }
@@ -61,14 +61,14 @@ test "rights that are being given up stay unavailable until the deal is signed" 
 
   is_signed = each(true, false)
   if is_signed { fox.sign("ann") } else { fox.release("ann") }
-  verdict = fox.grant("bob", exclusive("b", 5, 9))
-  expect if is_signed { verdict is :accepted } else { verdict is :refused(_) }
+  outcome = fox.grant("bob", exclusive("b", 5, 9))
+  expect if is_signed { outcome is :accepted } else { outcome is :refused(_) }
 }
 
 test "a clash with what a narrowed license keeps is refused without waiting" {
   var fox = with_signed(exclusive("a", 1, 9))
   fox.narrow("ann", "a", Narrowing { first_day: 5 })
-  expect fox.grant("bob", exclusive("b", 1, 9)) is :refused(clash) and clash.right.day == 5
+  expect fox.grant("bob", exclusive("b", 1, 9)) is :refused(:clash(clash)) and clash.right.day == 5
 }
 
 test "a deal may grant again what it gives up" {
@@ -112,10 +112,10 @@ test "an extension waits for held rights, and is refused over signed ones or its
   var fox = with_signed(first)
   expect fox.grant("bob", next) is :accepted
   expect waits_for(fox.extend("ann", "a", 8)) == ["bob"]
-  expect fox.extend("bob", "a", 8) is :refused(own) and own.rival == next
+  expect fox.extend("bob", "a", 8) is :refused(:clash(own)) and own.rival == next
 
   fox.sign("bob")
-  expect fox.extend("ann", "a", 9) is :refused(clash) and clash.right.day == 8
+  expect fox.extend("ann", "a", 9) is :refused(:clash(clash)) and clash.right.day == 8
   expect fox.extend("ann", "a", 7) is :accepted
 }
 
@@ -126,7 +126,7 @@ test "a clash with just the days that are being added waits, even once they're t
   if each(true, false) { fox.narrow("ann", "a", Narrowing { last_day: 5 }) }
 
   expect waits_for(fox.grant("bob", exclusive("b", 6, 6))) == ["ann"]
-  expect fox.grant("bob", exclusive("b", 5, 6)) is :refused(clash) and clash.right.day == 5
+  expect fox.grant("bob", exclusive("b", 5, 6)) is :refused(:clash(clash)) and clash.right.day == 5
   expect fox.grant("bob", exclusive("b", 10, 10)) is :accepted
 }
 

@@ -1,6 +1,7 @@
 // The licenses on all pictures, with the changes that unfinished deals have made to them.
-import ./license { Clash, License, can_coexist }
-import ./picture { Hold, Picture, Verdict, allows, blocks, once_signed, unless_held_by }
+import ./license { License, can_coexist }
+import ./outcome { Obstacle, Outcome }
+import ./picture { Hold, Picture, allows, blocks, once_signed, unless_held_by }
 import ./rules {
   firm_part, has_firm_clash, is_blocked, is_due, is_due_to_rights, is_recorded, wanted,
 }
@@ -18,19 +19,6 @@ pub fn Change.license_name(self) -> Str {
     :narrow(name, _) | :end(name) | :extend(name, _) => name
   }
 }
-
-// An unfinished deal that's in a change's way. With no clash, it's changing the same license.
-pub data Obstacle { deal: Text, clash: Clash? = none }
-
-pub type Refusal =
-  | clash(Clash)
-  | name_taken
-  | no_such_license
-  | widens
-  | covers_nothing
-  | already_runs_through(Day)
-
-pub type Outcome = accepted | waits(List<Obstacle>) | refused(Refusal)
 
 pub type Register {
   pictures: Map<Text, Picture> = Map(),
@@ -189,40 +177,32 @@ fn Register.grant(edit self, deal: Text, license: License) -> Outcome {
   edit rights = @pictures.get_or_insert(license.picture, Picture.new(license.picture))
 
   spec before = rights
-  verdict = rights.grant(deal, license)
-  proof verdict_is_due(verdict, old self, before, deal, license)
-  if verdict is :accepted {
+  outcome = rights.grant(deal, license)
+  proof outcome_is_due(outcome, old self, before, deal, license)
+  if outcome is :accepted {
     @picture_of[license.name] = license.picture
     @drafts.get_or_insert(deal, []).push(:grant(license))
   }
 
-  outcome_of(verdict)
+  outcome
 }
 
-fn outcome_of(verdict: Verdict) -> Outcome {
-  match verdict {
-    :accepted => :accepted
-    :waits(blockers) => :waits(blockers.map(by => Obstacle { deal: by.deal, clash: by.clash }))
-    :refused(clash) => :refused(:clash(clash))
-  }
-}
-
-// One picture's verdict on a license's rights is right for the whole register.
-proof fn verdict_is_due(
-  verdict: Verdict,
+// The outcome that one picture gives for a license's rights is right for the whole register.
+proof fn outcome_is_due(
+  outcome: Outcome,
   register: Register,
   rights: Picture,
   deal: Text,
   license: License,
 ) {
-  require rights.name == license.picture, rights.calls_for(verdict, deal, license)
+  require rights.name == license.picture, rights.calls_for(outcome, deal, license)
   require if register.pictures.get(license.picture) is some(found) {
     identical(rights, found)
   } else {
     rights.signed.is_empty() and rights.holds.is_empty()
   }
 
-  claim is_due_to_rights(outcome_of(verdict), register, deal, license)
+  claim is_due_to_rights(outcome, register, deal, license)
 
   // This picture has the same licenses as the register does for it, and no others can clash.
   prove every name: Text {
@@ -235,10 +215,12 @@ proof fn verdict_is_due(
     }
   }
 
-  prove has_firm_clash(register, deal, license) == (verdict is :refused(_))
+  prove has_firm_clash(register, deal, license) == (outcome is :refused(_))
 
-  if verdict is :waits(blockers) {
-    prove register.hold(blockers[0].clash.rival.name) is some(hold) and blocks(hold, deal, license)
+  if outcome is :waits(obstacles) {
+    prove obstacles[0].clash is some(clash)
+      and register.hold(clash.rival.name) is some(hold)
+      and blocks(hold, deal, license)
     prove is_blocked(register, deal, license)
   }
 }
@@ -275,13 +257,13 @@ fn Register.extend(edit self, deal: Text, name: Text, last_day: Day) -> Outcome 
 
   spec before = rights
   spec extended = current.through(last_day)
-  verdict = rights.extend(deal, name, last_day)
-  proof verdict_is_due(verdict, old self, before, deal, extended)
-  if verdict is :accepted {
+  outcome = rights.extend(deal, name, last_day)
+  proof outcome_is_due(outcome, old self, before, deal, extended)
+  if outcome is :accepted {
     @drafts.get_or_insert(deal, []).push(:extend(name, last_day))
   }
 
-  outcome_of(verdict)
+  outcome
 }
 
 // Narrows a license or ends it.

@@ -5,7 +5,8 @@ import ./command { Step }
 import ./draft { Draft }
 import ./license { Clash, License }
 import ./news { News, names_real_rights }
-import ./register { Change, Obstacle, Refusal }
+import ./outcome { Obstacle, Refusal }
+import ./register { Change }
 import ./scope { Block, Day, Narrowing, Node, everything }
 import ./trees { Branches, Trees }
 

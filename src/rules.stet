@@ -1,8 +1,9 @@
 // What the register has to answer to each change, and what accepting one does. Only claims use
 // these. They speak of all licenses by name, and don't rely on how the register finds them.
 import ./license { License, can_coexist, has_same_terms, is_real }
+import ./outcome { Obstacle, Outcome }
 import ./picture { Hold, blocks, common_part, is_narrowing_of }
-import ./register { Change, Obstacle, Outcome, Register }
+import ./register { Change, Register }
 import ./scope { Day, Narrowing, is_void, leaves_nothing, widens }
 
 // True if this is the outcome that the rules give to the deal's change.

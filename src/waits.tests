@@ -1,8 +1,8 @@
-test "a wait that would close a circle is refused, and names the blocker on that circle" {
+test "a wait that would close a circle is refused, and names the awaited deal on that circle" {
   var waits = Waits.new()
   waits.add("ann", ["bob"])
   waits.add("bob", ["dan", "cat"])
-  expect waits.add("cat", ["eve", "ann"]) fails Deadlock { blocker: "ann" }
+  expect waits.add("cat", ["eve", "ann"]) fails Deadlock { deal: "ann" }
   expect not waits.has("cat")
 }
 

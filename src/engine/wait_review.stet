@@ -6,7 +6,7 @@ part of engine
 // Has each of these deals try its step again, if it's waiting and no longer has to.
 fn Engine.review_waits(edit self, deals: [Text]) {
   for deal in deals {
-    awaited = @waits.blockers_of(deal) else continue
+    awaited = @waits.awaited_deals(deal) else continue
     if not @is_outdated(deal, @open[deal].steps[0])
         and must_wait(@register, deal, @waiting_change(deal), awaited) {
       continue
@@ -50,16 +50,18 @@ fn must_wait(register: Register, deal: Text, change: Change, awaited: [Text]) ->
   license = register.wanted_by(deal, change) else return false
 
   rights = register.picture(license.picture)
-  blockers = rights.blockers(deal, license)
-  prove if blockers.first() is some(first) {
-    register.hold(first.clash.rival.name) is some(hold) and blocks(hold, deal, license)
+  obstacles = rights.obstacles(deal, license)
+  prove if obstacles.first() is some(first) {
+    first.clash is some(clash)
+      and register.hold(clash.rival.name) is some(hold)
+      and blocks(hold, deal, license)
   }
 
   prove if is_blocked(register, deal, license) {
     not is_due_to_rights(:accepted, register, deal, license)
   }
 
-  in_the_way = Set.of(blockers.map(blocker => blocker.deal))
+  in_the_way = Set.of(obstacles.map(obstacle => obstacle.deal))
   awaited.all(other => other == holder or in_the_way.has(other))
     and not has_lost_rights(rights, deal, license, awaited)
 }
