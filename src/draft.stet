@@ -1,14 +1,9 @@
 // What's saved of a kept deal: all of it when it's first kept, and then an update for each event.
 import ./command { Step }
-import ./register { Change }
+import ./register { Accepted }
 
 // `number` is the step's place among the steps of all deals, across runs.
 pub data Pending { number: Int, step: Step }
-
-// `number` orders the acceptances of all deals. That's the order of their holds, which decides
-// which clash is named when there are several. Steps are numbered in the same series, so it also
-// says whether a grant came before a step.
-pub data Accepted { number: Int, change: Change }
 
 pub type Status =
   | open

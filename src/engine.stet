@@ -2,12 +2,12 @@
 import sorted { SortedMap }
 import ./command { Command, Misuse, Step }
 import ./concrete { with_concrete_clashes }
-import ./draft { Accepted, Draft, Pending, Update }
+import ./draft { Draft, Pending, Update }
 import ./license { License }
 import ./news { Event, News, is_real_for, name_real_rights, names_real_rights }
 import ./outcome { Obstacle, Outcome }
 import ./picture { Picture, blocks }
-import ./register { Change, Register }
+import ./register { Accepted, Change, Register }
 import ./report { news_lines }
 import ./rules { is_blocked, is_due, is_due_to_rights, is_recorded, wanted }
 import ./trees { Branches, Trees }
@@ -21,19 +21,7 @@ type Standing = unkept | kept | halted
 data Deal {
   // The steps that haven't run yet. Between commands, the first of them is waiting.
   steps: Deque<Pending> = Deque(),
-  accepted_numbers: List<Int> = [],  // One for each change in the register's draft.
   standing: Standing = :unkept,
-}
-
-fn Deal.numbered(self, take changes: List<Change>) -> List<Accepted> {
-  claim result.map(accepted => accepted.change) == old changes
-
-  var numbered = List<Accepted>()
-  for at, change in take changes {
-    numbered.push(Accepted { number: @accepted_numbers[at], change })
-  }
-
-  numbered
 }
 
 pub type Engine {
@@ -188,9 +176,7 @@ fn Engine.keep(edit self, deal: Text) {
 }
 
 fn Engine.draft_of(self, deal: Text) -> Draft {
-  state = @open[deal]
-  accepted = state.numbered(@register.changes_of(deal))
-  var draft = Draft { accepted, pending: state.steps }
+  var draft = Draft { accepted: @register.changes_of(deal), pending: @open[deal].steps }
   if @waits.awaited_deals(deal) is some(awaited) { draft.status = :waiting(awaited) }
   draft
 }
@@ -305,8 +291,10 @@ fn Engine.run_next_step(edit self, deal: Text) {
   next = @open[deal].steps.pop_front() else panic("a deal is ready only if it has a step")
   :change(change) = next.step else return @sign(deal)
   if @is_outdated(deal, next) { return @refuse(deal, :refused(change, :no_such_license)) }
-  match @propose(deal, change) {
-    :accepted => @accept(deal, change)
+
+  number = @last_number + 1
+  match @propose(deal, change, number) {
+    :accepted => @accept(deal, Accepted { number, change })
     :waits(obstacles) => @wait(deal, next, change, obstacles)
     :refused(refusal) => @refuse(deal, :refused(change, refusal))
   }
@@ -323,10 +311,10 @@ fn Engine.is_outdated(self, deal: Text, pending: Pending) -> Bool {
 }
 
 // Returns the register's outcome, with each of its clashes moved down to a single place and use.
-fn Engine.propose(edit self, deal: Text, change: Change) -> Outcome {
+fn Engine.propose(edit self, deal: Text, change: Change, number: Int) -> Outcome {
   proved require @open.has(deal)
   claim is_due(result, old @register, deal, change)
-  claim is_recorded(@register, old @register, deal, change, result is :accepted)
+  claim is_recorded(@register, old @register, deal, change, number, result is :accepted)
   claim @register.same_signed(old @register)
   claim identical(self, Engine { ..old self, register: @register })
   claim if result is :refused(:clash(clash)) { is_real_for(clash, change) }
@@ -336,7 +324,7 @@ fn Engine.propose(edit self, deal: Text, change: Change) -> Outcome {
     }
   }
 
-  outcome = @register.propose(deal, change)
+  outcome = @register.propose(deal, change, number)
   if outcome is :accepted { return outcome }
   license = @register.wanted_by(deal, change) else return outcome
   prove wanted(old @register, deal, change) == license
@@ -349,20 +337,16 @@ fn Engine.propose(edit self, deal: Text, change: Change) -> Outcome {
   concrete
 }
 
-fn Engine.accept(edit self, deal: Text, change: Change) {
-  @note_acceptance(@last_number + 1, change)
-  @open[deal].accepted_numbers.push(@last_number)
-  @tell(deal, :accepted(change))
-  if @is_kept(deal) {
-    @save(deal, :accepted(Accepted { number: @last_number, change }))
-  }
-
+fn Engine.accept(edit self, deal: Text, take accepted: Accepted) {
+  @note_acceptance(accepted)
+  @tell(deal, :accepted(accepted.change))
+  if @is_kept(deal) { @save(deal, :accepted(accepted)) }
   @schedule(deal)
 }
 
-fn Engine.note_acceptance(edit self, number: Int, change: Change) {
-  @last_number = max(@last_number, number)
-  if change is :grant(license) { @grant_numbers[license.name] = number }
+fn Engine.note_acceptance(edit self, accepted: Accepted) {
+  @last_number = max(@last_number, accepted.number)
+  if accepted.change is :grant(license) { @grant_numbers[license.name] = accepted.number }
 }
 
 // Puts the step back at the front of its deal's queue, or refuses it if waiting would deadlock.
@@ -388,14 +372,14 @@ fn Engine.wait(
 fn Engine.sign(edit self, deal: Text) {
   claim @has_told(old self, deal) and @has_closed(old self, deal)
   claim @events.get(old @events.size) is some(:deal(_, :signed(changes)))
-    and changes.map(accepted => accepted.change) == (old @register).draft(deal)
+    and changes == (old @register).accepted_by(deal)
   claim @register.has_signed(old @register, deal)
   claim @leaves_others(old self, deal)
 
   @signed_deals.add(deal)
   changes = @register.sign(deal)
   affected = @waiters_affected_by(changes)
-  @tell(deal, :signed(@open[deal].numbered(changes)))
+  @tell(deal, :signed(changes))
   @close(deal)
   @review_waits(affected)
 }

@@ -1,9 +1,9 @@
 // What the engine says has happened, for the store to save and the command to print.
 import ./command { Step }
-import ./draft { Accepted, Update }
+import ./draft { Update }
 import ./license { Clash, is_real }
 import ./outcome { Obstacle, Refusal }
-import ./register { Change }
+import ./register { Accepted, Change }
 import ./scope { covers }
 import ./trees { Branches }
 

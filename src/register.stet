@@ -20,10 +20,15 @@ pub fn Change.license_name(self) -> Str {
   }
 }
 
+// `number` orders the acceptances of all deals. That's the order of their holds, which decides
+// which clash is named when there are several. Steps are numbered in the same series, so it also
+// says whether a grant came before a step.
+pub data Accepted { number: Int, change: Change }
+
 pub type Register {
   pictures: Map<Text, Picture> = Map(),
-  picture_of: Map<Text, Text> = Map(),      // By the name of each license that's signed or held.
-  drafts: Map<Text, List<Change>> = Map(),  // By deal: the changes that were accepted.
+  picture_of: Map<Text, Text> = Map(),  // By the name of each license that's signed or held.
+  accepted: Map<Text, List<Accepted>> = Map(),  // By deal, in order.
 }
   claim every name, rights in @pictures { rights.name == name }
   // `picture_of` lists exactly the licenses that there are, so no two have the same name.
@@ -35,16 +40,16 @@ pub type Register {
       if rights.has(name) { @picture_of.get(name) == picture }
     }
   }
-  // A deal holds exactly the licenses that its draft changes.
+  // A deal holds exactly the licenses that its accepted changes name.
   claim every name: Text {
-    if @hold(name) is some(hold) { mentions(@draft(hold.deal), name) }
+    if @hold(name) is some(hold) { mentions(@accepted_by(hold.deal), name) }
   }
-  claim every deal, changes in @drafts {
-    every change in changes { @hold(change.license_name())?.deal == deal }
+  claim every deal, changes in @accepted {
+    every accepted in changes { @hold(accepted.change.license_name())?.deal == deal }
   }
 
-spec fn mentions(changes: [Change], name: Text) -> Bool {
-  any change in changes { change.license_name() == name }
+spec fn mentions(changes: [Accepted], name: Text) -> Bool {
+  any accepted in changes { accepted.change.license_name() == name }
 }
 
 // These three are all that a register holds. The claims use them, and the code doesn't.
@@ -58,19 +63,19 @@ pub spec fn Register.hold(self, name: Text) -> Hold? {
   rights.holds.get(name)
 }
 
-pub spec fn Register.draft(self, deal: Text) -> List<Change> { @drafts.get(deal) else [] }
+pub spec fn Register.accepted_by(self, deal: Text) -> List<Accepted> { @accepted.get(deal) else [] }
 
 pub spec fn Register.same_signed(self, before: Register) -> Bool {
   every name: Text { @signed(name) == before.signed(name) }
 }
 
-// True if the deal's holds and its draft are gone, and every other deal's are as they were.
+// True if the deal's holds and changes are gone, and every other deal's are as they were.
 pub spec fn Register.released(self, before: Register, deal: Text) -> Bool {
   (every name: Text {
     @hold(name) == if before.hold(name)?.deal == deal { none } else { before.hold(name) }
   })
     and every other: Text {
-      @draft(other) == if other == deal { [] } else { before.draft(other) }
+      @accepted_by(other) == if other == deal { [] } else { before.accepted_by(other) }
     }
 }
 
@@ -117,23 +122,23 @@ pub fn Register.licenses(self) -> List<License> {
 }
 
 // Returns the deal's accepted changes, in order.
-pub fn Register.changes_of(self, deal: Text) -> List<Change> { @drafts.get(deal) else [] }
+pub fn Register.changes_of(self, deal: Text) -> List<Accepted> { @accepted.get(deal) else [] }
 
 // Returns the forms in which a deal holds the named license.
 pub fn Register.held_forms(self, name: Text) -> [License] {
   @pictures[@picture_of[name]].holds[name].held
 }
 
-// Adds a change to the deal's draft, if it's accepted.
-pub fn Register.propose(edit self, deal: Text, change: Change) -> Outcome {
+// Decides on the deal's change. If it's accepted, it joins the deal's others, with this number.
+pub fn Register.propose(edit self, deal: Text, change: Change, number: Int) -> Outcome {
   claim is_due(result, old self, deal, change)
-  claim is_recorded(self, old self, deal, change, result is :accepted)
+  claim is_recorded(self, old self, deal, change, number, result is :accepted)
   claim @same_signed(old self)
 
   match change {
-    :grant(license) => @grant(deal, license)
-    :narrow(_, _) | :end(_) => @give_up(deal, change)
-    :extend(name, last_day) => @extend(deal, name, last_day)
+    :grant(license) => @grant(deal, license, number)
+    :narrow(_, _) | :end(_) => @give_up(deal, change, number)
+    :extend(name, last_day) => @extend(deal, name, last_day, number)
   }
 }
 
@@ -164,9 +169,9 @@ pub fn Register.picture_with(self, name: Text) -> read Picture? {
 // Some deal must have asked for a license on this picture.
 pub fn Register.picture(self, picture: Text) -> read Picture { @pictures[picture] }
 
-fn Register.grant(edit self, deal: Text, license: License) -> Outcome {
+fn Register.grant(edit self, deal: Text, license: License, number: Int) -> Outcome {
   claim is_due(result, old self, deal, :grant(license))
-  claim is_recorded(self, old self, deal, :grant(license), result is :accepted)
+  claim is_recorded(self, old self, deal, :grant(license), number, result is :accepted)
   claim @same_signed(old self)
 
   if license.scope.is_empty() { return :refused(:covers_nothing) }
@@ -181,7 +186,7 @@ fn Register.grant(edit self, deal: Text, license: License) -> Outcome {
   proof outcome_is_due(outcome, old self, before, deal, license)
   if outcome is :accepted {
     @picture_of[license.name] = license.picture
-    @drafts.get_or_insert(deal, []).push(:grant(license))
+    @accepted.get_or_insert(deal, []).push(Accepted { number, change: :grant(license) })
   }
 
   outcome
@@ -244,9 +249,9 @@ fn bar_to_changing(rights: Picture, deal: Text, name: Text) -> Outcome? {
   if rights.latest(name) is none { :refused(:no_such_license) } else { none }
 }
 
-fn Register.extend(edit self, deal: Text, name: Text, last_day: Day) -> Outcome {
+fn Register.extend(edit self, deal: Text, name: Text, last_day: Day, number: Int) -> Outcome {
   claim is_due(result, old self, deal, :extend(name, last_day))
-  claim is_recorded(self, old self, deal, :extend(name, last_day), result is :accepted)
+  claim is_recorded(self, old self, deal, :extend(name, last_day), number, result is :accepted)
   claim @same_signed(old self)
 
   picture = @picture_of.get(name) else return :refused(:no_such_license)
@@ -260,17 +265,17 @@ fn Register.extend(edit self, deal: Text, name: Text, last_day: Day) -> Outcome 
   outcome = rights.extend(deal, name, last_day)
   proof outcome_is_due(outcome, old self, before, deal, extended)
   if outcome is :accepted {
-    @drafts.get_or_insert(deal, []).push(:extend(name, last_day))
+    @accepted.get_or_insert(deal, []).push(Accepted { number, change: :extend(name, last_day) })
   }
 
   outcome
 }
 
 // Narrows a license or ends it.
-fn Register.give_up(edit self, deal: Text, change: Change) -> Outcome {
+fn Register.give_up(edit self, deal: Text, change: Change, number: Int) -> Outcome {
   proved require change is :narrow(_, _) | :end(_)
   claim is_due(result, old self, deal, change)
-  claim is_recorded(self, old self, deal, change, result is :accepted)
+  claim is_recorded(self, old self, deal, change, number, result is :accepted)
   claim @same_signed(old self)
 
   name: Text = change.license_name()
@@ -288,15 +293,15 @@ fn Register.give_up(edit self, deal: Text, change: Change) -> Outcome {
     rights.end(deal, name)
   }
 
-  @drafts.get_or_insert(deal, []).push(change)
+  @accepted.get_or_insert(deal, []).push(Accepted { number, change })
   :accepted
 }
 
 // Signs all of the deal's accepted changes, and returns them.
-pub fn Register.sign(edit self, deal: Text) -> List<Change> {
+pub fn Register.sign(edit self, deal: Text) -> List<Accepted> {
   claim @has_signed(old self, deal)
   claim @released(old self, deal)
-  claim result == (old self).draft(deal)
+  claim result == (old self).accepted_by(deal)
 
   @finish(deal, is_signed: true)
 }
@@ -317,7 +322,7 @@ pub fn Register.drop_all(edit self, deals: Set<Text>) {
   if deals.is_empty() { return }
   release_on_all(edit @pictures, deals)
   @picture_of.retain((name, picture) => @pictures[picture].has(name))
-  @drafts.retain((deal, _) => not deals.has(deal))
+  @accepted.retain((deal, _) => not deals.has(deal))
   prove every name: Text {
     if (old @picture_of).get(name) is some(picture) {
       @pictures.get(picture) is some(rights)
@@ -340,13 +345,13 @@ fn release_on_all(edit pictures: Map<Text, Picture>, deals: Set<Text>) {
   for _, edit rights in pictures { rights.release_all(deals) }
 }
 
-fn Register.finish(edit self, deal: Text, is_signed: Bool) -> List<Change> {
+fn Register.finish(edit self, deal: Text, is_signed: Bool) -> List<Accepted> {
   claim if is_signed { @has_signed(old self, deal) } else { @same_signed(old self) }
   claim @released(old self, deal)
-  claim result == (old self).draft(deal)
+  claim result == (old self).accepted_by(deal)
 
   held = @pictures_held_by(deal)
-  changes = @drafts.swap_remove(deal) else []
+  changes = @accepted.swap_remove(deal) else []
   finish_on(edit @pictures, held, deal, is_signed)
   prove every picture, rights in @pictures {
     (old @pictures).get(picture) is some(was) and is_finished(rights, was, deal, is_signed)
@@ -410,12 +415,12 @@ fn Register.pictures_held_by(self, deal: Text) -> Set<Text> {
     every _, hold in rights.holds { hold.deal != deal or result.has(picture) }
   }
 
-  changes = @drafts.get(deal) else return Set()
-  Set.of(changes.map(change => @picture_of[change.license_name()]))
+  changes = @accepted.get(deal) else return Set()
+  Set.of(changes.map(accepted => @picture_of[accepted.change.license_name()]))
 }
 
 // Frees the names of those licenses that no longer exist, now that their deal has finished.
-fn free_names(edit picture_of: Map<Text, Text>, pictures: Map<Text, Picture>, changes: [Change]) {
+fn free_names(edit picture_of: Map<Text, Text>, pictures: Map<Text, Picture>, changes: [Accepted]) {
   claim every name: Text {
     if mentions(changes, name) and is_gone(old picture_of, pictures, name) {
       not picture_of.has(name)
@@ -424,8 +429,8 @@ fn free_names(edit picture_of: Map<Text, Text>, pictures: Map<Text, Picture>, ch
     }
   }
 
-  for change in changes {
-    name = change.license_name()
+  for accepted in changes {
+    name = accepted.change.license_name()
     if picture_of.get(name) is some(picture) and not pictures[picture].has(name) {
       picture_of.swap_remove(name)
     }

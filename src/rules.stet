@@ -3,7 +3,7 @@
 import ./license { License, can_coexist, has_same_terms, is_real }
 import ./outcome { Obstacle, Outcome }
 import ./picture { Hold, blocks, common_part, is_narrowing_of }
-import ./register { Change, Register }
+import ./register { Accepted, Change, Register }
 import ./scope { Day, Narrowing, is_void, leaves_nothing, widens }
 
 // True if this is the outcome that the rules give to the deal's change.
@@ -162,13 +162,14 @@ spec fn is_in_the_way(
     and hold.held.has(clash.rival)
 }
 
-// True if the change has joined the deal's draft and the deal holds its license, or if it wasn't
+// True if the change has joined the deal's others and the deal holds its license, or if it wasn't
 // accepted, nothing has changed.
 pub spec fn is_recorded(
   after: Register,
   before: Register,
   deal: Text,
   change: Change,
+  number: Int,
   is_accepted: Bool,
 ) -> Bool {
   name: Text = change.license_name()
@@ -176,11 +177,11 @@ pub spec fn is_recorded(
     (is_accepted and other == name) or after.hold(other) == before.hold(other)
   })
     and (every other: Text {
-      after.draft(other)
+      after.accepted_by(other)
         == if is_accepted and other == deal {
-          before.draft(deal) + [change]
+          before.accepted_by(deal) + [Accepted { number, change }]
         } else {
-          before.draft(other)
+          before.accepted_by(other)
         }
     })
     and if is_accepted {

@@ -6,10 +6,10 @@ import error
 import io
 import server/wal
 import ./command { Command }
-import ./draft { Accepted, Draft, Update, apply }
+import ./draft { Draft, Update, apply }
 import ./engine { Engine }
 import ./news { Event }
-import ./register { Change }
+import ./register { Accepted, Change }
 import ./tally { Tally, check_none_lost, check_tally_exists, records_due }
 import ./trees { Branches }
 

@@ -16,14 +16,14 @@ pub fn Engine.restore_signed_deal(edit self, deal: Text, changes: [Accepted]) ->
       if @register.hold(name) is some(hold) { hold.deal == deal or @open.has(hold.deal) }
     }
 
-    if @register.propose(deal, accepted.change) is not :accepted {
+    if @register.propose(deal, accepted.change, accepted.number) is not :accepted {
       @register.drop(deal)
       return false
     }
   }
 
   _ = @register.sign(deal)
-  for accepted in changes { @note_acceptance(accepted.number, accepted.change) }
+  for accepted in changes { @note_acceptance(accepted) }
   @signed_deals.add(deal)
 }
 
@@ -57,12 +57,11 @@ fn Engine.restore_steps(edit self, deal: Text, draft: Draft) -> Bool {
 
   if @signed_deals.has(deal) { return false }
   if draft.status is :halted(_) and not draft.pending.is_empty() { return false }
-  accepted_numbers = draft.accepted.map(accepted => accepted.number)
   numbers = draft.pending.map(pending => pending.number)
   if numbers.max() is some(latest) { @last_number = max(@last_number, latest) }
 
   standing: Standing = if draft.status is :halted(_) { :halted } else { :kept }
-  @open[deal] = Deal { steps: draft.pending, accepted_numbers, standing }
+  @open[deal] = Deal { steps: draft.pending, standing }
   true
 }
 
@@ -77,8 +76,8 @@ fn Engine.restore_holds(edit self, drafts: Map<Text, Draft>) -> Bool {
 
   in_order.sort_by_int(((_, accepted)) => accepted.number)
   for (deal, accepted) in in_order {
-    if @propose(deal, accepted.change) is not :accepted { return false }
-    @note_acceptance(accepted.number, accepted.change)
+    if @propose(deal, accepted.change, accepted.number) is not :accepted { return false }
+    @note_acceptance(accepted)
   }
 
   true

@@ -83,7 +83,7 @@ spec fn Engine.has_answered(
   was = before.register
   :change(change) = pending.step
     else return news is :signed(changes)
-      and changes.map(accepted => accepted.change) == was.draft(deal)
+      and changes == was.accepted_by(deal)
       and @register.has_signed(was, deal)
       and @has_closed(before, deal)
 
@@ -96,12 +96,12 @@ spec fn Engine.has_answered(
   @register.same_signed(was) and match news {
     :accepted(told) => told == change
       and is_due(:accepted, was, deal, change)
-      and is_recorded(@register, was, deal, change, true)
+      and is_recorded(@register, was, deal, change, before.last_number + 1, true)
     :refused(told, refusal) =>
       told == change and is_due(:refused(refusal), was, deal, change) and @has_stopped(before, deal)
     :waits(told, obstacles) => told == change
       and is_due(:waits(obstacles), was, deal, change)
-      and is_recorded(@register, was, deal, change, false)
+      and is_recorded(@register, was, deal, change, before.last_number + 1, false)
       and (every obstacle in obstacles { not before.waits.depends_on(obstacle.deal, deal) })
       and @waits.awaited_by(deal) == obstacles.map(obstacle => obstacle.deal)
       and @open.get(deal)?.steps.first() == pending
@@ -126,7 +126,7 @@ spec fn Engine.has_stopped(self, before: Engine, deal: Text) -> Bool {
   @is_halted(deal)
     and (every name: Text { @register.hold(name) == before.register.hold(name) })
     and every other: Text {
-      @register.draft(other) == before.register.draft(other)
+      @register.accepted_by(other) == before.register.accepted_by(other)
         and @waits.awaited_by(other) == before.waits.awaited_by(other)
     }
 }

@@ -83,7 +83,7 @@ fn has_lost_rights(rights: Picture, deal: Text, proposed: License, awaited: [Tex
 }
 
 // Returns the waiting deals that a signing could matter to, since it's slow to review them all.
-fn Engine.waiters_affected_by(self, signed: [Change]) -> List<Text> {
+fn Engine.waiters_affected_by(self, signed: [Accepted]) -> List<Text> {
   if @waits.is_empty() { return [] }
   signing = signing_of(@register, signed)
   @waits.waiters_where(waiter => signing.affects(@register, waiter, @waiting_change(waiter)))
@@ -94,8 +94,8 @@ data Signing {
   by_picture: Map<Text, List<License>>,  // Those of them that still exist.
 }
 
-fn signing_of(register: Register, changes: [Change]) -> Signing {
-  names = Set.of(changes.map(change => Text(change.license_name())))
+fn signing_of(register: Register, changes: [Accepted]) -> Signing {
+  names = Set.of(changes.map(accepted => Text(accepted.change.license_name())))
   var by_picture = Map<Text, List<License>>()
   for name in names {
     license = register.picture_with(name)?.signed.get(name) else continue
