@@ -2,7 +2,7 @@
 import sorted { SortedMap }
 import ./command { Command, Misuse, Step }
 import ./concrete { with_concrete_clashes }
-import ./draft { Draft, Pending, Update }
+import ./kept_deal { KeptDeal, Pending, Update }
 import ./license { License }
 import ./news { Event, News, is_real_for, name_real_rights, names_real_rights }
 import ./outcome { Obstacle, Outcome }
@@ -172,13 +172,13 @@ fn Engine.keep(edit self, deal: Text) {
   @tell(deal, :kept)
   if @is_kept(deal) { return }
   @open[deal].standing = :kept
-  @save(deal, :kept(@draft_of(deal)))
+  @save(deal, :kept(@kept_deal(deal)))
 }
 
-fn Engine.draft_of(self, deal: Text) -> Draft {
-  var draft = Draft { accepted: @register.changes_of(deal), pending: @open[deal].steps }
-  if @waits.awaited_deals(deal) is some(awaited) { draft.status = :waiting(awaited) }
-  draft
+fn Engine.kept_deal(self, deal: Text) -> KeptDeal {
+  var kept = KeptDeal { accepted: @register.changes_of(deal), pending: @open[deal].steps }
+  if @waits.awaited_deals(deal) is some(awaited) { kept.status = :waiting(awaited) }
+  kept
 }
 
 fn Engine.resume(edit self, deal: Text) {
@@ -391,7 +391,7 @@ fn Engine.refuse(edit self, deal: Text, take why: News) {
   claim @has_told(old self, deal) and @has_stopped(old self, deal)
   claim @events.get(old @events.size) == :deal(deal, old why)
   claim if (old self).is_kept(deal) {
-    @events.last() is some(:draft(name, :halted(_))) and name == deal
+    @events.last() is some(:update(name, :halted(_))) and name == deal
   }
 
   claim @leaves_others(old self, deal)
@@ -432,4 +432,4 @@ fn Engine.tell(edit self, deal: Text, take news: News) {
 }
 
 // Has the store save what has become of a kept deal.
-fn Engine.save(edit self, deal: Text, take update: Update) { @events.push(:draft(deal, update)) }
+fn Engine.save(edit self, deal: Text, take update: Update) { @events.push(:update(deal, update)) }

@@ -12,7 +12,7 @@ fn busy_engine() -> Engine {
 
 fn Engine.outline(edit self, command: Command) -> Text {
   lines = @execute(command).filter_map(event => match event {
-    :draft(_, _) => none
+    :update(_, _) => none
     :grew(_) => "grew"
     :deal(deal, :accepted(_)) => "{deal} accepted"
     :deal(deal, :waits(_, _)) => "{deal} waits"
@@ -189,10 +189,10 @@ test "random kept deals reach each kind of update" {
     events += play_random_deals(u64(seed), [30, 10, 10, 30], has_keeps: true).1
   }
 
-  updates = events.filter_map(event => if event is :draft(_, update) { update } else { none })
+  updates = events.filter_map(event => if event is :update(_, update) { update } else { none })
 
-  expect updates.count(update => update is :kept(draft) and draft.accepted.size > 0) >= 20
-  expect updates.count(update => update is :kept(draft) and draft.pending.size > 0) >= 5
+  expect updates.count(update => update is :kept(kept) and kept.accepted.size > 0) >= 20
+  expect updates.count(update => update is :kept(kept) and kept.pending.size > 0) >= 5
   expect updates.count(update => update is :queued(_)) >= 20
   expect updates.count(update => update is :waits(_, deals) and Set.of(deals).size > 1) >= 5
   expect updates.count(update => update is :halted(line) and line.contains("deadlock")) >= 5

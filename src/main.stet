@@ -7,7 +7,7 @@ import ./command { Command, Misuse }
 import ./news { Event }
 import ./report
 import ./script { SyntaxError }
-import ./store { Store, kept_deals, snapshot }
+import ./store { Store, read_kept_deals, snapshot }
 import ./trees { TreeError }
 
 // Keeps artwork licenses in the folder STORE, and never lets exclusive rights overlap.
@@ -46,7 +46,7 @@ fn perform(task: Task, edit line_number: Int) -> u8 {
   lines = match task {
     :run(folder, file) => return run(folder.path(), file?.path(), edit line_number)
     :list(folder) => snapshot(folder.path()).register.licenses().map(report.license_text)
-    :drafts(folder) => report.drafts_lines(kept_deals(folder.path()))
+    :drafts(folder) => report.kept_deals_lines(read_kept_deals(folder.path()))
     :deals(folder) => snapshot(folder.path()).signed_deals.keys()
     :trees(folder) => snapshot(folder.path()).trees.branches().map(report.branches_text)
   }

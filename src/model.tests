@@ -9,7 +9,7 @@ import ./news { Event, News }
 import ./outcome { Obstacle }
 import ./register { Change }
 import ./scope { Block, Day, Narrowing, Node, Scope }
-import ./store { Store, kept_deals }
+import ./store { Store, read_kept_deals }
 import ./trees { Branches, Kind }
 
 // The whole world, with each parent before its children. The trees start with just the first node
@@ -76,7 +76,7 @@ fn overlap(a: Rights, b: Rights) -> Set<Point> {
 }
 
 // What one unfinished deal has done to a license. `widest` has every point that it's had so far.
-data Draft { deal: Text, widest: Rights, now: Rights }
+data Hold { deal: Text, widest: Rights, now: Rights }
 
 type Expected = accept(Rights) | wait(Set<Text>) | refuse
 
@@ -85,7 +85,7 @@ data Queued { number: Int, step: Step, could_mean: Set<Int> }
 
 type Referee {
   signed: Map<Text, Rights> = Map(),
-  drafts: Map<Text, Draft> = Map(),
+  holds: Map<Text, Hold> = Map(),
   steps: Map<Text, List<Queued>> = Map(),  // Those that each open deal has yet to run.
   step_count: Int = 0,
   grants: List<(Text, Text)> = [],   // The deal and the license's name, for each that was accepted.
@@ -111,7 +111,7 @@ fn Referee.is_leaf(self, node: Node) -> Bool {
 
 // Tells apart the licenses that have had this name, by their places in `grants`.
 fn Referee.identity(self, name: Text) -> Int? {
-  if not @signed.has(name) and not @drafts.has(name) { return none }
+  if not @signed.has(name) and not @holds.has(name) { return none }
   @grants.find_last_where(((_, granted)) => granted == name)
 }
 
@@ -125,10 +125,10 @@ fn Referee.is_strangers(self, deal: Text, name: Text) -> Bool {
 fn Referee.expected(self, deal: Text, change: Change) -> Expected {
   name: Text = change.license_name()
   if change is not :grant(_) and @is_strangers(deal, name) { return :refuse }
-  draft = @drafts.get(name)
-  current = draft?.now else @signed.get(name)
+  hold = @holds.get(name)
+  current = hold?.now else @signed.get(name)
   exists = current is some(rights) and not rights.points.is_empty()
-  other_holder = if draft is some(held) and held.deal != deal { Set.of([held.deal]) } else { Set() }
+  other_holder = if hold is some(held) and held.deal != deal { Set.of([held.deal]) } else { Set() }
   if change is :grant(license) {
     if rights_of(license).points.is_empty() or (exists and @signed.has(name)) { return :refuse }
     if not other_holder.is_empty() { return :wait(other_holder) }
@@ -159,22 +159,20 @@ fn Referee.expected(self, deal: Text, change: Change) -> Expected {
 // Returns the points that are both wanted and the rival's, whichever of the other deals are signed.
 fn Referee.sure_overlap(self, deal: Text, wanted: Rights, rival: Text) -> Set<Point> {
   if_dropped = if @signed.get(rival) is some(rights) { overlap(wanted, rights) } else { Set() }
-  draft = @drafts.get(rival) else return if_dropped
-  if_signed = overlap(wanted, draft.now)
-  if draft.deal == deal { if_signed } else { if_signed.intersection(if_dropped) }
+  hold = @holds.get(rival) else return if_dropped
+  if_signed = overlap(wanted, hold.now)
+  if hold.deal == deal { if_signed } else { if_signed.intersection(if_dropped) }
 }
 
 // The answer to a deal that wants the named license to have these rights.
 fn Referee.expected_of(self, deal: Text, name: Text, wanted: Rights) -> Expected {
-  for rival in @signed.keys() + @drafts.keys() {
+  for rival in @signed.keys() + @holds.keys() {
     if rival != name and not @sure_overlap(deal, wanted, rival).is_empty() { return :refuse }
   }
 
   var awaited = Set<Text>()
-  for _, draft in @drafts {
-    if draft.deal != deal and not overlap(wanted, draft.widest).is_empty() {
-      awaited.add(draft.deal)
-    }
+  for _, hold in @holds {
+    if hold.deal != deal and not overlap(wanted, hold.widest).is_empty() { awaited.add(hold.deal) }
   }
 
   if awaited.is_empty() { :accept(wanted) } else { :wait(awaited) }
@@ -196,23 +194,23 @@ fn Referee.asked_for(self, waiter: Text) -> Rights? {
   match @waiting_change(waiter) {
     :grant(license) => rights_of(license)
     :extend(name, last_day) => {
-      is_own = @drafts.get(name)?.deal == waiter
-      extended(if is_own { @drafts[name].now } else { try @signed.get(name) }, last_day)
+      is_own = @holds.get(name)?.deal == waiter
+      extended(if is_own { @holds[name].now } else { try @signed.get(name) }, last_day)
     }
     :narrow(_, _) | :end(_) => none
   }
 }
 
 fn Referee.is_in_the_way(self, other: Text, waiter: Text) -> Bool {
-  if @drafts.get(@waiting_change(waiter).license_name())?.deal == other { return true }
+  if @holds.get(@waiting_change(waiter).license_name())?.deal == other { return true }
   wanted = @asked_for(waiter) else return false
-  @drafts.any((_, draft) => draft.deal == other and not overlap(wanted, draft.widest).is_empty())
+  @holds.any((_, hold) => hold.deal == other and not overlap(wanted, hold.widest).is_empty())
 }
 
 // True if the named license, which has just been signed, has what the waiting step asks for.
 fn Referee.has_taken(self, name: Text, waiter: Text) -> Bool {
   change = @waiting_change(waiter)
-  holder = @drafts.get(change.license_name())?.deal
+  holder = @holds.get(change.license_name())?.deal
   if @waiting[waiter].all(other => other == holder) { return false }
   rights = @signed.get(name) else return false
   wanted = @asked_for(waiter) else return false
@@ -239,7 +237,7 @@ fn Referee.wake_after_signing(edit self, changes: [Change]) {
 fn Referee.check_clash(self, deal: Text, change: Change, clash: Clash, is_refusal: Bool) {
   wanted = match change {
     :grant(license) => rights_of(license)
-    :extend(name, last_day) => extended(@drafts.get(name)?.now else @signed[name], last_day)
+    :extend(name, last_day) => extended(@holds.get(name)?.now else @signed[name], last_day)
     else => panic("giving up rights never clashes")
   }
 
@@ -248,7 +246,7 @@ fn Referee.check_clash(self, deal: Text, change: Change, clash: Clash, is_refusa
   shared = if is_refusal {
     @sure_overlap(deal, wanted, rival)
   } else {
-    overlap(wanted, @drafts[rival].widest)
+    overlap(wanted, @holds[rival].widest)
   }
 
   named = Point { place: clash.right.place, use: clash.right.use, day: clash.right.day }
@@ -261,7 +259,7 @@ fn Referee.check_clash(self, deal: Text, change: Change, clash: Clash, is_refusa
 // An obstacle names a clash, unless both deals are after the same license.
 fn Referee.check_obstacle(self, deal: Text, change: Change, obstacle: Obstacle) {
   contested: Text = obstacle.clash?.rival.name else change.license_name()
-  expect @drafts[contested].deal == obstacle.deal
+  expect @holds[contested].deal == obstacle.deal
   if obstacle.clash is some(clash) { @check_clash(deal, change, clash, is_refusal: false) }
 }
 
@@ -284,9 +282,9 @@ fn Referee.check(edit self, deal: Text, news: News) {
       @steps[deal].remove(0)
       name: Text = change.license_name()
       if change is :grant(_) { @grants.push((deal, name)) }
-      had = @drafts.get(name)?.widest else @signed.get(name) else now
+      had = @holds.get(name)?.widest else @signed.get(name) else now
       widest = Rights { ..had, points: had.points.union(now.points) }
-      @drafts[name] = Draft { deal, widest, now }
+      @holds[name] = Hold { deal, widest, now }
       @accepted[deal].push(change)
       @last_waits.swap_remove(deal)
     }
@@ -316,7 +314,7 @@ fn Referee.check(edit self, deal: Text, news: News) {
       if refusal is :clash(clash) { @check_clash(deal, change, clash, is_refusal: true) }
       if refusal is :already_runs_through(day) {
         name: Text = change.license_name()
-        expect day == (@drafts.get(name)?.now else @signed[name]).bounds.last_day
+        expect day == (@holds.get(name)?.now else @signed[name]).bounds.last_day
       }
 
       @refuse(deal)
@@ -328,8 +326,8 @@ fn Referee.check(edit self, deal: Text, news: News) {
       @steps[deal].remove(0)
       @signed_deals.push(deal)
       doomed_before = @doomed()
-      for name, draft in @drafts {
-        if draft.deal == deal { @signed[name] = draft.now }
+      for name, hold in @holds {
+        if hold.deal == deal { @signed[name] = hold.now }
       }
 
       @signed.retain((_, rights) => not rights.points.is_empty())
@@ -379,7 +377,7 @@ fn Referee.finish(edit self, deal: Text) {
   @kept.swap_remove(deal)
   @halted.swap_remove(deal)
   @finished_deals.push(deal)
-  @drafts.retain((_, draft) => draft.deal != deal)
+  @holds.retain((_, hold) => hold.deal != deal)
   @waiting.retain((waiter, awaited) => waiter != deal and not awaited.has(deal))
 }
 
@@ -396,7 +394,7 @@ fn Referee.hear(edit self, command: Command) {
     :step(deal, step) if @refused_deals.has(deal) => @to_skip.push((deal, step))
     :step(deal, step) => {
       @step_count += 1
-      could_mean = Set.of((@signed.keys() + @drafts.keys()).filter_map(name => @identity(name)))
+      could_mean = Set.of((@signed.keys() + @holds.keys()).filter_map(name => @identity(name)))
       @steps[deal].push(Queued { number: @step_count, step, could_mean })
     }
     :keep(deal) if @refused_deals.has(deal) => @due.push(:deal(deal, :skipped_keep))
@@ -456,14 +454,14 @@ fn Referee.check_state(self, engine: Engine) {
 
 // Checks the kept deals that a listing would find.
 fn Referee.check_saved(self) {
-  saved = kept_deals("s")
+  saved = read_kept_deals("s")
   expect Set.of(saved.keys()) == @kept
-  for deal, draft in saved {
-    expect draft.accepted.map(accepted => accepted.change) == @accepted[deal]
-    expect draft.pending.map(pending => pending.step) == @steps[deal].map(queued => queued.step)
-    expect (draft.status is :halted(_)) == @halted.has(deal)
+  for deal, kept in saved {
+    expect kept.accepted.map(accepted => accepted.change) == @accepted[deal]
+    expect kept.pending.map(pending => pending.step) == @steps[deal].map(queued => queued.step)
+    expect (kept.status is :halted(_)) == @halted.has(deal)
     expect @last_waits.get(deal)
-      == if draft.status is :waiting(awaited) { Set.of(awaited) } else { none }
+      == if kept.status is :waiting(awaited) { Set.of(awaited) } else { none }
   }
 }
 
@@ -537,8 +535,8 @@ fn Referee.play_turns(edit self, edit store: Store, edit rng: random.Rng, turns:
     }
 
     // A deal often goes back to a license that it has changed.
-    own = @drafts.keys().filter(name => @drafts[name].deal == deal)
-    taken = @signed.keys() + @drafts.keys() + own
+    own = @holds.keys().filter(name => @holds[name].deal == deal)
+    taken = @signed.keys() + @holds.keys() + own
     command: Command = match rng.below(12) {
       0 => :abort(deal)
       _ if @halted.has(deal) and rng.below(3) > 0 => :resume(deal)

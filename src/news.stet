@@ -1,13 +1,16 @@
 // What the engine says has happened, for the store to save and the command to print.
 import ./command { Step }
-import ./draft { Update }
+import ./kept_deal { Update }
 import ./license { Clash, is_real }
 import ./outcome { Obstacle, Refusal }
 import ./register { Accepted, Change }
 import ./scope { covers }
 import ./trees { Branches }
 
-pub type Event = grew(Branches) | deal(name: Text, News) | draft(name: Text, Update)
+pub type Event =
+  | grew(Branches)
+  | deal(name: Text, News)
+  | update(name: Text, Update)  // To what's saved of a kept deal. It isn't printed.
 
 pub type News =
   | accepted(Change)

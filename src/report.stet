@@ -2,7 +2,7 @@
 import shlex
 import time
 import ./command { Step }
-import ./draft { Draft }
+import ./kept_deal { KeptDeal }
 import ./license { Clash, License }
 import ./news { News, names_real_rights }
 import ./outcome { Obstacle, Refusal }
@@ -111,21 +111,21 @@ fn exception_text(hole: Block) -> Text {
 fn names_of(nodes: [Node]) -> Text { nodes.map(node => node[node.size - 1]).join(", ") }
 
 // Returns the kept deals in order of name, each with its status and then its steps.
-pub fn drafts_lines(drafts: Map<Text, Draft>) -> List<Text> {
+pub fn kept_deals_lines(kept_deals: Map<Text, KeptDeal>) -> List<Text> {
   var lines = List<Text>()
-  for deal in drafts.keys().sorted() {
-    draft = drafts[deal]
-    lines.push(match draft.status {
+  for deal in kept_deals.keys().sorted() {
+    kept = kept_deals[deal]
+    lines.push(match kept.status {
       :open => "{deal}: open"
       :waiting(awaited) => "{deal}: waits for {Set.of(awaited).keys().sorted().join(", ")}"
       :halted(refusal) => Text(refusal.trim_suffix("\n"))
     })
 
-    for done in draft.accepted {
+    for done in kept.accepted {
       lines.push("{deal}: accepted {step_text(:change(done.change))}")
     }
 
-    for pending in draft.pending { lines.push("{deal}: pending {step_text(pending.step)}") }
+    for pending in kept.pending { lines.push("{deal}: pending {step_text(pending.step)}") }
   }
 
   lines

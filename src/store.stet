@@ -6,7 +6,7 @@ import error
 import io
 import server/wal
 import ./command { Command }
-import ./draft { Draft, Update, apply }
+import ./kept_deal { KeptDeal, Update, apply }
 import ./engine { Engine }
 import ./news { Event }
 import ./register { Accepted, Change }
@@ -19,10 +19,13 @@ type Record =
   | branches(Branches)
   | deal(name: Text, List<Change>)  // A signing, as older builds saved it.
   | tally_made  // Tells a store that has lost its tally from an older one that never had any.
-  | draft(name: Text, Update)
+  | update(name: Text, Update)
   | signing(name: Text, List<Accepted>)
 
-Record is Bytes { is_saved = true }
+Record is Bytes {
+  is_saved = true
+  update as "draft"
+}
 
 pub unique type Store {
   pub readonly engine: Engine,
@@ -43,10 +46,10 @@ pub fn Store.open(folder: Path) -> Store {
   var history = History {}
   log = wal.open_blocking(folder, log_name, saved => history.replay(saved))
   history.finish()
-  History { engine, drafts, record_count, had_tally, .. } = take history
+  History { engine, kept_deals, record_count, had_tally, .. } = take history
 
   // Some news of a kept deal needs no write, such as a second `keep`, and relies on what was read.
-  if not drafts.is_empty() and not log.is_ok() {
+  if not kept_deals.is_empty() and not log.is_ok() {
     fail error.other("the disk has no room to make the kept deals safe after a crash")
   }
 
@@ -90,7 +93,7 @@ fn half_of_log(folder: Path, half: Int) -> Path { "{folder}/{log_name}.{half}" }
 // store open.
 pub fn snapshot(folder: Path) -> Engine { read_history(folder).engine }
 
-pub fn kept_deals(folder: Path) -> Map<Text, Draft> { read_history(folder).drafts }
+pub fn read_kept_deals(folder: Path) -> Map<Text, KeptDeal> { read_history(folder).kept_deals }
 
 fn read_history(folder: Path) -> History {
   check_both_halves(folder)
@@ -126,7 +129,7 @@ fn sync_abandoned_log(folder: Path) {
 // What the records that have been read so far add up to.
 data History {
   engine: Engine = Engine.new(),
-  drafts: Map<Text, Draft> = Map(),
+  kept_deals: Map<Text, KeptDeal> = Map(),
   record_count: Int = 0,
   had_tally: Bool = false,
   // Which record has each grant that an older build signed, by the license's name, and which first
@@ -142,7 +145,7 @@ fn History.replay(edit self, saved: [u8]) -> Bool {
     :branches(branches) => return @engine.restore_branches(branches)
     :signing(name, changes) => return @replay_signing(name, changes)
     :deal(name, changes) => return @replay_older_signing(name, changes)
-    :draft(name, update) => return @replay_update(name, update)
+    :update(name, update) => return @replay_update(name, update)
     :tally_made => @had_tally = true
   }
 
@@ -150,7 +153,7 @@ fn History.replay(edit self, saved: [u8]) -> Bool {
 }
 
 fn History.replay_signing(edit self, deal: Text, changes: [Accepted]) -> Bool {
-  @drafts.swap_remove(deal)
+  @kept_deals.swap_remove(deal)
   @engine.restore_signed_deal(deal, changes)
 }
 
@@ -165,10 +168,10 @@ fn History.replay_older_signing(edit self, deal: Text, take changes: List<Change
 }
 
 fn History.replay_update(edit self, deal: Text, update: Update) -> Bool {
-  known = @drafts.get(deal)?.pending.size else 0
-  if not apply(edit @drafts, deal, update) { return false }
-  if @drafts.get(deal) is some(draft) {
-    for at in known..draft.pending.size { @first_saved[draft.pending[at].number] = @record_count }
+  known = @kept_deals.get(deal)?.pending.size else 0
+  if not apply(edit @kept_deals, deal, update) { return false }
+  if @kept_deals.get(deal) is some(kept) {
+    for at in known..kept.pending.size { @first_saved[kept.pending[at].number] = @record_count }
   }
 
   true
@@ -176,8 +179,8 @@ fn History.replay_update(edit self, deal: Text, update: Update) -> Bool {
 
 // An older build didn't save when a signed grant had been accepted, so its signing stands for that.
 fn History.date_older_grants(edit self) {
-  for _, draft in @drafts {
-    for pending in draft.pending {
+  for _, kept in @kept_deals {
+    for pending in kept.pending {
       :change(change) = pending.step else continue
       name: Text = change.license_name()
       if @older_grants.get(name) is some(signed) and signed > @first_saved[pending.number] {
@@ -191,7 +194,7 @@ fn History.date_older_grants(edit self) {
 // since the log doesn't say when a wait ended, if that was for a deal that wasn't kept.
 fn History.finish(edit self) {
   @date_older_grants()
-  if not @engine.restore_kept_deals(@drafts) {
+  if not @engine.restore_kept_deals(@kept_deals) {
     fail error.other("the store is damaged: its kept deals don't fit together")
   }
 }
@@ -234,12 +237,12 @@ fn Store.save(edit self, record: Record) {
 
 fn record_of(event: Event) -> Record? {
   claim if event is :deal(name, :signed(changes)) { result == :signing(name, changes) }
-  claim if event is :draft(name, update) { result == :draft(name, update) }
+  claim if event is :update(name, update) { result == :update(name, update) }
 
   match event {
     :grew(branches) => :branches(branches)
     :deal(name, :signed(changes)) => :signing(name, changes)
     :deal(_, _) => none
-    :draft(name, update) => :draft(name, update)
+    :update(name, update) => :update(name, update)
   }
 }

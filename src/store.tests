@@ -1,5 +1,5 @@
 import system { FakeDisk, FakeLog }
-import ./draft { Pending }
+import ./kept_deal { Pending }
 import ./license { License }
 import ./model { play_random_deals, play_random_waits, random_script }
 import ./samples { change, commit, exclusive, grant, mistake_in }
@@ -117,7 +117,7 @@ fn check_new_runs(script: [Command]) {
       if not steady.open_deals().has(deal) { continue }
     }
 
-    if steady.open_deals() == history.drafts.keys().sorted() {
+    if steady.open_deals() == history.kept_deals.keys().sorted() {
       expect stopping.execute(:end_run) == []
       stopping = reopened(history)
       expect stopping.execute(:start_run) == []
@@ -146,7 +146,7 @@ test "a crash at any record changes no answer among many waits" (seed: u64) {
 fn check_crashes(script: [Command]) {
   var engine = Engine.new(), history = History {}
   for command in script {
-    all_are_kept = engine.open_deals() == history.drafts.keys().sorted()
+    all_are_kept = engine.open_deals() == history.kept_deals.keys().sorted()
     events = engine.execute(command)
     for at, event in events {
       if record_of(event) is none { continue }
@@ -210,8 +210,11 @@ test "a wait for a deal that's gone doesn't count toward a deadlock in a new run
 test "a kept deal whose rights overlap a signed deal's, or that's out of order, is refused" {
   accepted = Accepted { number: 1, change: :grant(exclusive("b", 5, 9)) }
   var history = History {}
-  expect not history.replay(bytes.encode(Record.draft("bob", :resumed)))
-  expect history.replay(bytes.encode(Record.draft("bob", :kept(Draft { accepted: [accepted] }))))
+  expect not history.replay(bytes.encode(Record.update("bob", :resumed)))
+  expect history.replay(bytes.encode(Record.update("bob", :kept(KeptDeal {
+    accepted: [accepted],
+  }))))
+
   expect history.replay(bytes.encode(Record.deal("ann", [:grant(exclusive("a", 1, 5))])))
   expect history.finish() fails error.Error { .. }
 }
@@ -269,9 +272,9 @@ test "a saved wait whose step must be refused is answered as the next run begins
     narrowing = Accepted { number: 99, change: :narrow("c", Narrowing { last_day: 4 }) }
     (deal, update) = each(
       ("bob", Update.accepted(narrowing)),
-      ("dan", Update.kept(Draft { accepted: [narrowing] })),
+      ("dan", Update.kept(KeptDeal { accepted: [narrowing] })),
     )
-    history.add([:draft(deal, update)])
+    history.add([:update(deal, update)])
   }
 
   var engine = reopened(history)
@@ -294,8 +297,8 @@ test "an older build's step doesn't change a license that was signed after the s
   history.add_older_deal("other", [:grant(exclusive("a", each(1, 4), 4))])
 
   // The older build may have tried the step again, and had it wait once more.
-  pending = history.drafts["ann"].pending[0]
-  if each(true, false) { history.add([:draft("ann", :waits(pending, ["bob"]))]) }
+  pending = history.kept_deals["ann"].pending[0]
+  if each(true, false) { history.add([:update("ann", :waits(pending, ["bob"]))]) }
 
   var engine = reopened(history)
   expect news_in(engine.execute(:start_run))
@@ -308,7 +311,7 @@ test "an older build's step doesn't change a license that was signed after the s
 test "an older build's step still changes a license that was signed before the step was saved" {
   var history = waiting_renewal()
   history.add_older_deal("cat", [:grant(exclusive("c", 20, 20))])
-  history.add([:draft("ann", :queued(Pending { number: 99, step: :change(:end("c")) }))])
+  history.add([:update("ann", :queued(Pending { number: 99, step: :change(:end("c")) }))])
   var engine = reopened(history)
   expect engine.execute(:start_run) == []
   expect news_in(engine.execute(:abort("bob"))) == [

@@ -34,44 +34,44 @@ pub fn Engine.date_grant_after(edit self, name: Text, number: Int) {
 
 // Opens the kept deals again, and returns whether they passed the checks. It has to follow the
 // signed deals. Steps that can go on do so at `start_run`.
-pub fn Engine.restore_kept_deals(edit self, drafts: Map<Text, Draft>) -> Bool {
+pub fn Engine.restore_kept_deals(edit self, kept_deals: Map<Text, KeptDeal>) -> Bool {
   claim if result {
-    every deal, draft in drafts {
-      @is_kept(deal) and @is_halted(deal) == (draft.status is :halted(_))
+    every deal, kept in kept_deals {
+      @is_kept(deal) and @is_halted(deal) == (kept.status is :halted(_))
     }
   }
 
-  for deal, draft in drafts {
-    if not @restore_steps(deal, draft) { return false }
+  for deal, kept in kept_deals {
+    if not @restore_steps(deal, kept) { return false }
   }
 
-  @restore_holds(drafts) and @restore_waits(drafts)
+  @restore_holds(kept_deals) and @restore_waits(kept_deals)
 }
 
-fn Engine.restore_steps(edit self, deal: Text, draft: Draft) -> Bool {
+fn Engine.restore_steps(edit self, deal: Text, kept: KeptDeal) -> Bool {
   claim if result {
-    @is_kept(deal) and @is_halted(deal) == (draft.status is :halted(_))
+    @is_kept(deal) and @is_halted(deal) == (kept.status is :halted(_))
   }
 
   claim @leaves_others(old self, deal)
 
   if @signed_deals.has(deal) { return false }
-  if draft.status is :halted(_) and not draft.pending.is_empty() { return false }
-  numbers = draft.pending.map(pending => pending.number)
+  if kept.status is :halted(_) and not kept.pending.is_empty() { return false }
+  numbers = kept.pending.map(pending => pending.number)
   if numbers.max() is some(latest) { @last_number = max(@last_number, latest) }
 
-  standing: Standing = if draft.status is :halted(_) { :halted } else { :kept }
-  @open[deal] = Deal { steps: draft.pending, standing }
+  standing: Standing = if kept.status is :halted(_) { :halted } else { :kept }
+  @open[deal] = Deal { steps: kept.pending, standing }
   true
 }
 
-fn Engine.restore_holds(edit self, drafts: Map<Text, Draft>) -> Bool {
-  proved require every deal, _ in drafts { @open.has(deal) }
+fn Engine.restore_holds(edit self, kept_deals: Map<Text, KeptDeal>) -> Bool {
+  proved require every deal, _ in kept_deals { @open.has(deal) }
   claim identical(@open, old @open)
 
   var in_order = List<(Text, Accepted)>()
-  for deal, draft in drafts {
-    in_order.append(draft.accepted.map(accepted => (copy deal, copy accepted)))
+  for deal, kept in kept_deals {
+    in_order.append(kept.accepted.map(accepted => (copy deal, copy accepted)))
   }
 
   in_order.sort_by_int(((_, accepted)) => accepted.number)
@@ -84,12 +84,12 @@ fn Engine.restore_holds(edit self, drafts: Map<Text, Draft>) -> Bool {
 }
 
 // A wait is over if any one of its deals is gone, so that one isn't put back.
-fn Engine.restore_waits(edit self, drafts: Map<Text, Draft>) -> Bool {
-  proved require every deal, _ in drafts { @open.has(deal) }
+fn Engine.restore_waits(edit self, kept_deals: Map<Text, KeptDeal>) -> Bool {
+  proved require every deal, _ in kept_deals { @open.has(deal) }
   claim identical(@open, old @open)
 
-  for deal, draft in drafts {
-    if draft.status is :waiting(awaited) and awaited.all(other => @open.has(other)) {
+  for deal, kept in kept_deals {
+    if kept.status is :waiting(awaited) and awaited.all(other => @open.has(other)) {
       if awaited.is_empty() { return false }
       @waits.add(deal, awaited) catch _ { return false }
     }

@@ -7,7 +7,7 @@ pub spec fn has_signing(events: [Event]) -> Bool {
 
 spec fn saves_end(events: [Event], deal: Text) -> Bool {
   any event in events {
-    event is :deal(name, :signed(_)) | :draft(name, :aborted) and name == deal
+    event is :deal(name, :signed(_)) | :update(name, :aborted) and name == deal
   }
 }
 
@@ -51,19 +51,19 @@ spec fn Engine.leaves_others(self, before: Engine, deal: Text) -> Bool {
   }
 }
 
-// True if the first new event is this deal's, and any others only skip steps or save drafts.
+// True if the first new event is this deal's, and any others only skip steps or save updates.
 spec fn Engine.has_told(self, before: Engine, deal: Text) -> Bool {
   before.events.is_prefix_of(@events)
     and (@events.get(before.events.size) is some(:deal(told, _)) and told == deal)
     and every at in before.events.size + 1..@events.size {
-      @events[at] is :deal(_, :skipped(_)) | :draft(_, _)
+      @events[at] is :deal(_, :skipped(_)) | :update(_, _)
     }
 }
 
 // True if the store is told to save this answer to a kept deal's step.
 spec fn Engine.has_saved(self, deal: Text, news: News) -> Bool {
   news is :signed(_)
-    or (@events.last() is some(:draft(name, update)) and name == deal and match news {
+    or (@events.last() is some(:update(name, update)) and name == deal and match news {
       :accepted(change) => update is :accepted(accepted) and accepted.change == change
       :waits(change, _) => update is :waits(pending, deals)
         and pending.step == :change(change)

@@ -10,7 +10,7 @@ pub type Status =
   | waiting(deals: List<Text>)  // As last reported. After a kill or a mistake, some may be gone.
   | halted(refusal: Text)       // Refused, and not resumed since. This is the line that said so.
 
-pub data Draft {
+pub data KeptDeal {
   accepted: List<Accepted> = [],
   pending: Deque<Pending> = Deque(),
   status: Status = :open,
@@ -18,7 +18,7 @@ pub data Draft {
 
 // A step that's answered at once is never saved as queued, so that it takes just one record.
 pub type Update =
-  | kept(Draft)
+  | kept(KeptDeal)
   | queued(Pending)
   | accepted(Accepted)
   | waits(Pending, deals: List<Text>)
@@ -28,43 +28,46 @@ pub type Update =
   | woken  // The wait is over, though none of its deals has finished.
 
 // Applies an update to the kept deals, and returns whether it fits them.
-pub fn apply(edit drafts: Map<Text, Draft>, deal: Text, update: Update) -> Bool {
+pub fn apply(edit kept_deals: Map<Text, KeptDeal>, deal: Text, update: Update) -> Bool {
   claim every other: Text {
-    other == deal or drafts.get(other) == (old drafts).get(other)
+    other == deal or kept_deals.get(other) == (old kept_deals).get(other)
   }
 
   // A refusal is remembered until the deal is resumed or aborted.
-  claim if result and update is :halted(refusal) { drafts.get(deal)?.status == :halted(refusal) }
-  claim if (old drafts).get(deal)?.status is some(:halted(_))
-      and update is not (:resumed | :aborted) {
-    not result and drafts.get(deal) == (old drafts).get(deal)
+  claim if result and update is :halted(refusal) {
+    kept_deals.get(deal)?.status == :halted(refusal)
   }
 
-  edit draft = drafts.get(deal) else {
+  claim if (old kept_deals).get(deal)?.status is some(:halted(_))
+      and update is not (:resumed | :aborted) {
+    not result and kept_deals.get(deal) == (old kept_deals).get(deal)
+  }
+
+  edit kept = kept_deals.get(deal) else {
     :kept(first) = update else return false
-    drafts[deal] = first
+    kept_deals[deal] = first
     return true
   }
 
-  if draft.status is :halted(_) and update is not (:resumed | :aborted) { return false }
+  if kept.status is :halted(_) and update is not (:resumed | :aborted) { return false }
   match update {
     :kept(_) => return false
-    :queued(pending) => draft.pending.push_back(pending)
+    :queued(pending) => kept.pending.push_back(pending)
     :accepted(accepted) => {
-      draft.pending.pop_front()
-      draft.accepted.push(accepted)
-      draft.status = :open
+      kept.pending.pop_front()
+      kept.accepted.push(accepted)
+      kept.status = :open
     }
     :waits(pending, deals) => {
-      if draft.pending.is_empty() { draft.pending.push_back(pending) }
-      draft.status = :waiting(deals)
+      if kept.pending.is_empty() { kept.pending.push_back(pending) }
+      kept.status = :waiting(deals)
     }
     :halted(refusal) => {
-      draft.pending.clear()
-      draft.status = :halted(refusal)
+      kept.pending.clear()
+      kept.status = :halted(refusal)
     }
-    :resumed | :woken => draft.status = :open
-    :aborted => drafts.swap_remove(deal)
+    :resumed | :woken => kept.status = :open
+    :aborted => kept_deals.swap_remove(deal)
   }
 
   true
