@@ -1,31 +1,17 @@
 // Keeps the trees, the signed deals and the kept deals in a folder, as a write-ahead log. A signing
 // is one record, so a crash keeps all of it or none, and so is each update to a kept deal. Other
 // unfinished deals are never written, so there's nothing to undo.
-import bytes { Bytes }
+import bytes
 import error
 import io
 import server/wal
 import ./command { Command }
-import ./kept_deal { KeptDeal, Update, apply }
 import ./engine { Engine }
+import ./kept_deal { KeptDeal, Update, apply }
 import ./news { Event }
+import ./record { Record, log_name, record_of }
 import ./register { Accepted, Change }
 import ./tally { Tally, check_none_lost, check_tally_exists, records_due }
-import ./trees { Branches }
-
-const log_name = "deals"
-
-type Record =
-  | branches(Branches)
-  | deal(name: Text, List<Change>)  // A signing, as older builds saved it.
-  | tally_made  // Tells a store that has lost its tally from an older one that never had any.
-  | update(name: Text, Update)
-  | signing(name: Text, List<Accepted>)
-
-Record is Bytes {
-  is_saved = true
-  update as "draft"
-}
 
 pub unique type Store {
   pub readonly engine: Engine,
@@ -144,7 +130,7 @@ fn History.replay(edit self, saved: [u8]) -> Bool {
   match take record {
     :branches(branches) => return @engine.restore_branches(branches)
     :signing(name, changes) => return @replay_signing(name, changes)
-    :deal(name, changes) => return @replay_older_signing(name, changes)
+    :older_signing(name, changes) => return @replay_older_signing(name, changes)
     :update(name, update) => return @replay_update(name, update)
     :tally_made => @had_tally = true
   }
@@ -233,16 +219,4 @@ fn Store.save(edit self, record: Record) {
 
   @record_count += 1
   @tally.raise_to(@record_count)
-}
-
-fn record_of(event: Event) -> Record? {
-  claim if event is :deal(name, :signed(changes)) { result == :signing(name, changes) }
-  claim if event is :update(name, update) { result == :update(name, update) }
-
-  match event {
-    :grew(branches) => :branches(branches)
-    :deal(name, :signed(changes)) => :signing(name, changes)
-    :deal(_, _) => none
-    :update(name, update) => :update(name, update)
-  }
 }

@@ -4,6 +4,7 @@ import ./license { License }
 import ./model { play_random_deals, play_random_waits, random_script }
 import ./samples { change, commit, exclusive, grant, mistake_in }
 import ./scope { Narrowing }
+import ./trees { Branches }
 
 with Fs, Disk, FileInfo, FileControl = FakeDisk.new(), Log = FakeLog.new()
 
@@ -23,8 +24,10 @@ test "random deals go on by the same rules in a store that's opened again" (seed
 
 test "a record that would make rights overlap, or that can't be read, isn't replayed" {
   var history = History {}
-  expect history.replay(bytes.encode(Record.deal("ann", [:grant(exclusive("a", 1, 5))])))
-  expect not history.replay(bytes.encode(Record.deal("bob", [:grant(exclusive("b", 5, 9))])))
+  expect history.replay(bytes.encode(Record.older_signing("ann", [:grant(exclusive("a", 1, 5))])))
+  expect not history.replay(bytes.encode(Record.older_signing("bob", [
+    :grant(exclusive("b", 5, 9)),
+  ])))
   expect not history.replay("not a record")
 }
 
@@ -34,7 +37,7 @@ fn write_log_without_tally(record: Record) {
 }
 
 test "a store from before there were tallies is read, and its next run gives it one" {
-  write_log_without_tally(:deal("ann", [:grant(exclusive("a", 1, 5))]))
+  write_log_without_tally(:older_signing("ann", [:grant(exclusive("a", 1, 5))]))
   expect snapshot("s").signed_deals.keys() == ["ann"]
 
   expect Store.open("s").engine.signed_deals.keys() == ["ann"]
@@ -52,7 +55,7 @@ test "an older store's names that differ only in capitals stay apart, and no mor
   twins: List<Text> = ["fox", "Fox"]
   for names in twins.chunks(each(1, 2)) { write_log_without_tally(:branches(pictures(names))) }
 
-  write_log_without_tally(:deal("ann", [:grant(lower), :grant(upper)]))
+  write_log_without_tally(:older_signing("ann", [:grant(lower), :grant(upper)]))
   expect snapshot("s").register.licenses() == [upper, lower]
 
   var store = Store.open("s")
@@ -69,7 +72,7 @@ test "an older store's names that look alike stay apart, and no more are added" 
   a = License { ..exclusive("a", 1, 5), picture: typed }
   b = License { ..exclusive("b", 1, 5), picture: pasted }
   write_log_without_tally(:branches(pictures([typed, pasted])))
-  write_log_without_tally(:deal("ann", [:grant(a), :grant(b)]))
+  write_log_without_tally(:older_signing("ann", [:grant(a), :grant(b)]))
   expect snapshot("s").register.licenses() == [a, b]
 
   var store = Store.open("s")
@@ -215,7 +218,7 @@ test "a kept deal whose rights overlap a signed deal's, or that's out of order, 
     accepted: [accepted],
   }))))
 
-  expect history.replay(bytes.encode(Record.deal("ann", [:grant(exclusive("a", 1, 5))])))
+  expect history.replay(bytes.encode(Record.older_signing("ann", [:grant(exclusive("a", 1, 5))])))
   expect history.finish() fails error.Error { .. }
 }
 
@@ -251,13 +254,13 @@ fn waiting_renewal() -> History {
 }
 
 // Adds a signing as an older build saved it, with nothing about the waits that it affects.
-fn History.add_older_deal(edit self, deal: Text, changes: List<Change>) {
-  expect @replay(bytes.encode(Record.deal(deal, changes)))
+fn History.add_older_signing(edit self, deal: Text, changes: List<Change>) {
+  expect @replay(bytes.encode(Record.older_signing(deal, changes)))
 }
 
 test "a saved wait whose clash is gone is answered as the next run begins" {
   var history = waiting_renewal()
-  history.add_older_deal("trim", [:end("a")])
+  history.add_older_signing("trim", [:end("a")])
   var engine = reopened(history)
   expect news_in(engine.execute(:start_run))
     == [:deal("ann", :refused(:extend("a", 9), :no_such_license))]
@@ -265,7 +268,7 @@ test "a saved wait whose clash is gone is answered as the next run begins" {
 
 test "a saved wait whose step must be refused is answered as the next run begins" {
   var history = waiting_renewal()
-  history.add_older_deal("cat", [:grant(exclusive("c", 4, 6))])
+  history.add_older_signing("cat", [:grant(exclusive("c", 4, 6))])
 
   // A deal may since have begun to change the license, and still leave it some of those days.
   if each(true, false) {
@@ -285,7 +288,7 @@ test "a saved wait whose step must be refused is answered as the next run begins
 test "a saved extension is refused as the next run begins, if its license now runs that far" {
   var history = waiting_renewal()
   without_bobs_day = Narrowing { exceptions: [exclusive("b", 8, 8).scope.granted] }
-  history.add_older_deal("cat", [:narrow("a", without_bobs_day), :extend("a", 9)])
+  history.add_older_signing("cat", [:narrow("a", without_bobs_day), :extend("a", 9)])
   var engine = reopened(history)
   expect news_in(engine.execute(:start_run))
     == [:deal("ann", :refused(:extend("a", 9), :already_runs_through(9)))]
@@ -293,8 +296,8 @@ test "a saved extension is refused as the next run begins, if its license now ru
 
 test "an older build's step doesn't change a license that was signed after the step was saved" {
   var history = waiting_renewal()
-  history.add_older_deal("trim", [:end("a")])
-  history.add_older_deal("other", [:grant(exclusive("a", each(1, 4), 4))])
+  history.add_older_signing("trim", [:end("a")])
+  history.add_older_signing("other", [:grant(exclusive("a", each(1, 4), 4))])
 
   // The older build may have tried the step again, and had it wait once more.
   pending = history.kept_deals["ann"].pending[0]
@@ -310,7 +313,7 @@ test "an older build's step doesn't change a license that was signed after the s
 
 test "an older build's step still changes a license that was signed before the step was saved" {
   var history = waiting_renewal()
-  history.add_older_deal("cat", [:grant(exclusive("c", 20, 20))])
+  history.add_older_signing("cat", [:grant(exclusive("c", 20, 20))])
   history.add([:update("ann", :queued(Pending { number: 99, step: :change(:end("c")) }))])
   var engine = reopened(history)
   expect engine.execute(:start_run) == []
