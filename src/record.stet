@@ -7,6 +7,9 @@ import ./trees { Branches }
 
 pub const log_name = "deals"
 
+// The log is two files, numbered 0 and 1.
+pub fn half_of_log(folder: Path, half: Int) -> Path { "{folder}/{log_name}.{half}" }
+
 pub type Record =
   | branches(Branches)
   | signing(name: Text, List<Accepted>)

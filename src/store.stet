@@ -6,12 +6,13 @@ import error
 import io
 import server/wal
 import ./command { Command }
+import ./damage { read_checked_log }
 import ./engine { Engine }
 import ./kept_deal { KeptDeal, Update, apply }
 import ./news { Event }
-import ./record { Record, log_name, record_of }
+import ./record { Record, half_of_log, log_name, record_of }
 import ./register { Accepted, Change }
-import ./tally { Tally, check_none_lost, check_tally_exists, records_due }
+import ./tally { Tally }
 
 pub unique type Store {
   pub readonly engine: Engine,
@@ -27,7 +28,7 @@ pub fn Store.open(folder: Path) -> Store {
   lock = io.lock("{folder}/")
 
   // Opening the log cuts off what it can't read, so look first, and leave a damaged one as it is.
-  check_undamaged(folder)
+  _ = read_checked_log(folder, _ => true)
 
   var history = History {}
   log = wal.open_blocking(folder, log_name, saved => history.replay(saved))
@@ -46,35 +47,6 @@ pub fn Store.open(folder: Path) -> Store {
   store
 }
 
-fn check_undamaged(folder: Path) {
-  check_both_halves(folder)
-
-  due = records_due(folder)
-  var record_count = 0, needs_tally = false
-  wal.read(folder, log_name, saved => {
-    record_count += 1
-
-    // Decoding is slow, and a tally that counts anything isn't missing.
-    if due == 0 and bytes.try_decode<Record>(saved) is some(:tally_made) { needs_tally = true }
-    true
-  }) catch error.Error { cause: :missing, .. } {}
-
-  check_none_lost(record_count, due)
-  if needs_tally { check_tally_exists(folder) }
-}
-
-// The log is two files. It reads as no log at all if either is missing, whatever the other holds.
-fn check_both_halves(folder: Path) {
-  for (present, lost) in [(0, 1), (1, 0)] {
-    if (io.stat(half_of_log(folder, present))?.size else 0) > 0
-        and not io.exists(half_of_log(folder, lost)) {
-      fail error.other("the store is damaged: {log_name}.{lost} is missing")
-    }
-  }
-}
-
-fn half_of_log(folder: Path, half: Int) -> Path { "{folder}/{log_name}.{half}" }
-
 // These two return what's saved now. They change no file, and don't wait for a run that has the
 // store open.
 pub fn snapshot(folder: Path) -> Engine { read_history(folder).engine }
@@ -82,21 +54,18 @@ pub fn snapshot(folder: Path) -> Engine { read_history(folder).engine }
 pub fn read_kept_deals(folder: Path) -> Map<Text, KeptDeal> { read_history(folder).kept_deals }
 
 fn read_history(folder: Path) -> History {
-  check_both_halves(folder)
-  due = records_due(folder)
   loop {
     var history = History {}
-
-    wal.read(folder, log_name, saved => history.replay(saved)) catch e {
-      if e.cause is :busy { continue }  // A run rewrote the log while it was being read.
-      if e.cause is not :missing { fail e }
-      if due == 0 { fail error.other("there is no store in that folder") }
+    log = read_checked_log(
+      folder,
+      saved => history.replay(saved),
+    ) catch error.Error { cause: :busy, .. } {
+      continue  // A run rewrote the log while it was being read.
     }
 
-    check_none_lost(history.record_count, due)
-    if history.had_tally { check_tally_exists(folder) }
+    if log is :absent { fail error.other("there is no store in that folder") }
     history.finish()
-    if history.record_count > due { sync_abandoned_log(folder) }
+    if log is :ahead_of_tally { sync_abandoned_log(folder) }
     return history
   }
 }

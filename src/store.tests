@@ -4,6 +4,7 @@ import ./license { License }
 import ./model { play_random_deals, play_random_waits, random_script }
 import ./samples { change, commit, exclusive, grant, mistake_in }
 import ./scope { Narrowing }
+import ./tally { records_due }
 import ./trees { Branches }
 
 with Fs, Disk, FileInfo, FileControl = FakeDisk.new(), Log = FakeLog.new()

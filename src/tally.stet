@@ -3,7 +3,6 @@
 // The tally is a file whose size is the number of records that the log is known to have. It grows
 // only after they're synced, so a crash can leave it behind the log, but never ahead. That's why it
 // needs no sync of its own, and having no contents, it can't be torn.
-import error
 import io
 
 pub unique type Tally { file: io.File }
@@ -19,15 +18,4 @@ pub fn Tally.raise_to(self, record_count: Int) { @file.resize(record_count) }
 // be adding to both.
 pub fn records_due(folder: Path) -> Int { io.stat(path_in(folder))?.size else 0 }
 
-pub fn check_none_lost(found: Int, due: Int) {
-  if found < due {
-    fail error.other("the store is damaged: its log has only {found} of its {due} records")
-  }
-}
-
-// A copy that wasn't finished may lack both the tally and the end of the log.
-pub fn check_tally_exists(folder: Path) {
-  if not io.exists(path_in(folder)) {
-    fail error.other("the store is damaged: its tally is missing")
-  }
-}
+pub fn has_tally(folder: Path) -> Bool { io.exists(path_in(folder)) }
