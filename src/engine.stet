@@ -13,7 +13,7 @@ import ./rules { is_blocked, is_due, is_due_to_rights, is_recorded, wanted }
 import ./trees { Branches, Trees }
 import ./waits { Waits }
 
-part engine/restoring, engine/specs, engine/wait_review
+part engine/older_signings, engine/restoring, engine/specs, engine/wait_review
 
 // A halted deal is a kept one that's been refused, and hasn't been resumed since.
 type Standing = unkept | kept | halted

@@ -7,11 +7,11 @@ import io
 import server/wal
 import ./command { Command }
 import ./damage { read_checked_log }
-import ./engine { Engine }
+import ./engine { Engine, OlderSignings }
 import ./kept_deal { KeptDeal, Update, apply }
 import ./news { Event }
 import ./record { Record, half_of_log, log_name, record_of }
-import ./register { Accepted, Change }
+import ./register { Accepted }
 import ./tally { Tally }
 
 pub unique type Store {
@@ -87,10 +87,7 @@ data History {
   kept_deals: Map<Text, KeptDeal> = Map(),
   record_count: Int = 0,
   had_tally: Bool = false,
-  // Which record has each grant that an older build signed, by the license's name, and which first
-  // has each pending step, by its number.
-  older_grants: Map<Text, Int> = Map(),
-  first_saved: Map<Int, Int> = Map(),
+  older_signings: OlderSignings = OlderSignings.new(),
 }
 
 fn History.replay(edit self, saved: [u8]) -> Bool {
@@ -99,7 +96,10 @@ fn History.replay(edit self, saved: [u8]) -> Bool {
   match take record {
     :branches(branches) => return @engine.restore_branches(branches)
     :signing(name, changes) => return @replay_signing(name, changes)
-    :older_signing(name, changes) => return @replay_older_signing(name, changes)
+    :older_signing(name, changes) => {
+      numbered = @older_signings.add(changes)
+      return @replay_signing(name, numbered)
+    }
     :update(name, update) => return @replay_update(name, update)
     :tally_made => @had_tally = true
   }
@@ -112,43 +112,15 @@ fn History.replay_signing(edit self, deal: Text, changes: [Accepted]) -> Bool {
   @engine.restore_signed_deal(deal, changes)
 }
 
-fn History.replay_older_signing(edit self, deal: Text, take changes: List<Change>) -> Bool {
-  var numbered = List<Accepted>()
-  for change in take changes {
-    if change is :grant(license) { @older_grants[license.name] = @record_count }
-    numbered.push(Accepted { number: 0, change })
-  }
-
-  @replay_signing(deal, numbered)
-}
-
 fn History.replay_update(edit self, deal: Text, update: Update) -> Bool {
-  known = @kept_deals.get(deal)?.pending.size else 0
-  if not apply(edit @kept_deals, deal, update) { return false }
-  if @kept_deals.get(deal) is some(kept) {
-    for at in known..kept.pending.size { @first_saved[kept.pending[at].number] = @record_count }
-  }
-
-  true
-}
-
-// An older build didn't save when a signed grant had been accepted, so its signing stands for that.
-fn History.date_older_grants(edit self) {
-  for _, kept in @kept_deals {
-    for pending in kept.pending {
-      :change(change) = pending.step else continue
-      name: Text = change.license_name()
-      if @older_grants.get(name) is some(signed) and signed > @first_saved[pending.number] {
-        @engine.date_grant_after(name, pending.number)
-      }
-    }
-  }
+  @older_signings.note_steps(update, before: @kept_deals.get(deal))
+  apply(edit @kept_deals, deal, update)
 }
 
 // Gives the engine the deals that are still kept after the last record. It can't have them sooner,
 // since the log doesn't say when a wait ended, if that was for a deal that wasn't kept.
 fn History.finish(edit self) {
-  @date_older_grants()
+  @older_signings.number_grants(edit @engine, @kept_deals)
   if not @engine.restore_kept_deals(@kept_deals) {
     fail error.other("the store is damaged: its kept deals don't fit together")
   }

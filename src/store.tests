@@ -2,6 +2,7 @@ import system { FakeDisk, FakeLog }
 import ./kept_deal { Pending }
 import ./license { License }
 import ./model { play_random_deals, play_random_waits, random_script }
+import ./register { Change }
 import ./samples { change, commit, exclusive, grant, mistake_in }
 import ./scope { Narrowing }
 import ./tally { records_due }

@@ -27,11 +27,6 @@ pub fn Engine.restore_signed_deal(edit self, deal: Text, changes: [Accepted]) ->
   @signed_deals.add(deal)
 }
 
-// Has the named license count as granted after the step with this number was given.
-pub fn Engine.date_grant_after(edit self, name: Text, number: Int) {
-  @grant_numbers[name] = max(@grant_numbers.get(name) else 0, number + 1)
-}
-
 // Opens the kept deals again, and returns whether they passed the checks. It has to follow the
 // signed deals. Steps that can go on do so at `start_run`.
 pub fn Engine.restore_kept_deals(edit self, kept_deals: Map<Text, KeptDeal>) -> Bool {
