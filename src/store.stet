@@ -7,11 +7,11 @@ import io
 import server/wal
 import ./command { Command }
 import ./damage { read_checked_log }
-import ./engine { Engine, OlderSignings }
-import ./kept_deal { KeptDeal, Update, apply }
+import ./engine { Engine }
+import ./history { History }
+import ./kept_deal { KeptDeal }
 import ./news { Event }
 import ./record { Record, half_of_log, log_name, record_of }
-import ./register { Accepted }
 import ./tally { Tally }
 
 pub unique type Store {
@@ -45,85 +45,6 @@ pub fn Store.open(folder: Path) -> Store {
   var store = Store { engine, log, record_count, tally, lock }
   if not had_tally { store.save(:tally_made) }
   store
-}
-
-// These two return what's saved now. They change no file, and don't wait for a run that has the
-// store open.
-pub fn snapshot(folder: Path) -> Engine { read_history(folder).engine }
-
-pub fn read_kept_deals(folder: Path) -> Map<Text, KeptDeal> { read_history(folder).kept_deals }
-
-fn read_history(folder: Path) -> History {
-  loop {
-    var history = History {}
-    log = read_checked_log(
-      folder,
-      saved => history.replay(saved),
-    ) catch error.Error { cause: :busy, .. } {
-      continue  // A run rewrote the log while it was being read.
-    }
-
-    if log is :absent { fail error.other("there is no store in that folder") }
-    history.finish()
-    if log is :ahead_of_tally { sync_abandoned_log(folder) }
-    return history
-  }
-}
-
-// A run that was killed in a commit may have left a record that isn't on the disk yet.
-//
-// One that's still going syncs its own, since a disk's failure may be reported to just one sync.
-fn sync_abandoned_log(folder: Path) {
-  _lock = io.lock("{folder}/", wait: 0s, shared: true) catch io.Error { reason: :busy, .. } {
-    return
-  }
-
-  for half in 0..2 { io.sync(half_of_log(folder, half)) }
-}
-
-// What the records that have been read so far add up to.
-data History {
-  engine: Engine = Engine.new(),
-  kept_deals: Map<Text, KeptDeal> = Map(),
-  record_count: Int = 0,
-  had_tally: Bool = false,
-  older_signings: OlderSignings = OlderSignings.new(),
-}
-
-fn History.replay(edit self, saved: [u8]) -> Bool {
-  record = bytes.try_decode<Record>(saved) else return false
-  @record_count += 1
-  match take record {
-    :branches(branches) => return @engine.restore_branches(branches)
-    :signing(name, changes) => return @replay_signing(name, changes)
-    :older_signing(name, changes) => {
-      numbered = @older_signings.add(changes)
-      return @replay_signing(name, numbered)
-    }
-    :update(name, update) => return @replay_update(name, update)
-    :tally_made => @had_tally = true
-  }
-
-  true
-}
-
-fn History.replay_signing(edit self, deal: Text, changes: [Accepted]) -> Bool {
-  @kept_deals.swap_remove(deal)
-  @engine.restore_signed_deal(deal, changes)
-}
-
-fn History.replay_update(edit self, deal: Text, update: Update) -> Bool {
-  @older_signings.note_steps(update, before: @kept_deals.get(deal))
-  apply(edit @kept_deals, deal, update)
-}
-
-// Gives the engine the deals that are still kept after the last record. It can't have them sooner,
-// since the log doesn't say when a wait ended, if that was for a deal that wasn't kept.
-fn History.finish(edit self) {
-  @older_signings.number_grants(edit @engine, @kept_deals)
-  if not @engine.restore_kept_deals(@kept_deals) {
-    fail error.other("the store is damaged: its kept deals don't fit together")
-  }
 }
 
 // Carries out the command, and returns its events once all that they report is on the disk.
@@ -160,4 +81,38 @@ fn Store.save(edit self, record: Record) {
 
   @record_count += 1
   @tally.raise_to(@record_count)
+}
+
+// These two return what's saved now. They change no file, and don't wait for a run that has the
+// store open.
+pub fn snapshot(folder: Path) -> Engine { read_history(folder).engine }
+
+pub fn read_kept_deals(folder: Path) -> Map<Text, KeptDeal> { read_history(folder).kept_deals }
+
+fn read_history(folder: Path) -> History {
+  loop {
+    var history = History {}
+    log = read_checked_log(
+      folder,
+      saved => history.replay(saved),
+    ) catch error.Error { cause: :busy, .. } {
+      continue  // A run rewrote the log while it was being read.
+    }
+
+    if log is :absent { fail error.other("there is no store in that folder") }
+    history.finish()
+    if log is :ahead_of_tally { sync_abandoned_log(folder) }
+    return history
+  }
+}
+
+// A run that was killed in a commit may have left a record that isn't on the disk yet.
+//
+// One that's still going syncs its own, since a disk's failure may be reported to just one sync.
+fn sync_abandoned_log(folder: Path) {
+  _lock = io.lock("{folder}/", wait: 0s, shared: true) catch io.Error { reason: :busy, .. } {
+    return
+  }
+
+  for half in 0..2 { io.sync(half_of_log(folder, half)) }
 }
