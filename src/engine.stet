@@ -72,7 +72,7 @@ pub fn Engine.execute(edit self, command: Command) -> List<Event> {
   // The signed licenses change only if an event says so, and so has the store save the deal.
   claim (succeeds and has_signing(result)) or @register.same_signed(old @register)
   claim @preserves_holds(old self)
-  claim @trees.adds_no_twin(old @trees)
+  claim @trees.adds_none_too_alike(old @trees)
 
   // A kept deal stays open, and so holds its rights, unless the store is told that it has ended.
   claim every deal: Text {
@@ -93,7 +93,7 @@ pub fn Engine.execute(edit self, command: Command) -> List<Event> {
 
 fn Engine.take_in(edit self, command: Command) {
   claim @register.same_signed(old @register) and @preserves_holds(old self)
-  claim @trees.adds_no_twin(old @trees)
+  claim @trees.adds_none_too_alike(old @trees)
   claim @preserves_kept_deals(old self)
   claim if fails {
     every deal: Text {

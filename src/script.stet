@@ -5,7 +5,8 @@ import unicode
 import ./command { Command }
 import ./license { License }
 import ./scope { Block, Day, Narrowing, Node, Scope, everything }
-import ./trees { Branches, Kind, Trees, look_of }
+import ./spelling { same_name_key }
+import ./trees { Branches, Kind, Trees }
 
 pub data SyntaxError { message: Text }
 
@@ -84,7 +85,7 @@ fn Parser.command(edit self) -> Command {
 fn Parser.branches(edit self, kind: Kind) -> Branches {
   // A new name may come twice in one line, typed in two ways.
   var first_typed = Map<Text, Text>()
-  names = @names_in(kind).map(name => copy first_typed.get_or_insert(look_of(name), name))
+  names = @names_in(kind).map(name => copy first_typed.get_or_insert(same_name_key(name), name))
   parent: Text? = if kind != :picture and @accept("under") { @name_in(kind) } else { none }
   Branches { kind, names, parent }
 }

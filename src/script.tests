@@ -117,7 +117,7 @@ fn some_spelling(edit rng: random.Rng, word: [Int]) -> Text {
 // As in an older store, e and E may both be declared.
 fn declare(edit trees: Trees, line: Str) {
   some(:branch(branches)) = parse_line(line, trees) else panic("the line is a declaration")
-  _ = trees.add(branches, allow_twins: true)
+  _ = trees.add(branches, allow_too_alike: true)
 }
 
 fn grant_naming(name: Str, trees: Trees) -> Command? {
@@ -154,7 +154,7 @@ test "two names mean the same picture, place or use exactly if they look the sam
 // letter.
 const cased_letters: List<List<List<Text>>> = [
   [["e"], ["E"]],
-  [["\u{435}"], ["\u{415}"]],  // The Cyrillic look-alike of e.
+  [["\u{435}"], ["\u{415}"]],  // The Cyrillic e, which counts as another letter.
   [["\u{e9}", "e\u{301}"], ["\u{c9}", "E\u{301}"]],
   [["\u{df}"], ["\u{1e9e}"], ["ss"], ["SS"]],
   [["\u{3c3}"], ["\u{3c2}"], ["\u{3a3}"]],  // Sigma has a second form, for the end of a word.
@@ -168,13 +168,13 @@ const cased_letters: List<List<List<Text>>> = [
 ]
 
 // Each pair is a row of cased_letters, and an earlier row that it looks too much like.
-const look_alikes: List<(Int, Int)> = [(7, 6), (8, 6), (9, 0), (10, 2)]
+const too_alike_rows: List<(Int, Int)> = [(7, 6), (8, 6), (9, 0), (10, 2)]
 
 // `rows` and `cases` say which name it is, by positions in cased_letters.
 data Drawn { rows: List<Int>, cases: List<Int>, typed: Text, kind: Kind, is_at_top: Bool }
 
 fn Drawn.plain_rows(self) -> List<Int> {
-  @rows.map(row => look_alikes.first_where(pair => pair.0 == row)?.1 else row)
+  @rows.map(row => too_alike_rows.first_where(pair => pair.0 == row)?.1 else row)
 }
 
 fn some_cased_name(edit rng: random.Rng, kind: Kind, is_at_top: Bool) -> Drawn {
@@ -253,7 +253,7 @@ fn counts_as(code: Int) -> Char? {
 test "just the listed dashes and full-width forms count as ASCII characters" {
   var trees = Trees.new()
   for byte in u8(0x21)..=0x7e {
-    _ = trees.add(Branches { kind: :use, names: ["x{Char(byte)}x"] }, allow_twins: true)
+    _ = trees.add(Branches { kind: :use, names: ["x{Char(byte)}x"] }, allow_too_alike: true)
   }
 
   for (from, to) in [(0x2010, 0x2027), (0x2200, 0x2220), (0xfe50, 0xfe6f), (0xff00, 0xff70)] {

@@ -32,8 +32,8 @@ fn pictures(names: [Text]) -> Branches { Branches { kind: :picture, names: copy 
 test "an older store's names that differ only in capitals stay apart, and no more are added" {
   lower = exclusive("a", 1, 5)
   upper = License { ..exclusive("b", 1, 5), picture: "Fox" }
-  twins: List<Text> = ["fox", "Fox"]
-  for names in twins.chunks(each(1, 2)) { write_log_without_tally(:branches(pictures(names))) }
+  spellings: List<Text> = ["fox", "Fox"]
+  for names in spellings.chunks(each(1, 2)) { write_log_without_tally(:branches(pictures(names))) }
 
   write_log_without_tally(:older_signing("ann", [:grant(lower), :grant(upper)]))
   expect snapshot("s").register.licenses() == [upper, lower]
@@ -47,7 +47,7 @@ test "an older store's names that differ only in capitals stay apart, and no mor
   expect snapshot("s").trees.branches() == [pictures(["fox", "Fox", "owl"])]
 }
 
-test "an older store's names that look alike stay apart, and no more are added" {
+test "an older store's names that are too alike stay apart, and no more are added" {
   (typed, pasted) = ("red-fox", "red\u{2011}fox")
   a = License { ..exclusive("a", 1, 5), picture: typed }
   b = License { ..exclusive("b", 1, 5), picture: pasted }

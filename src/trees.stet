@@ -2,8 +2,8 @@
 //
 // Pictures are declared here too, as a tree with no branches. Otherwise a misspelled picture would
 // count as a new one, and its license would escape every check.
-import unicode
 import ./scope { Node, Right, Scope, covers, is_under, shared_right_among }
+import ./spelling { are_too_alike, caseless_key, same_name_key, too_alike_key }
 
 pub type Kind = territory | use | picture
 
@@ -14,7 +14,7 @@ pub type TreeError =
   | unknown(Kind, name: Text)
   | elsewhere(Kind, name: Text)
   | capitals(Kind, name: Text, first: Text)
-  | look_alike(Kind, name: Text, first: Text)
+  | too_alike(Kind, name: Text, first: Text)
 
 TreeError is Shown {
   fn text(self) -> Text {
@@ -22,7 +22,7 @@ TreeError is Shown {
       :unknown(kind, name) => "there is no {kind.name} named {name}"
       :elsewhere(kind, name) => "the {kind.name} {name} is already somewhere else in its tree"
       :capitals(kind, name, first) => "the {kind.name} {name} differs only in capitals from {first}"
-      :look_alike(kind, name, first) => "the {kind.name} {name} looks too much like {first}"
+      :too_alike(kind, name, first) => "the {kind.name} {name} looks too much like {first}"
     }
   }
 }
@@ -30,13 +30,12 @@ TreeError is Shown {
 type Tree {
   nodes: Map<Text, Node> = Map(),  // By name, with each parent before its children.
   parents: Set<Text> = Set(),
-  names_by_look: Map<Text, Text> = Map(),
-  names_by_likeness: Map<Text, Text> = Map(),  // The first that was declared with each.
+  // These two have the first name that was declared with each key.
+  by_same_name_key: Map<Text, Text> = Map(),
+  by_too_alike_key: Map<Text, Text> = Map(),
 }
-  claim every name, _ in @nodes { @names_by_likeness.has(likeness_of(name)) }
-  claim every likeness, name in @names_by_likeness {
-    @nodes.has(name) and likeness_of(name) == likeness
-  }
+  claim every name, _ in @nodes { @by_too_alike_key.has(too_alike_key(name)) }
+  claim every key, name in @by_too_alike_key { @nodes.has(name) and too_alike_key(name) == key }
 
 pub type Trees { territories: Tree = Tree {}, uses: Tree = Tree {}, pictures: Tree = Tree {} }
 
@@ -58,61 +57,31 @@ pub fn Trees.find(self, kind: Kind, name: Text) -> Node {
   @of_kind(kind).nodes.get(name) else fail TreeError.unknown(kind, name)
 }
 
-// Returns the same text for names that differ only in how their accents are encoded, in invisible
-// characters, or in spaces at their ends.
-pub fn look_of(name: Str) -> Text {
-  var visible = ""
-  for char in name.chars {
-    if not unicode.is_default_ignorable(char) { visible.push_char(char) }
-  }
-
-  unicode.nfc(unicode.trim(visible))
-}
-
-// Returns the same text for names that look the same, or would but for their capitals. Accents are
-// split off first, since one of them, the Greek iota subscript, folds to a letter.
-fn fold_of(name: Str) -> Text { unicode.nfc(unicode.fold_full(unicode.nfd(look_of(name)))) }
-
-// Does the same, and also counts dashes and full-width forms as the ASCII that they look like.
-fn likeness_of(name: Str) -> Text {
-  var plain = ""
-  for char in fold_of(name).chars { plain.push_char(as_ascii(char)) }
-  unicode.nfc(plain)  // A full-width letter doesn't join with its accent, but an ASCII one does.
-}
-
-fn as_ascii(char: Char) -> Char {
-  code = Int(char)
-  match code {
-    0x2010..=0x2015 | 0x2212 => '-'
-    0xff01..=0xff5e => Char(u8(code - 0xfee0))
-    else => char
-  }
-}
-
-spec fn are_twins(a: Text, b: Text) -> Bool { a != b and likeness_of(a) == likeness_of(b) }
-
-// True if no name that's been added is a twin of another of its kind.
-pub spec fn Trees.adds_no_twin(self, before: Trees) -> Bool {
+// True if no name that's been added is too like another of its kind.
+pub spec fn Trees.adds_none_too_alike(self, before: Trees) -> Bool {
   every kind: Kind {
     every name, _ in @of_kind(kind).nodes {
       before.of_kind(kind).nodes.has(name)
-        or every other, _ in @of_kind(kind).nodes { not are_twins(name, other) }
+        or every other, _ in @of_kind(kind).nodes { not are_too_alike(name, other) }
     }
   }
 }
 
-// Returns the declared name that looks like this one, or else this one. An older store may have two
-// that look alike, and each of those stands for itself.
+// Returns the name as it was declared, or as it was typed if it's new. An older store may have
+// declared two spellings of the same name, and each of those stands for itself.
 pub fn Trees.as_declared(self, kind: Kind, typed: Text) -> Text {
   tree = @of_kind(kind)
-  if tree.nodes.has(typed) { typed } else { tree.names_by_look.get(look_of(typed)) else typed }
+  if tree.nodes.has(typed) {
+    typed
+  } else {
+    tree.by_same_name_key.get(same_name_key(typed)) else typed
+  }
 }
 
 // Returns whether any of the nodes is new. Naming one again in the same place changes nothing.
 //
-// A twin is a name that differs from another only in capitals, dashes or full-width forms. Nobody
-// can tell whether it means the same thing, so a new one is refused, unless `allow_twins` is set.
-pub fn Trees.add(edit self, branches: Branches, allow_twins: Bool = false) -> Bool {
+// A new name is refused if it's too like another, unless `allow_too_alike` is set.
+pub fn Trees.add(edit self, branches: Branches, allow_too_alike: Bool = false) -> Bool {
   // A license keeps paths, so a name that moved would escape the licenses that cover it.
   claim every kind: Kind {
     every name: Text {
@@ -126,11 +95,12 @@ pub fn Trees.add(edit self, branches: Branches, allow_twins: Bool = false) -> Bo
       and every name in branches.names { @node(branches.kind, name) == above + [name] }
   }
 
-  claim allow_twins or @adds_no_twin(old self)
+  claim allow_too_alike or @adds_none_too_alike(old self)
 
-  // Nothing else is refused, so a log that has twins still replays.
+  // Nothing else is refused, so a log with names that are too alike still replays.
   claim fails
-    == not ((old self).fits(branches) and (allow_twins or not (old self).has_twin(branches)))
+    == not ((old self).fits(branches)
+      and (allow_too_alike or not (old self).any_too_alike(branches)))
   claim if fails { identical(self, old self) }
 
   kind = branches.kind
@@ -142,7 +112,7 @@ pub fn Trees.add(edit self, branches: Branches, allow_twins: Bool = false) -> Bo
     }
   }
 
-  if not allow_twins { tree.check_no_twin(branches) }
+  if not allow_too_alike { tree.check_none_too_alike(branches) }
 
   size_before = tree.nodes.size
   tree.insert(branches, above)
@@ -166,8 +136,8 @@ fn Tree.insert(edit self, branches: Branches, above: Node) {
     }
 
     @nodes[name] = child_of(above, name)
-    _ = @names_by_look.get_or_insert(look_of(name), name)
-    _ = @names_by_likeness.get_or_insert(likeness_of(name), name)
+    _ = @by_same_name_key.get_or_insert(same_name_key(name), name)
+    _ = @by_too_alike_key.get_or_insert(too_alike_key(name), name)
     if branches.parent is some(parent) { @parents.add(parent) }
   }
 }
@@ -182,48 +152,48 @@ spec fn Trees.fits(self, branches: Branches) -> Bool {
   }
 }
 
-spec fn Trees.has_twin(self, branches: Branches) -> Bool {
-  @of_kind(branches.kind).has_twin(branches.names)
+spec fn Trees.any_too_alike(self, branches: Branches) -> Bool {
+  @of_kind(branches.kind).any_too_alike(branches.names)
 }
 
-// True if one of the names is new, and is a twin of a declared name or of another of these.
-spec fn Tree.has_twin(self, names: [Text]) -> Bool {
+// True if one of the names is new, and is too like a declared name or another of these.
+spec fn Tree.any_too_alike(self, names: [Text]) -> Bool {
   any name in names {
     not @nodes.has(name)
-      and ((any other, _ in @nodes { are_twins(name, other) })
-        or any other in names { are_twins(name, other) })
+      and ((any other, _ in @nodes { are_too_alike(name, other) })
+        or any other in names { are_too_alike(name, other) })
   }
 }
 
-fn Tree.check_no_twin(self, branches: Branches) {
-  claim fails == @has_twin(branches.names)
+fn Tree.check_none_too_alike(self, branches: Branches) {
+  claim fails == @any_too_alike(branches.names)
 
-  var new_by_likeness = Map<Text, Text>()
+  var new_by_key = Map<Text, Text>()
   for at, name in branches.names {
-    invariant every likeness, first in new_by_likeness {
-      branches.names.has(first) and likeness_of(first) == likeness
+    invariant every key, first in new_by_key {
+      branches.names.has(first) and too_alike_key(first) == key
     }
 
     invariant every done in branches.names[..at] {
       @nodes.has(done)
-        or (not @names_by_likeness.has(likeness_of(done))
-          and new_by_likeness.get(likeness_of(done)) == done)
+        or (not @by_too_alike_key.has(too_alike_key(done))
+          and new_by_key.get(too_alike_key(done)) == done)
     }
 
     if @nodes.has(name) { continue }
-    likeness = likeness_of(name)
-    first = @names_by_likeness.get(likeness) else new_by_likeness.get_or_insert(likeness, name)
-    if first != name { fail @twin_error(branches.kind, name, first) }
+    key = too_alike_key(name)
+    first = @by_too_alike_key.get(key) else new_by_key.get_or_insert(key, name)
+    if first != name { fail @too_alike_error(branches.kind, name, first) }
   }
 }
 
-// An older store may have several twins of the name. One that differs only in capitals is named
-// before any other.
-fn Tree.twin_error(self, kind: Kind, name: Text, first: Text) -> TreeError {
-  fold = fold_of(name)
+// An older store may have several names that are too like this one. One that differs only in
+// capitals is named before any other.
+fn Tree.too_alike_error(self, kind: Kind, name: Text, first: Text) -> TreeError {
+  key = caseless_key(name)
   known = @nodes.keys() + [first]
   closest =
-    known.first_where(other => fold_of(other) == fold) else return :look_alike(kind, name, first)
+    known.first_where(other => caseless_key(other) == key) else return :too_alike(kind, name, first)
   :capitals(kind, name, closest)
 }
 

@@ -36,12 +36,12 @@ test "a node can be named again, but can't move or go below itself" {
   expect trees.branches() == declared
 }
 
-test "an older store's two names that look alike can each still be named" {
+test "an older store's two spellings of the same name can each still be used" {
   var trees = Trees.new()
-  twins: List<Text> = ["caf\u{e9}", "cafe\u{301}"]
-  expect trees.add(Branches { kind: :picture, names: twins }, allow_twins: true)
-  for name in twins { expect trees.as_declared(:picture, name) == name }
-  expect trees.as_declared(:picture, "cafe\u{301}\u{200b}") == twins[0]
+  spellings: List<Text> = ["caf\u{e9}", "cafe\u{301}"]
+  expect trees.add(Branches { kind: :picture, names: spellings }, allow_too_alike: true)
+  for name in spellings { expect trees.as_declared(:picture, name) == name }
+  expect trees.as_declared(:picture, "cafe\u{301}\u{200b}") == spellings[0]
 }
 
 // Describes where European print, less these places and uses, clashes with itself.

@@ -3,9 +3,9 @@
 part of engine
 
 // Makes a saved declaration again, and returns whether it fits. An older store may have names that
-// are twins, so those are let through.
+// are too alike, so those are let through.
 pub fn Engine.restore_branches(edit self, branches: Branches) -> Bool {
-  _ = @trees.add(branches, allow_twins: true) catch _ { return false }
+  _ = @trees.add(branches, allow_too_alike: true) catch _ { return false }
   true
 }
 
