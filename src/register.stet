@@ -27,7 +27,8 @@ pub data Accepted { number: Int, change: Change }
 
 pub type Register {
   pictures: Map<Text, Picture> = Map(),
-  picture_of: Map<Text, Text> = Map(),  // By the name of each license that's signed or held.
+  // By the name of each license that's signed or held.
+  pub readonly picture_of: Map<Text, Text> = Map(),
   accepted: Map<Text, List<Accepted>> = Map(),  // By deal, in order.
 }
   claim every name, rights in @pictures { rights.name == name }

@@ -111,8 +111,8 @@ fn Signing.affects(self, register: Register, deal: Text, change: Change) -> Bool
   match change {
     :grant(license) => @clashes_with(license)
     // The picture is tested first, to save copying the license.
-    :extend(name, _) => register.picture_with(name) is some(rights)
-      and @by_picture.has(rights.name)
+    :extend(name, _) => register.picture_of.get(name) is some(picture)
+      and @by_picture.has(picture)
       and register.wanted_by(deal, change) is some(license)
       and @clashes_with(license)
     :narrow(_, _) | :end(_) => false
