@@ -357,6 +357,11 @@ fn Engine.wait(
   change: Change,
   obstacles: List<Obstacle>,
 ) {
+  proved require @open.has(deal) and not @is_halted(deal) and pending.number <= @last_number
+  proved require obstacles.size > 0 and every obstacle in obstacles {
+    @open.has(obstacle.deal) and is_real_for(obstacle.clash, change)
+  }
+
   awaited = obstacles.map(obstacle => obstacle.deal)
   @waits.add(deal, awaited) catch deadlock {
     cause = obstacles.first_where(obstacle => obstacle.deal == deadlock.deal)
