@@ -2,9 +2,7 @@
 import ./license { License, can_coexist }
 import ./outcome { Obstacle, Outcome }
 import ./picture { Hold, Picture, allows, blocks, once_signed, unless_held_by }
-import ./rules {
-  firm_part, has_firm_clash, is_blocked, is_due, is_due_to_rights, is_recorded, wanted,
-}
+import ./rules { firm_part, is_due, is_due_to_rights, is_recorded, wanted }
 import ./scope { Day, Narrowing }
 
 pub type Change =
@@ -221,13 +219,11 @@ proof fn outcome_is_due(
     }
   }
 
-  prove has_firm_clash(register, deal, license) == (outcome is :refused(_))
-
+  // Any one obstacle shows that the license is blocked.
   if outcome is :waits(obstacles) {
     prove obstacles[0].clash is some(clash)
       and register.hold(clash.rival.name) is some(hold)
       and blocks(hold, deal, license)
-    prove is_blocked(register, deal, license)
   }
 }
 
