@@ -1,6 +1,6 @@
 // Mistakes in a script or on the command line, which stop the run.
 import server/scenarios { run_command, write_file }
-import ../main { example, printed, run_lines, terms, with_store }
+import ../main { example, kept_deal, printed, run_lines, terms, with_store }
 
 test "a mistake stops the script, so the deal isn't signed without that step" with scenarios {
   (line, message) = each(
@@ -44,5 +44,27 @@ test "a file that can't be used" with scenarios {
       == printed(3, [], error: "there is no store in that folder")
     write_file("example", example)
     expect run_command("run example") == printed(3, [], error: "example: it isn't a folder")
+  })
+}
+
+test "after a mistake in its line, a kept deal is still open, and can be signed without that step"
+    with scenarios {
+  script = kept_deal("ann", "grant {terms("a", "europe")}") + ["ann: narrow a except in frnace"]
+  with_store(() => {
+    expect run_lines(script).exit_code == 2
+    expect run_command("drafts s")
+      == printed(0, ["ann: open", "ann: accepted grant {terms("a", "europe")}"])
+    expect run_lines(["ann: commit"]) == printed(0, ["ann: signed"])
+    expect run_command("list s") == printed(0, [terms("a", "europe")])
+  })
+}
+
+test "a script with resume can't be run again once that deal is signed" with scenarios {
+  script = kept_deal("ann", "end a") + ["ann: resume", "ann: commit"]
+  with_store(() => {
+    expect run_lines(script).stdout.ends_with("ann: signed\n")
+    result = run_lines(script)
+    expect result.exit_code == 2
+    expect result.stderr == "rights: line 4: the deal ann has nothing to resume\n"
   })
 }
