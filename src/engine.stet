@@ -1,4 +1,6 @@
 // Runs the steps of concurrent deals. It only works in memory: its events say what to save.
+// This file schedules the steps. The parts in engine/ review waits, read a store back and define
+// the claims' terms.
 import sorted { SortedMap }
 import ./command { Command, Misuse, Step }
 import ./concrete { with_concrete_clashes }
