@@ -73,10 +73,11 @@ fn has_lost_rights(rights: Picture, deal: Text, proposed: License, awaited: [Tex
     if proposed.clash_with(license) is none or name == proposed.name { return false }
     hold = rights.holds.get(name) else return true
 
-    // A deal may use what it's giving up itself.
+    // A deal may use what it's giving up itself, but this wait can't free what a stranger holds.
     if not awaited.has(hold.deal) { return hold.deal != deal }
 
-    // The extension may only have taken back days that the awaited deal could give up again.
+    // An awaited deal won't free what it has left in the license. But if it has extended that, it
+    // may only have taken back days that it could give up again.
     if hold.is_extended() { return false }
     hold.if_signed is some(changed) and proposed.clash_with(changed) is not none
   })
